@@ -1,0 +1,55 @@
+// What the caller wants named, and the limits on its numbers.
+
+import ./geometry { Point }
+
+// Together, these keep every edge of every label within the 32 bits of a vector lane.
+pub const max_coordinate = 1_000_000_000
+pub const max_size = 1_000_000
+
+// `width` and `height` are the size of the name's box, as if it were printed in a straight line.
+// Where names compete for room, the one with the higher `importance` wins.
+pub data Feature { shape: Shape, width: Int, height: Int, importance: Int = 0 }
+
+pub type Shape = town(Town)
+
+// `radius` is that of the town's dot, which its name stays clear of.
+pub data Town { center: Point, radius: Int = 0 }
+
+// `feature` is an index in the caller's list.
+pub data InvalidFeature { feature: Int, flaw: Flaw }
+
+pub type Flaw = label_size | symbol_size | coordinate
+
+InvalidFeature is Shown {
+  fn text(self) -> Text {
+    needed: Text = match @flaw {
+      :label_size => "a width and a height from 1 to {max_size}"
+      :symbol_size => "a radius from 0 to {max_size}"
+      :coordinate => "coordinates from -{max_coordinate} to {max_coordinate}"
+    }
+
+    "feature {@feature} needs {needed}"
+  }
+}
+
+// Fails at the first feature that has a flaw.
+pub fn validate(features: [Feature]) {
+  for index, feature in features {
+    if feature.flaw() is some(flaw) { fail InvalidFeature { feature: index, flaw } }
+  }
+}
+
+fn Feature.flaw(self) -> Flaw? {
+  if not (1 <= @width <= max_size and 1 <= @height <= max_size) { return :label_size }
+  match @shape {
+    :town(town) => symbol_flaw([town.center], town.radius)
+  }
+}
+
+fn symbol_flaw(points: [Point], radius: Int) -> Flaw? {
+  if not (0 <= radius <= max_size) { return :symbol_size }
+  if not points.all(point => is_in_range(point.x) and is_in_range(point.y)) { return :coordinate }
+  none
+}
+
+fn is_in_range(coordinate: Int) -> Bool { -max_coordinate <= coordinate <= max_coordinate }

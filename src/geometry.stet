@@ -1,0 +1,15 @@
+// Points and upright boxes, in whole numbers. As on a screen, x grows to the right and y downward.
+
+pub data Point { x: Int, y: Int }
+
+// A box has its left and top edges, but not its right and bottom ones, so two boxes may touch
+// without overlapping.
+pub data Rect { left: Int, top: Int, right: Int, bottom: Int }
+
+pub fn Rect.width(self) -> Int { @right - @left }
+pub fn Rect.height(self) -> Int { @bottom - @top }
+
+pub fn Rect.overlaps(self, other: Rect) -> Bool {
+  max(@left, other.left) < min(@right, other.right)
+    and max(@top, other.top) < min(@bottom, other.bottom)
+}
