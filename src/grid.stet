@@ -1,0 +1,198 @@
+// The fast board. The map is cut into cells, each of which keeps the shown boxes that reach into
+// it, packed so that vector instructions can measure a box against eight others at once.
+//
+// Every box is known from the start, so its cells are looked up once, and only cells that some box
+// reaches exist. Empty space costs nothing, however far apart the features are.
+
+import ./board { Board, Footprint, Overlap }
+import ./geometry { Rect }
+
+const lanes = 8
+
+// The entries of footprint f are `entries[starts[f]..starts[f + 1]]`.
+pub type Grid { starts: List<u32>, entries: List<Entry>, cells: List<Cell> }
+
+// One box in one of its cells. `slot` is its place there, while it's shown.
+type Entry { box: PackedBox, cell: u32, slot: u32 = 0 }
+
+// The default has no area, and so overlaps nothing. It fills the lanes that aren't in use.
+type PackedBox {
+  left: i32 = 0,
+  top: i32 = 0,
+  right: i32 = 0,
+  bottom: i32 = 0,
+  label: u32 = 0,
+  worth: u32 = 0,
+}
+
+// The first `size` slots are in use. Slot s is in lane `s % lanes` of block `s / lanes`.
+type Cell { left: i32, top: i32, size: u32 = 0, blocks: List<Block> = [] }
+
+type Block {
+  left: [i32; lanes] = [0; lanes],
+  top: [i32; lanes] = [0; lanes],
+  right: [i32; lanes] = [0; lanes],
+  bottom: [i32; lanes] = [0; lanes],
+  label: [u32; lanes] = [0; lanes],
+  worth: [u32; lanes] = [0; lanes],
+  entry: [u32; lanes] = [0; lanes],
+}
+
+pub fn Grid.new(footprints: [Footprint]) -> Grid {
+  cell_width = 2 * typical_size(footprints, box => box.width())
+  cell_height = 3 * typical_size(footprints, box => box.height())
+
+  var grid = Grid { starts: [0], entries: [], cells: [] }, cell_at = Map<(Int, Int), u32>()
+  for footprint in footprints {
+    for box in footprint.boxes {
+      for row in box.top.floor_div(cell_height)..=(box.bottom - 1).floor_div(cell_height) {
+        for column in box.left.floor_div(cell_width)..=(box.right - 1).floor_div(cell_width) {
+          cell = cell_at.get_or_insert((column, row), u32(grid.cells.size))
+          if cell == grid.cells.size {
+            grid.cells.push(Cell { left: i32(column * cell_width), top: i32(row * cell_height) })
+          }
+
+          grid.entries.push(Entry { box: pack(box, footprint), cell })
+        }
+      }
+    }
+
+    grid.starts.push(u32(grid.entries.size))
+  }
+
+  grid
+}
+
+// Returns the root mean square of the boxes' sizes. Cells that are sized by it hold only a few
+// entries for each box on average, even if some boxes are far larger than the rest.
+fn typical_size(footprints: [Footprint], size_of: fn(Rect) -> Int) -> Int {
+  var squares: i128 = 0, count = 0
+  for footprint in footprints {
+    for box in footprint.boxes {
+      squares += size_of(box).pow(2)
+      count += 1
+    }
+  }
+
+  if count == 0 { 1 } else { Int(squares / count).isqrt() }
+}
+
+fn pack(box: Rect, footprint: Footprint) -> PackedBox {
+  PackedBox {
+    left: i32(box.left),
+    top: i32(box.top),
+    right: i32(box.right),
+    bottom: i32(box.bottom),
+    label: u32(footprint.label),
+    worth: footprint.worth,
+  }
+}
+
+pub Grid is Board {
+  fn show(edit self, footprint: Size) {
+    for index in @starts[footprint]..@starts[footprint + 1] {
+      edit entry = @entries[index]
+      edit cell = @cells[entry.cell]
+      if cell.size == cell.blocks.size * lanes { cell.blocks.push(Block {}) }
+      entry.slot = cell.size
+      cell.store(entry.slot, entry.box, u32(index))
+      cell.size += 1
+    }
+  }
+
+  // A cell's last box moves into the gap, which keeps the lanes full.
+  fn hide(edit self, footprint: Size) {
+    for index in @starts[footprint]..@starts[footprint + 1] {
+      gap = @entries[index].slot
+      edit cell = @cells[@entries[index].cell]
+      cell.size -= 1
+      last = cell.blocks[cell.size / lanes].entry[cell.size % lanes]
+      @entries[last].slot = gap
+      cell.store(gap, @entries[last].box, last)
+      cell.store(cell.size, PackedBox {}, 0)
+    }
+  }
+
+  fn overlap(self, footprint: Size) -> Overlap { measure(@entries_of(footprint), @cells) }
+
+  fn blockers(self, footprint: Size) -> List<Size> {
+    var labels = List<Size>()
+    for entry in @entries_of(footprint) {
+      cell = @cells[entry.cell]
+      for slot in 0..cell.size {
+        other = @entries[cell.blocks[slot / lanes].entry[slot % lanes]].box
+        if other.label != entry.box.label and other.rect().overlaps(entry.box.rect()) {
+          labels.push(other.label)
+        }
+      }
+    }
+
+    labels.sort()
+    labels.dedup()
+    labels
+  }
+}
+
+fn Grid.entries_of(self, footprint: Size) -> [Entry] {
+  @entries[@starts[footprint]..@starts[footprint + 1]]
+}
+
+fn PackedBox.rect(self) -> Rect {
+  Rect { left: @left, top: @top, right: @right, bottom: @bottom }
+}
+
+inline fn Cell.store(edit self, slot: u32, box: PackedBox, entry: u32) {
+  edit block = @blocks[slot / lanes]
+  lane = slot % lanes
+  block.left[lane] = box.left
+  block.top[lane] = box.top
+  block.right[lane] = box.right
+  block.bottom[lane] = box.bottom
+  block.label[lane] = box.label
+  block.worth[lane] = box.worth
+  block.entry[lane] = entry
+}
+
+// The hot loop. Two boxes can meet in several cells, so a pair only counts in the cell that has the
+// top left corner of what they share.
+//
+// The wrapping operators spare each lane a guard. A width is only used when it's positive, and then
+// it fits a u32. The totals would need millions of the largest boxes in one pile to overflow, and
+// the search never makes a pile.
+simd fn measure(entries: [Entry], cells: [Cell]) -> Overlap {
+  var areas = [u64(0); lanes], stakes = [u64(0); lanes]
+  for entry in entries {
+    box = entry.box
+    cell = cells[entry.cell]
+    for block in cell.blocks[..(Int(cell.size) + lanes - 1) / lanes] {
+      var widths = [u32(0); lanes], heights = [u32(0); lanes], worths = [u32(0); lanes]
+      for k in 0..lanes {
+        left = max(box.left, block.left[k])
+        top = max(box.top, block.top[k])
+        right = min(box.right, block.right[k])
+        bottom = min(box.bottom, block.bottom[k])
+        counts = (left < right)
+          & (top < bottom)
+          & (left >= cell.left)
+          & (top >= cell.top)
+          & (block.label[k] != box.label)
+        widths[k] = if counts { u32.wrap(right -% left) } else { 0 }
+        heights[k] = u32.wrap(bottom -% top)
+        worths[k] = if counts { min(box.worth, block.worth[k]) } else { 0 }
+      }
+
+      for k in 0..lanes {
+        areas[k] = areas[k] +% u64(widths[k]) * u64(heights[k])
+        stakes[k] = stakes[k] +% u64(worths[k])
+      }
+    }
+  }
+
+  var area: u64 = 0, stake: u64 = 0
+  for k in 0..lanes {
+    area = area +% areas[k]
+    stake = stake +% stakes[k]
+  }
+
+  Overlap { area: Int(area), stakes: Int(stake) }
+}

@@ -1,0 +1,66 @@
+// The plain version of a board, which checks one box at a time against every box that's shown.
+// It shares no arithmetic with the grid, so that one slip can't change both.
+
+import ./board { Board, Footprint, Overlap }
+import ./geometry { Rect }
+
+pub type PlainBoard { entries: List<Entry>, shown: List<Size> }
+
+type Entry { label: Size, worth: Int, boxes: List<Rect> }
+
+pub fn PlainBoard.new(footprints: [Footprint]) -> PlainBoard {
+  entries = footprints.map(it => Entry { label: it.label, worth: it.worth, boxes: it.boxes })
+  PlainBoard { entries, shown: [] }
+}
+
+pub PlainBoard is Board {
+  fn show(edit self, footprint: Size) {
+    if @shown.has(footprint) { panic("the footprint is already shown") }
+    @shown.push(footprint)
+  }
+
+  fn hide(edit self, footprint: Size) {
+    _ = @shown.swap_remove(@shown.find(footprint) else panic("the footprint is already hidden"))
+  }
+
+  fn overlap(self, footprint: Size) -> Overlap {
+    mine = @entries[footprint]
+    var total = Overlap {}
+    for index in @shown {
+      theirs = @entries[index]
+      if theirs.label == mine.label { continue }
+      for a in mine.boxes {
+        for b in theirs.boxes {
+          area = shared_area(a, b)
+          total.area += area
+          if area > 0 { total.stakes += min(mine.worth, theirs.worth) }
+        }
+      }
+    }
+
+    total
+  }
+
+  fn blockers(self, footprint: Size) -> List<Size> {
+    mine = @entries[footprint]
+    var labels = List<Size>()
+    for index in @shown {
+      theirs = @entries[index]
+      if theirs.label != mine.label and collide(mine.boxes, theirs.boxes) {
+        labels.push_unique(theirs.label)
+      }
+    }
+
+    labels.sorted()
+  }
+}
+
+pub fn collide(mine: [Rect], theirs: [Rect]) -> Bool {
+  mine.any(a => theirs.any(b => shared_area(a, b) > 0))
+}
+
+fn shared_area(a: Rect, b: Rect) -> Int {
+  width = min(a.right, b.right) - max(a.left, b.left)
+  height = min(a.bottom, b.bottom) - max(a.top, b.top)
+  if width > 0 and height > 0 { width * height } else { 0 }
+}
