@@ -1,0 +1,62 @@
+// The problem that the search solves: every name, its worth and the positions that it could take.
+
+import ./board { Footprint }
+import ./features { Feature }
+import ./positions { Candidate }
+import ./towns
+
+// The least worth is above any penalty, so no name is left off for its looks.
+pub const least_worth = 1000
+const worth_range = 3000
+
+// `names` is in the order of the features. A candidate's index is also its footprint's.
+pub data Roster { names: List<Name>, candidates: List<Candidate> }
+
+// `worth` is what leaving the name off costs. Its candidates are `candidates[first..end]`.
+pub data Name { importance: Int, worth: u16, first: Size, end: Size }
+
+// The features must have been validated.
+pub fn Roster.new(features: [Feature]) -> Roster {
+  importances = features.map(feature => feature.importance).sorted()
+
+  var roster = Roster { names: [], candidates: [] }
+  for feature in features {
+    first = roster.candidates.size
+    roster.candidates.append(propose(feature))
+    roster.names.push(Name {
+      importance: feature.importance,
+      worth: worth(feature.importance, importances),
+      first,
+      end: roster.candidates.size,
+    })
+  }
+
+  roster
+}
+
+fn propose(feature: Feature) -> List<Candidate> {
+  match feature.shape {
+    :town(town) => towns.candidates(town, feature.width, feature.height)
+  }
+}
+
+// Worth goes by rank, so that importance can be on any scale, from a class to a population.
+fn worth(importance: Int, sorted_importances: [Int]) -> u16 {
+  outranked = sorted_importances.partition_point(other => other < importance)
+  u16(least_worth + worth_range * outranked / sorted_importances.size)
+}
+
+pub fn Roster.footprints(self) -> List<Footprint> {
+  var footprints = List<Footprint>()
+  for label, name in @names {
+    for index in name.first..name.end {
+      footprints.push(Footprint {
+        label,
+        worth: name.worth,
+        boxes: @candidates[index].position.boxes,
+      })
+    }
+  }
+
+  footprints
+}
