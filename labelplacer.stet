@@ -1,3 +1,37 @@
 // Positions town and river names on a map, so that no name is printed over another.
 
 pub module
+
+import ./src/draft { Draft }
+import ./src/features as input
+import ./src/geometry
+import ./src/grid { Grid }
+import ./src/layout as output
+import ./src/positions
+import ./src/roster { Roster }
+import ./src/settling { settle }
+
+pub type Point = geometry.Point
+pub type Rect = geometry.Rect
+
+pub type Feature = input.Feature
+pub type Shape = input.Shape
+pub type Town = input.Town
+pub type InvalidFeature = input.InvalidFeature
+pub type Flaw = input.Flaw
+
+pub type Layout = output.Layout
+pub type Label = output.Label
+pub type Position = positions.Position
+
+// Finds a place for as many names as it can, and reports the rest. It fails only if a number is out
+// of range, and never because the map is crowded.
+pub fn place(features: [Feature]) -> Layout fails InvalidFeature {
+  claim if succeeds { result.accounts_for(features.size) }
+
+  input.validate(features)
+  roster = Roster.new(features)
+  var draft = Draft.new(Grid.new(roster.footprints()), features.size)
+  settle(edit draft, roster)
+  output.assemble(draft.choices, roster.candidates)
+}

@@ -1,0 +1,72 @@
+import ./src/maps { random_map, town_at }
+import ./src/plain { collide }
+
+// Checks a layout against the rules in NOTES.md, in the slow and obvious way.
+fn expect_rules(features: [Feature], layout: Layout) {
+  for i, label in layout.labels {
+    for earlier in layout.labels[..i] {
+      expect not collide(label.position.boxes, earlier.position.boxes)
+    }
+  }
+
+  placed = layout.labels.map(label => label.feature)
+  expect placed.is_sorted() and layout.left_off.is_sorted()
+  expect (placed + layout.left_off).sorted() == List.filled_by(features.size, index => index)
+
+  roster = Roster.new(features)
+  for label in layout.labels {
+    name = roster.names[label.feature]
+    expect roster.candidates[name.first..name.end].any(own => own.position == label.position)
+  }
+
+  for feature in layout.left_off {
+    name = roster.names[feature]
+    for candidate in roster.candidates[name.first..name.end] {
+      expect layout.labels.any(label => {
+        features[label.feature].importance >= features[feature].importance
+          and collide(label.position.boxes, candidate.position.boxes)
+      })
+    }
+  }
+}
+
+expect place([]) == Layout { labels: [], left_off: [] }
+
+test "a town on its own gets the best position" {
+  layout = place([town_at(100, 50)])
+  expect layout.left_off.is_empty()
+  expect layout.labels[0].position.boxes == [Rect { left: 103, top: 35, right: 143, bottom: 47 }]
+}
+
+test "of many towns on one spot, the four most important are named" {
+  importances = [5, Int.max_value(), -3, 7, Int.min_value(), 8, 0, 6]
+  layout = place(importances.map(importance => town_at(0, 0, importance)))
+  expect layout.labels.map(label => label.feature) == [1, 3, 5, 7]
+  expect layout.left_off == [0, 2, 4, 6]
+}
+
+test "an invalid feature is refused" {
+  expect place([town_at(0, 0), Feature { ..town_at(0, 0), width: 0 }]) fails InvalidFeature {
+    feature: 1,
+    flaw: :label_size,
+  }
+}
+
+test "the rules hold on maps from sparse to packed" (seed: Int, crowding: u8) {
+  features = random_map(seed, count: 30, side: 2 * (256 - Int(crowding)))
+  expect_rules(features, place(features))
+}
+
+test "the rules hold for the largest and smallest labels at the ends of the range" {
+  var features = List<Feature>()
+  for far in [-1_000_000_000, 1_000_000_000] {
+    for size in [1, 1_000_000, 1_000_000] {
+      town = Town { center: Point { x: far, y: -far }, radius: size }
+      features.push(Feature { shape: :town(town), width: size, height: size })
+    }
+  }
+
+  layout = place(features)
+  expect_rules(features, layout)
+  expect layout.left_off.is_empty()
+}
