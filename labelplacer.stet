@@ -2,6 +2,7 @@
 
 pub module
 
+import ./src/audit
 import ./src/draft { Draft }
 import ./src/features as input
 import ./src/geometry
@@ -27,11 +28,15 @@ pub type Position = positions.Position
 // Finds a place for as many names as it can, and reports the rest. It fails only if a number is out
 // of range, and never because the map is crowded.
 pub fn place(features: [Feature]) -> Layout fails InvalidFeature {
+  claim if succeeds { audit.are_apart(result.labels) }
   claim if succeeds { result.accounts_for(features.size) }
 
   input.validate(features)
   roster = Roster.new(features)
   var draft = Draft.new(Grid.new(roster.footprints()), features.size)
   settle(edit draft, roster)
-  output.assemble(draft.choices, roster.candidates)
+
+  layout = output.assemble(draft.choices, roster.candidates)
+  if not audit.has_no_overlap(layout.labels) { panic("a settled layout has names that overlap") }
+  layout
 }
