@@ -2,6 +2,7 @@
 
 pub module
 
+import ./src/annealing { anneal }
 import ./src/audit
 import ./src/draft { Draft }
 import ./src/features as input
@@ -25,15 +26,25 @@ pub type Layout = output.Layout
 pub type Label = output.Label
 pub type Position = positions.Position
 
+pub data Options {
+  // The same features, options and seed always give the same layout.
+  seed: Int = 0,
+
+  // How many moves the search tries for each name. The time grows in step with it. With 0, names
+  // are simply placed in order of importance.
+  trials_per_name: Size = 800,
+}
+
 // Finds a place for as many names as it can, and reports the rest. It fails only if a number is out
 // of range, and never because the map is crowded.
-pub fn place(features: [Feature]) -> Layout fails InvalidFeature {
+pub fn place(features: [Feature], options: Options = Options {}) -> Layout fails InvalidFeature {
   claim if succeeds { audit.are_apart(result.labels) }
   claim if succeeds { result.accounts_for(features.size) }
 
   input.validate(features)
   roster = Roster.new(features)
   var draft = Draft.new(Grid.new(roster.footprints()), features.size)
+  anneal(edit draft, roster, options.trials_per_name, options.seed)
   settle(edit draft, roster)
 
   layout = output.assemble(draft.choices, roster.candidates)

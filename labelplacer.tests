@@ -52,9 +52,9 @@ test "an invalid feature is refused" {
   }
 }
 
-test "the rules hold on maps from sparse to packed" (seed: Int, crowding: u8) {
+test "the rules hold on maps from sparse to packed" (seed: Int, crowding: u8, trials: u8) {
   features = random_map(seed, count: 30, side: 2 * (256 - Int(crowding)))
-  expect_rules(features, place(features))
+  expect_rules(features, place(features, Options { seed, trials_per_name: trials }))
 }
 
 test "the rules hold for the largest and smallest labels at the ends of the range" {
@@ -69,4 +69,10 @@ test "the rules hold for the largest and smallest labels at the ends of the rang
   layout = place(features)
   expect_rules(features, layout)
   expect layout.left_off.is_empty()
+}
+
+test "the seed decides the map" {
+  features = random_map(seed: 1, count: 60, side: 200)
+  expect place(features, Options { seed: 5 }) == place(features, Options { seed: 5 })
+  expect place(features, Options { seed: 5 }) != place(features, Options { seed: 6 })
 }
