@@ -19,6 +19,7 @@ pub type Rect = geometry.Rect
 pub type Feature = input.Feature
 pub type Shape = input.Shape
 pub type Town = input.Town
+pub type River = input.River
 pub type InvalidFeature = input.InvalidFeature
 pub type Flaw = input.Flaw
 

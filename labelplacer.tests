@@ -63,6 +63,9 @@ test "the rules hold for the largest and smallest labels at the ends of the rang
     for size in [1, 1_000_000, 1_000_000] {
       town = Town { center: Point { x: far, y: -far }, radius: size }
       features.push(Feature { shape: :town(town), width: size, height: size })
+
+      river = River { course: [town.center, Point { x: -far, y: -far }], half_width: size }
+      features.push(Feature { shape: :river(river), width: 1_000_000, height: size })
     }
   }
 

@@ -10,22 +10,26 @@ pub const max_size = 1_000_000
 // Where names compete for room, the one with the higher `importance` wins.
 pub data Feature { shape: Shape, width: Int, height: Int, importance: Int = 0 }
 
-pub type Shape = town(Town)
+pub type Shape = town(Town) | river(River)
 
 // `radius` is that of the town's dot, which its name stays clear of.
 pub data Town { center: Point, radius: Int = 0 }
 
+// `course` is the river's center line, from either end.
+pub data River { course: List<Point>, half_width: Int = 0 }
+
 // `feature` is an index in the caller's list.
 pub data InvalidFeature { feature: Int, flaw: Flaw }
 
-pub type Flaw = label_size | symbol_size | coordinate
+pub type Flaw = label_size | symbol_size | coordinate | empty_course
 
 InvalidFeature is Shown {
   fn text(self) -> Text {
     needed: Text = match @flaw {
       :label_size => "a width and a height from 1 to {max_size}"
-      :symbol_size => "a radius from 0 to {max_size}"
+      :symbol_size => "a radius or a half width from 0 to {max_size}"
       :coordinate => "coordinates from -{max_coordinate} to {max_coordinate}"
+      :empty_course => "at least one point in its course"
     }
 
     "feature {@feature} needs {needed}"
@@ -43,10 +47,12 @@ fn Feature.flaw(self) -> Flaw? {
   if not (1 <= @width <= max_size and 1 <= @height <= max_size) { return :label_size }
   match @shape {
     :town(town) => symbol_flaw([town.center], town.radius)
+    :river(river) => symbol_flaw(river.course, river.half_width)
   }
 }
 
 fn symbol_flaw(points: [Point], radius: Int) -> Flaw? {
+  if points.is_empty() { return :empty_course }
   if not (0 <= radius <= max_size) { return :symbol_size }
   if not points.all(point => is_in_range(point.x) and is_in_range(point.y)) { return :coordinate }
   none

@@ -25,5 +25,19 @@ test "a town that's too far out is refused by its index" {
   expect validate([town(), town(y: far)]) fails InvalidFeature { feature: 1, flaw: :coordinate }
 }
 
+fn river(xs: [Int], half_width: Int = 0) -> Feature {
+  Feature { ..town(), shape: :river(River { course: xs.map(x => Point { x, y: 0 }), half_width }) }
+}
+
+test "a river is checked at every point" {
+  validate([river([0]), river([-1_000_000_000, 1_000_000_000], 1_000_000)])
+  expect validate([river([])]) fails InvalidFeature { feature: 0, flaw: :empty_course }
+  expect validate([river([0], -1)]) fails InvalidFeature { feature: 0, flaw: :symbol_size }
+  expect validate([river([0, 1_000_000_001, 0])]) fails InvalidFeature {
+    feature: 0,
+    flaw: :coordinate,
+  }
+}
+
 expect "{InvalidFeature { feature: 3, flaw: :label_size }}"
   == "feature 3 needs a width and a height from 1 to 1000000"

@@ -2,9 +2,52 @@
 
 pub data Point { x: Int, y: Int }
 
+// A point also serves as a vector. The math on them is internal, since it only fits an Int for
+// numbers within the limits on features.
+internal fn Point.plus(self, other: Point) -> Point { Point { x: @x + other.x, y: @y + other.y } }
+internal fn Point.minus(self, other: Point) -> Point { Point { x: @x - other.x, y: @y - other.y } }
+internal fn Point.dot(self, other: Point) -> Int { @x * other.x + @y * other.y }
+
+// This is positive if `other` points clockwise of this vector, as seen on a screen.
+internal fn Point.cross(self, other: Point) -> Int { @x * other.y - @y * other.x }
+
+// The length is rounded down.
+internal fn Point.length(self) -> Int { @dot(self).isqrt() }
+
+// Returns the point that's `part / whole` of the way to `end`.
+internal fn Point.toward(self, end: Point, part: Int, whole: Int) -> Point {
+  Point { x: @x + (end.x - @x) * part / whole, y: @y + (end.y - @y) * part / whole }
+}
+
+// Returns a vector in nearly the same direction, at least `length` long and less than 1 longer.
+internal fn Point.with_length(self, length: Int) -> Point {
+  require self != Point { x: 0, y: 0 }, length >= 1
+
+  // A short vector is magnified, so that rounding its length doesn't turn it.
+  long = max(@x.abs(), @y.abs())
+  zoom = (1 << 24).ceil_div(long)
+  short = min(@x.abs(), @y.abs()) * zoom
+  own_length = Point { x: long * zoom, y: short }.length()
+
+  minor = (short * length + own_length / 2) / own_length
+  major = if minor == length { 0 } else { (length * length - minor * minor - 1).isqrt() + 1 }
+  (x, y) = if @x.abs() == long { (major, minor) } else { (minor, major) }
+  Point { x: x * @x.sign(), y: y * @y.sign() }
+}
+
 // A box has its left and top edges, but not its right and bottom ones, so two boxes may touch
 // without overlapping.
 pub data Rect { left: Int, top: Int, right: Int, bottom: Int }
+
+// Returns the smallest box that reaches `padding` beyond both points on every side.
+pub fn box_around(a: Point, b: Point, padding: Int) -> Rect {
+  Rect {
+    left: min(a.x, b.x) - padding,
+    top: min(a.y, b.y) - padding,
+    right: max(a.x, b.x) + padding,
+    bottom: max(a.y, b.y) + padding,
+  }
+}
 
 pub fn Rect.width(self) -> Int { @right - @left }
 pub fn Rect.height(self) -> Int { @bottom - @top }

@@ -1,7 +1,7 @@
 // Features for tests.
 
 import random
-import ./features { Feature, Town }
+import ./features { Feature, River, Shape, Town }
 import ./geometry { Point }
 
 pub fn town_at(x: Int, y: Int, importance: Int = 0) -> Feature {
@@ -18,11 +18,29 @@ pub fn random_map(seed: Int, count: Size, side: Int) -> List<Feature> {
   var rng = random.new(seed)
   List.filled_by(count, _ => {
     center = Point { x: rng.below(side), y: rng.below(side) }
+    shape: Shape = if rng.below(6) == 0 {
+      :river(random_river(edit rng, center))
+    } else {
+      :town(Town { center, radius: rng.below(4) })
+    }
+
     Feature {
-      shape: :town(Town { center, radius: rng.below(4) }),
+      shape,
       width: rng.between(20, 70),
       height: rng.between(8, 16),
       importance: rng.between(-2, 2),
     }
   })
+}
+
+fn random_river(edit rng: random.Rng, source: Point) -> River {
+  var course: List<Point> = [source]
+  for i in 0..rng.below(8) {
+    course.push(Point {
+      x: course[i].x + rng.between(-10, 30),
+      y: course[i].y + rng.between(-15, 15),
+    })
+  }
+
+  River { course, half_width: rng.below(3) }
 }

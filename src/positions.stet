@@ -1,9 +1,16 @@
 // Where a name could go, and how good it would look there.
 
-import ./geometry { Rect }
+import ./geometry { Point, Rect }
 
-// `boxes` is the room that the name takes up.
-pub data Position { boxes: List<Rect> }
+pub data Position {
+  // The room that the name takes up. A town's name has one box, of the size that it asked for. A
+  // river's has one for each piece of its spine, reaching half the name's height beyond that piece.
+  boxes: List<Rect>,
+
+  // For a river, the line that the middle of the letters should follow, in reading order. It's at
+  // least as long as the name is wide.
+  spine: List<Point>? = none,
+}
 
 // A lower `penalty` looks better. It doesn't depend on where the other names are.
 pub data Candidate { position: Position, penalty: Int }

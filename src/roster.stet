@@ -3,6 +3,7 @@
 import ./board { Footprint }
 import ./features { Feature }
 import ./positions { Candidate }
+import ./rivers
 import ./towns
 
 // The least worth is above any penalty, so no name is left off for its looks.
@@ -37,6 +38,7 @@ pub fn Roster.new(features: [Feature]) -> Roster {
 fn propose(feature: Feature) -> List<Candidate> {
   match feature.shape {
     :town(town) => towns.candidates(town, feature.width, feature.height)
+    :river(river) => rivers.candidates(river, feature.width, feature.height)
   }
 }
 

@@ -1,0 +1,43 @@
+// A river's course, as a path that can be sampled by the distance along it.
+
+import ./geometry { Point }
+
+// `distances` has how far along the course each of its points is.
+pub type Course { points: List<Point>, distances: List<Int> }
+
+// Skips points that are closer than `detail` to the one before. The stairs of a course that was
+// traced pixel by pixel would otherwise count toward its length.
+pub fn Course.new(points: [Point], detail: Int) -> Course {
+  require points.size >= 1, detail >= 1
+
+  var course = Course { points: [points[0]], distances: [0] }, traveled = 0
+  for index, point in points {
+    step = fine_length(point.minus(course.points[course.points.size - 1]))
+    if step >= detail * fineness or (step > 0 and index == points.size - 1) {
+      traveled += step
+      course.distances.push(traveled / fineness)
+      course.points.push(point)
+    }
+  }
+
+  course
+}
+
+// Steps are added up in this many parts of a unit, so that their fractions aren't lost.
+const fineness = 64
+
+fn fine_length(step: Point) -> Int {
+  whole = step.length()
+  whole * fineness + (step.dot(step) - whole * whole) * fineness / (2 * whole + 1)
+}
+
+pub fn Course.length(self) -> Int { @distances[@distances.size - 1] }
+
+pub fn Course.point_at(self, distance: Int) -> Point {
+  require 0 <= distance <= @length()
+
+  next = @distances.partition_point(reached => reached < distance)
+  if next == 0 { return @points[0] }
+  start = @distances[next - 1]
+  @points[next - 1].toward(@points[next], distance - start, @distances[next] - start)
+}

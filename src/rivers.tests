@@ -1,0 +1,118 @@
+import ./geometry { Rect }
+
+type AnyCoordinate = Int where -1_000_000_000 <= it <= 1_000_000_000
+type AnySize = Int where 1 <= it <= 1_000_000
+
+fn river_through(points: [(Int, Int)], half_width: Int = 1) -> River {
+  River { course: points.map(((x, y)) => Point { x, y }), half_width }
+}
+
+fn spine_of(candidate: Candidate) -> List<Point> {
+  candidate.position.spine else panic("a river's name has a spine")
+}
+
+fn best_spine(river: River, width: Int, height: Int) -> List<Point> {
+  spine_of(candidates(river, width, height).min_by(it => it.penalty) else panic("no candidates"))
+}
+
+// Measures in floats, to be independent of the package's own geometry.
+fn distance(point: Point, a: Point, b: Point) -> F64 {
+  (dx, dy) = (F64(b.x - a.x), F64(b.y - a.y))
+  (px, py) = (F64(point.x - a.x), F64(point.y - a.y))
+  along = if a == b { 0.0 } else { ((px * dx + py * dy) / (dx * dx + dy * dy)).clamp(0.0, 1.0) }
+  (px - along * dx).hypot(py - along * dy)
+}
+
+fn distance_to(point: Point, river: River) -> F64 {
+  var least = F64.infinity()
+  for i, end in river.course {
+    least = min(least, distance(point, river.course[max(i - 1, 0)], end))
+  }
+
+  least
+}
+
+test "a name sits above the middle of a level river, whichever way that flows" {
+  river = if each(true, false) {
+    river_through([(0, 0), (100, 0)])
+  } else {
+    river_through([(100, 0), (0, 0)])
+  }
+
+  expect best_spine(river, 36, 12).map(point => point.y) == [-9, -9, -9]
+  expect 26 <= best_spine(river, 36, 12)[0].x <= 38
+}
+
+test "an upright name reads upward" {
+  spine = best_spine(river_through([(0, 0), (0, 100)]), 36, 12)
+  expect spine[0].y - spine[2].y == 36
+}
+
+test "a name curves with the river, close to it but clear of it" {
+  arc = List.filled_by(61, i => (5 * i, (i - 30).pow(2) / 8))
+  river = river_through(arc)
+  for candidate in candidates(river, 120, 12) {
+    spine = spine_of(candidate)
+    expect spine[1].minus(spine[0]) != spine[7].minus(spine[6])
+    for point in spine { expect 7.0 <= distance_to(point, river) <= 16.0 }
+  }
+}
+
+test "a name is straight beside a hairpin bend" {
+  spine = best_spine(river_through([(0, 0), (5, 30), (10, 0)]), 54, 12)
+  expect spine.map(point => point.y) == List.filled(4, spine[0].y)
+}
+
+test "a name overhangs a river that's shorter than it" {
+  above = candidates(river_through([(0, 0), (10, 0)]), 36, 12)[0]
+  expect above.position.boxes == [
+    Rect { left: -19, top: -15, right: 11, bottom: -3 },
+    Rect { left: -1, top: -15, right: 29, bottom: -3 },
+  ]
+}
+
+fn expect_room_for_the_name(river: River, width: Int, height: Int) {
+  proposed = candidates(river, width, height)
+  expect proposed.size >= 2
+  for candidate in proposed {
+    expect 0 <= candidate.penalty <= max_style_penalty
+    spine = spine_of(candidate)
+    expect spine.size == candidate.position.boxes.size + 1 and spine[0].x <= spine[spine.size - 1].x
+
+    var length = 0.0
+    for i, box in candidate.position.boxes {
+      length += distance(spine[i], spine[i + 1], spine[i + 1])
+      expect [box.left, box.top, box.right, box.bottom].all(edge => edge.abs() < 1_010_000_000)
+      for end in spine[i..i + 2] {
+        room =
+          min(min(end.x - box.left, box.right - end.x), min(end.y - box.top, box.bottom - end.y))
+        expect 2 * room >= height
+      }
+    }
+
+    expect F64(width) <= length <= F64(width + 2 * spine.size)
+    expect distance_to(spine[spine.size / 2], river)
+      <= F64(2 * (width + height + river.half_width) + 8)
+  }
+}
+
+test "any small river has positions with room for its name" (
+  first: (i8, i8),
+  rest: List<(i8, i8)>,
+  width: u8,
+  height: u8,
+) {
+  points = ([first].list() + rest).map(((x, y)) => (Int(x), Int(y)))
+  expect_room_for_the_name(river_through(points), Int(width) + 1, Int(height) / 8 + 1)
+}
+
+test "any river within the limits has positions with room for its name" (
+  first: (AnyCoordinate, AnyCoordinate),
+  rest: List<(AnyCoordinate, AnyCoordinate)>,
+  width: AnySize,
+  height: AnySize,
+  half_width: AnySize,
+) {
+  points = ([first].list() + rest).map(((x, y)) => (Int(x), Int(y)))
+  expect_room_for_the_name(river_through(points, half_width), width, height)
+}
