@@ -38,6 +38,21 @@ test "a town on its own gets the best position" {
   expect layout.labels[0].position.boxes == [Rect { left: 103, top: 35, right: 143, bottom: 47 }]
 }
 
+test "a name goes to the other side sooner than cross a river" {
+  river = River { course: [Point { x: 20, y: -500 }, Point { x: 20, y: 500 }] }
+  layout = place([town_at(0, 0), Feature { shape: :river(river), width: 40, height: 12 }])
+  expect layout.labels[0].position.boxes[0].right < 0
+}
+
+test "a name covers dots sooner than be left off" {
+  var features: List<Feature> = [town_at(0, 0, importance: 1)]
+  for x in -40..=40 by 8 {
+    for y in -16..=16 by 8 { features.push(town_at(x, y)) }
+  }
+
+  expect place(features).labels[0].feature == 0
+}
+
 test "of many towns on one spot, the four most important are named" {
   importances = [5, Int.max_value(), -3, 7, Int.min_value(), 8, 0, 6]
   layout = place(importances.map(importance => town_at(0, 0, importance)))

@@ -35,6 +35,18 @@ internal fn Point.with_length(self, length: Int) -> Point {
   Point { x: x * @x.sign(), y: y * @y.sign() }
 }
 
+// Returns a key that sorts most nearby points together, by interleaving their coordinates' bits.
+internal fn Point.z_order(self) -> Int { Int(spread_bits(@x) | (spread_bits(@y) << 1)) }
+
+fn spread_bits(coordinate: Int) -> u64 {
+  var bits = u64(coordinate + (1 << 30))
+  bits = (bits | (bits << 16)) & 0x0000_ffff_0000_ffff
+  bits = (bits | (bits << 8)) & 0x00ff_00ff_00ff_00ff
+  bits = (bits | (bits << 4)) & 0x0f0f_0f0f_0f0f_0f0f
+  bits = (bits | (bits << 2)) & 0x3333_3333_3333_3333
+  (bits | (bits << 1)) & 0x5555_5555_5555_5555
+}
+
 // A box has its left and top edges, but not its right and bottom ones, so two boxes may touch
 // without overlapping.
 pub data Rect { left: Int, top: Int, right: Int, bottom: Int }
@@ -51,6 +63,16 @@ pub fn box_around(a: Point, b: Point, padding: Int) -> Rect {
 
 pub fn Rect.width(self) -> Int { @right - @left }
 pub fn Rect.height(self) -> Int { @bottom - @top }
+
+// Returns the smallest box that holds both.
+internal fn Rect.union(self, other: Rect) -> Rect {
+  Rect {
+    left: min(@left, other.left),
+    top: min(@top, other.top),
+    right: max(@right, other.right),
+    bottom: max(@bottom, other.bottom),
+  }
+}
 
 pub fn Rect.overlaps(self, other: Rect) -> Bool {
   // They overlap exactly when some point is in both.

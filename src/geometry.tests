@@ -24,3 +24,8 @@ test "a resized vector is just long enough, and keeps its direction" (
   expect resized.length() == length
   expect original.dot(resized) > 0 and original.cross(resized).abs() <= 2 * original.length()
 }
+
+test "the z order finishes each square before it starts the next" {
+  keys = [(0, 0), (1, 0), (0, 1), (1, 1), (2, 0)].map(((x, y)) => Point { x, y }.z_order())
+  expect keys.map(key => key - keys[0]) == [0, 1, 2, 3, 4]
+}

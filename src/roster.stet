@@ -2,6 +2,7 @@
 
 import ./board { Footprint }
 import ./features { Feature }
+import ./ink { Ink }
 import ./positions { Candidate }
 import ./rivers
 import ./towns
@@ -19,11 +20,16 @@ pub data Name { importance: Int, worth: u16, first: Size, end: Size }
 // The features must have been validated.
 pub fn Roster.new(features: [Feature]) -> Roster {
   importances = features.map(feature => feature.importance).sorted()
+  ink = Ink.new(features)
 
   var roster = Roster { names: [], candidates: [] }
   for feature in features {
     first = roster.candidates.size
-    roster.candidates.append(propose(feature))
+    for candidate in take propose(feature) {
+      penalty = candidate.penalty + ink.penalty(candidate.position, feature.height)
+      roster.candidates.push(Candidate { ..candidate, penalty })
+    }
+
     roster.names.push(Name {
       importance: feature.importance,
       worth: worth(feature.importance, importances),

@@ -1,0 +1,105 @@
+// The dots and rivers that are already on the map, which a name would rather not be printed over.
+
+import arrays
+import ./box_tree { BoxTree }
+import ./features { Feature }
+import ./geometry { Point, Rect, box_around }
+import ./positions { Position }
+
+// Each is more than a position can lose for its style, so a clean one always looks better.
+pub const dot_penalty = 450
+pub const river_penalty = 260
+
+pub type Ink { dots: Layer, rivers: Layer }
+
+type Layer { strokes: List<Stroke>, tree: BoxTree }
+
+// A line that reaches `radius` to each side. A dot is one whose ends are the same.
+data Stroke { from: Point, to: Point, radius: Int }
+
+pub fn Ink.new(features: [Feature]) -> Ink {
+  var dots = List<Stroke>(), rivers = List<Stroke>()
+  for feature in features {
+    match feature.shape {
+      :town(town) => dots.push(Stroke { from: town.center, to: town.center, radius: town.radius })
+      :river(river) => for i, to in river.course {
+        rivers.push(Stroke { from: river.course[max(i - 1, 0)], to, radius: river.half_width })
+      }
+    }
+  }
+
+  Ink { dots: Layer.new(dots), rivers: Layer.new(rivers) }
+}
+
+// `height` is that of the name's letters.
+pub fn Ink.penalty(self, position: Position, height: Int) -> Int {
+  dot_penalty * Int(@dots.is_under(position, height))
+    + river_penalty * Int(@rivers.is_under(position, height))
+}
+
+fn Layer.new(take strokes: List<Stroke>) -> Layer {
+  tree = BoxTree.new(strokes.map(stroke => stroke.bounds()))
+  Layer { strokes, tree }
+}
+
+// A river's own boxes usually reach over its bank, so only the strip that its letters fill counts.
+fn Layer.is_under(self, position: Position, height: Int) -> Bool {
+  for i, box in position.boxes {
+    is_hit = @tree.any_in(box, index => match position.spine {
+      some(spine) => @strokes[index].touches_strip(spine[i], spine[i + 1], height)
+      none => @strokes[index].touches(box)
+    })
+
+    if is_hit { return true }
+  }
+
+  false
+}
+
+// Even a hairline has some ink.
+fn Stroke.reach(self) -> Int { max(@radius, 1) }
+
+fn Stroke.bounds(self) -> Rect { box_around(@from, @to, @reach()) }
+
+fn Stroke.touches(self, box: Rect) -> Bool {
+  if not @bounds().overlaps(box) { return false }
+  if @from == @to {
+    nearest = Point { x: @from.x.clamp(box.left, box.right), y: @from.y.clamp(box.top, box.bottom) }
+    return nearest.minus(@from).length() < @reach()
+  }
+
+  // The line misses the box if all four corners are well to one side of it.
+  line = @to.minus(@from)
+  corners = [
+    (box.left, box.top),
+    (box.right, box.top),
+    (box.left, box.bottom),
+    (box.right, box.bottom),
+  ]
+  sides = arrays.map(corners, ((x, y)) => line.cross(Point { x, y }.minus(@from)))
+  edge = @reach() * line.length()
+  sides.any(side => side > -edge) and sides.any(side => side < edge)
+}
+
+// Turns the stroke so that the strip from `start` to `end` becomes an upright box.
+fn Stroke.touches_strip(self, start: Point, end: Point, height: Int) -> Bool {
+  axis = end.minus(start)
+  turned = Stroke {
+    from: seen_along(@from.minus(start), axis),
+    to: seen_along(@to.minus(start), axis),
+    radius: @radius,
+  }
+
+  turned.touches(Rect {
+    left: 0,
+    top: -(height / 2),
+    right: axis.length(),
+    bottom: height.ceil_div(2),
+  })
+}
+
+// The length is rounded up, so that no stroke grows too long for the math on points.
+fn seen_along(offset: Point, axis: Point) -> Point {
+  length = (axis.dot(axis) - 1).isqrt() + 1
+  Point { x: axis.dot(offset) / length, y: axis.cross(offset) / length }
+}

@@ -1,0 +1,51 @@
+import ./features { River, Town }
+import ./maps { town_at }
+import ./positions { max_style_penalty }
+import ./roster { least_worth }
+import ./towns
+
+expect max_style_penalty < min(dot_penalty, river_penalty)
+expect max_style_penalty + dot_penalty + river_penalty < least_worth
+
+const diagonal = Feature {
+  shape: :river(River {
+    course: [Point { x: -1000, y: -1000 }, Point { x: 1000, y: 1000 }],
+    half_width: 2,
+  }),
+  width: 40,
+  height: 12,
+}
+
+fn level_name(left: Int, top: Int) -> Position {
+  Position { boxes: [Rect { left, top, right: left + 40, bottom: top + 12 }] }
+}
+
+fn slanted_name(x: Int, y: Int) -> Position {
+  (start, end) = (Point { x, y }, Point { x: x + 30, y: y + 30 })
+  Position { boxes: [box_around(start, end, 6)], spine: [start, end].list() }
+}
+
+test "a level name pays for the dot and the river under it" {
+  ink = Ink.new([diagonal, town_at(30, 5)])
+  expect ink.penalty(level_name(0, 0), 12) == dot_penalty + river_penalty
+  expect ink.penalty(level_name(20, 0), 12) == dot_penalty
+  expect ink.penalty(level_name(114, 100), 12) == river_penalty
+  expect ink.penalty(level_name(115, 100), 12) == 0
+}
+
+test "a slanted name pays only for what's under its letters" {
+  ink = Ink.new([diagonal, town_at(130, 100)])
+  expect ink.penalty(slanted_name(6, -6), 12) == 0
+  expect ink.penalty(slanted_name(3, -3), 12) == river_penalty
+  expect ink.penalty(slanted_name(100, 100), 12) == river_penalty
+  expect ink.penalty(slanted_name(120, 90), 12) == dot_penalty
+}
+
+test "a town's name never pays for its own dot" (radius: u8, width: u8, height: u8) {
+  town = Town { center: Point { x: 0, y: 0 }, radius }
+  feature = Feature { shape: :town(town), width: Int(width) + 1, height: Int(height) + 1 }
+  ink = Ink.new([feature])
+  for candidate in towns.candidates(town, feature.width, feature.height) {
+    expect ink.penalty(candidate.position, feature.height) == 0
+  }
+}
