@@ -34,6 +34,10 @@ pub data Options {
   // How many moves the search tries for each name. The time grows in step with it. With 0, names
   // are simply placed in order of importance.
   trials_per_name: Size = 800,
+
+  // The edges of the page. Names stay inside it, and one that can't, or whose feature is outside
+  // it, is left off.
+  frame: Rect? = none,
 }
 
 // Finds a place for as many names as it can, and reports the rest. It fails only if a number is out
@@ -43,7 +47,7 @@ pub fn place(features: [Feature], options: Options = Options {}) -> Layout fails
   claim if succeeds { result.accounts_for(features.size) }
 
   input.validate(features)
-  roster = Roster.new(features)
+  roster = Roster.new(features, options.frame)
   var draft = Draft.new(Grid.new(roster.footprints()), features.size)
   anneal(edit draft, roster, options.trials_per_name, options.seed)
   settle(edit draft, roster)

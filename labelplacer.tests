@@ -2,7 +2,7 @@ import ./src/maps { random_map, town_at }
 import ./src/plain { collide }
 
 // Checks a layout against the rules in NOTES.md, in the slow and obvious way.
-fn expect_rules(features: [Feature], layout: Layout) {
+fn expect_rules(features: [Feature], layout: Layout, frame: Rect? = none) {
   for i, label in layout.labels {
     for earlier in layout.labels[..i] {
       expect not collide(label.position.boxes, earlier.position.boxes)
@@ -13,7 +13,7 @@ fn expect_rules(features: [Feature], layout: Layout) {
   expect placed.is_sorted() and layout.left_off.is_sorted()
   expect (placed + layout.left_off).sorted() == List.filled_by(features.size, index => index)
 
-  roster = Roster.new(features)
+  roster = Roster.new(features, frame)
   for label in layout.labels {
     name = roster.names[label.feature]
     expect roster.candidates[name.first..name.end].any(own => own.position == label.position)
@@ -93,4 +93,35 @@ test "the seed decides the map" {
   features = random_map(seed: 1, count: 60, side: 200)
   expect place(features, Options { seed: 5 }) == place(features, Options { seed: 5 })
   expect place(features, Options { seed: 5 }) != place(features, Options { seed: 6 })
+}
+
+test "the rules hold in a frame, and no name crosses it" (seed: Int, right: u8, bottom: u8) {
+  features = random_map(seed, count: 30, side: 250)
+  frame = Rect { left: 20, top: 30, right, bottom }
+  layout = place(features, Options { seed, trials_per_name: 40, frame })
+  expect_rules(features, layout, frame)
+  for label in layout.labels {
+    for box in label.position.boxes {
+      expect box.left >= 20 and box.top >= 30 and box.right <= right and box.bottom <= bottom
+    }
+  }
+}
+
+test "a frame turns names inward, and leaves off those of features outside it" {
+  river = River { course: [Point { x: -1_000_000, y: 80 }, Point { x: 9_000_000, y: 80 }] }
+  features = [
+    town_at(99, 1),
+    town_at(101, 40),
+    Feature { shape: :river(river), width: 40, height: 12 },
+  ]
+  layout = place(features, Options { frame: Rect { left: 0, top: 0, right: 100, bottom: 100 } })
+  expect layout.left_off == [1]
+  expect layout.labels[0].position.boxes == [Rect { left: 56, top: 4, right: 96, bottom: 16 }]
+}
+
+test "a frame as large as an Int allows changes nothing" {
+  features = random_map(seed: 1, count: 30, side: 250)
+  (low, high) = (Int.min_value(), Int.max_value())
+  frame = Rect { left: low, top: low, right: high, bottom: high }
+  expect place(features, Options { frame }) == place(features)
 }

@@ -1,6 +1,6 @@
 // Labels a made-up country. It prints the map as SVG, and logs the names that were left off.
 
-import labelplacer { Options }
+import labelplacer { Options, Rect }
 import ./drawing
 import ./made_up
 
@@ -19,9 +19,10 @@ fn main() -> u8 {
 
 fn draw_country(count: Size, seed: Int) {
   country = made_up.country(count, seed)
+  frame = Rect { left: 0, top: 0, right: country.width, bottom: country.height }
 
   start = Clock.monotonic()
-  layout = labelplacer.place(country.features, Options { seed })
+  layout = labelplacer.place(country.features, Options { seed, frame })
   Log.line("placed {layout.labels.size} of {count} names in {Clock.monotonic() - start}")
   if not layout.left_off.is_empty() {
     Log.line("left off: {layout.left_off.map(feature => country.names[feature]).join(", ")}")

@@ -74,6 +74,10 @@ internal fn Rect.union(self, other: Rect) -> Rect {
   }
 }
 
+internal fn Rect.contains(self, other: Rect) -> Bool {
+  @left <= other.left and @top <= other.top and other.right <= @right and other.bottom <= @bottom
+}
+
 pub fn Rect.overlaps(self, other: Rect) -> Bool {
   // They overlap exactly when some point is in both.
   claim if result { @has(max(@left, other.left), max(@top, other.top)) }

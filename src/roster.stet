@@ -1,7 +1,9 @@
 // The problem that the search solves: every name, its worth and the positions that it could take.
 
 import ./board { Footprint }
-import ./features { Feature }
+import ./features { Feature, Shape }
+import ./framing { visible_part }
+import ./geometry { Rect }
 import ./ink { Ink }
 import ./positions { Candidate }
 import ./rivers
@@ -18,14 +20,14 @@ pub data Roster { names: List<Name>, candidates: List<Candidate> }
 pub data Name { importance: Int, worth: u16, first: Size, end: Size }
 
 // The features must have been validated.
-pub fn Roster.new(features: [Feature]) -> Roster {
+pub fn Roster.new(features: [Feature], frame: Rect? = none) -> Roster {
   importances = features.map(feature => feature.importance).sorted()
   ink = Ink.new(features)
 
   var roster = Roster { names: [], candidates: [] }
   for feature in features {
     first = roster.candidates.size
-    for candidate in take propose(feature) {
+    for candidate in take propose(feature, frame) {
       penalty = candidate.penalty + ink.penalty(candidate.position, feature.height)
       roster.candidates.push(Candidate { ..candidate, penalty })
     }
@@ -41,10 +43,18 @@ pub fn Roster.new(features: [Feature]) -> Roster {
   roster
 }
 
-fn propose(feature: Feature) -> List<Candidate> {
-  match feature.shape {
-    :town(town) => towns.candidates(town, feature.width, feature.height)
-    :river(river) => rivers.candidates(river, feature.width, feature.height)
+fn propose(feature: Feature, frame: Rect?) -> List<Candidate> {
+  page = frame else return around(feature.shape, feature.width, feature.height)
+  shape = visible_part(feature.shape, page) else return []
+  var proposed = around(shape, feature.width, feature.height)
+  proposed.retain(candidate => candidate.position.boxes.all(box => page.contains(box)))
+  proposed
+}
+
+fn around(shape: Shape, width: Int, height: Int) -> List<Candidate> {
+  match shape {
+    :town(town) => towns.candidates(town, width, height)
+    :river(river) => rivers.candidates(river, width, height)
   }
 }
 
