@@ -30,7 +30,8 @@ pub fn anneal<B: Board + Owned>(
   for done in 0..trials_per_name by trials_per_visit {
     heat = temperature(done, trials_per_name)
     trials = min(trials_per_visit, trials_per_name - done)
-    for index, name in roster.names {
+    for index in roster.tour {
+      name = roster.names[index]
       start = draft.choices[index]
       var choice = start
       var score = if start is some(at) { scorer.score(draft.board, at) } else { Int(name.worth) }

@@ -3,7 +3,7 @@
 import ./board { Footprint }
 import ./features { Feature, Shape }
 import ./framing { visible_part }
-import ./geometry { Rect }
+import ./geometry { Point, Rect }
 import ./ink { Ink }
 import ./positions { Candidate }
 import ./rivers
@@ -14,33 +14,47 @@ pub const least_worth = 1000
 const worth_range = 3000
 
 // `names` is in the order of the features. A candidate's index is also its footprint's.
-pub data Roster { names: List<Name>, candidates: List<Candidate> }
+//
+// `tour` lists the names so that most come just after a neighbor. The candidates are stored in that
+// order, and the search follows it, so that the cells that it needs are usually in the cache.
+pub data Roster { names: List<Name>, candidates: List<Candidate>, tour: List<Size> }
 
 // `worth` is what leaving the name off costs. Its candidates are `candidates[first..end]`.
-pub data Name { importance: Int, worth: u16, first: Size, end: Size }
+pub data Name { importance: Int, worth: u16, first: Size = 0, end: Size = 0 }
 
 // The features must have been validated.
 pub fn Roster.new(features: [Feature], frame: Rect? = none) -> Roster {
   importances = features.map(feature => feature.importance).sorted()
   ink = Ink.new(features)
 
-  var roster = Roster { names: [], candidates: [] }
-  for feature in features {
-    first = roster.candidates.size
+  var tour = List.filled_by(features.size, index => Size(index))
+  tour.sort_by_int(index => location(features[index].shape).z_order())
+
+  var candidates = List<Candidate>()
+  var names = features.map(feature => Name {
+    importance: feature.importance,
+    worth: worth(feature.importance, importances),
+  })
+
+  for index in tour {
+    feature = features[index]
+    names[index].first = candidates.size
     for candidate in take propose(feature, frame) {
       penalty = candidate.penalty + ink.penalty(candidate.position, feature.height)
-      roster.candidates.push(Candidate { ..candidate, penalty })
+      candidates.push(Candidate { ..candidate, penalty })
     }
 
-    roster.names.push(Name {
-      importance: feature.importance,
-      worth: worth(feature.importance, importances),
-      first,
-      end: roster.candidates.size,
-    })
+    names[index].end = candidates.size
   }
 
-  roster
+  Roster { names, candidates, tour }
+}
+
+fn location(shape: Shape) -> Point {
+  match shape {
+    :town(town) => town.center
+    :river(river) => river.course[river.course.size / 2]
+  }
 }
 
 fn propose(feature: Feature, frame: Rect?) -> List<Candidate> {
@@ -66,7 +80,8 @@ fn worth(importance: Int, sorted_importances: [Int]) -> u16 {
 
 pub fn Roster.footprints(self) -> List<Footprint> {
   var footprints = List<Footprint>()
-  for label, name in @names {
+  for label in @tour {
+    name = @names[label]
     for index in name.first..name.end {
       footprints.push(Footprint {
         label,
