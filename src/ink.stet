@@ -10,6 +10,8 @@ import ./positions { Position }
 pub const dot_penalty = 450
 pub const river_penalty = 260
 
+const extra_strokes_per_feature = 64
+
 pub type Ink { dots: Layer, rivers: Layer }
 
 type Layer { strokes: List<Stroke>, tree: BoxTree }
@@ -28,7 +30,27 @@ pub fn Ink.new(features: [Feature]) -> Ink {
     }
   }
 
-  Ink { dots: Layer.new(dots), rivers: Layer.new(rivers) }
+  Ink { dots: Layer.new(dots), rivers: Layer.new(shortened(rivers, features)) }
+}
+
+// The box around a long diagonal stroke is mostly empty, and every name inside it would have to
+// test the stroke. So those are cut into parts, within a budget, and no shorter than an average
+// name.
+fn shortened(strokes: [Stroke], features: [Feature]) -> List<Stroke> {
+  if strokes.is_empty() { return [] }
+  longest = max(
+    strokes.sum(stroke => stroke.length()) / (extra_strokes_per_feature * features.size),
+    features.sum(feature => feature.width) / features.size,
+  )
+
+  strokes.flat_map(stroke => {
+    parts = stroke.length() / longest + 1
+    List.filled_by(parts, i => Stroke {
+      from: stroke.from.toward(stroke.to, i, parts),
+      to: stroke.from.toward(stroke.to, i + 1, parts),
+      radius: stroke.radius,
+    })
+  })
 }
 
 // `height` is that of the name's letters.
@@ -44,17 +66,24 @@ fn Layer.new(take strokes: List<Stroke>) -> Layer {
 
 // A river's own boxes usually reach over its bank, so only the strip that its letters fill counts.
 fn Layer.is_under(self, position: Position, height: Int) -> Bool {
-  for i, box in position.boxes {
-    is_hit = @tree.any_in(box, index => match position.spine {
-      some(spine) => @strokes[index].touches_strip(spine[i], spine[i + 1], height)
-      none => @strokes[index].touches(box)
-    })
+  var bounds = position.boxes[0]
+  for box in position.boxes { bounds = bounds.union(box) }
 
-    if is_hit { return true }
-  }
+  @tree.any_in(bounds, index => {
+    stroke = @strokes[index]
+    if not stroke.touches(bounds) { return false }
+    spine = position.spine else return true
+    for i, box in position.boxes {
+      if stroke.touches(box) and stroke.touches_strip(spine[i], spine[i + 1], height) {
+        return true
+      }
+    }
 
-  false
+    false
+  })
 }
+
+fn Stroke.length(self) -> Int { @to.minus(@from).length() }
 
 // Even a hairline has some ink.
 fn Stroke.reach(self) -> Int { max(@radius, 1) }

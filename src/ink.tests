@@ -49,3 +49,15 @@ test "a town's name never pays for its own dot" (radius: u8, width: u8, height: 
     expect ink.penalty(candidate.position, feature.height) == 0
   }
 }
+
+test "a long river is cut into joined parts, within the budget" {
+  whole = Stroke {
+    from: Point { x: -1_000_000_000, y: -1_000_000_000 },
+    to: Point { x: 1_000_000_000, y: 999_999_999 },
+    radius: 3,
+  }
+
+  parts = shortened([whole], [diagonal])
+  expect parts.size == 65 and parts[0].from == whole.from and parts[64].to == whole.to
+  for i in 1..parts.size { expect parts[i].from == parts[i - 1].to }
+}
