@@ -1,6 +1,5 @@
 // The dots and rivers that are already on the map, which a name would rather not be printed over.
 
-import arrays
 import ./box_tree { BoxTree }
 import ./features { Feature }
 import ./geometry { Point, Rect, box_around }
@@ -99,13 +98,13 @@ fn Stroke.touches(self, box: Rect) -> Bool {
 
   // The line misses the box if all four corners are well to one side of it.
   line = @to.minus(@from)
-  corners = [
-    (box.left, box.top),
-    (box.right, box.top),
-    (box.left, box.bottom),
-    (box.right, box.bottom),
+  sides = [
+    line.cross(Point { x: box.left, y: box.top }.minus(@from)),
+    line.cross(Point { x: box.right, y: box.top }.minus(@from)),
+    line.cross(Point { x: box.left, y: box.bottom }.minus(@from)),
+    line.cross(Point { x: box.right, y: box.bottom }.minus(@from)),
   ]
-  sides = arrays.map(corners, ((x, y)) => line.cross(Point { x, y }.minus(@from)))
+
   edge = @reach() * line.length()
   sides.any(side => side > -edge) and sides.any(side => side < edge)
 }
