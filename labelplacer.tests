@@ -125,3 +125,35 @@ test "a frame as large as an Int allows changes nothing" {
   frame = Rect { left: low, top: low, right: high, bottom: high }
   expect place(features, Options { frame }) == place(features)
 }
+
+type AnyCoordinate = Int where -1_000_000_000 <= it <= 1_000_000_000
+type AnySize = Int where 1 <= it <= 1_000_000
+
+// It's a town if it has just one point.
+data AnyFeature {
+  first: (AnyCoordinate, AnyCoordinate),
+  rest: List<(AnyCoordinate, AnyCoordinate)>,
+  sizes: (AnySize, AnySize, AnySize),
+  importance: Int,
+}
+
+fn AnyFeature.feature(self) -> Feature {
+  course = ([@first].list() + @rest).map(((x, y)) => Point { x, y })
+  (width, height, thickness) = @sizes
+  shape: Shape = if course.size == 1 {
+    :town(Town { center: course[0], radius: thickness - 1 })
+  } else {
+    :river(River { course, half_width: thickness - 1 })
+  }
+
+  Feature { shape, width, height, importance: @importance }
+}
+
+test "the rules hold for any features within the limits" (
+  drawn: [AnyFeature; 5],
+  frame: Rect?,
+  seed: Int,
+) {
+  features = drawn.map(it => it.feature())
+  expect_rules(features, place(features, Options { seed, trials_per_name: 20, frame }), frame)
+}
