@@ -11,3 +11,13 @@
 4. A name gets all the room that it asked for, next to its own town or river.
 5. Every score is exactly what a plain version gets by checking one box at a time.
 6. The same features, options and seed always give the same map.
+
+## Other rules
+- A river's name reads from left to right, or upward if it's upright, whichever way the river flows.
+- A river's name is straight where the river bends too sharply to follow, and overhangs a river that's shorter than it.
+- A river is named once, however long it is. Up to 24 places along it are tried, on both banks.
+- With a frame, a river is named on its longest part that's in view. A name is left off, whatever its importance, if its feature is outside the frame or none of its positions fits inside.
+- Without a frame, a name that has no rival is always placed.
+- In a finished layout, no name has a better-looking position free.
+- The dots of towns whose names were left off still count as things to avoid.
+- Both of a layout's lists are in the order of the features. Reordering the features can change the map.

@@ -1,3 +1,69 @@
 # labelplacer
 
-A Stet package that positions town and river names on a map without collisions. SPEC.md describes it, and NOTES.md lists its rules.
+A Stet package that positions town and river names on a map, so that no name is printed over another. It proposes positions for each name, improves the whole layout by simulated annealing, and reports the names that it had to leave off.
+
+## Using it
+Add it to your project with `stet add PATH/TO/THIS/FOLDER local/labelplacer`.
+
+```stet
+import local/labelplacer { Feature, Options, Point, River, Town, place }
+
+fn main() {
+  names = ["Ashford", "River Wend"]
+  town = Town { center: Point { x: 100, y: 50 }, radius: 2 }
+  river = River { course: [Point { x: 0, y: 90 }, Point { x: 120, y: 70 }, Point { x: 240, y: 95 }] }
+  features = [
+    Feature { shape: :town(town), width: 50, height: 12, importance: 9 },
+    Feature { shape: :river(river), width: 72, height: 12, importance: 5 },
+  ]
+
+  layout = place(features, Options { seed: 7 })
+  for label in layout.labels {
+    name = names[label.feature]
+    match label.position.spine {
+      some(spine) => Console.print("{name} runs along {spine}")
+      none => Console.print("{name} fills {label.position.boxes[0]}")
+    }
+  }
+
+  for feature in layout.left_off { Console.print("no room for {names[feature]}") }
+}
+```
+
+You measure the text and draw it, and the package only sees boxes. Features are named by their indexes in your list. All numbers are whole, and y grows downward.
+
+- **A town's name** gets one box of the size that you gave, in one of sixteen positions around the dot. Above and to the right is preferred.
+- **A river's name** gets a *spine* beside the river: a line for the middle of the letters to follow, as SVG's `textPath` does. A chain of upright boxes reserves the room around it. Level, gently curving stretches near the river's middle are preferred.
+- **Names avoid dots and rivers** where they can. Two names may touch, so include any white space that you want in their sizes.
+- **Importance** is any Int, and only its order matters.
+
+| Option | Default | What it does |
+|-|-|-|
+| `seed` | 0 | The same features, options and seed always give the same map. |
+| `trials_per_name` | 800 | More trials take longer and fit more names. With 0 there's no annealing. |
+| `frame` | none | The edges of the page, which no name crosses. |
+
+Coordinates go from -1,000,000,000 to 1,000,000,000, a label's sides from 1 to 1,000,000, and a radius or a river's half width from 0 to 1,000,000. For anything else, or a river with no points, `place` fails with an `InvalidFeature` that says which feature is wrong and why.
+
+## The demo
+This labels a made-up country of 400 names with seed 1, and logs those that were left off.
+
+    stet build demo/main.stet -o tmp/demo
+    tmp/demo 400 1 > tmp/map.svg
+
+## How it works
+A layout's score adds up a penalty for each position's looks, a price for each name that's left off, and a cost for each collision, which grows with its area. Annealing (src/annealing.stet) lowers that score, one trial move at a time. To score a move, a grid (src/grid.stet) finds the neighboring boxes and measures the overlap with eight at once, in vector instructions. Settling (src/settling.stet) then removes any overlap that's left, and lets more important names push out less important ones.
+
+On one core of a recent Xeon, the made-up map of 5,000 names and four million trials (bench/main.stet) takes 0.2 to 0.4 s and about 25 MB. It leaves off 360 names, against 693 with no annealing. A map of 100,000 takes about 10 s and 430 MB. The grid suits labels of broadly similar sizes: with one that's hundreds of times as large as the map, 5,000 names take about 6 s.
+
+## What's proved, and what's tested
+**Proved:** in any layout that `place` returns, each feature is either placed once or reported once as left off, and nothing else is in either list.
+
+**Checked on every call:** no box of one label overlaps a box of another. The check is proved to miss no overlap, and `place` panics if it finds one. That the search always passes it is only tested.
+
+**Only tested:**
+- A name is left off only if every position proposed for it is taken by a name that's at least as important.
+- Each name has the room that it asked for, beside its own feature and inside the frame.
+- The grid's scores equal those of a plain version that checks one box at a time (src/plain.tests). Whole searches with the two end in the same layout, and so does a build with real vector instructions.
+- A seed repeats its map.
+- `place` ends, refuses only invalid features, and doesn't overflow within the limits. Outside the vector loop, an overflow would panic.
