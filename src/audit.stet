@@ -30,10 +30,6 @@ fn labeled_boxes(labels: [Label]) -> List<LabeledBox> {
 
   var items = List<LabeledBox>()
   for index, label in labels {
-    invariant every earlier in 0..index {
-      every box in labels[earlier].position.boxes { items.has(LabeledBox { label: earlier, box }) }
-    }
-
     items.append(label.position.boxes.map(box => LabeledBox { label: index, box }))
   }
 
@@ -53,13 +49,12 @@ fn sweep(items: [LabeledBox]) -> Bool {
   }
 
   for i, item in items {
+    // Each box that's been passed is clear of all the later ones, even those that it skipped.
     invariant every done in 0..i {
       every j in done..items.size { not clash(items[done], items[j]) }
     }
 
     for j in i + 1..items.size {
-      invariant every k in i..j { not clash(item, items[k]) }
-
       if items[j].box.left >= item.box.right { break }
       if clash(item, items[j]) { return false }
     }

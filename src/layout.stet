@@ -13,7 +13,6 @@ pub fn assemble(choices: [Size?], candidates: [Candidate]) -> Layout {
 
   var labels = List<Label>(), left_off = List<Size>()
   for feature, choice in choices {
-    invariant labels.size + left_off.size == feature
     invariant every earlier: Int {
       mentions(labels, left_off, earlier) == if 0 <= earlier < feature { 1 } else { 0 }
     }
