@@ -36,7 +36,23 @@ pub fn Course.length(self) -> Int { @distances[@distances.size - 1] }
 pub fn Course.point_at(self, distance: Int) -> Point {
   require 0 <= distance <= @length()
 
-  next = @distances.partition_point(reached => reached < distance)
+  @point_before(@distances.partition_point(reached => reached < distance), distance)
+}
+
+// Sets each sample k to the point at `distance_of(k)`. Those distances must not fall, so that only
+// the first needs a search.
+pub inline fn Course.sample(self, edit samples: [Point], distance_of: fn(Size) -> Int) {
+  first = distance_of(0)
+  var next = @distances.partition_point(reached => reached < first)
+  for k, edit sample in samples {
+    distance = distance_of(k)
+    while @distances[next] < distance { next += 1 }
+    sample = @point_before(next, distance)
+  }
+}
+
+// `next` is the first point that's at least `distance` along.
+inline fn Course.point_before(self, next: Size, distance: Int) -> Point {
   if next == 0 { return @points[0] }
   start = @distances[next - 1]
   @points[next - 1].toward(@points[next], distance - start, @distances[next] - start)

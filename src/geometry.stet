@@ -74,6 +74,15 @@ internal fn Rect.union(self, other: Rect) -> Rect {
   }
 }
 
+internal fn Rect.moved(self, shift: Point) -> Rect {
+  Rect {
+    left: @left + shift.x,
+    top: @top + shift.y,
+    right: @right + shift.x,
+    bottom: @bottom + shift.y,
+  }
+}
+
 internal fn Rect.contains(self, other: Rect) -> Bool {
   @left <= other.left and @top <= other.top and other.right <= @right and other.bottom <= @bottom
 }

@@ -5,77 +5,105 @@
 
 import ./course { Course }
 import ./features { River }
-import ./geometry { Point, box_around }
-import ./positions { Candidate, Position, margin, max_style_penalty }
+import ./geometry { Point, Rect, box_around }
+import ./positions { margin, max_style_penalty }
+import ./spines { Spines }
 
 // These bound the work for one river, however long it or its name is.
 const max_stations = 24
 const max_pieces = 16
 
-// The name's box, cut into pieces about one and a half times as long as they're high.
-data Lettering { width: Int, height: Int, pieces: Int }
+type PieceCount = Int where 1 <= it <= max_pieces
 
+const origin = Point { x: 0, y: 0 }
+
+// The name's box, cut into pieces about one and a half times as long as they're high. It's laid
+// along one stretch of the river after another, and the arrays describe the latest.
+//
 // `samples` are points of the river, half a piece apart, with one extra beyond each end of the
 // name. `spine` is a smoother copy that lies on top of the river, with its joint i at sample
 // 2i + 1. Both run from left to right.
-data Stretch { samples: List<Point>, spine: List<Point> }
-
-table Bank | side: Int | penalty: Int {
-  upper    | -1        | 0
-  lower    | 1         | 30
+type Lettering {
+  width: Int,
+  height: Int,
+  pieces: PieceCount,
+  samples: [Point; 2 * max_pieces + 3] = [origin; 2 * max_pieces + 3],
+  spine: [Point; max_pieces + 1] = [origin; max_pieces + 1],
 }
 
-pub fn candidates(river: River, width: Int, height: Int) -> List<Candidate> {
-  lettering = Lettering { width, height, pieces: min((2 * width).ceil_div(3 * height), max_pieces) }
-  course = Course.new(river.course, detail: height)
-  clearance = river.half_width + margin(height) + height.ceil_div(2)
+// How far the spine has to move toward each bank for every piece to be clear of its part of the
+// river: `bare` to just touch the center line, and `clear` to keep its distance.
+data Lift { bare: Int, clear: Int }
 
-  var proposed = List<Candidate>()
-  for start in stations(course.length() - width, height) {
-    stretch = Stretch.new(course, start, lettering)
+const lower_bank_penalty = 30
+
+// With a frame, only the positions that are inside it are kept.
+pub fn candidates(river: River, width: Int, height: Int, frame: Rect? = none) -> Spines {
+  pieces = min((2 * width).ceil_div(3 * height), max_pieces)
+  padding = height.ceil_div(2)
+  clearance = river.half_width + margin(height) + padding
+  course = Course.new(river.course, detail: height)
+
+  // The stations are spread over the slack, which is how much longer the river is than its name.
+  slack = max(course.length() - width, 0)
+  stations = min(slack / height + 1, max_stations)
+
+  var lettering = Lettering { width, height, pieces }
+  var spines = Spines.new(pieces, padding, capacity: 2 * stations)
+  for station in 0..stations {
+    start = slack * (2 * station + 1) / (2 * stations)
+    lettering.follow(course, start)
+    spine = lettering.spine[..pieces + 1]
+    heading = chord(spine)
+    (upper, lower) = lettering.lifts(clearance)
+
+    // A name looks best where it's level and straight, hugs the river, and is near its middle.
     off_center = (2 * start + min(width, course.length()) - course.length()).abs()
-    penalty = stretch.awkwardness(height) + 40 * off_center / max(course.length(), 1)
-    for bank in Bank.all {
-      spine = stretch.spine_on(bank, clearance)
-      boxes = List.filled_by(
-        lettering.pieces,
-        i => box_around(spine[i], spine[i + 1], height.ceil_div(2)),
-      )
-      proposed.push(Candidate {
-        position: Position { boxes, spine },
-        penalty: min(penalty + bank.penalty, max_style_penalty),
-      })
+    penalty = crookedness(spine)
+      + 100 * (upper.bare + lower.bare) / height
+      + 40 * off_center / max(course.length(), 1)
+
+    var bounds = box_around(spine[0], spine[0], padding)
+    for joint in spine { bounds = bounds.union(box_around(joint, joint, padding)) }
+
+    banks = [
+      (Point { x: heading.y, y: -heading.x }.with_length(upper.clear), penalty),
+      (
+        Point { x: -heading.y, y: heading.x }.with_length(lower.clear),
+        penalty + lower_bank_penalty,
+      ),
+    ]
+
+    for (shift, total) in banks {
+      if frame is some(page) and not page.contains(bounds.moved(shift)) { continue }
+      spines.push(spine, shift, min(total, max_style_penalty))
     }
   }
 
-  proposed
+  spines
 }
 
-// Returns the distances along the river at which the name could start. `slack` is how much longer
-// the river is than its name.
-fn stations(slack: Int, height: Int) -> List<Int> {
-  if slack <= 0 { return [0] }
-  count = min(slack / height + 1, max_stations)
-  List.filled_by(count, i => slack * (2 * i + 1) / (2 * count))
-}
+// Lays the name on the river, from `start` along its course. The spine is straight where the river
+// is too short or too winding for a name to follow.
+fn Lettering.follow(edit self, course: Course, start: Int) {
+  edit samples = @samples[..2 * @pieces + 3]
+  edit spine = @spine[..@pieces + 1]
+  span = min(@width, course.length())
+  course.sample(
+    edit samples,
+    k => (start + span * (k - 1) / (2 * @pieces)).clamp(0, course.length()),
+  )
 
-// The spine is straight where the river is too short or too winding for a name to follow.
-fn Stretch.new(course: Course, start: Int, lettering: Lettering) -> Stretch {
-  span = min(lettering.width, course.length())
-  intervals = 2 * lettering.pieces
-  var samples = List.filled_by(intervals + 3, k => {
-    course.point_at((start + span * (k - 1) / intervals).clamp(0, course.length()))
-  })
+  piece_length = @width.ceil_div(@pieces)
+  if span < @width or not curve(edit spine, samples, piece_length) {
+    direction = if chord(samples) == origin { Point { x: 1, y: 0 } } else { chord(samples) }
+    step = direction.with_length(piece_length)
+    for i, edit joint in spine { joint = Point { x: i * step.x, y: i * step.y } }
+  }
 
-  piece_length = lettering.width.ceil_div(lettering.pieces)
-  curve = if span == lettering.width { curved_steps(samples, piece_length) } else { none }
-  steps = curve else straight_steps(samples, piece_length)
-
-  var path: List<Point> = [Point { x: 0, y: 0 }]
-  for i, step in steps { path.push(path[i].plus(step)) }
-  middle = path[lettering.pieces / 2].toward(path[(lettering.pieces + 1) / 2], 1, 2)
-  shift = samples[lettering.pieces + 1].minus(middle)
-  var spine = path.map(point => point.plus(shift))
+  middle = spine[@pieces / 2].toward(spine[(@pieces + 1) / 2], 1, 2)
+  shift = samples[@pieces + 1].minus(middle)
+  for edit joint in spine { joint = joint.plus(shift) }
 
   // An upright name reads from the bottom to the top.
   heading = chord(spine)
@@ -83,29 +111,29 @@ fn Stretch.new(course: Course, start: Int, lettering: Lettering) -> Stretch {
     samples.reverse()
     spine.reverse()
   }
-
-  Stretch { samples, spine }
 }
 
-// Returns a vector for each piece, or none if the bends would make the name hard to read. Each
-// takes its direction from a little more of the river than it covers, which evens out ripples.
-fn curved_steps(samples: [Point], piece_length: Int) -> List<Point>? {
-  var steps = List<Point>(), heading = Point { x: 0, y: 0 }
-  for k in 0..samples.size - 4 by 2 {
-    direction = samples[k + 4].minus(samples[k])
-    if direction.length() == 0 { return none }
+// Draws a spine from the origin, or returns false if its bends would make the name hard to read.
+// Each piece takes its direction from a little more of the river than it covers, which evens out
+// ripples.
+fn curve(edit spine: [Point], samples: [Point], piece_length: Int) -> Bool {
+  spine[0] = origin
+  var previous = origin
+  for i in 0..spine.size - 1 {
+    direction = samples[2 * i + 4].minus(samples[2 * i])
+    if direction == origin { return false }
     step = direction.with_length(piece_length)
-    if steps.last() is some(previous) and not is_gentle_turn(previous, step) { return none }
-    steps.push(step)
-    heading = heading.plus(step)
+    if i > 0 and not is_gentle_turn(previous, step) { return false }
+    spine[i + 1] = spine[i].plus(step)
+    previous = step
   }
 
-  if steps.all(step => is_gentle_turn(heading, step)) { steps } else { none }
-}
+  heading = chord(spine)
+  for i in 1..spine.size {
+    if not is_gentle_turn(heading, spine[i].minus(spine[i - 1])) { return false }
+  }
 
-fn straight_steps(samples: [Point], piece_length: Int) -> List<Point> {
-  direction = if chord(samples).length() == 0 { Point { x: 1, y: 0 } } else { chord(samples) }
-  List.filled(samples.size / 2 - 1, direction.with_length(piece_length))
+  true
 }
 
 // A gentle turn is less than about 37 degrees.
@@ -113,42 +141,50 @@ fn is_gentle_turn(from: Point, to: Point) -> Bool { 4 * from.cross(to).abs() < 3
 
 fn chord(path: [Point]) -> Point { path[path.size - 1].minus(path[0]) }
 
-// Returns how far the spine has to move toward a bank for each piece to be `clearance` away from
-// its part of the river. A piece that slants needs a longer move to get as clear.
-fn Stretch.lift(self, bank: Bank, clearance: Int) -> Int {
-  heading = chord(@spine)
-  var needed = clearance
-  for i in 0..@spine.size - 1 {
+// Returns the lifts toward the upper bank and the lower one. Only the sample that's farthest out on
+// each side of a piece matters.
+fn Lettering.lifts(self, clearance: Int) -> (Lift, Lift) {
+  heading = chord(@spine[..@pieces + 1])
+  heading_length = heading.length()
+  var upper = Lift { bare: 0, clear: clearance }, lower = upper
+  for i in 0..@pieces {
     step = @spine[i + 1].minus(@spine[i])
 
     // Inside a bend, the move carries the name's ends past its own stretch of the river.
     first = if i == 0 { 0 } else { 2 * i + 1 }
-    end = if i == @spine.size - 2 { @samples.size } else { 2 * i + 4 }
+    end = if i == @pieces - 1 { 2 * i + 5 } else { 2 * i + 4 }
+    var least = Int.max_value(), most = Int.min_value()
     for sample in @samples[first..end] {
-      shortfall = clearance * step.length() + bank.side * step.cross(sample.minus(@spine[i]))
-      needed = max(needed, Int(i128(shortfall) * heading.length() / heading.dot(step)))
+      side = step.cross(sample.minus(@spine[i]))
+      (least, most) = (min(least, side), max(most, side))
     }
+
+    // A piece that slants needs a longer move to get as clear.
+    (room, slant) = (clearance * step.length(), heading.dot(step))
+    upper.bare = max(upper.bare, scaled(-least, heading_length, slant))
+    upper.clear = max(upper.clear, scaled(room - least, heading_length, slant))
+    lower.bare = max(lower.bare, scaled(most, heading_length, slant))
+    lower.clear = max(lower.clear, scaled(room + most, heading_length, slant))
   }
 
-  needed
+  (upper, lower)
 }
 
-fn Stretch.spine_on(self, bank: Bank, clearance: Int) -> List<Point> {
-  heading = chord(@spine)
-  outward = Point { x: -heading.y * bank.side, y: heading.x * bank.side }
-  shift = outward.with_length(@lift(bank, clearance))
-  @spine.map(point => point.plus(shift))
+// Returns `amount * times / over`. Dividing an i128 is slow, and only huge names need it.
+inline fn scaled(amount: Int, times: Int, over: Int) -> Int {
+  if amount.checked_mul(times) is some(product) { return product / over }
+  Int(i128(amount) * times / over)
 }
 
-// A name looks best where it's level and straight, and hugs the river.
-fn Stretch.awkwardness(self, height: Int) -> Int {
-  heading = chord(@spine)
+// Returns the penalty for a spine's slope and its bends.
+fn crookedness(spine: [Point]) -> Int {
+  heading = chord(spine)
   var penalty = 50 * heading.y.abs() / heading.length()
-  for i in 2..@spine.size {
-    before = @spine[i - 1].minus(@spine[i - 2])
-    after = @spine[i].minus(@spine[i - 1])
+  for i in 2..spine.size {
+    before = spine[i - 1].minus(spine[i - 2])
+    after = spine[i].minus(spine[i - 1])
     penalty += 40 * before.cross(after).abs() / before.dot(after)
   }
 
-  penalty + 100 * (@lift(:upper, 0) + @lift(:lower, 0)) / height
+  penalty
 }

@@ -1,4 +1,6 @@
-import ./geometry { Rect }
+import random
+import ./plain_rivers
+import ./positions { Candidate }
 
 type AnyCoordinate = Int where -1_000_000_000 <= it <= 1_000_000_000
 type AnySize = Int where 1 <= it <= 1_000_000
@@ -7,12 +9,20 @@ fn river_through(points: [(Int, Int)], half_width: Int = 1) -> River {
   River { course: points.map(((x, y)) => Point { x, y }), half_width }
 }
 
+fn proposals(river: River, width: Int, height: Int, frame: Rect? = none) -> List<Candidate> {
+  spines = candidates(river, width, height, frame)
+  List.filled_by(spines.count(), i => Candidate {
+    position: spines.position(i),
+    penalty: spines.penalties[i],
+  })
+}
+
 fn spine_of(candidate: Candidate) -> List<Point> {
   candidate.position.spine else panic("a river's name has a spine")
 }
 
 fn best_spine(river: River, width: Int, height: Int) -> List<Point> {
-  spine_of(candidates(river, width, height).min_by(it => it.penalty) else panic("no candidates"))
+  spine_of(proposals(river, width, height).min_by(it => it.penalty) else panic("no candidates"))
 }
 
 // Measures in floats, to be independent of the package's own geometry.
@@ -51,7 +61,7 @@ test "an upright name reads upward" {
 test "a name curves with the river, close to it but clear of it" {
   arc = List.filled_by(61, i => (5 * i, (i - 30).pow(2) / 8))
   river = river_through(arc)
-  for candidate in candidates(river, 120, 12) {
+  for candidate in proposals(river, 120, 12) {
     spine = spine_of(candidate)
     expect spine[1].minus(spine[0]) != spine[7].minus(spine[6])
     for point in spine { expect 7.0 <= distance_to(point, river) <= 16.0 }
@@ -64,7 +74,7 @@ test "a name is straight beside a hairpin bend" {
 }
 
 test "a name overhangs a river that's shorter than it" {
-  above = candidates(river_through([(0, 0), (10, 0)]), 36, 12)[0]
+  above = proposals(river_through([(0, 0), (10, 0)]), 36, 12)[0]
   expect above.position.boxes == [
     Rect { left: -19, top: -15, right: 11, bottom: -3 },
     Rect { left: -1, top: -15, right: 29, bottom: -3 },
@@ -72,7 +82,8 @@ test "a name overhangs a river that's shorter than it" {
 }
 
 fn expect_room_for_the_name(river: River, width: Int, height: Int) {
-  proposed = candidates(river, width, height)
+  proposed = proposals(river, width, height)
+  expect proposed == plain_rivers.candidates(river, width, height)
   expect proposed.size >= 2
   for candidate in proposed {
     expect 0 <= candidate.penalty <= max_style_penalty
@@ -115,4 +126,22 @@ test "any river within the limits has positions with room for its name" (
 ) {
   points = ([first].list() + rest).map(((x, y)) => (Int(x), Int(y)))
   expect_room_for_the_name(river_through(points, half_width), width, height)
+}
+
+test "a winding river has the plain version's positions that are inside the frame" (seed: Int) {
+  var rng = random.new(seed), course: List<Point> = [origin], angle = rng.float() * 7.0
+  scale = [1, 10, 10_000][rng.below(3)]
+  for i in 0..rng.below(100) {
+    angle += 0.6 * (rng.float() - 0.5)
+    x = (F64(8 * scale) * angle.cos()).to_int_clamped(-80_000, 80_000)
+    y = (F64(8 * scale) * angle.sin()).to_int_clamped(-80_000, 80_000)
+    course.push(course[i].plus(Point { x, y }))
+  }
+
+  river = River { course, half_width: rng.below(3 * scale) }
+  (width, height) = (rng.between(1, 100 * scale), rng.between(1, 20 * scale))
+  frame = box_around(origin, origin, rng.below(400 * scale))
+  expect proposals(river, width, height, frame)
+    == plain_rivers.candidates(river, width, height)
+      .filter(candidate => { candidate.position.boxes.all(box => frame.contains(box)) })
 }

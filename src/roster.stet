@@ -68,7 +68,13 @@ fn propose(feature: Feature, frame: Rect?) -> List<Candidate> {
 fn around(shape: Shape, width: Int, height: Int) -> List<Candidate> {
   match shape {
     :town(town) => towns.candidates(town, width, height)
-    :river(river) => rivers.candidates(river, width, height)
+    :river(river) => {
+      spines = rivers.candidates(river, width, height)
+      List.filled_by(spines.count(), i => Candidate {
+        position: spines.position(i),
+        penalty: spines.penalties[i],
+      })
+    }
   }
 }
 
