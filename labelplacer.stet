@@ -48,11 +48,11 @@ pub fn place(features: [Feature], options: Options = Options {}) -> Layout fails
 
   input.validate(features)
   roster = Roster.new(features, options.frame)
-  var draft = Draft.new(Grid.new(roster.footprints()), features.size)
+  var draft = Draft.new(roster, footprints => Grid.new(footprints))
   anneal(edit draft, roster, options.trials_per_name, options.seed)
   settle(edit draft, roster)
 
-  layout = output.assemble(draft.choices, roster.candidates)
+  layout = output.assemble(features.size, roster, draft.choices)
   if not audit.has_no_overlap(layout.labels) { panic("a settled layout has names that overlap") }
   layout
 }

@@ -1,5 +1,7 @@
 import ./src/maps { random_map, town_at }
 import ./src/plain { collide }
+import ./src/plain_roster
+import ./src/plain_search { plain_place }
 
 // Checks a layout against the rules in NOTES.md, in the slow and obvious way.
 fn expect_rules(features: [Feature], layout: Layout, frame: Rect? = none) {
@@ -13,7 +15,7 @@ fn expect_rules(features: [Feature], layout: Layout, frame: Rect? = none) {
   expect placed.is_sorted() and layout.left_off.is_sorted()
   expect (placed + layout.left_off).sorted() == List.filled_by(features.size, index => index)
 
-  roster = Roster.new(features, frame)
+  roster = plain_roster.Roster.new(features, frame)
   for label in layout.labels {
     name = roster.names[label.feature]
     expect roster.candidates[name.first..name.end].any(own => own.position == label.position)
@@ -69,7 +71,9 @@ test "an invalid feature is refused" {
 
 test "the rules hold on maps from sparse to packed" (seed: Int, crowding: u8, trials: u8) {
   features = random_map(seed, count: 30, side: 2 * (256 - Int(crowding)))
-  expect_rules(features, place(features, Options { seed, trials_per_name: trials }))
+  layout = place(features, Options { seed, trials_per_name: trials })
+  expect_rules(features, layout)
+  expect layout == plain_place(features, seed, trials)
 }
 
 test "the rules hold for the largest and smallest labels at the ends of the range" {
@@ -100,6 +104,7 @@ test "the rules hold in a frame, and no name crosses it" (seed: Int, right: u8, 
   frame = Rect { left: 20, top: 30, right, bottom }
   layout = place(features, Options { seed, trials_per_name: 40, frame })
   expect_rules(features, layout, frame)
+  expect layout == plain_place(features, seed, 40, frame)
   for label in layout.labels {
     for box in label.position.boxes {
       expect box.left >= 20 and box.top >= 30 and box.right <= right and box.bottom <= bottom
@@ -155,5 +160,7 @@ test "the rules hold for any features within the limits" (
   seed: Int,
 ) {
   features = drawn.map(it => it.feature())
-  expect_rules(features, place(features, Options { seed, trials_per_name: 20, frame }), frame)
+  layout = place(features, Options { seed, trials_per_name: 20, frame })
+  expect_rules(features, layout, frame)
+  expect layout == plain_place(features, seed, 20, frame)
 }

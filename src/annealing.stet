@@ -6,7 +6,7 @@
 // could differ from one machine to another.
 
 import random
-import ./board { Board }
+import ./board { Board, Overlap }
 import ./draft { Draft }
 import ./roster { Roster }
 
@@ -25,25 +25,28 @@ pub fn anneal<B: Board + Owned>(
   trials_per_name: Size,
   seed: Int,
 ) {
-  scorer = Scorer.new(roster)
+  area_shift = roster.area_shift()
   var rng = random.new(seed)
   for done in 0..trials_per_name by trials_per_visit {
     heat = temperature(done, trials_per_name)
     trials = min(trials_per_visit, trials_per_name - done)
-    for index in roster.tour {
-      name = roster.names[index]
-      start = draft.choices[index]
-      var choice = start
-      var score = if start is some(at) { scorer.score(draft.board, at) } else { Int(name.worth) }
+    for index, name in roster.names {
+      penalties = roster.penalties(index)
+      start = Int(draft.choices[index])
+      var choice = start, score = Int(name.worth)
+      if start < name.count {
+        score = penalties[start] + cost(draft.overlap(index, start), area_shift)
+      }
+
       for _ in 0..trials {
         bits = rng.next()
         limit = score + allowed_rise(u32.wrap(bits), heat)
-        trial = name.first + pick(u32(bits >> 32), name.end - name.first + 1)
-        if trial == name.end {
-          if name.worth <= limit { (choice, score) = (none, name.worth) }
-        } else if scorer.penalties[trial] <= limit {
+        trial = pick(u32(bits >> 32), Int(name.count) + 1)
+        if trial == name.count {
+          if name.worth <= limit { (choice, score) = (trial, name.worth) }
+        } else if penalties[trial] <= limit {
           // A position whose penalty alone is too high is refused without being measured.
-          trial_score = scorer.score(draft.board, trial)
+          trial_score = penalties[trial] + cost(draft.overlap(index, trial), area_shift)
           if trial_score <= limit { (choice, score) = (trial, trial_score) }
         }
       }
@@ -53,30 +56,11 @@ pub fn anneal<B: Board + Owned>(
   }
 }
 
-// `penalties` is a compact copy of the candidates'. Shifting an area by `area_shift` makes an
-// average box cost 64 to 127, whatever the map's units are.
-type Scorer { penalties: List<u16>, area_shift: Int }
-
-fn Scorer.new(roster: Roster) -> Scorer {
-  var total_area: i128 = 0, boxes = 0
-  for candidate in roster.candidates {
-    for box in candidate.position.boxes { total_area += box.width() * box.height() }
-    boxes += candidate.position.boxes.size
-  }
-
-  average_area = if boxes == 0 { 0 } else { u64(total_area / boxes) }
-  Scorer {
-    penalties: roster.candidates.map(candidate => u16(candidate.penalty)),
-    area_shift: max(0, average_area.bit_width() - 7),
-  }
-}
-
 // A collision costs its stakes, so that an important name can always push in at the price of the
 // lesser one that it covers. Its area adds a slope, which leads names to slide apart. With area
 // alone, the search ends with many slivers of overlap, and each of those loses a name.
-inline fn Scorer.score<B: Board>(self, board: B, candidate: Size) -> Int {
-  overlap = board.overlap(candidate)
-  @penalties[candidate] + overlap.stakes + (overlap.area >> @area_shift)
+inline fn cost(overlap: Overlap, area_shift: Int) -> Int {
+  overlap.stakes + (overlap.area >> area_shift)
 }
 
 // The temperature halves at even intervals, and falls in a straight line within each.

@@ -1,10 +1,16 @@
 import ./grid { Grid }
+import ./layout { assemble }
 import ./maps { random_map }
 import ./plain { PlainBoard }
 import ./settling { settle }
 
-fn search<B: Board + Owned>(take board: B, roster: Roster, trials: Size, seed: Int) -> List<Size?> {
-  var draft = Draft.new(board, roster.names.size)
+fn search<B: Board + Owned>(
+  take start: Draft<B>,
+  roster: Roster,
+  trials: Size,
+  seed: Int,
+) -> List<u8> {
+  var draft = start
   anneal(edit draft, roster, trials, seed)
   settle(edit draft, roster)
   draft.choices
@@ -26,15 +32,17 @@ expect pick(0, 17) == 0 and pick(0x8000_0000, 17) == 8 and pick(0xffff_ffff, 17)
 
 test "a search with the plain board ends in the very same layout" (seed: Int, crowding: u8) {
   roster = Roster.new(random_map(seed, count: 25, side: 256 - Int(crowding)))
-  footprints = roster.footprints()
-  expect search(Grid.new(footprints), roster, 60, seed)
-    == search(PlainBoard.new(footprints), roster, 60, seed)
+  expect search(Draft.new(roster, it => Grid.new(it)), roster, 60, seed)
+    == search(Draft.new(roster, it => PlainBoard.new(it)), roster, 60, seed)
 }
 
 test "annealing leaves off less than half as many names as settling alone" {
   roster = Roster.new(random_map(seed: each(1, 2, 3), count: 300, side: 650))
-  footprints = roster.footprints()
-  without = search(Grid.new(footprints), roster, 0, 1).count(choice => choice is none)
-  annealed = search(Grid.new(footprints), roster, 800, 1).count(choice => choice is none)
+  without = left_off(roster, search(Draft.new(roster, it => Grid.new(it)), roster, 0, 1))
+  annealed = left_off(roster, search(Draft.new(roster, it => Grid.new(it)), roster, 800, 1))
   expect 2 * annealed < without
+}
+
+fn left_off(roster: Roster, choices: [u8]) -> Int {
+  assemble(choices.size, roster, choices).left_off.size
 }

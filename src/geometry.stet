@@ -83,6 +83,11 @@ internal fn Rect.moved(self, shift: Point) -> Rect {
   }
 }
 
+// A point on any of the four edges counts.
+internal fn Rect.reaches(self, point: Point) -> Bool {
+  @left <= point.x <= @right and @top <= point.y <= @bottom
+}
+
 internal fn Rect.contains(self, other: Rect) -> Bool {
   @left <= other.left and @top <= other.top and other.right <= @right and other.bottom <= @bottom
 }

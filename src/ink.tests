@@ -1,8 +1,8 @@
 import ./features { River, Town }
 import ./maps { town_at }
+import ./plain { town_candidates }
 import ./positions { max_style_penalty }
 import ./roster { least_worth }
-import ./towns
 
 expect max_style_penalty < min(dot_penalty, river_penalty)
 expect max_style_penalty + dot_penalty + river_penalty < least_worth
@@ -45,7 +45,7 @@ test "a town's name never pays for its own dot" (radius: u8, width: u8, height: 
   town = Town { center: Point { x: 0, y: 0 }, radius }
   feature = Feature { shape: :town(town), width: Int(width) + 1, height: Int(height) + 1 }
   ink = Ink.new([feature])
-  for candidate in towns.candidates(town, feature.width, feature.height) {
+  for candidate in town_candidates(town, feature.width, feature.height) {
     expect ink.penalty(candidate.position, feature.height) == 0
   }
 }

@@ -1,25 +1,29 @@
 // The finished layout, as the caller gets it.
 
-import ./positions { Candidate, Position }
+import ./positions { Position }
+import ./roster { Roster }
 
 // Features are named by their indexes in the caller's list, and both lists are in that order.
 pub data Layout { labels: List<Label>, left_off: List<Size> }
 
 pub data Label { feature: Size, position: Position }
 
-// `choices` has an index in `candidates` for each feature that's placed.
-pub fn assemble(choices: [Size?], candidates: [Candidate]) -> Layout {
-  claim result.accounts_for(choices.size)
+// `choices` has the choice of each name in the roster.
+pub fn assemble(feature_count: Size, roster: Roster, choices: [u8]) -> Layout {
+  claim result.accounts_for(feature_count)
 
   var labels = List<Label>(), left_off = List<Size>()
-  for feature, choice in choices {
+  labels.reserve(feature_count)
+  for feature in 0..feature_count {
     invariant every earlier: Int {
       mentions(labels, left_off, earlier) == if 0 <= earlier < feature { 1 } else { 0 }
     }
 
-    match choice {
-      some(index) => labels.push(Label { feature, position: candidates[index].position })
-      none => left_off.push(feature)
+    name = roster.name_of[feature]
+    if choices[name] == roster.names[name].count {
+      left_off.push(feature)
+    } else {
+      labels.push(Label { feature, position: roster.position(name, choices[name]) })
     }
   }
 

@@ -3,7 +3,8 @@
 import ./course { Course }
 import ./features { River }
 import ./geometry { Point, box_around }
-import ./positions { Candidate, Position, margin, max_style_penalty }
+import ./plain { Candidate }
+import ./positions { Position, margin, max_style_penalty }
 
 // These bound the work for one river, however long it or its name is.
 const max_stations = 24

@@ -12,10 +12,8 @@ pub data Position {
   spine: List<Point>? = none,
 }
 
-// A lower `penalty` looks better. It doesn't depend on where the other names are.
-pub data Candidate { position: Position, penalty: Int }
-
-// The most that a position loses for where it lies around its own feature.
+// The most that a position loses for where it lies around its own feature. A lower penalty looks
+// better, and doesn't depend on where the other names are.
 pub const max_style_penalty = 250
 
 // The white space between a name of this height and its own dot or river.

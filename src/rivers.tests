@@ -1,6 +1,6 @@
 import random
+import ./plain { Candidate }
 import ./plain_rivers
-import ./positions { Candidate }
 
 type AnyCoordinate = Int where -1_000_000_000 <= it <= 1_000_000_000
 type AnySize = Int where 1 <= it <= 1_000_000

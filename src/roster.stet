@@ -1,53 +1,103 @@
 // The problem that the search solves: every name, its worth and the positions that it could take.
 
-import ./board { Footprint }
 import ./features { Feature, Shape }
 import ./framing { visible_part }
 import ./geometry { Point, Rect }
 import ./ink { Ink }
-import ./positions { Candidate }
+import ./packed { lanes }
+import ./positions { Position }
 import ./rivers
-import ./towns
+import ./spines { Spines }
+import ./stencils { Stencil, Stencils }
 
 // The least worth is above any penalty, so no name is left off for its looks.
 pub const least_worth = 1000
 const worth_range = 3000
 
-// `names` is in the order of the features. A candidate's index is also its footprint's.
+// A name is known by its index in `names`. That's the order in which the search visits them, and
+// most come just after a neighbor, so that what a visit needs is usually in the cache.
 //
-// `tour` lists the names so that most come just after a neighbor. The candidates are stored in that
-// order, and the search follows it, so that the cells that it needs are usually in the cache.
-pub data Roster { names: List<Name>, candidates: List<Candidate>, tour: List<Size> }
+// `name_of` has each feature's name. `by_importance` starts with the most important name, and ties
+// are in the order of the features.
+pub data Roster {
+  names: List<Name>,
+  stencils: List<Stencil>,
+  rivers: List<Spines>,
+  name_of: List<u32>,
+  by_importance: List<u32>,
+}
 
-// `worth` is what leaving the name off costs. Its candidates are `candidates[first..end]`.
-pub data Name { importance: Int, worth: u16, first: Size = 0, end: Size = 0 }
+// A name has `count` positions. Its *choice* is one of their indexes, or `count` if it's left off.
+//
+// `shape` is an index in the roster's `rivers`, or for a town, in its `stencils`. A town's dot is
+// at `x` and `y`, and its penalties are here. `rank` is how many names are less important, and
+// `worth` is what leaving this one off costs.
+pub data Name {
+  penalties: [u16; lanes] = [0; lanes],
+  x: i32 = 0,
+  y: i32 = 0,
+  shape: u32 = 0,
+  rank: u32 = 0,
+  worth: u16 = 0,
+  count: u8 = 0,
+  is_river: Bool = false,
+}
 
 // The features must have been validated.
 pub fn Roster.new(features: [Feature], frame: Rect? = none) -> Roster {
-  importances = features.map(feature => feature.importance).sorted()
   ink = Ink.new(features)
+  tour = order_by(features, feature => location(feature.shape).z_order())
 
-  var tour = List.filled_by(features.size, index => Size(index))
-  tour.sort_by_int(index => location(features[index].shape).z_order())
-
-  var candidates = List<Candidate>()
-  var names = features.map(feature => Name {
-    importance: feature.importance,
-    worth: worth(feature.importance, importances),
-  })
-
+  var names = List<Name>(), stencils = Stencils.new(), spines = List<Spines>()
+  var name_of = List.filled(features.size, u32(0))
+  names.reserve(features.size)
   for index in tour {
     feature = features[index]
-    names[index].first = candidates.size
-    for candidate in take propose(feature, frame) {
-      penalty = candidate.penalty + ink.penalty(candidate.position, feature.height)
-      candidates.push(Candidate { ..candidate, penalty })
+    name_of[index] = u32(names.size)
+    match feature.shape {
+      :town(town) => {
+        shape = stencils.index_for(town, feature.width, feature.height, frame)
+        stencil = stencils.list[shape]
+        (x, y) = (i32(town.center.x), i32(town.center.y))
+        names.push(Name { penalties: stencil.penalties, x, y, shape, count: stencil.count })
+      }
+      :river(_) => {
+        proposed = river_positions(feature, frame)
+        names.push(Name { shape: u32(spines.size), count: u8(proposed.count()), is_river: true })
+        spines.push(proposed)
+      }
     }
-
-    names[index].end = candidates.size
   }
 
-  Roster { names, candidates, tour }
+  by_importance = rank(edit names, features, name_of)
+  var roster = Roster {
+    names,
+    stencils: take stencils.list,
+    rivers: spines,
+    name_of,
+    by_importance,
+  }
+
+  for name, index in tour {
+    for position in 0..roster.names[name].count {
+      penalty = u16(ink.penalty(roster.position(name, position), features[index].height))
+      if roster.names[name].is_river {
+        roster.rivers[roster.names[name].shape].penalties[position] += penalty
+      } else {
+        roster.names[name].penalties[position] += penalty
+      }
+    }
+  }
+
+  roster
+}
+
+// Returns the features' indexes, with ties in their own order.
+inline fn order_by(features: [Feature], key: fn(Feature) -> Int) -> List<u32> {
+  keys = features.map(key)
+  var order = List.filled_by(features.size, index => u32(index))
+  order.sort_by_int(index => keys[index])
+  order
 }
 
 fn location(shape: Shape) -> Point {
@@ -57,45 +107,66 @@ fn location(shape: Shape) -> Point {
   }
 }
 
-fn propose(feature: Feature, frame: Rect?) -> List<Candidate> {
-  page = frame else return around(feature.shape, feature.width, feature.height)
-  shape = visible_part(feature.shape, page) else return []
-  var proposed = around(shape, feature.width, feature.height)
-  proposed.retain(candidate => candidate.position.boxes.all(box => page.contains(box)))
-  proposed
-}
-
-fn around(shape: Shape, width: Int, height: Int) -> List<Candidate> {
-  match shape {
-    :town(town) => towns.candidates(town, width, height)
-    :river(river) => {
-      spines = rivers.candidates(river, width, height)
-      List.filled_by(spines.count(), i => Candidate {
-        position: spines.position(i),
-        penalty: spines.penalties[i],
-      })
-    }
+fn river_positions(feature: Feature, frame: Rect?) -> Spines {
+  visible = if frame is some(page) { visible_part(feature.shape, page) } else { feature.shape }
+  if visible is some(:river(river)) {
+    return rivers.candidates(river, feature.width, feature.height, frame)
   }
+
+  Spines.new(pieces: 1, padding: 0, capacity: 0)
 }
 
+// Sets each name's rank and worth, and returns the names from the most important to the least.
 // Worth goes by rank, so that importance can be on any scale, from a class to a population.
-fn worth(importance: Int, sorted_importances: [Int]) -> u16 {
-  outranked = sorted_importances.partition_point(other => other < importance)
-  u16(least_worth + worth_range * outranked / sorted_importances.size)
-}
-
-pub fn Roster.footprints(self) -> List<Footprint> {
-  var footprints = List<Footprint>()
-  for label in @tour {
-    name = @names[label]
-    for index in name.first..name.end {
-      footprints.push(Footprint {
-        label,
-        worth: name.worth,
-        boxes: @candidates[index].position.boxes,
-      })
+fn rank(edit names: [Name], features: [Feature], name_of: [u32]) -> List<u32> {
+  // Flipping the bits reverses the order, and can't overflow as a minus sign could.
+  var order = order_by(features, feature => ~feature.importance)
+  var outranked = 0, importance = Int.min_value()
+  for i in reverse 0..order.size {
+    if features[order[i]].importance > importance {
+      (outranked, importance) = (order.size - 1 - i, features[order[i]].importance)
     }
+
+    order[i] = name_of[order[i]]
+    names[order[i]].rank = u32(outranked)
+    names[order[i]].worth = u16(least_worth + worth_range * outranked / order.size)
   }
 
-  footprints
+  order
+}
+
+pub inline fn Roster.penalties(self, name: Size) -> [u16] {
+  entry = @names[name]
+  if entry.is_river { @rivers[entry.shape].penalties[..] } else { entry.penalties[..entry.count] }
+}
+
+pub fn Roster.position(self, name: Size, position: Size) -> Position {
+  entry = @names[name]
+  if entry.is_river { return @rivers[entry.shape].position(position) }
+  Position { boxes: [@stencils[entry.shape].box(position).moved(Point { x: entry.x, y: entry.y })] }
+}
+
+// Returns how far to shift an area so that an average box costs 64 to 127, whatever the map's units
+// are.
+pub fn Roster.area_shift(self) -> Int {
+  var total_area: i128 = 0, boxes = 0
+  for name in @names {
+    if name.is_river { continue }
+    stencil = @stencils[name.shape]
+    total_area += Int(stencil.width) * stencil.height * name.count
+    boxes += name.count
+  }
+
+  for spines in @rivers {
+    for position in 0..spines.count() {
+      for piece in 0..spines.pieces {
+        box = spines.box(position, piece).rect()
+        total_area += box.width() * box.height()
+      }
+    }
+
+    boxes += spines.count() * spines.pieces
+  }
+
+  if boxes == 0 { 0 } else { max(0, u64(total_area / boxes).bit_width() - 7) }
 }

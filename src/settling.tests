@@ -3,45 +3,42 @@ import ./grid { Grid }
 import ./maps { random_map, town_at }
 import ./plain { collide }
 
-fn empty_draft(roster: Roster) -> Draft<Grid> {
-  Draft.new(Grid.new(roster.footprints()), roster.names.size)
-}
+fn empty_draft(roster: Roster) -> Draft<Grid> { Draft.new(roster, it => Grid.new(it)) }
 
-// Returns the importance of each other name that's in a candidate's way.
-fn obstacles(choices: [Size?], roster: Roster, name: Size, candidate: Size) -> List<Int> {
-  boxes = roster.candidates[candidate].position.boxes
-  var importances = List<Int>()
+// Returns the rank of each other name that's in a position's way.
+fn ranks_in_the_way(choices: [u8], roster: Roster, name: Size, position: Size) -> List<u32> {
+  boxes = roster.position(name, position).boxes
+  var ranks = List<u32>()
   for other, choice in choices {
     if other != name
-        and choice is some(theirs)
-        and collide(boxes, roster.candidates[theirs].position.boxes) {
-      importances.push(roster.names[other].importance)
+        and choice < roster.names[other].count
+        and collide(boxes, roster.position(other, choice).boxes) {
+      ranks.push(roster.names[other].rank)
     }
   }
 
-  importances
+  ranks
 }
 
 test "any draft settles into a layout that keeps the rules" (seed: Int, crowding: u8) {
   roster = Roster.new(random_map(seed, count: 25, side: 256 - Int(crowding)))
   var draft = empty_draft(roster), rng = random.new(seed)
   for index, name in roster.names {
-    if rng.below(4) > 0 { draft.choose(index, rng.between(name.first, name.end - 1)) }
+    if rng.below(4) > 0 { draft.choose(index, rng.below(name.count)) }
   }
 
   settle(edit draft, roster)
 
   for index, name in roster.names {
-    for candidate in name.first..name.end {
-      in_the_way = obstacles(draft.choices, roster, index, candidate)
-      if draft.choices[index] is some(choice) {
-        expect name.first <= choice < name.end
-        if candidate == choice { expect in_the_way.is_empty() }
-        if in_the_way.is_empty() {
-          expect roster.candidates[candidate].penalty >= roster.candidates[choice].penalty
-        }
+    (choice, penalties) = (draft.choices[index], roster.penalties(index))
+    expect choice <= name.count
+    for position in 0..name.count {
+      in_the_way = ranks_in_the_way(draft.choices, roster, index, position)
+      if choice < name.count {
+        if position == choice { expect in_the_way.is_empty() }
+        if in_the_way.is_empty() { expect penalties[position] >= penalties[choice] }
       } else {
-        expect in_the_way.any(importance => importance >= name.importance)
+        expect in_the_way.any(rank => rank >= name.rank)
       }
     }
   }
@@ -53,10 +50,10 @@ test "an important name pushes its way into a full map" {
   roster = Roster.new(features)
 
   var draft = empty_draft(roster)
-  for name, corner in [0, 2, 5, 8] { draft.choose(name, roster.names[name].first + corner) }
-  expect cheapest_way_in(draft.board, roster, 4) is none
+  for name, corner in [0, 2, 5, 8] { draft.choose(name, corner) }
+  expect cheapest_way_in(draft, roster, 4) is none
 
   settle(edit draft, roster)
-  expect draft.choices[12] is not none
-  expect draft.choices.count(choice => choice is not none) == 4
+  expect draft.choices[12] < 16
+  expect draft.choices.count(choice => choice < 16) == 4
 }

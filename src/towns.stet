@@ -2,7 +2,7 @@
 
 import ./features { Town }
 import ./geometry { Rect }
-import ./positions { Candidate, Position, margin }
+import ./positions { margin }
 
 // Where a box lies along one axis: wholly before or after the dot, or level with it.
 type Alignment = before | mostly_before | centered | mostly_after | after
@@ -27,7 +27,8 @@ table Spot    | across: Alignment | down: Alignment | penalty: Int {
   below_left  | :mostly_before    | :after          | 180
 }
 
-pub fn candidates(town: Town, width: Int, height: Int) -> List<Candidate> {
+// Returns each position's box and its penalty.
+pub fn spots(town: Town, width: Int, height: Int) -> List<(Rect, Int)> {
   clearance = town.radius + margin(height)
 
   // A corner that's 5/7 of the clearance away on each axis is just over the clearance away in all.
@@ -37,8 +38,7 @@ pub fn candidates(town: Town, width: Int, height: Int) -> List<Candidate> {
     gap = if spot.across.is_outside() and spot.down.is_outside() { diagonal } else { clearance }
     left = town.center.x + spot.across.start(width, gap)
     top = town.center.y + spot.down.start(height, gap)
-    box = Rect { left, top, right: left + width, bottom: top + height }
-    Candidate { position: Position { boxes: [box] }, penalty: spot.penalty }
+    (Rect { left, top, right: left + width, bottom: top + height }, spot.penalty)
   })
 }
 

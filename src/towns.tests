@@ -1,17 +1,18 @@
 import ./geometry { Point }
+import ./plain { town_candidates }
 import ./positions { max_style_penalty }
 
 type AnyCoordinate = Int where -1_000_000_000 <= it <= 1_000_000_000
 type AnySize = Int where 1 <= it <= 1_000_000
 
 test "the best position is above and to the right" {
-  best = candidates(Town { center: Point { x: 100, y: 50 }, radius: 2 }, 40, 12)[0]
+  best = town_candidates(Town { center: Point { x: 100, y: 50 }, radius: 2 }, 40, 12)[0]
   expect best.penalty == 0
   expect best.position.boxes == [Rect { left: 103, top: 35, right: 143, bottom: 47 }]
 }
 
 test "the sixteen positions all differ" {
-  proposed = candidates(Town { center: Point { x: 0, y: 0 } }, 40, 12)
+  proposed = town_candidates(Town { center: Point { x: 0, y: 0 } }, 40, 12)
   expect Set.of(proposed.map(candidate => candidate.position.boxes[0])).size == 16
 }
 
@@ -23,7 +24,7 @@ test "each box has the size that was asked for, and is near the dot but clear of
   height: AnySize,
 ) {
   radius = dot - 1
-  for candidate in candidates(Town { center: Point { x, y }, radius }, width, height) {
+  for candidate in town_candidates(Town { center: Point { x, y }, radius }, width, height) {
     [box] = candidate.position.boxes else panic("a town's name has one box")
     expect box.width() == width and box.height() == height
     expect 0 <= candidate.penalty <= max_style_penalty

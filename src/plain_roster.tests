@@ -1,0 +1,91 @@
+// The plain version of roster.stet, which keeps a list of boxes for each position of each name.
+
+import ./board { Footprint }
+import ./features { Feature, Shape }
+import ./framing { visible_part }
+import ./geometry { Point, Rect }
+import ./ink { Ink }
+import ./plain { Candidate, town_candidates }
+import ./plain_rivers
+
+const least_worth = 1000
+const worth_range = 3000
+
+// `names` is in the order of the features. A candidate's index is also its footprint's.
+// `tour` is the order in which the search visits them.
+pub data Roster { names: List<Name>, candidates: List<Candidate>, tour: List<Size> }
+
+// `worth` is what leaving the name off costs. Its candidates are `candidates[first..end]`.
+pub data Name { importance: Int, worth: u16, first: Size = 0, end: Size = 0 }
+
+// The features must have been validated.
+pub fn Roster.new(features: [Feature], frame: Rect? = none) -> Roster {
+  importances = features.map(feature => feature.importance).sorted()
+  ink = Ink.new(features)
+
+  var tour = List.filled_by(features.size, index => Size(index))
+  tour.sort_by_int(index => location(features[index].shape).z_order())
+
+  var candidates = List<Candidate>()
+  var names = features.map(feature => Name {
+    importance: feature.importance,
+    worth: worth(feature.importance, importances),
+  })
+
+  for index in tour {
+    feature = features[index]
+    names[index].first = candidates.size
+    for candidate in take propose(feature, frame) {
+      penalty = candidate.penalty + ink.penalty(candidate.position, feature.height)
+      candidates.push(Candidate { ..candidate, penalty })
+    }
+
+    names[index].end = candidates.size
+  }
+
+  Roster { names, candidates, tour }
+}
+
+fn location(shape: Shape) -> Point {
+  match shape {
+    :town(town) => town.center
+    :river(river) => river.course[river.course.size / 2]
+  }
+}
+
+fn propose(feature: Feature, frame: Rect?) -> List<Candidate> {
+  page = frame else return around(feature.shape, feature.width, feature.height)
+  shape = visible_part(feature.shape, page) else return []
+  var proposed = around(shape, feature.width, feature.height)
+  proposed.retain(candidate => candidate.position.boxes.all(box => page.contains(box)))
+  proposed
+}
+
+fn around(shape: Shape, width: Int, height: Int) -> List<Candidate> {
+  match shape {
+    :town(town) => town_candidates(town, width, height)
+    :river(river) => plain_rivers.candidates(river, width, height)
+  }
+}
+
+// Worth goes by rank, so that importance can be on any scale, from a class to a population.
+fn worth(importance: Int, sorted_importances: [Int]) -> u16 {
+  outranked = sorted_importances.partition_point(other => other < importance)
+  u16(least_worth + worth_range * outranked / sorted_importances.size)
+}
+
+pub fn Roster.footprints(self) -> List<Footprint> {
+  var footprints = List<Footprint>()
+  for label in @tour {
+    name = @names[label]
+    for index in name.first..name.end {
+      footprints.push(Footprint {
+        label,
+        worth: name.worth,
+        boxes: @candidates[index].position.boxes,
+      })
+    }
+  }
+
+  footprints
+}
