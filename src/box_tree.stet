@@ -1,46 +1,84 @@
 // Finds which of a fixed set of boxes overlap a given one. Unlike the grid, it copes with boxes of
 // any size, such as that around a river that crosses the map in one straight line.
 
-import ./geometry { Point, Rect }
+import sorted/numbers
+import ./geometry { Point }
+import ./packed { Boxes, PackedBox, each_bit, first_bits, lanes }
 
-// A complete binary tree, in which node n has children 2n and 2n + 1, and its box holds theirs. The
-// second half of `nodes` is the leaves, and `order` has each leaf's index in the original list.
-pub type BoxTree { nodes: List<Rect?>, order: List<Size> }
+// A node has the boxes of up to sixteen children, which are numbered from `first_child[node]`. The
+// root is node 0, and the other nodes follow level by level. The numbers after the last node are
+// the leaves, and `order` has each leaf's index in the original list.
+pub type BoxTree { nodes: List<Boxes>, first_child: List<u32>, order: List<u32> }
 
-pub fn BoxTree.new(boxes: [Rect]) -> BoxTree {
-  keys = boxes.map(box => Point { x: box.left, y: box.top }.z_order())
-  var order = List.filled_by(boxes.size, index => Size(index))
-  order.sort_by_int(index => keys[index])
+// Scratch space for one search after another.
+pub type Finder { queue: List<u32> }
 
-  var leaves = 1
-  while leaves < boxes.size { leaves *= 2 }
+pub fn Finder.new() -> Finder { Finder { queue: List.filled(16 * lanes, 0) } }
 
-  var nodes = List<Rect?>.filled(2 * leaves, none)
-  for leaf, index in order { nodes[leaves + leaf] = boxes[index] }
-  for node in reverse 1..leaves {
-    first = nodes[2 * node] else continue
-    nodes[node] = if nodes[2 * node + 1] is some(second) { first.union(second) } else { first }
+// The boxes may include `nowhere`.
+pub inline fn BoxTree.new(count: Size, box_of: fn(Size) -> PackedBox) -> BoxTree {
+  var level_sizes: List<Size> = [max(count.ceil_div(lanes), 1)]
+  while level_sizes[0] > 1 { level_sizes.insert(0, level_sizes[0].ceil_div(lanes)) }
+
+  var first_child = List<u32>()
+  for size in level_sizes {
+    next_level = first_child.size + size
+    for node in 0..size { first_child.push(u32(next_level + node * lanes)) }
   }
 
-  BoxTree { nodes, order }
-}
-
-// Returns whether a box that overlaps `area` passes a test, which is given its index.
-pub fn BoxTree.any_in(self, area: Rect, passes: fn(Size) -> Bool) -> Bool {
-  leaves = @nodes.size / 2
-  var node = 1
-  loop {
-    if @nodes[node] is some(bounds) and bounds.overlaps(area) {
-      if node < leaves {
-        node *= 2
-        continue
-      }
-
-      if passes(@order[node - leaves]) { return true }
+  order = in_z_order(count, box_of)
+  var nodes = List.filled(first_child.size, Boxes {})
+  var level = nodes.size - level_sizes[level_sizes.size - 1]
+  for leaf, index in order { nodes[level + leaf / lanes].set(leaf % lanes, box_of(index)) }
+  for depth in reverse 1..level_sizes.size {
+    parents = level - level_sizes[depth - 1]
+    for child in 0..level_sizes[depth] {
+      bounds = nodes[level + child].bounds()
+      nodes[parents + child / lanes].set(child % lanes, bounds)
     }
 
-    // Climb past the nodes that are second children, and go on to the next sibling.
-    node = (node + 1) >> u64(node + 1).trailing_zeros()
-    if node == 1 { return false }
+    level = parents
   }
+
+  BoxTree { nodes, first_child, order }
+}
+
+// Each sort key has as much of a corner's place in the z order as leaves room for the box's index.
+inline fn in_z_order(count: Size, box_of: fn(Size) -> PackedBox) -> List<u32> {
+  var keys = List.filled(count, u64(0)), differing: u64 = 0
+  for index in 0..count {
+    box = box_of(index)
+    if box.left > box.right { continue }
+    keys[index] = u64(Point { x: box.left, y: box.top }.z_order())
+    differing |= keys[index] ^ keys[0]
+  }
+
+  index_bits = count.bit_width()
+  spare_bits = min(differing.leading_zeros(), index_bits)
+  for index, edit key in keys {
+    key = ((key >> (index_bits - spare_bits)) <<% index_bits) | u64(index)
+  }
+
+  numbers.sort_u64s(edit keys)
+  keys.map(key => u32(key & first_bits(index_bits)))
+}
+
+// Returns the indexes of the boxes that overlap `area`, in no particular order.
+pub simd fn Finder.find(edit self, tree: BoxTree, area: PackedBox) -> edit [u32] {
+  @queue[0] = 0
+  var next: Size = 0, end: Size = 1
+  while next < end and @queue[next] < tree.nodes.size {
+    if end + lanes > @queue.size { @queue.grow_by(@queue.size, 0) }
+    node = @queue[next]
+    first = tree.first_child[node]
+    each_bit(tree.nodes[node].overlapping(area), lane => {
+      @queue[end] = first + u32(lane)
+      end += 1
+    })
+
+    next += 1
+  }
+
+  for edit leaf in @queue[next..end] { leaf = tree.order[leaf - tree.nodes.size] }
+  @queue[next..end]
 }

@@ -15,7 +15,12 @@ pub fn visible_part(shape: Shape, frame: Rect) -> Shape? {
     }
     :river(river) => {
       parts = parts_in(river.course, frame)
-      longest = try parts.max_by(points => Course.new(points, detail: 1).length())
+      longest = if parts.size == 1 {
+        parts[0]
+      } else {
+        try parts.max_by(points => Course.new(points, detail: 1).length())
+      }
+
       :river(River { course: longest, half_width: river.half_width })
     }
   }
@@ -38,6 +43,8 @@ fn parts_in(course: [Point], frame: Rect) -> List<List<Point>> {
 
 // Returns the part of a straight line that's in the frame or on its edge.
 fn clip(start: Point, end: Point, frame: Rect) -> (Point, Point)? {
+  if frame.reaches(start) and frame.reaches(end) { return (start, end) }
+
   var from = start, to = end
   for edge in Edge.all {
     (from_depth, to_depth) = (edge.depth(from, frame), edge.depth(to, frame))

@@ -1,7 +1,7 @@
 import ./features { River, Town }
 import ./maps { town_at }
 import ./plain { town_candidates }
-import ./positions { max_style_penalty }
+import ./positions { Position, max_style_penalty }
 import ./roster { least_worth }
 
 expect max_style_penalty < min(dot_penalty, river_penalty)
@@ -14,6 +14,21 @@ const diagonal = Feature {
   }),
   width: 40,
   height: 12,
+}
+
+fn Ink.penalty(self, position: Position, height: Int) -> Int {
+  var finder = Finder.new()
+  if position.spine is some(spine) {
+    var spines = Spines.new(spine.size - 1, height, capacity: 1)
+    spines.offer(spine, Point { x: 0, y: 0 }, penalty: 0, frame: none)
+    @charge_river(edit spines, edit finder)
+    return spines.penalties[0]
+  }
+
+  var boxes = Boxes {}, penalties = [u16(0); lanes]
+  boxes.set(0, pack(position.boxes[0]))
+  @charge_town(edit penalties, boxes, boxes.bounds(), edit finder)
+  penalties[0]
 }
 
 fn level_name(left: Int, top: Int) -> Position {
@@ -51,13 +66,14 @@ test "a town's name never pays for its own dot" (radius: u8, width: u8, height: 
 }
 
 test "a long river is cut into joined parts, within the budget" {
-  whole = Stroke {
-    from: Point { x: -1_000_000_000, y: -1_000_000_000 },
-    to: Point { x: 1_000_000_000, y: 999_999_999 },
-    radius: 3,
-  }
+  from = Point { x: -1_000_000_000, y: -1_000_000_000 }
+  to = Point { x: 1_000_000_000, y: 999_999_999 }
+  ink = Ink.new([
+    Feature { ..diagonal, shape: :river(River { course: [from, to], half_width: 3 }) },
+  ])
 
-  parts = shortened([whole], [diagonal])
-  expect parts.size == 65 and parts[0].from == whole.from and parts[64].to == whole.to
+  // The first stroke is a dot at the river's source.
+  parts = ink.strokes[1..].map(stroke => stroke.unpacked())
+  expect parts.size == 65 and parts[0].from == from and parts[64].to == to
   for i in 1..parts.size { expect parts[i].from == parts[i - 1].to }
 }

@@ -4,8 +4,8 @@ import ./board { Footprint }
 import ./features { Feature, Shape }
 import ./framing { visible_part }
 import ./geometry { Point, Rect }
-import ./ink { Ink }
 import ./plain { Candidate, town_candidates }
+import ./plain_ink { Ink }
 import ./plain_rivers
 
 const least_worth = 1000

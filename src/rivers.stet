@@ -5,7 +5,7 @@
 
 import ./course { Course }
 import ./features { River }
-import ./geometry { Point, Rect, box_around }
+import ./geometry { Point, Rect }
 import ./positions { margin, max_style_penalty }
 import ./spines { Spines }
 
@@ -40,8 +40,7 @@ const lower_bank_penalty = 30
 // With a frame, only the positions that are inside it are kept.
 pub fn candidates(river: River, width: Int, height: Int, frame: Rect? = none) -> Spines {
   pieces = min((2 * width).ceil_div(3 * height), max_pieces)
-  padding = height.ceil_div(2)
-  clearance = river.half_width + margin(height) + padding
+  clearance = river.half_width + margin(height) + height.ceil_div(2)
   course = Course.new(river.course, detail: height)
 
   // The stations are spread over the slack, which is how much longer the river is than its name.
@@ -49,7 +48,7 @@ pub fn candidates(river: River, width: Int, height: Int, frame: Rect? = none) ->
   stations = min(slack / height + 1, max_stations)
 
   var lettering = Lettering { width, height, pieces }
-  var spines = Spines.new(pieces, padding, capacity: 2 * stations)
+  var spines = Spines.new(pieces, height, capacity: 2 * stations)
   for station in 0..stations {
     start = slack * (2 * station + 1) / (2 * stations)
     lettering.follow(course, start)
@@ -63,21 +62,10 @@ pub fn candidates(river: River, width: Int, height: Int, frame: Rect? = none) ->
       + 100 * (upper.bare + lower.bare) / height
       + 40 * off_center / max(course.length(), 1)
 
-    var bounds = box_around(spine[0], spine[0], padding)
-    for joint in spine { bounds = bounds.union(box_around(joint, joint, padding)) }
-
-    banks = [
-      (Point { x: heading.y, y: -heading.x }.with_length(upper.clear), penalty),
-      (
-        Point { x: -heading.y, y: heading.x }.with_length(lower.clear),
-        penalty + lower_bank_penalty,
-      ),
-    ]
-
-    for (shift, total) in banks {
-      if frame is some(page) and not page.contains(bounds.moved(shift)) { continue }
-      spines.push(spine, shift, min(total, max_style_penalty))
-    }
+    up = Point { x: heading.y, y: -heading.x }.with_length(upper.clear)
+    down = Point { x: -heading.y, y: heading.x }.with_length(lower.clear)
+    spines.offer(spine, up, min(penalty, max_style_penalty), frame)
+    spines.offer(spine, down, min(penalty + lower_bank_penalty, max_style_penalty), frame)
   }
 
   spines

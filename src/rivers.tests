@@ -1,4 +1,5 @@
 import random
+import ./geometry { box_around }
 import ./plain { Candidate }
 import ./plain_rivers
 

@@ -1,5 +1,7 @@
 // The problem that the search solves: every name, its worth and the positions that it could take.
 
+import parallel
+import ./box_tree { Finder }
 import ./features { Feature, Shape }
 import ./framing { visible_part }
 import ./geometry { Point, Rect }
@@ -43,15 +45,39 @@ pub data Name {
   is_river: Bool = false,
 }
 
+// How many towns a core takes at a time.
+const batch = 128
+
 // The features must have been validated.
 pub fn Roster.new(features: [Feature], frame: Rect? = none) -> Roster {
-  ink = Ink.new(features)
-  tour = order_by(features, feature => location(feature.shape).z_order())
+  var (ink, roster) =
+    parallel.both_complete(() => Ink.new(features), () => propose(features, frame))
 
-  var names = List<Name>(), stencils = Stencils.new(), spines = List<Spines>()
+  roster.rivers.parallel_each((_, edit spines) => {
+    var finder = Finder.new()
+    ink.charge_river(edit spines, edit finder)
+  })
+
+  stencils = roster.stencils[..]
+  roster.names.parallel_chunks(batch, (_, edit names) => {
+    var finder = Finder.new()
+    for edit name in names {
+      if name.is_river or name.count == 0 { continue }
+      stencil = stencils[name.shape]
+      boxes = stencil.boxes_at(name.x, name.y)
+      ink.charge_town(edit name.penalties, boxes, stencil.bounds.moved(name.x, name.y), edit finder)
+    }
+  })
+
+  roster
+}
+
+// Returns a roster whose penalties are only for style.
+fn propose(features: [Feature], frame: Rect?) -> Roster {
+  var names = List<Name>(), stencils = Stencils.new(), river_features = List<u32>()
   var name_of = List.filled(features.size, u32(0))
   names.reserve(features.size)
-  for index in tour {
+  for index in order_by(features, feature => location(feature.shape).z_order()) {
     feature = features[index]
     name_of[index] = u32(names.size)
     match feature.shape {
@@ -62,34 +88,16 @@ pub fn Roster.new(features: [Feature], frame: Rect? = none) -> Roster {
         names.push(Name { penalties: stencil.penalties, x, y, shape, count: stencil.count })
       }
       :river(_) => {
-        proposed = river_positions(feature, frame)
-        names.push(Name { shape: u32(spines.size), count: u8(proposed.count()), is_river: true })
-        spines.push(proposed)
+        names.push(Name { shape: u32(river_features.size), is_river: true })
+        river_features.push(index)
       }
     }
   }
 
   by_importance = rank(edit names, features, name_of)
-  var roster = Roster {
-    names,
-    stencils: take stencils.list,
-    rivers: spines,
-    name_of,
-    by_importance,
-  }
-
-  for name, index in tour {
-    for position in 0..roster.names[name].count {
-      penalty = u16(ink.penalty(roster.position(name, position), features[index].height))
-      if roster.names[name].is_river {
-        roster.rivers[roster.names[name].shape].penalties[position] += penalty
-      } else {
-        roster.names[name].penalties[position] += penalty
-      }
-    }
-  }
-
-  roster
+  spines = parallel.map(river_features, index => river_positions(features[index], frame))
+  for river, index in river_features { names[name_of[index]].count = u8(spines[river].count()) }
+  Roster { names, stencils: take stencils.list, rivers: spines, name_of, by_importance }
 }
 
 // Returns the features' indexes, with ties in their own order.
@@ -113,7 +121,7 @@ fn river_positions(feature: Feature, frame: Rect?) -> Spines {
     return rivers.candidates(river, feature.width, feature.height, frame)
   }
 
-  Spines.new(pieces: 1, padding: 0, capacity: 0)
+  Spines.new(pieces: 1, height: feature.height, capacity: 0)
 }
 
 // Sets each name's rank and worth, and returns the names from the most important to the least.
@@ -158,13 +166,7 @@ pub fn Roster.area_shift(self) -> Int {
   }
 
   for spines in @rivers {
-    for position in 0..spines.count() {
-      for piece in 0..spines.pieces {
-        box = spines.box(position, piece).rect()
-        total_area += box.width() * box.height()
-      }
-    }
-
+    total_area += spines.total_area
     boxes += spines.count() * spines.pieces
   }
 

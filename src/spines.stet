@@ -1,38 +1,46 @@
 // The positions of one river's name, packed so that a position's boxes fill the lanes of a vector.
 
-import ./geometry { Point }
-import ./packed { PackedBox, lanes }
+import ./geometry { Point, Rect }
+import ./packed { Boxes, PackedBox, lanes, nowhere, pack }
 import ./positions { Position }
 
 // Each position has a spine of `pieces + 1` joints, and a box that reaches `padding` beyond each
-// piece. `xs` and `ys` have one spine after another, and then `lanes` zeros, so that a whole vector
-// can be loaded from any joint.
+// piece. `xs` and `ys` have one spine after another, and then `lanes` spare items, so that a whole
+// vector can be loaded from any joint.
+//
+// `height` is that of the letters. `bounds` has a box around each position, and `total_area` adds
+// up all of their own boxes.
 pub type Spines {
   pub readonly pieces: Int where 1 <= it <= lanes,
+  pub readonly height: Int,
   padding: i32,
   xs: List<i32>,
   ys: List<i32>,
+  pub readonly bounds: List<PackedBox> = [],
+  pub readonly total_area: Int = 0,
   pub penalties: List<u16> = [],
 }
 
 // There's room for `capacity` positions.
-pub fn Spines.new(pieces: Int, padding: Int, capacity: Size) -> Spines {
+pub fn Spines.new(pieces: Int, height: Int, capacity: Size) -> Spines {
   room = capacity * (pieces + 1) + lanes
   var spines = Spines {
     pieces,
-    padding: i32(padding),
+    height,
+    padding: i32(height.ceil_div(2)),
     xs: List.filled(room, 0),
     ys: List.filled(room, 0),
   }
 
+  spines.bounds.reserve(capacity)
   spines.penalties.reserve(capacity)
   spines
 }
 
 pub fn Spines.count(self) -> Size { @penalties.size }
 
-// Adds a position whose spine is `joints`, moved by `shift`.
-pub fn Spines.push(edit self, joints: [Point], shift: Point, penalty: Int) {
+// Adds a position whose spine is `joints`, moved by `shift`, unless it would cross the frame.
+pub fn Spines.offer(edit self, joints: [Point], shift: Point, penalty: Int, frame: Rect?) {
   require joints.size == @pieces + 1
 
   first = @count() * joints.size
@@ -41,6 +49,15 @@ pub fn Spines.push(edit self, joints: [Point], shift: Point, penalty: Int) {
     @ys[first + i] = i32(joint.y + shift.y)
   }
 
+  var bounds = nowhere.rect(), area = 0
+  for piece in 0..@pieces {
+    box = @box(@count(), piece).rect()
+    (bounds, area) = (bounds.union(box), area + box.width() * box.height())
+  }
+
+  if frame is some(page) and not page.contains(bounds) { return }
+  @bounds.push(pack(bounds))
+  @total_area += area
   @penalties.push(u16(penalty))
 }
 
@@ -57,6 +74,26 @@ pub inline fn Spines.box(self, position: Size, piece: Size) -> PackedBox {
     right: max(@xs[at], @xs[at + 1]) + @padding,
     bottom: max(@ys[at], @ys[at + 1]) + @padding,
   }
+}
+
+// The lanes after the last piece are `nowhere`. The limits on features keep the edges from
+// wrapping.
+pub inline fn Spines.boxes(self, position: Size) -> Boxes {
+  at = position * (@pieces + 1)
+  (xs, ys) = (@xs[at..at + lanes + 1], @ys[at..at + lanes + 1])
+  pieces = i32(@pieces)
+  var boxes = Boxes {}
+  for k in 0..lanes {
+    (left, right) = (min(xs[k], xs[k + 1]) -% @padding, max(xs[k], xs[k + 1]) +% @padding)
+    (top, bottom) = (min(ys[k], ys[k + 1]) -% @padding, max(ys[k], ys[k + 1]) +% @padding)
+    is_used = i32(k) < pieces
+    boxes.left[k] = if is_used { left } else { nowhere.left }
+    boxes.top[k] = if is_used { top } else { nowhere.top }
+    boxes.right[k] = if is_used { right } else { nowhere.right }
+    boxes.bottom[k] = if is_used { bottom } else { nowhere.bottom }
+  }
+
+  boxes
 }
 
 pub fn Spines.position(self, position: Size) -> Position {

@@ -2,7 +2,7 @@
 
 import ./features { Town }
 import ./geometry { Point, Rect }
-import ./packed { PackedBox, lanes, pack }
+import ./packed { Boxes, PackedBox, lanes, nowhere, pack }
 import ./towns
 
 // Position k is in lane k. The lanes from `count` on repeat the first, and `bounds` holds them all.
@@ -10,7 +10,7 @@ pub data Stencil {
   left: [i32; lanes] = [0; lanes],
   top: [i32; lanes] = [0; lanes],
   penalties: [u16; lanes] = [0; lanes],
-  bounds: PackedBox = PackedBox { left: 0, top: 0, right: 0, bottom: 0 },
+  bounds: PackedBox = nowhere,
   width: i32,
   height: i32,
   count: u8 = 0,
@@ -52,7 +52,6 @@ fn cut(key: Key) -> Stencil {
     if (key.kept >> k) & 1 == 0 { continue }
     if stencil.count == 0 {
       (stencil.left, stencil.top) = ([i32(box.left); lanes], [i32(box.top); lanes])
-      stencil.bounds = pack(box)
     }
 
     stencil.left[stencil.count] = i32(box.left)
@@ -68,4 +67,18 @@ fn cut(key: Key) -> Stencil {
 pub inline fn Stencil.box(self, position: Size) -> Rect {
   (left, top) = (Int(@left[position]), Int(@top[position]))
   Rect { left, top, right: left + @width, bottom: top + @height }
+}
+
+// Returns the positions around a dot at `x` and `y`. The limits on features keep them from
+// wrapping.
+pub inline fn Stencil.boxes_at(self, x: i32, y: i32) -> Boxes {
+  var boxes = Boxes {}
+  for k in 0..lanes {
+    boxes.left[k] = @left[k] +% x
+    boxes.top[k] = @top[k] +% y
+    boxes.right[k] = boxes.left[k] +% @width
+    boxes.bottom[k] = boxes.top[k] +% @height
+  }
+
+  boxes
 }

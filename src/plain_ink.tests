@@ -1,0 +1,115 @@
+// The plain version of ink.stet, which tries every stroke on every position.
+
+import ./features { Feature }
+import ./geometry { Point, Rect, box_around }
+import ./positions { Position }
+
+const dot_penalty = 450
+const river_penalty = 260
+
+const extra_strokes_per_feature = 64
+
+pub type Ink { dots: Layer, rivers: Layer }
+
+type Layer { strokes: List<Stroke> }
+
+data Stroke { from: Point, to: Point, radius: Int }
+
+pub fn Ink.new(features: [Feature]) -> Ink {
+  var dots = List<Stroke>(), rivers = List<Stroke>()
+  for feature in features {
+    match feature.shape {
+      :town(town) => dots.push(Stroke { from: town.center, to: town.center, radius: town.radius })
+      :river(river) => for i, to in river.course {
+        rivers.push(Stroke { from: river.course[max(i - 1, 0)], to, radius: river.half_width })
+      }
+    }
+  }
+
+  Ink { dots: Layer { strokes: dots }, rivers: Layer { strokes: shortened(rivers, features) } }
+}
+
+fn shortened(strokes: [Stroke], features: [Feature]) -> List<Stroke> {
+  if strokes.is_empty() { return [] }
+  longest = max(
+    strokes.sum(stroke => stroke.length()) / (extra_strokes_per_feature * features.size),
+    features.sum(feature => feature.width) / features.size,
+  )
+
+  strokes.flat_map(stroke => {
+    parts = stroke.length() / longest + 1
+    List.filled_by(parts, i => Stroke {
+      from: stroke.from.toward(stroke.to, i, parts),
+      to: stroke.from.toward(stroke.to, i + 1, parts),
+      radius: stroke.radius,
+    })
+  })
+}
+
+pub fn Ink.penalty(self, position: Position, height: Int) -> Int {
+  dot_penalty * Int(@dots.is_under(position, height))
+    + river_penalty * Int(@rivers.is_under(position, height))
+}
+
+fn Layer.is_under(self, position: Position, height: Int) -> Bool {
+  var bounds = position.boxes[0]
+  for box in position.boxes { bounds = bounds.union(box) }
+
+  @strokes.any(stroke => {
+    if not stroke.touches(bounds) { return false }
+    spine = position.spine else return true
+    for i, box in position.boxes {
+      if stroke.touches(box) and stroke.touches_strip(spine[i], spine[i + 1], height) {
+        return true
+      }
+    }
+
+    false
+  })
+}
+
+fn Stroke.length(self) -> Int { @to.minus(@from).length() }
+
+fn Stroke.reach(self) -> Int { max(@radius, 1) }
+
+fn Stroke.bounds(self) -> Rect { box_around(@from, @to, @reach()) }
+
+fn Stroke.touches(self, box: Rect) -> Bool {
+  if not @bounds().overlaps(box) { return false }
+  if @from == @to {
+    nearest = Point { x: @from.x.clamp(box.left, box.right), y: @from.y.clamp(box.top, box.bottom) }
+    return nearest.minus(@from).length() < @reach()
+  }
+
+  line = @to.minus(@from)
+  sides = [
+    line.cross(Point { x: box.left, y: box.top }.minus(@from)),
+    line.cross(Point { x: box.right, y: box.top }.minus(@from)),
+    line.cross(Point { x: box.left, y: box.bottom }.minus(@from)),
+    line.cross(Point { x: box.right, y: box.bottom }.minus(@from)),
+  ]
+
+  edge = @reach() * line.length()
+  sides.any(side => side > -edge) and sides.any(side => side < edge)
+}
+
+fn Stroke.touches_strip(self, start: Point, end: Point, height: Int) -> Bool {
+  axis = end.minus(start)
+  turned = Stroke {
+    from: seen_along(@from.minus(start), axis),
+    to: seen_along(@to.minus(start), axis),
+    radius: @radius,
+  }
+
+  turned.touches(Rect {
+    left: 0,
+    top: -(height / 2),
+    right: axis.length(),
+    bottom: height.ceil_div(2),
+  })
+}
+
+fn seen_along(offset: Point, axis: Point) -> Point {
+  length = (axis.dot(axis) - 1).isqrt() + 1
+  Point { x: axis.dot(offset) / length, y: axis.cross(offset) / length }
+}
