@@ -8,8 +8,8 @@ import ./positions { Position }
 // piece. `xs` and `ys` have one spine after another, and then `lanes` spare items, so that a whole
 // vector can be loaded from any joint.
 //
-// `height` is that of the letters. `bounds` has a box around each position, and `total_area` adds
-// up all of their own boxes.
+// `height` is that of the letters, and `bounds` has a box around each position. A position's area
+// is the sum of its own boxes'.
 pub type Spines {
   pub readonly pieces: Int where 1 <= it <= lanes,
   pub readonly height: Int,
@@ -18,6 +18,7 @@ pub type Spines {
   ys: List<i32>,
   pub readonly bounds: List<PackedBox> = [],
   pub readonly total_area: Int = 0,
+  pub readonly largest_area: Int = 0,
   pub penalties: List<u16> = [],
 }
 
@@ -58,6 +59,7 @@ pub fn Spines.offer(edit self, joints: [Point], shift: Point, penalty: Int, fram
   if frame is some(page) and not page.contains(bounds) { return }
   @bounds.push(pack(bounds))
   @total_area += area
+  @largest_area = max(@largest_area, area)
   @penalties.push(u16(penalty))
 }
 
