@@ -4,14 +4,17 @@ pub module
 
 import ./src/annealing { anneal }
 import ./src/audit
-import ./src/draft { Draft }
+import ./src/board_draft { BoardDraft }
 import ./src/features as input
 import ./src/geometry
 import ./src/grid { Grid }
 import ./src/layout as output
+import ./src/neighbor_draft { NeighborDraft }
+import ./src/neighbors { Neighbors }
 import ./src/positions
 import ./src/roster { Roster }
 import ./src/settling { settle }
+import ./src/slots { Slot }
 
 pub type Point = geometry.Point
 pub type Rect = geometry.Rect
@@ -48,11 +51,17 @@ pub fn place(features: [Feature], options: Options = Options {}) -> Layout fails
 
   input.validate(features)
   roster = Roster.new(features, options.frame)
-  var draft = Draft.new(roster, footprints => Grid.new(footprints))
+  var draft = BoardDraft.new(roster, footprints => Grid.new(footprints))
   anneal(edit draft, roster, options.trials_per_name, options.seed)
-  settle(edit draft, roster)
+  choices = if Neighbors.find(roster) is some(neighbors) {
+    slots = List.filled_by(features.size, name => Slot.new(roster, name, draft.choice(name)))
+    var listed = NeighborDraft.new(roster, neighbors, slots)
+    settle(edit listed, roster)
+  } else {
+    settle(edit draft, roster)
+  }
 
-  layout = output.assemble(features.size, roster, draft.choices)
+  layout = output.assemble(features.size, roster, choices)
   if not audit.has_no_overlap(layout.labels) { panic("a settled layout has names that overlap") }
   layout
 }

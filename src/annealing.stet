@@ -7,7 +7,7 @@
 
 import random
 import ./board { Board, Overlap }
-import ./draft { Draft }
+import ./board_draft { BoardDraft }
 import ./roster { Roster }
 
 // The search starts out hot enough to drop the least important names freely, and ends cold enough
@@ -20,7 +20,7 @@ const halvings = 4
 const trials_per_visit = 8
 
 pub fn anneal<B: Board + Owned>(
-  edit draft: Draft<B>,
+  edit draft: BoardDraft<B>,
   roster: Roster,
   trials_per_name: Size,
   seed: Int,
@@ -32,7 +32,7 @@ pub fn anneal<B: Board + Owned>(
     trials = min(trials_per_visit, trials_per_name - done)
     for index, name in roster.names {
       penalties = roster.penalties(index)
-      start = Int(draft.choices[index])
+      start = draft.choice(index)
       var choice = start, score = Int(name.worth)
       if start < name.count {
         score = penalties[start] + cost(draft.overlap(index, start), area_shift)

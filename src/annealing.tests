@@ -5,7 +5,7 @@ import ./plain { PlainBoard }
 import ./settling { settle }
 
 fn search<B: Board + Owned>(
-  take start: Draft<B>,
+  take start: BoardDraft<B>,
   roster: Roster,
   trials: Size,
   seed: Int,
@@ -13,7 +13,6 @@ fn search<B: Board + Owned>(
   var draft = start
   anneal(edit draft, roster, trials, seed)
   settle(edit draft, roster)
-  draft.choices
 }
 
 test "the temperature falls steadily from 512 to 32" {
@@ -32,14 +31,14 @@ expect pick(0, 17) == 0 and pick(0x8000_0000, 17) == 8 and pick(0xffff_ffff, 17)
 
 test "a search with the plain board ends in the very same layout" (seed: Int, crowding: u8) {
   roster = Roster.new(random_map(seed, count: 25, side: 256 - Int(crowding)))
-  expect search(Draft.new(roster, it => Grid.new(it)), roster, 60, seed)
-    == search(Draft.new(roster, it => PlainBoard.new(it)), roster, 60, seed)
+  expect search(BoardDraft.new(roster, it => Grid.new(it)), roster, 60, seed)
+    == search(BoardDraft.new(roster, it => PlainBoard.new(it)), roster, 60, seed)
 }
 
 test "annealing leaves off less than half as many names as settling alone" {
   roster = Roster.new(random_map(seed: each(1, 2, 3), count: 300, side: 650))
-  without = left_off(roster, search(Draft.new(roster, it => Grid.new(it)), roster, 0, 1))
-  annealed = left_off(roster, search(Draft.new(roster, it => Grid.new(it)), roster, 800, 1))
+  without = left_off(roster, search(BoardDraft.new(roster, it => Grid.new(it)), roster, 0, 1))
+  annealed = left_off(roster, search(BoardDraft.new(roster, it => Grid.new(it)), roster, 800, 1))
   expect 2 * annealed < without
 }
 

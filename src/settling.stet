@@ -1,15 +1,22 @@
 // Turns any draft into a finished layout, by rules that leave nothing to chance.
 
-import ./board { Board }
-import ./draft { Draft }
+import ./draft { Draft, Obstacle }
+import ./packed { each_bit, first_bits }
 import ./roster { Roster }
 
+// How many names a core takes at a time.
+const batch = 256
+
 // Afterward no names overlap, each position of a name that's left off is blocked by one that's at
-// least as important, and no name has a better-looking position free.
-pub fn settle<B: Board + Owned>(edit draft: Draft<B>, roster: Roster) {
+// least as important, and no name has a better-looking position free. Returns each name's choice.
+pub fn settle<D: Draft>(edit draft: D, roster: Roster) -> List<u8> {
+  calm_the_content(edit draft, roster)
+
+  var found = List<Obstacle>()
   for name in reverse roster.by_importance {
-    (choice, off) = (draft.choices[name], roster.names[name].count)
-    if choice != off and draft.overlap(name, choice).area > 0 { draft.choose(name, off) }
+    if draft.is_disturbed(name) and collides(draft, roster, name, edit found) {
+      draft.choose(name, roster.names[name].count)
+    }
   }
 
   // One name's move can make room for another, so this repeats. It ends because each change either
@@ -18,46 +25,106 @@ pub fn settle<B: Board + Owned>(edit draft: Draft<B>, roster: Roster) {
   while has_changed {
     has_changed = false
     for name in roster.by_importance {
-      better = if draft.choices[name] == roster.names[name].count {
-        cheapest_way_in(draft, roster, name)
-      } else {
-        better_free_position(draft, roster, name)
-      }
-
-      if better is some(position) {
-        for blocker in draft.blockers(name, position) {
-          draft.choose(blocker, roster.names[blocker].count)
+      if not draft.is_disturbed(name) { continue }
+      draft.calm(name)
+      position = improvement(draft, roster, name, edit found) else continue
+      for obstacle in found {
+        if (obstacle.positions >> position) & 1 == 1 {
+          draft.choose(obstacle.name, roster.names[obstacle.name].count)
         }
-
-        draft.choose(name, position)
-        has_changed = true
       }
+
+      draft.choose(name, position)
+      has_changed = true
     }
+  }
+
+  List.filled_by(roster.names.size, name => u8(draft.choice(name)))
+}
+
+// Settling has to take the names in order. But most have nothing to do until a neighbor moves, and
+// those can be found on every core.
+fn calm_the_content<D: Draft>(edit draft: D, roster: Roster) {
+  var is_content = List.filled(roster.names.size, false)
+  is_content.parallel_chunks(batch, (first, edit verdicts) => {
+    var found = List<Obstacle>()
+    for i, edit verdict in verdicts {
+      verdict = not collides(draft, roster, first + i, edit found)
+        and improvement(draft, roster, first + i, edit found) is none
+    }
+  })
+
+  for name, verdict in is_content {
+    if verdict { draft.calm(name) }
+  }
+}
+
+fn collides<D: Draft>(draft: D, roster: Roster, name: Size, edit found: List<Obstacle>) -> Bool {
+  if draft.choice(name) == roster.names[name].count { return false }
+  draft.find_obstacles(name, u64(1) << draft.choice(name), edit found)
+  not found.is_empty()
+}
+
+// Returns a position that the name should move to. `found` then has all that's in its way.
+fn improvement<D: Draft>(
+  draft: D,
+  roster: Roster,
+  name: Size,
+  edit found: List<Obstacle>,
+) -> Size? {
+  if draft.choice(name) == roster.names[name].count {
+    cheapest_way_in(draft, roster, name, edit found)
+  } else {
+    better_free_position(draft, roster, name, edit found)
   }
 }
 
 // Returns the name's best-looking free position, if that's better than its current one.
-fn better_free_position<B: Board + Owned>(draft: Draft<B>, roster: Roster, name: Size) -> Size? {
-  penalties = roster.penalties(name)
-  var best = Int(draft.choices[name])
-  for position, penalty in penalties {
-    if penalty < penalties[best] and draft.overlap(name, position).area == 0 { best = position }
-  }
+fn better_free_position<D: Draft>(
+  draft: D,
+  roster: Roster,
+  name: Size,
+  edit found: List<Obstacle>,
+) -> Size? {
+  (penalties, current) = (roster.penalties(name), draft.choice(name))
+  var better: u64 = 0
+  for position, penalty in penalties { better |= u64(penalty < penalties[current]) << position }
+  if better == 0 { return none }
 
-  if best == draft.choices[name] { none } else { best }
+  draft.find_obstacles(name, better, edit found)
+  for obstacle in found { better &= ~obstacle.positions }
+  cheapest(better, position => penalties[position])
 }
 
 // Returns the position that costs least, among those where only less important names are in the
 // way.
-fn cheapest_way_in<B: Board + Owned>(draft: Draft<B>, roster: Roster, name: Size) -> Size? {
-  var best: Size? = none, least_cost = Int.max_value()
-  for position, penalty in roster.penalties(name) {
-    blockers = draft.blockers(name, position)
-    if blockers.any(other => roster.names[other].rank >= roster.names[name].rank) { continue }
-
-    cost = penalty + blockers.sum(other => Int(roster.names[other].worth))
-    if cost < least_cost { (best, least_cost) = (position, cost) }
+fn cheapest_way_in<D: Draft>(
+  draft: D,
+  roster: Roster,
+  name: Size,
+  edit found: List<Obstacle>,
+) -> Size? {
+  entrant = roster.names[name]
+  var open = first_bits(entrant.count)
+  draft.find_obstacles(name, open, edit found)
+  for obstacle in found {
+    if roster.names[obstacle.name].rank >= entrant.rank { open &= ~obstacle.positions }
   }
+
+  cheapest(open, position => {
+    roster.penalties(name)[position] + found.sum(obstacle => {
+      Int((obstacle.positions >> position) & 1) * roster.names[obstacle.name].worth
+    })
+  })
+}
+
+// Of positions that cost the same, the first wins.
+inline fn cheapest(positions: u64, cost_of: fn(Size) -> Int) -> Size? {
+  var best: Size? = none, least_cost = Int.max_value()
+  each_bit(positions, position => {
+    cost = cost_of(position)
+    if cost < least_cost { (best, least_cost) = (position, cost) }
+  })
 
   best
 }

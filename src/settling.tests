@@ -1,9 +1,13 @@
 import random
+import ./board_draft { BoardDraft }
 import ./grid { Grid }
 import ./maps { random_map, town_at }
+import ./neighbor_draft { NeighborDraft }
+import ./neighbors { Neighbors }
 import ./plain { collide }
+import ./slots { Slot }
 
-fn empty_draft(roster: Roster) -> Draft<Grid> { Draft.new(roster, it => Grid.new(it)) }
+fn empty_draft(roster: Roster) -> BoardDraft<Grid> { BoardDraft.new(roster, it => Grid.new(it)) }
 
 // Returns the rank of each other name that's in a position's way.
 fn ranks_in_the_way(choices: [u8], roster: Roster, name: Size, position: Size) -> List<u32> {
@@ -27,13 +31,17 @@ test "any draft settles into a layout that keeps the rules" (seed: Int, crowding
     if rng.below(4) > 0 { draft.choose(index, rng.below(name.count)) }
   }
 
-  settle(edit draft, roster)
+  neighbors = Neighbors.find(roster) else panic("the map suits lists of neighbors")
+  slots = List.filled_by(25, name => Slot.new(roster, name, draft.choice(name)))
+  var listed = NeighborDraft.new(roster, neighbors, slots)
+  choices = settle(edit draft, roster)
+  expect settle(edit listed, roster) == choices
 
   for index, name in roster.names {
-    (choice, penalties) = (draft.choices[index], roster.penalties(index))
+    (choice, penalties) = (choices[index], roster.penalties(index))
     expect choice <= name.count
     for position in 0..name.count {
-      in_the_way = ranks_in_the_way(draft.choices, roster, index, position)
+      in_the_way = ranks_in_the_way(choices, roster, index, position)
       if choice < name.count {
         if position == choice { expect in_the_way.is_empty() }
         if in_the_way.is_empty() { expect penalties[position] >= penalties[choice] }
@@ -51,9 +59,10 @@ test "an important name pushes its way into a full map" {
 
   var draft = empty_draft(roster)
   for name, corner in [0, 2, 5, 8] { draft.choose(name, corner) }
-  expect cheapest_way_in(draft, roster, 4) is none
+  var found = List<Obstacle>()
+  expect cheapest_way_in(draft, roster, 4, edit found) is none
 
-  settle(edit draft, roster)
-  expect draft.choices[12] < 16
-  expect draft.choices.count(choice => choice < 16) == 4
+  choices = settle(edit draft, roster)
+  expect choices[12] < 16
+  expect choices.count(choice => choice < 16) == 4
 }

@@ -1,0 +1,62 @@
+// A draft that's kept on a board, which suits any map, however crowded.
+
+import ./board { Board, Footprint, Overlap }
+import ./draft { Draft, Obstacle }
+import ./geometry { Rect }
+import ./packed { each_bit }
+import ./roster { Roster }
+
+// The board shows just the `choices`. A name's footprints are those from `firsts[name]` up to the
+// next name's.
+pub type BoardDraft<B: Board + Owned> { board: B, firsts: List<Size>, choices: List<u8> }
+
+// Every name starts off the map, so the board must show nothing.
+pub fn BoardDraft.new(roster: Roster, board_for: fn([Footprint]) -> B) -> BoardDraft<B> {
+  var firsts: List<Size> = [0], boxes = List<Rect>(), ends = List<Size>()
+  for name, entry in roster.names {
+    for position in 0..entry.count {
+      boxes.extend(roster.position(name, position).boxes)
+      ends.push(boxes.size)
+    }
+
+    firsts.push(ends.size)
+  }
+
+  var footprints = List<Footprint>(), start = 0
+  for name, entry in roster.names {
+    for end in ends[firsts[name]..firsts[name + 1]] {
+      footprints.push(Footprint { label: name, worth: entry.worth, boxes: boxes[start..end] })
+      start = end
+    }
+  }
+
+  BoardDraft { board: board_for(footprints), firsts, choices: roster.names.map(name => name.count) }
+}
+
+pub inline fn BoardDraft.overlap(self, name: Size, position: Size) -> Overlap {
+  @board.overlap(@firsts[name] + position)
+}
+
+pub BoardDraft<B: Board + Owned> is Draft {
+  fn choice(self, name: Size) -> Size { @choices[name] }
+
+  fn choose(edit self, name: Size, choice: Size) {
+    (first, end) = (@firsts[name], @firsts[name + 1])
+    if first + @choices[name] < end { @board.hide(first + @choices[name]) }
+    if first + choice < end { @board.show(first + choice) }
+    @choices[name] = u8(choice)
+  }
+
+  fn find_obstacles(self, name: Size, positions: u64, edit found: List<Obstacle>) {
+    found.clear()
+    each_bit(positions, position => {
+      for other in @board.blockers(@firsts[name] + position) {
+        found.push(Obstacle { name: u32(other), positions: u64(1) << position })
+      }
+    })
+  }
+
+  fn is_disturbed(self, _name: Size) -> Bool { true }
+
+  fn calm(edit self, _name: Size) {}
+}

@@ -1,0 +1,80 @@
+// A draft that looks only at each name's listed neighbors.
+
+import ./draft { Draft, Obstacle }
+import ./neighbors { Neighbors }
+import ./packed { Boxes, each_bit }
+import ./roster { Roster }
+import ./slots { Slot }
+
+pub type NeighborDraft {
+  roster: read Roster,
+  neighbors: read Neighbors,
+  slots: List<Slot>,
+  disturbed: List<Bool>,
+}
+
+// `slots` has one for each name.
+pub fn NeighborDraft.new(
+  roster: Roster,
+  neighbors: Neighbors,
+  take slots: List<Slot>,
+) -> NeighborDraft {
+  disturbed = List.filled(slots.size, true)
+  NeighborDraft { roster, neighbors, slots, disturbed }
+}
+
+pub NeighborDraft is Draft {
+  fn choice(self, name: Size) -> Size { @slots[name].choice }
+
+  fn choose(edit self, name: Size, choice: Size) {
+    for link in @neighbors.near(@roster, name, @slots[name].choice) { @disturbed[link / 2] = true }
+    for link in @neighbors.near(@roster, name, choice) { @disturbed[link / 2] = true }
+    @disturbed[name] = true
+    @slots[name] = Slot.new(@roster, name, choice)
+  }
+
+  fn find_obstacles(self, name: Size, positions: u64, edit found: List<Obstacle>) {
+    found.clear()
+    @list_obstacles(name, positions, edit found)
+  }
+
+  fn is_disturbed(self, name: Size) -> Bool { @disturbed[name] }
+
+  fn calm(edit self, name: Size) { @disturbed[name] = false }
+}
+
+simd fn NeighborDraft.list_obstacles(self, name: Size, positions: u64, edit found: List<Obstacle>) {
+  (entry, row) = (@roster.names[name], @neighbors.first_row[name])
+  if entry.is_river {
+    each_bit(positions, position => {
+      @each_neighbor(@roster.rivers[entry.shape].boxes(position), row + position, (other, hits) => {
+        if hits != 0 {
+          found.push(Obstacle { name: other, positions: u64(1) << position })
+        }
+      })
+    })
+  } else {
+    @each_neighbor(@roster.stencils[entry.shape].boxes_at(entry.x, entry.y), row, (other, hits) => {
+      if hits & positions != 0 {
+        found.push(Obstacle { name: other, positions: hits & positions })
+      }
+    })
+  }
+}
+
+// Visits each name in a row, with a mask of the boxes that it overlaps.
+inline fn NeighborDraft.each_neighbor(self, boxes: Boxes, row: Size, visit: fn(u32, u64)) {
+  for link in @neighbors.towns(row) {
+    box = @slots[link / 2].box
+    visit(link / 2, if box.left < box.right { boxes.overlapping(box) } else { 0 })
+  }
+
+  for link in @neighbors.rivers(row) {
+    var hits: u64 = 0
+    @slots[link / 2].each_piece_near(boxes, @roster, link / 2, box => {
+      hits |= boxes.overlapping(box)
+    })
+
+    visit(link / 2, hits)
+  }
+}

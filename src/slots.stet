@@ -1,0 +1,40 @@
+// Where each name is at the moment, in the form that its neighbors read.
+
+import ./packed { Boxes, PackedBox, lanes, nowhere }
+import ./roster { Name, Roster }
+import ./stencils { Stencil }
+
+// A town's `box` is its name's, and has no width while that's left off. A river's is around all of
+// its boxes, and is `nowhere` while it's left off.
+pub data Slot { box: PackedBox, worth: u16, choice: u8 }
+
+pub inline fn Slot.new(roster: Roster, name: Size, choice: Size) -> Slot {
+  entry = roster.names[name]
+  if not entry.is_river {
+    return town_slot(entry, roster.stencils[entry.shape], choice)
+  }
+
+  box = if choice == entry.count { nowhere } else { roster.rivers[entry.shape].bounds[choice] }
+  Slot { box, worth: entry.worth, choice: u8(choice) }
+}
+
+// The limits on features keep the edges from wrapping.
+pub inline fn town_slot(town: Name, stencil: Stencil, choice: Size) -> Slot {
+  (left, top) = (town.x +% stencil.left[choice % lanes], town.y +% stencil.top[choice % lanes])
+  width = if choice == town.count { 0 } else { stencil.width }
+  box = PackedBox { left, top, right: left +% width, bottom: top +% stencil.height }
+  Slot { box, worth: town.worth, choice: u8(choice) }
+}
+
+// Visits each box of a river's name, unless it's plain that none overlaps any of `boxes`.
+pub inline fn Slot.each_piece_near(
+  self,
+  boxes: Boxes,
+  roster: Roster,
+  river: Size,
+  visit: fn(PackedBox),
+) {
+  if boxes.overlapping(@box) == 0 { return }
+  spines = roster.rivers[roster.names[river].shape]
+  for piece in 0..spines.pieces { visit(spines.box(@choice, piece)) }
+}
