@@ -2,22 +2,13 @@
 //
 // A draft's score is the penalty of each position, the worth of each name that's left off, and the
 // cost of each collision. A trial moves one name to a random position, or off the map, and is kept
-// with a chance of about 2^(-rise in score / temperature). There are no floats, whose last digits
-// could differ from one machine to another.
+// with a chance of about 2^(-rise in score / temperature).
 
 import random
 import ./board { Board, Overlap }
 import ./board_draft { BoardDraft }
 import ./roster { Roster }
-
-// The search starts out hot enough to drop the least important names freely, and ends cold enough
-// to care which side of its dot a name is on. Settling does the rest.
-const first_temperature = 512
-const halvings = 4
-
-// A name gets several trials in a row. Its neighbors are then in the cache, its current position is
-// scored only once, and the board only hears where it ended up.
-const trials_per_visit = 8
+import ./schedule { allowed_rise, pick, temperature, trials_per_visit }
 
 pub fn anneal<B: Board + Owned>(
   edit draft: BoardDraft<B>,
@@ -41,7 +32,7 @@ pub fn anneal<B: Board + Owned>(
       for _ in 0..trials {
         bits = rng.next()
         limit = score + allowed_rise(u32.wrap(bits), heat)
-        trial = pick(u32(bits >> 32), Int(name.count) + 1)
+        trial = Int(pick(u32(bits >> 32), name.count + 1))
         if trial == name.count {
           if name.worth <= limit { (choice, score) = (trial, name.worth) }
         } else if penalties[trial] <= limit {
@@ -62,23 +53,3 @@ pub fn anneal<B: Board + Owned>(
 inline fn cost(overlap: Overlap, area_shift: Int) -> Int {
   overlap.stakes + (overlap.area >> area_shift)
 }
-
-// The temperature halves at even intervals, and falls in a straight line within each.
-fn temperature(done: Size, total: Size) -> Int {
-  require done < total
-
-  progress = done * halvings
-  start = first_temperature >> (progress / total)
-  start - Int(i128(start / 2) * (progress % total) / total)
-}
-
-// Returns about `temperature * -log2(bits / 2^32)`, with a straight line between powers of two.
-fn allowed_rise(bits: u32, temperature: Int) -> Int {
-  odd = bits | 1
-  zeros = odd.leading_zeros()
-  fraction = Int((odd << zeros) >> 23) - 256
-  (temperature * ((zeros + 1) * 256 - fraction)) >> 8
-}
-
-// Scales random bits to a number from 0 to `count - 1`.
-fn pick(bits: u32, count: Size) -> Size { (Int(bits) * count) >> 32 }
