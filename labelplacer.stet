@@ -9,12 +9,11 @@ import ./src/features as input
 import ./src/geometry
 import ./src/grid { Grid }
 import ./src/layout as output
-import ./src/neighbor_draft { NeighborDraft }
 import ./src/neighbors { Neighbors }
 import ./src/positions
+import ./src/relay
 import ./src/roster { Roster }
 import ./src/settling { settle }
-import ./src/slots { Slot }
 
 pub type Point = geometry.Point
 pub type Rect = geometry.Rect
@@ -51,17 +50,20 @@ pub fn place(features: [Feature], options: Options = Options {}) -> Layout fails
 
   input.validate(features)
   roster = Roster.new(features, options.frame)
-  var draft = BoardDraft.new(roster, footprints => Grid.new(footprints))
-  anneal(edit draft, roster, options.trials_per_name, options.seed)
-  choices = if Neighbors.find(roster) is some(neighbors) {
-    slots = List.filled_by(features.size, name => Slot.new(roster, name, draft.choice(name)))
-    var listed = NeighborDraft.new(roster, neighbors, slots)
-    settle(edit listed, roster)
-  } else {
-    settle(edit draft, roster)
-  }
-
+  choices = search(roster, options)
   layout = output.assemble(features.size, roster, choices)
   if not audit.has_no_overlap(layout.labels) { panic("a settled layout has names that overlap") }
   layout
+}
+
+// Both searches make the same choices. The first is far faster, but not every map suits it.
+fn search(roster: Roster, options: Options) -> List<u8> {
+  if Neighbors.find(roster) is some(neighbors) {
+    var draft = relay.anneal(roster, neighbors, options.trials_per_name, options.seed)
+    return settle(edit draft, roster)
+  }
+
+  var draft = BoardDraft.new(roster, footprints => Grid.new(footprints))
+  anneal(edit draft, roster, options.trials_per_name, options.seed)
+  settle(edit draft, roster)
 }
