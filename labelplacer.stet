@@ -59,7 +59,8 @@ pub fn place(features: [Feature], options: Options = Options {}) -> Layout fails
 // Both searches make the same choices. The first is far faster, but not every map suits it.
 fn search(roster: Roster, options: Options) -> List<u8> {
   if Neighbors.find(roster) is some(neighbors) {
-    var draft = relay.anneal(roster, neighbors, options.trials_per_name, options.seed)
+    legs = relay.legs_for(roster.names.size)
+    var draft = relay.anneal(roster, neighbors, options.trials_per_name, options.seed, legs)
     return settle(edit draft, roster)
   }
 

@@ -55,6 +55,11 @@ pub inline fn Neighbors.rivers(self, row: Size) -> [u32] {
   @links[@starts[2 * row + 1]..@starts[2 * row + 2]]
 }
 
+// Returns the links in all of a name's rows.
+pub inline fn Neighbors.of(self, name: Size) -> [u32] {
+  @links[@starts[2 * @first_row[name]]..@starts[2 * @first_row[name + 1]]]
+}
+
 // Returns the links of every name that one of this name's choices could overlap, and perhaps more.
 pub inline fn Neighbors.near(self, roster: Roster, name: Size, choice: Size) -> [u32] {
   entry = roster.names[name]

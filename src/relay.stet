@@ -1,24 +1,76 @@
 // Anneals a map that has lists of neighbors, to exactly the draft that annealing.stet would reach.
+//
+// The tour is cut into legs, which make each sweep at the same time and then repair it in rounds.
+// The first leg is right at once, the second after one round, and so on, so the result is the same
+// for any number of legs or cores.
 
-import ./leg { Leg }
+import parallel
+import ./leg { Leg, Move }
 import ./neighbor_draft { NeighborDraft }
 import ./neighbors { Neighbors }
 import ./roster { Roster }
 import ./schedule { temperature, trials_per_visit }
+import ./slots { Slot }
 import ./visits { Setting }
+
+// A move's audience has a bit for each leg.
+pub type LegCount = Int where 1 <= it <= 8
+
+// More legs need more repairs. With few names, those and the waits cost more than the cores save.
+pub fn legs_for(name_count: Size) -> LegCount { (name_count / 400).clamp(1, 4) }
 
 pub fn anneal(
   roster: Roster,
   neighbors: Neighbors,
   trials_per_name: Size,
   seed: Int,
+  leg_count: LegCount,
 ) -> NeighborDraft {
   setting = Setting.new(roster, neighbors)
-  var leg = Leg.new(setting, seed, 0, roster.names.size)
+  bounds = even_bounds(setting, leg_count)
+  var legs = parallel.filled_by(leg_count, index => Leg.new(setting, seed, bounds, index))
+
+  var news = List<Move>()
   for done in 0..trials_per_name by trials_per_visit {
-    trials = min(trials_per_visit, trials_per_name - done)
-    leg.sweep(setting, done, trials, temperature(done, trials_per_name))
+    (trials, heat) =
+      (min(trials_per_visit, trials_per_name - done), temperature(done, trials_per_name))
+    legs.parallel_each((_, edit leg) => leg.sweep(setting, news, done, trials, heat))
+    news.clear()
+    loop {
+      latest = news.size
+      for leg in legs { news.extend(leg.news) }
+      if not legs.any(leg => leg.has_news_for_later_legs()) { break }
+      legs.parallel_each((_, edit leg) => leg.repair(setting, news[latest..]))
+    }
   }
 
-  NeighborDraft.new(roster, neighbors, List.filled_by(roster.names.size, name => leg.slot(name)))
+  var slots = List<Slot>()
+  slots.reserve(roster.names.size)
+  for index, leg in legs {
+    for name in bounds[index]..bounds[index + 1] { slots.push(leg.slot(name)) }
+  }
+
+  NeighborDraft.new(roster, neighbors, slots)
+}
+
+// Returns where each leg starts, and where the last one ends, so that all take about as long.
+fn even_bounds(setting: Setting, leg_count: LegCount) -> List<Size> {
+  name_count = setting.roster.names.size
+  var total = 0
+  for name in 0..name_count { total += effort(setting, name) }
+
+  var bounds: List<Size> = [0], so_far = 0
+  for name in 0..name_count {
+    if so_far * leg_count >= total * bounds.size { bounds.push(name) }
+    so_far += effort(setting, name)
+  }
+
+  bounds.grow_to(leg_count + 1, name_count)
+  bounds
+}
+
+// Estimates the time that a visit takes, in measures of one neighbor.
+inline fn effort(setting: Setting, name: Size) -> Int {
+  links = setting.neighbors.of(name).size
+  if setting.roster.names[name].is_river { 80 + links / 4 } else { 8 + links }
 }

@@ -6,7 +6,11 @@ import ./stencils { Stencil }
 
 // A town's `box` is its name's, and has no width while that's left off. A river's is around all of
 // its boxes, and is `nowhere` while it's left off.
-pub data Slot { box: PackedBox, worth: u16, choice: u8 }
+pub data Slot {
+  box: PackedBox = PackedBox { left: 0, top: 0, right: 0, bottom: 0 },
+  worth: u16 = 0,
+  choice: u8 = 0,
+}
 
 pub inline fn Slot.new(roster: Roster, name: Size, choice: Size) -> Slot {
   entry = roster.names[name]
