@@ -3,11 +3,13 @@
 // A leg doesn't wait for the legs before it. It guesses that their names stay where they were, and
 // when it hears that some have moved, it does again just the visits that those could have changed.
 
+import masks
+import ./crossings { Crossings }
 import ./dice { Dice }
-import ./packed { each_bit, lanes }
+import ./itinerary { Itinerary }
 import ./schedule { Heat }
 import ./slots { Slot }
-import ./visits { Keys, Parity, Setting }
+import ./visits { Parity, Setting }
 
 // News for the legs that have a neighbor of this name. `audience` has a bit for each of those.
 pub data Move { name: u32, choice: u8, audience: u8 }
@@ -19,11 +21,13 @@ pub type Leg {
   index: Size,
   first: Size,
   end: Size,
+  itinerary: Itinerary,
   dice: Dice,
+  crossings: Crossings,
   slots: List<Slot>,
   parity: Parity = 0,
   border: List<Move> = [],
-  stale: List<u64>,
+  stale: List<u8>,
   pub readonly news: List<Move> = [],
 }
 
@@ -35,9 +39,11 @@ pub fn Leg.new(setting: Setting, seed: Int, bounds: [Size], index: Size) -> Leg 
     index,
     first,
     end,
+    itinerary: Itinerary.new(setting.roster, setting.neighbors, first, end),
     dice: Dice.new(seed, names, first, end),
+    crossings: Crossings.new(first, end),
     slots: List.filled(2 * names.size, Slot {}),
-    stale: List.filled((end - first).ceil_div(64), 0),
+    stale: List.filled(names.size + 64, 0),
   }
 
   for name in first..end {
@@ -70,7 +76,7 @@ pub fn Leg.slot(self, name: Size) -> Slot { @slots[2 * name + @parity] }
 // Makes the next sweep, given all the news of the last one.
 pub fn Leg.sweep(edit self, setting: Setting, heard: [Move], done: Size, trials: Size, heat: Heat) {
   for move in heard {
-    if move.is_for(@index) and move.name >= @end { @set_both(setting, move.name, move.choice) }
+    if move.is_for(@index) and move.name >= @end { @hear(setting, move) }
   }
 
   @parity = 1 - @parity
@@ -83,9 +89,8 @@ pub fn Leg.sweep(edit self, setting: Setting, heard: [Move], done: Size, trials:
 pub fn Leg.repair(edit self, setting: Setting, heard: [Move]) {
   for move in heard {
     if move.is_for(@index) and move.name < @first {
-      @spoil_near(setting, move.name, @slot(move.name).choice)
-      @spoil_near(setting, move.name, move.choice)
-      @set_both(setting, move.name, move.choice)
+      @spoil(setting, move.name, @slot(move.name).choice, move.choice)
+      @hear(setting, move)
     }
   }
 
@@ -99,14 +104,32 @@ pub fn Leg.has_news_for_later_legs(self) -> Bool {
 
 inline fn Move.is_for(self, leg: Size) -> Bool { (@audience >> leg) & 1 == 1 }
 
-// Marks the later visits that could see one choice of a name.
-inline fn Leg.spoil_near(edit self, setting: Setting, name: Size, choice: Size) {
-  for link in setting.neighbors.near(setting.roster, name, choice) {
-    if link % 2 == 1 and @owns(link / 2) {
-      offset = link / 2 - @first
-      @stale[offset / 64] |= u64(1) << (offset % 64)
-    }
+inline fn Leg.hear(edit self, setting: Setting, move: Move) {
+  if setting.roster.names[move.name].is_river {
+    @crossings.move(
+      setting.roster,
+      setting.neighbors,
+      move.name,
+      @slot(move.name).choice,
+      move.choice,
+    )
   }
+
+  @set_both(setting, move.name, move.choice)
+}
+
+// Marks the later visits that could see a name's move. Marks on other legs' names are never read.
+inline fn Leg.spoil(edit self, setting: Setting, name: Size, from: Size, to: Size) {
+  if setting.roster.names[name].is_river {
+    mark_later(edit @stale, setting.neighbors.near(setting.roster, name, from))
+    mark_later(edit @stale, setting.neighbors.near(setting.roster, name, to))
+  } else {
+    mark_later(edit @stale, setting.neighbors.of(name))
+  }
+}
+
+inline fn mark_later(edit stale: [u8], links: [u32]) {
+  for link in links { stale[link / 2] |= u8(link % 2) }
 }
 
 fn Leg.report(edit self) {
@@ -120,31 +143,49 @@ fn Leg.report(edit self) {
   }
 }
 
-simd fn Leg.visit_all(edit self, setting: Setting) {
-  var keys = [i32(0); 2 * lanes]
-  for name in @first..@end {
-    @slots[2 * name + @parity] = @visit(setting, name, edit keys)
+fn Leg.visit_all(edit self, setting: Setting) {
+  var start: u32 = 0
+  for end in @itinerary.run_ends {
+    run = @itinerary.stops[start..end]
+    if run[0].name.is_river {
+      name = run[0].index
+      from = @slots[2 * name + 1 - @parity].choice
+      to = setting.visit_river(name, @slots, @parity, @dice.rolls[name - @first])
+      @slots[2 * name + @parity] = Slot.new(setting.roster, name, to)
+      if to != from {
+        @crossings.move(setting.roster, setting.neighbors, name, from, to)
+      }
+    } else {
+      setting.visit_run(run, @first, @dice.rolls, @crossings, edit @slots, @parity)
+    }
+
+    start = end
   }
 }
 
 simd fn Leg.visit_stale(edit self, setting: Setting) {
-  var keys = [i32(0); 2 * lanes]
-  for word in 0..@stale.size {
-    while @stale[word] != 0 {
-      name = @first + 64 * word + @stale[word].trailing_zeros()
-      @stale[word] &= @stale[word] - 1
-      (before, after) = (@slot(name).choice, @visit(setting, name, edit keys))
-      if after.choice == before { continue }
-      @slots[2 * name + @parity] = after
-      @spoil_near(setting, name, before)
-      @spoil_near(setting, name, after.choice)
+  var next = @first
+  while next < @end {
+    marks = @stale[next..next + 64]
+    skipped = masks.first_set_bit(masks.bitmask_x64(k => marks[k] != 0))
+    name = next + skipped
+    next = name + Int(skipped < 64)
+    if skipped == 64 or name >= @end { continue }
+
+    @stale[name] = 0
+    (from, roll) = (@slot(name).choice, @dice.rolls[name - @first])
+    is_river = setting.roster.names[name].is_river
+    to = if is_river {
+      setting.visit_river(name, @slots, @parity, roll)
+    } else {
+      setting.visit_town(name, @slots, @parity, roll)
+    }
+
+    if to == from { continue }
+    @slots[2 * name + @parity] = Slot.new(setting.roster, name, to)
+    @spoil(setting, name, from, to)
+    if is_river {
+      @crossings.move(setting.roster, setting.neighbors, name, from, to)
     }
   }
-}
-
-inline fn Leg.visit(self, setting: Setting, name: Size, edit keys: Keys) -> Slot {
-  roll = @dice.rolls[name - @first]
-  if setting.roster.names[name].is_river { return setting.visit_river(name, @slots, @parity, roll) }
-  setting.score_town(name, @slots, @parity, edit keys)
-  setting.try_town(name, keys, @slots[2 * name + 1 - @parity].choice, roll)
 }

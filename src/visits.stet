@@ -4,20 +4,20 @@
 // visit reads this sweep's slots of the names before it, and the last sweep's of the rest, which is
 // `slots[link ^ parity]` in both cases. So it can be done again, even after later names have moved.
 
+import ./crossings { Crossings }
 import ./dice { Roll, choice_bits }
+import ./itinerary { Stop }
 import ./neighbors { Neighbors }
-import ./packed { Boxes, PackedBox, lanes }
-import ./roster { Roster }
+import ./packed { Boxes, lanes }
+import ./roster { Name, Roster }
 import ./slots { Slot, town_slot }
+import ./tallies { Tally }
 
 pub type Parity = Int where 0 <= it <= 1
+type Shift = Int where 0 <= it < 32
 
 // What every visit reads, and none changes.
-pub data Setting {
-  roster: read Roster,
-  neighbors: read Neighbors,
-  area_shift: Int where 0 <= it < 32,
-}
+pub data Setting { roster: read Roster, neighbors: read Neighbors, area_shift: Shift }
 
 pub fn Setting.new(roster: Roster, neighbors: Neighbors) -> Setting {
   // An area has at most 31 bits here, so a longer shift would leave the same nothing.
@@ -26,26 +26,71 @@ pub fn Setting.new(roster: Roster, neighbors: Neighbors) -> Setting {
 
 // A *key* has a choice's score in its high bits and the choice in its low ones, as a die does.
 // These are a town's, by choice.
-pub type Keys = [i32; 2 * lanes]
+type Keys = [i32; 2 * lanes]
 
 const choice_mask = (1 << choice_bits) - 1
 
-// Totals for each lane, as in an `Overlap`.
-data Tally { areas: [i32; lanes] = [0; lanes], stakes: [i32; lanes] = [0; lanes] }
+// Visits a run of towns from an itinerary. `rolls` and `crossings` start at the name `first`.
+//
+// Each town is scored before the last one's trials are run. The two don't depend on each other, so
+// the processor does the vector work of one during the scalar work of the other.
+pub simd fn Setting.visit_run(
+  self,
+  run: [Stop],
+  first: Size,
+  rolls: [Roll],
+  crossings: Crossings,
+  edit slots: [Slot],
+  parity: Parity,
+) {
+  (stencils, links) = (@roster.stencils[..], @neighbors.links[..])
+  var keys = [[i32(0); 2 * lanes]; 2]
+  for i in 0..=run.size {
+    if i < run.size {
+      stop = run[i]
+      boxes = stencils[stop.name.shape].boxes_at(stop.name.x, stop.name.y)
+      var tally = copy crossings.tallies[crossings.entry_of[stop.index - first]]
+      add_towns(
+        edit tally,
+        boxes,
+        stop.name.worth,
+        links[stop.first_link..stop.end_link],
+        slots,
+        parity,
+      )
+      set_keys(edit keys[i % 2], stop.name, tally, @area_shift)
+    }
 
-// The wrapping operators here and below spare each lane a guard. A product is only used where the
-// boxes overlap, and `Neighbors.find` has checked that the totals and the keys then fit.
-inline fn Tally.add(edit self, boxes: Boxes, other: PackedBox, stake: i32) {
-  for k in 0..lanes {
-    (left, right) = (max(boxes.left[k], other.left), min(boxes.right[k], other.right))
-    (top, bottom) = (max(boxes.top[k], other.top), min(boxes.bottom[k], other.bottom))
-    overlaps = (left < right) & (top < bottom)
-    @areas[k] = if overlaps { @areas[k] +% (right -% left) *% (bottom -% top) } else { @areas[k] }
-    @stakes[k] = if overlaps { @stakes[k] +% stake } else { @stakes[k] }
+    if i > 0 {
+      stop = run[i - 1]
+      start = slots[2 * stop.index + 1 - parity].choice
+      choice = try_keys(keys[(i - 1) % 2], start, rolls[stop.index - first])
+      slots[2 * stop.index + parity] = town_slot(stop.name, stencils[stop.name.shape], choice)
+    }
   }
 }
 
-// Measures sixteen boxes at once against every box of the neighbors in a row.
+// Returns the choice that a town's visit ends with. Unlike `visit_run`, it needs only the slots.
+pub inline fn Setting.visit_town(
+  self,
+  name: Size,
+  slots: [Slot],
+  parity: Parity,
+  roll: Roll,
+) -> Size {
+  town = @roster.names[name]
+  boxes = @roster.stencils[town.shape].boxes_at(town.x, town.y)
+  var keys = [i32(0); 2 * lanes]
+  set_keys(
+    edit keys,
+    town,
+    @measure(boxes, town.worth, @neighbors.first_row[name], slots, parity),
+    @area_shift,
+  )
+  try_keys(keys, slots[2 * name + 1 - parity].choice, roll)
+}
+
+// Measures sixteen boxes against every box of the neighbors in a row.
 inline fn Setting.measure(
   self,
   boxes: Boxes,
@@ -55,11 +100,7 @@ inline fn Setting.measure(
   parity: Parity,
 ) -> Tally {
   var tally = Tally {}
-  for link in @neighbors.towns(row) {
-    town = slots[link ^ u32(parity)]
-    tally.add(boxes, town.box, min(worth, town.worth))
-  }
-
+  add_towns(edit tally, boxes, worth, @neighbors.towns(row), slots, parity)
   for link in @neighbors.rivers(row) {
     river = slots[link ^ u32(parity)]
     river.each_piece_near(
@@ -73,21 +114,33 @@ inline fn Setting.measure(
   tally
 }
 
-// Scores every choice of a town's name. That takes no longer than scoring one would.
-pub inline fn Setting.score_town(self, name: Size, slots: [Slot], parity: Parity, edit keys: Keys) {
-  town = @roster.names[name]
-  boxes = @roster.stencils[town.shape].boxes_at(town.x, town.y)
-  tally = @measure(boxes, town.worth, @neighbors.first_row[name], slots, parity)
+inline fn add_towns(
+  edit tally: Tally,
+  boxes: Boxes,
+  worth: u16,
+  links: [u32],
+  slots: [Slot],
+  parity: Parity,
+) {
+  for link in links {
+    town = slots[link ^ u32(parity)]
+    tally.add(boxes, town.box, min(worth, town.worth))
+  }
+}
+
+// Scores every choice of a town's name, which takes no longer than scoring one would. The keys
+// don't wrap, since scores stay below `score_limit`.
+inline fn set_keys(edit keys: Keys, town: Name, tally: Tally, area_shift: Shift) {
   for k in 0..lanes {
-    score = i32(town.penalties[k]) +% tally.stakes[k] +% (tally.areas[k] >> @area_shift)
+    score = i32(town.penalties[k]) +% tally.stakes[k] +% (tally.areas[k] >> area_shift)
     keys[k] = (score <<% choice_bits) | i32(k)
   }
 
   keys[town.count] = (i32(town.worth) << choice_bits) | i32(town.count)
 }
 
-// Runs a town's trials, and returns where its name ends up.
-pub inline fn Setting.try_town(self, name: Size, keys: Keys, start: u8, roll: Roll) -> Slot {
+// Runs a town's trials, and returns the choice that they end with.
+inline fn try_keys(keys: Keys, start: u8, roll: Roll) -> Size {
   var current = Int(keys[start % keys.size])
   for die in roll {
     // The choice bits cancel, so this compares the trial's score, less the allowed rise.
@@ -95,8 +148,7 @@ pub inline fn Setting.try_town(self, name: Size, keys: Keys, start: u8, roll: Ro
     current = if key - die <= current { key } else { current }
   }
 
-  town = @roster.names[name]
-  town_slot(town, @roster.stencils[town.shape], current & choice_mask)
+  current & choice_mask
 }
 
 // A river has up to 48 positions of several boxes, so only those that are tried are measured.
@@ -106,7 +158,7 @@ pub simd fn Setting.visit_river(
   slots: [Slot],
   parity: Parity,
   roll: Roll,
-) -> Slot {
+) -> Size {
   river = @roster.names[name]
   spines = @roster.rivers[river.shape]
   var choice = Int(slots[2 * name + 1 - parity].choice)
@@ -126,7 +178,7 @@ pub simd fn Setting.visit_river(
     }
   }
 
-  Slot.new(@roster, name, choice)
+  choice
 }
 
 inline fn Setting.score_river(
