@@ -11,32 +11,33 @@ import ./schedule { Heat }
 import ./slots { Slot }
 import ./visits { Parity, Setting }
 
-// News for the legs that have a neighbor of this name. `audience` has a bit for each of those.
-pub data Move { name: u32, choice: u8, audience: u8 }
-
-// `slots` has room for every name, but only those of the leg's own names and their neighbors are
-// used. `border` has the latest news of each own name that other legs need to hear about. `stale`
-// has a bit for each own name whose visit has to be done again.
+// `slots` and `stale` have room for every name, but only the leg's own names and their neighbors
+// have slots in use. `earlier` and `later` are those neighbors, in the legs before and after.
+//
+// The borders are the own names that have such neighbors, and `news` has their choices, among bytes
+// for all the own names. It's urgent if it has just changed for a later leg, which then has to
+// repair its sweep. `stale` is 1 for each visit that has to be done again.
 pub type Leg {
-  index: Size,
-  first: Size,
-  end: Size,
+  pub readonly first: Size,
+  pub readonly end: Size,
   itinerary: Itinerary,
   dice: Dice,
   crossings: Crossings,
   slots: List<Slot>,
-  parity: Parity = 0,
-  border: List<Move> = [],
   stale: List<u8>,
-  pub readonly news: List<Move> = [],
+  parity: Parity = 0,
+  earlier: List<u32> = [],
+  later: List<u32> = [],
+  border_with_earlier: List<u32> = [],
+  border_with_later: List<u32> = [],
+  pub readonly news: List<u8>,
+  pub readonly is_news_urgent: Bool = false,
 }
 
-// Leg i has the names from `bounds[i]` up to `bounds[i + 1]`. Every name starts off the map.
-pub fn Leg.new(setting: Setting, seed: Int, bounds: [Size], index: Size) -> Leg {
-  (first, end) = (bounds[index], bounds[index + 1])
+// Every name starts off the map.
+pub fn Leg.new(setting: Setting, seed: Int, first: Size, end: Size) -> Leg {
   names = setting.roster.names
   var leg = Leg {
-    index,
     first,
     end,
     itinerary: Itinerary.new(setting.roster, setting.neighbors, first, end),
@@ -44,39 +45,47 @@ pub fn Leg.new(setting: Setting, seed: Int, bounds: [Size], index: Size) -> Leg 
     crossings: Crossings.new(first, end),
     slots: List.filled(2 * names.size, Slot {}),
     stale: List.filled(names.size + 64, 0),
+    news: names[first..end].map(name => name.count),
   }
 
+  var is_near = List.filled(names.size, false)
   for name in first..end {
-    leg.set_both(setting, name, names[name].count)
-    var audience: u8 = 0
+    var least = name, most = name
     for link in setting.neighbors.of(name) {
-      other = link / 2
-      if leg.owns(other) { continue }
-      leg.set_both(setting, other, names[other].count)
-      audience |= u8(1) << (bounds.partition_point(bound => bound <= other) - 1)
+      is_near[link / 2] = true
+      (least, most) = (min(least, link / 2), max(most, link / 2))
     }
 
-    if audience != 0 {
-      leg.border.push(Move { name: u32(name), choice: names[name].count, audience })
+    is_near[name] = true
+    if most >= end {
+      leg.border_with_later.push(u32(name))
+    } else if least < first {
+      leg.border_with_earlier.push(u32(name))
     }
+  }
+
+  for name, entry in names {
+    if not is_near[name] { continue }
+    leg.set_both(setting, name, entry.count)
+    if name < first { leg.earlier.push(u32(name)) }
+    if name >= end { leg.later.push(u32(name)) }
   }
 
   leg
 }
-
-inline fn Leg.owns(self, name: Size) -> Bool { @first <= name < @end }
 
 inline fn Leg.set_both(edit self, setting: Setting, name: Size, choice: Size) {
   slot = Slot.new(setting.roster, name, choice)
   (@slots[2 * name], @slots[2 * name + 1]) = (slot, slot)
 }
 
-pub fn Leg.slot(self, name: Size) -> Slot { @slots[2 * name + @parity] }
+pub inline fn Leg.slot(self, name: Size) -> Slot { @slots[2 * name + @parity] }
 
-// Makes the next sweep, given all the news of the last one.
-pub fn Leg.sweep(edit self, setting: Setting, heard: [Move], done: Size, trials: Size, heat: Heat) {
-  for move in heard {
-    if move.is_for(@index) and move.name >= @end { @hear(setting, move) }
+// Makes the next sweep. `heard` has every leg's news, as the last sweep ended.
+pub fn Leg.sweep(edit self, setting: Setting, heard: [u8], done: Size, trials: Size, heat: Heat) {
+  for i in 0..@later.size {
+    name = @later[i]
+    if heard[name] != @slot(name).choice { @hear(setting, name, heard[name]) }
   }
 
   @parity = 1 - @parity
@@ -85,37 +94,25 @@ pub fn Leg.sweep(edit self, setting: Setting, heard: [Move], done: Size, trials:
   @report()
 }
 
-// Corrects this sweep, given the latest news of it.
-pub fn Leg.repair(edit self, setting: Setting, heard: [Move]) {
-  for move in heard {
-    if move.is_for(@index) and move.name < @first {
-      @spoil(setting, move.name, @slot(move.name).choice, move.choice)
-      @hear(setting, move)
-    }
+// Corrects this sweep. `heard` has every leg's latest news of it.
+pub fn Leg.repair(edit self, setting: Setting, heard: [u8]) {
+  for i in 0..@earlier.size {
+    name = @earlier[i]
+    if heard[name] == @slot(name).choice { continue }
+    @spoil(setting, name, @slot(name).choice, heard[name])
+    @hear(setting, name, heard[name])
   }
 
   @visit_stale(setting)
   @report()
 }
 
-pub fn Leg.has_news_for_later_legs(self) -> Bool {
-  @news.any(move => Int(move.audience) >> (@index + 1) != 0)
-}
-
-inline fn Move.is_for(self, leg: Size) -> Bool { (@audience >> leg) & 1 == 1 }
-
-inline fn Leg.hear(edit self, setting: Setting, move: Move) {
-  if setting.roster.names[move.name].is_river {
-    @crossings.move(
-      setting.roster,
-      setting.neighbors,
-      move.name,
-      @slot(move.name).choice,
-      move.choice,
-    )
+inline fn Leg.hear(edit self, setting: Setting, name: Size, choice: Size) {
+  if setting.roster.names[name].is_river {
+    @crossings.move(setting.roster, setting.neighbors, name, @slot(name).choice, choice)
   }
 
-  @set_both(setting, move.name, move.choice)
+  @set_both(setting, name, choice)
 }
 
 // Marks the later visits that could see a name's move. Marks on other legs' names are never read.
@@ -133,14 +130,15 @@ inline fn mark_later(edit stale: [u8], links: [u32]) {
 }
 
 fn Leg.report(edit self) {
-  @news.clear()
-  for edit latest in @border {
-    choice = @slots[2 * latest.name + @parity].choice
-    if choice != latest.choice {
-      latest.choice = choice
-      @news.push(latest)
-    }
+  for name in @border_with_earlier { @news[name - @first] = @slot(name).choice }
+
+  var changes: u8 = 0
+  for name in @border_with_later {
+    changes |= @news[name - @first] ^ @slot(name).choice
+    @news[name - @first] = @slot(name).choice
   }
+
+  @is_news_urgent = changes != 0
 }
 
 fn Leg.visit_all(edit self, setting: Setting) {

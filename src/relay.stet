@@ -5,7 +5,7 @@
 // for any number of legs or cores.
 
 import parallel
-import ./leg { Leg, Move }
+import ./leg { Leg }
 import ./neighbor_draft { NeighborDraft }
 import ./neighbors { Neighbors }
 import ./roster { Roster }
@@ -13,8 +13,7 @@ import ./schedule { temperature, trials_per_visit }
 import ./slots { Slot }
 import ./visits { Setting }
 
-// A move's audience has a bit for each leg.
-pub type LegCount = Int where 1 <= it <= 8
+type LegCount = Int where it >= 1
 
 // More legs need more repairs. With few names, those and the waits cost more than the cores save.
 pub fn legs_for(name_count: Size) -> LegCount { (name_count / 400).clamp(1, 4) }
@@ -28,29 +27,36 @@ pub fn anneal(
 ) -> NeighborDraft {
   setting = Setting.new(roster, neighbors)
   bounds = even_bounds(setting, leg_count)
-  var legs = parallel.filled_by(leg_count, index => Leg.new(setting, seed, bounds, index))
+  var legs = parallel.filled_by(leg_count, i => Leg.new(setting, seed, bounds[i], bounds[i + 1]))
 
-  var news = List<Move>()
+  var heard = roster.names.map(name => name.count)
   for done in 0..trials_per_name by trials_per_visit {
-    (trials, heat) =
-      (min(trials_per_visit, trials_per_name - done), temperature(done, trials_per_name))
-    legs.parallel_each((_, edit leg) => leg.sweep(setting, news, done, trials, heat))
-    news.clear()
-    loop {
-      latest = news.size
-      for leg in legs { news.extend(leg.news) }
-      if not legs.any(leg => leg.has_news_for_later_legs()) { break }
-      legs.parallel_each((_, edit leg) => leg.repair(setting, news[latest..]))
+    trials = min(trials_per_visit, trials_per_name - done)
+    heat = temperature(done, trials_per_name)
+    legs.parallel_each((_, edit leg) => leg.sweep(setting, heard, done, trials, heat))
+    while gather_news(edit heard, legs) {
+      legs.parallel_each((_, edit leg) => leg.repair(setting, heard))
     }
   }
 
   var slots = List<Slot>()
   slots.reserve(roster.names.size)
-  for index, leg in legs {
-    for name in bounds[index]..bounds[index + 1] { slots.push(leg.slot(name)) }
+  for leg in legs {
+    for name in leg.first..leg.end { slots.push(leg.slot(name)) }
   }
 
   NeighborDraft.new(roster, neighbors, slots)
+}
+
+// Returns whether any leg has to hear the news before the sweep can end.
+fn gather_news(edit heard: [u8], legs: [Leg]) -> Bool {
+  var is_urgent = false
+  for leg in legs {
+    is_urgent |= leg.is_news_urgent
+    heard[leg.first..leg.end].copy_from(leg.news)
+  }
+
+  is_urgent
 }
 
 // Returns where each leg starts, and where the last one ends, so that all take about as long.
@@ -71,6 +77,6 @@ fn even_bounds(setting: Setting, leg_count: LegCount) -> List<Size> {
 
 // Estimates the time that a visit takes, in measures of one neighbor.
 inline fn effort(setting: Setting, name: Size) -> Int {
-  links = setting.neighbors.of(name).size
-  if setting.roster.names[name].is_river { 80 + links / 4 } else { 8 + links }
+  if setting.roster.names[name].is_river { return 60 + setting.neighbors.of(name).size / 6 }
+  9 + setting.neighbors.towns(setting.neighbors.first_row[name]).size
 }
