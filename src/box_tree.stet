@@ -3,17 +3,26 @@
 
 import sorted/numbers
 import ./geometry { Point }
-import ./packed { Boxes, PackedBox, each_bit, first_bits, lanes }
+import ./packed { Boxes, PackedBox, each_bit, first_bits, lanes, nowhere }
 
 // A node has the boxes of up to sixteen children, which are numbered from `first_child[node]`. The
 // root is node 0, and the other nodes follow level by level. The numbers after the last node are
 // the leaves, and `order` has each leaf's index in the original list.
 pub type BoxTree { nodes: List<Boxes>, first_child: List<u32>, order: List<u32> }
 
-// Scratch space for one search after another.
-pub type Finder { queue: List<u32> }
+// Searches a tree for one area after another. Areas that are close together make a *group*, which
+// searches the tree once for a shortlist, and then each only has to look through that.
+//
+// `shortlist` has the boxes of `queue[first..end]`, and `hits` is the latest area's answer.
+type Finder {
+  queue: List<u32>,
+  first: Size = 0,
+  end: Size = 0,
+  shortlist: List<Boxes> = [],
+  hits: List<u32> = [],
+}
 
-pub fn Finder.new() -> Finder { Finder { queue: List.filled(16 * lanes, 0) } }
+const largest_group = 32
 
 // The boxes may include `nowhere`.
 pub inline fn BoxTree.new(count: Size, box_of: fn(Size) -> PackedBox) -> BoxTree {
@@ -63,8 +72,48 @@ inline fn in_z_order(count: Size, box_of: fn(Size) -> PackedBox) -> List<u32> {
   keys.map(key => u32(key & first_bits(index_bits)))
 }
 
-// Returns the indexes of the boxes that overlap `area`, in no particular order.
-pub simd fn Finder.find(edit self, tree: BoxTree, area: PackedBox) -> edit [u32] {
+// Calls `visit` with each area's index, and the indexes of the boxes that overlap it, in rising
+// order. `box_of` must be as it was for `BoxTree.new`.
+pub inline fn BoxTree.search<E>(
+  self,
+  box_of: fn(Size) -> PackedBox,
+  areas: [PackedBox],
+  visit: fn(Size, [u32]) fails E,
+) fails E {
+  var finder = Finder { queue: List.filled(16 * lanes, 0) }, group_end = 0
+  for index, area in areas {
+    if index == group_end {
+      (size, bounds) = next_group(areas[index..])
+      group_end += size
+      finder.descend(self, bounds)
+      finder.shortlist.clear()
+      finder.shortlist.grow_to((finder.end - finder.first).ceil_div(lanes), Boxes {})
+      for i, found in finder.queue[finder.first..finder.end] {
+        finder.shortlist[i / lanes].set(i % lanes, box_of(found))
+      }
+    }
+
+    count = finder.sift(area)
+    visit(index, finder.hits[..count])
+  }
+}
+
+// Returns how many of the first areas make a group, and the box around them. It ends where the box
+// would be mostly empty.
+fn next_group(areas: [PackedBox]) -> (Size, PackedBox) {
+  var bounds = nowhere, covered = 0
+  for size, area in areas.first_items(largest_group) {
+    wider = bounds.union(area)
+    covered += area.area()
+    if wider.area() > 4 * covered { return (size, bounds) }
+    bounds = wider
+  }
+
+  (min(areas.size, largest_group), bounds)
+}
+
+// Goes through the tree a level at a time, and leaves the leaves' indexes at the end of the queue.
+simd fn Finder.descend(edit self, tree: BoxTree, area: PackedBox) {
   @queue[0] = 0
   var next: Size = 0, end: Size = 1
   while next < end and @queue[next] < tree.nodes.size {
@@ -80,5 +129,25 @@ pub simd fn Finder.find(edit self, tree: BoxTree, area: PackedBox) -> edit [u32]
   }
 
   for edit leaf in @queue[next..end] { leaf = tree.order[leaf - tree.nodes.size] }
-  @queue[next..end]
+  numbers.sort_u32s(edit @queue[next..end])
+  (@first, @end) = (next, end)
+  @hits.grow_to(end - next, 0)
+}
+
+// Fills the start of `hits`, and returns how many there are.
+simd fn Finder.sift(edit self, area: PackedBox) -> Size {
+  var count: Size = 0
+  for block in 0..@shortlist.size by 4 {
+    var mask: u64 = 0
+    for k, boxes in @shortlist[block..].first_items(4) {
+      mask |= boxes.overlapping(area) <<% (k * lanes)
+    }
+
+    each_bit(mask, bit => {
+      @hits[count] = @queue[@first + block * lanes + bit]
+      count += 1
+    })
+  }
+
+  count
 }

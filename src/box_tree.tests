@@ -8,18 +8,34 @@ fn box_of(shape: (i8, i8, u8, u8)) -> Rect {
   Rect { left, top, right: Int(left) + width + 1, bottom: Int(top) + height + 1 }
 }
 
-fn expect_found(boxes: [Rect?], area: Rect) {
-  tree = BoxTree.new(boxes.size, index => boxes[index].map(box => pack(box)) else nowhere)
-  var finder = Finder.new(), offers = List.filled(boxes.size, 0)
-  for index in finder.find(tree, pack(area)) { offers[index] += 1 }
-  expect offers == boxes.map(box => Int(box is some(it) and collide([it], [area])))
+fn expect_found(boxes: [Rect?], areas: [Rect?]) {
+  packed = boxes.map(box => box.map(it => pack(it)) else nowhere)
+  tree = BoxTree.new(boxes.size, index => packed[index])
+  var visited = 0
+  tree.search(
+    index => packed[index],
+    areas.map(area => area.map(it => pack(it)) else nowhere),
+    (i, hits) => {
+      var expected = List<u32>()
+      for index, box in boxes {
+        if box is some(it) and areas[i] is some(area) and collide([it], [area]) {
+          expected.push(u32(index))
+        }
+      }
+
+      expect i == visited and hits == expected
+      visited += 1
+    },
+  )
+
+  expect visited == areas.size
 }
 
 test "the tree offers just the boxes that overlap, once each" (
   shapes: List<(i8, i8, u8, u8)?>,
-  asked: (i8, i8, u8, u8),
+  asked: List<(i8, i8, u8, u8)?>,
 ) {
-  expect_found(shapes.map(shape => shape.map(box_of)), box_of(asked))
+  expect_found(shapes.map(shape => shape.map(box_of)), asked.map(shape => shape.map(box_of)))
 }
 
 test "so does a tree of several levels, whether its last nodes are full or not" {
@@ -30,5 +46,7 @@ test "so does a tree of several levels, whether its last nodes are full or not" 
     Rect { left, top, right: left + rng.between(1, 50), bottom: top + rng.between(1, 50) }
   })
 
-  expect_found(boxes, Rect { left: -spread / 2, top: 0, right: spread, bottom: spread })
+  var areas = copy boxes.first_items(40)
+  areas.push(Rect { left: -spread / 2, top: 0, right: spread, bottom: spread })
+  expect_found(boxes, areas)
 }

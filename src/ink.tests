@@ -1,5 +1,7 @@
 import ./features { River, Town }
+import ./geometry { Point, Rect, box_around }
 import ./maps { town_at }
+import ./packed { pack }
 import ./plain { town_candidates }
 import ./positions { Position, max_style_penalty }
 import ./roster { least_worth }
@@ -17,17 +19,17 @@ const diagonal = Feature {
 }
 
 fn Ink.penalty(self, position: Position, height: Int) -> Int {
-  var finder = Finder.new()
+  var penalties = [u16(0); lanes]
   if position.spine is some(spine) {
     var spines = Spines.new(spine.size - 1, height, capacity: 1)
     spines.offer(spine, Point { x: 0, y: 0 }, penalty: 0, frame: none)
-    @charge_river(edit spines, edit finder)
-    return spines.penalties[0]
+    @search(spines.bounds, (_, nearby) => { penalties[0] = @river_charge(spines, 0, nearby) })
+  } else {
+    var boxes = Boxes {}
+    for lane in 0..lanes { boxes.set(lane, pack(position.boxes[0])) }
+    @search([boxes.bounds()], (_, nearby) => @charge_town(edit penalties, boxes, nearby))
   }
 
-  var boxes = Boxes {}, penalties = [u16(0); lanes]
-  boxes.set(0, pack(position.boxes[0]))
-  @charge_town(edit penalties, boxes, boxes.bounds(), edit finder)
   penalties[0]
 }
 
@@ -73,7 +75,7 @@ test "a long river is cut into joined parts, within the budget" {
   ])
 
   // The first stroke is a dot at the river's source.
-  parts = ink.strokes[1..].map(stroke => stroke.unpacked())
-  expect parts.size == 65 and parts[0].from == from and parts[64].to == to
-  for i in 1..parts.size { expect parts[i].from == parts[i - 1].to }
+  parts = ink.strokes[1..]
+  expect parts.size == 65 and parts[0].from() == from and parts[64].to() == to
+  for i in 1..parts.size { expect parts[i].from() == parts[i - 1].to() }
 }

@@ -1,7 +1,7 @@
 // Lists, once and for all, the names that could get in each name's way.
 
 import parallel
-import ./box_tree { BoxTree, Finder }
+import ./box_tree { BoxTree }
 import ./packed { Boxes, PackedBox, nowhere }
 import ./roster { Roster, most_worth }
 
@@ -100,7 +100,7 @@ fn Survey.new(roster: Roster) -> Survey {
       bulks.push(Bulk { area: spines.largest_area, boxes: u8(spines.pieces), is_river: true })
     } else {
       stencil = roster.stencils[name.shape]
-      bounds.push(if name.count == 0 { nowhere } else { stencil.bounds.moved(name.x, name.y) })
+      bounds.push(name.town_bounds(roster.stencils))
       bulks.push(Bulk { area: Int(stencil.width) * stencil.height, boxes: 1, is_river: false })
     }
 
@@ -112,38 +112,58 @@ fn Survey.new(roster: Roster) -> Survey {
   Survey { first_row, bounds, tree, owners, bulks, area_shift: roster.area_shift() }
 }
 
-simd fn Survey.rows_of(self, roster: Roster, first: Size, end: Size) -> Rows {
-  var rows = Rows {}, finder = Finder.new(), rivers = List<u32>()
-  for name in first..end {
-    entry = roster.names[name]
-    for row in @first_row[name]..@first_row[name + 1] {
-      var boxes = Boxes {}
-      if entry.is_river {
-        boxes = roster.rivers[entry.shape].boxes(row - @first_row[name])
-      } else {
-        boxes.set(0, @bounds[row])
-      }
-
-      start = rows.links.size
-      rivers.clear()
-      for found in finder.find(@tree, @bounds[row]) {
-        other = @owners[found]
-        if other == name or boxes.overlapping(@bounds[found]) == 0 { continue }
-        link = 2 * other + u32(other > name)
-        if @bulks[other].is_river { _ = rivers.push_unique(link) } else { rows.links.push(link) }
-      }
-
-      rows.ends.push(u32(rows.links.size))
-      rows.links.extend(rivers)
-      rows.ends.push(u32(rows.links.size))
-      if rows.links.size > most_links_in_a_batch * batch
-          or not @fits_a_lane(name, rows.links[start..]) {
-        fail Unsuitable {}
-      }
+fn Survey.rows_of(self, roster: Roster, first: Size, end: Size) -> Rows {
+  var rows = Rows {}, rivers = List<u32>()
+  first_row = @first_row[first]
+  @tree.search(row => @bounds[row], @bounds[first_row..@first_row[end]], (i, nearby) => {
+    start = rows.links.size
+    @add_row(edit rows, edit rivers, roster, first_row + i, nearby)
+    is_too_long = rows.links.size > most_links_in_a_batch * batch
+    if is_too_long or not @fits_a_lane(@owners[first_row + i], rows.links[start..]) {
+      fail Unsuitable {}
     }
-  }
+  })
 
   rows
+}
+
+// `nearby` has the rows whose bounds overlap this one's. `rivers` is scratch space.
+simd fn Survey.add_row(
+  self,
+  edit rows: Rows,
+  edit rivers: List<u32>,
+  roster: Roster,
+  row: Size,
+  nearby: [u32],
+) {
+  name = @owners[row]
+  entry = roster.names[name]
+  var boxes = Boxes {}
+  if entry.is_river {
+    boxes = roster.rivers[entry.shape].boxes(row - @first_row[name])
+  }
+
+  // Every link is written to both lists, and at most one keeps it, since a branch would be a
+  // toss-up.
+  var town_end = rows.links.size, river_end = 0, last = name
+  rows.links.grow_by(nearby.size, 0)
+  rivers.grow_to(nearby.size, 0)
+  for found in nearby {
+    other = @owners[found]
+    is_near = (other != name)
+      & (other != last)
+      & ((not entry.is_river) | (boxes.overlapping(@bounds[found]) != 0))
+    is_river = @bulks[other].is_river
+    link = 2 * other + u32(other > name)
+    (rows.links[town_end], rivers[river_end]) = (link, link)
+    town_end += Int(is_near & (not is_river))
+    river_end += Int(is_near & is_river)
+    last = if is_near { other } else { last }
+  }
+
+  rows.links.truncate(town_end)
+  rows.links.extend(rivers[..river_end])
+  rows.ends.extend([u32(town_end), u32(rows.links.size)])
 }
 
 // Supposes that every neighbor overlaps the name as much as it can, all at once.

@@ -41,12 +41,13 @@ pub inline fn PackedBox.moved(self, x: i32, y: i32) -> PackedBox {
   PackedBox { left: @left + x, top: @top + y, right: @right + x, bottom: @bottom + y }
 }
 
-// Here and below, a box that isn't `nowhere` must have some area.
-pub inline fn PackedBox.overlaps(self, other: PackedBox) -> Bool {
-  (@left < other.right) & (other.left < @right) & (@top < other.bottom) & (other.top < @bottom)
+pub inline fn PackedBox.area(self) -> Int { max(@rect().width(), 0) * max(@rect().height(), 0) }
+
+pub inline fn PackedBox.union(self, other: PackedBox) -> PackedBox {
+  pack(@rect().union(other.rect()))
 }
 
-// Returns a mask of the lanes that overlap a box.
+// Returns a mask of the lanes that overlap a box. Each that isn't `nowhere` must have some area.
 pub inline fn Boxes.overlapping(self, box: PackedBox) -> u64 {
   masks.bitmask_x16(k => {
     (@left[k] < box.right)

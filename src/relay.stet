@@ -29,6 +29,10 @@ pub fn anneal(
   bounds = even_bounds(setting, leg_count)
   var legs = parallel.filled_by(leg_count, i => Leg.new(setting, seed, bounds[i], bounds[i + 1]))
 
+  // This core starts on the list first. Given the leg that has nothing to repair, it would go on to
+  // take another core's, whose data isn't in its cache.
+  legs.reverse()
+
   var heard = roster.names.map(name => name.count)
   for done in 0..trials_per_name by trials_per_visit {
     trials = min(trials_per_visit, trials_per_name - done)
@@ -41,7 +45,7 @@ pub fn anneal(
 
   var slots = List<Slot>()
   slots.reserve(roster.names.size)
-  for leg in legs {
+  for leg in reverse legs {
     for name in leg.first..leg.end { slots.push(leg.slot(name)) }
   }
 

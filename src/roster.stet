@@ -1,12 +1,11 @@
 // The problem that the search solves: every name, its worth and the positions that it could take.
 
 import parallel
-import ./box_tree { Finder }
 import ./features { Feature, Shape }
 import ./framing { visible_part }
 import ./geometry { Point, Rect }
 import ./ink { Ink }
-import ./packed { lanes }
+import ./packed { PackedBox, lanes, nowhere }
 import ./positions { Position }
 import ./rivers
 import ./spines { Spines }
@@ -55,19 +54,21 @@ pub fn Roster.new(features: [Feature], frame: Rect? = none) -> Roster {
     parallel.both_complete(() => Ink.new(features), () => propose(features, frame))
 
   roster.rivers.parallel_each((_, edit spines) => {
-    var finder = Finder.new()
-    ink.charge_river(edit spines, edit finder)
+    var penalties = copy spines.penalties
+    ink.search(spines.bounds, (position, nearby) => {
+      penalties[position] += ink.river_charge(spines, position, nearby)
+    })
+
+    spines.penalties = penalties
   })
 
   stencils = roster.stencils[..]
   roster.names.parallel_chunks(batch, (_, edit names) => {
-    var finder = Finder.new()
-    for edit name in names {
-      if name.is_river or name.count == 0 { continue }
-      stencil = stencils[name.shape]
-      boxes = stencil.boxes_at(name.x, name.y)
-      ink.charge_town(edit name.penalties, boxes, stencil.bounds.moved(name.x, name.y), edit finder)
-    }
+    ink.search(names.map(name => name.town_bounds(stencils)), (i, nearby) => {
+      edit name = names[i]
+      if nearby.is_empty() { return }
+      ink.charge_town(edit name.penalties, stencils[name.shape].boxes_at(name.x, name.y), nearby)
+    })
   })
 
   roster
@@ -142,6 +143,11 @@ fn rank(edit names: [Name], features: [Feature], name_of: [u32]) -> List<u32> {
   }
 
   order
+}
+
+// Returns the box around all of a town's positions. For a river, that's `nowhere`.
+pub inline fn Name.town_bounds(self, stencils: [Stencil]) -> PackedBox {
+  if @is_river or @count == 0 { nowhere } else { stencils[@shape].bounds.moved(@x, @y) }
 }
 
 pub inline fn Roster.penalties(self, name: Size) -> [u16] {

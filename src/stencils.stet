@@ -57,7 +57,7 @@ fn cut(key: Key) -> Stencil {
     stencil.left[stencil.count] = i32(box.left)
     stencil.top[stencil.count] = i32(box.top)
     stencil.penalties[stencil.count] = u16(penalty)
-    stencil.bounds = pack(stencil.bounds.rect().union(box))
+    stencil.bounds = stencil.bounds.union(pack(box))
     stencil.count += 1
   }
 

@@ -1,0 +1,129 @@
+// Tells whether a line of ink touches a box, or the strip that a river's letters fill.
+
+import masks
+import ./geometry { Point, Rect, box_around }
+import ./packed { Boxes, PackedBox, lanes }
+import ./spines { Spines }
+
+// A line that reaches `reach` to each side. A dot is one whose ends are the same.
+pub data Stroke { from_x: i32, from_y: i32, to_x: i32, to_y: i32, reach: i32 }
+
+// Even a hairline has some ink.
+pub inline fn Stroke.new(from: Point, to: Point, radius: Int) -> Stroke {
+  Stroke {
+    from_x: i32(from.x),
+    from_y: i32(from.y),
+    to_x: i32(to.x),
+    to_y: i32(to.y),
+    reach: i32(max(radius, 1)),
+  }
+}
+
+pub inline fn Stroke.from(self) -> Point { Point { x: @from_x, y: @from_y } }
+pub inline fn Stroke.to(self) -> Point { Point { x: @to_x, y: @to_y } }
+
+pub inline fn Stroke.bounds(self) -> PackedBox {
+  PackedBox {
+    left: min(@from_x, @to_x) - @reach,
+    top: min(@from_y, @to_y) - @reach,
+    right: max(@from_x, @to_x) + @reach,
+    bottom: max(@from_y, @to_y) + @reach,
+  }
+}
+
+// Returns a mask of the boxes that the stroke touches.
+pub inline fn Stroke.touched(self, boxes: Boxes) -> u64 {
+  near = boxes.overlapping(@bounds())
+  if @from() == @to() {
+    return near & masks.bitmask_x16(k => {
+      x = offset(max(boxes.left[k], min(@from_x, boxes.right[k])), @from_x)
+      y = offset(max(boxes.top[k], min(@from_y, boxes.bottom[k])), @from_y)
+      x * x < Int(@reach) * @reach - y * y
+    })
+  }
+
+  // The line misses a box if all four corners are well to one side of it.
+  (line_x, line_y) = (offset(@to_x, @from_x), offset(@to_y, @from_y))
+  edge = @reach * Point { x: line_x, y: line_y }.length()
+  near & masks.bitmask_x16(k => {
+    (upper, lower) =
+      (line_x * offset(boxes.top[k], @from_y), line_x * offset(boxes.bottom[k], @from_y))
+    (left, right) =
+      (line_y * offset(boxes.left[k], @from_x), line_y * offset(boxes.right[k], @from_x))
+    (max(upper, lower) - min(left, right) > -edge) & (min(upper, lower) - max(left, right) < edge)
+  })
+}
+
+// Within the limits on features, any two coordinates differ by less than 2^31. So this only wraps
+// in a lane that's not in use.
+inline fn offset(coordinate: i32, origin: i32) -> Int { coordinate -% origin }
+
+// The pieces of one spine. Piece k goes from (`x`, `y`) along its axis. Its `length` is rounded up,
+// so that no stroke that's turned to that axis grows too long for the math on points.
+pub type Strips {
+  x: [i32; lanes] = [0; lanes],
+  y: [i32; lanes] = [0; lanes],
+  axis_x: [i32; lanes] = [0; lanes],
+  axis_y: [i32; lanes] = [0; lanes],
+  length: [i32; lanes] = [0; lanes],
+  above: i32,
+  below: i32,
+}
+
+pub inline fn Strips.new(spines: Spines, position: Size) -> Strips {
+  var strips = Strips { above: i32(spines.height / 2), below: i32(spines.height.ceil_div(2)) }
+  for k in 0..spines.pieces {
+    start = spines.joint(position, k)
+    axis = spines.joint(position, k + 1).minus(start)
+    (strips.x[k], strips.y[k]) = (i32(start.x), i32(start.y))
+    (strips.axis_x[k], strips.axis_y[k]) = (i32(axis.x), i32(axis.y))
+    strips.length[k] = i32((axis.dot(axis) - 1).isqrt() + 1)
+  }
+
+  strips
+}
+
+// Returns a mask of the strips that a stroke isn't wholly above or below. That rules out most
+// strokes, which are the name's own river, and it takes no division.
+pub inline fn Strips.level_with(self, stroke: Stroke) -> u64 {
+  (highest, lowest) = (-@above - stroke.reach, @below + stroke.reach)
+  masks.bitmask_x16(k => {
+    (axis_x, axis_y, length) = (Int(@axis_x[k]), Int(@axis_y[k]), Int(@length[k]))
+    from = axis_x * offset(stroke.from_y, @y[k]) - axis_y * offset(stroke.from_x, @x[k])
+    to = axis_x * offset(stroke.to_y, @y[k]) - axis_y * offset(stroke.to_x, @x[k])
+    (max(from, to) > highest * length) & (min(from, to) < lowest * length)
+  })
+}
+
+// Turns the stroke so that the strip becomes an upright box.
+pub fn Strips.is_touched(self, piece: Size, stroke: Stroke) -> Bool {
+  axis = Point { x: @axis_x[piece], y: @axis_y[piece] }
+  start = Point { x: @x[piece], y: @y[piece] }
+  from = seen_along(stroke.from().minus(start), axis, @length[piece])
+  to = seen_along(stroke.to().minus(start), axis, @length[piece])
+  line_touches(from, to, stroke.reach, Rect {
+    left: 0,
+    top: -@above,
+    right: axis.length(),
+    bottom: @below,
+  })
+}
+
+inline fn seen_along(point: Point, axis: Point, length: Int) -> Point {
+  Point { x: axis.dot(point) / length, y: axis.cross(point) / length }
+}
+
+// As `Stroke.touched` does for one box, but a line that's been turned may not fit 32 bits.
+fn line_touches(from: Point, to: Point, reach: Int, box: Rect) -> Bool {
+  if not box_around(from, to, reach).overlaps(box) { return false }
+  if from == to {
+    nearest = Point { x: from.x.clamp(box.left, box.right), y: from.y.clamp(box.top, box.bottom) }
+    return nearest.minus(from).length() < reach
+  }
+
+  line = to.minus(from)
+  (upper, lower) = (line.x * (box.top - from.y), line.x * (box.bottom - from.y))
+  (left, right) = (line.y * (box.left - from.x), line.y * (box.right - from.x))
+  edge = reach * line.length()
+  (max(upper, lower) - min(left, right) > -edge) & (min(upper, lower) - max(left, right) < edge)
+}
