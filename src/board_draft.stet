@@ -1,7 +1,7 @@
 // A draft that's kept on a board, which suits any map, however crowded.
 
 import ./board { Board, Footprint, Overlap }
-import ./draft { Draft, Obstacle }
+import ./draft { Draft, Obstacle, Watchlist }
 import ./geometry { Rect }
 import ./packed { each_bit }
 import ./roster { Roster }
@@ -58,5 +58,5 @@ pub BoardDraft<B: Board + Owned> is Draft {
 
   fn is_disturbed(self, _name: Size) -> Bool { true }
 
-  fn calm(edit self, _name: Size) {}
+  fn calm(edit self, _name: Size, _watched: Watchlist) {}
 }

@@ -13,9 +13,20 @@ pub trait Draft {
   // mask. An obstacle may be listed several times, but only once for each position.
   find_obstacles(self, name: Size, positions: u64, edit found: List<Obstacle>)
 
-  // Every name starts out *disturbed*, and is again whenever it or a neighbor makes a choice. A
-  // draft that doesn't know who is near whom may always say that it is.
+  // Every name starts out *disturbed*. Once it's calm, it's disturbed again when it's left off, or
+  // when a name in `watched` moves out of its way. A draft may also always say that it's disturbed.
   is_disturbed(self, name: Size) -> Bool
 
-  calm(edit self, name: Size)
+  calm(edit self, name: Size, watched: Watchlist)
 }
+
+// A rough set of names, which may have more than were put in it.
+pub type Watchlist { bits: u64 }
+
+pub fn Watchlist.new(obstacles: [Obstacle]) -> Watchlist {
+  var bits: u64 = 0
+  for obstacle in obstacles { bits |= u64(1) << (obstacle.name % 64) }
+  Watchlist { bits }
+}
+
+pub inline fn Watchlist.may_have(self, name: Size) -> Bool { (@bits >> (name % 64)) & 1 == 1 }

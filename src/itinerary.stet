@@ -15,7 +15,7 @@ pub data Stop { name: Name, index: u32, first_link: u32, end_link: u32 }
 pub data Itinerary { stops: List<Stop> = [], run_ends: List<u32> = [] }
 
 // A name comes at least this many turns after a neighbor.
-const gap = 3
+const gap = 2
 
 pub fn Itinerary.new(roster: Roster, neighbors: Neighbors, first: Size, end: Size) -> Itinerary {
   // Each name takes the first turn that's late enough and free. Some turns stay empty.

@@ -1,6 +1,6 @@
 // A draft that looks only at each name's listed neighbors.
 
-import ./draft { Draft, Obstacle }
+import ./draft { Draft, Obstacle, Watchlist }
 import ./neighbors { Neighbors }
 import ./packed { Boxes, each_bit }
 import ./roster { Roster }
@@ -11,6 +11,7 @@ pub type NeighborDraft {
   neighbors: read Neighbors,
   slots: List<Slot>,
   disturbed: List<Bool>,
+  watched: List<Watchlist>,
 }
 
 // `slots` has one for each name.
@@ -20,16 +21,19 @@ pub fn NeighborDraft.new(
   take slots: List<Slot>,
 ) -> NeighborDraft {
   disturbed = List.filled(slots.size, true)
-  NeighborDraft { roster, neighbors, slots, disturbed }
+  watched = List.filled(slots.size, Watchlist.new([]))
+  NeighborDraft { roster, neighbors, slots, disturbed, watched }
 }
 
 pub NeighborDraft is Draft {
   fn choice(self, name: Size) -> Size { @slots[name].choice }
 
   fn choose(edit self, name: Size, choice: Size) {
-    for link in @neighbors.near(@roster, name, @slots[name].choice) { @disturbed[link / 2] = true }
-    for link in @neighbors.near(@roster, name, choice) { @disturbed[link / 2] = true }
-    @disturbed[name] = true
+    for link in @neighbors.near(@roster, name, @slots[name].choice) {
+      @disturbed[link / 2] |= @watched[link / 2].may_have(name)
+    }
+
+    @disturbed[name] |= choice == @roster.names[name].count
     @slots[name] = Slot.new(@roster, name, choice)
   }
 
@@ -40,7 +44,9 @@ pub NeighborDraft is Draft {
 
   fn is_disturbed(self, name: Size) -> Bool { @disturbed[name] }
 
-  fn calm(edit self, name: Size) { @disturbed[name] = false }
+  fn calm(edit self, name: Size, watched: Watchlist) {
+    (@disturbed[name], @watched[name]) = (false, watched)
+  }
 }
 
 simd fn NeighborDraft.list_obstacles(self, name: Size, positions: u64, edit found: List<Obstacle>) {

@@ -118,12 +118,18 @@ fn location(shape: Shape) -> Point {
 }
 
 fn river_positions(feature: Feature, frame: Rect?) -> Spines {
-  visible = if frame is some(page) { visible_part(feature.shape, page) } else { feature.shape }
-  if visible is some(:river(river)) {
-    return rivers.candidates(river, feature.width, feature.height, frame)
+  :river(whole) = feature.shape else panic("the feature is a river")
+  (width, height) = (feature.width, feature.height)
+  page = frame else return rivers.candidates(whole, width, height)
+  if whole.course.all(point => page.reaches(point)) {
+    return rivers.candidates(whole, width, height, page)
   }
 
-  Spines.new(pieces: 1, height: feature.height, capacity: 0)
+  if visible_part(feature.shape, page) is some(:river(part)) {
+    return rivers.candidates(part, width, height, page)
+  }
+
+  Spines.new(pieces: 1, height, capacity: 0)
 }
 
 // Sets each name's rank and worth, and returns the names from the most important to the least.

@@ -1,6 +1,6 @@
 // Turns any draft into a finished layout, by rules that leave nothing to chance.
 
-import ./draft { Draft, Obstacle }
+import ./draft { Draft, Obstacle, Watchlist }
 import ./packed { each_bit, first_bits }
 import ./roster { Roster }
 
@@ -10,11 +10,14 @@ const batch = 256
 // Afterward no names overlap, each position of a name that's left off is blocked by one that's at
 // least as important, and no name has a better-looking position free. Returns each name's choice.
 pub fn settle<D: Draft>(edit draft: D, roster: Roster) -> List<u8> {
-  calm_the_content(edit draft, roster)
+  verdicts = survey(draft, roster)
+  for name, verdict in verdicts {
+    if verdict is :content(watched) { draft.calm(name, watched) }
+  }
 
   var found = List<Obstacle>()
   for name in reverse roster.by_importance {
-    if draft.is_disturbed(name) and collides(draft, roster, name, edit found) {
+    if verdicts[name] is :colliding and collides(draft, roster, name, edit found) {
       draft.choose(name, roster.names[name].count)
     }
   }
@@ -26,8 +29,11 @@ pub fn settle<D: Draft>(edit draft: D, roster: Roster) -> List<u8> {
     has_changed = false
     for name in roster.by_importance {
       if not draft.is_disturbed(name) { continue }
-      draft.calm(name)
-      position = improvement(draft, roster, name, edit found) else continue
+
+      // Whether it moves or not, it can do no better until something gets out of its way.
+      better = improvement(draft, roster, name, edit found)
+      draft.calm(name, Watchlist.new(found))
+      position = better else continue
       for obstacle in found {
         if (obstacle.positions >> position) & 1 == 1 {
           draft.choose(obstacle.name, roster.names[obstacle.name].count)
@@ -42,21 +48,24 @@ pub fn settle<D: Draft>(edit draft: D, roster: Roster) -> List<u8> {
   List.filled_by(roster.names.size, name => u8(draft.choice(name)))
 }
 
+type Verdict = colliding | improvable | content(Watchlist)
+
 // Settling has to take the names in order. But most have nothing to do until a neighbor moves, and
 // those can be found on every core.
-fn calm_the_content<D: Draft>(edit draft: D, roster: Roster) {
-  var is_content = List.filled(roster.names.size, false)
-  is_content.parallel_chunks(batch, (first, edit verdicts) => {
+fn survey<D: Draft>(draft: D, roster: Roster) -> List<Verdict> {
+  var verdicts = List<Verdict>.filled(roster.names.size, :improvable)
+  verdicts.parallel_chunks(batch, (first, edit chunk) => {
     var found = List<Obstacle>()
-    for i, edit verdict in verdicts {
-      verdict = not collides(draft, roster, first + i, edit found)
-        and improvement(draft, roster, first + i, edit found) is none
+    for i, edit verdict in chunk {
+      if collides(draft, roster, first + i, edit found) {
+        verdict = :colliding
+      } else if improvement(draft, roster, first + i, edit found) is none {
+        verdict = :content(Watchlist.new(found))
+      }
     }
   })
 
-  for name, verdict in is_content {
-    if verdict { draft.calm(name) }
-  }
+  verdicts
 }
 
 fn collides<D: Draft>(draft: D, roster: Roster, name: Size, edit found: List<Obstacle>) -> Bool {
@@ -65,7 +74,8 @@ fn collides<D: Draft>(draft: D, roster: Roster, name: Size, edit found: List<Obs
   not found.is_empty()
 }
 
-// Returns a position that the name should move to. `found` then has all that's in its way.
+// Returns a position that the name should move to, if there is one. Either way, `found` then has
+// all that's in the way of the positions that it would rather have.
 fn improvement<D: Draft>(
   draft: D,
   roster: Roster,
@@ -89,9 +99,8 @@ fn better_free_position<D: Draft>(
   (penalties, current) = (roster.penalties(name), draft.choice(name))
   var better: u64 = 0
   for position, penalty in penalties { better |= u64(penalty < penalties[current]) << position }
-  if better == 0 { return none }
-
-  draft.find_obstacles(name, better, edit found)
+  found.clear()
+  if better != 0 { draft.find_obstacles(name, better, edit found) }
   for obstacle in found { better &= ~obstacle.positions }
   cheapest(better, position => penalties[position])
 }
