@@ -1,6 +1,7 @@
 // The last check of a layout. It knows nothing of the grid or the search, so a bug in those can't
 // put one name over another without being noticed.
 
+import parallel
 import ./geometry { Rect }
 import ./layout { Label }
 
@@ -20,7 +21,9 @@ data LabeledBox { label: Int, box: Rect }
 pub fn has_no_overlap(labels: [Label]) -> Bool {
   claim if result { are_apart(labels) }
 
-  sweep(labeled_boxes(labels).sorted_by(item => item.box.left))
+  var items = labeled_boxes(labels)
+  items.sort_by_int(item => item.box.left)
+  sweep(items)
 }
 
 fn labeled_boxes(labels: [Label]) -> List<LabeledBox> {
@@ -48,16 +51,27 @@ fn sweep(items: [LabeledBox]) -> Bool {
     }
   }
 
-  for i, item in items {
-    // Each box that's been passed is clear of all the later ones, even those that it skipped.
-    invariant every done in 0..i {
-      every j in done..items.size { not clash(items[done], items[j]) }
-    }
+  parallel.filled_by(items.size, i => is_clear_of_later(items, i)).all(is_clear => is_clear)
+}
 
-    for j in i + 1..items.size {
-      if items[j].box.left >= item.box.right { break }
-      if clash(item, items[j]) { return false }
-    }
+// The box is clear of all the later ones, even those that this skips.
+fn is_clear_of_later(items: [LabeledBox], i: Size) -> Bool {
+  require i < items.size
+  proved require every j in 0..items.size {
+    every earlier in 0..j { items[earlier].box.left <= items[j].box.left }
+  }
+
+  claim if result {
+    every j in i..items.size { not clash(items[i], items[j]) }
+  }
+
+  item = items[i]
+  for other in items[i + 1..] {
+    if other.box.left >= item.box.right { break }
+
+    // Nearly all are above or below it, and one branch is enough to pass those.
+    is_level = (other.box.top < item.box.bottom) & (item.box.top < other.box.bottom)
+    if is_level and clash(item, other) { return false }
   }
 
   true
