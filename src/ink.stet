@@ -2,7 +2,7 @@
 
 import ./box_tree { BoxTree }
 import ./features { Feature }
-import ./packed { Boxes, PackedBox, each_bit, lanes }
+import ./packed { Boxes, PackedBox, each_bit, lanes, nowhere }
 import ./spines { Spines }
 import ./strokes { Strips, Stroke }
 
@@ -12,14 +12,18 @@ pub const river_penalty = 260
 
 const extra_strokes_per_feature = 64
 
-// The first `dots` strokes are the towns', and the rest are the rivers'.
+// The first `dots` strokes are the towns', and the rest are the rivers'. The tree has each dot, and
+// then each *bundle* of strokes that follow one another along a river, which keeps it small. A
+// river's last stroke is repeated to fill its last bundle.
 pub type Ink { strokes: List<Stroke>, dots: Size, tree: BoxTree }
+
+const bundle = 4
 
 pub fn Ink.new(features: [Feature]) -> Ink {
   var strokes = List<Stroke>(), total_length = 0, points = 0
   for feature in features {
     if feature.shape is :river(river) {
-      points += river.course.size
+      points += river.course.size.round_up(bundle)
       for i in 1..river.course.size {
         total_length += river.course[i].minus(river.course[i - 1]).length()
       }
@@ -35,7 +39,7 @@ pub fn Ink.new(features: [Feature]) -> Ink {
 
   dots = strokes.size
   if points > 0 { add_rivers(edit strokes, features, total_length) }
-  tree = BoxTree.new(strokes.size, index => strokes[index].bounds())
+  tree = BoxTree.new(dots + (strokes.size - dots) / bundle, item => bounds_of(item, strokes, dots))
   Ink { strokes, dots, tree }
 }
 
@@ -50,6 +54,7 @@ fn add_rivers(edit strokes: List<Stroke>, features: [Feature], total_length: Int
 
   for feature in features {
     :river(river) = feature.shape else continue
+    first = strokes.size
     for i, to in river.course {
       from = river.course[max(i - 1, 0)]
       line = to.minus(from)
@@ -64,21 +69,36 @@ fn add_rivers(edit strokes: List<Stroke>, features: [Feature], total_length: Int
         strokes.push(Stroke.new(start, end, river.half_width))
       }
     }
+
+    strokes.grow_to(first + (strokes.size - first).round_up(bundle), strokes[strokes.size - 1])
   }
 }
 
-// Calls `visit` with each area's index, and the strokes that are near it.
+inline fn bundle_of(item: Size, strokes: [Stroke], dots: Size) -> [Stroke] {
+  strokes[dots + (item - dots) * bundle..][..bundle]
+}
+
+inline fn bounds_of(item: Size, strokes: [Stroke], dots: Size) -> PackedBox {
+  if item < dots { return strokes[item].bounds() }
+  var bounds = nowhere
+  for stroke in bundle_of(item, strokes, dots) { bounds = bounds.union(stroke.bounds()) }
+  bounds
+}
+
+// Calls `visit` with each area's index, and the dots and bundles that are near it, in that order.
 pub inline fn Ink.search(self, areas: [PackedBox], visit: fn(Size, [u32])) {
-  @tree.search(index => @strokes[index].bounds(), areas, visit)
+  @tree.search(item => bounds_of(item, @strokes, @dots), areas, visit)
 }
 
 // Adds to the penalty of each position of a town's name, for the strokes that are under its box.
 pub simd fn Ink.charge_town(self, edit penalties: [u16; lanes], boxes: Boxes, nearby: [u32]) {
   var on_dots: u64 = 0, on_rivers: u64 = 0
-  for index in nearby {
-    covered = @strokes[index].touched(boxes)
-    on_dots |= if index < @dots { covered } else { 0 }
-    on_rivers |= if index < @dots { 0 } else { covered }
+  for item in nearby {
+    if item < @dots {
+      on_dots |= @strokes[item].touched(boxes)
+    } else {
+      for stroke in bundle_of(item, @strokes, @dots) { on_rivers |= stroke.touched(boxes) }
+    }
   }
 
   for k in 0..lanes {
@@ -92,16 +112,13 @@ pub simd fn Ink.charge_town(self, edit penalties: [u16; lanes], boxes: Boxes, ne
 pub simd fn Ink.river_charge(self, spines: Spines, position: Size, nearby: [u32]) -> u16 {
   (boxes, strips) = (spines.boxes(position), Strips.new(spines, position))
   var is_on_dot = false, is_on_river = false
-  for index in nearby {
-    if index >= @dots and is_on_river { break }
-    stroke = @strokes[index]
-    level = boxes.overlapping(stroke.bounds()) & strips.level_with(stroke)
-    if level == 0 { continue }
-    each_bit(level & stroke.touched(boxes), piece => {
-      if strips.is_touched(piece, stroke) {
-        if index < @dots { is_on_dot = true } else { is_on_river = true }
-      }
-    })
+  for item in nearby {
+    if item < @dots {
+      is_on_dot = is_on_dot or strips.are_touched(boxes, @strokes[item])
+    } else if bundle_of(item, @strokes, @dots).any(stroke => strips.are_touched(boxes, stroke)) {
+      is_on_river = true
+      break
+    }
   }
 
   dot_penalty * u16(is_on_dot) + river_penalty * u16(is_on_river)

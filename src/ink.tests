@@ -74,8 +74,9 @@ test "a long river is cut into joined parts, within the budget" {
     Feature { ..diagonal, shape: :river(River { course: [from, to], half_width: 3 }) },
   ])
 
-  // The first stroke is a dot at the river's source.
-  parts = ink.strokes[1..]
-  expect parts.size == 65 and parts[0].from() == from and parts[64].to() == to
+  // The first stroke is a dot at the river's source, and the last two only fill a bundle.
+  parts = ink.strokes[1..66]
+  expect ink.strokes[66..] == [parts[64], parts[64]]
+  expect parts[0].from() == from and parts[64].to() == to
   for i in 1..parts.size { expect parts[i].from() == parts[i - 1].to() }
 }

@@ -21,27 +21,34 @@ pub const score_limit = 1 << 25
 const most_links = 256
 const most_links_in_a_batch = 1024
 
+// A core takes a batch of names at a time. A wave of batches is joined to the lists before the next
+// starts, so that the links aren't all in memory twice.
 const batch = 128
+const wave = 16 * batch
 
 // Returns none if the lists would be too long, or if a score could overflow a lane.
 pub fn Neighbors.find(roster: Roster) -> Neighbors? {
   survey = Survey.new(roster)
-  batches = parallel.filled_by(roster.names.size.ceil_div(batch), index => {
-    survey.rows_of(roster, index * batch, min((index + 1) * batch, roster.names.size))
-  }) catch Unsuitable(_) {
-    return none
-  }
-
-  total = batches.sum(rows => rows.links.size)
-  if total > min(most_links * roster.names.size, u32.max_value()) { return none }
-
+  name_count = roster.names.size
   var starts: List<u32> = [0], links = List<u32>()
   starts.reserve(2 * survey.owners.size + 1)
-  links.reserve(total)
-  for rows in take batches {
-    before = u32(links.size)
-    for end in rows.ends { starts.push(before + end) }
-    links.extend(rows.links)
+  for first in 0..name_count by wave {
+    batches = parallel.filled_by(min(name_count - first, wave).ceil_div(batch), index => {
+      survey.rows_of(roster, first + index * batch, min(first + (index + 1) * batch, name_count))
+    }) catch Unsuitable(_) {
+      return none
+    }
+
+    total = links.size + batches.sum(rows => rows.links.size)
+    if total > min(most_links * name_count, u32.max_value()) { return none }
+
+    // The rest of the map is probably about as crowded.
+    if first == 0 { links.reserve(total * name_count.ceil_div(wave)) }
+    for rows in batches {
+      before = u32(links.size)
+      for end in rows.ends { starts.push(before + end) }
+      links.extend(rows.links)
+    }
   }
 
   Neighbors { first_row: survey.first_row, starts, links }

@@ -2,7 +2,7 @@
 
 import masks
 import ./geometry { Point, Rect, box_around }
-import ./packed { Boxes, PackedBox, lanes }
+import ./packed { Boxes, PackedBox, each_bit, lanes }
 import ./spines { Spines }
 
 // A line that reaches `reach` to each side. A dot is one whose ends are the same.
@@ -83,9 +83,22 @@ pub inline fn Strips.new(spines: Spines, position: Size) -> Strips {
   strips
 }
 
+// Returns whether a stroke touches any strip, within that strip's box.
+pub inline fn Strips.are_touched(self, boxes: Boxes, stroke: Stroke) -> Bool {
+  level = boxes.overlapping(stroke.bounds()) & @level_with(stroke)
+  if level == 0 { return false }
+
+  var is_touched = false
+  each_bit(level & stroke.touched(boxes), piece => {
+    is_touched = is_touched or @is_touched(piece, stroke)
+  })
+
+  is_touched
+}
+
 // Returns a mask of the strips that a stroke isn't wholly above or below. That rules out most
 // strokes, which are the name's own river, and it takes no division.
-pub inline fn Strips.level_with(self, stroke: Stroke) -> u64 {
+inline fn Strips.level_with(self, stroke: Stroke) -> u64 {
   (highest, lowest) = (-@above - stroke.reach, @below + stroke.reach)
   masks.bitmask_x16(k => {
     (axis_x, axis_y, length) = (Int(@axis_x[k]), Int(@axis_y[k]), Int(@length[k]))
@@ -96,7 +109,7 @@ pub inline fn Strips.level_with(self, stroke: Stroke) -> u64 {
 }
 
 // Turns the stroke so that the strip becomes an upright box.
-pub fn Strips.is_touched(self, piece: Size, stroke: Stroke) -> Bool {
+fn Strips.is_touched(self, piece: Size, stroke: Stroke) -> Bool {
   axis = Point { x: @axis_x[piece], y: @axis_y[piece] }
   start = Point { x: @x[piece], y: @y[piece] }
   from = seen_along(stroke.from().minus(start), axis, @length[piece])
