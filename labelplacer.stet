@@ -56,9 +56,12 @@ pub fn place(features: [Feature], options: Options = Options {}) -> Layout fails
   layout
 }
 
+// Below this, the grid has finished in the time that it takes to set up the other search.
+const fewest_names_to_list = 4
+
 // Both searches make the same choices. The first is far faster, but not every map suits it.
 fn search(roster: Roster, options: Options) -> List<u8> {
-  if Neighbors.find(roster) is some(neighbors) {
+  if roster.names.size >= fewest_names_to_list and Neighbors.find(roster) is some(neighbors) {
     legs = relay.legs_for(roster.names.size)
     var draft = relay.anneal(roster, neighbors, options.trials_per_name, options.seed, legs)
     return settle(edit draft, roster)

@@ -73,19 +73,21 @@ inline fn in_z_order(count: Size, box_of: fn(Size) -> PackedBox) -> List<u32> {
 }
 
 // Calls `visit` with each area's index, and the indexes of the boxes that overlap it, in rising
-// order. `box_of` must be as it was for `BoxTree.new`.
+// order. Those are none if its group reaches more than about `most_boxes`. `box_of` must be as it
+// was for `BoxTree.new`.
 pub inline fn BoxTree.search<E>(
   self,
   box_of: fn(Size) -> PackedBox,
   areas: [PackedBox],
-  visit: fn(Size, [u32]) fails E,
+  most_boxes: Int,
+  visit: fn(Size, [u32]?) fails E,
 ) fails E {
-  var finder = Finder { queue: List.filled(16 * lanes, 0) }, group_end = 0
+  var finder = Finder { queue: List.filled(16 * lanes, 0) }, group_end = 0, is_listed = false
   for index, area in areas {
     if index == group_end {
       (size, bounds) = next_group(areas[index..])
       group_end += size
-      finder.descend(self, bounds)
+      is_listed = finder.descend(self, bounds, most_boxes)
       finder.shortlist.clear()
       finder.shortlist.grow_to((finder.end - finder.first).ceil_div(lanes), Boxes {})
       for i, found in finder.queue[finder.first..finder.end] {
@@ -94,8 +96,23 @@ pub inline fn BoxTree.search<E>(
     }
 
     count = finder.sift(area)
-    visit(index, finder.hits[..count])
+    visit(index, if is_listed { finder.hits[..count] } else { none })
   }
+}
+
+// Returns whether a box that overlaps `area` passes a test, which is given its index. It stops at
+// the first, so it suits an area that has too many to list.
+pub fn BoxTree.any_in(self, area: PackedBox, passes: fn(Size) -> Bool) -> Bool {
+  var stack: List<u32> = [0]
+  while stack.pop() is some(node) {
+    if node < @nodes.size {
+      each_bit(@nodes[node].overlapping(area), lane => stack.push(@first_child[node] + u32(lane)))
+    } else if passes(@order[node - @nodes.size]) {
+      return true
+    }
+  }
+
+  false
 }
 
 // Returns how many of the first areas make a group, and the box around them. It ends where the box
@@ -113,7 +130,9 @@ fn next_group(areas: [PackedBox]) -> (Size, PackedBox) {
 }
 
 // Goes through the tree a level at a time, and leaves the leaves' indexes at the end of the queue.
-simd fn Finder.descend(edit self, tree: BoxTree, area: PackedBox) {
+// Returns false, and leaves none, if there are too many.
+simd fn Finder.descend(edit self, tree: BoxTree, area: PackedBox, most_boxes: Int) -> Bool {
+  (@first, @end) = (0, 0)
   @queue[0] = 0
   var next: Size = 0, end: Size = 1
   while next < end and @queue[next] < tree.nodes.size {
@@ -126,12 +145,14 @@ simd fn Finder.descend(edit self, tree: BoxTree, area: PackedBox) {
     })
 
     next += 1
+    if end - next > most_boxes { return false }
   }
 
   for edit leaf in @queue[next..end] { leaf = tree.order[leaf - tree.nodes.size] }
   numbers.sort_u32s(edit @queue[next..end])
   (@first, @end) = (next, end)
   @hits.grow_to(end - next, 0)
+  true
 }
 
 // Fills the start of `hits`, and returns how many there are.

@@ -15,6 +15,7 @@ fn expect_found(boxes: [Rect?], areas: [Rect?]) {
   tree.search(
     index => packed[index],
     areas.map(area => area.map(it => pack(it)) else nowhere),
+    boxes.size,
     (i, hits) => {
       var expected = List<u32>()
       for index, box in boxes {
@@ -23,7 +24,16 @@ fn expect_found(boxes: [Rect?], areas: [Rect?]) {
         }
       }
 
-      expect i == visited and hits == expected
+      expect i == visited and hits is some(listed) and listed == expected
+
+      var offers = List<u32>()
+      asked = areas[i].map(it => pack(it)) else nowhere
+      expect not tree.any_in(asked, index => {
+        offers.push(u32(index))
+        false
+      })
+
+      expect offers.sorted() == expected and tree.any_in(asked, _ => true) != expected.is_empty()
       visited += 1
     },
   )

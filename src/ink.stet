@@ -12,35 +12,49 @@ pub const river_penalty = 260
 
 const extra_strokes_per_feature = 64
 
-// The first `dots` strokes are the towns', and the rest are the rivers'. The tree has each dot, and
-// then each *bundle* of strokes that follow one another along a river, which keeps it small. A
-// river's last stroke is repeated to fill its last bundle.
-pub type Ink { strokes: List<Stroke>, dots: Size, tree: BoxTree }
+// Where a group of names has more bundles near it than this, as in a pile of towns, it's quicker to
+// look for just one under each box.
+const most_bundles = 1024
 
-const bundle = 4
+// The dots are one layer, and the rivers another.
+//
+// The tree has a box for each *bundle* of strokes. Those follow one another along a river, which
+// keeps its tree small, and a river's last stroke is repeated to fill its last bundle.
+pub type Layer { strokes: List<Stroke>, bundle_size: Size, tree: BoxTree, penalty: u16 }
 
-pub fn Ink.new(features: [Feature]) -> Ink {
-  var strokes = List<Stroke>(), total_length = 0, points = 0
-  for feature in features {
-    if feature.shape is :river(river) {
-      points += river.course.size.round_up(bundle)
-      for i in 1..river.course.size {
-        total_length += river.course[i].minus(river.course[i - 1]).length()
-      }
-    }
-  }
+const river_bundle_size = 4
 
-  strokes.reserve(features.size + points)
+pub fn Layer.of_dots(features: [Feature]) -> Layer {
+  var strokes = List<Stroke>()
+  strokes.reserve(features.size)
   for feature in features {
     if feature.shape is :town(town) {
       strokes.push(Stroke.new(town.center, town.center, town.radius))
     }
   }
 
-  dots = strokes.size
+  Layer.new(strokes, bundle_size: 1, penalty: dot_penalty)
+}
+
+pub fn Layer.of_rivers(features: [Feature]) -> Layer {
+  var strokes = List<Stroke>(), total_length = 0, points = 0
+  for feature in features {
+    :river(river) = feature.shape else continue
+    points += river.course.size.round_up(river_bundle_size)
+    for i in 1..river.course.size {
+      total_length += river.course[i].minus(river.course[i - 1]).length()
+    }
+  }
+
+  strokes.reserve(points)
   if points > 0 { add_rivers(edit strokes, features, total_length) }
-  tree = BoxTree.new(dots + (strokes.size - dots) / bundle, item => bounds_of(item, strokes, dots))
-  Ink { strokes, dots, tree }
+  Layer.new(strokes, river_bundle_size, river_penalty)
+}
+
+fn Layer.new(take strokes: List<Stroke>, bundle_size: Size, penalty: u16) -> Layer {
+  tree =
+    BoxTree.new(strokes.size / bundle_size, index => bounds_of(strokes.chunk(index, bundle_size)))
+  Layer { strokes, bundle_size, tree, penalty }
 }
 
 // The box around a long diagonal stroke is mostly empty, and every name inside it would have to
@@ -54,7 +68,6 @@ fn add_rivers(edit strokes: List<Stroke>, features: [Feature], total_length: Int
 
   for feature in features {
     :river(river) = feature.shape else continue
-    first = strokes.size
     for i, to in river.course {
       from = river.course[max(i - 1, 0)]
       line = to.minus(from)
@@ -70,56 +83,72 @@ fn add_rivers(edit strokes: List<Stroke>, features: [Feature], total_length: Int
       }
     }
 
-    strokes.grow_to(first + (strokes.size - first).round_up(bundle), strokes[strokes.size - 1])
+    strokes.grow_to(strokes.size.round_up(river_bundle_size), strokes[strokes.size - 1])
   }
 }
 
-inline fn bundle_of(item: Size, strokes: [Stroke], dots: Size) -> [Stroke] {
-  strokes[dots + (item - dots) * bundle..][..bundle]
-}
-
-inline fn bounds_of(item: Size, strokes: [Stroke], dots: Size) -> PackedBox {
-  if item < dots { return strokes[item].bounds() }
+inline fn bounds_of(strokes: [Stroke]) -> PackedBox {
   var bounds = nowhere
-  for stroke in bundle_of(item, strokes, dots) { bounds = bounds.union(stroke.bounds()) }
+  for stroke in strokes { bounds = bounds.union(stroke.bounds()) }
   bounds
 }
 
-// Calls `visit` with each area's index, and the dots and bundles that are near it, in that order.
-pub inline fn Ink.search(self, areas: [PackedBox], visit: fn(Size, [u32])) {
-  @tree.search(item => bounds_of(item, @strokes, @dots), areas, visit)
+inline fn Layer.bundle(self, index: Size) -> [Stroke] { @strokes.chunk(index, @bundle_size) }
+
+// Calls `visit` with the index of each area that may have some ink, and with the bundles that are
+// near it, unless they're too many to list.
+pub inline fn Layer.search(self, areas: [PackedBox], visit: fn(Size, [u32]?)) {
+  @tree.search(index => bounds_of(@bundle(index)), areas, most_bundles, (i, nearby) => {
+    if nearby is some(bundles) and bundles.is_empty() { return }
+    visit(i, nearby)
+  })
 }
 
-// Adds to the penalty of each position of a town's name, for the strokes that are under its box.
-pub simd fn Ink.charge_town(self, edit penalties: [u16; lanes], boxes: Boxes, nearby: [u32]) {
-  var on_dots: u64 = 0, on_rivers: u64 = 0
-  for item in nearby {
-    if item < @dots {
-      on_dots |= @strokes[item].touched(boxes)
-    } else {
-      for stroke in bundle_of(item, @strokes, @dots) { on_rivers |= stroke.touched(boxes) }
+// Adds to the penalty of each position of a town's name that has ink under its box.
+pub simd fn Layer.charge_town(self, edit penalties: [u16; lanes], boxes: Boxes, nearby: [u32]?) {
+  var covered: u64 = 0
+  if nearby is some(bundles) {
+    for index in bundles {
+      for stroke in @bundle(index) { covered |= stroke.touched(boxes) }
     }
+  } else {
+    covered = @covered_in_a_crowd(boxes)
   }
 
+  for k in 0..lanes { penalties[k] += @penalty * u16((covered >> k) & 1) }
+}
+
+fn Layer.covered_in_a_crowd(self, boxes: Boxes) -> u64 {
+  var covered: u64 = 0
   for k in 0..lanes {
-    penalties[k] += dot_penalty * u16((on_dots >> k) & 1)
-      + river_penalty * u16((on_rivers >> k) & 1)
+    is_covered = @tree.any_in(
+      boxes.get(k),
+      index => @bundle(index).any(stroke => (stroke.touched(boxes) >> k) & 1 == 1),
+    )
+    covered |= u64(is_covered) << k
   }
+
+  covered
 }
 
-// Returns the penalty for what's under one position of a river's name. Its boxes usually reach over
-// its own bank, so only the strips that its letters fill count.
-pub simd fn Ink.river_charge(self, spines: Spines, position: Size, nearby: [u32]) -> u16 {
+// Returns the penalty for the ink under one position of a river's name. Its boxes usually reach
+// over its own bank, so only the strips that its letters fill count.
+pub simd fn Layer.river_charge(self, spines: Spines, position: Size, nearby: [u32]?) -> u16 {
   (boxes, strips) = (spines.boxes(position), Strips.new(spines, position))
-  var is_on_dot = false, is_on_river = false
-  for item in nearby {
-    if item < @dots {
-      is_on_dot = is_on_dot or strips.are_touched(boxes, @strokes[item])
-    } else if bundle_of(item, @strokes, @dots).any(stroke => strips.are_touched(boxes, stroke)) {
-      is_on_river = true
-      break
+  bundles = nearby else return @river_charge_in_a_crowd(boxes, strips)
+  for index in bundles {
+    for stroke in @bundle(index) {
+      if strips.are_touched(boxes, stroke) { return @penalty }
     }
   }
 
-  dot_penalty * u16(is_on_dot) + river_penalty * u16(is_on_river)
+  0
+}
+
+fn Layer.river_charge_in_a_crowd(self, boxes: Boxes, strips: Strips) -> u16 {
+  is_covered = @tree.any_in(
+    boxes.bounds(),
+    index => @bundle(index).any(stroke => strips.are_touched(boxes, stroke)),
+  )
+  @penalty * u16(is_covered)
 }

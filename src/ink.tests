@@ -1,8 +1,10 @@
 import ./features { River, Town }
 import ./geometry { Point, Rect, box_around }
-import ./maps { town_at }
+import ./maps { random_map, town_at }
 import ./packed { pack }
 import ./plain { town_candidates }
+import ./plain_ink
+import ./plain_roster
 import ./positions { Position, max_style_penalty }
 import ./roster { least_worth }
 
@@ -18,19 +20,34 @@ const diagonal = Feature {
   height: 12,
 }
 
+type Ink { layers: [Layer; 2] }
+
+fn Ink.new(features: [Feature]) -> Ink {
+  Ink { layers: [Layer.of_dots(features), Layer.of_rivers(features)] }
+}
+
+// It must be the same whether the bundles are listed or not.
 fn Ink.penalty(self, position: Position, height: Int) -> Int {
-  var penalties = [u16(0); lanes]
-  if position.spine is some(spine) {
-    var spines = Spines.new(spine.size - 1, height, capacity: 1)
-    spines.offer(spine, Point { x: 0, y: 0 }, penalty: 0, frame: none)
-    @search(spines.bounds, (_, nearby) => { penalties[0] = @river_charge(spines, 0, nearby) })
-  } else {
-    var boxes = Boxes {}
-    for lane in 0..lanes { boxes.set(lane, pack(position.boxes[0])) }
-    @search([boxes.bounds()], (_, nearby) => @charge_town(edit penalties, boxes, nearby))
+  var listed = [u16(0); lanes], unlisted = [u16(0); lanes]
+  for layer in @layers {
+    if position.spine is some(spine) {
+      var spines = Spines.new(spine.size - 1, height, capacity: 1)
+      spines.offer(spine, Point { x: 0, y: 0 }, penalty: 0, frame: none)
+      layer.search(spines.bounds, (_, nearby) => {
+        listed[0] += layer.river_charge(spines, 0, nearby)
+      })
+
+      unlisted[0] += layer.river_charge(spines, 0, none)
+    } else {
+      var boxes = Boxes {}
+      for lane in 0..lanes { boxes.set(lane, pack(position.boxes[0])) }
+      layer.search([boxes.bounds()], (_, nearby) => layer.charge_town(edit listed, boxes, nearby))
+      layer.charge_town(edit unlisted, boxes, none)
+    }
   }
 
-  penalties[0]
+  expect listed == unlisted
+  listed[0]
 }
 
 fn level_name(left: Int, top: Int) -> Position {
@@ -70,7 +87,7 @@ test "a town's name never pays for its own dot" (radius: u8, width: u8, height: 
 test "a long river is cut into joined parts, within the budget" {
   from = Point { x: -1_000_000_000, y: -1_000_000_000 }
   to = Point { x: 1_000_000_000, y: 999_999_999 }
-  ink = Ink.new([
+  ink = Layer.of_rivers([
     Feature { ..diagonal, shape: :river(River { course: [from, to], half_width: 3 }) },
   ])
 
@@ -79,4 +96,26 @@ test "a long river is cut into joined parts, within the budget" {
   expect ink.strokes[66..] == [parts[64], parts[64]]
   expect parts[0].from() == from and parts[64].to() == to
   for i in 1..parts.size { expect parts[i].from() == parts[i - 1].to() }
+}
+
+test "every position pays what it does in the plain version" (seed: Int, crowding: u8) {
+  features = random_map(seed, count: 10, side: 256 - Int(crowding))
+  (ink, model) = (Ink.new(features), plain_ink.Ink.new(features))
+  roster = plain_roster.Roster.new(features)
+  for index, name in roster.names {
+    height = features[index].height
+    for candidate in roster.candidates[name.first..name.end] {
+      expect ink.penalty(candidate.position, height) == model.penalty(candidate.position, height)
+    }
+  }
+}
+
+test "a pile of dots isn't listed for each name" {
+  dots = Layer.of_dots(List.filled(2000, town_at(0, 0)))
+  var crowds = 0
+  dots.search([PackedBox { left: 0, top: 0, right: 9, bottom: 9 }], (_, nearby) => {
+    crowds += Int(nearby is none)
+  })
+
+  expect crowds == 1
 }

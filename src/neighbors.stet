@@ -122,7 +122,9 @@ fn Survey.new(roster: Roster) -> Survey {
 fn Survey.rows_of(self, roster: Roster, first: Size, end: Size) -> Rows {
   var rows = Rows {}, rivers = List<u32>()
   first_row = @first_row[first]
-  @tree.search(row => @bounds[row], @bounds[first_row..@first_row[end]], (i, nearby) => {
+  areas = @bounds[first_row..@first_row[end]]
+  @tree.search(row => @bounds[row], areas, most_boxes: @bounds.size, visit: (i, found) => {
+    nearby = found else panic("a search can't reach more boxes than there are")
     start = rows.links.size
     @add_row(edit rows, edit rivers, roster, first_row + i, nearby)
     is_too_long = rows.links.size > most_links_in_a_batch * batch

@@ -4,7 +4,7 @@ import parallel
 import ./features { Feature, Shape }
 import ./framing { visible_part }
 import ./geometry { Point, Rect }
-import ./ink { Ink }
+import ./ink { Layer }
 import ./packed { PackedBox, lanes, nowhere }
 import ./positions { Position }
 import ./rivers
@@ -50,25 +50,36 @@ const batch = 128
 
 // The features must have been validated.
 pub fn Roster.new(features: [Feature], frame: Rect? = none) -> Roster {
-  var (ink, roster) =
-    parallel.both_complete(() => Ink.new(features), () => propose(features, frame))
+  var (ink, roster) = parallel.both_complete(
+    () => [Layer.of_dots(features), Layer.of_rivers(features)],
+    () => propose(features, frame),
+  )
 
   roster.rivers.parallel_each((_, edit spines) => {
     var penalties = copy spines.penalties
-    ink.search(spines.bounds, (position, nearby) => {
-      penalties[position] += ink.river_charge(spines, position, nearby)
-    })
+    for layer in ink {
+      layer.search(spines.bounds, (position, nearby) => {
+        penalties[position] += layer.river_charge(spines, position, nearby)
+      })
+    }
 
     spines.penalties = penalties
   })
 
   stencils = roster.stencils[..]
   roster.names.parallel_chunks(batch, (_, edit names) => {
-    ink.search(names.map(name => name.town_bounds(stencils)), (i, nearby) => {
-      edit name = names[i]
-      if nearby.is_empty() { return }
-      ink.charge_town(edit name.penalties, stencils[name.shape].boxes_at(name.x, name.y), nearby)
-    })
+    areas = names.map(name => name.town_bounds(stencils))
+    for layer in ink {
+      layer.search(areas, (i, nearby) => {
+        edit name = names[i]
+        if name.is_river or name.count == 0 { return }
+        layer.charge_town(
+          edit name.penalties,
+          stencils[name.shape].boxes_at(name.x, name.y),
+          nearby,
+        )
+      })
+    }
   })
 
   roster
