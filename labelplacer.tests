@@ -1,7 +1,7 @@
 import ./src/maps { random_map, town_at }
 import ./src/plain { collide }
 import ./src/plain_roster
-import ./src/plain_search { plain_place }
+import ./src/plain_search { grid_place, plain_place }
 
 // Checks a layout against the rules in NOTES.md, in the slow and obvious way.
 fn expect_rules(features: [Feature], layout: Layout, frame: Rect? = none) {
@@ -91,6 +91,34 @@ test "the rules hold for the largest and smallest labels at the ends of the rang
   layout = place(features)
   expect_rules(features, layout)
   expect layout.left_off.is_empty()
+}
+
+test "a pile that's too deep for lists of neighbors gets the plain search's layout" {
+  set_time_limit(120s)
+  features = random_map(seed: 1, count: 30, side: 60)
+    + List.filled_by(1100, i => town_at(i % 9, i % 7, i % 5))
+  expect Neighbors.find(Roster.new(features)) is none
+  expect place(features, Options { trials_per_name: 9 }) == grid_place(features, seed: 0, trials: 9)
+}
+
+// Somewhere in this range, the scores outgrow their lanes and the grid takes over.
+test "a map in any units gets the plain search's layout" (seed: Int, bits: u8) {
+  features =
+    random_map(seed, count: 12, side: 100).map(feature => magnified(feature, 1 << (bits % 14)))
+  expect place(features, Options { seed, trials_per_name: 40 }) == plain_place(features, seed, 40)
+}
+
+fn magnified(feature: Feature, zoom: Int) -> Feature {
+  shape: Shape = match feature.shape {
+    :town(town) => :town(Town {
+      center: Point { x: town.center.x * zoom, y: town.center.y * zoom },
+      radius: zoom,
+    })
+    :river(river) =>
+      :river(River { course: river.course.map(it => Point { x: it.x * zoom, y: it.y * zoom }) })
+  }
+
+  Feature { ..feature, shape, width: feature.width * zoom, height: feature.height * zoom }
 }
 
 test "the seed decides the map" {

@@ -1,4 +1,5 @@
-// Improves a whole draft by simulated annealing.
+// Improves a whole draft by simulated annealing, one trial at a time. Most maps take the faster way
+// in relay.stet, to the same draft.
 //
 // A draft's score is the penalty of each position, the worth of each name that's left off, and the
 // cost of each collision. A trial moves one name to a random position, or off the map, and is kept

@@ -1,5 +1,6 @@
-// The fast board. The map is cut into cells, each of which keeps the shown boxes that reach into
-// it, packed so that vector instructions can measure a box against eight others at once.
+// A board for any map, which the search uses where lists of neighbors don't suit. The map is cut
+// into cells, each of which keeps the shown boxes that reach into it, packed so that vector
+// instructions can measure a box against eight others at once.
 //
 // Every box is known from the start, so its cells are looked up once, and only cells that some box
 // reaches exist. Empty space costs nothing, however far apart the features are.

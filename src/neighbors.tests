@@ -1,3 +1,4 @@
+import ./dice { choice_bits }
 import ./features { Feature }
 import ./maps { random_map, town_at }
 import ./plain { collide }
@@ -23,6 +24,9 @@ test "names that could overlap are linked, once each" (seed: Int, crowding: u8) 
     }
   }
 }
+
+// Each key then stays below 2^31, with its choice in the low bits.
+expect score_limit << choice_bits == 1 << 31
 
 test "a pile of towns is left to the grid" {
   expect Neighbors.find(Roster.new(List.filled(257, town_at(0, 0)))) is not none
