@@ -10,6 +10,9 @@ pub data Label { feature: Size, position: Position }
 
 // `choices` has the choice of each name in the roster.
 pub fn assemble(feature_count: Size, roster: Roster, choices: [u8]) -> Layout {
+  require choices.size == roster.names.size
+  require every name in 0..choices.size { choices[name] <= roster.names[name].count }
+
   claim result.accounts_for(feature_count)
 
   var labels = List<Label>(), left_off = List<Size>()

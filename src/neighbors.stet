@@ -124,7 +124,7 @@ fn Survey.rows_of(self, roster: Roster, first: Size, end: Size) -> Rows {
   first_row = @first_row[first]
   areas = @bounds[first_row..@first_row[end]]
   @tree.search(row => @bounds[row], areas, most_boxes: @bounds.size, visit: (i, found) => {
-    nearby = found else panic("a search can't reach more boxes than there are")
+    nearby = found else fail Unsuitable {}
     start = rows.links.size
     @add_row(edit rows, edit rivers, roster, first_row + i, nearby)
     is_too_long = rows.links.size > most_links_in_a_batch * batch
