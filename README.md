@@ -52,9 +52,22 @@ This labels a made-up country of 400 names with seed 1, and logs those that were
     tmp/demo 400 1 > tmp/map.svg
 
 ## How it works
-A layout's score adds up a penalty for each position's looks, a price for each name that's left off, and a cost for each collision, which grows with its area. Annealing (src/annealing.stet) lowers that score, one trial move at a time. To score a move, a grid (src/grid.stet) finds the neighboring boxes and measures the overlap with eight at once, in vector instructions. Settling (src/settling.stet) then removes any overlap that's left, and lets more important names push out less important ones.
+A layout's score adds up a penalty for each position's looks, a price for each name that's left off, and a cost for each collision, which grows with its area. Annealing lowers that score, in sweeps that give each name eight trial moves. Settling (src/settling.stet) then removes any overlap that's left, and lets more important names push out less important ones.
 
-On one core of a recent Xeon, the made-up map of 5,000 names and four million trials (bench/main.stet) takes 0.2 to 0.4 s and about 25 MB. It leaves off 360 names, against 693 with no annealing. A map of 100,000 takes about 10 s and 430 MB. The grid suits labels of broadly similar sizes: with one that's hundreds of times as large as the map, 5,000 names take about 6 s.
+There are two searches, which make exactly the same choices:
+- **Most maps** list each name's neighbors once (src/neighbors.stet). Vector instructions then measure a neighbor's box against sixteen boxes at once, which scores all of a town's positions (src/visits.stet). Up to four cores each sweep a part of the map, and redo the few visits that guessed wrong about another part (src/relay.stet).
+- **The rest** try one move at a time on one core (src/annealing.stet), and a grid measures it against eight neighboring boxes at once (src/grid.stet). Those are maps of under four names, maps where names average more than 256 neighbors or a district's more than 1,024, and maps whose overlaps could outgrow 32 bits, as when ordinary labels are over about 10,000 units wide.
+
+## Speed
+These are from a shared Xeon with four cores, where times vary by a third. The number of cores never changes a layout, and `STET_CORES` limits how many are used.
+
+| Load | Four cores | One core | Memory |
+|-|-|-|-|
+| 5,000 names and four million trials (bench/main.stet) | 0.03 s | 0.05 s | 8 MB |
+| Twenty sheets of 5,000 names and a wall map of 50,000 (bench/atlas.stet) | 0.7 s | 1.7 s | 41 MB |
+| The demo's 1,000,000 names, with its picture's memory | 5.4 s | | 1 GB |
+
+The first map leaves off 360 names, against 693 with no annealing. On the grid, 5,000 names take about 0.2 s. The grid suits labels of broadly similar sizes, and can take several seconds if one of them is hundreds of times as large as the map.
 
 ## What's proved, and what's tested
 **Proved:** in any layout that `place` returns, each feature is either placed once or reported once as left off, and nothing else is in either list.
@@ -64,6 +77,7 @@ On one core of a recent Xeon, the made-up map of 5,000 names and four million tr
 **Only tested:**
 - A name is left off only if every position proposed for it is taken by a name that's at least as important.
 - Each name has the room that it asked for, beside its own feature and inside the frame.
-- The grid's scores equal those of a plain version that checks one box at a time (src/plain.tests). Whole searches with the two end in the same layout, and so does a build with real vector instructions.
+- Both searches end in the very layout of a plain version, which tries one move at a time and checks one box at a time (src/plain*.tests). The grid's scores, the penalties and the draft before settling are compared too.
+- Builds with real vector instructions, on one core or several, give the layouts that were recorded from the plain search (test/).
 - A seed repeats its map.
-- `place` ends, refuses only invalid features, and doesn't overflow within the limits. Outside the vector loop, an overflow would panic.
+- `place` ends, refuses only invalid features, and doesn't overflow within the limits. Outside the vector code, an overflow would panic.
