@@ -2,9 +2,9 @@ import ./features { River, Town }
 import ./geometry { Point, Rect, box_around }
 import ./maps { random_map, town_at }
 import ./packed { pack }
-import ./plain { town_candidates }
 import ./plain_ink
 import ./plain_roster
+import ./plain_towns { town_candidates }
 import ./positions { Position, max_style_penalty }
 import ./roster { least_worth }
 

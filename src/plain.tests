@@ -2,17 +2,10 @@
 // It shares no arithmetic with the grid, so that one slip can't change both.
 
 import ./board { Board, Footprint, Overlap }
-import ./features { Town }
 import ./geometry { Rect }
 import ./positions { Position }
-import ./towns
 
 pub data Candidate { position: Position, penalty: Int }
-
-pub fn town_candidates(town: Town, width: Int, height: Int) -> List<Candidate> {
-  towns.spots(town, width, height)
-    .map(((box, penalty)) => Candidate { position: Position { boxes: [box] }, penalty })
-}
 
 pub type PlainBoard { entries: List<Entry>, shown: List<Size> }
 

@@ -1,10 +1,10 @@
 // The plain version of rivers.stet, which builds each position by itself and saves no work.
 
-import ./course { Course }
 import ./features { River }
 import ./geometry { Point, box_around }
 import ./plain { Candidate }
-import ./positions { Position, margin, max_style_penalty }
+import ./plain_course { Course }
+import ./positions { Position, max_style_penalty }
 
 // These bound the work for one river, however long it or its name is.
 const max_stations = 24
@@ -26,7 +26,7 @@ table Bank | side: Int | penalty: Int {
 pub fn candidates(river: River, width: Int, height: Int) -> List<Candidate> {
   lettering = Lettering { width, height, pieces: min((2 * width).ceil_div(3 * height), max_pieces) }
   course = Course.new(river.course, detail: height)
-  clearance = river.half_width + margin(height) + height.ceil_div(2)
+  clearance = river.half_width + height.ceil_div(6) + height.ceil_div(2)
 
   var proposed = List<Candidate>()
   for start in stations(course.length() - width, height) {

@@ -2,11 +2,12 @@
 
 import ./board { Footprint }
 import ./features { Feature, Shape }
-import ./framing { visible_part }
 import ./geometry { Point, Rect }
-import ./plain { Candidate, town_candidates }
+import ./plain { Candidate }
+import ./plain_framing { fits, visible_part }
 import ./plain_ink { Ink }
 import ./plain_rivers
+import ./plain_towns { town_candidates }
 
 const least_worth = 1000
 const worth_range = 3000
@@ -57,7 +58,7 @@ fn propose(feature: Feature, frame: Rect?) -> List<Candidate> {
   page = frame else return around(feature.shape, feature.width, feature.height)
   shape = visible_part(feature.shape, page) else return []
   var proposed = around(shape, feature.width, feature.height)
-  proposed.retain(candidate => candidate.position.boxes.all(box => page.contains(box)))
+  proposed.retain(candidate => candidate.position.boxes.all(box => fits(box, page)))
   proposed
 }
 

@@ -1,9 +1,15 @@
 import ./geometry { Point }
-import ./plain { town_candidates }
-import ./positions { max_style_penalty }
+import ./plain { Candidate }
+import ./plain_towns
+import ./positions { Position, max_style_penalty }
 
 type AnyCoordinate = Int where -1_000_000_000 <= it <= 1_000_000_000
 type AnySize = Int where 1 <= it <= 1_000_000
+
+fn town_candidates(town: Town, width: Int, height: Int) -> List<Candidate> {
+  spots(town, width, height)
+    .map(((box, penalty)) => Candidate { position: Position { boxes: [box] }, penalty })
+}
 
 test "the best position is above and to the right" {
   best = town_candidates(Town { center: Point { x: 100, y: 50 }, radius: 2 }, 40, 12)[0]
@@ -33,4 +39,15 @@ test "each box has the size that was asked for, and is near the dot but clear of
       (x.clamp(box.left, box.right) - x).pow(2) + (y.clamp(box.top, box.bottom) - y).pow(2)
     expect radius.pow(2) < distance_squared <= (radius + radius / 50 + height / 5 + 3).pow(2)
   }
+}
+
+test "the positions are those that were written out by hand" (
+  x: AnyCoordinate,
+  y: AnyCoordinate,
+  dot: AnySize,
+  width: AnySize,
+  height: AnySize,
+) {
+  town = Town { center: Point { x, y }, radius: dot - 1 }
+  expect town_candidates(town, width, height) == plain_towns.town_candidates(town, width, height)
 }
