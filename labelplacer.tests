@@ -1,4 +1,4 @@
-import ./src/maps { random_map, town_at }
+import ./src/maps { random_map, side_for, town_at }
 import ./src/plain { collide }
 import ./src/plain_roster
 import ./src/plain_search { grid_place, plain_place }
@@ -74,6 +74,34 @@ test "the rules hold on maps from sparse to packed" (seed: Int, crowding: u8, tr
   layout = place(features, Options { seed, trials_per_name: trials })
   expect_rules(features, layout)
   expect layout == plain_place(features, seed, trials)
+}
+
+fn expect_plain_layout(count: Size, seed: Int, crowding: u8, has_frame: Bool) {
+  side = side_for(count, crowding)
+  features = random_map(seed, count, side)
+  frame = if has_frame { Rect { left: 9, top: 9, right: side, bottom: side } } else { none }
+  expect place(features, Options { seed, trials_per_name: 12, frame })
+    == grid_place(features, seed, 12, frame)
+}
+
+// Names go in batches of 128 and 256, and in waves of 2,048. A second core joins at 800 names, a
+// third at 1,200 and a fourth at 1,600.
+test "a map at each size where the work is divided gets the plain search's layout" {
+  set_time_limit(120s)
+  count = each(128, 256, 800, 1200, 1600, 2048, 4096) + each(-1, 0, 1)
+  expect_plain_layout(count, seed: count, crowding: 200, has_frame: count % 2 == 0)
+}
+
+type LargeCount = Int where 64 <= it <= 900
+
+test "a large map gets the plain search's layout" (
+  count: LargeCount,
+  seed: Int,
+  crowding: u8,
+  has_frame: Bool,
+) {
+  set_time_limit(120s)
+  expect_plain_layout(count, seed, crowding, has_frame)
 }
 
 test "the rules hold for the largest and smallest labels at the ends of the range" {

@@ -33,6 +33,9 @@ pub fn random_map(seed: Int, count: Size, side: Int) -> List<Feature> {
   })
 }
 
+// Returns the side of a square in which this many features are from sparse to very crowded.
+pub fn side_for(count: Size, crowding: u8) -> Int { (count * 10 * (275 - Int(crowding))).isqrt() }
+
 fn random_river(edit rng: random.Rng, source: Point) -> River {
   var course: List<Point> = [source]
   for i in 0..rng.below(8) {

@@ -23,13 +23,16 @@ const most_links_in_a_batch = 1024
 
 // A core takes a batch of names at a time. A wave of batches is joined to the lists before the next
 // starts, so that the links aren't all in memory twice.
-const batch = 128
-const wave = 16 * batch
+const usual_batch = 128
+const batches_in_a_wave = 16
 
-// Returns none if the lists would be too long, or if a score could overflow a lane.
-pub fn Neighbors.find(roster: Roster) -> Neighbors? {
+type BatchSize = Int where 1 <= it <= usual_batch
+
+// Returns none if the lists would be too long, or if a score could overflow a lane. Tests pass a
+// smaller `batch`, so that a small map has several waves.
+pub fn Neighbors.find(roster: Roster, batch: BatchSize = usual_batch) -> Neighbors? {
   survey = Survey.new(roster)
-  name_count = roster.names.size
+  (name_count, wave) = (roster.names.size, batches_in_a_wave * batch)
   var starts: List<u32> = [0], links = List<u32>()
   starts.reserve(2 * survey.owners.size + 1)
   for first in 0..name_count by wave {
@@ -127,7 +130,7 @@ fn Survey.rows_of(self, roster: Roster, first: Size, end: Size) -> Rows {
     nearby = found else fail Unsuitable {}
     start = rows.links.size
     @add_row(edit rows, edit rivers, roster, first_row + i, nearby)
-    is_too_long = rows.links.size > most_links_in_a_batch * batch
+    is_too_long = rows.links.size > most_links_in_a_batch * usual_batch
     if is_too_long or not @fits_a_lane(@owners[first_row + i], rows.links[start..]) {
       fail Unsuitable {}
     }

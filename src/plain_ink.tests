@@ -46,6 +46,14 @@ fn shortened(strokes: [Stroke], features: [Feature]) -> List<Stroke> {
   })
 }
 
+// Keeps the strokes that reach into an area, so that a large map takes less time.
+pub fn Ink.within(self, area: Rect) -> Ink {
+  Ink {
+    dots: Layer { strokes: @dots.strokes.filter(stroke => stroke.bounds().overlaps(area)) },
+    rivers: Layer { strokes: @rivers.strokes.filter(stroke => stroke.bounds().overlaps(area)) },
+  }
+}
+
 pub fn Ink.penalty(self, position: Position, height: Int) -> Int {
   dot_penalty * Int(@dots.is_under(position, height))
     + river_penalty * Int(@rivers.is_under(position, height))

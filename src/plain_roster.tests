@@ -36,8 +36,10 @@ pub fn Roster.new(features: [Feature], frame: Rect? = none) -> Roster {
   for index in tour {
     feature = features[index]
     names[index].first = candidates.size
-    for candidate in take propose(feature, frame) {
-      penalty = candidate.penalty + ink.penalty(candidate.position, feature.height)
+    proposed = propose(feature, frame)
+    nearby = ink.within(bounds_of(proposed))
+    for candidate in take proposed {
+      penalty = candidate.penalty + nearby.penalty(candidate.position, feature.height)
       candidates.push(Candidate { ..candidate, penalty })
     }
 
@@ -45,6 +47,13 @@ pub fn Roster.new(features: [Feature], frame: Rect? = none) -> Roster {
   }
 
   Roster { names, candidates, tour }
+}
+
+fn bounds_of(candidates: [Candidate]) -> Rect {
+  boxes = candidates.flat_map(candidate => candidate.position.boxes)
+  var bounds = boxes.first() else Rect { left: 0, top: 0, right: 0, bottom: 0 }
+  for box in boxes { bounds = bounds.union(box) }
+  bounds
 }
 
 fn location(shape: Shape) -> Point {
