@@ -13,6 +13,7 @@ import ./src/neighbors { Neighbors }
 import ./src/positions
 import ./src/relay
 import ./src/roster { Roster }
+import ./src/rules
 import ./src/settling { settle }
 
 pub type Point = geometry.Point
@@ -45,6 +46,11 @@ pub data Options {
 // Finds a place for as many names as it can, and reports the rest. It fails only if a number is out
 // of range, and never because the map is crowded.
 pub fn place(features: [Feature], options: Options = Options {}) -> Layout fails InvalidFeature {
+  claim succeeds == every feature in features { rules.is_within_limits(feature) }
+  claim if fails InvalidFeature { feature, .. } {
+    0 <= feature < features.size and not rules.is_within_limits(features[feature])
+  }
+
   claim if succeeds { audit.are_apart(result.labels) }
   claim if succeeds { result.accounts_for(features.size) }
 

@@ -1,6 +1,7 @@
 // What the caller wants named, and the limits on its numbers.
 
 import ./geometry { Point }
+import ./rules { is_within_limits }
 
 // Together, these keep every edge of every label within the 32 bits of a vector lane.
 pub const max_coordinate = 1_000_000_000
@@ -38,12 +39,19 @@ InvalidFeature is Shown {
 
 // Fails at the first feature that has a flaw.
 pub fn validate(features: [Feature]) {
+  claim succeeds == every feature in features { is_within_limits(feature) }
+  claim if fails InvalidFeature { feature, .. } {
+    0 <= feature < features.size and not is_within_limits(features[feature])
+  }
+
   for index, feature in features {
     if feature.flaw() is some(flaw) { fail InvalidFeature { feature: index, flaw } }
   }
 }
 
 fn Feature.flaw(self) -> Flaw? {
+  claim (result is none) == is_within_limits(self)
+
   if not (1 <= @width <= max_size and 1 <= @height <= max_size) { return :label_size }
   match @shape {
     :town(town) => symbol_flaw([town.center], town.radius)
