@@ -7,6 +7,11 @@ import ./rules { is_within_limits }
 pub const max_coordinate = 1_000_000_000
 pub const max_size = 1_000_000
 
+// Inside the package, numbers that have been validated have these types.
+pub type Coordinate = Int where -max_coordinate <= it <= max_coordinate
+pub type Side = Int where 1 <= it <= max_size
+pub type Radius = Int where 0 <= it <= max_size
+
 // `width` and `height` are the size of the name's box, as if it were printed in a straight line.
 // Where names compete for room, the one with the higher `importance` wins.
 pub data Feature { shape: Shape, width: Int, height: Int, importance: Int = 0 }

@@ -8,6 +8,7 @@ import ./ink { Layer }
 import ./packed { PackedBox, lanes, nowhere }
 import ./positions { Position }
 import ./rivers
+import ./rules { is_within_limits }
 import ./spines { Spines }
 import ./stencils { Stencil, Stencils }
 
@@ -48,8 +49,9 @@ pub data Name {
 // How many towns a core takes at a time.
 const batch = 128
 
-// The features must have been validated.
 pub fn Roster.new(features: [Feature], frame: Rect? = none) -> Roster {
+  proved require every feature in features { is_within_limits(feature) }
+
   var (ink, roster) = parallel.both_complete(
     () => [Layer.of_dots(features), Layer.of_rivers(features)],
     () => propose(features, frame),
@@ -87,6 +89,8 @@ pub fn Roster.new(features: [Feature], frame: Rect? = none) -> Roster {
 
 // Returns a roster whose penalties are only for style.
 fn propose(features: [Feature], frame: Rect?) -> Roster {
+  proved require every feature in features { is_within_limits(feature) }
+
   var names = List<Name>(), stencils = Stencils.new(), river_features = List<u32>()
   var name_of = List.filled(features.size, u32(0))
   names.reserve(features.size)
@@ -110,7 +114,7 @@ fn propose(features: [Feature], frame: Rect?) -> Roster {
   by_importance = rank(edit names, features, name_of)
   spines = parallel.map(river_features, index => river_positions(features[index], frame))
   for river, index in river_features { names[name_of[index]].count = u8(spines[river].count()) }
-  Roster { names, stencils: take stencils.list, rivers: spines, name_of, by_importance }
+  Roster { names, stencils: stencils.into_list(), rivers: spines, name_of, by_importance }
 }
 
 // Returns the features' indexes, with ties in their own order.

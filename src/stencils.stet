@@ -1,9 +1,11 @@
 // The positions of a town's name, measured from its dot, so that towns of one size can share them.
 
-import ./features { Town }
+import masks
+import ./features { Radius, Side, Town }
 import ./geometry { Point, Rect }
 import ./packed { Boxes, PackedBox, lanes, nowhere, pack }
-import ./towns
+import ./rules { is_beside, is_inside, is_on_the_map }
+import ./towns { Spot }
 
 // Position k is in lane k. The lanes from `count` on repeat the first, and `bounds` holds them all.
 pub data Stencil {
@@ -17,46 +19,74 @@ pub data Stencil {
 }
 
 // `kept` has a bit for each of the sixteen positions that's inside the frame.
-data Key { radius: i32, width: i32, height: i32, kept: u16 }
+data Key { radius: Radius, width: Side, height: Side, kept: u16 }
 
-pub type Stencils { pub list: List<Stencil> = [], indexes: Map<Key, u32> = Map() }
+pub type Stencils { pub readonly list: List<Stencil> = [], indexes: Map<Key, u32> = Map() }
+  claim every key, index in @indexes { index < @list.size and @list[index].is_cut_for(key) }
 
 pub fn Stencils.new() -> Stencils { Stencils {} }
 
+pub fn Stencils.into_list(take self) -> List<Stencil> { take @list }
+
 // Returns where in `list` to find the positions of a town's name that are inside the frame.
-pub fn Stencils.index_for(edit self, town: Town, width: Int, height: Int, frame: Rect?) -> u32 {
-  key = Key { radius: i32(town.radius), width: i32(width), height: i32(height), kept: 0xffff }
+pub fn Stencils.index_for(edit self, town: Town, width: Side, height: Side, frame: Rect?) -> u32 {
+  proved require is_on_the_map(town.center)
+  claim (old @list).is_prefix_of(@list)
+  claim result < @list.size and @list[result].suits(town, width, height, frame)
+
+  key = Key { radius: town.radius, width, height, kept: 0xffff }
   whole = @intern(key)
   page = frame else return whole
   stencil = @list[whole]
   if page.contains(stencil.bounds.rect().moved(town.center)) { return whole }
 
-  var kept: u16 = 0
-  for k in 0..lanes {
-    if page.contains(stencil.box(k).moved(town.center)) { kept |= u16(1) << k }
-  }
-
+  kept = masks.bitmask_x16(k => page.contains(key.box(k).moved(town.center)))
   @intern(Key { ..key, kept: if page.reaches(town.center) { kept } else { 0 } })
 }
 
+// Each position is beside the town and inside the frame.
+pub spec fn Stencil.suits(self, town: Town, width: Int, height: Int, frame: Rect?) -> Bool {
+  is_on_the_map(town.center) and @count <= lanes and every position in 0..@count {
+    box = @box(position).moved(town.center)
+    is_beside(box, town, width, height) and is_inside(box, frame)
+  }
+}
+
+fn Key.box(self, spot: masks.Lane16) -> Rect { Spot.all[spot].box(@radius, @width, @height) }
+
 fn Stencils.intern(edit self, key: Key) -> u32 {
+  claim (old @list).is_prefix_of(@list)
+  claim result < @list.size and @list[result].is_cut_for(key)
+
   index = @indexes.get_or_insert(key, u32(@list.size))
   if index == @list.size { @list.push(cut(key)) }
   index
 }
 
+// Each position is one of the spots that the key keeps.
+spec fn Stencil.is_cut_for(self, key: Key) -> Bool {
+  @count <= lanes and every position in 0..@count {
+    @bounds.rect().contains(@box(position))
+      and any k in 0..lanes { has_bit(key.kept, k) and @box(position) == key.box(k) }
+  }
+}
+
 fn cut(key: Key) -> Stencil {
-  town = Town { center: Point { x: 0, y: 0 }, radius: key.radius }
-  var stencil = Stencil { width: key.width, height: key.height }
-  for k, (box, penalty) in towns.spots(town, key.width, key.height) {
+  claim result.is_cut_for(key)
+
+  var stencil = Stencil { width: i32(key.width), height: i32(key.height) }
+  for k in 0..lanes {
+    invariant stencil.count <= k and stencil.is_cut_for(key)
+
     if (key.kept >> k) & 1 == 0 { continue }
+    box = key.box(k)
     if stencil.count == 0 {
       (stencil.left, stencil.top) = ([i32(box.left); lanes], [i32(box.top); lanes])
     }
 
     stencil.left[stencil.count] = i32(box.left)
     stencil.top[stencil.count] = i32(box.top)
-    stencil.penalties[stencil.count] = u16(penalty)
+    stencil.penalties[stencil.count] = u16(Spot.all[k].penalty)
     stencil.bounds = stencil.bounds.union(pack(box))
     stencil.count += 1
   }

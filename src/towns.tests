@@ -1,4 +1,3 @@
-import ./geometry { Point }
 import ./plain { Candidate }
 import ./plain_towns
 import ./positions { Position, max_style_penalty }
@@ -7,8 +6,10 @@ type AnyCoordinate = Int where -1_000_000_000 <= it <= 1_000_000_000
 type AnySize = Int where 1 <= it <= 1_000_000
 
 fn town_candidates(town: Town, width: Int, height: Int) -> List<Candidate> {
-  spots(town, width, height)
-    .map(((box, penalty)) => Candidate { position: Position { boxes: [box] }, penalty })
+  Spot.all.map(spot => Candidate {
+    position: Position { boxes: [spot.box(town.radius, width, height).moved(town.center)] },
+    penalty: spot.penalty,
+  })
 }
 
 test "the best position is above and to the right" {
