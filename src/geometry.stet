@@ -22,6 +22,7 @@ internal fn Point.toward(self, end: Point, part: Int, whole: Int) -> Point {
 // Returns a vector in nearly the same direction, at least `length` long and less than 1 longer.
 internal fn Point.with_length(self, length: Int) -> Point {
   require self != Point { x: 0, y: 0 }, length >= 1
+  claim result.x * result.x + result.y * result.y >= length * length
 
   // A short vector is magnified, so that rounding its length doesn't turn it.
   long = max(@x.abs(), @y.abs())

@@ -4,16 +4,15 @@
 // box. So a river's name is scored just as a town's is, and only has more boxes.
 
 import ./course { Course }
-import ./features { River }
+import ./features { River, Side }
 import ./geometry { Point, Rect }
 import ./positions { margin, max_style_penalty }
-import ./spines { Spines }
+import ./rules { has_steps_of }
+import ./spines { PieceCount, Spines }
 
 // These bound the work for one river, however long it or its name is.
 const max_stations = 24
 const max_pieces = 16
-
-type PieceCount = Int where 1 <= it <= max_pieces
 
 const origin = Point { x: 0, y: 0 }
 
@@ -24,8 +23,8 @@ const origin = Point { x: 0, y: 0 }
 // name. `spine` is a smoother copy that lies on top of the river, with its joint i at sample
 // 2i + 1. Both run from left to right.
 type Lettering {
-  width: Int,
-  height: Int,
+  width: Side,
+  height: Side,
   pieces: PieceCount,
   samples: [Point; 2 * max_pieces + 3] = [origin; 2 * max_pieces + 3],
   spine: [Point; max_pieces + 1] = [origin; max_pieces + 1],
@@ -38,7 +37,10 @@ data Lift { bare: Int, clear: Int }
 const lower_bank_penalty = 30
 
 // With a frame, only the positions that are inside it are kept.
-pub fn candidates(river: River, width: Int, height: Int, frame: Rect? = none) -> Spines {
+pub fn candidates(river: River, width: Side, height: Side, frame: Rect? = none) -> Spines {
+  claim result.height == height and result.suit(width.ceil_div(result.pieces), frame)
+  claim if frame is none { result.count() > 0 }
+
   pieces = min((2 * width).ceil_div(3 * height), max_pieces)
   clearance = river.half_width + margin(height) + height.ceil_div(2)
   course = Course.new(river.course, detail: height)
@@ -74,6 +76,9 @@ pub fn candidates(river: River, width: Int, height: Int, frame: Rect? = none) ->
 // Lays the name on the river, from `start` along its course. The spine is straight where the river
 // is too short or too winding for a name to follow.
 fn Lettering.follow(edit self, course: Course, start: Int) {
+  claim @width == old @width and @pieces == old @pieces
+  claim has_steps_of(@spine[..@pieces + 1], @width.ceil_div(@pieces))
+
   edit samples = @samples[..2 * @pieces + 3]
   edit spine = @spine[..@pieces + 1]
   span = min(@width, course.length())
@@ -85,26 +90,52 @@ fn Lettering.follow(edit self, course: Course, start: Int) {
   piece_length = @width.ceil_div(@pieces)
   if span < @width or not curve(edit spine, samples, piece_length) {
     direction = if chord(samples) == origin { Point { x: 1, y: 0 } } else { chord(samples) }
-    step = direction.with_length(piece_length)
-    for i, edit joint in spine { joint = Point { x: i * step.x, y: i * step.y } }
+    draw_straight(edit spine, direction, piece_length)
   }
 
   middle = spine[@pieces / 2].toward(spine[(@pieces + 1) / 2], 1, 2)
-  shift = samples[@pieces + 1].minus(middle)
-  for edit joint in spine { joint = joint.plus(shift) }
+  move(edit spine, samples[@pieces + 1].minus(middle))
 
   // An upright name reads from the bottom to the top.
   heading = chord(spine)
   if heading.x < 0 or (heading.x == 0 and heading.y > 0) {
     samples.reverse()
-    spine.reverse()
+    turn_around(edit spine)
   }
+}
+
+inline fn draw_straight(edit spine: [Point], direction: Point, piece_length: Side) {
+  claim has_steps_of(spine, piece_length)
+
+  step = direction.with_length(piece_length)
+  for i, edit joint in spine { joint = Point { x: i * step.x, y: i * step.y } }
+  prove every i in 1..spine.size {
+    spine[i].x - spine[i - 1].x == step.x and spine[i].y - spine[i - 1].y == step.y
+  }
+}
+
+inline fn move(edit spine: [Point], shift: Point) {
+  claim every length: Int {
+    if has_steps_of(old spine, length) { has_steps_of(spine, length) }
+  }
+
+  for edit joint in spine { joint = joint.plus(shift) }
+}
+
+inline fn turn_around(edit spine: [Point]) {
+  claim every length: Int {
+    if has_steps_of(old spine, length) { has_steps_of(spine, length) }
+  }
+
+  spine.reverse()
 }
 
 // Draws a spine from the origin, or returns false if its bends would make the name hard to read.
 // Each piece takes its direction from a little more of the river than it covers, which evens out
 // ripples.
-fn curve(edit spine: [Point], samples: [Point], piece_length: Int) -> Bool {
+fn curve(edit spine: [Point], samples: [Point], piece_length: Side) -> Bool {
+  claim if result { has_steps_of(spine, piece_length) }
+
   spine[0] = origin
   var previous = origin
   for i in 0..spine.size - 1 {

@@ -2,6 +2,7 @@
 
 import ./features { Feature, Town }
 import ./geometry { Point, Rect }
+import ./positions { Position }
 
 pub spec fn is_within_limits(feature: Feature) -> Bool {
   1 <= feature.width <= 1_000_000 and 1 <= feature.height <= 1_000_000 and match feature.shape {
@@ -33,4 +34,43 @@ pub spec fn is_beside(box: Rect, town: Town, width: Int, height: Int) -> Bool {
     and box.bottom - box.top == height
     and across * across + down * down > town.radius * town.radius
     and 6 * (max(across, down) - town.radius) < height + 6
+}
+
+// The spine is at least as long as the name is wide, since each piece has its share of that. Each
+// also has a box that reaches half the name's height beyond it.
+pub spec fn has_room_along(position: Position, width: Int, height: Int) -> Bool {
+  spine = position.spine else return false
+  pieces = position.boxes.size
+  pieces > 0
+    and spine.size == pieces + 1
+    and has_steps_of(spine, width.ceil_div(pieces))
+    and every piece, box in position.boxes {
+      surrounds(box, spine[piece], height) and surrounds(box, spine[piece + 1], height)
+    }
+}
+
+pub spec fn has_steps_of(spine: [Point], length: Int) -> Bool {
+  every i in 1..spine.size {
+    is_as_long_as(spine[i].x - spine[i - 1].x, spine[i].y - spine[i - 1].y, length)
+  }
+}
+
+pub spec fn is_as_long_as(across: Int, down: Int, length: Int) -> Bool {
+  opaque
+  across * across + down * down >= length * length
+}
+
+spec fn surrounds(box: Rect, point: Point, height: Int) -> Bool {
+  2 * min(point.x - box.left, box.right - point.x) >= height
+    and 2 * min(point.y - box.top, box.bottom - point.y) >= height
+}
+
+// A position is inside the frame, and has all the room that the feature's name asked for.
+pub spec fn suits(position: Position, feature: Feature, frame: Rect?) -> Bool {
+  (every box in position.boxes { is_inside(box, frame) }) and match feature.shape {
+    :town(town) => position.spine is none
+      and position.boxes.size == 1
+      and is_beside(position.boxes[0], town, feature.width, feature.height)
+    :river(_) => has_room_along(position, feature.width, feature.height)
+  }
 }

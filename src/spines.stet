@@ -1,8 +1,12 @@
 // The positions of one river's name, packed so that a position's boxes fill the lanes of a vector.
 
-import ./geometry { Point, Rect }
+import ./features { Side }
+import ./geometry { Point, Rect, box_around }
 import ./packed { Boxes, PackedBox, lanes, nowhere, pack }
 import ./positions { Position }
+import ./rules { has_room_along, has_steps_of, is_as_long_as, is_inside }
+
+pub type PieceCount = Int where 1 <= it <= lanes
 
 // Each position has a spine of `pieces + 1` joints, and a box that reaches `padding` beyond each
 // piece. `xs` and `ys` have one spine after another, and then `lanes` spare items, so that a whole
@@ -11,8 +15,8 @@ import ./positions { Position }
 // `height` is that of the letters, and `bounds` has a box around each position. A position's area
 // is the sum of its own boxes'.
 pub type Spines {
-  pub readonly pieces: Int where 1 <= it <= lanes,
-  pub readonly height: Int,
+  pub readonly pieces: PieceCount,
+  pub readonly height: Side,
   padding: i32,
   xs: List<i32>,
   ys: List<i32>,
@@ -21,9 +25,12 @@ pub type Spines {
   pub readonly largest_area: Int = 0,
   pub penalties: List<u16> = [],
 }
+  claim 2 * @padding >= @height
 
 // There's room for `capacity` positions.
-pub fn Spines.new(pieces: Int, height: Int, capacity: Size) -> Spines {
+pub fn Spines.new(pieces: PieceCount, height: Side, capacity: Size) -> Spines {
+  claim result.count() == 0 and result.pieces == pieces and result.height == height
+
   room = capacity * (pieces + 1) + lanes
   var spines = Spines {
     pieces,
@@ -38,20 +45,58 @@ pub fn Spines.new(pieces: Int, height: Int, capacity: Size) -> Spines {
   spines
 }
 
-pub fn Spines.count(self) -> Size { @penalties.size }
+pub fn Spines.count(self) -> Size { @bounds.size }
+
+// Each piece of each spine is at least `step` long, and has its box inside the frame.
+pub spec fn Spines.suit(self, step: Int, frame: Rect?) -> Bool {
+  @count() * (@pieces + 1) <= min(@xs.size, @ys.size) and every position in 0..@count() {
+    every at in position * (@pieces + 1)..position * (@pieces + 1) + @pieces {
+      @piece_suits(at, step, frame)
+    }
+  }
+}
+
+spec fn Spines.piece_suits(self, at: Int, step: Int, frame: Rect?) -> Bool {
+  0 <= at < min(@xs.size, @ys.size) - 1
+    and is_as_long_as(@xs[at + 1] - @xs[at], @ys[at + 1] - @ys[at], step)
+    and is_inside(@box_from(at), frame)
+}
+
+spec fn Spines.box_from(self, at: Int) -> Rect {
+  require 0 <= at < min(@xs.size, @ys.size) - 1
+
+  box_around(Point { x: @xs[at], y: @ys[at] }, Point { x: @xs[at + 1], y: @ys[at + 1] }, @padding)
+}
 
 // Adds a position whose spine is `joints`, moved by `shift`, unless it would cross the frame.
 pub fn Spines.offer(edit self, joints: [Point], shift: Point, penalty: Int, frame: Rect?) {
   require joints.size == @pieces + 1
+  claim @pieces == old @pieces and @height == old @height
+  claim if frame is none { @count() == (old self).count() + 1 }
+  claim every step: Int {
+    if (old self).suit(step, frame) and has_steps_of(joints, step) { @suit(step, frame) }
+  }
 
   first = @count() * joints.size
   for i, joint in joints {
+    invariant @xs.size == old @xs.size and @ys.size == old @ys.size
+    invariant i == 0 or first + i <= min(@xs.size, @ys.size)
+    invariant every at in 0..min(first, min(@xs.size, @ys.size)) {
+      @xs[at] == old @xs[at] and @ys[at] == old @ys[at]
+    }
+
+    invariant every at in first..first + i {
+      @xs[at] == joints[at - first].x + shift.x and @ys[at] == joints[at - first].y + shift.y
+    }
+
     @xs[first + i] = i32(joint.x + shift.x)
     @ys[first + i] = i32(joint.y + shift.y)
   }
 
   var bounds = nowhere.rect(), area = 0
   for piece in 0..@pieces {
+    invariant every at in first..first + piece { bounds.contains(@box_from(at)) }
+
     box = @box(@count(), piece).rect()
     (bounds, area) = (bounds.union(box), area + box.width() * box.height())
   }
@@ -99,6 +144,15 @@ pub inline fn Spines.boxes(self, position: Size) -> Boxes {
 }
 
 pub fn Spines.position(self, position: Size) -> Position {
+  claim every width: Int {
+    every frame: Rect? {
+      if position < @count() and @suit(width.ceil_div(@pieces), frame) {
+        has_room_along(result, width, @height)
+          and every box in result.boxes { is_inside(box, frame) }
+      }
+    }
+  }
+
   Position {
     boxes: List.filled_by(@pieces, piece => @box(position, piece).rect()),
     spine: List.filled_by(@pieces + 1, index => @joint(position, index)),
