@@ -53,6 +53,12 @@ pub fn place(features: [Feature], options: Options = Options {}) -> Layout fails
 
   claim if succeeds { audit.are_apart(result.labels) }
   claim if succeeds { result.accounts_for(features.size) }
+  claim if succeeds {
+    every label in result.labels {
+      label.feature < features.size
+        and rules.suits(label.position, features[label.feature], options.frame)
+    }
+  }
 
   input.validate(features)
   roster = Roster.new(features, options.frame)

@@ -8,12 +8,14 @@ pub data Layout { labels: List<Label>, left_off: List<Size> }
 
 pub data Label { feature: Size, position: Position }
 
-// `choices` has the choice of each name in the roster.
+// `choices` has the choice of each name in the roster. One that isn't a position leaves the name
+// off.
 pub fn assemble(feature_count: Size, roster: Roster, choices: [u8]) -> Layout {
-  require choices.size == roster.names.size
-  require every name in 0..choices.size { choices[name] <= roster.names[name].count }
-
   claim result.accounts_for(feature_count)
+  claim every label in result.labels {
+    label.feature < min(feature_count, roster.name_of.size)
+      and roster.offers(roster.name_of[label.feature], label.position)
+  }
 
   var labels = List<Label>(), left_off = List<Size>()
   labels.reserve(feature_count)
@@ -23,7 +25,7 @@ pub fn assemble(feature_count: Size, roster: Roster, choices: [u8]) -> Layout {
     }
 
     name = roster.name_of[feature]
-    if choices[name] == roster.names[name].count {
+    if choices[name] >= roster.names[name].count {
       left_off.push(feature)
     } else {
       labels.push(Label { feature, position: roster.position(name, choices[name]) })

@@ -38,7 +38,7 @@ const lower_bank_penalty = 30
 
 // With a frame, only the positions that are inside it are kept.
 pub fn candidates(river: River, width: Side, height: Side, frame: Rect? = none) -> Spines {
-  claim result.height == height and result.suit(width.ceil_div(result.pieces), frame)
+  claim result.serve(width, height, frame)
   claim if frame is none { result.count() > 0 }
 
   pieces = min((2 * width).ceil_div(3 * height), max_pieces)

@@ -1,14 +1,14 @@
 // The problem that the search solves: every name, its worth and the positions that it could take.
 
 import parallel
-import ./features { Feature, Shape }
+import ./features { Feature, Shape, Town }
 import ./framing { visible_part }
 import ./geometry { Point, Rect }
 import ./ink { Layer }
 import ./packed { PackedBox, lanes, nowhere }
 import ./positions { Position }
 import ./rivers
-import ./rules { is_within_limits }
+import ./rules { is_within_limits, suits }
 import ./spines { Spines }
 import ./stencils { Stencil, Stencils }
 
@@ -46,11 +46,50 @@ pub data Name {
   is_river: Bool = false,
 }
 
+// Each feature has a name, whose positions all suit it.
+pub spec fn Roster.serves(self, features: [Feature], frame: Rect?) -> Bool {
+  @name_of.size == features.size and every index, name in @name_of {
+    name < @names.size and @names[name].serves(@stencils, @rivers, features[index], frame)
+  }
+}
+
+spec fn Name.serves(
+  self,
+  stencils: [Stencil],
+  rivers: [Spines],
+  feature: Feature,
+  frame: Rect?,
+) -> Bool {
+  match feature.shape {
+    :town(town) => @serves_town(stencils, town, feature, frame)
+    :river(_) => @is_river
+      and @shape < rivers.size
+      and @count == rivers[@shape].count()
+      and rivers[@shape].serve(feature.width, feature.height, frame)
+  }
+}
+
+spec fn Name.serves_town(
+  self,
+  stencils: [Stencil],
+  town: Town,
+  feature: Feature,
+  frame: Rect?,
+) -> Bool {
+  not @is_river
+    and @x == town.center.x
+    and @y == town.center.y
+    and @shape < stencils.size
+    and @count == stencils[@shape].count
+    and stencils[@shape].suits(town, feature.width, feature.height, frame)
+}
+
 // How many towns a core takes at a time.
 const batch = 128
 
 pub fn Roster.new(features: [Feature], frame: Rect? = none) -> Roster {
   proved require every feature in features { is_within_limits(feature) }
+  claim result.serves(features, frame)
 
   var (ink, roster) = parallel.both_complete(
     () => [Layer.of_dots(features), Layer.of_rivers(features)],
@@ -90,11 +129,25 @@ pub fn Roster.new(features: [Feature], frame: Rect? = none) -> Roster {
 // Returns a roster whose penalties are only for style.
 fn propose(features: [Feature], frame: Rect?) -> Roster {
   proved require every feature in features { is_within_limits(feature) }
+  claim result.serves(features, frame)
 
   var names = List<Name>(), stencils = Stencils.new(), river_features = List<u32>()
   var name_of = List.filled(features.size, u32(0))
   names.reserve(features.size)
-  for index in order_by(features, feature => location(feature.shape).z_order()) {
+  tour = order_by(features, feature => location(feature.shape).z_order())
+  for done, index in tour {
+    invariant names.size == done and name_of.size == features.size
+    invariant every i in 0..done {
+      tour[i] < features.size and name_of[tour[i]] < done and tour[name_of[tour[i]]] == tour[i]
+    }
+
+    invariant every i, name in names {
+      match features[tour[i]].shape {
+        :town(town) => name.serves_town(stencils.list, town, features[tour[i]], frame)
+        :river(_) => name.is_river and river_features.get(name.shape) == tour[i]
+      }
+    }
+
     feature = features[index]
     name_of[index] = u32(names.size)
     match feature.shape {
@@ -113,12 +166,21 @@ fn propose(features: [Feature], frame: Rect?) -> Roster {
 
   by_importance = rank(edit names, features, name_of)
   spines = parallel.map(river_features, index => river_positions(features[index], frame))
-  for river, index in river_features { names[name_of[index]].count = u8(spines[river].count()) }
+  for edit name in names {
+    if name.is_river { name.count = u8(spines[name.shape].count()) }
+  }
+
+  prove every i, name in names { name.serves(stencils.list, spines, features[tour[i]], frame) }
   Roster { names, stencils: stencils.into_list(), rivers: spines, name_of, by_importance }
 }
 
 // Returns the features' indexes, with ties in their own order.
 inline fn order_by(features: [Feature], key: fn(Feature) -> Int) -> List<u32> {
+  claim result.size == features.size
+  claim every index in 0..features.size {
+    any item in result { item == index }
+  }
+
   keys = features.map(key)
   var order = List.filled_by(features.size, index => u32(index))
   order.sort_by_int(index => keys[index])
@@ -133,6 +195,9 @@ fn location(shape: Shape) -> Point {
 }
 
 fn river_positions(feature: Feature, frame: Rect?) -> Spines {
+  claim result.serve(feature.width, feature.height, frame)
+  claim if frame is none { result.count() > 0 }
+
   :river(whole) = feature.shape else panic("the feature is a river")
   (width, height) = (feature.width, feature.height)
   page = frame else return rivers.candidates(whole, width, height)
@@ -150,6 +215,11 @@ fn river_positions(feature: Feature, frame: Rect?) -> Spines {
 // Sets each name's rank and worth, and returns the names from the most important to the least.
 // Worth goes by rank, so that importance can be on any scale, from a class to a population.
 fn rank(edit names: [Name], features: [Feature], name_of: [u32]) -> List<u32> {
+  claim names.size == old names.size
+  claim every i, name in names {
+    name == Name { ..old names[i], rank: name.rank, worth: name.worth }
+  }
+
   // Flipping the bits reverses the order, and can't overflow as a minus sign could.
   var order = order_by(features, feature => ~feature.importance)
   var outranked = 0, importance = Int.min_value()
@@ -176,7 +246,18 @@ pub inline fn Roster.penalties(self, name: Size) -> [u16] {
   if entry.is_river { @rivers[entry.shape].penalties[..] } else { entry.penalties[..entry.count] }
 }
 
+// The position suits whatever feature the name serves.
+pub spec fn Roster.offers(self, name: Size, position: Position) -> Bool {
+  name < @names.size and every feature: Feature {
+    every frame: Rect? {
+      if @names[name].serves(@stencils, @rivers, feature, frame) { suits(position, feature, frame) }
+    }
+  }
+}
+
 pub fn Roster.position(self, name: Size, position: Size) -> Position {
+  claim if position < @names[name].count { @offers(name, result) }
+
   entry = @names[name]
   if entry.is_river { return @rivers[entry.shape].position(position) }
   Position { boxes: [@stencils[entry.shape].box(position).moved(Point { x: entry.x, y: entry.y })] }

@@ -47,6 +47,11 @@ pub fn Spines.new(pieces: PieceCount, height: Side, capacity: Size) -> Spines {
 
 pub fn Spines.count(self) -> Size { @bounds.size }
 
+// Each position has room for a name of this size, and is inside the frame.
+pub spec fn Spines.serve(self, width: Int, height: Int, frame: Rect?) -> Bool {
+  @height == height and @suit(width.ceil_div(@pieces), frame)
+}
+
 // Each piece of each spine is at least `step` long, and has its box inside the frame.
 pub spec fn Spines.suit(self, step: Int, frame: Rect?) -> Bool {
   @count() * (@pieces + 1) <= min(@xs.size, @ys.size) and every position in 0..@count() {
