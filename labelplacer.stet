@@ -51,7 +51,7 @@ pub fn place(features: [Feature], options: Options = Options {}) -> Layout fails
     0 <= feature < features.size and not rules.is_within_limits(features[feature])
   }
 
-  claim if succeeds { audit.are_apart(result.labels) }
+  claim if succeeds { rules.are_apart(result.labels) }
   claim if succeeds { result.accounts_for(features.size) }
   claim if succeeds {
     every label in result.labels {
@@ -60,11 +60,22 @@ pub fn place(features: [Feature], options: Options = Options {}) -> Layout fails
     }
   }
 
+  claim if succeeds { rules.is_fair(result, features, options.frame) }
+
+  // Without a frame, no name is lost while only less important ones are printed.
+  claim if succeeds and options.frame is none {
+    every index in result.left_off {
+      any label in result.labels {
+        features[label.feature].importance >= features[index].importance
+      }
+    }
+  }
+
   input.validate(features)
   roster = Roster.new(features, options.frame)
   choices = search(roster, options)
   layout = output.assemble(features.size, roster, choices)
-  if not audit.has_no_overlap(layout.labels) { panic("a settled layout has names that overlap") }
+  if not audit.passes(layout, features, options.frame) { panic("a settled layout breaks a rule") }
   layout
 }
 

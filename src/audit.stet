@@ -1,24 +1,74 @@
-// The last check of a layout. It knows nothing of the grid or the search, so a bug in those can't
-// put one name over another without being noticed.
+// The last check of a layout. Its proof assumes nothing of the search, so a bug there can't put one
+// name over another, or leave off the wrong one, without being noticed.
 
 import parallel
+import ./box_tree { BoxTree }
+import ./features { Feature }
 import ./geometry { Rect }
-import ./layout { Label }
+import ./layout { Label, Layout }
+import ./packed { PackedBox, nowhere, pack }
+import ./positions { Position }
+import ./proposals { proposals }
+import ./rules { are_apart, is_crowded_out, is_fair, is_within_limits }
 
-// No box of one label overlaps a box of another.
-pub spec fn are_apart(labels: [Label]) -> Bool {
-  every i in 0..labels.size {
-    every j in 0..labels.size {
-      every a in labels[i].position.boxes {
-        every b in labels[j].position.boxes { i == j or not a.overlaps(b) }
-      }
-    }
+pub fn passes(layout: Layout, features: [Feature], frame: Rect?) -> Bool {
+  proved require every feature in features { is_within_limits(feature) }
+  claim if result {
+    are_apart(layout.labels) and is_fair(layout, features, frame)
   }
+
+  (is_clear, is_right) = parallel.both_complete(
+    () => has_no_overlap(layout.labels),
+    () => has_no_unfair_gap(layout, features, frame),
+  )
+
+  is_clear and is_right
+}
+
+// The tree only suggests which labels to look at, so the proof doesn't rely on it.
+fn has_no_unfair_gap(layout: Layout, features: [Feature], frame: Rect?) -> Bool {
+  proved require every feature in features { is_within_limits(feature) }
+  claim if result { is_fair(layout, features, frame) }
+
+  if layout.left_off.is_empty() { return true }
+  bounds = layout.labels.map(label => bounds_of(label.position))
+  tree = BoxTree.new(bounds.size, index => bounds[index])
+  parallel
+    .map(
+      layout.left_off,
+      index => has_no_place(features[index], frame, layout.labels, features, tree),
+    )
+    .all(is_right => is_right)
+}
+
+fn has_no_place(
+  feature: Feature,
+  frame: Rect?,
+  labels: [Label],
+  features: [Feature],
+  tree: BoxTree,
+) -> Bool {
+  proved require is_within_limits(feature)
+  claim if result { is_crowded_out(feature, frame, labels, features) }
+
+  positions = proposals(feature, frame)
+  var area = nowhere
+  for position in positions { area = area.union(bounds_of(position)) }
+
+  rivals = tree.all_in(area)
+    .filter(index => features[labels[index].feature].importance >= feature.importance)
+  positions.all(position => rivals.any(index => position.overlaps(labels[index].position)))
+}
+
+fn bounds_of(position: Position) -> PackedBox {
+  var bounds = nowhere
+  for box in position.boxes { bounds = bounds.union(pack(box)) }
+  bounds
 }
 
 data LabeledBox { label: Int, box: Rect }
 
-pub fn has_no_overlap(labels: [Label]) -> Bool {
+fn has_no_overlap(labels: [Label]) -> Bool {
   claim if result { are_apart(labels) }
 
   var items = labeled_boxes(labels)

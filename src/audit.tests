@@ -1,5 +1,7 @@
+import ./maps { random_map, town_at }
 import ./plain { collide }
-import ./positions { Position }
+import ./plain_roster
+import ./plain_search { plain_place }
 
 type Small = Int where 0 <= it < 8
 
@@ -29,4 +31,42 @@ test "the sweep agrees with trying every pair" (shapes: List<List<(Small, Small,
   }
 
   expect has_no_overlap(labels) == is_clear
+}
+
+test "a name may give way to its equals, but not to a less important one" {
+  var features = List.filled(5, town_at(0, 0))
+  layout = plain_place(features, seed: 0, trials: 0)
+  expect layout.left_off == [4] and passes(layout, features, none)
+
+  features[each(0..4)].importance = -1
+  expect not passes(layout, features, none)
+}
+
+test "a name that's dropped from a layout is missed" (seed: Int, crowding: u8, dropped: u8) {
+  features = random_map(seed, count: 20, side: 256 - Int(crowding))
+  var layout = plain_place(features, seed, trials: 8)
+  expect passes(layout, features, none)
+
+  layout.left_off.push(layout.labels.remove(dropped % layout.labels.size).feature)
+  expect not passes(layout, features, none)
+}
+
+test "the check of importance agrees with trying every label on every position" (
+  seed: Int,
+  promoted: Small,
+  importance: Small,
+) {
+  var features = random_map(seed, count: 12, side: 40)
+  layout = plain_place(features, seed, trials: 0)
+  features[promoted].importance = importance - 4
+  model = plain_roster.Roster.new(features)
+  is_right = layout.left_off.all(index => {
+    name = model.names[index]
+    model.candidates[name.first..name.end].all(candidate => layout.labels.any(label => {
+      features[label.feature].importance >= name.importance
+        and collide(label.position.boxes, candidate.position.boxes)
+    }))
+  })
+
+  expect passes(layout, features, none) == is_right
 }

@@ -115,6 +115,17 @@ pub fn BoxTree.any_in(self, area: PackedBox, passes: fn(Size) -> Bool) -> Bool {
   false
 }
 
+// Returns the indexes of the boxes that overlap one area, in no particular order.
+pub fn BoxTree.all_in(self, area: PackedBox) -> List<Size> {
+  var found = List<Size>()
+  _ = @any_in(area, index => {
+    found.push(index)
+    false
+  })
+
+  found
+}
+
 // Returns how many of the first areas make a group, and the box around them. It ends where the box
 // would be mostly empty.
 fn next_group(areas: [PackedBox]) -> (Size, PackedBox) {

@@ -1,6 +1,7 @@
 // Where a name could go, and how good it would look there.
 
 import ./geometry { Point, Rect }
+import ./rules { collide }
 
 pub data Position {
   // The room that the name takes up. A town's name has one box, of the size that it asked for. A
@@ -10,6 +11,12 @@ pub data Position {
   // For a river, the line that the middle of the letters should follow, in reading order. It's at
   // least as long as the name is wide.
   spine: List<Point>? = none,
+}
+
+internal fn Position.overlaps(self, other: Position) -> Bool {
+  claim result == collide(self, other)
+
+  @boxes.any(mine => other.boxes.any(theirs => mine.overlaps(theirs)))
 }
 
 // The most that a position loses for where it lies around its own feature. A lower penalty looks

@@ -2,12 +2,11 @@
 
 import parallel
 import ./features { Feature, Shape, Town }
-import ./framing { visible_part }
 import ./geometry { Point, Rect }
 import ./ink { Layer }
 import ./packed { PackedBox, lanes, nowhere }
 import ./positions { Position }
-import ./rivers
+import ./proposals { river_positions }
 import ./rules { is_within_limits, suits }
 import ./spines { Spines }
 import ./stencils { Stencil, Stencils }
@@ -192,24 +191,6 @@ fn location(shape: Shape) -> Point {
     :town(town) => town.center
     :river(river) => river.course[river.course.size / 2]
   }
-}
-
-fn river_positions(feature: Feature, frame: Rect?) -> Spines {
-  claim result.serve(feature.width, feature.height, frame)
-  claim if frame is none { result.count() > 0 }
-
-  :river(whole) = feature.shape else panic("the feature is a river")
-  (width, height) = (feature.width, feature.height)
-  page = frame else return rivers.candidates(whole, width, height)
-  if whole.course.all(point => page.reaches(point)) {
-    return rivers.candidates(whole, width, height, page)
-  }
-
-  if visible_part(feature.shape, page) is some(:river(part)) {
-    return rivers.candidates(part, width, height, page)
-  }
-
-  Spines.new(pieces: 1, height, capacity: 0)
 }
 
 // Sets each name's rank and worth, and returns the names from the most important to the least.

@@ -2,7 +2,9 @@
 
 import ./features { Feature, Town }
 import ./geometry { Point, Rect }
+import ./layout { Label, Layout }
 import ./positions { Position }
+import ./proposals { proposals }
 
 pub spec fn is_within_limits(feature: Feature) -> Bool {
   1 <= feature.width <= 1_000_000 and 1 <= feature.height <= 1_000_000 and match feature.shape {
@@ -15,6 +17,11 @@ pub spec fn is_within_limits(feature: Feature) -> Bool {
 
 pub spec fn is_on_the_map(point: Point) -> Bool {
   -1_000_000_000 <= point.x <= 1_000_000_000 and -1_000_000_000 <= point.y <= 1_000_000_000
+}
+
+pub spec fn is_in_view(point: Point, frame: Rect?) -> Bool {
+  page = frame else return true
+  page.left <= point.x <= page.right and page.top <= point.y <= page.bottom
 }
 
 pub spec fn is_inside(box: Rect, frame: Rect?) -> Bool {
@@ -72,5 +79,53 @@ pub spec fn suits(position: Position, feature: Feature, frame: Rect?) -> Bool {
       and position.boxes.size == 1
       and is_beside(position.boxes[0], town, feature.width, feature.height)
     :river(_) => has_room_along(position, feature.width, feature.height)
+  }
+}
+
+// No box of one label overlaps a box of another.
+pub spec fn are_apart(labels: [Label]) -> Bool {
+  every i in 0..labels.size {
+    every j in 0..labels.size {
+      i == j or not collide(labels[i].position, labels[j].position)
+    }
+  }
+}
+
+pub spec fn collide(mine: Position, theirs: Position) -> Bool {
+  any a in mine.boxes {
+    any b in theirs.boxes { a.overlaps(b) }
+  }
+}
+
+// Every position that's proposed for a feature is taken by a name that's at least as important.
+pub spec fn is_crowded_out(
+  feature: Feature,
+  frame: Rect?,
+  labels: [Label],
+  features: [Feature],
+) -> Bool {
+  is_within_limits(feature)
+    and proposals(feature, frame) returns _
+    and every position in proposals(feature, frame) {
+      is_taken(position, feature.importance, labels, features)
+    }
+}
+
+pub spec fn is_taken(
+  position: Position,
+  importance: Int,
+  labels: [Label],
+  features: [Feature],
+) -> Bool {
+  any label in labels {
+    label.feature < features.size
+      and features[label.feature].importance >= importance
+      and collide(position, label.position)
+  }
+}
+
+pub spec fn is_fair(layout: Layout, features: [Feature], frame: Rect?) -> Bool {
+  every index in layout.left_off {
+    index < features.size and is_crowded_out(features[index], frame, layout.labels, features)
   }
 }

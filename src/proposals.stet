@@ -1,0 +1,56 @@
+// The positions that are proposed for one feature's name. The roster has them in a packed form.
+
+import ./features { Feature }
+import ./framing { visible_part }
+import ./geometry { Rect }
+import ./positions { Position }
+import ./rivers
+import ./rules { is_in_view, is_inside, is_within_limits, suits }
+import ./spines { Spines }
+import ./towns { Spot }
+
+pub fn proposals(feature: Feature, frame: Rect?) -> List<Position> {
+  proved require is_within_limits(feature)
+  claim every position in result { suits(position, feature, frame) }
+  claim if frame is none { result.size > 0 }
+
+  // A town that's in view misses no spot that fits the frame.
+  claim if feature.shape is :town(town) and is_in_view(town.center, frame) {
+    every spot in Spot.all {
+      box = spot.box(town.radius, feature.width, feature.height).moved(town.center)
+      if is_inside(box, frame) { result.any(position => position.boxes == [box]) }
+    }
+  }
+
+  :town(town) = feature.shape else {
+    spines = river_positions(feature, frame)
+    return List.filled_by(spines.count(), position => spines.position(position))
+  }
+
+  var positions = List<Position>()
+  for spot in Spot.all {
+    box = spot.box(town.radius, feature.width, feature.height).moved(town.center)
+    if frame is some(page) and not (page.reaches(town.center) and page.contains(box)) { continue }
+    positions.push(Position { boxes: [box] })
+  }
+
+  positions
+}
+
+pub fn river_positions(feature: Feature, frame: Rect?) -> Spines {
+  claim result.serve(feature.width, feature.height, frame)
+  claim if frame is none { result.count() > 0 }
+
+  :river(whole) = feature.shape else panic("the feature is a river")
+  (width, height) = (feature.width, feature.height)
+  page = frame else return rivers.candidates(whole, width, height)
+  if whole.course.all(point => page.reaches(point)) {
+    return rivers.candidates(whole, width, height, page)
+  }
+
+  if visible_part(feature.shape, page) is some(:river(part)) {
+    return rivers.candidates(part, width, height, page)
+  }
+
+  Spines.new(pieces: 1, height, capacity: 0)
+}
