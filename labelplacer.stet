@@ -12,6 +12,7 @@ import ./src/layout as output
 import ./src/neighbors { Neighbors }
 import ./src/positions
 import ./src/relay
+import ./src/repair { repair }
 import ./src/roster { Roster }
 import ./src/rules
 import ./src/settling { settle }
@@ -51,16 +52,7 @@ pub fn place(features: [Feature], options: Options = Options {}) -> Layout fails
     0 <= feature < features.size and not rules.is_within_limits(features[feature])
   }
 
-  claim if succeeds { rules.are_apart(result.labels) }
-  claim if succeeds { result.accounts_for(features.size) }
-  claim if succeeds {
-    every label in result.labels {
-      label.feature < features.size
-        and rules.suits(label.position, features[label.feature], options.frame)
-    }
-  }
-
-  claim if succeeds { rules.is_fair(result, features, options.frame) }
+  claim if succeeds { rules.keeps_the_rules(result, features, options.frame) }
 
   // Without a frame, no name is lost while only less important ones are printed.
   claim if succeeds and options.frame is none {
@@ -75,8 +67,10 @@ pub fn place(features: [Feature], options: Options = Options {}) -> Layout fails
   roster = Roster.new(features, options.frame)
   choices = search(roster, options)
   layout = output.assemble(features.size, roster, choices)
-  if not audit.passes(layout, features, options.frame) { panic("a settled layout breaks a rule") }
-  layout
+
+  // The search isn't proved. If it ever slips, the caller still gets a map that keeps the rules.
+  if audit.passes(layout, features, options.frame) { return layout }
+  repair(layout, features, options.frame)
 }
 
 // Below this, the grid has finished in the time that it takes to set up the other search.

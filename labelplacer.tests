@@ -1,36 +1,9 @@
 import ./src/maps { random_map, side_for, town_at }
-import ./src/plain { collide }
-import ./src/plain_roster
+import ./src/plain_rules { expect_best_positions, expect_rules }
 import ./src/plain_search { grid_place, plain_place }
 
-// Checks a layout against the rules in NOTES.md, in the slow and obvious way.
-fn expect_rules(features: [Feature], layout: Layout, frame: Rect? = none) {
-  for i, label in layout.labels {
-    for earlier in layout.labels[..i] {
-      expect not collide(label.position.boxes, earlier.position.boxes)
-    }
-  }
-
-  placed = layout.labels.map(label => label.feature)
-  expect placed.is_sorted() and layout.left_off.is_sorted()
-  expect (placed + layout.left_off).sorted() == List.filled_by(features.size, index => index)
-
-  roster = plain_roster.Roster.new(features, frame)
-  for label in layout.labels {
-    name = roster.names[label.feature]
-    expect roster.candidates[name.first..name.end].any(own => own.position == label.position)
-  }
-
-  for feature in layout.left_off {
-    name = roster.names[feature]
-    for candidate in roster.candidates[name.first..name.end] {
-      expect layout.labels.any(label => {
-        features[label.feature].importance >= features[feature].importance
-          and collide(label.position.boxes, candidate.position.boxes)
-      })
-    }
-  }
-}
+// `place` would repair a slip of its search, so the rules alone can't show one. A test that checks
+// them also compares the layout with the plain search's, which has no repair.
 
 expect place([]) == Layout { labels: [], left_off: [] }
 
@@ -73,6 +46,7 @@ test "the rules hold on maps from sparse to packed" (seed: Int, crowding: u8, tr
   features = random_map(seed, count: 30, side: 2 * (256 - Int(crowding)))
   layout = place(features, Options { seed, trials_per_name: trials })
   expect_rules(features, layout)
+  expect_best_positions(features, layout)
   expect layout == plain_place(features, seed, trials)
 }
 
@@ -118,7 +92,7 @@ test "the rules hold for the largest and smallest labels at the ends of the rang
 
   layout = place(features)
   expect_rules(features, layout)
-  expect layout.left_off.is_empty()
+  expect layout.left_off.is_empty() and layout == plain_place(features, seed: 0, trials: 800)
 }
 
 test "a pile that's too deep for lists of neighbors gets the plain search's layout" {
@@ -160,6 +134,7 @@ test "the rules hold in a frame, and no name crosses it" (seed: Int, right: u8, 
   frame = Rect { left: 20, top: 30, right, bottom }
   layout = place(features, Options { seed, trials_per_name: 40, frame })
   expect_rules(features, layout, frame)
+  expect_best_positions(features, layout, frame)
   expect layout == plain_place(features, seed, 40, frame)
   for label in layout.labels {
     for box in label.position.boxes {
@@ -218,5 +193,6 @@ test "the rules hold for any features within the limits" (
   features = drawn.map(it => it.feature())
   layout = place(features, Options { seed, trials_per_name: 20, frame })
   expect_rules(features, layout, frame)
+  expect_best_positions(features, layout, frame)
   expect layout == plain_place(features, seed, 20, frame)
 }

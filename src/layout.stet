@@ -41,6 +41,6 @@ pub spec fn Layout.accounts_for(self, feature_count: Int) -> Bool {
     and every feature in 0..feature_count { mentions(@labels, @left_off, feature) == 1 }
 }
 
-spec fn mentions(labels: [Label], left_off: [Size], feature: Int) -> Int {
+pub spec fn mentions(labels: [Label], left_off: [Size], feature: Int) -> Int {
   labels.count(label => label.feature == feature) + left_off.count(other => other == feature)
 }

@@ -6,6 +6,16 @@ import ./layout { Label, Layout }
 import ./positions { Position }
 import ./proposals { proposals }
 
+// Rules 1 to 4.
+pub spec fn keeps_the_rules(layout: Layout, features: [Feature], frame: Rect?) -> Bool {
+  are_apart(layout.labels)
+    and layout.accounts_for(features.size)
+    and is_fair(layout, features, frame)
+    and every label in layout.labels {
+      label.feature < features.size and suits(label.position, features[label.feature], frame)
+    }
+}
+
 pub spec fn is_within_limits(feature: Feature) -> Bool {
   1 <= feature.width <= 1_000_000 and 1 <= feature.height <= 1_000_000 and match feature.shape {
     :town(town) => 0 <= town.radius <= 1_000_000 and is_on_the_map(town.center)
