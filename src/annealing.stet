@@ -8,7 +8,8 @@
 import random
 import ./board { Board, Overlap }
 import ./board_draft { BoardDraft }
-import ./roster { Roster }
+import ./positions { Choice }
+import ./roster { Roster, Shift }
 import ./schedule { allowed_rise, pick, temperature, trials_per_visit }
 
 pub fn anneal<B: Board + Owned>(
@@ -25,7 +26,7 @@ pub fn anneal<B: Board + Owned>(
     for index, name in roster.names {
       penalties = roster.penalties(index)
       start = draft.choice(index)
-      var choice = start, score = Int(name.worth)
+      var choice = Int(start), score = Int(name.worth)
       if start < name.count {
         score = penalties[start] + cost(draft.overlap(index, start), area_shift)
       }
@@ -43,7 +44,7 @@ pub fn anneal<B: Board + Owned>(
         }
       }
 
-      if choice != start { draft.choose(index, choice) }
+      if choice != start { draft.choose(index, Choice(choice)) }
     }
   }
 }
@@ -51,6 +52,6 @@ pub fn anneal<B: Board + Owned>(
 // A collision costs its stakes, so that an important name can always push in at the price of the
 // lesser one that it covers. Its area adds a slope, which leads names to slide apart. With area
 // alone, the search ends with many slivers of overlap, and each of those loses a name.
-inline fn cost(overlap: Overlap, area_shift: Int) -> Int {
+inline fn cost(overlap: Overlap, area_shift: Shift) -> Int {
   overlap.stakes + (overlap.area >> area_shift)
 }

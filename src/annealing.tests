@@ -2,6 +2,7 @@ import ./grid { Grid }
 import ./layout { assemble }
 import ./maps { random_map }
 import ./plain { PlainBoard }
+import ./positions { Choice }
 import ./settling { settle }
 
 fn search<B: Board + Owned>(
@@ -9,7 +10,7 @@ fn search<B: Board + Owned>(
   roster: Roster,
   trials: Size,
   seed: Int,
-) -> List<u8> {
+) -> List<Choice> {
   var draft = start
   anneal(edit draft, roster, trials, seed)
   settle(edit draft, roster)
@@ -28,6 +29,6 @@ test "annealing leaves off less than half as many names as settling alone" {
   expect 2 * annealed < without
 }
 
-fn left_off(roster: Roster, choices: [u8]) -> Int {
+fn left_off(roster: Roster, choices: [Choice]) -> Int {
   assemble(choices.size, roster, choices).left_off.size
 }

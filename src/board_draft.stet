@@ -4,11 +4,13 @@ import ./board { Board, Footprint, Overlap }
 import ./draft { Draft, Obstacle, Watchlist }
 import ./geometry { Rect }
 import ./packed { each_bit }
+import ./positions { Choice }
 import ./roster { Roster }
 
 // The board shows just the `choices`. A name's footprints are those from `firsts[name]` up to the
 // next name's.
-pub type BoardDraft<B: Board + Owned> { board: B, firsts: List<Size>, choices: List<u8> }
+pub type BoardDraft<B: Board + Owned> { board: B, firsts: List<Size>, choices: List<Choice> }
+  where firsts.size == choices.size + 1
 
 // Every name starts off the map, so the board must show nothing.
 pub fn BoardDraft.new(roster: Roster, board_for: fn([Footprint]) -> B) -> BoardDraft<B> {
@@ -38,13 +40,13 @@ pub inline fn BoardDraft.overlap(self, name: Size, position: Size) -> Overlap {
 }
 
 pub BoardDraft<B: Board + Owned> is Draft {
-  fn choice(self, name: Size) -> Size { @choices[name] }
+  fn choice(self, name: Size) -> Choice { @choices[name] }
 
-  fn choose(edit self, name: Size, choice: Size) {
+  fn choose(edit self, name: Size, choice: Choice) {
     (first, end) = (@firsts[name], @firsts[name + 1])
     if first + @choices[name] < end { @board.hide(first + @choices[name]) }
     if first + choice < end { @board.show(first + choice) }
-    @choices[name] = u8(choice)
+    @choices[name] = choice
   }
 
   fn find_obstacles(self, name: Size, positions: u64, edit found: List<Obstacle>) {

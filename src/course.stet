@@ -3,24 +3,25 @@
 import ./geometry { Point }
 
 // `distances` has how far along the course each of its points is.
-pub type Course { points: List<Point>, distances: List<Int> }
+pub type Course { points: List<Point>, distances: List<Size> }
+  where points.size >= 1 and distances.size == points.size
 
 // Skips points that are closer than `detail` to the one before. The stairs of a course that was
 // traced pixel by pixel would otherwise count toward its length.
 pub fn Course.new(points: [Point], detail: Int) -> Course {
   require points.size >= 1, detail >= 1
 
-  var course = Course { points: [points[0]], distances: [0] }, traveled = 0
+  var kept: List<Point> = [points[0]], distances: List<Size> = [0], traveled = 0
   for index, point in points {
-    step = fine_length(point.minus(course.points[course.points.size - 1]))
+    step = fine_length(point.minus(kept[kept.size - 1]))
     if step >= detail * fineness or (step > 0 and index == points.size - 1) {
       traveled += step
-      course.distances.push(traveled / fineness)
-      course.points.push(point)
+      distances.push(traveled / fineness)
+      kept.push(point)
     }
   }
 
-  course
+  Course { points: kept, distances }
 }
 
 // Steps are added up in this many parts of a unit, so that their fractions aren't lost.
@@ -31,7 +32,7 @@ fn fine_length(step: Point) -> Int {
   whole * fineness + (step.dot(step) - whole * whole) * fineness / (2 * whole + 1)
 }
 
-pub fn Course.length(self) -> Int { @distances[@distances.size - 1] }
+pub fn Course.length(self) -> Size { @distances[@distances.size - 1] }
 
 pub fn Course.point_at(self, distance: Int) -> Point {
   require 0 <= distance <= @length()

@@ -4,6 +4,7 @@
 // updates those few as it moves, and a visit to a town needn't look for it.
 
 import ./neighbors { Neighbors }
+import ./positions { Choice }
 import ./roster { Roster }
 import ./spines { Spines }
 import ./tallies { Tally }
@@ -17,7 +18,7 @@ pub type Crossings {
   pub readonly tallies: List<Tally> = [Tally {}],
   counts: List<u32> = [0],
   free: List<u32> = [],
-}
+} where counts.size == tallies.size
 
 // Every river's name starts off the map.
 pub fn Crossings.new(first: Size, end: Size) -> Crossings {
@@ -30,8 +31,8 @@ pub simd fn Crossings.move(
   roster: Roster,
   neighbors: Neighbors,
   river: Size,
-  from: Size,
-  to: Size,
+  from: Choice,
+  to: Choice,
 ) {
   (name, row) = (roster.names[river], neighbors.first_row[river])
   spines = roster.rivers[name.shape]

@@ -26,7 +26,7 @@ pub type Dice {
   streams: Streams,
   to_next_sweep: Jump,
   pub readonly rolls: List<Roll>,
-}
+} where rolls.size == lanes * sides.size
 
 // The dice are for `names[first..end]`.
 pub fn Dice.new(seed: Int, names: [Name], first: Size, end: Size) -> Dice {

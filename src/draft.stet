@@ -1,13 +1,15 @@
 // A layout that's being worked on, in which names may still overlap.
 
+import ./positions { Choice }
+
 // A name that's on the map, and a mask of another name's positions that it overlaps.
 pub data Obstacle { name: u32, positions: u64 }
 
 pub trait Draft {
   // Returns the index of a name's position, or its count of positions if it's left off.
-  choice(self, name: Size) -> Size
+  choice(self, name: Size) -> Choice
 
-  choose(edit self, name: Size, choice: Size)
+  choose(edit self, name: Size, choice: Choice)
 
   // Replaces `found` with what's in the way of some of a name's positions, which are given as a
   // mask. An obstacle may be listed several times, but only once for each position.

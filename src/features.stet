@@ -8,7 +8,7 @@ pub const max_coordinate = 1_000_000_000
 pub const max_size = 1_000_000
 
 // Inside the package, numbers that have been validated have these types.
-pub type Coordinate = Int where -max_coordinate <= it <= max_coordinate
+pub type Coordinate = i32 where -max_coordinate <= it <= max_coordinate
 pub type Side = Int where 1 <= it <= max_size
 pub type Radius = Int where 0 <= it <= max_size
 

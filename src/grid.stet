@@ -64,9 +64,11 @@ pub fn Grid.new(footprints: [Footprint]) -> Grid {
   grid
 }
 
+type CellSide = Int where 1 <= it < 1 << 32
+
 // Returns the root mean square of the boxes' sizes. Cells that are sized by it hold only a few
 // entries for each box on average, even if some boxes are far larger than the rest.
-fn typical_size(footprints: [Footprint], size_of: fn(Rect) -> Int) -> Int {
+fn typical_size(footprints: [Footprint], size_of: fn(Rect) -> Int) -> CellSide {
   var squares: i128 = 0, count = 0
   for footprint in footprints {
     for box in footprint.boxes {
@@ -91,7 +93,8 @@ fn pack(box: Rect, footprint: Footprint) -> PackedBox {
 
 pub Grid is Board {
   fn show(edit self, footprint: Size) {
-    for index in @starts[footprint]..@starts[footprint + 1] {
+    (first, end) = @span_of(footprint)
+    for index in first..end {
       edit entry = @entries[index]
       edit cell = @cells[entry.cell]
       if cell.size == cell.blocks.size * lanes { cell.blocks.push(Block {}) }
@@ -103,7 +106,8 @@ pub Grid is Board {
 
   // A cell's last box moves into the gap, which keeps the lanes full.
   fn hide(edit self, footprint: Size) {
-    for index in @starts[footprint]..@starts[footprint + 1] {
+    (first, end) = @span_of(footprint)
+    for index in first..end {
       gap = @entries[index].slot
       edit cell = @cells[@entries[index].cell]
       cell.size -= 1
@@ -135,7 +139,12 @@ pub Grid is Board {
 }
 
 fn Grid.entries_of(self, footprint: Size) -> [Entry] {
-  @entries[@starts[footprint]..@starts[footprint + 1]]
+  (first, end) = @span_of(footprint)
+  @entries[first..end]
+}
+
+inline fn Grid.span_of(self, footprint: Size) -> (u32, u32) {
+  (@starts[footprint], @starts[footprint + 1])
 }
 
 fn PackedBox.rect(self) -> Rect {

@@ -20,9 +20,11 @@ const most_bundles = 1024
 //
 // The tree has a box for each *bundle* of strokes. Those follow one another along a river, which
 // keeps its tree small, and a river's last stroke is repeated to fill its last bundle.
-pub type Layer { strokes: List<Stroke>, bundle_size: Size, tree: BoxTree, penalty: u16 }
+pub type Layer { strokes: List<Stroke>, bundle_size: BundleSize, tree: BoxTree, penalty: u16 }
 
 const river_bundle_size = 4
+
+type BundleSize = Int where 1 <= it <= river_bundle_size
 
 pub fn Layer.of_dots(features: [Feature]) -> Layer {
   var strokes = List<Stroke>()
@@ -51,7 +53,7 @@ pub fn Layer.of_rivers(features: [Feature]) -> Layer {
   Layer.new(strokes, river_bundle_size, river_penalty)
 }
 
-fn Layer.new(take strokes: List<Stroke>, bundle_size: Size, penalty: u16) -> Layer {
+fn Layer.new(take strokes: List<Stroke>, bundle_size: BundleSize, penalty: u16) -> Layer {
   tree =
     BoxTree.new(strokes.size / bundle_size, index => bounds_of(strokes.chunk(index, bundle_size)))
   Layer { strokes, bundle_size, tree, penalty }

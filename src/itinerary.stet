@@ -40,7 +40,7 @@ pub fn Itinerary.new(roster: Roster, neighbors: Neighbors, first: Size, end: Siz
   for word, bits in taken {
     each_bit(bits, bit => {
       (turn, index) = (64 * word + bit, name_at[64 * word + bit])
-      (name, row) = (roster.names[index], neighbors.first_row[index])
+      (name, row) = (roster.names[index], Int(neighbors.first_row[index]))
       if itinerary.stops.last() is some(last)
           and (name.is_river or last.name.is_river or turn - last_turn >= gap) {
         itinerary.run_ends.push(u32(itinerary.stops.size))

@@ -1,6 +1,6 @@
 // The finished layout, as the caller gets it.
 
-import ./positions { Position }
+import ./positions { Choice, Position }
 import ./roster { Roster }
 
 // Features are named by their indexes in the caller's list, and both lists are in that order.
@@ -10,7 +10,7 @@ pub data Label { feature: Size, position: Position }
 
 // `choices` has the choice of each name in the roster. One that isn't a position leaves the name
 // off.
-pub fn assemble(feature_count: Size, roster: Roster, choices: [u8]) -> Layout {
+pub fn assemble(feature_count: Size, roster: Roster, choices: [Choice]) -> Layout {
   claim result.accounts_for(feature_count)
   claim every label in result.labels {
     label.feature < min(feature_count, roster.name_of.size)

@@ -7,6 +7,7 @@ import masks
 import ./crossings { Crossings }
 import ./dice { Dice }
 import ./itinerary { Itinerary }
+import ./positions { Choice }
 import ./schedule { Heat }
 import ./slots { Slot }
 import ./visits { Parity, Setting }
@@ -30,9 +31,9 @@ pub type Leg {
   later: List<u32> = [],
   border_with_earlier: List<u32> = [],
   border_with_later: List<u32> = [],
-  pub readonly news: List<u8>,
+  pub readonly news: List<Choice>,
   pub readonly is_news_urgent: Bool = false,
-}
+} where news.size == end - first
 
 // Every name starts off the map.
 pub fn Leg.new(setting: Setting, seed: Int, first: Size, end: Size) -> Leg {
@@ -74,7 +75,7 @@ pub fn Leg.new(setting: Setting, seed: Int, first: Size, end: Size) -> Leg {
   leg
 }
 
-inline fn Leg.set_both(edit self, setting: Setting, name: Size, choice: Size) {
+inline fn Leg.set_both(edit self, setting: Setting, name: Size, choice: Choice) {
   slot = Slot.new(setting.roster, name, choice)
   (@slots[2 * name], @slots[2 * name + 1]) = (slot, slot)
 }
@@ -82,7 +83,14 @@ inline fn Leg.set_both(edit self, setting: Setting, name: Size, choice: Size) {
 pub inline fn Leg.slot(self, name: Size) -> Slot { @slots[2 * name + @parity] }
 
 // Makes the next sweep. `heard` has every leg's news, as the last sweep ended.
-pub fn Leg.sweep(edit self, setting: Setting, heard: [u8], done: Size, trials: Size, heat: Heat) {
+pub fn Leg.sweep(
+  edit self,
+  setting: Setting,
+  heard: [Choice],
+  done: Size,
+  trials: Size,
+  heat: Heat,
+) {
   for i in 0..@later.size {
     name = @later[i]
     if heard[name] != @slot(name).choice { @hear(setting, name, heard[name]) }
@@ -95,7 +103,7 @@ pub fn Leg.sweep(edit self, setting: Setting, heard: [u8], done: Size, trials: S
 }
 
 // Corrects this sweep. `heard` has every leg's latest news of it.
-pub fn Leg.repair(edit self, setting: Setting, heard: [u8]) {
+pub fn Leg.repair(edit self, setting: Setting, heard: [Choice]) {
   for i in 0..@earlier.size {
     name = @earlier[i]
     if heard[name] == @slot(name).choice { continue }
@@ -107,7 +115,7 @@ pub fn Leg.repair(edit self, setting: Setting, heard: [u8]) {
   @report()
 }
 
-inline fn Leg.hear(edit self, setting: Setting, name: Size, choice: Size) {
+inline fn Leg.hear(edit self, setting: Setting, name: Size, choice: Choice) {
   if setting.roster.names[name].is_river {
     @crossings.move(setting.roster, setting.neighbors, name, @slot(name).choice, choice)
   }
@@ -116,7 +124,7 @@ inline fn Leg.hear(edit self, setting: Setting, name: Size, choice: Size) {
 }
 
 // Marks the later visits that could see a name's move. Marks on other legs' names are never read.
-inline fn Leg.spoil(edit self, setting: Setting, name: Size, from: Size, to: Size) {
+inline fn Leg.spoil(edit self, setting: Setting, name: Size, from: Choice, to: Choice) {
   if setting.roster.names[name].is_river {
     mark_later(edit @stale, setting.neighbors.near(setting.roster, name, from))
     mark_later(edit @stale, setting.neighbors.near(setting.roster, name, to))
@@ -146,7 +154,7 @@ fn Leg.visit_all(edit self, setting: Setting) {
   for end in @itinerary.run_ends {
     run = @itinerary.stops[start..end]
     if run[0].name.is_river {
-      name = run[0].index
+      name = Size(run[0].index)
       from = @slots[2 * name + 1 - @parity].choice
       to = setting.visit_river(name, @slots, @parity, @dice.rolls[name - @first])
       @slots[2 * name + @parity] = Slot.new(setting.roster, name, to)

@@ -3,6 +3,7 @@
 import ./draft { Draft, Obstacle, Watchlist }
 import ./neighbors { Neighbors }
 import ./packed { Boxes, each_bit }
+import ./positions { Choice }
 import ./roster { Roster }
 import ./slots { Slot }
 
@@ -12,7 +13,7 @@ pub type NeighborDraft {
   slots: List<Slot>,
   disturbed: List<Bool>,
   watched: List<Watchlist>,
-}
+} where disturbed.size == slots.size and watched.size == slots.size
 
 // `slots` has one for each name.
 pub fn NeighborDraft.new(
@@ -26,9 +27,9 @@ pub fn NeighborDraft.new(
 }
 
 pub NeighborDraft is Draft {
-  fn choice(self, name: Size) -> Size { @slots[name].choice }
+  fn choice(self, name: Size) -> Choice { @slots[name].choice }
 
-  fn choose(edit self, name: Size, choice: Size) {
+  fn choose(edit self, name: Size, choice: Choice) {
     for link in @neighbors.near(@roster, name, @slots[name].choice) {
       @disturbed[link / 2] |= @watched[link / 2].may_have(name)
     }

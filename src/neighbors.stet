@@ -3,7 +3,7 @@
 import parallel
 import ./box_tree { BoxTree }
 import ./packed { Boxes, PackedBox, nowhere }
-import ./roster { Roster, most_worth }
+import ./roster { Roster, Shift, most_worth }
 
 // A *row* has the neighbors of all of a town's positions, or of one position of a river's name. A
 // name's rows are those from `first_row[name]` up to the next name's.
@@ -57,17 +57,16 @@ pub fn Neighbors.find(roster: Roster, batch: BatchSize = usual_batch) -> Neighbo
   Neighbors { first_row: survey.first_row, starts, links }
 }
 
-pub inline fn Neighbors.towns(self, row: Size) -> [u32] {
-  @links[@starts[2 * row]..@starts[2 * row + 1]]
-}
-
-pub inline fn Neighbors.rivers(self, row: Size) -> [u32] {
-  @links[@starts[2 * row + 1]..@starts[2 * row + 2]]
-}
+pub inline fn Neighbors.towns(self, row: Size) -> [u32] { @between(2 * row, 2 * row + 1) }
+pub inline fn Neighbors.rivers(self, row: Size) -> [u32] { @between(2 * row + 1, 2 * row + 2) }
 
 // Returns the links in all of a name's rows.
 pub inline fn Neighbors.of(self, name: Size) -> [u32] {
-  @links[@starts[2 * @first_row[name]]..@starts[2 * @first_row[name + 1]]]
+  @between(2 * Int(@first_row[name]), 2 * Int(@first_row[name + 1]))
+}
+
+inline fn Neighbors.between(self, from: Size, to: Size) -> [u32] {
+  @links[@starts[from]..@starts[to]]
 }
 
 // Returns the links of every name that one of this name's choices could overlap, and perhaps more.
@@ -75,7 +74,7 @@ pub inline fn Neighbors.near(self, roster: Roster, name: Size, choice: Size) -> 
   entry = roster.names[name]
   if choice == entry.count { return @links[..0] }
   row = @first_row[name] + if entry.is_river { choice } else { 0 }
-  @links[@starts[2 * row]..@starts[2 * row + 2]]
+  @between(2 * row, 2 * row + 2)
 }
 
 type Unsuitable {}
@@ -87,7 +86,7 @@ type Survey {
   tree: BoxTree,
   owners: List<u32>,
   bulks: List<Bulk>,
-  area_shift: Int,
+  area_shift: Shift,
 }
 
 // Each position of a name has this many boxes, with no more `area` than this in all.

@@ -6,6 +6,8 @@ import ./geometry { Rect }
 // How many boxes are measured at once.
 pub const lanes = 16
 
+pub type Lane = masks.Lane16
+
 pub data PackedBox { left: i32, top: i32, right: i32, bottom: i32 }
 
 // This is inside out, so it overlaps nothing, and adds nothing to a union.
@@ -44,7 +46,12 @@ pub inline fn PackedBox.moved(self, x: i32, y: i32) -> PackedBox {
 pub inline fn PackedBox.area(self) -> Int { max(@rect().width(), 0) * max(@rect().height(), 0) }
 
 pub inline fn PackedBox.union(self, other: PackedBox) -> PackedBox {
-  pack(@rect().union(other.rect()))
+  PackedBox {
+    left: min(@left, other.left),
+    top: min(@top, other.top),
+    right: max(@right, other.right),
+    bottom: max(@bottom, other.bottom),
+  }
 }
 
 // Returns a mask of the lanes that overlap a box. Each that isn't `nowhere` must have some area.
@@ -57,11 +64,11 @@ pub inline fn Boxes.overlapping(self, box: PackedBox) -> u64 {
   })
 }
 
-pub inline fn Boxes.get(self, lane: Size) -> PackedBox {
+pub inline fn Boxes.get(self, lane: Lane) -> PackedBox {
   PackedBox { left: @left[lane], top: @top[lane], right: @right[lane], bottom: @bottom[lane] }
 }
 
-pub inline fn Boxes.set(edit self, lane: Size, box: PackedBox) {
+pub inline fn Boxes.set(edit self, lane: Lane, box: PackedBox) {
   (@left[lane], @top[lane], @right[lane], @bottom[lane]) =
     (box.left, box.top, box.right, box.bottom)
 }
@@ -78,10 +85,10 @@ pub inline fn Boxes.bounds(self) -> PackedBox {
 }
 
 // Returns a mask of the first `count` bits.
-pub inline fn first_bits(count: Size) -> u64 { (u64(1) << count) - 1 }
+pub inline fn first_bits(count: masks.Lane64) -> u64 { (u64(1) << count) - 1 }
 
 // Visits the bits that are set, from the lowest up.
-pub inline fn each_bit(mask: u64, visit: fn(Size)) {
+pub inline fn each_bit(mask: u64, visit: fn(masks.Lane64)) {
   var rest = mask
   while rest != 0 {
     visit(masks.first_set_bit(rest))

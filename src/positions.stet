@@ -1,5 +1,6 @@
 // Where a name could go, and how good it would look there.
 
+import ./features { Side }
 import ./geometry { Point, Rect }
 import ./rules { collide }
 
@@ -23,5 +24,11 @@ internal fn Position.overlaps(self, other: Position) -> Bool {
 // better, and doesn't depend on where the other names are.
 pub const max_style_penalty = 250
 
+// No name has more positions than this. A *choice* is the index of one, or their count if the name
+// is left off.
+pub const max_positions = 48
+
+pub type Choice = u8 where it <= max_positions
+
 // The white space between a name of this height and its own dot or river.
-pub fn margin(height: Int) -> Int { height.ceil_div(6) }
+pub fn margin(height: Side) -> Int { height.ceil_div(6) }

@@ -1,6 +1,6 @@
 // The positions that are proposed for one feature's name. The roster has them in a packed form.
 
-import ./features { Feature }
+import ./features { Feature, Side }
 import ./framing { visible_part }
 import ./geometry { Rect }
 import ./positions { Position }
@@ -42,7 +42,7 @@ pub fn river_positions(feature: Feature, frame: Rect?) -> Spines {
   claim if frame is none { result.count() > 0 }
 
   :river(whole) = feature.shape else panic("the feature is a river")
-  (width, height) = (feature.width, feature.height)
+  (width, height) = (Side(feature.width), Side(feature.height))
   page = frame else return rivers.candidates(whole, width, height)
   if whole.course.all(point => page.reaches(point)) {
     return rivers.candidates(whole, width, height, page)

@@ -8,6 +8,7 @@ import parallel
 import ./leg { Leg }
 import ./neighbor_draft { NeighborDraft }
 import ./neighbors { Neighbors }
+import ./positions { Choice }
 import ./roster { Roster }
 import ./schedule { temperature, trials_per_visit }
 import ./slots { Slot }
@@ -53,7 +54,7 @@ pub fn anneal(
 }
 
 // Returns whether any leg has to hear the news before the sweep can end.
-fn gather_news(edit heard: [u8], legs: [Leg]) -> Bool {
+fn gather_news(edit heard: [Choice], legs: [Leg]) -> Bool {
   var is_urgent = false
   for leg in legs {
     is_urgent |= leg.is_news_urgent

@@ -6,12 +6,12 @@
 import ./course { Course }
 import ./features { River, Side }
 import ./geometry { Point, Rect }
-import ./positions { margin, max_style_penalty }
+import ./positions { margin, max_positions, max_style_penalty }
 import ./rules { has_steps_of }
 import ./spines { PieceCount, Spines }
 
 // These bound the work for one river, however long it or its name is.
-const max_stations = 24
+const max_stations = max_positions / 2
 const max_pieces = 16
 
 const origin = Point { x: 0, y: 0 }
@@ -50,7 +50,7 @@ pub fn candidates(river: River, width: Side, height: Side, frame: Rect? = none) 
   stations = min(slack / height + 1, max_stations)
 
   var lettering = Lettering { width, height, pieces }
-  var spines = Spines.new(pieces, height, capacity: 2 * stations)
+  var spines = Spines.new(pieces, height, capacity: u8(2 * stations))
   for station in 0..stations {
     start = slack * (2 * station + 1) / (2 * stations)
     lettering.follow(course, start)
@@ -66,8 +66,8 @@ pub fn candidates(river: River, width: Side, height: Side, frame: Rect? = none) 
 
     up = Point { x: heading.y, y: -heading.x }.with_length(upper.clear)
     down = Point { x: -heading.y, y: heading.x }.with_length(lower.clear)
-    spines.offer(spine, up, min(penalty, max_style_penalty), frame)
-    spines.offer(spine, down, min(penalty + lower_bank_penalty, max_style_penalty), frame)
+    spines.offer(spine, up, u16(min(penalty, max_style_penalty)), frame)
+    spines.offer(spine, down, u16(min(penalty + lower_bank_penalty, max_style_penalty)), frame)
   }
 
   spines

@@ -1,11 +1,11 @@
 // The problem that the search solves: every name, its worth and the positions that it could take.
 
 import parallel
-import ./features { Feature, Shape, Town }
+import ./features { Coordinate, Feature, Shape, Town }
 import ./geometry { Point, Rect }
 import ./ink { Layer }
 import ./packed { PackedBox, lanes, nowhere }
-import ./positions { Position }
+import ./positions { Choice, Position }
 import ./proposals { river_positions }
 import ./rules { is_within_limits, suits }
 import ./spines { Spines }
@@ -21,27 +21,36 @@ pub const most_worth = least_worth + worth_range
 //
 // `name_of` has each feature's name. `by_importance` starts with the most important name, and ties
 // are in the order of the features.
-pub data Roster {
-  names: List<Name>,
-  stencils: List<Stencil>,
-  rivers: List<Spines>,
-  name_of: List<u32>,
-  by_importance: List<u32>,
+pub type Roster {
+  pub readonly names: List<Name>,
+  pub readonly stencils: List<Stencil>,
+  pub readonly rivers: List<Spines>,
+  pub readonly name_of: List<u32>,
+  pub readonly by_importance: List<u32>,
 }
+  where every name in names {
+    if name.is_river {
+      name.shape < rivers.size
+    } else {
+      name.shape < stencils.size and name.count <= lanes
+    }
+  }
+  claim every name in @names {
+    name.count
+      == if name.is_river { @rivers[name.shape].count() } else { @stencils[name.shape].count }
+  }
 
-// A name has `count` positions. Its *choice* is one of their indexes, or `count` if it's left off.
-//
-// `shape` is an index in the roster's `rivers`, or for a town, in its `stencils`. A town's dot is
-// at `x` and `y`, and its penalties are here. `rank` is how many names are less important, and
-// `worth` is what leaving this one off costs.
+// A name has `count` positions. `shape` is an index in the roster's `rivers`, or for a town, in its
+// `stencils`. A town's dot is at `x` and `y`, and its penalties are here. `rank` is how many names
+// are less important, and `worth` is what leaving this one off costs.
 pub data Name {
   penalties: [u16; lanes] = [0; lanes],
-  x: i32 = 0,
-  y: i32 = 0,
+  x: Coordinate = 0,
+  y: Coordinate = 0,
   shape: u32 = 0,
   rank: u32 = 0,
   worth: u16 = 0,
-  count: u8 = 0,
+  count: Choice = 0,
   is_river: Bool = false,
 }
 
@@ -153,7 +162,7 @@ fn propose(features: [Feature], frame: Rect?) -> Roster {
       :town(town) => {
         shape = stencils.index_for(town, feature.width, feature.height, frame)
         stencil = stencils.list[shape]
-        (x, y) = (i32(town.center.x), i32(town.center.y))
+        (x, y) = (Coordinate(town.center.x), Coordinate(town.center.y))
         names.push(Name { penalties: stencil.penalties, x, y, shape, count: stencil.count })
       }
       :river(_) => {
@@ -166,10 +175,12 @@ fn propose(features: [Feature], frame: Rect?) -> Roster {
   by_importance = rank(edit names, features, name_of)
   spines = parallel.map(river_features, index => river_positions(features[index], frame))
   for edit name in names {
-    if name.is_river { name.count = u8(spines[name.shape].count()) }
+    if name.is_river { name.count = Choice(spines[name.shape].count()) }
   }
 
   prove every i, name in names { name.serves(stencils.list, spines, features[tour[i]], frame) }
+
+  // allow(slow-guard): it runs once for a map, and spares the search a guard at each lookup.
   Roster { names, stencils: stencils.into_list(), rivers: spines, name_of, by_importance }
 }
 
@@ -244,9 +255,11 @@ pub fn Roster.position(self, name: Size, position: Size) -> Position {
   Position { boxes: [@stencils[entry.shape].box(position).moved(Point { x: entry.x, y: entry.y })] }
 }
 
+pub type Shift = Int where 0 <= it < 64
+
 // Returns how far to shift an area so that an average box costs 64 to 127, whatever the map's units
 // are.
-pub fn Roster.area_shift(self) -> Int {
+pub fn Roster.area_shift(self) -> Shift {
   var total_area: i128 = 0, boxes = 0
   for name in @names {
     if name.is_river { continue }

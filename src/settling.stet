@@ -2,6 +2,7 @@
 
 import ./draft { Draft, Obstacle, Watchlist }
 import ./packed { each_bit, first_bits }
+import ./positions { Choice }
 import ./roster { Roster }
 
 // How many names a core takes at a time.
@@ -9,7 +10,7 @@ const batch = 256
 
 // Afterward no names overlap, each position of a name that's left off is blocked by one that's at
 // least as important, and no name has a better-looking position free. Returns each name's choice.
-pub fn settle<D: Draft>(edit draft: D, roster: Roster) -> List<u8> {
+pub fn settle<D: Draft>(edit draft: D, roster: Roster) -> List<Choice> {
   verdicts = survey(draft, roster)
   for name, verdict in verdicts {
     if verdict is :content(watched) { draft.calm(name, watched) }
@@ -45,7 +46,7 @@ pub fn settle<D: Draft>(edit draft: D, roster: Roster) -> List<u8> {
     }
   }
 
-  List.filled_by(roster.names.size, name => u8(draft.choice(name)))
+  List.filled_by(roster.names.size, name => draft.choice(name))
 }
 
 type Verdict = colliding | improvable | content(Watchlist)
@@ -81,7 +82,7 @@ fn improvement<D: Draft>(
   roster: Roster,
   name: Size,
   edit found: List<Obstacle>,
-) -> Size? {
+) -> Choice? {
   if draft.choice(name) == roster.names[name].count {
     cheapest_way_in(draft, roster, name, edit found)
   } else {
@@ -95,7 +96,7 @@ fn better_free_position<D: Draft>(
   roster: Roster,
   name: Size,
   edit found: List<Obstacle>,
-) -> Size? {
+) -> Choice? {
   (penalties, current) = (roster.penalties(name), draft.choice(name))
   var better: u64 = 0
   for position, penalty in penalties { better |= u64(penalty < penalties[current]) << position }
@@ -112,7 +113,7 @@ fn cheapest_way_in<D: Draft>(
   roster: Roster,
   name: Size,
   edit found: List<Obstacle>,
-) -> Size? {
+) -> Choice? {
   entrant = roster.names[name]
   var open = first_bits(entrant.count)
   draft.find_obstacles(name, open, edit found)
@@ -128,11 +129,11 @@ fn cheapest_way_in<D: Draft>(
 }
 
 // Of positions that cost the same, the first wins.
-inline fn cheapest(positions: u64, cost_of: fn(Size) -> Int) -> Size? {
-  var best: Size? = none, least_cost = Int.max_value()
+inline fn cheapest(positions: u64, cost_of: fn(Size) -> Int) -> Choice? {
+  var best: Choice? = none, least_cost = Int.max_value()
   each_bit(positions, position => {
     cost = cost_of(position)
-    if cost < least_cost { (best, least_cost) = (position, cost) }
+    if cost < least_cost { (best, least_cost) = (Choice(position), cost) }
   })
 
   best

@@ -28,7 +28,7 @@ test "any draft settles into a layout that keeps the rules" (seed: Int, crowding
   roster = Roster.new(random_map(seed, count: 25, side: 256 - Int(crowding)))
   var draft = empty_draft(roster), rng = random.new(seed)
   for index, name in roster.names {
-    if rng.below(4) > 0 { draft.choose(index, rng.below(name.count)) }
+    if rng.below(4) > 0 { draft.choose(index, u8(rng.below(name.count))) }
   }
 
   neighbors = Neighbors.find(roster) else panic("the map suits lists of neighbors")
@@ -58,7 +58,7 @@ test "an important name pushes its way into a full map" {
   roster = Roster.new(features)
 
   var draft = empty_draft(roster)
-  for name, corner in [0, 2, 5, 8] { draft.choose(name, corner) }
+  for name, corner in [0, 2, 5, 8] { draft.choose(name, u8(corner)) }
   var found = List<Obstacle>()
   expect cheapest_way_in(draft, roster, 4, edit found) is none
 

@@ -1,6 +1,7 @@
 // Where each name is at the moment, in the form that its neighbors read.
 
 import ./packed { Boxes, PackedBox, lanes, nowhere }
+import ./positions { Choice }
 import ./roster { Name, Roster }
 import ./stencils { Stencil }
 
@@ -9,25 +10,24 @@ import ./stencils { Stencil }
 pub data Slot {
   box: PackedBox = PackedBox { left: 0, top: 0, right: 0, bottom: 0 },
   worth: u16 = 0,
-  choice: u8 = 0,
+  choice: Choice = 0,
 }
 
-pub inline fn Slot.new(roster: Roster, name: Size, choice: Size) -> Slot {
+pub inline fn Slot.new(roster: Roster, name: Size, choice: Choice) -> Slot {
   entry = roster.names[name]
   if not entry.is_river {
     return town_slot(entry, roster.stencils[entry.shape], choice)
   }
 
   box = if choice == entry.count { nowhere } else { roster.rivers[entry.shape].bounds[choice] }
-  Slot { box, worth: entry.worth, choice: u8(choice) }
+  Slot { box, worth: entry.worth, choice }
 }
 
-// The limits on features keep the edges from wrapping.
-pub inline fn town_slot(town: Name, stencil: Stencil, choice: Size) -> Slot {
-  (left, top) = (town.x +% stencil.left[choice % lanes], town.y +% stencil.top[choice % lanes])
+pub inline fn town_slot(town: Name, stencil: Stencil, choice: Choice) -> Slot {
+  (left, top) = (town.x + stencil.left[choice % lanes], town.y + stencil.top[choice % lanes])
   width = if choice == town.count { 0 } else { stencil.width }
-  box = PackedBox { left, top, right: left +% width, bottom: top +% stencil.height }
-  Slot { box, worth: town.worth, choice: u8(choice) }
+  box = PackedBox { left, top, right: left + width, bottom: top + stencil.height }
+  Slot { box, worth: town.worth, choice }
 }
 
 // Visits each box of a river's name, unless it's plain that none overlaps any of `boxes`.

@@ -1,12 +1,15 @@
 // The positions of one river's name, packed so that a position's boxes fill the lanes of a vector.
 
-import ./features { Side }
+import ./features { Side, max_coordinate, max_size }
 import ./geometry { Point, Rect, box_around }
 import ./packed { Boxes, PackedBox, lanes, nowhere, pack }
-import ./positions { Position }
+import ./positions { Choice, Position }
 import ./rules { has_room_along, has_steps_of, is_as_long_as, is_inside }
 
 pub type PieceCount = Int where 1 <= it <= lanes
+
+// A name may lie beyond its river, but not by nearly this much.
+type Ordinate = i32 where -2 * max_coordinate <= it <= 2 * max_coordinate
 
 // Each position has a spine of `pieces + 1` joints, and a box that reaches `padding` beyond each
 // piece. `xs` and `ys` have one spine after another, and then `lanes` spare items, so that a whole
@@ -17,21 +20,21 @@ pub type PieceCount = Int where 1 <= it <= lanes
 pub type Spines {
   pub readonly pieces: PieceCount,
   pub readonly height: Side,
-  padding: i32,
-  xs: List<i32>,
-  ys: List<i32>,
+  padding: i32 where 1 <= it <= max_size,
+  xs: List<Ordinate>,
+  ys: List<Ordinate>,
   pub readonly bounds: List<PackedBox> = [],
   pub readonly total_area: Int = 0,
   pub readonly largest_area: Int = 0,
   pub penalties: List<u16> = [],
-}
+} where xs.size == ys.size
   claim 2 * @padding >= @height
 
 // There's room for `capacity` positions.
-pub fn Spines.new(pieces: PieceCount, height: Side, capacity: Size) -> Spines {
+pub fn Spines.new(pieces: PieceCount, height: Side, capacity: Choice) -> Spines {
   claim result.count() == 0 and result.pieces == pieces and result.height == height
 
-  room = capacity * (pieces + 1) + lanes
+  room = Int(capacity) * (pieces + 1) + lanes
   var spines = Spines {
     pieces,
     height,
@@ -54,7 +57,7 @@ pub spec fn Spines.serve(self, width: Int, height: Int, frame: Rect?) -> Bool {
 
 // Each piece of each spine is at least `step` long, and has its box inside the frame.
 pub spec fn Spines.suit(self, step: Int, frame: Rect?) -> Bool {
-  @count() * (@pieces + 1) <= min(@xs.size, @ys.size) and every position in 0..@count() {
+  @count() * (@pieces + 1) <= @xs.size and every position in 0..@count() {
     every at in position * (@pieces + 1)..position * (@pieces + 1) + @pieces {
       @piece_suits(at, step, frame)
     }
@@ -62,19 +65,19 @@ pub spec fn Spines.suit(self, step: Int, frame: Rect?) -> Bool {
 }
 
 spec fn Spines.piece_suits(self, at: Int, step: Int, frame: Rect?) -> Bool {
-  0 <= at < min(@xs.size, @ys.size) - 1
+  0 <= at < @xs.size - 1
     and is_as_long_as(@xs[at + 1] - @xs[at], @ys[at + 1] - @ys[at], step)
     and is_inside(@box_from(at), frame)
 }
 
 spec fn Spines.box_from(self, at: Int) -> Rect {
-  require 0 <= at < min(@xs.size, @ys.size) - 1
+  require 0 <= at < @xs.size - 1
 
   box_around(Point { x: @xs[at], y: @ys[at] }, Point { x: @xs[at + 1], y: @ys[at + 1] }, @padding)
 }
 
 // Adds a position whose spine is `joints`, moved by `shift`, unless it would cross the frame.
-pub fn Spines.offer(edit self, joints: [Point], shift: Point, penalty: Int, frame: Rect?) {
+pub fn Spines.offer(edit self, joints: [Point], shift: Point, penalty: u16, frame: Rect?) {
   require joints.size == @pieces + 1
   claim @pieces == old @pieces and @height == old @height
   claim if frame is none { @count() == (old self).count() + 1 }
@@ -85,8 +88,8 @@ pub fn Spines.offer(edit self, joints: [Point], shift: Point, penalty: Int, fram
   first = @count() * joints.size
   for i, joint in joints {
     invariant @xs.size == old @xs.size and @ys.size == old @ys.size
-    invariant i == 0 or first + i <= min(@xs.size, @ys.size)
-    invariant every at in 0..min(first, min(@xs.size, @ys.size)) {
+    invariant i == 0 or first + i <= @xs.size
+    invariant every at in 0..min(first, @xs.size) {
       @xs[at] == old @xs[at] and @ys[at] == old @ys[at]
     }
 
@@ -94,8 +97,8 @@ pub fn Spines.offer(edit self, joints: [Point], shift: Point, penalty: Int, fram
       @xs[at] == joints[at - first].x + shift.x and @ys[at] == joints[at - first].y + shift.y
     }
 
-    @xs[first + i] = i32(joint.x + shift.x)
-    @ys[first + i] = i32(joint.y + shift.y)
+    @xs[first + i] = Ordinate(joint.x + shift.x)
+    @ys[first + i] = Ordinate(joint.y + shift.y)
   }
 
   var bounds = nowhere.rect(), area = 0
@@ -110,7 +113,7 @@ pub fn Spines.offer(edit self, joints: [Point], shift: Point, penalty: Int, fram
   @bounds.push(pack(bounds))
   @total_area += area
   @largest_area = max(@largest_area, area)
-  @penalties.push(u16(penalty))
+  @penalties.push(penalty)
 }
 
 pub inline fn Spines.joint(self, position: Size, index: Size) -> Point {
@@ -128,16 +131,15 @@ pub inline fn Spines.box(self, position: Size, piece: Size) -> PackedBox {
   }
 }
 
-// The lanes after the last piece are `nowhere`. The limits on features keep the edges from
-// wrapping.
+// The lanes after the last piece are `nowhere`.
 pub inline fn Spines.boxes(self, position: Size) -> Boxes {
   at = position * (@pieces + 1)
   (xs, ys) = (@xs[at..at + lanes + 1], @ys[at..at + lanes + 1])
   pieces = i32(@pieces)
   var boxes = Boxes {}
   for k in 0..lanes {
-    (left, right) = (min(xs[k], xs[k + 1]) -% @padding, max(xs[k], xs[k + 1]) +% @padding)
-    (top, bottom) = (min(ys[k], ys[k + 1]) -% @padding, max(ys[k], ys[k + 1]) +% @padding)
+    (left, right) = (min(xs[k], xs[k + 1]) - @padding, max(xs[k], xs[k + 1]) + @padding)
+    (top, bottom) = (min(ys[k], ys[k + 1]) - @padding, max(ys[k], ys[k + 1]) + @padding)
     is_used = i32(k) < pieces
     boxes.left[k] = if is_used { left } else { nowhere.left }
     boxes.top[k] = if is_used { top } else { nowhere.top }

@@ -1,21 +1,24 @@
 // The positions of a town's name, measured from its dot, so that towns of one size can share them.
 
 import masks
-import ./features { Radius, Side, Town }
+import ./features { Coordinate, Radius, Side, Town, max_size }
 import ./geometry { Point, Rect }
-import ./packed { Boxes, PackedBox, lanes, nowhere, pack }
+import ./packed { Boxes, Lane, PackedBox, lanes, nowhere, pack }
 import ./rules { is_beside, is_inside, is_on_the_map }
 import ./towns { Spot }
 
+type Offset = i32 where -3 * max_size <= it <= 3 * max_size
+type PackedSide = i32 where 1 <= it <= max_size
+
 // Position k is in lane k. The lanes from `count` on repeat the first, and `bounds` holds them all.
 pub data Stencil {
-  left: [i32; lanes] = [0; lanes],
-  top: [i32; lanes] = [0; lanes],
+  left: [Offset; lanes] = [0; lanes],
+  top: [Offset; lanes] = [0; lanes],
   penalties: [u16; lanes] = [0; lanes],
   bounds: PackedBox = nowhere,
-  width: i32,
-  height: i32,
-  count: u8 = 0,
+  width: PackedSide,
+  height: PackedSide,
+  count: u8 where it <= lanes = 0,
 }
 
 // `kept` has a bit for each of the sixteen positions that's inside the frame.
@@ -52,7 +55,7 @@ pub spec fn Stencil.suits(self, town: Town, width: Int, height: Int, frame: Rect
   }
 }
 
-fn Key.box(self, spot: masks.Lane16) -> Rect { Spot.all[spot].box(@radius, @width, @height) }
+fn Key.box(self, spot: Lane) -> Rect { Spot.all[spot].box(@radius, @width, @height) }
 
 fn Stencils.intern(edit self, key: Key) -> u32 {
   claim (old @list).is_prefix_of(@list)
@@ -80,12 +83,11 @@ fn cut(key: Key) -> Stencil {
 
     if (key.kept >> k) & 1 == 0 { continue }
     box = key.box(k)
-    if stencil.count == 0 {
-      (stencil.left, stencil.top) = ([i32(box.left); lanes], [i32(box.top); lanes])
-    }
+    (left, top) = (Offset(box.left), Offset(box.top))
+    if stencil.count == 0 { (stencil.left, stencil.top) = ([left; lanes], [top; lanes]) }
 
-    stencil.left[stencil.count] = i32(box.left)
-    stencil.top[stencil.count] = i32(box.top)
+    stencil.left[stencil.count] = left
+    stencil.top[stencil.count] = top
     stencil.penalties[stencil.count] = u16(Spot.all[k].penalty)
     stencil.bounds = stencil.bounds.union(pack(box))
     stencil.count += 1
@@ -94,20 +96,19 @@ fn cut(key: Key) -> Stencil {
   stencil
 }
 
-pub inline fn Stencil.box(self, position: Size) -> Rect {
+pub inline fn Stencil.box(self, position: Lane) -> Rect {
   (left, top) = (Int(@left[position]), Int(@top[position]))
   Rect { left, top, right: left + @width, bottom: top + @height }
 }
 
-// Returns the positions around a dot at `x` and `y`. The limits on features keep them from
-// wrapping.
-pub inline fn Stencil.boxes_at(self, x: i32, y: i32) -> Boxes {
+// Returns the positions around a dot at `x` and `y`.
+pub inline fn Stencil.boxes_at(self, x: Coordinate, y: Coordinate) -> Boxes {
   var boxes = Boxes {}
   for k in 0..lanes {
-    boxes.left[k] = @left[k] +% x
-    boxes.top[k] = @top[k] +% y
-    boxes.right[k] = boxes.left[k] +% @width
-    boxes.bottom[k] = boxes.top[k] +% @height
+    boxes.left[k] = @left[k] + x
+    boxes.top[k] = @top[k] + y
+    boxes.right[k] = boxes.left[k] + @width
+    boxes.bottom[k] = boxes.top[k] + @height
   }
 
   boxes

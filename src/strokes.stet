@@ -1,21 +1,30 @@
 // Tells whether a line of ink touches a box, or the strip that a river's letters fill.
 
 import masks
+import ./features { Coordinate, max_size }
 import ./geometry { Point, Rect, box_around }
-import ./packed { Boxes, PackedBox, each_bit, lanes }
+import ./packed { Boxes, Lane, PackedBox, each_bit, lanes }
 import ./spines { Spines }
 
+type Reach = i32 where 0 <= it <= max_size
+
 // A line that reaches `reach` to each side. A dot is one whose ends are the same.
-pub data Stroke { from_x: i32, from_y: i32, to_x: i32, to_y: i32, reach: i32 }
+pub data Stroke {
+  from_x: Coordinate,
+  from_y: Coordinate,
+  to_x: Coordinate,
+  to_y: Coordinate,
+  reach: Reach,
+}
 
 // Even a hairline has some ink.
 pub inline fn Stroke.new(from: Point, to: Point, radius: Int) -> Stroke {
   Stroke {
-    from_x: i32(from.x),
-    from_y: i32(from.y),
-    to_x: i32(to.x),
-    to_y: i32(to.y),
-    reach: i32(max(radius, 1)),
+    from_x: Coordinate(from.x),
+    from_y: Coordinate(from.y),
+    to_x: Coordinate(to.x),
+    to_y: Coordinate(to.y),
+    reach: Reach(max(radius, 1)),
   }
 }
 
@@ -66,8 +75,8 @@ pub type Strips {
   axis_x: [i32; lanes] = [0; lanes],
   axis_y: [i32; lanes] = [0; lanes],
   length: [i32; lanes] = [0; lanes],
-  above: i32,
-  below: i32,
+  above: Reach,
+  below: Reach,
 }
 
 pub inline fn Strips.new(spines: Spines, position: Size) -> Strips {
@@ -109,7 +118,7 @@ inline fn Strips.level_with(self, stroke: Stroke) -> u64 {
 }
 
 // Turns the stroke so that the strip becomes an upright box.
-fn Strips.is_touched(self, piece: Size, stroke: Stroke) -> Bool {
+fn Strips.is_touched(self, piece: Lane, stroke: Stroke) -> Bool {
   axis = Point { x: @axis_x[piece], y: @axis_y[piece] }
   start = Point { x: @x[piece], y: @y[piece] }
   from = seen_along(stroke.from().minus(start), axis, @length[piece])

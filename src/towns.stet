@@ -1,6 +1,6 @@
 // Proposes sixteen positions around a town's dot.
 
-import ./features { Radius, Side, Town }
+import ./features { Radius, Side, Town, max_size }
 import ./geometry { Point, Rect }
 import ./positions { margin }
 import ./rules { is_beside }
@@ -30,6 +30,8 @@ pub table Spot | across: Alignment | down: Alignment | penalty: Int {
 
 // Returns where the name would go, measured from the center of the dot.
 pub fn Spot.box(self, radius: Radius, width: Side, height: Side) -> Rect {
+  claim -3 * max_size <= min(result.left, result.top)
+    and max(result.left, result.top) <= 2 * max_size
   claim is_beside(result, Town { center: Point { x: 0, y: 0 }, radius }, width, height)
 
   clearance = radius + margin(height)

@@ -9,15 +9,16 @@ import ./dice { Roll, choice_bits }
 import ./itinerary { Stop }
 import ./neighbors { Neighbors }
 import ./packed { Boxes, lanes }
+import ./positions { Choice }
 import ./roster { Name, Roster }
 import ./slots { Slot, town_slot }
 import ./tallies { Tally }
 
 pub type Parity = Int where 0 <= it <= 1
-type Shift = Int where 0 <= it < 32
+type LaneShift = Int where 0 <= it < 32
 
 // What every visit reads, and none changes.
-pub data Setting { roster: read Roster, neighbors: read Neighbors, area_shift: Shift }
+pub data Setting { roster: read Roster, neighbors: read Neighbors, area_shift: LaneShift }
 
 pub fn Setting.new(roster: Roster, neighbors: Neighbors) -> Setting {
   // An area has at most 31 bits here, so a longer shift would leave the same nothing.
@@ -63,9 +64,9 @@ pub simd fn Setting.visit_run(
 
     if i > 0 {
       stop = run[i - 1]
-      start = slots[2 * stop.index + 1 - parity].choice
+      start = slots[2 * Int(stop.index) + 1 - parity].choice
       choice = try_keys(keys[(i - 1) % 2], start, rolls[stop.index - first])
-      slots[2 * stop.index + parity] = town_slot(stop.name, stencils[stop.name.shape], choice)
+      slots[2 * Int(stop.index) + parity] = town_slot(stop.name, stencils[stop.name.shape], choice)
     }
   }
 }
@@ -77,7 +78,7 @@ pub inline fn Setting.visit_town(
   slots: [Slot],
   parity: Parity,
   roll: Roll,
-) -> Size {
+) -> Choice {
   town = @roster.names[name]
   boxes = @roster.stencils[town.shape].boxes_at(town.x, town.y)
   var keys = [i32(0); 2 * lanes]
@@ -130,7 +131,7 @@ inline fn add_towns(
 
 // Scores every choice of a town's name, which takes no longer than scoring one would. The keys
 // don't wrap, since scores stay below `score_limit`.
-inline fn set_keys(edit keys: Keys, town: Name, tally: Tally, area_shift: Shift) {
+inline fn set_keys(edit keys: Keys, town: Name, tally: Tally, area_shift: LaneShift) {
   for k in 0..lanes {
     score = i32(town.penalties[k]) +% tally.stakes[k] +% (tally.areas[k] >> area_shift)
     keys[k] = (score <<% choice_bits) | i32(k)
@@ -140,7 +141,7 @@ inline fn set_keys(edit keys: Keys, town: Name, tally: Tally, area_shift: Shift)
 }
 
 // Runs a town's trials, and returns the choice that they end with.
-inline fn try_keys(keys: Keys, start: u8, roll: Roll) -> Size {
+inline fn try_keys(keys: Keys, start: Choice, roll: Roll) -> Choice {
   var current = Int(keys[start % keys.size])
   for die in roll {
     // The choice bits cancel, so this compares the trial's score, less the allowed rise.
@@ -148,7 +149,7 @@ inline fn try_keys(keys: Keys, start: u8, roll: Roll) -> Size {
     current = if key - die <= current { key } else { current }
   }
 
-  current & choice_mask
+  Choice(current & choice_mask)
 }
 
 // A river has up to 48 positions of several boxes, so only those that are tried are measured.
@@ -158,7 +159,7 @@ pub simd fn Setting.visit_river(
   slots: [Slot],
   parity: Parity,
   roll: Roll,
-) -> Size {
+) -> Choice {
   river = @roster.names[name]
   spines = @roster.rivers[river.shape]
   var choice = Int(slots[2 * name + 1 - parity].choice)
@@ -178,7 +179,7 @@ pub simd fn Setting.visit_river(
     }
   }
 
-  choice
+  Choice(choice)
 }
 
 inline fn Setting.score_river(
