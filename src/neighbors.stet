@@ -2,19 +2,17 @@
 
 import parallel
 import ./box_tree { BoxTree }
+import ./headroom { every_row_fits, has_headroom }
 import ./packed { Boxes, PackedBox, nowhere }
-import ./roster { Roster, Shift, most_worth }
+import ./roster { Roster, Shift }
 
 // A *row* has the neighbors of all of a town's positions, or of one position of a river's name. A
 // name's rows are those from `first_row[name]` up to the next name's.
 //
 // Row r has the towns `links[starts[2r]..starts[2r + 1]]`, and then the rivers up to
 // `starts[2r + 2]`. A *link* is twice the neighbor's index, plus 1 if it's visited later than the
-// row's own name.
-pub data Neighbors { first_row: List<u32>, starts: List<u32>, links: List<u32> }
-
-// No score that's measured against a row can reach this, so a lane has bits to spare.
-pub const score_limit = 1 << 25
+// row's own name. `area_shift` is the roster's.
+pub data Neighbors { first_row: List<u32>, starts: List<u32>, links: List<u32>, area_shift: Shift }
 
 // Lists grow with the square of the crowding. Past these averages for each name, over the map and
 // over any batch, the grid is faster.
@@ -31,6 +29,8 @@ type BatchSize = Int where 1 <= it <= usual_batch
 // Returns none if the lists would be too long, or if a score could overflow a lane. Tests pass a
 // smaller `batch`, so that a small map has several waves.
 pub fn Neighbors.find(roster: Roster, batch: BatchSize = usual_batch) -> Neighbors? {
+  claim if result is some(neighbors) { every_row_fits(roster, neighbors) }
+
   survey = Survey.new(roster)
   (name_count, wave) = (roster.names.size, batches_in_a_wave * batch)
   var starts: List<u32> = [0], links = List<u32>()
@@ -54,11 +54,30 @@ pub fn Neighbors.find(roster: Roster, batch: BatchSize = usual_batch) -> Neighbo
     }
   }
 
-  Neighbors { first_row: survey.first_row, starts, links }
+  neighbors = Neighbors {
+    first_row: survey.first_row,
+    starts,
+    links,
+    area_shift: roster.area_shift(),
+  }
+
+  if has_headroom(roster, neighbors) { neighbors } else { none }
 }
 
 pub inline fn Neighbors.towns(self, row: Size) -> [u32] { @between(2 * row, 2 * row + 1) }
 pub inline fn Neighbors.rivers(self, row: Size) -> [u32] { @between(2 * row + 1, 2 * row + 2) }
+pub inline fn Neighbors.in_row(self, row: Size) -> [u32] { @between(2 * row, 2 * row + 2) }
+
+// These are `towns`, `rivers` and `in_row` for claims, and give no links for a row that isn't
+// there.
+pub spec fn Neighbors.towns_of(self, row: Int) -> [u32] { @span(2 * row, 2 * row + 1) }
+pub spec fn Neighbors.rivers_of(self, row: Int) -> [u32] { @span(2 * row + 1, 2 * row + 2) }
+pub spec fn Neighbors.row(self, row: Int) -> [u32] { @span(2 * row, 2 * row + 2) }
+
+spec fn Neighbors.span(self, from: Int, to: Int) -> [u32] {
+  is_there = 0 <= from <= to < @starts.size and @starts[from] <= @starts[to] <= @links.size
+  if is_there { @links[@starts[from]..@starts[to]] } else { [] }
+}
 
 // Returns the links in all of a name's rows.
 pub inline fn Neighbors.of(self, name: Size) -> [u32] {
@@ -74,7 +93,7 @@ pub inline fn Neighbors.near(self, roster: Roster, name: Size, choice: Size) -> 
   entry = roster.names[name]
   if choice == entry.count { return @links[..0] }
   row = @first_row[name] + if entry.is_river { choice } else { 0 }
-  @between(2 * row, 2 * row + 2)
+  @in_row(row)
 }
 
 type Unsuitable {}
@@ -85,12 +104,8 @@ type Survey {
   bounds: List<PackedBox>,
   tree: BoxTree,
   owners: List<u32>,
-  bulks: List<Bulk>,
-  area_shift: Shift,
+  is_river: List<Bool>,
 }
-
-// Each position of a name has this many boxes, with no more `area` than this in all.
-data Bulk { area: Int, boxes: u8, is_river: Bool }
 
 // The rows of a batch of names. `ends` is like `starts` above, without its first zero.
 data Rows { ends: List<u32> = [], links: List<u32> = [] }
@@ -98,19 +113,13 @@ data Rows { ends: List<u32> = [], links: List<u32> = [] }
 fn Survey.new(roster: Roster) -> Survey {
   rows = roster.names.size + roster.rivers.sum(spines => spines.count())
   var first_row: List<u32> = [0], bounds = List<PackedBox>(), owners = List<u32>()
-  var bulks = List<Bulk>()
   bounds.reserve(rows)
   owners.reserve(rows)
-  bulks.reserve(roster.names.size)
   for index, name in roster.names {
     if name.is_river {
-      spines = roster.rivers[name.shape]
-      bounds.extend(spines.bounds)
-      bulks.push(Bulk { area: spines.largest_area, boxes: u8(spines.pieces), is_river: true })
+      bounds.extend(roster.rivers[name.shape].bounds)
     } else {
-      stencil = roster.stencils[name.shape]
       bounds.push(name.town_bounds(roster.stencils))
-      bulks.push(Bulk { area: Int(stencil.width) * stencil.height, boxes: 1, is_river: false })
     }
 
     owners.grow_to(bounds.size, u32(index))
@@ -118,7 +127,7 @@ fn Survey.new(roster: Roster) -> Survey {
   }
 
   tree = BoxTree.new(bounds.size, row => bounds[row])
-  Survey { first_row, bounds, tree, owners, bulks, area_shift: roster.area_shift() }
+  Survey { first_row, bounds, tree, owners, is_river: roster.names.map(name => name.is_river) }
 }
 
 fn Survey.rows_of(self, roster: Roster, first: Size, end: Size) -> Rows {
@@ -127,12 +136,8 @@ fn Survey.rows_of(self, roster: Roster, first: Size, end: Size) -> Rows {
   areas = @bounds[first_row..@first_row[end]]
   @tree.search(row => @bounds[row], areas, most_boxes: @bounds.size, visit: (i, found) => {
     nearby = found else fail Unsuitable {}
-    start = rows.links.size
     @add_row(edit rows, edit rivers, roster, first_row + i, nearby)
-    is_too_long = rows.links.size > most_links_in_a_batch * usual_batch
-    if is_too_long or not @fits_a_lane(@owners[first_row + i], rows.links[start..]) {
-      fail Unsuitable {}
-    }
+    if rows.links.size > most_links_in_a_batch * usual_batch { fail Unsuitable {} }
   })
 
   rows
@@ -164,7 +169,7 @@ simd fn Survey.add_row(
     is_near = (other != name)
       & (other != last)
       & ((not entry.is_river) | (boxes.overlapping(@bounds[found]) != 0))
-    is_river = @bulks[other].is_river
+    is_river = @is_river[other]
     link = 2 * other + u32(other > name)
     (rows.links[town_end], rivers[river_end]) = (link, link)
     town_end += Int(is_near & (not is_river))
@@ -175,18 +180,4 @@ simd fn Survey.add_row(
   rows.links.truncate(town_end)
   rows.links.extend(rivers[..river_end])
   rows.ends.extend([u32(town_end), u32(rows.links.size)])
-}
-
-// Supposes that every neighbor overlaps the name as much as it can, all at once.
-inline fn Survey.fits_a_lane(self, name: Size, links: [u32]) -> Bool {
-  own = @bulks[name]
-  var area = 0, pairs = 0
-  for link in links {
-    other = @bulks[link / 2]
-    area += min(min(own.area * other.boxes, other.area * own.boxes), 1 << 31)
-    pairs += Int(own.boxes) * other.boxes
-  }
-
-  // One more worth covers the position's own penalty.
-  area < 1 << 31 and (area >> @area_shift) + (pairs + 1) * most_worth < score_limit
 }

@@ -1,5 +1,6 @@
 import ./dice { choice_bits }
 import ./features { Feature }
+import ./headroom { score_limit }
 import ./maps { random_map, side_for, town_at }
 import ./plain { collide }
 

@@ -14,7 +14,6 @@ import ./stencils { Stencil, Stencils }
 // The least worth is above any penalty, so no name is left off for its looks.
 pub const least_worth = 1000
 const worth_range = 3000
-pub const most_worth = least_worth + worth_range
 
 // A name is known by its index in `names`. That's the order in which the search visits them, and
 // most come just after a neighbor, so that what a visit needs is usually in the cache.

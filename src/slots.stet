@@ -3,6 +3,7 @@
 import ./packed { Boxes, PackedBox, lanes, nowhere }
 import ./positions { Choice }
 import ./roster { Name, Roster }
+import ./scores { box_of }
 import ./stencils { Stencil }
 
 // A town's `box` is its name's, and has no width while that's left off. A river's is around all of
@@ -13,7 +14,28 @@ pub data Slot {
   choice: Choice = 0,
 }
 
+// The slot is up to date for a name of this kind and the choice that's in it.
+pub spec fn Slot.shows(self, roster: Roster, name: Int, is_river: Bool) -> Bool {
+  entry = roster.names.get(name) else return false
+  entry.is_river == is_river
+    and @worth == entry.worth
+    and @choice <= entry.count
+    and if is_river {
+      @box
+        == if @choice == entry.count { nowhere } else { roster.rivers[entry.shape].bounds[@choice] }
+    } else if @choice == entry.count {
+      @box.left == @box.right
+    } else {
+      @box == box_of(roster, name, @choice, 0)
+    }
+}
+
 pub inline fn Slot.new(roster: Roster, name: Size, choice: Choice) -> Slot {
+  claim result.choice == choice
+  claim if choice <= roster.names[name].count {
+    result.shows(roster, name, roster.names[name].is_river)
+  }
+
   entry = roster.names[name]
   if not entry.is_river {
     return town_slot(entry, roster.stencils[entry.shape], choice)

@@ -1,34 +1,43 @@
 // The positions of one river's name, packed so that a position's boxes fill the lanes of a vector.
 
 import ./features { Side, max_coordinate, max_size }
-import ./geometry { Point, Rect, box_around }
-import ./packed { Boxes, PackedBox, lanes, nowhere, pack }
+import ./geometry { Point, Rect }
+import ./packed { Boxes, PackedBox, lanes, nowhere }
 import ./positions { Choice, Position }
 import ./rules { has_room_along, has_steps_of, is_as_long_as, is_inside }
+import ./scores { area_of }
 
 pub type PieceCount = Int where 1 <= it <= lanes
 
 // A name may lie beyond its river, but not by nearly this much.
 type Ordinate = i32 where -2 * max_coordinate <= it <= 2 * max_coordinate
+type Padding = i32 where 1 <= it <= max_size
 
 // Each position has a spine of `pieces + 1` joints, and a box that reaches `padding` beyond each
 // piece. `xs` and `ys` have one spine after another, and then `lanes` spare items, so that a whole
 // vector can be loaded from any joint.
 //
-// `height` is that of the letters, and `bounds` has a box around each position. A position's area
-// is the sum of its own boxes'.
+// `height` is that of the letters, and `bounds` has a box around each position. `total_area` is
+// the sum of the areas of all their boxes, and `largest_area` is that of the largest box.
 pub type Spines {
   pub readonly pieces: PieceCount,
   pub readonly height: Side,
-  padding: i32 where 1 <= it <= max_size,
+  padding: Padding,
   xs: List<Ordinate>,
   ys: List<Ordinate>,
   pub readonly bounds: List<PackedBox> = [],
   pub readonly total_area: Int = 0,
-  pub readonly largest_area: Int = 0,
+  pub readonly largest_area: Size = 0,
   pub penalties: List<u16> = [],
 } where xs.size == ys.size
   claim 2 * @padding >= @height
+  claim @bounds.size * (@pieces + 1) <= @xs.size
+  claim every position, bounds in @bounds {
+    every piece in 0..@pieces {
+      box = piece_box(@xs, @ys, @padding, position * (@pieces + 1) + piece)
+      bounds.rect().contains(box.rect()) and area_of(box) <= @largest_area
+    }
+  }
 
 // There's room for `capacity` positions.
 pub fn Spines.new(pieces: PieceCount, height: Side, capacity: Choice) -> Spines {
@@ -67,13 +76,24 @@ pub spec fn Spines.suit(self, step: Int, frame: Rect?) -> Bool {
 spec fn Spines.piece_suits(self, at: Int, step: Int, frame: Rect?) -> Bool {
   0 <= at < @xs.size - 1
     and is_as_long_as(@xs[at + 1] - @xs[at], @ys[at + 1] - @ys[at], step)
-    and is_inside(@box_from(at), frame)
+    and is_inside(@box_from(at).rect(), frame)
 }
 
-spec fn Spines.box_from(self, at: Int) -> Rect {
-  require 0 <= at < @xs.size - 1
+pub spec fn Spines.exact_box(self, position: Int, piece: Int) -> PackedBox {
+  @box_from(position * (@pieces + 1) + piece)
+}
 
-  box_around(Point { x: @xs[at], y: @ys[at] }, Point { x: @xs[at + 1], y: @ys[at + 1] }, @padding)
+spec fn Spines.box_from(self, at: Int) -> PackedBox { piece_box(@xs, @ys, @padding, at) }
+
+// Returns the box around the piece that starts at a joint.
+spec fn piece_box(xs: [Ordinate], ys: [Ordinate], padding: Padding, at: Int) -> PackedBox {
+  if not (0 <= at < min(xs.size, ys.size) - 1) { return nowhere }
+  PackedBox {
+    left: min(xs[at], xs[at + 1]) - padding,
+    top: min(ys[at], ys[at + 1]) - padding,
+    right: max(xs[at], xs[at + 1]) + padding,
+    bottom: max(ys[at], ys[at + 1]) + padding,
+  }
 }
 
 // Adds a position whose spine is `joints`, moved by `shift`, unless it would cross the frame.
@@ -101,18 +121,21 @@ pub fn Spines.offer(edit self, joints: [Point], shift: Point, penalty: u16, fram
     @ys[first + i] = Ordinate(joint.y + shift.y)
   }
 
-  var bounds = nowhere.rect(), area = 0
+  var bounds = nowhere, area = 0, largest: Size = @largest_area
   for piece in 0..@pieces {
-    invariant every at in first..first + piece { bounds.contains(@box_from(at)) }
+    invariant largest >= @largest_area
+    invariant every at in first..first + piece {
+      bounds.rect().contains(@box_from(at).rect()) and area_of(@box_from(at)) <= largest
+    }
 
-    box = @box(@count(), piece).rect()
-    (bounds, area) = (bounds.union(box), area + box.width() * box.height())
+    box = @box(@count(), piece)
+    (bounds, area, largest) = (bounds.union(box), area + box.area(), max(largest, box.area()))
   }
 
-  if frame is some(page) and not page.contains(bounds) { return }
-  @bounds.push(pack(bounds))
+  if frame is some(page) and not page.contains(bounds.rect()) { return }
+  @bounds.push(bounds)
   @total_area += area
-  @largest_area = max(@largest_area, area)
+  @largest_area = largest
   @penalties.push(penalty)
 }
 
@@ -133,6 +156,10 @@ pub inline fn Spines.box(self, position: Size, piece: Size) -> PackedBox {
 
 // The lanes after the last piece are `nowhere`.
 pub inline fn Spines.boxes(self, position: Size) -> Boxes {
+  claim every k in 0..lanes {
+    result.get(k) == if k < @pieces { @exact_box(position, k) } else { nowhere }
+  }
+
   at = position * (@pieces + 1)
   (xs, ys) = (@xs[at..at + lanes + 1], @ys[at..at + lanes + 1])
   pieces = i32(@pieces)

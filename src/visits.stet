@@ -22,7 +22,7 @@ pub data Setting { roster: read Roster, neighbors: read Neighbors, area_shift: L
 
 pub fn Setting.new(roster: Roster, neighbors: Neighbors) -> Setting {
   // An area has at most 31 bits here, so a longer shift would leave the same nothing.
-  Setting { roster, neighbors, area_shift: min(roster.area_shift(), 31) }
+  Setting { roster, neighbors, area_shift: min(neighbors.area_shift, 31) }
 }
 
 // A *key* has a choice's score in its high bits and the choice in its low ones, as a die does.
