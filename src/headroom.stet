@@ -3,9 +3,7 @@
 import parallel
 import ./neighbors { Neighbors }
 import ./roster { Name, Roster, Shift }
-import ./scores {
-  Scene, area_of, area_with, box_count, box_of, shared_area, stake_in, stakes_with, worth_of,
-}
+import ./scores { Scene, area_of, box_count, box_of, worth_of }
 
 // No score that's measured against a row can reach this, so a lane has bits to spare.
 pub const score_limit = 1 << 25
@@ -114,65 +112,77 @@ fn rows_fit(roster: Roster, neighbors: Neighbors, bulks: [Bulk], name: Size) -> 
   true
 }
 
-// Wherever its neighbors are, one box of a name has no more than its share of the row's headroom.
-pub proof fn box_is_bounded(
-  roster: Roster,
-  scene: Scene,
-  name: Int,
-  choice: Int,
-  piece: Int,
-  links: [u32],
-) {
-  require 0 <= name < roster.names.size
-  claim most_area(roster, name, links) >= 1 << 31
-    or scene.area(box_of(roster, name, choice, piece), roster, links)
-      <= most_area(roster, name, links)
-  claim scene.stakes(box_of(roster, name, choice, piece), roster.names[name].worth, roster, links)
-    <= worth_of(roster, name) * boxes_in(roster, links)
+// Wherever its neighbors are, a position's area fits a lane, and its score fits a key.
+pub proof fn score_is_bounded(scene: Scene, name: Size, position: Size, penalty: u16) {
+  spec roster = scene.roster
 
-  if links.size > 0 {
-    link = links[links.size - 1]
-    box_is_bounded(roster, scene, name, choice, piece, links[..links.size - 1])
-    pair_is_bounded(
-      roster,
-      name,
-      choice,
-      piece,
-      link / 2,
-      scene.slot(link).choice,
-      box_count(roster, link / 2),
-    )
+  require every_row_fits(roster, scene.neighbors)
+  require name < roster.names.size, position < roster.names[name].count
+
+  claim scene.total_area(name, position, box_count(roster, name)) < 1 << 31
+  claim scene.score(name, position, penalty) < score_limit
+
+  prove name_fits(roster, scene.neighbors, name)
+  prove fits(
+    roster,
+    name,
+    scene.neighbors.row(scene.row_of(name, position)),
+    scene.neighbors.area_shift,
+  )
+  boxes_are_bounded(scene, name, position, box_count(roster, name))
+}
+
+proof fn boxes_are_bounded(scene: Scene, name: Size, position: Size, pieces: Int) {
+  spec roster = scene.roster
+  spec links = scene.neighbors.row(scene.row_of(name, position))
+
+  require pieces >= 0, most_area(roster, name, links) < 1 << 31
+
+  claim scene.total_area(name, position, pieces) <= pieces * most_area(roster, name, links)
+  claim scene.total_stakes(name, position, pieces)
+    <= pieces * worth_of(roster, name) * boxes_in(roster, links)
+
+  if pieces > 0 {
+    boxes_are_bounded(scene, name, position, pieces - 1)
+    box_is_bounded(scene, name, position, pieces - 1, links)
+  }
+}
+
+proof fn box_is_bounded(scene: Scene, name: Int, position: Int, piece: Int, links: [u32]) {
+  spec roster = scene.roster
+  spec box = box_of(roster, name, position, piece)
+  spec worth = worth_of(roster, name)
+  claim min(scene.area(box, links), 1 << 31) <= most_area(roster, name, links)
+  claim scene.stakes(box, worth, links) <= worth * boxes_in(roster, links)
+
+  if links.last() is some(link) {
+    box_is_bounded(scene, name, position, piece, links[..links.size - 1])
+    pair_is_bounded(scene, name, position, piece, link, box_count(roster, link / 2))
   }
 }
 
 proof fn pair_is_bounded(
-  roster: Roster,
+  scene: Scene,
   name: Int,
-  choice: Int,
+  position: Int,
   piece: Int,
-  other: Int,
-  theirs: Int,
+  link: u32,
   pieces: Int,
 ) {
-  spec box = box_of(roster, name, choice, piece)
-  spec most = min(largest_box(roster, name), largest_box(roster, other))
+  spec roster = scene.roster
+  spec box = box_of(roster, name, position, piece)
+  spec most = min(largest_box(roster, name), largest_box(roster, link / 2))
 
   require pieces >= 0
 
-  claim most == 1 << 31 or area_with(box, roster, other, theirs, pieces) <= pieces * most
-  claim stakes_with(
-    box,
-    min(worth_of(roster, name), worth_of(roster, other)),
-    roster,
-    other,
-    theirs,
-    pieces,
-  ) <= pieces * worth_of(roster, name)
+  claim min(scene.area_with(box, link, pieces), 1 << 31) <= pieces * most
+  claim scene.stakes_with(box, worth_of(roster, name), link, pieces)
+    <= pieces * worth_of(roster, name)
 
   if pieces > 0 {
-    pair_is_bounded(roster, name, choice, piece, other, theirs, pieces - 1)
-    no_box_is_larger(roster, name, choice, piece)
-    no_box_is_larger(roster, other, theirs, pieces - 1)
+    pair_is_bounded(scene, name, position, piece, link, pieces - 1)
+    no_box_is_larger(roster, name, position, piece)
+    no_box_is_larger(roster, link / 2, scene.slot(link).choice, pieces - 1)
   }
 }
 

@@ -9,8 +9,9 @@ import ./dice { Dice }
 import ./itinerary { Itinerary }
 import ./positions { Choice }
 import ./schedule { Heat }
+import ./scores { Parity }
 import ./slots { Slot }
-import ./visits { Parity, Setting }
+import ./visits { Setting }
 
 // `slots` and `stale` have room for every name, but only the leg's own names and their neighbors
 // have slots in use. `earlier` and `later` are those neighbors, in the legs before and after.

@@ -5,6 +5,7 @@
 // for any number of legs or cores.
 
 import parallel
+import ./headroom { every_row_fits }
 import ./leg { Leg }
 import ./neighbor_draft { NeighborDraft }
 import ./neighbors { Neighbors }
@@ -26,6 +27,8 @@ pub fn anneal(
   seed: Int,
   leg_count: LegCount,
 ) -> NeighborDraft {
+  proved require every_row_fits(roster, neighbors)
+
   setting = Setting.new(roster, neighbors)
   bounds = even_bounds(setting, leg_count)
   var legs = parallel.filled_by(leg_count, i => Leg.new(setting, seed, bounds[i], bounds[i + 1]))

@@ -1,9 +1,87 @@
 // What a score is, in exact arithmetic and one box at a time. The claims about the vector code are
-// in these words, and none of this is ever run.
+// in these words.
 
+import ./neighbors { Neighbors }
 import ./packed { PackedBox, nowhere }
 import ./roster { Roster }
 import ./slots { Slot }
+
+pub type Parity = Int where 0 <= it <= 1
+
+// The map as a visit sees it, in a sweep of this parity.
+pub data Scene { roster: read Roster, neighbors: read Neighbors, slots: [Slot], parity: Parity }
+
+// Returns a position's score: its penalty, and the cost of its collisions with the names in its
+// row.
+pub spec fn Scene.score(self, name: Int, position: Int, penalty: u16) -> Int {
+  pieces = box_count(@roster, name)
+  penalty
+    + @total_stakes(name, position, pieces)
+    + (@total_area(name, position, pieces) >> @neighbors.area_shift)
+}
+
+// These two are the totals for the first `pieces` boxes of a position.
+pub spec fn Scene.total_area(self, name: Int, position: Int, pieces: Int) -> Int {
+  claim result >= 0
+
+  links = @neighbors.row(@row_of(name, position))
+  range_list(0, pieces).sum(piece => @area(box_of(@roster, name, position, piece), links))
+}
+
+pub spec fn Scene.total_stakes(self, name: Int, position: Int, pieces: Int) -> Int {
+  claim result >= 0
+
+  (worth, links) = (worth_of(@roster, name), @neighbors.row(@row_of(name, position)))
+  range_list(0, pieces).sum(piece => @stakes(box_of(@roster, name, position, piece), worth, links))
+}
+
+pub spec fn Scene.row_of(self, name: Int, position: Int) -> Int {
+  entry = @roster.names.get(name) else return -1
+  (@neighbors.first_row.get(name) else 0) + if entry.is_river { position } else { 0 }
+}
+
+// Returns the area that a box shares with the names that some links lead to.
+pub spec fn Scene.area(self, box: PackedBox, links: [u32]) -> Int {
+  claim result >= 0
+
+  links.sum(link => @area_with(box, link, box_count(@roster, link / 2)))
+}
+
+// Each pair of boxes that overlap has the lesser of their names' worths at stake.
+pub spec fn Scene.stakes(self, box: PackedBox, worth: u16, links: [u32]) -> Int {
+  claim result >= 0
+
+  links.sum(link => @stakes_with(box, worth, link, box_count(@roster, link / 2)))
+}
+
+// These two are for the first `pieces` boxes of one neighbor.
+pub spec fn Scene.area_with(self, box: PackedBox, link: u32, pieces: Int) -> Int {
+  claim result >= 0
+
+  range_list(0, pieces).sum(piece => shared_area(box, @box(link, piece)))
+}
+
+pub spec fn Scene.stakes_with(self, box: PackedBox, worth: u16, link: u32, pieces: Int) -> Int {
+  claim result >= 0
+
+  stake = min(worth, worth_of(@roster, link / 2))
+  range_list(0, pieces).sum(piece => stake_in(box, @box(link, piece), stake))
+}
+
+spec fn Scene.box(self, link: u32, piece: Int) -> PackedBox {
+  box_of(@roster, link / 2, @slot(link).choice, piece)
+}
+
+pub spec fn Scene.slot(self, link: u32) -> Slot { @slots.get(link ^ u32(@parity)) else Slot {} }
+
+// The links all lead to towns, or all to rivers, and their slots are up to date.
+pub spec fn Scene.shows(self, links: [u32], is_river: Bool) -> Bool {
+  every link in links { @slot(link).shows(@roster, link / 2, is_river) }
+}
+
+pub spec fn Scene.shows_row(self, row: Int) -> Bool {
+  @shows(@neighbors.towns_of(row), false) and @shows(@neighbors.rivers_of(row), true)
+}
 
 pub spec fn shared_area(a: PackedBox, b: PackedBox) -> Int {
   claim 0 <= result <= min(area_of(a), area_of(b))
@@ -39,53 +117,28 @@ pub spec fn box_of(roster: Roster, name: Int, choice: Int, piece: Int) -> Packed
   PackedBox { left, top, right: left + stencil.width, bottom: top + stencil.height }
 }
 
-pub spec fn worth_of(roster: Roster, name: Int) -> Int {
-  claim 0 <= result < 1 << 16
-
+pub spec fn worth_of(roster: Roster, name: Int) -> u16 {
   entry = roster.names.get(name) else return 0
   entry.worth
 }
 
-// The choices that a visit sees, in a sweep of this parity.
-pub spec data Scene { slots: List<Slot>, parity: u32 }
+// A position's totals grow a box at a time, up to those that its score has.
+pub proof fn totals_grow(scene: Scene, name: Size, position: Int, piece: Size) {
+  spec box = box_of(scene.roster, name, position, piece)
+  spec links = scene.neighbors.row(scene.row_of(name, position))
+  spec pieces = box_count(scene.roster, name)
 
-pub spec fn Scene.slot(self, link: u32) -> Slot { @slots.get(link ^ @parity) else Slot {} }
+  require piece < pieces
 
-// Returns the area that a box shares with the first `pieces` boxes of a name.
-pub spec fn area_with(box: PackedBox, roster: Roster, name: Int, choice: Int, pieces: Int) -> Int {
-  claim result >= 0
-
-  range_list(0, pieces).sum(piece => shared_area(box, box_of(roster, name, choice, piece)))
+  claim scene.total_area(name, position, piece) + scene.area(box, links)
+    == scene.total_area(name, position, piece + 1)
+    <= scene.total_area(name, position, pieces)
+  claim scene.total_stakes(name, position, piece)
+      + scene.stakes(box, worth_of(scene.roster, name), links)
+    == scene.total_stakes(name, position, piece + 1)
+    <= scene.total_stakes(name, position, pieces)
 }
 
-pub spec fn stakes_with(
-  box: PackedBox,
-  stake: Int,
-  roster: Roster,
-  name: Int,
-  choice: Int,
-  pieces: Int,
-) -> Int {
-  claim if stake >= 0 { result >= 0 }
-
-  range_list(0, pieces).sum(piece => stake_in(box, box_of(roster, name, choice, piece), stake))
-}
-
-// Returns the area that a box shares with the names that some links lead to.
-pub spec fn Scene.area(self, box: PackedBox, roster: Roster, links: [u32]) -> Int {
-  claim result >= 0
-
-  links.sum(
-    link => area_with(box, roster, link / 2, @slot(link).choice, box_count(roster, link / 2))
-  )
-}
-
-// Each pair of boxes that overlap has the lesser of their names' worths at stake.
-pub spec fn Scene.stakes(self, box: PackedBox, worth: u16, roster: Roster, links: [u32]) -> Int {
-  claim result >= 0
-
-  links.sum(link => {
-    stake = min(worth, worth_of(roster, link / 2))
-    stakes_with(box, stake, roster, link / 2, @slot(link).choice, box_count(roster, link / 2))
-  })
+pub proof fn nowhere_meets_nothing(scene: Scene, worth: u16, links: [u32]) {
+  claim scene.area(nowhere, links) == 0 and scene.stakes(nowhere, worth, links) == 0
 }

@@ -1,7 +1,7 @@
 // Measures how sixteen boxes overlap another, all at once.
 
 import ./packed { Boxes, Lane, PackedBox, lanes }
-import ./scores { shared_area, stake_in }
+import ./scores { Scene, box_count, shared_area, stake_in }
 
 // Totals for each lane, as in an `Overlap`.
 pub data Tally { areas: [i32; lanes] = [0; lanes], stakes: [i32; lanes] = [0; lanes] }
@@ -29,6 +29,89 @@ pub inline fn Tally.add(edit self, boxes: Boxes, other: PackedBox, stake: u16) {
     overlaps = (left < right) & (top < bottom)
     @areas[k] = if overlaps { @areas[k] +% (right -% left) *% (bottom -% top) } else { @areas[k] }
     @stakes[k] = if overlaps { @stakes[k] +% i32(stake) } else { @stakes[k] }
+  }
+}
+
+// Measures sixteen boxes of a name of this worth against every box of the neighbors in a row.
+pub inline fn Tally.of_row(scene: Scene, boxes: Boxes, worth: u16, row: Size) -> Tally {
+  claim if scene.shows_row(row) {
+    result.has_links(Tally {}, scene, boxes, worth, scene.neighbors.row(row))
+  }
+
+  var tally = Tally {}
+  tally.add_towns(scene, boxes, worth, scene.neighbors.towns(row))
+  tally.add_rivers(scene, boxes, worth, scene.neighbors.rivers(row))
+  prove scene.neighbors.row(row) == scene.neighbors.towns_of(row) + scene.neighbors.rivers_of(row)
+  tally
+}
+
+pub inline fn Tally.add_towns(edit self, scene: Scene, boxes: Boxes, worth: u16, links: [u32]) {
+  claim if scene.shows(links, false) { @has_links(old self, scene, boxes, worth, links) }
+
+  for done, link in links {
+    invariant if scene.shows(links, false) {
+      @has_links(old self, scene, boxes, worth, links[..done])
+    }
+
+    town = scene.slots[link ^ u32(scene.parity)]
+    @add(boxes, town.box, min(worth, town.worth))
+  }
+}
+
+pub inline fn Tally.add_rivers(edit self, scene: Scene, boxes: Boxes, worth: u16, links: [u32]) {
+  claim if scene.shows(links, true) { @has_links(old self, scene, boxes, worth, links) }
+
+  for done, link in links {
+    invariant if scene.shows(links, true) {
+      @has_links(old self, scene, boxes, worth, links[..done])
+    }
+
+    @add_river(scene, boxes, worth, link)
+  }
+}
+
+inline fn Tally.add_river(edit self, scene: Scene, boxes: Boxes, worth: u16, link: u32) {
+  spec is_shown = scene.slot(link).shows(scene.roster, link / 2, true)
+  claim if is_shown {
+    @has_pieces(old self, scene, boxes, worth, link, box_count(scene.roster, link / 2))
+  }
+
+  river = scene.slots[link ^ u32(scene.parity)]
+  if boxes.overlapping(river.box) == 0 { return }
+  spines = scene.roster.rivers[scene.roster.names[link / 2].shape]
+  for piece in 0..spines.pieces {
+    invariant if is_shown { @has_pieces(old self, scene, boxes, worth, link, piece) }
+
+    @add(boxes, spines.box(river.choice, piece), min(worth, river.worth))
+  }
+}
+
+spec fn Tally.has_links(
+  self,
+  before: Tally,
+  scene: Scene,
+  boxes: Boxes,
+  worth: u16,
+  links: [u32],
+) -> Bool {
+  every k in 0..lanes {
+    box = boxes.get(k)
+    @has_gained(before, k, scene.area(box, links), scene.stakes(box, worth, links))
+  }
+}
+
+spec fn Tally.has_pieces(
+  self,
+  before: Tally,
+  scene: Scene,
+  boxes: Boxes,
+  worth: u16,
+  link: u32,
+  pieces: Int,
+) -> Bool {
+  every k in 0..lanes {
+    area = scene.area_with(boxes.get(k), link, pieces)
+    @has_gained(before, k, area, scene.stakes_with(boxes.get(k), worth, link, pieces))
   }
 }
 

@@ -6,28 +6,30 @@
 
 import ./crossings { Crossings }
 import ./dice { Roll, choice_bits }
+import ./headroom { every_row_fits }
 import ./itinerary { Stop }
 import ./neighbors { Neighbors }
-import ./packed { Boxes, lanes }
+import ./packed { lanes }
 import ./positions { Choice }
-import ./roster { Name, Roster }
+import ./roster { Roster }
+import ./scores { Parity, Scene }
+import ./scoring { Keys, is_ready, score_river, score_town }
 import ./slots { Slot, town_slot }
 import ./tallies { Tally }
 
-pub type Parity = Int where 0 <= it <= 1
-type LaneShift = Int where 0 <= it < 32
-
 // What every visit reads, and none changes.
-pub data Setting { roster: read Roster, neighbors: read Neighbors, area_shift: LaneShift }
+pub type Setting { pub readonly roster: read Roster, pub readonly neighbors: read Neighbors }
+  claim every_row_fits(@roster, @neighbors)
 
 pub fn Setting.new(roster: Roster, neighbors: Neighbors) -> Setting {
-  // An area has at most 31 bits here, so a longer shift would leave the same nothing.
-  Setting { roster, neighbors, area_shift: min(neighbors.area_shift, 31) }
+  proved require every_row_fits(roster, neighbors)
+
+  Setting { roster, neighbors }
 }
 
-// A *key* has a choice's score in its high bits and the choice in its low ones, as a die does.
-// These are a town's, by choice.
-type Keys = [i32; 2 * lanes]
+inline fn Setting.scene(self, slots: [Slot], parity: Parity) -> Scene {
+  Scene { roster: @roster, neighbors: @neighbors, slots, parity }
+}
 
 const choice_mask = (1 << choice_bits) - 1
 
@@ -49,17 +51,9 @@ pub simd fn Setting.visit_run(
   for i in 0..=run.size {
     if i < run.size {
       stop = run[i]
-      boxes = stencils[stop.name.shape].boxes_at(stop.name.x, stop.name.y)
-      var tally = copy crossings.tallies[crossings.entry_of[stop.index - first]]
-      add_towns(
-        edit tally,
-        boxes,
-        stop.name.worth,
-        links[stop.first_link..stop.end_link],
-        slots,
-        parity,
-      )
-      set_keys(edit keys[i % 2], stop.name, tally, @area_shift)
+      rivers = crossings.tallies[crossings.entry_of[stop.index - first]]
+      towns = links[stop.first_link..stop.end_link]
+      score_town(edit keys[i % 2], @scene(slots, parity), stop.index, stop.name, rivers, towns)
     }
 
     if i > 0 {
@@ -79,65 +73,16 @@ pub inline fn Setting.visit_town(
   parity: Parity,
   roll: Roll,
 ) -> Choice {
-  town = @roster.names[name]
+  (scene, town, row) = (@scene(slots, parity), @roster.names[name], @neighbors.first_row[name])
   boxes = @roster.stencils[town.shape].boxes_at(town.x, town.y)
-  var keys = [i32(0); 2 * lanes]
-  set_keys(
-    edit keys,
-    town,
-    @measure(boxes, town.worth, @neighbors.first_row[name], slots, parity),
-    @area_shift,
-  )
+  towns = @neighbors.towns(row)
+  var keys = [i32(0); 2 * lanes], rivers = Tally {}
+  rivers.add_rivers(scene, boxes, town.worth, @neighbors.rivers(row))
+
+  // Slots that are up to date are all that it takes for the keys to be exact.
+  prove if not town.is_river and scene.shows_row(row) { is_ready(scene, name, town, rivers, towns) }
+  score_town(edit keys, scene, name, town, rivers, towns)
   try_keys(keys, slots[2 * name + 1 - parity].choice, roll)
-}
-
-// Measures sixteen boxes against every box of the neighbors in a row.
-inline fn Setting.measure(
-  self,
-  boxes: Boxes,
-  worth: u16,
-  row: Size,
-  slots: [Slot],
-  parity: Parity,
-) -> Tally {
-  var tally = Tally {}
-  add_towns(edit tally, boxes, worth, @neighbors.towns(row), slots, parity)
-  for link in @neighbors.rivers(row) {
-    river = slots[link ^ u32(parity)]
-    river.each_piece_near(
-      boxes,
-      @roster,
-      link / 2,
-      box => tally.add(boxes, box, min(worth, river.worth)),
-    )
-  }
-
-  tally
-}
-
-inline fn add_towns(
-  edit tally: Tally,
-  boxes: Boxes,
-  worth: u16,
-  links: [u32],
-  slots: [Slot],
-  parity: Parity,
-) {
-  for link in links {
-    town = slots[link ^ u32(parity)]
-    tally.add(boxes, town.box, min(worth, town.worth))
-  }
-}
-
-// Scores every choice of a town's name, which takes no longer than scoring one would. The keys
-// don't wrap, since scores stay below `score_limit`.
-inline fn set_keys(edit keys: Keys, town: Name, tally: Tally, area_shift: LaneShift) {
-  for k in 0..lanes {
-    score = i32(town.penalties[k]) +% tally.stakes[k] +% (tally.areas[k] >> area_shift)
-    keys[k] = (score <<% choice_bits) | i32(k)
-  }
-
-  keys[town.count] = (i32(town.worth) << choice_bits) | i32(town.count)
 }
 
 // Runs a town's trials, and returns the choice that they end with.
@@ -160,13 +105,13 @@ pub simd fn Setting.visit_river(
   parity: Parity,
   roll: Roll,
 ) -> Choice {
-  river = @roster.names[name]
+  (scene, river) = (@scene(slots, parity), @roster.names[name])
   spines = @roster.rivers[river.shape]
   var choice = Int(slots[2 * name + 1 - parity].choice)
   var score = if choice == river.count {
     Int(river.worth)
   } else {
-    @score_river(name, choice, slots, parity)
+    score_river(scene, name, choice)
   }
 
   for die in roll {
@@ -174,34 +119,10 @@ pub simd fn Setting.visit_river(
     if trial == river.count {
       if river.worth <= limit { (choice, score) = (trial, river.worth) }
     } else if spines.penalties[trial] <= limit {
-      trial_score = @score_river(name, trial, slots, parity)
+      trial_score = score_river(scene, name, trial)
       if trial_score <= limit { (choice, score) = (trial, trial_score) }
     }
   }
 
   Choice(choice)
-}
-
-inline fn Setting.score_river(
-  self,
-  name: Size,
-  position: Size,
-  slots: [Slot],
-  parity: Parity,
-) -> Int {
-  river = @roster.names[name]
-  spines = @roster.rivers[river.shape]
-  tally = @measure(
-    spines.boxes(position),
-    river.worth,
-    @neighbors.first_row[name] + position,
-    slots,
-    parity,
-  )
-  var area: i32 = 0, stakes: i32 = 0
-  for k in 0..lanes {
-    (area, stakes) = (area +% tally.areas[k], stakes +% tally.stakes[k])
-  }
-
-  Int(spines.penalties[position]) + stakes + (area >> @area_shift)
 }
