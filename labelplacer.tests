@@ -1,4 +1,4 @@
-import ./src/maps { random_map, side_for, town_at }
+import ./src/maps { magnified, random_map, side_for, town_at }
 import ./src/plain_rules { expect_best_positions, expect_rules }
 import ./src/plain_search { grid_place, plain_place }
 
@@ -108,19 +108,6 @@ test "a map in any units gets the plain search's layout" (seed: Int, bits: u8) {
   features =
     random_map(seed, count: 12, side: 100).map(feature => magnified(feature, 1 << (bits % 14)))
   expect place(features, Options { seed, trials_per_name: 40 }) == plain_place(features, seed, 40)
-}
-
-fn magnified(feature: Feature, zoom: Int) -> Feature {
-  shape: Shape = match feature.shape {
-    :town(town) => :town(Town {
-      center: Point { x: town.center.x * zoom, y: town.center.y * zoom },
-      radius: zoom,
-    })
-    :river(river) =>
-      :river(River { course: river.course.map(it => Point { x: it.x * zoom, y: it.y * zoom }) })
-  }
-
-  Feature { ..feature, shape, width: feature.width * zoom, height: feature.height * zoom }
 }
 
 test "the seed decides the map" {

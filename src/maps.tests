@@ -47,3 +47,16 @@ fn random_river(edit rng: random.Rng, source: Point) -> River {
 
   River { course, half_width: rng.below(3) }
 }
+
+pub fn magnified(feature: Feature, zoom: Int) -> Feature {
+  shape: Shape = match feature.shape {
+    :town(town) => :town(Town {
+      center: Point { x: town.center.x * zoom, y: town.center.y * zoom },
+      radius: zoom,
+    })
+    :river(river) =>
+      :river(River { course: river.course.map(it => Point { x: it.x * zoom, y: it.y * zoom }) })
+  }
+
+  Feature { ..feature, shape, width: feature.width * zoom, height: feature.height * zoom }
+}

@@ -62,7 +62,7 @@ pub fn collide(mine: [Rect], theirs: [Rect]) -> Bool {
   mine.any(a => theirs.any(b => shared_area(a, b) > 0))
 }
 
-fn shared_area(a: Rect, b: Rect) -> Int {
+pub fn shared_area(a: Rect, b: Rect) -> Int {
   width = min(a.right, b.right) - max(a.left, b.left)
   height = min(a.bottom, b.bottom) - max(a.top, b.top)
   if width > 0 and height > 0 { width * height } else { 0 }
