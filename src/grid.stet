@@ -166,31 +166,40 @@ inline fn Cell.store(edit self, slot: u32, box: PackedBox, entry: u32) {
 // The hot loop. Two boxes can meet in several cells, so a pair only counts in the cell that has the
 // top left corner of what they share.
 //
-// The wrapping operators spare each lane a guard. A width is only used when it's positive, and then
-// it fits a u32. The totals would need millions of the largest boxes in one pile to overflow, and
-// the search never makes a pile.
+// The wrapping operators spare each lane a guard. The totals are exact unless they outgrow 64 bits.
+// That would need millions of the largest boxes in one pile, and the search never makes a pile.
 simd fn measure(entries: [Entry], cells: [Cell]) -> Overlap {
+  claim is_exact(result.area, range_list(0, lanes).sum(k => lane_total(entries, cells, k, :area)))
+  claim is_exact(
+    result.stakes,
+    range_list(0, lanes).sum(k => lane_total(entries, cells, k, :stakes)),
+  )
+
   var areas = [u64(0); lanes], stakes = [u64(0); lanes]
-  for entry in entries {
+  for done, entry in entries {
+    invariant every k in 0..lanes {
+      is_exact(areas[k], lane_total(entries[..done], cells, k, :area))
+        and is_exact(stakes[k], lane_total(entries[..done], cells, k, :stakes))
+    }
+
     box = entry.box
     cell = cells[entry.cell]
-    for block in cell.blocks[..(Int(cell.size) + lanes - 1) / lanes] {
-      var widths = [u32(0); lanes], heights = [u32(0); lanes], worths = [u32(0); lanes]
-      for k in 0..lanes {
-        left = max(box.left, block.left[k])
-        top = max(box.top, block.top[k])
-        right = min(box.right, block.right[k])
-        bottom = min(box.bottom, block.bottom[k])
-        counts = (left < right)
-          & (top < bottom)
-          & (left >= cell.left)
-          & (top >= cell.top)
-          & (block.label[k] != box.label)
-        widths[k] = if counts { u32.wrap(right -% left) } else { 0 }
-        heights[k] = u32.wrap(bottom -% top)
-        worths[k] = if counts { min(box.worth, block.worth[k]) } else { 0 }
+    blocks = cell.blocks[..(Int(cell.size) + lanes - 1) / lanes]
+    for at, block in blocks {
+      invariant every k in 0..lanes {
+        is_exact(
+          areas[k],
+          lane_total(entries[..done], cells, k, :area)
+            + cell_total(box, cell, blocks[..at], k, :area),
+        )
+          and is_exact(
+            stakes[k],
+            lane_total(entries[..done], cells, k, :stakes)
+              + cell_total(box, cell, blocks[..at], k, :stakes),
+          )
       }
 
+      (widths, heights, worths) = block.meet(box, cell)
       for k in 0..lanes {
         areas[k] = areas[k] +% u64(widths[k]) * u64(heights[k])
         stakes[k] = stakes[k] +% u64(worths[k])
@@ -200,9 +209,88 @@ simd fn measure(entries: [Entry], cells: [Cell]) -> Overlap {
 
   var area: u64 = 0, stake: u64 = 0
   for k in 0..lanes {
+    invariant is_exact(area, range_list(0, k).sum(lane => lane_total(entries, cells, lane, :area)))
+    invariant is_exact(
+      stake,
+      range_list(0, k).sum(lane => lane_total(entries, cells, lane, :stakes)),
+    )
+
     area = area +% areas[k]
     stake = stake +% stakes[k]
   }
 
   Overlap { area: Int(area), stakes: Int(stake) }
+}
+
+type Lanes = [u32; lanes]
+
+// Returns the width and height that a box shares with each of a block's, and what's at stake.
+inline fn Block.meet(self, box: PackedBox, cell: Cell) -> (Lanes, Lanes, Lanes) {
+  claim every k in 0..lanes {
+    result.0[k] * result.1[k] == pair_total(box, cell, self, k, :area)
+      and result.2[k] == pair_total(box, cell, self, k, :stakes)
+  }
+
+  var widths = [u32(0); lanes], heights = [u32(0); lanes], worths = [u32(0); lanes]
+  for k in 0..lanes {
+    left = max(box.left, @left[k])
+    top = max(box.top, @top[k])
+    right = min(box.right, @right[k])
+    bottom = min(box.bottom, @bottom[k])
+    counts = (left < right)
+      & (top < bottom)
+      & (left >= cell.left)
+      & (top >= cell.top)
+      & (@label[k] != box.label)
+    widths[k] = if counts { u32.wrap(right -% left) } else { 0 }
+    heights[k] = u32.wrap(bottom -% top)
+    worths[k] = if counts { min(box.worth, @worth[k]) } else { 0 }
+  }
+
+  (widths, heights, worths)
+}
+
+spec type Quantity = area | stakes
+
+spec fn is_exact(found: Int, total: Int) -> Bool { total >= 1 << 64 or found == total }
+
+spec fn lane_total(entries: [Entry], cells: [Cell], lane: Int, quantity: Quantity) -> Int {
+  claim result >= 0
+
+  entries.sum(entry => entry_total(entry, cells, lane, quantity))
+}
+
+spec fn entry_total(entry: Entry, cells: [Cell], lane: Int, quantity: Quantity) -> Int {
+  claim result >= 0
+
+  cell = cells.get(entry.cell) else return 0
+  used = min((cell.size + lanes - 1) / lanes, cell.blocks.size)
+  cell_total(entry.box, cell, cell.blocks[..used], lane, quantity)
+}
+
+spec fn cell_total(
+  box: PackedBox,
+  cell: Cell,
+  blocks: [Block],
+  lane: Int,
+  quantity: Quantity,
+) -> Int {
+  claim result >= 0
+
+  blocks.sum(block => pair_total(box, cell, block, lane, quantity))
+}
+
+// One box against one other, in exact arithmetic.
+spec fn pair_total(box: PackedBox, cell: Cell, block: Block, lane: Int, quantity: Quantity) -> Int {
+  claim result >= 0
+
+  if not (0 <= lane < lanes) or block.label[lane] == box.label { return 0 }
+  (left, top) = (max(box.left, block.left[lane]), max(box.top, block.top[lane]))
+  width = min(box.right, block.right[lane]) - left
+  height = min(box.bottom, block.bottom[lane]) - top
+  if width <= 0 or height <= 0 or left < cell.left or top < cell.top { return 0 }
+  match quantity {
+    :area => width * height
+    :stakes => min(box.worth, block.worth[lane])
+  }
 }
