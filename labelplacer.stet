@@ -45,8 +45,10 @@ pub data Options {
 }
 
 // Finds a place for as many names as it can, and reports the rest. It fails only if a number is out
-// of range, and never because the map is crowded.
-pub fn place(features: [Feature], options: Options = Options {}) -> Layout fails InvalidFeature {
+// of range, and never because the map is crowded. It can reach no clock and no randomness but its
+// seed.
+pub fn place(features: [Feature], options: Options = Options {}) -> Layout fails InvalidFeature
+    uses nothing {
   claim succeeds == every feature in features { rules.is_within_limits(feature) }
   claim if fails InvalidFeature { feature, .. } {
     0 <= feature < features.size and not rules.is_within_limits(features[feature])

@@ -11,7 +11,7 @@ pub data Label { feature: Size, position: Position }
 // `choices` has the choice of each name in the roster. One that isn't a position leaves the name
 // off.
 pub fn assemble(feature_count: Size, roster: Roster, choices: [Choice]) -> Layout {
-  claim result.accounts_for(feature_count)
+  claim result.accounts_for(feature_count) and result.is_in_order()
   claim every label in result.labels {
     label.feature < min(feature_count, roster.name_of.size)
       and roster.offers(roster.name_of[label.feature], label.position)
@@ -39,6 +39,11 @@ pub fn assemble(feature_count: Size, roster: Roster, choices: [Choice]) -> Layou
 pub spec fn Layout.accounts_for(self, feature_count: Int) -> Bool {
   @labels.size + @left_off.size == feature_count
     and every feature in 0..feature_count { mentions(@labels, @left_off, feature) == 1 }
+}
+
+pub spec fn Layout.is_in_order(self) -> Bool {
+  (every i in 1..@labels.size { @labels[i - 1].feature <= @labels[i].feature })
+    and every i in 1..@left_off.size { @left_off[i - 1] <= @left_off[i] }
 }
 
 pub spec fn mentions(labels: [Label], left_off: [Size], feature: Int) -> Int {

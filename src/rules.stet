@@ -6,10 +6,11 @@ import ./layout { Label, Layout }
 import ./positions { Position }
 import ./proposals { proposals }
 
-// Rules 1 to 4.
+// Rules 1 to 4, and the order of the lists.
 pub spec fn keeps_the_rules(layout: Layout, features: [Feature], frame: Rect?) -> Bool {
   are_apart(layout.labels)
     and layout.accounts_for(features.size)
+    and layout.is_in_order()
     and is_fair(layout, features, frame)
     and every label in layout.labels {
       label.feature < features.size and suits(label.position, features[label.feature], frame)
