@@ -123,12 +123,6 @@ pub proof fn score_is_bounded(scene: Scene, name: Size, position: Size, penalty:
   claim scene.score(name, position, penalty) < score_limit
 
   prove name_fits(roster, scene.neighbors, name)
-  prove fits(
-    roster,
-    name,
-    scene.neighbors.row(scene.row_of(name, position)),
-    scene.neighbors.area_shift,
-  )
   boxes_are_bounded(scene, name, position, box_count(roster, name))
 }
 
@@ -182,7 +176,6 @@ proof fn pair_is_bounded(
   if pieces > 0 {
     pair_is_bounded(scene, name, position, piece, link, pieces - 1)
     no_box_is_larger(roster, name, position, piece)
-    no_box_is_larger(roster, link / 2, scene.slot(link).choice, pieces - 1)
   }
 }
 

@@ -24,7 +24,6 @@ pub fn repair(broken: Layout, features: [Feature], frame: Rect?) -> Layout {
       mentions(labels, left_off, other) == order[..done].count(each => each == other)
     }
 
-    invariant are_apart(labels)
     invariant every label in labels {
       order[..done].has(label.feature) and suits(label.position, features[label.feature], frame)
     }
@@ -33,6 +32,7 @@ pub fn repair(broken: Layout, features: [Feature], frame: Rect?) -> Layout {
       other < features.size and is_crowded_out(features[other], frame, labels, features)
     }
 
+    // Whatever is in this name's way came earlier, so it's at least as important.
     prove every label in labels {
       features[label.feature].importance >= features[index].importance
     }

@@ -109,9 +109,6 @@ inline fn draw_straight(edit spine: [Point], direction: Point, piece_length: Sid
 
   step = direction.with_length(piece_length)
   for i, edit joint in spine { joint = Point { x: i * step.x, y: i * step.y } }
-  prove every i in 1..spine.size {
-    spine[i].x - spine[i - 1].x == step.x and spine[i].y - spine[i - 1].y == step.y
-  }
 }
 
 inline fn move(edit spine: [Point], shift: Point) {

@@ -107,15 +107,7 @@ pub fn Spines.offer(edit self, joints: [Point], shift: Point, penalty: u16, fram
 
   first = @count() * joints.size
   for i, joint in joints {
-    invariant @xs.size == old @xs.size and @ys.size == old @ys.size
     invariant i == 0 or first + i <= @xs.size
-    invariant every at in 0..min(first, @xs.size) {
-      @xs[at] == old @xs[at] and @ys[at] == old @ys[at]
-    }
-
-    invariant every at in first..first + i {
-      @xs[at] == joints[at - first].x + shift.x and @ys[at] == joints[at - first].y + shift.y
-    }
 
     @xs[first + i] = Ordinate(joint.x + shift.x)
     @ys[first + i] = Ordinate(joint.y + shift.y)

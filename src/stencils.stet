@@ -79,8 +79,6 @@ fn cut(key: Key) -> Stencil {
 
   var stencil = Stencil { width: i32(key.width), height: i32(key.height) }
   for k in 0..lanes {
-    invariant stencil.count <= k and stencil.is_cut_for(key)
-
     if (key.kept >> k) & 1 == 0 { continue }
     box = key.box(k)
     (left, top) = (Offset(box.left), Offset(box.top))

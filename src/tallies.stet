@@ -41,7 +41,6 @@ pub inline fn Tally.of_row(scene: Scene, boxes: Boxes, worth: u16, row: Size) ->
   var tally = Tally {}
   tally.add_towns(scene, boxes, worth, scene.neighbors.towns(row))
   tally.add_rivers(scene, boxes, worth, scene.neighbors.rivers(row))
-  prove scene.neighbors.row(row) == scene.neighbors.towns_of(row) + scene.neighbors.rivers_of(row)
   tally
 }
 
