@@ -33,12 +33,11 @@ fn has_no_unfair_gap(layout: Layout, features: [Feature], frame: Rect?) -> Bool 
   if layout.left_off.is_empty() { return true }
   bounds = layout.labels.map(label => bounds_of(label.position))
   tree = BoxTree.new(bounds.size, index => bounds[index])
-  parallel
-    .map(
-      layout.left_off,
-      index => has_no_place(features[index], frame, layout.labels, features, tree),
-    )
-    .all(is_right => is_right)
+  verdicts = parallel.map(layout.left_off, index => {
+    has_no_place(features[index], frame, layout.labels, features, tree)
+  })
+
+  verdicts.all(is_right => is_right)
 }
 
 fn has_no_place(
