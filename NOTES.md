@@ -3,6 +3,7 @@
 ## Open questions about the spec
 - **How strictly do the less important names give way?** The spec doesn't say whether one name outranks two that are each a little less important. Here it does: see rule 3.
 - **May a name cover a town's dot or cross a river?** The spec only forbids one label over another. Here a name avoids both where it can, but is printed over them sooner than left off.
+- **What if the search has a bug?** The spec doesn't say. Here a layout that breaks rule 1 or 3 is repaired, and the caller isn't told, since a map that keeps the rules seemed more use than a panic. It may look worse and take longer.
 - **Which side of a score has to be in the vector?** The spec measures one candidate against many neighboring boxes at once, and the grid does just that. Most maps now turn it around, and measure each neighboring box against all sixteen of a town's candidates, or all the boxes of a river's. The areas are the same.
 
 ## Rules that must always hold
@@ -19,6 +20,6 @@
 - A river is named once, however long it is. Up to 24 places along it are tried, on both banks.
 - With a frame, a river is named on its longest part that's in view. A name is left off, whatever its importance, if its feature is outside the frame or none of its positions fits inside.
 - Without a frame, a name that has no rival is always placed.
-- In a finished layout, no name has a better-looking position free.
+- In a finished layout, no name has a better-looking position free. A repair doesn't promise that.
 - The dots of towns whose names were left off still count as things to avoid.
 - Both of a layout's lists are in the order of the features. Reordering the features can change the map.

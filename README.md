@@ -52,7 +52,7 @@ This labels a made-up country of 400 names with seed 1, and logs those that were
     tmp/demo 400 1 > tmp/map.svg
 
 ## How it works
-A layout's score adds up a penalty for each position's looks, a price for each name that's left off, and a cost for each collision, which grows with its area. Annealing lowers that score, in sweeps that give each name eight trial moves. Settling (src/settling.stet) then removes any overlap that's left, and lets more important names push out less important ones.
+A layout's score adds up a penalty for each position's looks, a price for each name that's left off, and a cost for each collision, which grows with its area. Annealing lowers that score, in sweeps that give each name eight trial moves. Settling (src/settling.stet) then removes any overlap that's left, and lets more important names push out less important ones. Last, an audit checks the layout (src/audit.stet).
 
 There are two searches, which make exactly the same choices:
 - **Most maps** list each name's neighbors once (src/neighbors.stet). Vector instructions then measure a neighbor's box against sixteen boxes at once, which scores all of a town's positions (src/visits.stet). Up to four cores each sweep a part of the map, and redo the few visits that guessed wrong about another part (src/relay.stet).
@@ -70,14 +70,28 @@ These are from a shared Xeon with four cores, where times vary by a third. The n
 The first map leaves off 360 names, against 693 with no annealing. On the grid, 5,000 names take about 0.2 s. The grid suits labels of broadly similar sizes, and can take several seconds if one of them is hundreds of times as large as the map.
 
 ## What's proved, and what's tested
-**Proved:** in any layout that `place` returns, each feature is either placed once or reported once as left off, and nothing else is in either list.
+### Proved of every layout that `place` returns
+src/rules.stet spells these out.
+- No box of one label overlaps a box of another.
+- Each feature is either placed once or reported once as left off. Nothing else is in either list, and both are in the order of the features.
+- A name is left off only if every position proposed for it is taken by a name that's at least as important. Without a frame, every name has a position proposed. A town whose center is in the frame has each of its sixteen that fits. Which sixteen those are, and which places along a river are proposed, is only tested.
+- No label's box crosses the frame.
+- A town's name has a box of just the size that it asked for. It's clear of the dot, and along each axis it's no farther from it than a sixth of the name's height, rounded up.
+- A river's name has a spine at least as long as the name is wide, and boxes that reach half its height beyond that spine. That the spine is beside its river is only tested.
 
-**Checked on every call:** no box of one label overlaps a box of another. The check is proved to miss no overlap, and `place` panics if it finds one. That the search always passes it is only tested.
+It's also proved that `place` fails only if a feature is out of range, that it then names such a feature, and that it returns no layout for such a map.
 
-**Only tested:**
-- A name is left off only if every position proposed for it is taken by a name that's at least as important.
-- Each name has the room that it asked for, beside its own feature and inside the frame.
-- Both searches end in the very layout of a plain version, which tries one move at a time and checks one box at a time (src/plain*.tests). The grid's scores, the penalties and the draft before settling are compared too.
+**The search isn't proved to keep names apart or to respect importance.** The audit checks those two rules on every call, and is proved to miss no breach. If it ever finds one, a repair that's proved to keep all the rules places the names again, and leaves each where it was if it can (src/repair.stet). The repair's time grows with the square of the number of names. That it's never needed is only tested.
+
+### Proved of the scores
+- The lists of neighbors are used only if no score can outgrow its lane, wherever the names are put (src/headroom.stet).
+- The vector code then gives each position exactly the score that adding up one box at a time does (src/scoring.stet, against src/scores.stet). That's the score against the listed neighbors, and it assumes that a visit is given its own name's lists, and is shown where those neighbors and the rivers' names are at the moment. That the lists miss no neighbor, and that the search keeps all this up to date, is only tested.
+- The grid's vector code adds up exactly the boxes in its cells, as long as the totals fit 64 bits. That the cells hold the right boxes is only tested.
+
+### Only tested
+- Both searches end in the very layout of a plain version, which tries one move at a time (src/plain*.tests). It has its own code for the positions, a river's course and the frame, and shares a few operations on points and boxes. On small maps it checks one box at a time, and on large ones it uses the grid. Drawn maps have up to 900 names, and fixed ones lie on both sides of each size where the work is divided, up to 4,097.
+- The penalties, the rivers' tallies and the draft before settling are compared too.
+- No name has a better-looking position free, and a name whose feature is outside the frame is left off.
 - Builds with real vector instructions, on one core or several, give the layouts that were recorded from the plain search (test/).
-- A seed repeats its map.
-- `place` ends, refuses only invalid features, and doesn't overflow within the limits. Outside the vector code, an overflow would panic.
+- A seed repeats its map. The compiler does check that `place` uses no clock or other outside input.
+- `place` ends, and doesn't panic on valid features. The proofs above are about calls that return. About 400 guards aren't proved, mostly on indexes and arithmetic, and one that failed would panic.
