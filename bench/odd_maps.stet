@@ -28,6 +28,17 @@ const giants: List<(Int, Int)> = [
 // A dot this large has positions that reach into its square, but miss the dot itself.
 const radius = 10
 
+pub fn Recipe.every_kind() -> List<Recipe> {
+  var recipes = List<Recipe>()
+  for has_giants in [false, true] {
+    for rivers in Rivers.all {
+      for spread in Spread.all { recipes.push(Recipe { spread, rivers, has_giants }) }
+    }
+  }
+
+  recipes
+}
+
 pub fn Recipe.features(self, count: Size) -> List<Feature> {
   var rng = random.new(1)
   List.filled_by(count, index => {

@@ -3,7 +3,8 @@
 import labelplacer { Feature, Options, Point, Town }
 import ./odd_maps { Recipe }
 
-const recipes: List<Recipe> = [
+// These are timed unless the program is given `--all`.
+const samples: List<Recipe> = [
   Recipe { rivers: :long },
   Recipe { spread: :column },
   Recipe { spread: :pile },
@@ -17,6 +18,7 @@ const most_times_as_long = 6
 const attempts = 3
 
 fn main() -> u8 {
+  recipes = if Env.args().any(arg => arg == "--all") { Recipe.every_kind() } else { samples }
   slow = recipes.first_where(recipe => not is_quick(recipe)) else return 0
   Log.line("too slow: {slow}")
   1
