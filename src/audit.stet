@@ -50,13 +50,13 @@ fn has_no_place(
   proved require is_within_limits(feature)
   claim if result { is_crowded_out(feature, frame, labels, features) }
 
-  positions = proposals(feature, frame)
-  var area = nowhere
-  for position in positions { area = area.union(bounds_of(position)) }
-
-  rivals = tree.all_in(area)
-    .filter(index => features[labels[index].feature].importance >= feature.importance)
-  positions.all(position => rivals.any(index => position.overlaps(labels[index].position)))
+  // A river's positions may be spread over the whole map, so each has a search of its own.
+  proposals(feature, frame).all(position => {
+    tree.all_in(bounds_of(position)).any(index => {
+      features[labels[index].feature].importance >= feature.importance
+        and position.overlaps(labels[index].position)
+    })
+  })
 }
 
 fn bounds_of(position: Position) -> PackedBox {
