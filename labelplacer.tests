@@ -54,8 +54,11 @@ fn expect_plain_layout(count: Size, seed: Int, crowding: u8, has_frame: Bool) {
   side = side_for(count, crowding)
   features = random_map(seed, count, side)
   frame = if has_frame { Rect { left: 9, top: 9, right: side, bottom: side } } else { none }
-  expect place(features, Options { seed, trials_per_name: 12, frame })
-    == grid_place(features, seed, 12, frame)
+  layout = place(features, Options { seed, trials_per_name: 12, frame })
+  expect layout == grid_place(features, seed, 12, frame)
+
+  // A false alarm would only cost time, since a repair leaves a good layout as it is.
+  expect audit.passes(layout, features, frame)
 }
 
 // Names go in batches of 128 and 256, and in waves of 2,048. A second core joins at 800 names, a

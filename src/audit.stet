@@ -4,7 +4,7 @@
 import parallel
 import ./box_tree { BoxTree }
 import ./features { Feature }
-import ./geometry { Rect }
+import ./geometry { Point, Rect }
 import ./layout { Label, Layout }
 import ./packed { PackedBox, nowhere, pack }
 import ./positions { Position }
@@ -70,7 +70,7 @@ data LabeledBox { label: Int, box: Rect }
 fn has_no_overlap(labels: [Label]) -> Bool {
   claim if result { are_apart(labels) }
 
-  var items = labeled_boxes(labels)
+  var items = side_by_side(labeled_boxes(labels))
   items.sort_by_int(item => item.box.left)
   sweep(items)
 }
@@ -88,17 +88,67 @@ fn labeled_boxes(labels: [Label]) -> List<LabeledBox> {
   items
 }
 
+// A band is this many average boxes high, so that few boxes are in more than one.
+const boxes_per_band = 16
+
+// A label's edges fit 32 bits, so boxes in different bands never meet.
+const band_spacing = 1 << 32
+
+// The sweep compares a box with all those above and below it. So this cuts the map into level bands
+// and lays them side by side, with a whole copy of a box in each band that it reaches.
+fn side_by_side(items: [LabeledBox]) -> List<LabeledBox> {
+  claim if are_clear(result) { are_clear(items) }
+
+  height = max(boxes_per_band * items.sum(item => item.box.height()) / max(items.size, 1), 1)
+  var copies = List<LabeledBox>()
+  for done, item in items {
+    invariant every earlier in items[..done] { earlier.is_copied_to(copies, height) }
+
+    for band in item.box.top.floor_div(height)..item.box.bottom.floor_div(height) + 1 {
+      copies.push(item.in_band(band))
+    }
+  }
+
+  prove every a in items {
+    every b in items { not (are_clear(copies) and clash(a, b)) }
+  } by {
+    copies_clash_too(a, b, copies, height)
+  }
+
+  copies
+}
+
+fn LabeledBox.in_band(self, band: Int) -> LabeledBox {
+  LabeledBox { label: @label, box: @box.moved(Point { x: band * band_spacing, y: 0 }) }
+}
+
+spec fn LabeledBox.is_copied_to(self, copies: [LabeledBox], height: Int) -> Bool {
+  height >= 1 and every band in @box.top.floor_div(height)..@box.bottom.floor_div(height) + 1 {
+    copies.has(@in_band(band))
+  }
+}
+
+// Two boxes that overlap are both in the band where the lower one starts.
+proof fn copies_clash_too(a: LabeledBox, b: LabeledBox, copies: [LabeledBox], height: Int) {
+  require a.is_copied_to(copies, height), b.is_copied_to(copies, height)
+  claim if clash(a, b) { not are_clear(copies) }
+
+  if clash(a, b) {
+    band = max(a.box.top, b.box.top).floor_div(height)
+    prove a.box.top.floor_div(height) <= band <= a.box.bottom.floor_div(height)
+    prove b.box.top.floor_div(height) <= band <= b.box.bottom.floor_div(height)
+    prove copies.has(a.in_band(band)) and copies.has(b.in_band(band))
+    prove clash(a.in_band(band), b.in_band(band))
+  }
+}
+
 // Goes from left to right, and compares each box with those that start before it ends.
 fn sweep(items: [LabeledBox]) -> Bool {
   proved require every j in 0..items.size {
     every i in 0..j { items[i].box.left <= items[j].box.left }
   }
 
-  claim if result {
-    every a in items {
-      every b in items { not clash(a, b) }
-    }
-  }
+  claim if result { are_clear(items) }
 
   parallel.filled_by(items.size, i => is_clear_of_later(items, i)).all(is_clear => is_clear)
 }
@@ -124,6 +174,12 @@ fn is_clear_of_later(items: [LabeledBox], i: Size) -> Bool {
   }
 
   true
+}
+
+spec fn are_clear(items: [LabeledBox]) -> Bool {
+  every a in items {
+    every b in items { not clash(a, b) }
+  }
 }
 
 fn clash(a: LabeledBox, b: LabeledBox) -> Bool { a.label != b.label and a.box.overlaps(b.box) }

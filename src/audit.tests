@@ -33,6 +33,16 @@ test "the sweep agrees with trying every pair" (shapes: List<List<(Small, Small,
   expect has_no_overlap(labels) == is_clear
 }
 
+// The specks make a band 16 high, and the post reaches four of those.
+test "an overlap is found in any band, and boxes that only touch pass" {
+  specks = List.filled_by(100, i => Rect { left: 9, top: i - 50, right: 10, bottom: i - 49 })
+  post = Rect { left: 0, top: -20, right: 2, bottom: 20 }
+  top = each(-25..25)
+  box = Rect { left: 1, top, right: 3, bottom: top + 2 }
+  expect has_no_overlap([label_of(specks), label_of([post]), label_of([box])])
+    == (top <= -22 or top >= 20)
+}
+
 test "a name may give way to its equals, but not to a less important one" {
   var features = List.filled(5, town_at(0, 0))
   layout = plain_place(features, seed: 0, trials: 0)
