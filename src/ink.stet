@@ -1,7 +1,7 @@
 // The dots and rivers that are already on the map, which a name would rather not be printed over.
 
 import ./box_tree { BoxTree }
-import ./features { Feature }
+import ./features { Feature, River }
 import ./packed { Boxes, PackedBox, each_bit, lanes, nowhere }
 import ./spines { Spines }
 import ./strokes { Strips, Stroke }
@@ -16,7 +16,8 @@ const extra_strokes_per_feature = 64
 // look for just one under each box.
 const most_bundles = 1024
 
-// The dots are one layer, and the rivers another.
+// The dots are one layer, and the rivers another. One that's given many times is only kept once,
+// since a position that just misses it would have to test every copy.
 //
 // The tree has a box for each *bundle* of strokes. Those follow one another along a river, which
 // keeps its tree small, and a river's last stroke is repeated to fill its last bundle.
@@ -27,15 +28,14 @@ const river_bundle_size = 4
 type BundleSize = Int where 1 <= it <= river_bundle_size
 
 pub fn Layer.of_dots(features: [Feature]) -> Layer {
-  var strokes = List<Stroke>()
-  strokes.reserve(features.size)
+  var strokes = Set<Stroke>()
   for feature in features {
     if feature.shape is :town(town) {
-      strokes.push(Stroke.new(town.center, town.center, town.radius))
+      strokes.add(Stroke.new(town.center, town.center, town.radius))
     }
   }
 
-  Layer.new(strokes, bundle_size: 1, penalty: dot_penalty)
+  Layer.new(strokes.keys(), bundle_size: 1, penalty: dot_penalty)
 }
 
 pub fn Layer.of_rivers(features: [Feature]) -> Layer {
@@ -68,8 +68,10 @@ fn add_rivers(edit strokes: List<Stroke>, features: [Feature], total_length: Int
     features.sum(feature => feature.width) / features.size,
   )
 
+  var seen = Set<River>()
   for feature in features {
     :river(river) = feature.shape else continue
+    if not seen.add(river) { continue }
     for i, to in river.course {
       from = river.course[max(i - 1, 0)]
       line = to.minus(from)

@@ -111,11 +111,29 @@ test "every position pays what it does in the plain version" (seed: Int, crowdin
 }
 
 test "a pile of dots isn't listed for each name" {
-  dots = Layer.of_dots(List.filled(2000, town_at(0, 0)))
+  dots = Layer.of_dots(List.filled_by(2000, i => town_at(i % 50, i / 50)))
   var crowds = 0
-  dots.search([PackedBox { left: 0, top: 0, right: 9, bottom: 9 }], (_, nearby) => {
+  dots.search([PackedBox { left: 0, top: 0, right: 50, bottom: 50 }], (_, nearby) => {
     crowds += Int(nearby is none)
   })
 
   expect crowds == 1
+}
+
+test "ink that's repeated is kept once, but a wider dot or river in the same place counts" {
+  thin: List<Feature> = [town_at(500, 0), diagonal]
+  expect Layer.of_dots(thin + thin).strokes == Layer.of_dots(thin).strokes
+  expect Layer.of_rivers(thin + thin).strokes == Layer.of_rivers(thin).strokes
+
+  thick = thin.map(feature => Feature {
+    ..feature,
+    shape: match feature.shape {
+      :town(town) => :town(Town { ..town, radius: 30 })
+      :river(river) => :river(River { ..river, half_width: 30 })
+    },
+  })
+
+  position = each(level_name(510, 0), level_name(115, 100))
+  expect Ink.new(thin).penalty(position, 12) == 0
+  expect Ink.new(thin + thick).penalty(position, 12) > 0
 }
