@@ -2,11 +2,12 @@
 // into cells, each of which keeps the shown boxes that reach into it, packed so that vector
 // instructions can measure a box against eight others at once.
 //
-// Every box is known from the start, so its cells are looked up once, and only cells that some box
-// reaches exist. Empty space costs nothing, however far apart the features are.
+// Every box is known from the start, so its cells are looked up once, in the mesh, and only cells
+// that some box reaches exist. Empty space costs nothing, however far apart the features are.
 
 import ./board { Board, Footprint, Overlap }
 import ./geometry { Rect }
+import ./mesh { Mesh }
 
 const lanes = 8
 
@@ -40,19 +41,15 @@ type Block {
 }
 
 pub fn Grid.new(footprints: [Footprint]) -> Grid {
-  cell_width = 2 * typical_size(footprints, box => box.width())
-  cell_height = 3 * typical_size(footprints, box => box.height())
-
-  var grid = Grid { starts: [0], entries: [], cells: [] }, cell_at = Map<(Int, Int), u32>()
+  mesh = Mesh.new(footprints)
+  var grid = Grid { starts: [0], entries: [], cells: [] }, cell_at = Map<(i32, i32), u32>()
   for footprint in footprints {
     for box in footprint.boxes {
-      for row in box.top.floor_div(cell_height)..=(box.bottom - 1).floor_div(cell_height) {
-        for column in box.left.floor_div(cell_width)..=(box.right - 1).floor_div(cell_width) {
-          cell = cell_at.get_or_insert((column, row), u32(grid.cells.size))
-          if cell == grid.cells.size {
-            grid.cells.push(Cell { left: i32(column * cell_width), top: i32(row * cell_height) })
-          }
-
+      columns = mesh.columns_of(box)
+      for top in mesh.rows_of(box) {
+        for left in columns {
+          cell = cell_at.get_or_insert((left, top), u32(grid.cells.size))
+          if cell == grid.cells.size { grid.cells.push(Cell { left, top }) }
           grid.entries.push(Entry { box: pack(box, footprint), cell })
         }
       }
@@ -62,22 +59,6 @@ pub fn Grid.new(footprints: [Footprint]) -> Grid {
   }
 
   grid
-}
-
-type CellSide = Int where 1 <= it < 1 << 32
-
-// Returns the root mean square of the boxes' sizes. Cells that are sized by it hold only a few
-// entries for each box on average, even if some boxes are far larger than the rest.
-fn typical_size(footprints: [Footprint], size_of: fn(Rect) -> Int) -> CellSide {
-  var squares: i128 = 0, count = 0
-  for footprint in footprints {
-    for box in footprint.boxes {
-      squares += size_of(box).pow(2)
-      count += 1
-    }
-  }
-
-  if count == 0 { 1 } else { Int(squares / count).isqrt() }
 }
 
 fn pack(box: Rect, footprint: Footprint) -> PackedBox {

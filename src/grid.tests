@@ -26,7 +26,7 @@ test "a footprint is measured against the shown boxes of other labels" {
 
 test "a pair that meets in many cells counts once" {
   large = [box_at(-500, -500, 1000, 1000)]
-  specks = List.filled_by(2000, i => box_at(i, 5000, 1, 1))
+  specks = List.filled_by(2000, i => box_at(i - 500, i - 500, 1, 1))
   var grid = Grid.new([
     Footprint { label: 0, worth: 7, boxes: large },
     Footprint { label: 1, worth: 9, boxes: large },
@@ -39,14 +39,17 @@ test "a pair that meets in many cells counts once" {
 }
 
 // Shows and hides random footprints on both boards, and compares their answers after each change.
-// Boxes are up to `size` wide, and lie within `spread` of one of the corners.
-fn compare_with_plain(seed: Int, size: Int, spread: Int, corners: [Int]) {
+// Boxes are up to `size` wide, and lie within `spread` of one of the corners. Each of the `giants`
+// is added to a footprint.
+fn compare_with_plain(seed: Int, size: Int, spread: Int, corners: [Int], giants: [Rect] = []) {
   var rng = random.new(seed)
-  shapes = List.filled_by(60, _ => List.filled_by(rng.between(1, 3), _ => {
+  var shapes = List.filled_by(60, _ => List.filled_by(rng.between(1, 3), _ => {
     left = corners[rng.below(corners.size)] + rng.between(-spread, spread)
     top = corners[rng.below(corners.size)] + rng.between(-spread, spread)
     box_at(left, top, rng.between(1, size), rng.between(1, size))
   }))
+
+  for index, giant in giants { shapes[7 * index % shapes.size].push(giant) }
 
   var footprints = List<Footprint>()
   for index, boxes in shapes {
@@ -84,4 +87,15 @@ test "the largest boxes at the far corners score as in the plain version" (seed:
   compare_with_plain(seed, size: 2_000_000, spread: 1_000_000, corners: [
     -1_005_000_000, 1_005_000_000,
   ])
+}
+
+type Reach = Int where 1 <= it <= 1_000_000
+
+test "giants among small boxes score as in the plain version" (
+  seed: Int,
+  reaches: [(Reach, Reach, Reach, Reach); 4],
+) {
+  giants =
+    reaches.map(((left, up, right, down)) => Rect { left: -left, top: -up, right, bottom: down })
+  compare_with_plain(seed, size: 20, spread: 100, corners: [0], giants: giants)
 }
