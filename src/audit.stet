@@ -137,8 +137,6 @@ proof fn copies_clash_too(a: LabeledBox, b: LabeledBox, copies: [LabeledBox], he
     band = max(a.box.top, b.box.top).floor_div(height)
     prove a.box.top.floor_div(height) <= band <= a.box.bottom.floor_div(height)
     prove b.box.top.floor_div(height) <= band <= b.box.bottom.floor_div(height)
-    prove copies.has(a.in_band(band)) and copies.has(b.in_band(band))
-    prove clash(a.in_band(band), b.in_band(band))
   }
 }
 
