@@ -69,6 +69,14 @@ test "a name curves with the river, close to it but clear of it" {
   }
 }
 
+test "a name stays out of a wide, slanting river" {
+  (end, half_width, width, height) = each(((778, 629), 200, 180, 12), ((-554, 832), 20, 64, 4))
+  river = river_through([(0, 0), end], half_width)
+  for point in best_spine(river, width, height) {
+    expect distance_to(point, river) >= F64(half_width + height / 2 - 1)
+  }
+}
+
 test "a name is straight beside a hairpin bend" {
   spine = best_spine(river_through([(0, 0), (5, 30), (10, 0)]), 54, 12)
   expect spine.map(point => point.y) == List.filled(4, spine[0].y)
