@@ -77,6 +77,26 @@ test "a name stays out of a wide, slanting river" {
   }
 }
 
+// Points are whole, which can cost a unit on each axis. It also turns a short piece a little from
+// the river's direction, so the name drifts, and its move toward the bank may be off by `skew`.
+test "a name is clear of any long, straight river and close to it" (seed: Int) {
+  var rng = random.new(seed)
+  (height, half_width) = (rng.between(1, 20), rng.below(300))
+  angle = rng.float() * 7.0
+  x = (3000.0 * angle.cos()).to_int_clamped(-3000, 3000)
+  y = (3000.0 * angle.sin()).to_int_clamped(-3000, 3000)
+  river = river_through([(0, 0), (x, y)], half_width)
+  reach = F64(half_width) + F64(height) / 2.0
+  for candidate in proposals(river, rng.between(1, 30 * height), height) {
+    spine = spine_of(candidate)
+    skew = 2.0 * reach / distance(spine[0], spine[1], spine[1]).powi(2)
+    for point in spine {
+      gap = distance_to(point, river) - reach
+      expect -1.5 - skew <= gap <= F64(height.ceil_div(6) + 2 * spine.size) + skew
+    }
+  }
+}
+
 test "a name is straight beside a hairpin bend" {
   spine = best_spine(river_through([(0, 0), (5, 30), (10, 0)]), 54, 12)
   expect spine.map(point => point.y) == List.filled(4, spine[0].y)
