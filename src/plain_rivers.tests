@@ -26,7 +26,7 @@ table Bank | side: Int | penalty: Int {
 pub fn candidates(river: River, width: Int, height: Int) -> List<Candidate> {
   lettering = Lettering { width, height, pieces: min((2 * width).ceil_div(3 * height), max_pieces) }
   course = Course.new(river.course, detail: height)
-  clearance = river.half_width + height.ceil_div(6) + height.ceil_div(2)
+  reach = river.half_width + height.ceil_div(2)
 
   var proposed = List<Candidate>()
   for start in stations(course.length() - width, height) {
@@ -34,7 +34,7 @@ pub fn candidates(river: River, width: Int, height: Int) -> List<Candidate> {
     off_center = (2 * start + min(width, course.length()) - course.length()).abs()
     penalty = stretch.awkwardness(height) + 40 * off_center / max(course.length(), 1)
     for bank in Bank.all {
-      spine = stretch.spine_on(bank, clearance)
+      spine = stretch.spine_on(bank, reach, margin: height.ceil_div(6))
       boxes = List.filled_by(
         lettering.pieces,
         i => box_around(spine[i], spine[i + 1], height.ceil_div(2)),
@@ -112,8 +112,9 @@ fn is_gentle_turn(from: Point, to: Point) -> Bool { 4 * from.cross(to).abs() < 3
 fn chord(path: [Point]) -> Point { path[path.size - 1].minus(path[0]) }
 
 // Returns how far the spine has to move toward a bank for each piece to be `clearance` away from
-// its part of the river. A piece that slants needs a longer move to get as clear.
-fn Stretch.lift(self, bank: Bank, clearance: Int) -> Int {
+// its part of the river. A piece that slants needs a longer move to get as clear. `length_of`
+// measures in 1024ths.
+fn Stretch.lift(self, bank: Bank, clearance: Int, length_of: fn(Point) -> Int) -> Int {
   heading = chord(@spine)
   var needed = clearance
   for i in 0..@spine.size - 1 {
@@ -123,18 +124,28 @@ fn Stretch.lift(self, bank: Bank, clearance: Int) -> Int {
     first = if i == 0 { 0 } else { 2 * i + 1 }
     end = if i == @spine.size - 2 { @samples.size } else { 2 * i + 4 }
     for sample in @samples[first..end] {
-      shortfall = clearance * step.length() + bank.side * step.cross(sample.minus(@spine[i]))
-      needed = max(needed, Int(i128(shortfall) * heading.length() / heading.dot(step)))
+      shortfall =
+        clearance * length_of(step) + 1024 * bank.side * step.cross(sample.minus(@spine[i]))
+      needed =
+        max(needed, Int(i128(shortfall) * length_of(heading) / heading.dot(step) / 1024 / 1024))
     }
   }
 
   needed
 }
 
-fn Stretch.spine_on(self, bank: Bank, clearance: Int) -> List<Point> {
+fn whole_length(step: Point) -> Int { 1024 * step.length() }
+
+fn ample_length(step: Point) -> Int {
+  square = (1024 * step.x).pow(2) + (1024 * step.y).pow(2)
+  square.isqrt() + Int(square.isqrt().pow(2) < square)
+}
+
+fn Stretch.spine_on(self, bank: Bank, reach: Int, margin: Int) -> List<Point> {
   heading = chord(@spine)
   outward = Point { x: -heading.y * bank.side, y: heading.x * bank.side }
-  shift = outward.with_length(@lift(bank, clearance))
+  lift = max(@lift(bank, reach + margin, whole_length), @lift(bank, reach, ample_length) + 1)
+  shift = outward.with_length(lift)
   @spine.map(point => point.plus(shift))
 }
 
@@ -148,5 +159,5 @@ fn Stretch.awkwardness(self, height: Int) -> Int {
     penalty += 40 * before.cross(after).abs() / before.dot(after)
   }
 
-  penalty + 100 * (@lift(:upper, 0) + @lift(:lower, 0)) / height
+  penalty + 100 * (@lift(:upper, 0, whole_length) + @lift(:lower, 0, whole_length)) / height
 }

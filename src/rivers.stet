@@ -42,7 +42,6 @@ pub fn candidates(river: River, width: Side, height: Side, frame: Rect? = none) 
   claim if frame is none { result.count() > 0 }
 
   pieces = min((2 * width).ceil_div(3 * height), max_pieces)
-  clearance = river.half_width + margin(height) + height.ceil_div(2)
   course = Course.new(river.course, detail: height)
 
   // The stations are spread over the slack, which is how much longer the river is than its name.
@@ -56,7 +55,7 @@ pub fn candidates(river: River, width: Side, height: Side, frame: Rect? = none) 
     lettering.follow(course, start)
     spine = lettering.spine[..pieces + 1]
     heading = chord(spine)
-    (upper, lower) = lettering.lifts(clearance)
+    (upper, lower) = lettering.lifts(river.half_width)
 
     // A name looks best where it's level and straight, hugs the river, and is near its middle.
     off_center = (2 * start + min(width, course.length()) - course.length()).abs()
@@ -159,9 +158,11 @@ fn chord(path: [Point]) -> Point { path[path.size - 1].minus(path[0]) }
 
 // Returns the lifts toward the upper bank and the lower one. Only the sample that's farthest out on
 // each side of a piece matters.
-fn Lettering.lifts(self, clearance: Int) -> (Lift, Lift) {
+fn Lettering.lifts(self, half_width: Int) -> (Lift, Lift) {
+  reach = half_width + @height.ceil_div(2)
+  clearance = reach + margin(@height)
   heading = chord(@spine[..@pieces + 1])
-  heading_length = heading.length()
+  (heading_length, fine_heading) = (heading.length(), length_in_parts(heading))
   var upper = Lift { bare: 0, clear: clearance }, lower = upper
   for i in 0..@pieces {
     step = @spine[i + 1].minus(@spine[i])
@@ -181,9 +182,24 @@ fn Lettering.lifts(self, clearance: Int) -> (Lift, Lift) {
     upper.clear = max(upper.clear, scaled(room - least, heading_length, slant))
     lower.bare = max(lower.bare, scaled(most, heading_length, slant))
     lower.clear = max(lower.clear, scaled(room + most, heading_length, slant))
+
+    // Those lengths were rounded down, and the wider the river, the more room that loses. It may
+    // come out of the margin, but the letters have to stay on the bank.
+    (bank, fine_slant) = (reach * length_in_parts(step), slant * parts_per_unit * parts_per_unit)
+    upper.clear =
+      max(upper.clear, scaled(bank - least * parts_per_unit, fine_heading, fine_slant) + 1)
+    lower.clear =
+      max(lower.clear, scaled(bank + most * parts_per_unit, fine_heading, fine_slant) + 1)
   }
 
   (upper, lower)
+}
+
+const parts_per_unit = 1024
+
+// The length is rounded up.
+fn length_in_parts(step: Point) -> Int {
+  (step.dot(step) * parts_per_unit * parts_per_unit - 1).isqrt() + 1
 }
 
 // Returns `amount * times / over`. Dividing an i128 is slow, and only huge names need it.
