@@ -67,17 +67,19 @@ These are from a shared Xeon with four cores, where times vary by a third. The n
 | Twenty sheets of 5,000 names and a wall map of 50,000 (bench/atlas.stet) | 0.7 s | 1.7 s | 41 MB |
 | The demo's 1,000,000 names, with its picture's memory | 5.4 s | | 1 GB |
 
-The first map leaves off 360 names, against 693 with no annealing. On the grid, 5,000 names take about 0.2 s. The grid suits labels of broadly similar sizes, and can take several seconds if one of them is hundreds of times as large as the map.
+The first map leaves off 360 names, against 693 with no annealing. On the grid, 5,000 names take about 0.2 s.
+
+The time grows with the square of the number of dots or rivers that nearly coincide, but not exactly. 25,000 large dots on almost one spot take about 10 s, and 1,000 rivers on almost one course take 5 s.
 
 ## What's proved, and what's tested
 ### Proved of every layout that `place` returns
 src/rules.stet spells these out.
 - No box of one label overlaps a box of another.
 - Each feature is either placed once or reported once as left off. Nothing else is in either list, and both are in the order of the features.
-- A name is left off only if every position proposed for it is taken by a name that's at least as important. Without a frame, every name has a position proposed. A town whose center is in the frame has each of its sixteen that fits. Which sixteen those are, and which places along a river are proposed, is only tested.
+- A name is left off only if every position proposed for it is taken by a name that's at least as important. Without a frame, every name has a position proposed. With one, that a river gets any is only tested. A town whose center is in the frame has each of its sixteen that fits. Which sixteen those are, and which places along a river are proposed, is only tested.
 - No label's box crosses the frame.
 - A town's name has a box of just the size that it asked for. It's clear of the dot, and along each axis it's no farther from it than a sixth of the name's height, rounded up.
-- A river's name has a spine at least as long as the name is wide, and boxes that reach half its height beyond that spine. That the spine is beside its river is only tested.
+- A river's name has a spine at least as long as the name is wide, and boxes that reach half its height beyond that spine. That the spine is beside its river is only tested, and a winding river may cross its own name (NOTES.md).
 
 It's also proved that `place` fails only if a feature is out of range, that it then names such a feature, and that it returns no layout for such a map.
 
@@ -93,5 +95,7 @@ It's also proved that `place` fails only if a feature is out of range, that it t
 - The penalties, the rivers' tallies and the draft before settling are compared too.
 - No name has a better-looking position free, and a name whose feature is outside the frame is left off.
 - Builds with real vector instructions, on one core or several, give the layouts that were recorded from the plain search (test/).
+- A river's name is close to a straight river and clear of its water, but for rounding.
+- Rows, columns and piles of towns, long or repeated rivers, and a few huge labels take at most six times as long as an ordinary map, on the grid if they may need it. The gate times five such maps, and slow/all_odd_times.sh times every mix.
 - A seed repeats its map. The compiler does check that `place` uses no clock or other outside input.
 - `place` ends, and doesn't panic on valid features. The proofs above are about calls that return. About 400 guards aren't proved, mostly on indexes and arithmetic, and one that failed would panic.
