@@ -1,12 +1,8 @@
 # Notes
 
 ## Open questions about the spec
-- **How strictly do the less important names give way?** The spec doesn't say whether one name outranks two that are each a little less important. Here it does: see rule 3.
-- **May a name cover a town's dot or cross a river?** The spec only forbids one label over another. Here a name avoids both where it can, but is printed over them sooner than left off.
 - **Should a name always clear its own river?** Here it's only moved clear of the stretch that it follows, so a tight loop nearby can run through it, even on an empty page. A label under about four units high can't follow a river's angle closely, and may end up in a wide one. Clearing the whole river would take longer, and move names on existing maps.
 - **Should a river's name slide to fit the frame?** Here it doesn't. If the part in view is shorter than the name, or barely longer, the name may be left off with the page empty.
-- **What if the search has a bug?** The spec doesn't say. Here a layout that breaks rule 1 or 3 is repaired, and the caller isn't told, since a map that keeps the rules seemed more use than a panic. It may look worse, and takes about 7 s for 50,000 names.
-- **Which side of a score has to be in the vector?** The spec measures one candidate against many neighboring boxes at once, and the grid does just that. Most maps now turn it around, and measure each neighboring box against all sixteen of a town's candidates, or all the boxes of a river's. The areas are the same.
 
 ## Rules that must always hold
 1. No name is printed over another.
@@ -17,6 +13,10 @@
 6. The same features, options and seed always give the same map, on any number of cores.
 
 ## Other rules
+- Importance is strict: one name outranks any number of less important ones.
+- A name may cover another town's dot, or cross a river that isn't its own, sooner than be left off.
+- A repair is silent: the caller isn't told that a layout needed one.
+- Either side of a score may be in the vector, so long as the areas are exact.
 - A river's name reads from left to right, or upward if it's upright, whichever way the river flows.
 - A river's name is straight where the river bends too sharply to follow, and overhangs a river that's shorter than it.
 - A river is named once, however long it is. Up to 24 places along it are tried, on both banks.
