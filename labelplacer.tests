@@ -1,4 +1,5 @@
-import ./src/maps { magnified, random_map, side_for, town_at }
+import ./src/maps { magnified, random_map, river_along, side_for, town_at }
+import ./src/measures { distance_between }
 import ./src/plain_rules { expect_best_positions, expect_rules }
 import ./src/plain_search { grid_place, plain_place }
 
@@ -150,6 +151,35 @@ test "a frame as large as an Int allows changes nothing" {
   (low, high) = (Int.min_value(), Int.max_value())
   frame = Rect { left: low, top: low, right: high, bottom: high }
   expect place(features, Options { frame }) == place(features)
+}
+
+// Returns none if the name is left off.
+fn spine_alone(river: Feature, frame: Rect? = none) -> List<Point>? {
+  layout = place([river], Options { frame })
+  if layout.left_off == [0] { none } else { layout.labels[0].position.spine }
+}
+
+fn distance_alone(feature: Feature) -> F64 {
+  :river(river) = feature.shape else panic("the feature is a river")
+  distance_between(spine_alone(feature) else panic("the name is left off"), river.course)
+}
+
+fn level_spine(left: Int, y: Int) -> List<Point> {
+  List.filled_by(6, i => Point { x: left + 16 * i, y })
+}
+
+test "a name runs level above the middle of a level river" {
+  expect spine_alone(river_along([(0, 0), (300, 0)], half_width: 1)) == level_spine(110, -9)
+}
+
+test "a winding river doesn't cross its own name" {
+  points = [(60, 10), (60, 20), (10, 0), (50, 50)].list()
+  expect 5.0 <= distance_alone(river_along(each(points, points.reversed()))) <= 26.0
+}
+
+test "a tiny name is on the bank of a wide river" {
+  river = river_along([(0, 0), (each(300, 800), 300)], half_width: 200)
+  expect 199.5 <= distance_alone(Feature { ..river, width: 8, height: 1 }) <= 204.0
 }
 
 type AnyCoordinate = Int where -1_000_000_000 <= it <= 1_000_000_000

@@ -13,6 +13,11 @@ pub fn town_at(x: Int, y: Int, importance: Int = 0) -> Feature {
   }
 }
 
+pub fn river_along(points: [(Int, Int)], half_width: Int = 0) -> Feature {
+  course = points.map(((x, y)) => Point { x, y })
+  Feature { shape: :river(River { course, half_width }), width: 80, height: 12 }
+}
+
 // Returns features in a square of this side. There are few importances, so that many tie.
 pub fn random_map(seed: Int, count: Size, side: Int) -> List<Feature> {
   var rng = random.new(seed)

@@ -1,5 +1,6 @@
 import random
 import ./geometry { box_around }
+import ./measures { distance, distance_to }
 import ./plain { Candidate }
 import ./plain_rivers
 
@@ -26,23 +27,6 @@ fn best_spine(river: River, width: Int, height: Int) -> List<Point> {
   spine_of(proposals(river, width, height).min_by(it => it.penalty) else panic("no candidates"))
 }
 
-// Measures in floats, to be independent of the package's own geometry.
-fn distance(point: Point, a: Point, b: Point) -> F64 {
-  (dx, dy) = (F64(b.x - a.x), F64(b.y - a.y))
-  (px, py) = (F64(point.x - a.x), F64(point.y - a.y))
-  along = if a == b { 0.0 } else { ((px * dx + py * dy) / (dx * dx + dy * dy)).clamp(0.0, 1.0) }
-  (px - along * dx).hypot(py - along * dy)
-}
-
-fn distance_to(point: Point, river: River) -> F64 {
-  var least = F64.infinity()
-  for i, end in river.course {
-    least = min(least, distance(point, river.course[max(i - 1, 0)], end))
-  }
-
-  least
-}
-
 test "a name sits above the middle of a level river, whichever way that flows" {
   river = if each(true, false) {
     river_through([(0, 0), (100, 0)])
@@ -65,7 +49,7 @@ test "a name curves with the river, close to it but clear of it" {
   for candidate in proposals(river, 120, 12) {
     spine = spine_of(candidate)
     expect spine[1].minus(spine[0]) != spine[7].minus(spine[6])
-    for point in spine { expect 7.0 <= distance_to(point, river) <= 16.0 }
+    for point in spine { expect 7.0 <= distance_to(point, river.course) <= 16.0 }
   }
 }
 
@@ -73,7 +57,7 @@ test "a name stays out of a wide, slanting river" {
   (end, half_width, width, height) = each(((778, 629), 200, 180, 12), ((-554, 832), 20, 64, 4))
   river = river_through([(0, 0), end], half_width)
   for point in best_spine(river, width, height) {
-    expect distance_to(point, river) >= F64(half_width + height / 2 - 1)
+    expect distance_to(point, river.course) >= F64(half_width + height / 2 - 1)
   }
 }
 
@@ -91,7 +75,7 @@ test "a name is clear of any long, straight river and close to it" (seed: Int) {
     spine = spine_of(candidate)
     skew = 2.0 * reach / distance(spine[0], spine[1], spine[1]).powi(2)
     for point in spine {
-      gap = distance_to(point, river) - reach
+      gap = distance_to(point, river.course) - reach
       expect -1.5 - skew <= gap <= F64(height.ceil_div(6) + 2 * spine.size) + skew
     }
   }
@@ -131,7 +115,7 @@ fn expect_room_for_the_name(river: River, width: Int, height: Int) {
     }
 
     expect F64(width) <= length <= F64(width + 2 * spine.size)
-    expect distance_to(spine[spine.size / 2], river)
+    expect distance_to(spine[spine.size / 2], river.course)
       <= F64(2 * (width + height + river.half_width) + 8)
   }
 }
