@@ -2,7 +2,7 @@
 
 import random
 import ./features { Feature, River, Shape, Town }
-import ./geometry { Point }
+import ./geometry { Point, Rect }
 
 pub fn town_at(x: Int, y: Int, importance: Int = 0) -> Feature {
   Feature {
@@ -51,6 +51,37 @@ fn random_river(edit rng: random.Rng, source: Point) -> River {
   }
 
   River { course, half_width: rng.below(3) }
+}
+
+// Returns a river of any size, from straight to tangled, and a frame around some point of it.
+pub fn odd_river(seed: Int) -> (Feature, Rect) {
+  var rng = random.new(seed)
+  scale = [1, 1, 1, 30, 3000][rng.below(5)]
+  (stride, turn) = (scale * [2, 8, 40, 300][rng.below(4)], [0.0, 0.6, 2.0, 7.0][rng.below(4)])
+  var course: List<Point> = [Point { x: 0, y: 0 }], angle = rng.float() * 7.0
+  for i in 0..rng.below(30) {
+    angle += turn * (rng.float() - 0.5)
+    course.push(Point {
+      x: course[i].x + (F64(stride) * angle.cos()).to_int_clamped(-stride, stride),
+      y: course[i].y + (F64(stride) * angle.sin()).to_int_clamped(-stride, stride),
+    })
+  }
+
+  feature = Feature {
+    shape: :river(River { course, half_width: rng.below(scale * [1, 4, 300][rng.below(3)]) }),
+    width: rng.between(1, scale * [10, 120][rng.below(2)]),
+    height: rng.between(1, [4, 20 * scale][rng.below(2)]),
+  }
+
+  (center, reach) = (course[rng.below(course.size)], scale * [100, 500][rng.below(2)])
+  frame = Rect {
+    left: center.x - rng.below(reach),
+    top: center.y - rng.below(reach),
+    right: center.x + rng.below(reach),
+    bottom: center.y + rng.below(reach),
+  }
+
+  (feature, frame)
 }
 
 pub fn magnified(feature: Feature, zoom: Int) -> Feature {

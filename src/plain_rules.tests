@@ -3,11 +3,14 @@
 import ./features { Feature }
 import ./geometry { Rect }
 import ./layout { Layout }
+import ./measures { distance_between }
 import ./plain { collide }
 import ./plain_roster
+import ./positions { Position }
 
 pub fn expect_rules(features: [Feature], layout: Layout, frame: Rect? = none) {
   for i, label in layout.labels {
+    expect_beside_its_river(label.position, features[label.feature])
     for earlier in layout.labels[..i] {
       expect not collide(label.position.boxes, earlier.position.boxes)
     }
@@ -32,6 +35,15 @@ pub fn expect_rules(features: [Feature], layout: Layout, frame: Rect? = none) {
       })
     }
   }
+}
+
+// The floats are good to far less than `error`, even at the ends of the range.
+pub fn expect_beside_its_river(position: Position, feature: Feature) {
+  :river(river) = feature.shape else return
+  spine = position.spine else panic("a river's name has a spine")
+  (height, error) = (F64(feature.height), 0.00001)
+  from_the_bank = distance_between(spine, river.course) - F64(river.half_width)
+  expect height / 2.0 - 1.0 - error <= from_the_bank <= 2.0 * height + 2.0 + error
 }
 
 // No name has a better-looking position free.
