@@ -1,0 +1,64 @@
+// Compares the distance between two straight lines with a limit, exactly. Their ends must be within
+// a few labels of the limits on features, or the products won't fit.
+
+import ./geometry { Point }
+
+// Its ends may be the same.
+pub data Segment { from: Point, to: Point }
+
+// A distance in half units, since half a name's height needn't be whole.
+pub type Halves = Int where 0 <= it < 1 << 24
+
+// Returns the step that leads to a point of a path. The first has no length, so that even a path of
+// one point has a step.
+pub inline fn step_to(path: [Point], index: Size) -> Segment {
+  Segment { from: path[max(index - 1, 0)], to: path[index] }
+}
+
+pub inline fn Segment.normal(self) -> Point { Point { x: @to.y - @from.y, y: @from.x - @to.x } }
+
+// Returns whether the segments are at least `gap` apart. The shortest line between them is at right
+// angles to one, or else joins two of their ends.
+pub fn Segment.is_clear_of(self, other: Segment, gap: Halves) -> Bool {
+  gap == 0
+    or @is_clear_along(@normal(), other, gap)
+    or @is_clear_along(other.normal(), other, gap)
+    or @is_clear_along(@from.minus(other.from), other, gap)
+    or @is_clear_along(@from.minus(other.to), other, gap)
+    or @is_clear_along(@to.minus(other.from), other, gap)
+    or @is_clear_along(@to.minus(other.to), other, gap)
+}
+
+// Returns whether the segments' shadows on an axis are apart, and by at least `gap`.
+pub inline fn Segment.is_clear_along(self, axis: Point, other: Segment, gap: Halves) -> Bool {
+  (a, b, c, d) = (axis.dot(@from), axis.dot(@to), axis.dot(other.from), axis.dot(other.to))
+  between = max(min(a, b) - max(c, d), min(c, d) - max(a, b))
+  between > 0 and i128(between) * between >= (i128(gap * gap) * axis.dot(axis) + 3) / 4
+}
+
+// Returns whether the segments are at most `reach` apart.
+pub fn Segment.is_within(self, reach: Halves, other: Segment) -> Bool {
+  @passes_within(reach, other.from)
+    or @passes_within(reach, other.to)
+    or other.passes_within(reach, @from)
+    or other.passes_within(reach, @to)
+    or (@straddles(other) and other.straddles(self))
+}
+
+fn Segment.passes_within(self, reach: Halves, point: Point) -> Bool {
+  (line, offset) = (@to.minus(@from), point.minus(@from))
+  if 0 < line.dot(offset) < line.dot(line) {
+    aside = line.cross(offset)
+    return i128(aside) * aside <= i128(reach * reach) * line.dot(line) / 4
+  }
+
+  beyond = if line.dot(offset) <= 0 { offset } else { point.minus(@to) }
+  beyond.dot(beyond) <= reach * reach / 4
+}
+
+// Returns whether the ends are on opposite sides of the line that `other` lies on.
+fn Segment.straddles(self, other: Segment) -> Bool {
+  line = other.to.minus(other.from)
+  (first, second) = (line.cross(@from.minus(other.from)), line.cross(@to.minus(other.from)))
+  min(first, second) < 0 < max(first, second)
+}
