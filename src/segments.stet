@@ -1,7 +1,7 @@
 // Compares the distance between two straight lines with a limit, exactly. Their ends must be within
 // a few labels of the limits on features, or the products won't fit.
 
-import ./geometry { Point }
+import ./geometry { Point, Rect, box_around }
 
 // Its ends may be the same.
 pub data Segment { from: Point, to: Point }
@@ -15,7 +15,9 @@ pub inline fn step_to(path: [Point], index: Size) -> Segment {
   Segment { from: path[max(index - 1, 0)], to: path[index] }
 }
 
-pub inline fn Segment.normal(self) -> Point { Point { x: @to.y - @from.y, y: @from.x - @to.x } }
+pub inline fn Segment.bounds(self) -> Rect { box_around(@from, @to, 0) }
+
+inline fn Segment.normal(self) -> Point { Point { x: @to.y - @from.y, y: @from.x - @to.x } }
 
 // Returns whether the segments are at least `gap` apart. The shortest line between them is at right
 // angles to one, or else joins two of their ends.
@@ -29,8 +31,23 @@ pub fn Segment.is_clear_of(self, other: Segment, gap: Halves) -> Bool {
     or @is_clear_along(@to.minus(other.to), other, gap)
 }
 
+// Returns true only if all of a box is at least `gap` away. It's quick, and may miss a box that's
+// just that far beyond one end.
+pub inline fn Segment.is_plainly_clear_of(self, box: Rect, gap: Halves) -> Bool {
+  own = @bounds()
+  across = max(max(box.left - own.right, own.left - box.right), 0)
+  down = max(max(box.top - own.bottom, own.top - box.bottom), 0)
+  if 2 * max(across, down) >= gap or 4 * (across * across + down * down) >= gap * gap { return true }
+
+  // One of the box's diagonals casts the same shadow as all of it.
+  axis = @normal()
+  (first, last) = if (axis.x < 0) == (axis.y < 0) { (box.top, box.bottom) } else { (box.bottom, box.top) }
+  diagonal = Segment { from: Point { x: box.left, y: first }, to: Point { x: box.right, y: last } }
+  @is_clear_along(axis, diagonal, gap)
+}
+
 // Returns whether the segments' shadows on an axis are apart, and by at least `gap`.
-pub inline fn Segment.is_clear_along(self, axis: Point, other: Segment, gap: Halves) -> Bool {
+inline fn Segment.is_clear_along(self, axis: Point, other: Segment, gap: Halves) -> Bool {
   (a, b, c, d) = (axis.dot(@from), axis.dot(@to), axis.dot(other.from), axis.dot(other.to))
   between = max(min(a, b) - max(c, d), min(c, d) - max(a, b))
   between > 0 and i128(between) * between >= (i128(gap * gap) * axis.dot(axis) + 3) / 4
