@@ -1,7 +1,6 @@
 # Notes
 
 ## Open questions about the spec
-- **Should a name always clear its own river?** Here it's only moved clear of the stretch that it follows, so a tight loop nearby can run through it, even on an empty page. A label under about four units high can't follow a river's angle closely, and may end up in a wide one. Clearing the whole river would take longer, and move names on existing maps.
 - **Should a river's name slide to fit the frame?** Here it doesn't. If the part in view is shorter than the name, or barely longer, the name may be left off with the page empty.
 
 ## Rules that must always hold
@@ -11,6 +10,7 @@
 4. A name gets all the room that it asked for, next to its own town or river.
 5. Every score is exactly what a plain version gets by checking one box at a time.
 6. The same features, options and seed always give the same map, on any number of cores.
+7. A river's name is always beside its own river, and never in it. The shortest distance from its spine to the whole course, in view or not, is at least the half width, plus half the name's height, less 1. It's at most the half width, plus twice the height, plus 2.
 
 ## Other rules
 - Importance is strict: one name outranks any number of less important ones.
@@ -19,6 +19,8 @@
 - Either side of a score may be in the vector, so long as the areas are exact.
 - A river's name reads from left to right, or upward if it's upright, whichever way the river flows.
 - A river's name is straight where the river bends too sharply to follow, and overhangs a river that's shorter than it.
+- A position that wouldn't be beside its river is moved toward it or away from it, keeping its shape, until it just has its margin. The farther out it moves, the less it's preferred. It's dropped if that takes it away from the part of the river that's being named.
+- A tiny name may slant a little from its river's angle.
 - A river is named once, however long it is. Up to 24 places along it are tried, on both banks.
 - With a frame, a river is named on its longest part that's in view. A name is left off, whatever its importance, if its feature is outside the frame or none of its positions fits inside.
 - Without a frame, a name that has no rival is always placed.

@@ -32,7 +32,7 @@ fn Ink.penalty(self, position: Position, height: Int) -> Int {
   for layer in @layers {
     if position.spine is some(spine) {
       var spines = Spines.new(spine.size - 1, height, capacity: 1)
-      spines.offer(spine, Point { x: 0, y: 0 }, penalty: 0, frame: none)
+      spines.offer(spine, penalty: 0, frame: none)
       layer.search(spines.bounds, (_, nearby) => {
         listed[0] += layer.river_charge(spines, 0, nearby)
       })

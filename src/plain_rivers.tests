@@ -4,6 +4,7 @@ import ./features { River }
 import ./geometry { Point, box_around }
 import ./plain { Candidate }
 import ./plain_course { Course }
+import ./plain_water { compare_distance, is_beside, is_near }
 import ./positions { Position, max_style_penalty }
 
 // These bound the work for one river, however long it or its name is.
@@ -23,26 +24,70 @@ table Bank | side: Int | penalty: Int {
   lower    | 1         | 30
 }
 
-pub fn candidates(river: River, width: Int, height: Int) -> List<Candidate> {
+// A spine on top of the river, and the move that takes it to one bank.
+data Place { path: List<Point>, shift: Point, penalty: Int }
+
+// `part` is what's in view of the river.
+pub fn candidates(river: River, part: River, width: Int, height: Int) -> List<Candidate> {
+  places(part, width, height)
+    .filter_map(place => place.beside(river, part, height))
+    .map(place => place.candidate(height))
+}
+
+// Returns the positions as they're first laid, whether or not they're beside the river.
+pub fn unchecked_candidates(part: River, width: Int, height: Int) -> List<Candidate> {
+  places(part, width, height).map(place => place.candidate(height))
+}
+
+fn Place.spine(self) -> List<Point> { @path.map(point => point.plus(@shift)) }
+
+fn Place.candidate(self, height: Int) -> Candidate {
+  spine = @spine()
+  boxes =
+    List.filled_by(spine.size - 1, i => box_around(spine[i], spine[i + 1], height.ceil_div(2)))
+  Candidate { position: Position { boxes, spine }, penalty: min(@penalty, max_style_penalty) }
+}
+
+// A tangled river has many banks to choose from, so the order of the search matters.
+fn Place.beside(self, river: River, part: River, height: Int) -> Place? {
+  if is_beside(@spine(), river, height) { return self }
+
+  clearance = river.half_width + height.ceil_div(2) + height.ceil_div(6)
+  first = max(@shift.x.abs(), @shift.y.abs())
+  var size = first, wet = -1, dry: Int? = none
+  loop {
+    shift = Point { x: 0, y: 0 }.toward(@shift, size, first)
+    moved = Place { path: @path, shift, penalty: @penalty + max(100 * (size - first) / height, 0) }
+    if dry == size {
+      return if is_near(moved.spine(), part, height) { moved } else { none }
+    }
+
+    if compare_distance(moved.spine(), river.course, 2 * clearance) < 0 {
+      wet = size
+    } else {
+      dry = size
+    }
+
+    size = match dry {
+      some(far) => max((wet + far) / 2, wet + 1)
+      none => 2 * wet
+    }
+  }
+}
+
+fn places(river: River, width: Int, height: Int) -> List<Place> {
   lettering = Lettering { width, height, pieces: min((2 * width).ceil_div(3 * height), max_pieces) }
   course = Course.new(river.course, detail: height)
   reach = river.half_width + height.ceil_div(2)
 
-  var proposed = List<Candidate>()
+  var proposed = List<Place>()
   for start in stations(course.length() - width, height) {
     stretch = Stretch.new(course, start, lettering)
     off_center = (2 * start + min(width, course.length()) - course.length()).abs()
     penalty = stretch.awkwardness(height) + 40 * off_center / max(course.length(), 1)
     for bank in Bank.all {
-      spine = stretch.spine_on(bank, reach, margin: height.ceil_div(6))
-      boxes = List.filled_by(
-        lettering.pieces,
-        i => box_around(spine[i], spine[i + 1], height.ceil_div(2)),
-      )
-      proposed.push(Candidate {
-        position: Position { boxes, spine },
-        penalty: min(penalty + bank.penalty, max_style_penalty),
-      })
+      shift = stretch.shift_to(bank, reach, margin: height.ceil_div(6))
+      proposed.push(Place { path: stretch.spine, shift, penalty: penalty + bank.penalty })
     }
   }
 
@@ -141,12 +186,11 @@ fn ample_length(step: Point) -> Int {
   square.isqrt() + Int(square.isqrt().pow(2) < square)
 }
 
-fn Stretch.spine_on(self, bank: Bank, reach: Int, margin: Int) -> List<Point> {
+fn Stretch.shift_to(self, bank: Bank, reach: Int, margin: Int) -> Point {
   heading = chord(@spine)
   outward = Point { x: -heading.y * bank.side, y: heading.x * bank.side }
   lift = max(@lift(bank, reach + margin, whole_length), @lift(bank, reach, ample_length) + 1)
-  shift = outward.with_length(lift)
-  @spine.map(point => point.plus(shift))
+  outward.with_length(lift)
 }
 
 // A name looks best where it's level and straight, and hugs the river.

@@ -43,13 +43,13 @@ pub fn river_positions(feature: Feature, frame: Rect?) -> Spines {
 
   :river(whole) = feature.shape else panic("the feature is a river")
   (width, height) = (Side(feature.width), Side(feature.height))
-  page = frame else return rivers.candidates(whole, width, height)
+  page = frame else return rivers.candidates(whole, whole, width, height, none)
   if whole.course.all(point => page.reaches(point)) {
-    return rivers.candidates(whole, width, height, page)
+    return rivers.candidates(whole, whole, width, height, page)
   }
 
   if visible_part(feature.shape, page) is some(:river(part)) {
-    return rivers.candidates(part, width, height, page)
+    return rivers.candidates(whole, part, width, height, page)
   }
 
   Spines.new(pieces: 1, height, capacity: 0)

@@ -8,7 +8,9 @@ import ./features { River, Side }
 import ./geometry { Point, Rect }
 import ./positions { margin, max_positions, max_style_penalty }
 import ./rules { has_steps_of }
+import ./sketches { Sketch }
 import ./spines { PieceCount, Spines }
+import ./water { Water }
 
 // These bound the work for one river, however long it or its name is.
 const max_stations = max_positions / 2
@@ -36,12 +38,38 @@ data Lift { bare: Int, clear: Int }
 
 const lower_bank_penalty = 30
 
+// The name follows `part`, which is what's in view of the river, but has to be clear of all of it.
 // With a frame, only the positions that are inside it are kept.
-pub fn candidates(river: River, width: Side, height: Side, frame: Rect? = none) -> Spines {
+pub fn candidates(river: River, part: River, width: Side, height: Side, frame: Rect?) -> Spines {
   claim result.serve(width, height, frame)
   claim if frame is none { result.count() > 0 }
 
   pieces = min((2 * width).ceil_div(3 * height), max_pieces)
+  sketches = lay_along(part, width, height, pieces)
+  (water, in_view) = (Water.new(river), Water.new(part))
+  var spines = Spines.new(pieces, height, capacity: u8(sketches.size))
+  for sketch in sketches {
+    position = beside(sketch, water, in_view, height) else continue
+    spines.offer(position.spine, u16(min(position.penalty, max_style_penalty)), frame)
+  }
+
+  if frame is none and spines.count() == 0 { panic("a name can always be moved to the bank") }
+  spines
+}
+
+// Returns none if getting clear of the river takes the name away from the part that's in view.
+fn beside(sketch: Sketch, water: Water, in_view: Water, height: Side) -> Sketch? {
+  if water.is_beside(sketch.spine, height) { return sketch }
+  moved = sketch.moved_to_the_bank(water, height)
+  if water.is_beside(moved.spine, height) and in_view.is_near(moved.spine, height) {
+    moved
+  } else {
+    none
+  }
+}
+
+// Returns a sketch on each bank at each station. It only allows for its own stretch of the river.
+fn lay_along(river: River, width: Side, height: Side, pieces: PieceCount) -> List<Sketch> {
   course = Course.new(river.course, detail: height)
 
   // The stations are spread over the slack, which is how much longer the river is than its name.
@@ -49,7 +77,7 @@ pub fn candidates(river: River, width: Side, height: Side, frame: Rect? = none) 
   stations = min(slack / height + 1, max_stations)
 
   var lettering = Lettering { width, height, pieces }
-  var spines = Spines.new(pieces, height, capacity: u8(2 * stations))
+  var sketches = List<Sketch>()
   for station in 0..stations {
     start = slack * (2 * station + 1) / (2 * stations)
     lettering.follow(course, start)
@@ -65,11 +93,11 @@ pub fn candidates(river: River, width: Side, height: Side, frame: Rect? = none) 
 
     up = Point { x: heading.y, y: -heading.x }.with_length(upper.clear)
     down = Point { x: -heading.y, y: heading.x }.with_length(lower.clear)
-    spines.offer(spine, up, u16(min(penalty, max_style_penalty)), frame)
-    spines.offer(spine, down, u16(min(penalty + lower_bank_penalty, max_style_penalty)), frame)
+    sketches.push(Sketch.new(spine, up, penalty))
+    sketches.push(Sketch.new(spine, down, penalty + lower_bank_penalty))
   }
 
-  spines
+  sketches
 }
 
 // Lays the name on the river, from `start` along its course. The spine is straight where the river

@@ -12,7 +12,7 @@ fn river_through(points: [(Int, Int)], half_width: Int = 1) -> River {
 }
 
 fn proposals(river: River, width: Int, height: Int, frame: Rect? = none) -> List<Candidate> {
-  spines = candidates(river, width, height, frame)
+  spines = candidates(river, river, width, height, frame)
   List.filled_by(spines.count(), i => Candidate {
     position: spines.position(i),
     penalty: spines.penalties[i],
@@ -96,7 +96,7 @@ test "a name overhangs a river that's shorter than it" {
 
 fn expect_room_for_the_name(river: River, width: Int, height: Int) {
   proposed = proposals(river, width, height)
-  expect proposed == plain_rivers.candidates(river, width, height)
+  expect proposed == plain_rivers.candidates(river, river, width, height)
   expect proposed.size >= 2
   for candidate in proposed {
     expect 0 <= candidate.penalty <= max_style_penalty
@@ -155,6 +155,6 @@ test "a winding river has the plain version's positions that are inside the fram
   (width, height) = (rng.between(1, 100 * scale), rng.between(1, 20 * scale))
   frame = box_around(origin, origin, rng.below(400 * scale))
   expect proposals(river, width, height, frame)
-    == plain_rivers.candidates(river, width, height)
+    == plain_rivers.candidates(river, river, width, height)
       .filter(candidate => { candidate.position.boxes.all(box => frame.contains(box)) })
 }

@@ -37,11 +37,18 @@ pub inline fn Segment.is_plainly_clear_of(self, box: Rect, gap: Halves) -> Bool 
   own = @bounds()
   across = max(max(box.left - own.right, own.left - box.right), 0)
   down = max(max(box.top - own.bottom, own.top - box.bottom), 0)
-  if 2 * max(across, down) >= gap or 4 * (across * across + down * down) >= gap * gap { return true }
+  if 2 * max(across, down) >= gap or 4 * (across * across + down * down) >= gap * gap {
+    return true
+  }
 
   // One of the box's diagonals casts the same shadow as all of it.
   axis = @normal()
-  (first, last) = if (axis.x < 0) == (axis.y < 0) { (box.top, box.bottom) } else { (box.bottom, box.top) }
+  (first, last) = if (axis.x < 0) == (axis.y < 0) {
+    (box.top, box.bottom)
+  } else {
+    (box.bottom, box.top)
+  }
+
   diagonal = Segment { from: Point { x: box.left, y: first }, to: Point { x: box.right, y: last } }
   @is_clear_along(axis, diagonal, gap)
 }

@@ -96,8 +96,8 @@ spec fn piece_box(xs: [Ordinate], ys: [Ordinate], padding: Padding, at: Int) -> 
   }
 }
 
-// Adds a position whose spine is `joints`, moved by `shift`, unless it would cross the frame.
-pub fn Spines.offer(edit self, joints: [Point], shift: Point, penalty: u16, frame: Rect?) {
+// Adds a position whose spine is `joints`, unless it would cross the frame.
+pub fn Spines.offer(edit self, joints: [Point], penalty: u16, frame: Rect?) {
   require joints.size == @pieces + 1
   claim @pieces == old @pieces and @height == old @height
   claim if frame is none { @count() == (old self).count() + 1 }
@@ -109,8 +109,8 @@ pub fn Spines.offer(edit self, joints: [Point], shift: Point, penalty: u16, fram
   for i, joint in joints {
     invariant i == 0 or first + i <= @xs.size
 
-    @xs[first + i] = Ordinate(joint.x + shift.x)
-    @ys[first + i] = Ordinate(joint.y + shift.y)
+    @xs[first + i] = Ordinate(joint.x)
+    @ys[first + i] = Ordinate(joint.y)
   }
 
   var bounds = nowhere, area = 0, largest: Size = @largest_area

@@ -6,7 +6,7 @@ import ./segments { Halves, Segment, step_to }
 
 // The course's steps are grouped in *runs*, and `levels[k]` has a box around each run of 2^k steps.
 // The last level has just one.
-pub type Water { river: read River, levels: List<List<Rect>> }
+pub type Water { pub readonly river: read River, levels: List<List<Rect>> }
 
 pub fn Water.new(river: River) -> Water {
   var levels = List<List<Rect>>()

@@ -1,6 +1,6 @@
 #!/bin/sh
 # Labels the atlas with real vector instructions and threads, which the tests don't use. Every build
-# must print what the package did before it was tuned, when it tried one move at a time.
+# must print what was recorded from the plain search (`grid_place`), which tries one move at a time.
 set -e
 
 work=$(mktemp -d)

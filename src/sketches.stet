@@ -1,0 +1,51 @@
+// One position of a river's name while it's being worked out. It may move, but keeps its shape.
+
+import ./features { Side }
+import ./geometry { Point }
+import ./positions { margin }
+import ./water { Water }
+
+// `lift` is the move that took the spine from on top of the river to its bank.
+pub data Sketch { spine: List<Point>, lift: Point, penalty: Int }
+
+pub fn Sketch.new(on_the_river: [Point], lift: Point, penalty: Int) -> Sketch {
+  Sketch { spine: on_the_river.map(joint => joint.plus(lift)), lift, penalty }
+}
+
+// Returns a name that's too near its river or too far from it, lifted in the same direction to
+// where it just has its margin.
+//
+// With no lift the name isn't too far, and with enough it's clear. This searches between those for
+// a lift that's clear when one less isn't. Two such are under 1.5 apart, so it isn't too far
+// either.
+pub fn Sketch.moved_to_the_bank(self, water: Water, height: Side) -> Sketch {
+  gap = 2 * (water.river.half_width + height.ceil_div(2) + margin(height))
+  var too_short = -1, enough = @lift_size()
+  while not water.is_clear_of(@with_lift(enough, height).spine, gap) {
+    (too_short, enough) = (enough, 2 * enough)
+  }
+
+  while enough - too_short > 1 {
+    middle = (too_short + enough) / 2
+    if water.is_clear_of(@with_lift(middle, height).spine, gap) {
+      enough = middle
+    } else {
+      too_short = middle
+    }
+  }
+
+  @with_lift(enough, height)
+}
+
+// A lift is measured along its longer axis.
+fn Sketch.lift_size(self) -> Int { max(@lift.x.abs(), @lift.y.abs()) }
+
+// A name looks worse for each step that it takes away from the stretch that it follows.
+fn Sketch.with_lift(self, size: Int, height: Side) -> Sketch {
+  lift = Point { x: @lift.x * size / @lift_size(), y: @lift.y * size / @lift_size() }
+  Sketch {
+    spine: @spine.map(joint => joint.plus(lift.minus(@lift))),
+    lift,
+    penalty: @penalty + 100 * max(size - @lift_size(), 0) / height,
+  }
+}
