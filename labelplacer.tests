@@ -182,6 +182,45 @@ test "a tiny name is on the bank of a wide river" {
   expect 199.5 <= distance_alone(Feature { ..river, width: 8, height: 1 }) <= 204.0
 }
 
+test "a name slides onto the page if half its width of river is in view" {
+  frame = Rect { left: 0, top: 0, right: 400, bottom: 200 }
+  layout = place([river_along([(-500, 100), (each(85, 40), 100)])], Options { frame })
+  expect layout.left_off.is_empty()
+  position = layout.labels[0].position
+  expect position.spine == level_spine(6, 92)
+  expect position.boxes[0].left == 0 and position.boxes[4].right == 92
+  expect spine_alone(river_along([(-500, 100), (39, 100)]), frame) is none
+}
+
+test "a name slides into a frame that's just wide enough for it" {
+  river = river_along([(-500, 100), (500, 100)])
+  expect spine_alone(river, Rect { left: 0, top: 0, right: 92, bottom: 200 }) == level_spine(6, 92)
+  expect spine_alone(river, Rect { left: 0, top: 0, right: 91, bottom: 200 }) is none
+}
+
+fn river_and_town(river_matters_more: Bool) -> List<Feature> {
+  (river, town) = if river_matters_more { (9, 1) } else { (1, 9) }
+  [
+    Feature { ..river_along([(-500, 100), (85, 100)]), importance: river },
+    Feature { ..town_at(46, 100, importance: town), width: 60 },
+  ]
+}
+
+test "a name that slid competes by importance" {
+  options = Options { frame: Rect { left: 0, top: 84, right: 92, bottom: 104 } }
+  layout = place(river_and_town(river_matters_more: true), options)
+  expect layout.left_off == [1] and layout.labels[0].position.spine == level_spine(6, 92)
+  expect place(river_and_town(river_matters_more: false), options).left_off == [0]
+}
+
+test "a name that slid and a town's take opposite banks if there's room" {
+  frame = Rect { left: 0, top: 84, right: 92, bottom: 116 }
+  layout = place(river_and_town(river_matters_more: each(true, false)), Options { frame })
+  expect layout.left_off.is_empty()
+  expect layout.labels.count(label => label.position.boxes[0].bottom < 100) == 1
+  expect layout.labels.count(label => label.position.boxes[0].top > 100) == 1
+}
+
 type AnyCoordinate = Int where -1_000_000_000 <= it <= 1_000_000_000
 type AnySize = Int where 1 <= it <= 1_000_000
 
