@@ -33,6 +33,12 @@ pub fn distance_between(path: [Point], other: [Point]) -> F64 {
   least
 }
 
+pub fn length_of(path: [Point]) -> F64 {
+  var length = 0.0
+  for i in 1..path.size { length += distance(path[i - 1], path[i], path[i]) }
+  length
+}
+
 fn side(a: Point, b: Point, point: Point) -> Int {
   ((b.x - a.x) * (point.y - a.y) - (b.y - a.y) * (point.x - a.x)).sign()
 }

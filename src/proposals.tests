@@ -1,4 +1,7 @@
+import ./features { River }
+import ./geometry { Point }
 import ./maps { odd_river, random_map }
+import ./measures { length_of }
 import ./plain_rivers { unchecked_candidates }
 import ./plain_roster
 import ./plain_rules { expect_beside_its_river }
@@ -29,14 +32,53 @@ test "any river's proposals are the plain roster's" (seed: Int, has_frame: Bool)
     == plain_roster.Roster.new([feature], frame).candidates.map(candidate => candidate.position)
 }
 
-test "a position that's laid beside its river and inside the frame stays where it is" (seed: Int) {
-  (feature, frame) = odd_river(seed)
+fn whole_and_part(feature: Feature, frame: Rect) -> (River, River) {
   :river(river) = feature.shape else panic("the feature is a river")
   some(:river(part)) = visible_part(feature.shape, frame) else panic("the river is in view")
+  (river, part)
+}
+
+fn is_allowed(position: Position, river: River, height: Int, frame: Rect) -> Bool {
+  spine = position.spine else panic("a river's name has a spine")
+  position.boxes.all(box => frame.contains(box)) and is_beside(spine, river, height)
+}
+
+test "a position that's laid beside its river and inside the frame stays where it is" (seed: Int) {
+  (feature, frame) = odd_river(seed)
+  (river, part) = whole_and_part(feature, frame)
   proposed = proposals(feature, frame)
   for laid in unchecked_candidates(part, feature.width, feature.height) {
-    spine = laid.position.spine else panic("a river's name has a spine")
-    fits = laid.position.boxes.all(box => frame.contains(box))
-    expect proposed.has(laid.position) == (fits and is_beside(spine, river, feature.height))
+    expect proposed.has(laid.position) == is_allowed(laid.position, river, feature.height, frame)
+  }
+}
+
+// Each box in turn pushes the whole name as far in as it needs.
+fn pushed_into(position: Position, frame: Rect) -> Position {
+  var shift = Point { x: 0, y: 0 }
+  for box in position.boxes {
+    shift.x = min(max(shift.x, frame.left - box.left), frame.right - box.right)
+    shift.y = min(max(shift.y, frame.top - box.top), frame.bottom - box.bottom)
+  }
+
+  Position {
+    boxes: position.boxes.map(box => box.moved(shift)),
+    spine: position.spine.map(spine => spine.map(joint => joint.plus(shift))),
+  }
+}
+
+test "no frame loses a position that could slide in, and nothing else slides" (seed: Int) {
+  (feature, frame) = odd_river(seed)
+  (river, part) = whole_and_part(feature, frame)
+  (width, height) = (feature.width, feature.height)
+  unframed = plain_rivers.candidates(river, part, width, height).map(it => it.position)
+  fitting = unframed.filter(position => is_allowed(position, river, height, frame))
+  proposed = proposals(feature, frame)
+  if not fitting.is_empty() or 2.0 * length_of(part.course) < F64(width) {
+    expect proposed == fitting
+    return
+  }
+
+  for slid in unframed.map(position => pushed_into(position, frame)) {
+    expect proposed.has(slid) == is_allowed(slid, river, height, frame)
   }
 }
