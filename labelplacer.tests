@@ -198,6 +198,19 @@ test "a name slides into a frame that's just wide enough for it" {
   expect spine_alone(river, Rect { left: 0, top: 0, right: 91, bottom: 200 }) is none
 }
 
+test "a diagonal that's traced pixel by pixel counts at its full length" {
+  frame = Rect { left: 0, top: -200, right: 400, bottom: 200 }
+  steps = each(28, 29)
+  river = river_along(List.filled_by(steps + 1, i => (Int(i), Int(i))))
+  expect (spine_alone(river, frame) is none) == (steps == 28)
+}
+
+test "a name that slides keeps clear of water that reaches in from outside the frame" {
+  frame = Rect { left: 0, top: 0, right: 400, bottom: 100 }
+  (x, expected) = each((-9, some(level_spine(6, 82))), (-8, none))
+  expect spine_alone(river_along([(x, 30), (x, 100), (60, 100)], half_width: 10), frame) == expected
+}
+
 fn river_and_town(river_matters_more: Bool) -> List<Feature> {
   (river, town) = if river_matters_more { (9, 1) } else { (1, 9) }
   [

@@ -24,6 +24,18 @@ pub fn Course.new(points: [Point], detail: Int) -> Course {
   Course { points: kept, distances }
 }
 
+// Returns the length through every point. A `Course` would make a diagonal of single steps 6%
+// short.
+pub fn traced_length(points: [Point]) -> F64 {
+  var length = 0.0
+  for i in 1..points.size {
+    step = points[i].minus(points[i - 1])
+    length += F64(step.dot(step)).sqrt()
+  }
+
+  length
+}
+
 // Steps are added up in this many parts of a unit, so that their fractions aren't lost.
 const fineness = 64
 

@@ -1,9 +1,11 @@
 // The plain version of rivers.stet, which builds each position by itself and saves no work.
 
 import ./features { River }
-import ./geometry { Point, box_around }
+import ./geometry { Point, Rect, box_around }
+import ./measures { length_of }
 import ./plain { Candidate }
 import ./plain_course { Course }
+import ./plain_framing { fits }
 import ./plain_water { compare_distance, is_beside, is_near }
 import ./positions { Position, max_style_penalty }
 
@@ -32,6 +34,31 @@ pub fn candidates(river: River, part: River, width: Int, height: Int) -> List<Ca
   places(part, width, height)
     .filter_map(place => place.beside(river, part, height))
     .map(place => place.candidate(height))
+}
+
+pub fn framed_candidates(
+  river: River,
+  part: River,
+  width: Int,
+  height: Int,
+  frame: Rect,
+) -> List<Candidate> {
+  fitting = candidates(river, part, width, height).filter(it => is_in(it, frame))
+  if not fitting.is_empty() or length_of(part.course) < F64(width) / 2.0 { return fitting }
+  places(part, width, height).filter_map(place => {
+    for version in [place.beside(river, part, height) else place, place] {
+      slid = version.slid_into(frame, height)
+      if is_in(slid.candidate(height), frame) and is_beside(slid.spine(), river, height) {
+        return slid.candidate(height)
+      }
+    }
+
+    none
+  })
+}
+
+fn is_in(candidate: Candidate, frame: Rect) -> Bool {
+  candidate.position.boxes.all(box => fits(box, frame))
 }
 
 // Returns the positions as they're first laid, whether or not they're beside the river.
@@ -73,6 +100,19 @@ fn Place.beside(self, river: River, part: River, height: Int) -> Place? {
       none => 2 * wet
     }
   }
+}
+
+// A frame's edge may be any Int, so nothing is subtracted from one that's out of reach.
+fn Place.slid_into(self, frame: Rect, height: Int) -> Place {
+  var right = 0, left = 0, down = 0, up = 0
+  for box in @candidate(height).position.boxes {
+    right = max(right, max(frame.left, box.left) - box.left)
+    left = max(left, box.right - min(frame.right, box.right))
+    down = max(down, max(frame.top, box.top) - box.top)
+    up = max(up, box.bottom - min(frame.bottom, box.bottom))
+  }
+
+  Place { ..self, shift: @shift.plus(Point { x: right - left, y: down - up }) }
 }
 
 fn places(river: River, width: Int, height: Int) -> List<Place> {

@@ -64,19 +64,22 @@ fn location(shape: Shape) -> Point {
 }
 
 fn propose(feature: Feature, frame: Rect?) -> List<Candidate> {
-  page = frame else return around(feature, feature.shape)
+  (width, height) = (feature.width, feature.height)
+  page = frame else return around(feature.shape, width, height)
   shape = visible_part(feature.shape, page) else return []
-  var proposed = around(feature, shape)
+  if feature.shape is :river(river) and shape is :river(part) {
+    return plain_rivers.framed_candidates(river, part, width, height, page)
+  }
+
+  var proposed = around(shape, width, height)
   proposed.retain(candidate => candidate.position.boxes.all(box => fits(box, page)))
   proposed
 }
 
-fn around(feature: Feature, in_view: Shape) -> List<Candidate> {
-  match (feature.shape, in_view) {
-    (:town(town), _) => town_candidates(town, feature.width, feature.height)
-    (:river(river), :river(part)) =>
-      plain_rivers.candidates(river, part, feature.width, feature.height)
-    else => panic("a part of a river is a river")
+fn around(shape: Shape, width: Int, height: Int) -> List<Candidate> {
+  match shape {
+    :town(town) => town_candidates(town, width, height)
+    :river(river) => plain_rivers.candidates(river, river, width, height)
   }
 }
 

@@ -3,7 +3,7 @@
 // The name is printed along a spine of short straight pieces, each of which reserves an upright
 // box. So a river's name is scored just as a town's is, and only has more boxes.
 
-import ./course { Course }
+import ./course { Course, traced_length }
 import ./features { River, Side }
 import ./geometry { Point, Rect }
 import ./positions { margin, max_positions, max_style_penalty }
@@ -39,7 +39,7 @@ data Lift { bare: Int, clear: Int }
 const lower_bank_penalty = 30
 
 // The name follows `part`, which is what's in view of the river, but has to be clear of all of it.
-// With a frame, only the positions that are inside it are kept.
+// With a frame, only the positions that are inside it are kept, and if none is, they may slide in.
 pub fn candidates(river: River, part: River, width: Side, height: Side, frame: Rect?) -> Spines {
   claim result.serve(width, height, frame)
   claim if frame is none { result.count() > 0 }
@@ -47,14 +47,28 @@ pub fn candidates(river: River, part: River, width: Side, height: Side, frame: R
   pieces = min((2 * width).ceil_div(3 * height), max_pieces)
   sketches = lay_along(part, width, height, pieces)
   (water, in_view) = (Water.new(river), Water.new(part))
+  positions = sketches.map(sketch => beside(sketch, water, in_view, height))
   var spines = Spines.new(pieces, height, capacity: u8(sketches.size))
-  for sketch in sketches {
-    position = beside(sketch, water, in_view, height) else continue
-    spines.offer(position.spine, u16(min(position.penalty, max_style_penalty)), frame)
+  for position in positions {
+    if position is some(sketch) { offer(edit spines, sketch, frame) }
   }
 
-  if frame is none and spines.count() == 0 { panic("a name can always be moved to the bank") }
+  if spines.count() > 0 { return spines }
+  page = frame else panic("without a frame, a name can always be moved to the bank")
+  if 2.0 * traced_length(part.course) < F64(width) { return spines }
+
+  // A slide may take a name clear of whatever it was moved to avoid, so that's tried as it was laid
+  // too.
+  for index, laid in sketches {
+    slid = positions[index]?.slid_into(page, water, height) else laid.slid_into(page, water, height)
+    if slid is some(sketch) { offer(edit spines, sketch, frame) }
+  }
+
   spines
+}
+
+fn offer(edit spines: Spines, sketch: Sketch, frame: Rect?) {
+  spines.offer(sketch.spine, u16(min(sketch.penalty, max_style_penalty)), frame)
 }
 
 // Returns none if getting clear of the river takes the name away from the part that's in view.

@@ -141,7 +141,7 @@ test "any river within the limits has positions with room for its name" (
   expect_room_for_the_name(river_through(points, half_width), width, height)
 }
 
-test "a winding river has the plain version's positions that are inside the frame" (seed: Int) {
+test "a winding river has the plain version's positions in a frame" (seed: Int) {
   var rng = random.new(seed), course: List<Point> = [origin], angle = rng.float() * 7.0
   scale = [1, 10, 10_000][rng.below(3)]
   for i in 0..rng.below(100) {
@@ -155,6 +155,5 @@ test "a winding river has the plain version's positions that are inside the fram
   (width, height) = (rng.between(1, 100 * scale), rng.between(1, 20 * scale))
   frame = box_around(origin, origin, rng.below(400 * scale))
   expect proposals(river, width, height, frame)
-    == plain_rivers.candidates(river, river, width, height)
-      .filter(candidate => { candidate.position.boxes.all(box => frame.contains(box)) })
+    == plain_rivers.framed_candidates(river, river, width, height, frame)
 }

@@ -1,7 +1,7 @@
 // One position of a river's name while it's being worked out. It may move, but keeps its shape.
 
 import ./features { Side }
-import ./geometry { Point }
+import ./geometry { Point, Rect, box_around }
 import ./positions { margin }
 import ./water { Water }
 
@@ -48,4 +48,27 @@ fn Sketch.with_lift(self, size: Int, height: Side) -> Sketch {
     lift,
     penalty: @penalty + 100 * max(size - @lift_size(), 0) / height,
   }
+}
+
+// Returns the name after the shortest move that puts its boxes inside the frame. That's none if
+// they can't fit, or if it's then not beside the river.
+pub fn Sketch.slid_into(self, frame: Rect, water: Water, height: Side) -> Sketch? {
+  var bounds = box_around(@spine[0], @spine[0], 0)
+  for joint in @spine {
+    bounds = bounds.union(box_around(joint, joint, height.ceil_div(2)))
+  }
+
+  shift = Point {
+    x: way_in(bounds.left, bounds.right, frame.left, frame.right),
+    y: way_in(bounds.top, bounds.bottom, frame.top, frame.bottom),
+  }
+
+  spine = @spine.map(joint => joint.plus(shift))
+  if not (frame.contains(bounds.moved(shift)) and water.is_beside(spine, height)) { return none }
+  Sketch { spine, lift: @lift.plus(shift), penalty: @penalty }
+}
+
+// Returns how far the span from `start` to `end` has to move to be between two edges.
+fn way_in(start: Int, end: Int, low: Int, high: Int) -> Int {
+  if start < low { low - start } else if end > high { high - end } else { 0 }
 }
