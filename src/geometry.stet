@@ -62,6 +62,13 @@ pub fn box_around(a: Point, b: Point, padding: Int) -> Rect {
   }
 }
 
+// Returns the smallest box that reaches all the points.
+pub fn bounds_of(points: [Point]) -> Rect {
+  var bounds = box_around(points[0], points[0], 0)
+  for point in points { bounds = bounds.union(box_around(point, point, 0)) }
+  bounds
+}
+
 pub fn Rect.width(self) -> Int { @right - @left }
 pub fn Rect.height(self) -> Int { @bottom - @top }
 
@@ -82,6 +89,10 @@ internal fn Rect.moved(self, shift: Point) -> Rect {
     right: @right + shift.x,
     bottom: @bottom + shift.y,
   }
+}
+
+internal fn Rect.grown(self, padding: Int) -> Rect {
+  box_around(Point { x: @left, y: @top }, Point { x: @right, y: @bottom }, padding)
 }
 
 // A point on any of the four edges counts.

@@ -46,7 +46,8 @@ pub fn candidates(river: River, part: River, width: Side, height: Side, frame: R
 
   pieces = min((2 * width).ceil_div(3 * height), max_pieces)
   sketches = lay_along(part, width, height, pieces)
-  (water, in_view) = (Water.new(river), Water.new(part))
+  water = Water.new(river)
+  in_view = if part == river { none } else { Water.new(part) }
   positions = sketches.map(sketch => beside(sketch, water, in_view, height))
   var spines = Spines.new(pieces, height, capacity: u8(sketches.size))
   for position in positions {
@@ -72,14 +73,12 @@ fn offer(edit spines: Spines, sketch: Sketch, frame: Rect?) {
 }
 
 // Returns none if getting clear of the river takes the name away from the part that's in view.
-fn beside(sketch: Sketch, water: Water, in_view: Water, height: Side) -> Sketch? {
+// `in_view` is none if that's all of it.
+fn beside(sketch: Sketch, water: Water, in_view: Water?, height: Side) -> Sketch? {
   if water.is_beside(sketch.spine, height) { return sketch }
   moved = sketch.moved_to_the_bank(water, height)
-  if water.is_beside(moved.spine, height) and in_view.is_near(moved.spine, height) {
-    moved
-  } else {
-    none
-  }
+  if in_view is some(part) and not part.is_near(moved.spine, height) { return none }
+  if water.is_beside(moved.spine, height) { moved } else { none }
 }
 
 // Returns a sketch on each bank at each station. It only allows for its own stretch of the river.

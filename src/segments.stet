@@ -17,7 +17,7 @@ pub inline fn step_to(path: [Point], index: Size) -> Segment {
 
 pub inline fn Segment.bounds(self) -> Rect { box_around(@from, @to, 0) }
 
-inline fn Segment.normal(self) -> Point { Point { x: @to.y - @from.y, y: @from.x - @to.x } }
+pub inline fn Segment.normal(self) -> Point { Point { x: @to.y - @from.y, y: @from.x - @to.x } }
 
 // Returns whether the segments are at least `gap` apart. The shortest line between them is at right
 // angles to one, or else joins two of their ends.
@@ -34,12 +34,7 @@ pub fn Segment.is_clear_of(self, other: Segment, gap: Halves) -> Bool {
 // Returns true only if all of a box is at least `gap` away. It's quick, and may miss a box that's
 // just that far beyond one end.
 pub inline fn Segment.is_plainly_clear_of(self, box: Rect, gap: Halves) -> Bool {
-  own = @bounds()
-  across = max(max(box.left - own.right, own.left - box.right), 0)
-  down = max(max(box.top - own.bottom, own.top - box.bottom), 0)
-  if 2 * max(across, down) >= gap or 4 * (across * across + down * down) >= gap * gap {
-    return true
-  }
+  if are_far_apart(@bounds(), box, gap) { return true }
 
   // One of the box's diagonals casts the same shadow as all of it.
   axis = @normal()
@@ -53,8 +48,15 @@ pub inline fn Segment.is_plainly_clear_of(self, box: Rect, gap: Halves) -> Bool 
   @is_clear_along(axis, diagonal, gap)
 }
 
+// Returns whether two boxes are at least `gap` apart. They may be far beyond the limits.
+pub inline fn are_far_apart(a: Rect, b: Rect, gap: Halves) -> Bool {
+  across = max(max(b.left - a.right, a.left - b.right), 0)
+  down = max(max(b.top - a.bottom, a.top - b.bottom), 0)
+  2 * max(across, down) >= gap or 4 * (across * across + down * down) >= gap * gap
+}
+
 // Returns whether the segments' shadows on an axis are apart, and by at least `gap`.
-inline fn Segment.is_clear_along(self, axis: Point, other: Segment, gap: Halves) -> Bool {
+pub inline fn Segment.is_clear_along(self, axis: Point, other: Segment, gap: Halves) -> Bool {
   (a, b, c, d) = (axis.dot(@from), axis.dot(@to), axis.dot(other.from), axis.dot(other.to))
   between = max(min(a, b) - max(c, d), min(c, d) - max(a, b))
   between > 0 and i128(between) * between >= (i128(gap * gap) * axis.dot(axis) + 3) / 4

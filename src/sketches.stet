@@ -1,7 +1,7 @@
 // One position of a river's name while it's being worked out. It may move, but keeps its shape.
 
 import ./features { Side }
-import ./geometry { Point, Rect, box_around }
+import ./geometry { Point, Rect, bounds_of }
 import ./positions { margin }
 import ./water { Water }
 
@@ -53,11 +53,7 @@ fn Sketch.with_lift(self, size: Int, height: Side) -> Sketch {
 // Returns the name after the shortest move that puts its boxes inside the frame. That's none if
 // they can't fit, or if it's then not beside the river.
 pub fn Sketch.slid_into(self, frame: Rect, water: Water, height: Side) -> Sketch? {
-  var bounds = box_around(@spine[0], @spine[0], 0)
-  for joint in @spine {
-    bounds = bounds.union(box_around(joint, joint, height.ceil_div(2)))
-  }
-
+  bounds = bounds_of(@spine).grown(height.ceil_div(2))
   shift = Point {
     x: way_in(bounds.left, bounds.right, frame.left, frame.right),
     y: way_in(bounds.top, bounds.bottom, frame.top, frame.bottom),
