@@ -54,6 +54,16 @@ pub fn Recipe.features(self, count: Size) -> List<Feature> {
   })
 }
 
+// Returns winding rivers that are traced a unit at a time. Every other one is wide, with a tiny
+// name whose positions nearly all have to be moved.
+pub fn traced_rivers(count: Size, points: Size) -> List<Feature> {
+  List.filled_by(count, index => {
+    (width, height, half_width) = if index % 2 == 0 { (80, 12, 1) } else { (8, 1, 200) }
+    course = List.filled_by(points, x => Point { x, y: 1000 * index + x / 3 + (x % 60 - 30).abs() })
+    Feature { shape: :river(River { course, half_width }), width, height }
+  })
+}
+
 // A square map is crowded enough that most rivers' names are left off.
 fn Spread.spot(self, edit rng: random.Rng, count: Size) -> Point {
   (side, along) = ((count * 800).isqrt(), rng.between(-10 * count, 10 * count))

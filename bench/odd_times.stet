@@ -1,7 +1,7 @@
 // Times odd maps against an ordinary one with as many names, and fails if one takes far longer.
 
 import labelplacer { Feature, Options, Point, Town }
-import ./odd_maps { Recipe }
+import ./odd_maps { Recipe, traced_rivers }
 
 // These are timed unless the program is given `--all`.
 const samples: List<Recipe> = [
@@ -19,23 +19,27 @@ const attempts = 3
 
 fn main() -> u8 {
   recipes = if Env.args().any(arg => arg == "--all") { Recipe.every_kind() } else { samples }
-  slow = recipes.first_where(recipe => not is_quick(recipe)) else return 0
-  Log.line("too slow: {slow}")
-  1
+  are_quick = recipes.all(recipe => is_quick(recipe))
+    and keeps_up("traced rivers", traced_rivers(400, points: 10_000), Recipe {}.features(200_000))
+  if are_quick { 0 } else { 1 }
 }
 
 // A map that may need the grid is held to that slower search's time, and so is made smaller.
 fn is_quick(recipe: Recipe) -> Bool {
   may_need_grid = recipe.has_giants or recipe.spread is :pile or recipe.rivers is :repeated
   (count, unit) = if may_need_grid { (25_000, 10_000) } else { (200_000, 1) }
-  odd = recipe.features(count)
   ordinary = Recipe {}.features(count).map(feature => magnified(feature, unit))
+  keeps_up("{recipe}", recipe.features(count), ordinary)
+}
+
+fn keeps_up(title: Str, odd: [Feature], ordinary: [Feature]) -> Bool {
   for _ in 0..attempts {
     (taken, usual) = (time_to_place(odd), time_to_place(ordinary))
-    Console.print("{recipe}: {taken.ms()} ms, against {usual.ms()} ms")
+    Console.print("{title}: {taken.ms()} ms, against {usual.ms()} ms")
     if taken <= usual * most_times_as_long { return true }
   }
 
+  Log.line("too slow: {title}")
   false
 }
 
