@@ -8,7 +8,7 @@ import ./features { River, Side }
 import ./geometry { Point, Rect }
 import ./positions { margin, max_positions, max_style_penalty }
 import ./rules { has_steps_of }
-import ./sketches { Sketch }
+import ./sketches { Sketch, keeps_steps }
 import ./spines { PieceCount, Spines }
 import ./water { Water }
 
@@ -51,6 +51,8 @@ pub fn candidates(river: River, part: River, width: Side, height: Side, frame: R
   positions = sketches.map(sketch => beside(sketch, water, in_view, height))
   var spines = Spines.new(pieces, height, capacity: u8(sketches.size))
   for position in positions {
+    invariant spines.pieces == pieces and spines.serve(width, height, frame)
+
     if position is some(sketch) { offer(edit spines, sketch, frame) }
   }
 
@@ -61,6 +63,8 @@ pub fn candidates(river: River, part: River, width: Side, height: Side, frame: R
   // A slide may take a name clear of whatever it was moved to avoid, so that's tried as it was laid
   // too.
   for index, laid in sketches {
+    invariant spines.pieces == pieces and spines.serve(width, height, frame)
+
     slid = positions[index]?.slid_into(page, water, height) else laid.slid_into(page, water, height)
     if slid is some(sketch) { offer(edit spines, sketch, frame) }
   }
@@ -75,6 +79,8 @@ fn offer(edit spines: Spines, sketch: Sketch, frame: Rect?) {
 // Returns none if getting clear of the river takes the name away from the part that's in view.
 // `in_view` is none if that's all of it.
 fn beside(sketch: Sketch, water: Water, in_view: Water?, height: Side) -> Sketch? {
+  claim if result is some(position) { keeps_steps(position.spine, sketch.spine) }
+
   if water.is_beside(sketch.spine, height) { return sketch }
   moved = sketch.moved_to_the_bank(water, height)
   if in_view is some(part) and not part.is_near(moved.spine, height) { return none }
@@ -83,6 +89,8 @@ fn beside(sketch: Sketch, water: Water, in_view: Water?, height: Side) -> Sketch
 
 // Returns a sketch on each bank at each station. It only allows for its own stretch of the river.
 fn lay_along(river: River, width: Side, height: Side, pieces: PieceCount) -> List<Sketch> {
+  claim every sketch in result { has_steps_of(sketch.spine, width.ceil_div(pieces)) }
+
   course = Course.new(river.course, detail: height)
 
   // The stations are spread over the slack, which is how much longer the river is than its name.

@@ -3,13 +3,28 @@
 import ./features { Side }
 import ./geometry { Point, Rect, bounds_of }
 import ./positions { margin }
+import ./rules { has_steps_of }
 import ./water { Water }
 
 // `lift` is the move that took the spine from on top of the river to its bank.
 pub data Sketch { spine: List<Point>, lift: Point, penalty: Int }
 
 pub fn Sketch.new(on_the_river: [Point], lift: Point, penalty: Int) -> Sketch {
-  Sketch { spine: on_the_river.map(joint => joint.plus(lift)), lift, penalty }
+  claim keeps_steps(result.spine, on_the_river)
+
+  Sketch { spine: moved(on_the_river, lift), lift, penalty }
+}
+
+pub spec fn keeps_steps(spine: [Point], original: [Point]) -> Bool {
+  spine.size == original.size and every length: Int {
+    if has_steps_of(original, length) { has_steps_of(spine, length) }
+  }
+}
+
+fn moved(spine: [Point], shift: Point) -> List<Point> {
+  claim keeps_steps(result, spine)
+
+  spine.map(joint => joint.plus(shift))
 }
 
 // Returns a name that's too near its river or too far from it, lifted in the same direction to
@@ -19,6 +34,8 @@ pub fn Sketch.new(on_the_river: [Point], lift: Point, penalty: Int) -> Sketch {
 // a lift that's clear when one less isn't. Two such are under 1.5 apart, so it isn't too far
 // either.
 pub fn Sketch.moved_to_the_bank(self, water: Water, height: Side) -> Sketch {
+  claim keeps_steps(result.spine, @spine)
+
   gap = 2 * (water.river.half_width + height.ceil_div(2) + margin(height))
   var too_short = -1, enough = @lift_size()
   while not water.is_clear_of(@with_lift(enough, height).spine, gap) {
@@ -42,9 +59,11 @@ fn Sketch.lift_size(self) -> Int { max(@lift.x.abs(), @lift.y.abs()) }
 
 // A name looks worse for each step that it takes away from the stretch that it follows.
 fn Sketch.with_lift(self, size: Int, height: Side) -> Sketch {
+  claim keeps_steps(result.spine, @spine)
+
   lift = Point { x: @lift.x * size / @lift_size(), y: @lift.y * size / @lift_size() }
   Sketch {
-    spine: @spine.map(joint => joint.plus(lift.minus(@lift))),
+    spine: moved(@spine, lift.minus(@lift)),
     lift,
     penalty: @penalty + 100 * max(size - @lift_size(), 0) / height,
   }
@@ -53,13 +72,15 @@ fn Sketch.with_lift(self, size: Int, height: Side) -> Sketch {
 // Returns the name after the shortest move that puts its boxes inside the frame. That's none if
 // they can't fit, or if it's then not beside the river.
 pub fn Sketch.slid_into(self, frame: Rect, water: Water, height: Side) -> Sketch? {
+  claim if result is some(slid) { keeps_steps(slid.spine, @spine) }
+
   bounds = bounds_of(@spine).grown(height.ceil_div(2))
   shift = Point {
     x: way_in(bounds.left, bounds.right, frame.left, frame.right),
     y: way_in(bounds.top, bounds.bottom, frame.top, frame.bottom),
   }
 
-  spine = @spine.map(joint => joint.plus(shift))
+  spine = moved(@spine, shift)
   if not (frame.contains(bounds.moved(shift)) and water.is_beside(spine, height)) { return none }
   Sketch { spine, lift: @lift.plus(shift), penalty: @penalty }
 }
