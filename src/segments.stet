@@ -1,6 +1,7 @@
 // Compares the distance between two straight lines with a limit, exactly. Their ends must be within
 // a few labels of the limits on features, or the products won't fit.
 
+import ./distances { come_within, has_ends_astride, is_end_of, is_in_box, is_in_shadow, keep_apart }
 import ./geometry { Point, Rect, box_around }
 
 // Its ends may be the same.
@@ -22,6 +23,9 @@ pub inline fn Segment.normal(self) -> Point { Point { x: @to.y - @from.y, y: @fr
 // Returns whether the segments are at least `gap` apart. The shortest line between them is at right
 // angles to one, or else joins two of their ends.
 pub fn Segment.is_clear_of(self, other: Segment, gap: Halves) -> Bool {
+  claim if result { keep_apart(self, other, gap) }
+
+  proof distances.apart_by_boxes(self, other, 0, 0, 0)
   gap == 0
     or @is_clear_along(@normal(), other, gap)
     or @is_clear_along(other.normal(), other, gap)
@@ -34,6 +38,10 @@ pub fn Segment.is_clear_of(self, other: Segment, gap: Halves) -> Bool {
 // Returns true only if all of a box is at least `gap` away. It's quick, and may miss a box that's
 // just that far beyond one end.
 pub inline fn Segment.is_plainly_clear_of(self, box: Rect, gap: Halves) -> Bool {
+  claim every other: Segment {
+    if result and is_in_box(other, box) { keep_apart(self, other, gap) }
+  }
+
   if are_far_apart(@bounds(), box, gap) { return true }
 
   // One of the box's diagonals casts the same shadow as all of it.
@@ -45,18 +53,47 @@ pub inline fn Segment.is_plainly_clear_of(self, box: Rect, gap: Halves) -> Bool 
   }
 
   diagonal = Segment { from: Point { x: box.left, y: first }, to: Point { x: box.right, y: last } }
+  prove every point: Point {
+    if box.reaches(point) { is_in_shadow(point, diagonal, axis) }
+  } by {
+    cases axis.x < 0, axis.y < 0
+  }
+
   @is_clear_along(axis, diagonal, gap)
 }
 
 // Returns whether two boxes are at least `gap` apart. They may be far beyond the limits.
 pub inline fn are_far_apart(a: Rect, b: Rect, gap: Halves) -> Bool {
+  claim every first: Segment {
+    every second: Segment {
+      if result and is_in_box(first, a) and is_in_box(second, b) { keep_apart(first, second, gap) }
+    }
+  }
+
   across = max(max(b.left - a.right, a.left - b.right), 0)
   down = max(max(b.top - a.bottom, a.top - b.bottom), 0)
-  2 * max(across, down) >= gap or 4 * (across * across + down * down) >= gap * gap
+  is_far = 2 * max(across, down) >= gap or 4 * (across * across + down * down) >= gap * gap
+  prove every first: Segment {
+    every second: Segment {
+      if is_far and is_in_box(first, a) and is_in_box(second, b) { keep_apart(first, second, gap) }
+    }
+  } by {
+    distances.apart_by_boxes(first, second, across, down, gap)
+  }
+
+  is_far
 }
 
 // Returns whether the segments' shadows on an axis are apart, and by at least `gap`.
 pub inline fn Segment.is_clear_along(self, axis: Point, other: Segment, gap: Halves) -> Bool {
+  claim every inner: Segment {
+    if result and is_in_shadow(inner.from, other, axis) and is_in_shadow(inner.to, other, axis) {
+      keep_apart(self, inner, gap)
+    }
+  } by {
+    distances.apart_by_shadows(self, inner, axis, distances.room_along(axis, self, other), gap)
+  }
+
   (a, b, c, d) = (axis.dot(@from), axis.dot(@to), axis.dot(other.from), axis.dot(other.to))
   between = max(min(a, b) - max(c, d), min(c, d) - max(a, b))
   between > 0 and i128(between) * between >= (i128(gap * gap) * axis.dot(axis) + 3) / 4
@@ -64,6 +101,12 @@ pub inline fn Segment.is_clear_along(self, axis: Point, other: Segment, gap: Hal
 
 // Returns whether the segments are at most `reach` apart.
 pub fn Segment.is_within(self, reach: Halves, other: Segment) -> Bool {
+  claim if result { come_within(self, other, reach) }
+
+  proof if has_ends_astride(self, other) and has_ends_astride(other, self) {
+    distances.within_at_crossing(self, other, reach)
+  }
+
   @passes_within(reach, other.from)
     or @passes_within(reach, other.to)
     or other.passes_within(reach, @from)
@@ -72,6 +115,14 @@ pub fn Segment.is_within(self, reach: Halves, other: Segment) -> Bool {
 }
 
 fn Segment.passes_within(self, reach: Halves, point: Point) -> Bool {
+  claim every other: Segment {
+    if result and is_end_of(point, other) {
+      come_within(self, other, reach) and come_within(other, self, reach)
+    }
+  } by {
+    distances.within_at_an_end(self, other, point, reach)
+  }
+
   (line, offset) = (@to.minus(@from), point.minus(@from))
   if 0 < line.dot(offset) < line.dot(line) {
     aside = line.cross(offset)
@@ -84,6 +135,8 @@ fn Segment.passes_within(self, reach: Halves, point: Point) -> Bool {
 
 // Returns whether the ends are on opposite sides of the line that `other` lies on.
 fn Segment.straddles(self, other: Segment) -> Bool {
+  claim result == has_ends_astride(self, other)
+
   line = other.to.minus(other.from)
   (first, second) = (line.cross(@from.minus(other.from)), line.cross(@to.minus(other.from)))
   min(first, second) < 0 < max(first, second)
