@@ -130,6 +130,7 @@ pub proof fn apart_by_shadows(a: Segment, b: Segment, axis: Point, between: Int,
 }
 
 pub proof fn apart_both_ways(a: Segment, b: Segment, gap: Int) {
+  about keep_apart(a, b, gap)
   claim if keep_apart(a, b, gap) { keep_apart(b, a, gap) }
 
   prove every pair: Pair {

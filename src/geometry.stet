@@ -64,6 +64,8 @@ pub fn box_around(a: Point, b: Point, padding: Int) -> Rect {
 
 // Returns the smallest box that reaches all the points.
 pub fn bounds_of(points: [Point]) -> Rect {
+  claim every point in points { result.reaches(point) }
+
   var bounds = box_around(points[0], points[0], 0)
   for point in points { bounds = bounds.union(box_around(point, point, 0)) }
   bounds

@@ -1,10 +1,12 @@
 // The rules in NOTES.md, in the words that `place` claims them in. None of this is ever run.
 
-import ./features { Feature, Town }
+import ./distances { come_within, keep_apart }
+import ./features { Feature, River, Town }
 import ./geometry { Point, Rect }
 import ./layout { Label, Layout }
 import ./positions { Position }
 import ./proposals { proposals }
+import ./segments { Segment }
 
 // Rules 1 to 4, and the order of the lists.
 pub spec fn keeps_the_rules(layout: Layout, features: [Feature], frame: Rect?) -> Bool {
@@ -81,6 +83,30 @@ pub spec fn is_as_long_as(across: Int, down: Int, length: Int) -> Bool {
 spec fn surrounds(box: Rect, point: Point, height: Int) -> Bool {
   2 * min(point.x - box.left, box.right - point.x) >= height
     and 2 * min(point.y - box.top, box.bottom - point.y) >= height
+}
+
+// The shortest distance from the spine to the course is at least the half width, plus half the
+// name's height, less 1. It's at most the half width, plus twice the height, plus 2.
+pub spec fn is_beside_river(spine: [Point], river: River, height: Int) -> Bool {
+  opaque
+  (least, most) = (2 * river.half_width + height - 2, 2 * (river.half_width + 2 * height + 2))
+  (every i in 0..river.course.size { keeps_from(spine, line_to(river.course, i), max(least, 0)) })
+    and any i in 0..river.course.size { comes_near(spine, line_to(river.course, i), most) }
+}
+
+pub spec fn keeps_from(spine: [Point], step: Segment, halves: Int) -> Bool {
+  every joint in 1..spine.size { keep_apart(line_to(spine, joint), step, halves) }
+}
+
+pub spec fn comes_near(spine: [Point], step: Segment, halves: Int) -> Bool {
+  any joint in 1..spine.size { come_within(line_to(spine, joint), step, halves) }
+}
+
+// The line to a path's first point is just that point.
+pub spec fn line_to(path: [Point], index: Int) -> Segment {
+  require 0 <= index < path.size
+
+  Segment { from: path[max(index - 1, 0)], to: path[index] }
 }
 
 // A position is inside the frame, and has all the room that the feature's name asked for.
