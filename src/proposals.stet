@@ -38,7 +38,7 @@ pub fn proposals(feature: Feature, frame: Rect?) -> List<Position> {
 }
 
 pub fn river_positions(feature: Feature, frame: Rect?) -> Spines {
-  claim result.serve(feature.width, feature.height, frame)
+  claim feature.shape is :river(river) and result.serve(river, feature.width, feature.height, frame)
   claim if frame is none { result.count() > 0 }
 
   :river(whole) = feature.shape else panic("the feature is a river")

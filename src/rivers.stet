@@ -7,7 +7,7 @@ import ./course { Course, traced_length }
 import ./features { River, Side }
 import ./geometry { Point, Rect }
 import ./positions { margin, max_positions, max_style_penalty }
-import ./rules { has_steps_of }
+import ./rules { has_steps_of, is_beside_river }
 import ./sketches { Sketch, keeps_steps }
 import ./spines { PieceCount, Spines }
 import ./water { Water }
@@ -41,7 +41,7 @@ const lower_bank_penalty = 30
 // The name follows `part`, which is what's in view of the river, but has to be clear of all of it.
 // With a frame, only the positions that are inside it are kept, and if none is, they may slide in.
 pub fn candidates(river: River, part: River, width: Side, height: Side, frame: Rect?) -> Spines {
-  claim result.serve(width, height, frame)
+  claim result.serve(river, width, height, frame)
   claim if frame is none { result.count() > 0 }
 
   pieces = min((2 * width).ceil_div(3 * height), max_pieces)
@@ -51,7 +51,7 @@ pub fn candidates(river: River, part: River, width: Side, height: Side, frame: R
   positions = sketches.map(sketch => beside(sketch, water, in_view, height))
   var spines = Spines.new(pieces, height, capacity: u8(sketches.size))
   for position in positions {
-    invariant spines.pieces == pieces and spines.serve(width, height, frame)
+    invariant spines.pieces == pieces and spines.serve(river, width, height, frame)
 
     if position is some(sketch) { offer(edit spines, sketch, frame) }
   }
@@ -63,7 +63,7 @@ pub fn candidates(river: River, part: River, width: Side, height: Side, frame: R
   // A slide may take a name clear of whatever it was moved to avoid, so that's tried as it was laid
   // too.
   for index, laid in sketches {
-    invariant spines.pieces == pieces and spines.serve(width, height, frame)
+    invariant spines.pieces == pieces and spines.serve(river, width, height, frame)
 
     slid = positions[index]?.slid_into(page, water, height) else laid.slid_into(page, water, height)
     if slid is some(sketch) { offer(edit spines, sketch, frame) }
@@ -79,7 +79,10 @@ fn offer(edit spines: Spines, sketch: Sketch, frame: Rect?) {
 // Returns none if getting clear of the river takes the name away from the part that's in view.
 // `in_view` is none if that's all of it.
 fn beside(sketch: Sketch, water: Water, in_view: Water?, height: Side) -> Sketch? {
-  claim if result is some(position) { keeps_steps(position.spine, sketch.spine) }
+  claim if result is some(position) {
+    keeps_steps(position.spine, sketch.spine)
+      and is_beside_river(position.spine, water.river, height)
+  }
 
   if water.is_beside(sketch.spine, height) { return sketch }
   moved = sketch.moved_to_the_bank(water, height)

@@ -69,10 +69,10 @@ spec fn Name.serves(
 ) -> Bool {
   match feature.shape {
     :town(town) => @serves_town(stencils, town, feature, frame)
-    :river(_) => @is_river
+    :river(river) => @is_river
       and @shape < rivers.size
       and @count == rivers[@shape].count()
-      and rivers[@shape].serve(feature.width, feature.height, frame)
+      and rivers[@shape].serve(river, feature.width, feature.height, frame)
   }
 }
 

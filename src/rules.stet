@@ -8,7 +8,7 @@ import ./positions { Position }
 import ./proposals { proposals }
 import ./segments { Segment }
 
-// Rules 1 to 4, and the order of the lists.
+// Rules 1 to 4 and 7, and the order of the lists.
 pub spec fn keeps_the_rules(layout: Layout, features: [Feature], frame: Rect?) -> Bool {
   are_apart(layout.labels)
     and layout.accounts_for(features.size)
@@ -109,13 +109,15 @@ pub spec fn line_to(path: [Point], index: Int) -> Segment {
   Segment { from: path[max(index - 1, 0)], to: path[index] }
 }
 
-// A position is inside the frame, and has all the room that the feature's name asked for.
+// A position is inside the frame and beside its feature, and has all the room that was asked for.
 pub spec fn suits(position: Position, feature: Feature, frame: Rect?) -> Bool {
   (every box in position.boxes { is_inside(box, frame) }) and match feature.shape {
     :town(town) => position.spine is none
       and position.boxes.size == 1
       and is_beside(position.boxes[0], town, feature.width, feature.height)
-    :river(_) => has_room_along(position, feature.width, feature.height)
+    :river(river) => has_room_along(position, feature.width, feature.height)
+      and position.spine is some(spine)
+      and is_beside_river(spine, river, feature.height)
   }
 }
 

@@ -3,7 +3,7 @@
 import ./features { Side }
 import ./geometry { Point, Rect, bounds_of }
 import ./positions { margin }
-import ./rules { has_steps_of }
+import ./rules { has_steps_of, is_beside_river }
 import ./water { Water }
 
 // `lift` is the move that took the spine from on top of the river to its bank.
@@ -72,7 +72,9 @@ fn Sketch.with_lift(self, size: Int, height: Side) -> Sketch {
 // Returns the name after the shortest move that puts its boxes inside the frame. That's none if
 // they can't fit, or if it's then not beside the river.
 pub fn Sketch.slid_into(self, frame: Rect, water: Water, height: Side) -> Sketch? {
-  claim if result is some(slid) { keeps_steps(slid.spine, @spine) }
+  claim if result is some(slid) {
+    keeps_steps(slid.spine, @spine) and is_beside_river(slid.spine, water.river, height)
+  }
 
   bounds = bounds_of(@spine).grown(height.ceil_div(2))
   shift = Point {

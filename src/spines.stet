@@ -1,10 +1,10 @@
 // The positions of one river's name, packed so that a position's boxes fill the lanes of a vector.
 
-import ./features { Side, max_coordinate, max_size }
+import ./features { River, Side, max_coordinate, max_size }
 import ./geometry { Point, Rect }
 import ./packed { Boxes, PackedBox, lanes, nowhere }
 import ./positions { Choice, Position }
-import ./rules { has_room_along, has_steps_of, is_as_long_as, is_inside }
+import ./rules { has_room_along, has_steps_of, is_as_long_as, is_beside_river, is_inside }
 import ./scores { area_of }
 
 pub type PieceCount = Int where 1 <= it <= lanes
@@ -59,9 +59,20 @@ pub fn Spines.new(pieces: PieceCount, height: Side, capacity: Choice) -> Spines 
 
 pub fn Spines.count(self) -> Size { @bounds.size }
 
-// Each position has room for a name of this size, and is inside the frame.
-pub spec fn Spines.serve(self, width: Int, height: Int, frame: Rect?) -> Bool {
-  @height == height and @suit(width.ceil_div(@pieces), frame)
+// Each position has room for a name of this size, and is beside the river and inside the frame.
+pub spec fn Spines.serve(self, river: River, width: Int, height: Int, frame: Rect?) -> Bool {
+  @height == height and @suit(width.ceil_div(@pieces), frame) and @are_beside(river)
+}
+
+pub spec fn Spines.are_beside(self, river: River) -> Bool {
+  every position in 0..@count() { is_beside_river(@exact_spine(position), river, @height) }
+}
+
+pub spec fn Spines.exact_spine(self, position: Int) -> [Point] {
+  range_list(0, @pieces + 1).map(index => {
+    at = position * (@pieces + 1) + index
+    Point { x: @xs.get(at) else 0, y: @ys.get(at) else 0 }
+  })
 }
 
 // Each piece of each spine is at least `step` long, and has its box inside the frame.
@@ -105,6 +116,12 @@ pub fn Spines.offer(edit self, joints: [Point], penalty: u16, frame: Rect?) {
     if (old self).suit(step, frame) and has_steps_of(joints, step) { @suit(step, frame) }
   }
 
+  claim every river: River {
+    if (old self).are_beside(river) and is_beside_river(joints, river, @height) {
+      @are_beside(river)
+    }
+  }
+
   first = @count() * joints.size
   for i, joint in joints {
     invariant i == 0 or first + i <= @xs.size
@@ -112,6 +129,9 @@ pub fn Spines.offer(edit self, joints: [Point], penalty: u16, frame: Rect?) {
     @xs[first + i] = Ordinate(joint.x)
     @ys[first + i] = Ordinate(joint.y)
   }
+
+  prove @exact_spine(@count()) == joints
+  prove every position in 0..@count() { @exact_spine(position) == (old self).exact_spine(position) }
 
   var bounds = nowhere, area = 0, largest: Size = @largest_area
   for piece in 0..@pieces {
@@ -170,6 +190,7 @@ pub inline fn Spines.boxes(self, position: Size) -> Boxes {
 }
 
 pub fn Spines.position(self, position: Size) -> Position {
+  claim result.spine is some(spine) and spine == @exact_spine(position)
   claim every width: Int {
     every frame: Rect? {
       if position < @count() and @suit(width.ceil_div(@pieces), frame) {
