@@ -71,16 +71,7 @@ proof fn offset_spans_room(pair: Pair, a: Int, b: Int, c: Int, d: Int, least: In
   claim pair.offset(a, b, c, d) * pair.offset(a, b, c, d)
     >= (least * pair.whole) * (least * pair.whole)
 
-  stays_between(a, b, pair.first, pair.whole)
-  stays_between(c, d, pair.second, pair.whole)
-  mul_monotonic(least, room(a, b, c, d), pair.whole)
-  prove pair.offset(a, b, c, d).abs() >= least * pair.whole
   square_grows(least * pair.whole, pair.offset(a, b, c, d))
-}
-
-proof fn stays_between(a: Int, b: Int, part: Int, whole: Int) {
-  require 0 <= part <= whole
-  claim min(a, b) * whole <= a * whole + (b - a) * part <= max(a, b) * whole
 }
 
 proof fn square_grows(small: Int, large: Int) {
@@ -118,7 +109,6 @@ pub proof fn apart_by_shadows(a: Segment, b: Segment, axis: Point, between: Int,
     if pair.is_valid() { pair.excess(a, b, gap) >= 0 }
   } by {
     offset_spans_room(pair, p, q, r, s, between)
-    mul_monotonic(gap * gap * shadow(axis, axis), 4 * between * between, pair.whole * pair.whole)
     longer_than_shadow(
       pair.across(a, b),
       pair.down(a, b),
@@ -137,7 +127,6 @@ pub proof fn apart_both_ways(a: Segment, b: Segment, gap: Int) {
     if keep_apart(a, b, gap) and pair.is_valid() { pair.excess(b, a, gap) >= 0 }
   } by {
     same_both_ways(pair, b, a, gap)
-    prove pair.swapped().is_valid()
   }
 }
 
@@ -154,15 +143,8 @@ proof fn longer_than_shadow(x: Int, y: Int, axis: Point, along: Int, halves: Int
   claim 4 * (x * x + y * y) >= halves * halves
 
   aside = axis.x * y - axis.y * x
-  prove shadow(axis, axis) > 0
   prove (x * x + y * y) * shadow(axis, axis) == along * along + aside * aside
   square_grows(0, aside)
-  cancel(halves * halves, 4 * (x * x + y * y), shadow(axis, axis))
-}
-
-proof fn cancel(a: Int, b: Int, factor: Int) {
-  require factor > 0, a * factor <= b * factor
-  claim a <= b
 }
 
 proof fn within_at(pair: Pair, a: Segment, b: Segment, reach: Int) {
@@ -170,7 +152,6 @@ proof fn within_at(pair: Pair, a: Segment, b: Segment, reach: Int) {
   claim come_within(a, b, reach) and come_within(b, a, reach)
 
   same_both_ways(pair, a, b, reach)
-  prove pair.swapped().is_valid()
 }
 
 pub spec fn is_end_of(point: Point, segment: Segment) -> Bool {
@@ -218,7 +199,6 @@ proof fn within_at_ends(a: Segment, b: Segment, mine: Point, theirs: Point, reac
   claim come_within(a, b, reach) and come_within(b, a, reach)
 
   pair = Pair { first: Int(mine != a.from), second: Int(theirs != b.from), whole: 1 }
-  prove pair.across(a, b) == mine.x - theirs.x and pair.down(a, b) == mine.y - theirs.y
   within_at(pair, a, b, reach)
 }
 
@@ -232,8 +212,8 @@ proof fn within_at_foot(a: Segment, b: Segment, end: Point, reach: Int) {
   claim come_within(a, b, reach) and come_within(b, a, reach)
 
   pair = Pair { first: along(a, end), second: if end == b.from { 0 } else { whole }, whole }
-  prove pair.across(a, b) == (a.to.y - a.from.y) * aside(a, end) by { cases end == b.from }
-  prove pair.down(a, b) == (a.from.x - a.to.x) * aside(a, end) by { cases end == b.from }
+
+  // The line between the pair is a multiple of the normal to a.
   scaled_length(
     pair.across(a, b),
     pair.down(a, b),
@@ -258,10 +238,6 @@ proof fn scaled_length(
   require x == unit_x * scale, y == unit_y * scale, whole == unit_x * unit_x + unit_y * unit_y
   require whole > 0, 4 * scale * scale <= reach * reach * whole
   claim 4 * (x * x + y * y) <= (reach * whole) * (reach * whole)
-
-  prove x * x + y * y == scale * scale * whole
-
-  mul_monotonic(4 * scale * scale, reach * reach * whole, whole)
 }
 
 pub spec fn has_ends_astride(a: Segment, b: Segment) -> Bool {
@@ -273,18 +249,9 @@ pub proof fn within_at_crossing(a: Segment, b: Segment, reach: Int) {
   claim come_within(a, b, reach)
 
   (first, second, whole) = (aside(b, a.from), -aside(a, b.from), aside(b, a.from) - aside(b, a.to))
-  prove whole == aside(a, b.to) - aside(a, b.from)
   if whole > 0 {
-    within_at_meeting(Pair { first, second, whole }, a, b, reach)
+    within_at(Pair { first, second, whole }, a, b, reach)
   } else {
-    within_at_meeting(Pair { first: -first, second: -second, whole: -whole }, a, b, reach)
+    within_at(Pair { first: -first, second: -second, whole: -whole }, a, b, reach)
   }
-}
-
-proof fn within_at_meeting(pair: Pair, a: Segment, b: Segment, reach: Int) {
-  require pair.is_valid(), pair.across(a, b) == 0, pair.down(a, b) == 0
-  claim come_within(a, b, reach)
-
-  square_grows(0, reach * pair.whole)
-  within_at(pair, a, b, reach)
 }

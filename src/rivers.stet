@@ -51,8 +51,6 @@ pub fn candidates(river: River, part: River, width: Side, height: Side, frame: R
   positions = sketches.map(sketch => beside(sketch, water, in_view, height))
   var spines = Spines.new(pieces, height, capacity: u8(sketches.size))
   for position in positions {
-    invariant spines.pieces == pieces and spines.serve(river, width, height, frame)
-
     if position is some(sketch) { offer(edit spines, sketch, frame) }
   }
 
@@ -63,8 +61,6 @@ pub fn candidates(river: River, part: River, width: Side, height: Side, frame: R
   // A slide may take a name clear of whatever it was moved to avoid, so that's tried as it was laid
   // too.
   for index, laid in sketches {
-    invariant spines.pieces == pieces and spines.serve(river, width, height, frame)
-
     slid = positions[index]?.slid_into(page, water, height) else laid.slid_into(page, water, height)
     if slid is some(sketch) { offer(edit spines, sketch, frame) }
   }

@@ -25,7 +25,6 @@ pub inline fn Segment.normal(self) -> Point { Point { x: @to.y - @from.y, y: @fr
 pub fn Segment.is_clear_of(self, other: Segment, gap: Halves) -> Bool {
   claim if result { keep_apart(self, other, gap) }
 
-  proof distances.apart_by_boxes(self, other, 0, 0, 0)
   gap == 0
     or @is_clear_along(@normal(), other, gap)
     or @is_clear_along(other.normal(), other, gap)
@@ -55,8 +54,6 @@ pub inline fn Segment.is_plainly_clear_of(self, box: Rect, gap: Halves) -> Bool 
   diagonal = Segment { from: Point { x: box.left, y: first }, to: Point { x: box.right, y: last } }
   prove every point: Point {
     if box.reaches(point) { is_in_shadow(point, diagonal, axis) }
-  } by {
-    cases axis.x < 0, axis.y < 0
   }
 
   @is_clear_along(axis, diagonal, gap)

@@ -130,9 +130,6 @@ pub fn Spines.offer(edit self, joints: [Point], penalty: u16, frame: Rect?) {
     @ys[first + i] = Ordinate(joint.y)
   }
 
-  prove @exact_spine(@count()) == joints
-  prove every position in 0..@count() { @exact_spine(position) == (old self).exact_spine(position) }
-
   var bounds = nowhere, area = 0, largest: Size = @largest_area
   for piece in 0..@pieces {
     invariant largest >= @largest_area

@@ -46,15 +46,9 @@ fn runs_of(course: [Point], bits: Int) -> List<Run> {
   claim hold_each_step(result, course, bits)
 
   size = 1 << bits
-  runs = List.filled_by(course.size.ceil_div(size), run => {
+  List.filled_by(course.size.ceil_div(size), run => {
     Run.of_steps(course, run * size, min(run * size + size, course.size))
   })
-
-  prove every i in 0..course.size {
-    (i >> bits) * size <= i < (i >> bits) * size + size and (i >> bits) < runs.size
-  }
-
-  runs
 }
 
 fn Run.of_steps(course: [Point], first: Size, end: Size) -> Run {
@@ -69,7 +63,6 @@ fn Run.new(points: [Point]) -> Run {
   axis = long_way(points).normal()
   var least = 0, most = 0, low = axis.dot(points[0]), high = low
   for index, point in points {
-    invariant 0 <= least < points.size and 0 <= most < points.size
     invariant low == distances.shadow(points[least], axis)
       and high == distances.shadow(points[most], axis)
     invariant every earlier in points[..index] { low <= distances.shadow(earlier, axis) <= high }
