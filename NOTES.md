@@ -1,7 +1,8 @@
 # Notes
 
 ## Open questions about the spec
-None.
+- **May a hairline river cross a name that's 1 or 2 high?** With a half width of 0, rule 7's least distance is then 0 or less, so here it may.
+- **Must a name be beside the part of its river that's in view?** Rule 7 measures to the whole course. So one that slid, say, may be near enough only to a stretch just outside the frame.
 
 ## Rules that must always hold
 1. No name is printed over another or crosses the frame, whether or not it slid.

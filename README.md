@@ -33,8 +33,8 @@ fn main() {
 You measure the text and draw it, and the package only sees boxes. Features are named by their indexes in your list. All numbers are whole, and y grows downward.
 
 - **A town's name** gets one box of the size that you gave, in one of sixteen positions around the dot. Above and to the right is preferred.
-- **A river's name** gets a *spine* beside the river: a line for the middle of the letters to follow, as SVG's `textPath` does. A chain of upright boxes reserves the room around it. Level, gently curving stretches near the river's middle are preferred.
-- **Names avoid dots and rivers** where they can. Two names may touch, so include any white space that you want in their sizes.
+- **A river's name** gets a *spine* beside the river: a line for the middle of the letters to follow, as SVG's `textPath` does. A chain of upright boxes reserves the room around it. Level, gently curving stretches near the river's middle are preferred. The name is always beside its own river and never in it, and at the page's edge it may slide in to fit. NOTES.md has the exact rules.
+- **Names avoid other dots and rivers** where they can. Two names may touch, so include any white space that you want in their sizes.
 - **Importance** is any Int, and only its order matters.
 
 | Option | Default | What it does |
@@ -54,6 +54,8 @@ This labels a made-up country of 400 names with seed 1, and logs those that were
 ## How it works
 A layout's score adds up a penalty for each position's looks, a price for each name that's left off, and a cost for each collision, which grows with its area. Annealing lowers that score, in sweeps that give each name eight trial moves. Settling (src/settling.stet) then removes any overlap that's left, and lets more important names push out less important ones. Last, an audit checks the layout (src/audit.stet).
 
+A river's name is laid along a stretch of its course, and then measured exactly against all of it (src/water.stet). A position that's too near or too far is moved to the bank (src/sketches.stet).
+
 There are two searches, which make exactly the same choices:
 - **Most maps** list each name's neighbors once (src/neighbors.stet). Vector instructions then measure a neighbor's box against sixteen boxes at once, which scores all of a town's positions (src/visits.stet). Up to four cores each sweep a part of the map, and redo the few visits that guessed wrong about another part (src/relay.stet).
 - **The rest** try one move at a time on one core (src/annealing.stet), and a grid measures it against eight neighboring boxes at once (src/grid.stet). Those are maps of under four names, maps where names average more than 256 neighbors or a district's more than 1,024, and maps whose overlaps could outgrow 32 bits, as when ordinary labels are over about 10,000 units wide.
@@ -64,22 +66,23 @@ These are from a shared Xeon with four cores, where times vary by a third. The n
 | Load | Four cores | One core | Memory |
 |-|-|-|-|
 | 5,000 names and four million trials (bench/main.stet) | 0.03 s | 0.05 s | 8 MB |
-| Twenty sheets of 5,000 names and a wall map of 50,000 (bench/atlas.stet) | 0.7 s | 1.7 s | 41 MB |
+| Twenty sheets of 5,000 names and a wall map of 50,000 (bench/atlas.stet) | 0.8 s | 1.9 s | 41 MB |
 | The demo's 1,000,000 names, with its picture's memory | 5.4 s | | 1 GB |
 
 The first map leaves off 360 names, against 693 with no annealing. On the grid, 5,000 names take about 0.2 s.
 
-The time grows with the square of the number of dots or rivers that nearly coincide, but not exactly. 25,000 large dots on almost one spot take about 10 s, and 1,000 rivers on almost one course take 5 s.
+The time grows with the square of the number of dots or rivers that nearly coincide, but not exactly. 25,000 large dots on almost one spot take about 10 s, and 1,000 rivers on almost one course take 5 s. A river that runs back and forth over itself 200,000 times can take from 2 s to 20 s.
 
 ## What's proved, and what's tested
 ### Proved of every layout that `place` returns
 src/rules.stet spells these out.
 - No box of one label overlaps a box of another.
 - Each feature is either placed once or reported once as left off. Nothing else is in either list, and both are in the order of the features.
-- A name is left off only if every position proposed for it is taken by a name that's at least as important. Without a frame, every name has a position proposed. With one, that a river gets any is only tested. A town whose center is in the frame has each of its sixteen that fits. Which sixteen those are, and which places along a river are proposed, is only tested.
-- No label's box crosses the frame.
+- A name is left off only if every position proposed for it is taken by a name that's at least as important. Without a frame, every name has a position proposed. For a river that's checked on every call, which would panic if it had none, and that it never does is only tested. With a frame, that a river gets any is only tested, and so is when and how far they slide. A town whose center is in the frame has each of its sixteen that fits. Which sixteen those are, and which places along a river are proposed, is only tested.
+- No label's box crosses the frame, whether or not it slid.
 - A town's name has a box of just the size that it asked for. It's clear of the dot, and along each axis it's no farther from it than a sixth of the name's height, rounded up.
-- A river's name has a spine at least as long as the name is wide, and boxes that reach half its height beyond that spine. That the spine is beside its river is only tested, and a winding river may cross its own name (NOTES.md).
+- A river's name has a spine at least as long as the name is wide, and boxes that reach half its height beyond that spine.
+- That spine is beside its river. No point of it is nearer to any point of the course, in view or not, than the half width, plus half the name's height, less 1. Some point of it is within the half width, plus twice the height, plus 2.
 
 It's also proved that `place` fails only if a feature is out of range, that it then names such a feature, and that it returns no layout for such a map.
 
@@ -95,7 +98,7 @@ It's also proved that `place` fails only if a feature is out of range, that it t
 - The penalties, the rivers' tallies and the draft before settling are compared too.
 - No name has a better-looking position free, and a name whose feature is outside the frame is left off.
 - Builds with real vector instructions, on one core or several, give the layouts that were recorded from the plain search (test/).
-- A river's name is close to a straight river and clear of its water, but for rounding.
-- Rows, columns and piles of towns, long or repeated rivers, and a few huge labels take at most six times as long as an ordinary map, on the grid if they may need it. The gate times five such maps, and slow/all_odd_times.sh times every mix.
+- A position that's laid beside its river and inside the frame is proposed just where it is. All of a name stays close to a straight river, but for a tiny one's slant.
+- Rows, columns and piles of towns, long, repeated or finely traced rivers, and a few huge labels take at most six times as long as an ordinary map, on the grid if they may need it. The gate times six such maps, and slow/all_odd_times.sh times every mix of all but the traced rivers.
 - A seed repeats its map. The compiler does check that `place` uses no clock or other outside input.
-- `place` ends, and doesn't panic on valid features. The proofs above are about calls that return. About 400 guards aren't proved, mostly on indexes and arithmetic, and one that failed would panic.
+- `place` ends, and doesn't panic on valid features. The proofs above are about calls that return. About 500 guards aren't proved, mostly on indexes and arithmetic, and one that failed would panic.
