@@ -1,17 +1,20 @@
 # Notes
 
 ## Open questions about the spec
-- **May a hairline river cross a name that's 1 or 2 high?** With a half width of 0, rule 7's least distance is then 0 or less, so here it may.
-- **Must a name be beside the part of its river that's in view?** Rule 7 measures to the whole course. So one that slid, say, may be near enough only to a stretch just outside the frame.
+- **Is a town "wholly outside the frame" if only the rim of its dot is in view?** Here it is, since a town goes by its center, as it does for proposed positions. So its given position is out of bounds. A river is wholly outside if it has no part in view, between cuts that are rounded.
+- **Must each piece of a given spine read from left to right?** Here only its two ends are compared, as they are for a proposed one. So it may bend as sharply as its author likes, and one that ends where it began is unfit.
 
 ## Rules that must always hold
-1. No name is printed over another or crosses the frame, whether or not it slid.
+1. No name is printed over another or over a reserved area, or crosses the frame, even if it slid or is pinned.
 2. No name goes missing silently: each is either placed once or reported once as left off.
-3. A name is left off only if every position proposed for it, slid ones included, is taken by a name that's at least as important.
+3. A name is left off only if every position proposed for it, slid ones included, is taken by a pin that holds, or by a name that's at least as important.
 4. A name gets all the room that it asked for, next to its own town or river.
 5. Every score is exactly what a plain version gets by checking one box at a time.
 6. The same features, options and seed always give the same map, on any number of cores.
 7. A river's name is always beside its own river, and never in it. The shortest distance from its spine to the whole course, in view or not, is at least the half width, plus half the name's height, less 1. It's at most the half width, plus twice the height, plus 2.
+8. Usable pins are taken most important first, and then in list order. Each holds unless it overlaps one that already holds.
+9. A kept name leaves its usable position only if, in the finished map, that's overlapped by a pin that holds, a more important name, or an equally important one that's earlier in the list and in its own kept position. So a finished map that's given back unchanged stays as it is, with any seed.
+10. No name leaves its given position silently. It's reported once, with the first reason that applies: unfit, out of bounds or displaced.
 
 ## Other rules
 - Importance is strict: one name outranks any number of less important ones.
@@ -21,13 +24,17 @@
 - A river's name reads from left to right, or upward if it's upright, whichever way the river flows.
 - A river's name is straight where the river bends too sharply to follow, and overhangs a river that's shorter than it.
 - A position that wouldn't be beside its river is moved toward it or away from it, keeping its shape, until it just has its margin. The farther out it moves, the less it's preferred. It's dropped if that takes it away from the part of the river that's being named.
+- A hairline river may cross a name that's 1 or 2 high, since rule 7's least distance is then 0 or less.
+- Distance is measured to the whole course, so a name may be near enough only to a stretch just outside the frame.
 - A tiny name may slant a little from its river's angle.
 - A river is named once, however long it is. Up to 24 places along it are tried, on both banks.
-- With a frame, a river is named on its longest part that's in view. A name is left off, whatever its importance, if its feature is outside the frame or none of its positions fits inside, even by sliding.
+- With a frame, a river is named on its longest part that's in view. A name is left off, whatever its importance, if its feature is outside the frame. So is one with no position that fits inside, even by sliding, unless its given position is used.
 - If none of a river's positions fits the frame, and its longest part in view is at least half as long as the name is wide, each slides in by the shortest move, keeping its shape. Those that then fit and are beside the river are proposed. With less in view nothing slides, and a town's name never does.
 - That part is measured through all its points, between cuts that are rounded to whole numbers.
 - A position that was moved or dropped for not being beside its river, and can't slide in from there, also tries to slide from where it was first laid.
-- Without a frame, a name that has no rival is always placed.
-- In a finished layout, no name has a better-looking position free. A repair doesn't promise that.
-- The dots of towns whose names were left off still count as things to avoid.
-- Both of a layout's lists are in the order of the features. Reordering the features can change the map.
+- Positions are worked out, and slide, as if nothing were reserved. Those that overlap an area are then dropped.
+- Without a frame or a reserved area, a name that has no rival is always placed.
+- A name that isn't in its given position may cover another's usable kept position only if each of its proposed positions overlaps such a position or another name. That goes for a kept position whose own name was displaced, too. A pin that doesn't hold keeps nobody away.
+- In a finished layout, no name has a better-looking position free, unless it's in its given position, or would have to start covering a kept one. A repair doesn't promise that.
+- The dots of towns whose names were left off, even hidden ones, still count as things to avoid.
+- All of a layout's lists are in the order of the features. Reordering the features can change the map.
