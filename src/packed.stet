@@ -95,3 +95,15 @@ pub inline fn each_bit(mask: u64, visit: fn(masks.Lane64)) {
     rest = masks.clear_first_set_bit(rest)
   }
 }
+
+// Moves the lanes in a mask to the front. The rest repeat the first of them.
+pub inline fn gather<T: Plain>(items: [T; lanes], mask: u64) -> [T; lanes] {
+  if mask == 0 { return items }
+  var gathered = [items[masks.first_set_bit(mask)]; lanes], count = 0
+  each_bit(mask, lane => {
+    gathered[count] = items[lane]
+    count += 1
+  })
+
+  gathered
+}

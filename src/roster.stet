@@ -4,7 +4,7 @@ import parallel
 import ./features { Coordinate, Feature, Shape, Town }
 import ./geometry { Point, Rect }
 import ./ink { Layer }
-import ./packed { PackedBox, lanes, nowhere }
+import ./packed { PackedBox, first_bits, gather, lanes, nowhere }
 import ./positions { Choice, Position }
 import ./proposals { river_positions }
 import ./rules { is_within_limits, suits }
@@ -225,6 +225,29 @@ fn rank(edit names: [Name], features: [Feature], name_of: [u32]) -> List<u32> {
   }
 
   order
+}
+
+// Returns the same names, each with just the positions in its mask.
+pub fn Roster.narrowed(self, masks: [u64]) -> Roster {
+  var names = copy @names, stencils = copy @stencils, shapes = Map<(u32, u64), u32>()
+  var river_masks = List.filled(@rivers.size, u64(0))
+  for index, edit name in names {
+    mask = masks[index]
+    if name.is_river {
+      river_masks[name.shape] = mask
+    } else if mask != first_bits(name.count) {
+      shape = shapes.get_or_insert((name.shape, mask), u32(stencils.size))
+      if shape == stencils.size { stencils.push(@stencils[name.shape].narrowed(mask)) }
+      (name.shape, name.penalties) = (shape, gather(name.penalties, mask))
+    }
+
+    name.count = Choice(mask.count_ones())
+  }
+
+  rivers = parallel.filled_by(@rivers.size, shape => @rivers[shape].narrowed(river_masks[shape]))
+
+  // allow(slow-guard): it runs once for a map.
+  Roster { names, stencils, rivers, name_of: @name_of, by_importance: @by_importance }
 }
 
 // Returns the box around all of a town's positions. For a river, that's `nowhere`.

@@ -1,3 +1,4 @@
+import random
 import ./maps { random_map }
 import ./plain_roster
 
@@ -14,5 +15,26 @@ test "each name has the plain roster's place, worth and positions" (seed: Int, r
       expect roster.position(name, position) == candidate.position
       expect roster.penalties(name)[position] == candidate.penalty
     }
+  }
+}
+
+test "a narrowed roster has just the positions in its masks, with their penalties" (seed: Int) {
+  roster = Roster.new(random_map(seed, count: 20, side: 150))
+  var rng = random.new(seed)
+  masks = roster.names.map(name => {
+    first_bits(name.count) & [0, u64.max_value(), rng.next(), rng.next()][rng.below(4)]
+  })
+
+  narrowed = roster.narrowed(masks)
+  for name, mask in masks {
+    var count = 0
+    for position in 0..roster.names[name].count {
+      if (mask >> position) & 1 == 0 { continue }
+      expect narrowed.position(name, count) == roster.position(name, position)
+      expect narrowed.penalties(name)[count] == roster.penalties(name)[position]
+      count += 1
+    }
+
+    expect narrowed.names[name].count == count
   }
 }

@@ -2,7 +2,7 @@
 
 import ./features { River, Side, max_coordinate, max_size }
 import ./geometry { Point, Rect }
-import ./packed { Boxes, PackedBox, lanes, nowhere }
+import ./packed { Boxes, PackedBox, each_bit, lanes, nowhere }
 import ./positions { Choice, Position }
 import ./rules { has_room_along, has_steps_of, is_as_long_as, is_beside_river, is_inside }
 import ./scores { area_of }
@@ -146,6 +146,17 @@ pub fn Spines.offer(edit self, joints: [Point], penalty: u16, frame: Rect?) {
   @total_area += area
   @largest_area = largest
   @penalties.push(penalty)
+}
+
+// Returns just the positions in a mask.
+pub fn Spines.narrowed(self, positions: u64) -> Spines {
+  var spines = Spines.new(@pieces, @height, capacity: u8(positions.count_ones()))
+  each_bit(positions, position => {
+    joints = List.filled_by(@pieces + 1, index => @joint(position, index))
+    spines.offer(joints, @penalties[position], frame: none)
+  })
+
+  spines
 }
 
 pub inline fn Spines.joint(self, position: Size, index: Size) -> Point {

@@ -3,7 +3,7 @@
 import masks
 import ./features { Coordinate, Radius, Side, Town, max_size }
 import ./geometry { Point, Rect }
-import ./packed { Boxes, Lane, PackedBox, lanes, nowhere, pack }
+import ./packed { Boxes, Lane, PackedBox, each_bit, gather, lanes, nowhere, pack }
 import ./rules { is_beside, is_inside, is_on_the_map }
 import ./towns { Spot }
 
@@ -92,6 +92,20 @@ fn cut(key: Key) -> Stencil {
   }
 
   stencil
+}
+
+// Returns just the positions in a mask.
+pub fn Stencil.narrowed(self, positions: u64) -> Stencil {
+  var bounds = nowhere
+  each_bit(positions, position => { bounds = bounds.union(pack(@box(position))) })
+  Stencil {
+    ..self,
+    left: gather(@left, positions),
+    top: gather(@top, positions),
+    penalties: gather(@penalties, positions),
+    bounds,
+    count: u8(positions.count_ones()),
+  }
 }
 
 pub inline fn Stencil.box(self, position: Lane) -> Rect {
