@@ -8,11 +8,13 @@ import ./src/board_draft { BoardDraft }
 import ./src/features as input
 import ./src/geometry
 import ./src/grid { Grid }
+import ./src/job { Job }
 import ./src/layout as output
 import ./src/neighbors { Neighbors }
 import ./src/positions
 import ./src/relay
 import ./src/repair { repair }
+import ./src/revising { revise }
 import ./src/roster { Roster }
 import ./src/rules
 import ./src/settling { settle }
@@ -42,6 +44,10 @@ pub data Options {
   // The edges of the page. Names stay inside it, and one that can't, or whose feature is outside
   // it, is left off.
   frame: Rect? = none,
+
+  // Areas that no name may overlap, such as a legend. A town whose center is strictly inside one is
+  // left off.
+  reserved: List<Rect> = [],
 }
 
 // Finds a place for as many names as it can, and reports the rest. It fails only if a number is out
@@ -54,10 +60,12 @@ pub fn place(features: [Feature], options: Options = Options {}) -> Layout fails
     0 <= feature < features.size and not rules.is_within_limits(features[feature])
   }
 
-  claim if succeeds { rules.keeps_the_rules(result, features, options.frame) }
+  claim if succeeds {
+    rules.keeps_the_rules(result, Job.new(features, options.frame, options.reserved))
+  }
 
-  // Without a frame, no name is lost while only less important ones are printed.
-  claim if succeeds and options.frame is none {
+  // Without a frame or an area, no name is lost while only less important ones are printed.
+  claim if succeeds and options.frame is none and options.reserved.is_empty() {
     every index in result.left_off {
       any label in result.labels {
         features[label.feature].importance >= features[index].importance
@@ -66,13 +74,14 @@ pub fn place(features: [Feature], options: Options = Options {}) -> Layout fails
   }
 
   input.validate(features)
+  job = Job.new(features, options.frame, options.reserved)
   roster = Roster.new(features, options.frame)
-  choices = search(roster, options)
+  choices = revise(job, roster, narrowed => search(narrowed, options))
   layout = output.assemble(features.size, roster, choices)
 
   // The search isn't proved. If it ever slips, the caller still gets a map that keeps the rules.
-  if audit.passes(layout, features, options.frame) { return layout }
-  repair(layout, features, options.frame)
+  if audit.passes(layout, job) { return layout }
+  repair(layout, job)
 }
 
 // Below this, the grid has finished in the time that it takes to set up the other search.

@@ -59,7 +59,7 @@ fn expect_plain_layout(count: Size, seed: Int, crowding: u8, has_frame: Bool) {
   expect layout == grid_place(features, seed, 12, frame)
 
   // A false alarm would only cost time, since a repair leaves a good layout as it is.
-  expect audit.passes(layout, features, frame)
+  expect audit.passes(layout, Job(features, frame))
 }
 
 // Names go in batches of 128 and 256, and in waves of 2,048. A second core joins at 800 names, a

@@ -3,59 +3,66 @@
 
 import parallel
 import ./box_tree { BoxTree }
-import ./features { Feature }
 import ./geometry { Point, Rect }
+import ./job { Job }
 import ./layout { Label, Layout }
 import ./packed { PackedBox, nowhere, pack }
 import ./positions { Position }
 import ./proposals { proposals }
-import ./rules { are_apart, is_crowded_out, is_fair, is_within_limits }
+import ./reserved { reserves }
+import ./rules { are_apart, avoids_the_areas, is_crowded_out, is_fair }
 
-pub fn passes(layout: Layout, features: [Feature], frame: Rect?) -> Bool {
-  proved require every feature in features { is_within_limits(feature) }
+pub fn passes(layout: Layout, job: Job) -> Bool {
   claim if result {
-    are_apart(layout.labels) and is_fair(layout, features, frame)
+    are_apart(layout.labels)
+      and is_fair(layout, job)
+      and every label in layout.labels { avoids_the_areas(label, job) }
   }
 
   (is_clear, is_right) = parallel.both_complete(
-    () => has_no_overlap(layout.labels),
-    () => has_no_unfair_gap(layout, features, frame),
+    () => has_no_overlap(layout.labels) and has_none_in_an_area(layout.labels, job),
+    () => has_no_unfair_gap(layout, job),
   )
 
   is_clear and is_right
 }
 
-// The tree only suggests which labels to look at, so the proof doesn't rely on it.
-fn has_no_unfair_gap(layout: Layout, features: [Feature], frame: Rect?) -> Bool {
-  proved require every feature in features { is_within_limits(feature) }
-  claim if result { is_fair(layout, features, frame) }
+fn has_none_in_an_area(labels: [Label], job: Job) -> Bool {
+  claim if result {
+    every label in labels { avoids_the_areas(label, job) }
+  }
 
-  if layout.left_off.is_empty() { return true }
-  bounds = layout.labels.map(label => bounds_of(label.position))
-  tree = BoxTree.new(bounds.size, index => bounds[index])
-  verdicts = parallel.map(layout.left_off, index => {
-    has_no_place(features[index], frame, layout.labels, features, tree)
+  if job.areas.is_empty() { return true }
+  verdicts = parallel.map(labels, label => {
+    not job.hidden[label.feature] and not reserves(job.areas, label.position)
   })
 
   verdicts.all(is_right => is_right)
 }
 
-fn has_no_place(
-  feature: Feature,
-  frame: Rect?,
-  labels: [Label],
-  features: [Feature],
-  tree: BoxTree,
-) -> Bool {
-  proved require is_within_limits(feature)
-  claim if result { is_crowded_out(feature, frame, labels, features) }
+// The tree only suggests which labels to look at, so the proof doesn't rely on it.
+fn has_no_unfair_gap(layout: Layout, job: Job) -> Bool {
+  claim if result { is_fair(layout, job) }
+
+  if layout.left_off.is_empty() { return true }
+  bounds = layout.labels.map(label => bounds_of(label.position))
+  tree = BoxTree.new(bounds.size, index => bounds[index])
+  verdicts = parallel.map(layout.left_off, index => has_no_place(index, layout.labels, job, tree))
+  verdicts.all(is_right => is_right)
+}
+
+fn has_no_place(index: Size, labels: [Label], job: Job, tree: BoxTree) -> Bool {
+  claim if result { is_crowded_out(index, labels, job) }
 
   // A river's positions may be spread over the whole map, so each has a search of its own.
-  proposals(feature, frame).all(position => {
-    tree.all_in(bounds_of(position)).any(index => {
-      features[labels[index].feature].importance >= feature.importance
-        and position.overlaps(labels[index].position)
+  feature = job.features[index]
+  job.hidden[index] or proposals(feature, job.frame).all(position => {
+    is_taken = tree.all_in(bounds_of(position)).any(found => {
+      job.features[labels[found].feature].importance >= feature.importance
+        and position.overlaps(labels[found].position)
     })
+
+    is_taken or reserves(job.areas, position)
   })
 }
 

@@ -1,4 +1,4 @@
-import ./maps { random_map, town_at }
+import ./maps { random_map, rect, town_at }
 import ./plain { collide }
 import ./plain_roster
 import ./plain_search { plain_place }
@@ -46,19 +46,19 @@ test "an overlap is found in any band, and boxes that only touch pass" {
 test "a name may give way to its equals, but not to a less important one" {
   var features = List.filled(5, town_at(0, 0))
   layout = plain_place(features, seed: 0, trials: 0)
-  expect layout.left_off == [4] and passes(layout, features, none)
+  expect layout.left_off == [4] and passes(layout, Job(features))
 
   features[each(0..4)].importance = -1
-  expect not passes(layout, features, none)
+  expect not passes(layout, Job(features))
 }
 
 test "a name that's dropped from a layout is missed" (seed: Int, crowding: u8, dropped: u8) {
   features = random_map(seed, count: 20, side: 256 - Int(crowding))
   var layout = plain_place(features, seed, trials: 8)
-  expect passes(layout, features, none)
+  expect passes(layout, Job(features))
 
   layout.left_off.push(layout.labels.remove(dropped % layout.labels.size).feature)
-  expect not passes(layout, features, none)
+  expect not passes(layout, Job(features))
 }
 
 test "the check of importance agrees with trying every label on every position" (
@@ -78,5 +78,12 @@ test "the check of importance agrees with trying every label on every position" 
     }))
   })
 
-  expect passes(layout, features, none) == is_right
+  expect passes(layout, Job(features)) == is_right
+}
+
+test "a name in an area, or that of a hidden town, is noticed" {
+  features = [town_at(0, 0)]
+  areas = [each(rect(42, -4, 50, 0), rect(-1, -1, 1, 1))]
+  expect not passes(plain_place(features, seed: 0, trials: 0), Job(features, none, areas))
+  expect passes(plain_place(features, 0, 0, none, areas), Job(features, none, areas))
 }

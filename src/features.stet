@@ -1,11 +1,22 @@
 // What the caller wants named, and the limits on its numbers.
 
-import ./geometry { Point }
+import ./geometry { Point, Rect }
 import ./rules { is_within_limits }
 
 // Together, these keep every edge of every label within the 32 bits of a vector lane.
 pub const max_coordinate = 1_000_000_000
 pub const max_size = 1_000_000
+
+// No name reaches beyond this, since it's within about three sizes of its feature and at most three
+// long.
+const label_limit = max_coordinate + 7 * max_size
+
+pub const label_range = Rect {
+  left: -label_limit,
+  top: -label_limit,
+  right: label_limit,
+  bottom: label_limit,
+}
 
 // Inside the package, numbers that have been validated have these types.
 pub type Coordinate = i32 where -max_coordinate <= it <= max_coordinate

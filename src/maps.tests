@@ -4,6 +4,10 @@ import random
 import ./features { Feature, River, Shape, Town }
 import ./geometry { Point, Rect }
 
+pub fn rect(left: Int, top: Int, right: Int, bottom: Int) -> Rect {
+  Rect { left, top, right, bottom }
+}
+
 pub fn town_at(x: Int, y: Int, importance: Int = 0) -> Feature {
   Feature {
     shape: :town(Town { center: Point { x, y }, radius: 2 }),
@@ -35,6 +39,15 @@ pub fn random_map(seed: Int, count: Size, side: Int) -> List<Feature> {
       height: rng.between(8, 16),
       importance: rng.between(-2, 2),
     }
+  })
+}
+
+// Returns up to three areas in a square of this side. Some are inverted.
+pub fn random_areas(seed: Int, side: Int) -> List<Rect> {
+  var rng = random.new(~seed)
+  List.filled_by(rng.below(4), _ => {
+    (left, top) = (rng.below(side), rng.below(side))
+    rect(left, top, left + rng.between(-5, 60), top + rng.between(-5, 40))
   })
 }
 

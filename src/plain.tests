@@ -63,7 +63,7 @@ pub fn collide(mine: [Rect], theirs: [Rect]) -> Bool {
 }
 
 pub fn shared_area(a: Rect, b: Rect) -> Int {
-  width = min(a.right, b.right) - max(a.left, b.left)
-  height = min(a.bottom, b.bottom) - max(a.top, b.top)
-  if width > 0 and height > 0 { width * height } else { 0 }
+  (left, right) = (max(a.left, b.left), min(a.right, b.right))
+  (top, bottom) = (max(a.top, b.top), min(a.bottom, b.bottom))
+  if left < right and top < bottom { (right - left) * (bottom - top) } else { 0 }
 }

@@ -1,6 +1,6 @@
 // The plain version of framing.stet, which cuts every step of a river at each of the four edges.
 
-import ./features { River, Shape }
+import ./features { Feature, River, Shape }
 import ./geometry { Point, Rect }
 import ./plain_course { Course }
 
@@ -14,6 +14,11 @@ pub fn visible_part(shape: Shape, frame: Rect) -> Shape? {
 pub fn fits(box: Rect, frame: Rect) -> Bool {
   is_in_view(Point { x: box.left, y: box.top }, frame)
     and is_in_view(Point { x: box.right, y: box.bottom }, frame)
+}
+
+pub fn is_hidden(feature: Feature, areas: [Rect]) -> Bool {
+  :town(town) = feature.shape else return false
+  areas.any(it => it.left < town.center.x < it.right and it.top < town.center.y < it.bottom)
 }
 
 fn is_in_view(point: Point, frame: Rect) -> Bool {

@@ -3,8 +3,8 @@
 import ./board { Footprint }
 import ./features { Feature, Shape }
 import ./geometry { Point, Rect }
-import ./plain { Candidate }
-import ./plain_framing { fits, visible_part }
+import ./plain { Candidate, collide }
+import ./plain_framing { fits, is_hidden, visible_part }
 import ./plain_ink { Ink }
 import ./plain_rivers
 import ./plain_towns { town_candidates }
@@ -20,7 +20,7 @@ pub data Roster { names: List<Name>, candidates: List<Candidate>, tour: List<Siz
 pub data Name { importance: Int, worth: u16, first: Size = 0, end: Size = 0 }
 
 // The features must have been validated.
-pub fn Roster.new(features: [Feature], frame: Rect? = none) -> Roster {
+pub fn Roster.new(features: [Feature], frame: Rect? = none, areas: [Rect] = []) -> Roster {
   importances = features.map(feature => feature.importance).sorted()
   ink = Ink.new(features)
 
@@ -37,6 +37,7 @@ pub fn Roster.new(features: [Feature], frame: Rect? = none) -> Roster {
     feature = features[index]
     names[index].first = candidates.size
     proposed = propose(feature, frame)
+      .filter(it => not is_hidden(feature, areas) and not collide(it.position.boxes, areas))
     nearby = ink.within(bounds_of(proposed))
     for candidate in take proposed {
       penalty = candidate.penalty + nearby.penalty(candidate.position, feature.height)

@@ -8,9 +8,10 @@ import ./plain { collide }
 import ./plain_roster
 import ./positions { Position }
 
-pub fn expect_rules(features: [Feature], layout: Layout, frame: Rect? = none) {
+pub fn expect_rules(features: [Feature], layout: Layout, frame: Rect? = none, areas: [Rect] = []) {
   for i, label in layout.labels {
     expect_beside_its_river(label.position, features[label.feature])
+    expect not collide(label.position.boxes, areas)
     for earlier in layout.labels[..i] {
       expect not collide(label.position.boxes, earlier.position.boxes)
     }
@@ -20,7 +21,7 @@ pub fn expect_rules(features: [Feature], layout: Layout, frame: Rect? = none) {
   expect placed.is_sorted() and layout.left_off.is_sorted()
   expect (placed + layout.left_off).sorted() == List.filled_by(features.size, index => index)
 
-  roster = plain_roster.Roster.new(features, frame)
+  roster = plain_roster.Roster.new(features, frame, areas)
   for label in layout.labels {
     name = roster.names[label.feature]
     expect roster.candidates[name.first..name.end].any(own => own.position == label.position)
@@ -47,8 +48,13 @@ pub fn expect_beside_its_river(position: Position, feature: Feature) {
 }
 
 // No name has a better-looking position free.
-pub fn expect_best_positions(features: [Feature], layout: Layout, frame: Rect? = none) {
-  roster = plain_roster.Roster.new(features, frame)
+pub fn expect_best_positions(
+  features: [Feature],
+  layout: Layout,
+  frame: Rect? = none,
+  areas: [Rect] = [],
+) {
+  roster = plain_roster.Roster.new(features, frame, areas)
   for label in layout.labels {
     name = roster.names[label.feature]
     free = roster.candidates[name.first..name.end].filter(candidate => {

@@ -11,14 +11,26 @@ import ./plain { PlainBoard }
 import ./plain_roster { Roster }
 
 // Checks one box at a time against every box on the map.
-pub fn plain_place(features: [Feature], seed: Int, trials: Size, frame: Rect? = none) -> Layout {
-  roster = Roster.new(features, frame)
+pub fn plain_place(
+  features: [Feature],
+  seed: Int,
+  trials: Size,
+  frame: Rect? = none,
+  areas: [Rect] = [],
+) -> Layout {
+  roster = Roster.new(features, frame, areas)
   search(PlainBoard.new(roster.footprints()), roster, seed, trials)
 }
 
 // The same search on the grid, for maps that are too large for the plain board.
-pub fn grid_place(features: [Feature], seed: Int, trials: Size, frame: Rect? = none) -> Layout {
-  roster = Roster.new(features, frame)
+pub fn grid_place(
+  features: [Feature],
+  seed: Int,
+  trials: Size,
+  frame: Rect? = none,
+  areas: [Rect] = [],
+) -> Layout {
+  roster = Roster.new(features, frame, areas)
   search(Grid.new(roster.footprints()), roster, seed, trials)
 }
 

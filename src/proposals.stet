@@ -1,4 +1,5 @@
-// The positions that are proposed for one feature's name. The roster has them in a packed form.
+// The positions that are proposed for one feature's name, before those in reserved areas are
+// dropped. The roster has them in a packed form.
 
 import ./features { Feature, Side }
 import ./framing { visible_part }

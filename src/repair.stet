@@ -2,17 +2,18 @@
 // simple enough to prove, and its time grows with the square of the number of names.
 
 import ./features { Feature }
-import ./geometry { Rect }
+import ./job { Job }
 import ./layout { Label, Layout, mentions }
 import ./positions { Position }
 import ./proposals { proposals }
-import ./rules { are_apart, collide, is_crowded_out, is_within_limits, keeps_the_rules, suits }
+import ./reserved { reserves }
+import ./rules { are_apart, avoids_the_areas, collide, is_crowded_out, keeps_the_rules, suits }
 
 // Places the names from the most important down. Each stays where it was, if that's still free.
-pub fn repair(broken: Layout, features: [Feature], frame: Rect?) -> Layout {
-  proved require every feature in features { is_within_limits(feature) }
-  claim keeps_the_rules(result, features, frame)
+pub fn repair(broken: Layout, job: Job) -> Layout {
+  claim keeps_the_rules(result, job)
 
+  (features, frame) = (job.features, job.frame)
   var wanted = Map<Int, Position>()
   for label in broken.labels { wanted[label.feature] = label.position }
 
@@ -25,19 +26,21 @@ pub fn repair(broken: Layout, features: [Feature], frame: Rect?) -> Layout {
     }
 
     invariant every label in labels {
-      order[..done].has(label.feature) and suits(label.position, features[label.feature], frame)
+      order[..done].has(label.feature)
+        and avoids_the_areas(label, job)
+        and suits(label.position, features[label.feature], frame)
     }
 
-    invariant every other in left_off {
-      other < features.size and is_crowded_out(features[other], frame, labels, features)
-    }
+    invariant every other in left_off { is_crowded_out(other, labels, job) }
 
     // Whatever is in this name's way came earlier, so it's at least as important.
     prove every label in labels {
       features[label.feature].importance >= features[index].importance
     }
 
-    match free_position(proposals(features[index], frame), wanted.get(index), labels) {
+    open = proposals(features[index], frame)
+      .filter(position => not job.hidden[index] and not reserves(job.areas, position))
+    match free_position(open, wanted.get(index), labels) {
       some(position) => labels.push(Label { feature: index, position })
       none => left_off.push(index)
     }

@@ -1,4 +1,5 @@
 import random
+import ./geometry { Rect }
 import ./maps { random_map, town_at }
 import ./plain_rules { expect_rules }
 import ./plain_search { plain_place }
@@ -17,19 +18,19 @@ test "names that were dropped, repeated or put anywhere end up keeping the rules
   }
 
   frame = right.map(edge => Rect { left: 20, top: 30, right: edge, bottom: 200 })
-  expect_rules(features, repair(broken, features, frame), frame)
+  expect_rules(features, repair(broken, Job(features, frame)), frame)
 }
 
 test "a layout that keeps the rules is left as it is" (seed: Int, crowding: u8) {
   features = random_map(seed, count: 20, side: 256 - Int(crowding))
   layout = plain_place(features, seed, trials: 16)
-  expect repair(layout, features, none) == layout
+  expect repair(layout, Job(features)) == layout
 }
 
 test "of two names in one place, the less important moves" {
   features = [town_at(0, 0), town_at(0, 0, importance: 1)]
   position = proposals(features[0], none)[5]
   labels: List<Label> = [Label { feature: 0, position }, Label { feature: 1, position }]
-  repaired = repair(Layout { labels, left_off: [] }, features, none)
+  repaired = repair(Layout { labels, left_off: [] }, Job(features))
   expect repaired.labels.map(label => label.position) == [proposals(features[0], none)[0], position]
 }

@@ -3,20 +3,39 @@
 import ./distances { come_within, keep_apart }
 import ./features { Feature, River, Town }
 import ./geometry { Point, Rect }
+import ./job { Job }
 import ./layout { Label, Layout }
 import ./positions { Position }
 import ./proposals { proposals }
 import ./segments { Segment }
 
 // Rules 1 to 4 and 7, and the order of the lists.
-pub spec fn keeps_the_rules(layout: Layout, features: [Feature], frame: Rect?) -> Bool {
+pub spec fn keeps_the_rules(layout: Layout, job: Job) -> Bool {
   are_apart(layout.labels)
-    and layout.accounts_for(features.size)
+    and layout.accounts_for(job.features.size)
     and layout.is_in_order()
-    and is_fair(layout, features, frame)
+    and is_fair(layout, job)
     and every label in layout.labels {
-      label.feature < features.size and suits(label.position, features[label.feature], frame)
+      avoids_the_areas(label, job) and suits(label.position, job.features[label.feature], job.frame)
     }
+}
+
+pub spec fn avoids_the_areas(label: Label, job: Job) -> Bool {
+  label.feature < job.features.size
+    and not is_hidden(job.features[label.feature], job.areas)
+    and not is_reserved(label.position, job.areas)
+}
+
+pub spec fn is_hidden(feature: Feature, areas: [Rect]) -> Bool {
+  feature.shape is :town(town) and any area in areas {
+    area.left < town.center.x < area.right and area.top < town.center.y < area.bottom
+  }
+}
+
+pub spec fn is_reserved(position: Position, areas: [Rect]) -> Bool {
+  any box in position.boxes {
+    any area in areas { box.overlaps(area) }
+  }
 }
 
 pub spec fn is_within_limits(feature: Feature) -> Bool {
@@ -137,34 +156,25 @@ pub spec fn collide(mine: Position, theirs: Position) -> Bool {
 }
 
 // Every position that's proposed for a feature is taken by a name that's at least as important.
-pub spec fn is_crowded_out(
-  feature: Feature,
-  frame: Rect?,
-  labels: [Label],
-  features: [Feature],
-) -> Bool {
-  is_within_limits(feature)
-    and proposals(feature, frame) returns _
-    and every position in proposals(feature, frame) {
-      is_taken(position, feature.importance, labels, features)
-    }
+// None is proposed in a reserved area, or for a town that's hidden.
+pub spec fn is_crowded_out(index: Size, labels: [Label], job: Job) -> Bool {
+  feature = job.features.get(index) else return false
+  is_hidden(feature, job.areas)
+    or (is_within_limits(feature)
+      and proposals(feature, job.frame) returns _
+      and every position in proposals(feature, job.frame) {
+        is_reserved(position, job.areas) or is_taken(position, feature.importance, labels, job)
+      })
 }
 
-pub spec fn is_taken(
-  position: Position,
-  importance: Int,
-  labels: [Label],
-  features: [Feature],
-) -> Bool {
+pub spec fn is_taken(position: Position, importance: Int, labels: [Label], job: Job) -> Bool {
   any label in labels {
-    label.feature < features.size
-      and features[label.feature].importance >= importance
+    label.feature < job.features.size
+      and job.features[label.feature].importance >= importance
       and collide(position, label.position)
   }
 }
 
-pub spec fn is_fair(layout: Layout, features: [Feature], frame: Rect?) -> Bool {
-  every index in layout.left_off {
-    index < features.size and is_crowded_out(features[index], frame, layout.labels, features)
-  }
+pub spec fn is_fair(layout: Layout, job: Job) -> Bool {
+  every index in layout.left_off { is_crowded_out(index, layout.labels, job) }
 }

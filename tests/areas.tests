@@ -1,0 +1,59 @@
+import labelplacer { Feature, Options, Point, Rect, place }
+import /src/maps { random_areas, random_map, rect, river_along, side_for, town_at }
+import /src/plain_rules { expect_best_positions, expect_rules }
+import /src/plain_search { plain_place }
+
+fn level_spine(left: Int, y: Int) -> List<Point> {
+  List.filled_by(6, i => Point { x: left + 16 * i, y })
+}
+
+test "a name may touch an area, and an empty or inverted one reserves nothing" {
+  area = each(rect(143, 0, 200, 100), rect(120, 0, 120, 100), rect(200, 100, 0, 0))
+  expect place([town_at(100, 50)], Options { reserved: [area] }) == place([town_at(100, 50)])
+}
+
+test "a town is hidden only if its center is strictly inside an area" {
+  layout = place([town_at(100, 50)], Options { reserved: [rect(100, 0, 200, 100)] })
+  expect layout.labels[0].position.boxes == [rect(57, 35, 97, 47)]
+
+  area = each(rect(99, 0, 200, 100), rect(99, 49, 101, 51))
+  expect place([town_at(100, 50)], Options { reserved: [area] }).left_off == [0]
+}
+
+test "a river's name takes the bank that isn't reserved, or is left off" {
+  river = river_along([(0, 100), (400, 100)])
+  layout = place([river], Options { reserved: [rect(0, 0, 400, 100)] })
+  expect layout.labels[0].position.spine is some(spine) and spine.all(joint => joint.y == 108)
+  expect place([river], Options { reserved: [rect(0, 0, 400, 200)] }).left_off == [0]
+}
+
+test "a name slides into the frame before areas are looked at" {
+  options = Options { frame: rect(0, 0, 400, 200), reserved: [rect(0, 0, 400, 100)] }
+  layout = place([river_along([(-500, 100), (85, 100)])], options)
+  expect layout.labels[0].position.spine == level_spine(6, 108)
+}
+
+test "an area may have any numbers" (reserved: List<Rect>) {
+  features = random_map(seed: 1, count: 8, side: 100)
+  expect_rules(features, place(features, Options { reserved }), none, reserved)
+
+  (low, high) = (Int.min_value(), Int.max_value())
+  expect place(features, Options { reserved: [rect(low, low, high, high)] }).labels.is_empty()
+}
+
+test "the rules hold around areas" (seed: Int, crowding: u8, has_frame: Bool) {
+  side = side_for(30, crowding)
+  (features, reserved) = (random_map(seed, count: 30, side), random_areas(seed, side))
+  frame = if has_frame { rect(9, 9, side, side) } else { none }
+  layout = place(features, Options { seed, trials_per_name: 24, frame, reserved })
+  expect_rules(features, layout, frame, reserved)
+  expect_best_positions(features, layout, frame, reserved)
+  expect layout == plain_place(features, seed, 24, frame, reserved)
+}
+
+test "so they do around more areas than are listed for a name" {
+  features = random_map(seed: 1, count: 30, side: 150)
+  reserved = List.filled_by(600, i => rect(60 + i % 25, 60 + i / 25, 61 + i % 25, 61 + i / 25))
+  layout = place(features, Options { trials_per_name: 24, reserved })
+  expect layout == plain_place(features, 0, 24, none, reserved)
+}
