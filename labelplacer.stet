@@ -26,6 +26,8 @@ pub type Feature = input.Feature
 pub type Shape = input.Shape
 pub type Town = input.Town
 pub type River = input.River
+pub type Given = input.Given
+pub type Placement = input.Placement
 pub type InvalidFeature = input.InvalidFeature
 pub type Flaw = input.Flaw
 

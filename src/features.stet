@@ -25,7 +25,22 @@ pub type Radius = Int where 0 <= it <= max_size
 
 // `width` and `height` are the size of the name's box, as if it were printed in a straight line.
 // Where names compete for room, the one with the higher `importance` wins.
-pub data Feature { shape: Shape, width: Int, height: Int, importance: Int = 0 }
+pub data Feature {
+  shape: Shape,
+  width: Int,
+  height: Int,
+  importance: Int = 0,
+  given: Given? = none,
+}
+
+// A position from an earlier layout, or one that was drawn by hand. A kept name stays there unless
+// a pin or a name that outranks it needs the room. A pinned one only yields to another pin.
+pub type Given = kept(Placement) | pinned(Placement)
+
+// A town's name is given by its box, and a river's by its spine.
+pub type Placement = box(Rect) | spine(List<Point>)
+
+internal fn Feature.is_pinned(self) -> Bool { @given is some(:pinned(_)) }
 
 pub type Shape = town(Town) | river(River)
 

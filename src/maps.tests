@@ -1,8 +1,9 @@
 // Features for tests.
 
 import random
-import ./features { Feature, River, Shape, Town }
+import ./features { Feature, Placement, River, Shape, Town }
 import ./geometry { Point, Rect }
+import ./proposals { proposals }
 
 pub fn rect(left: Int, top: Int, right: Int, bottom: Int) -> Rect {
   Rect { left, top, right, bottom }
@@ -40,6 +41,32 @@ pub fn random_map(seed: Int, count: Size, side: Int) -> List<Feature> {
       importance: rng.between(-2, 2),
     }
   })
+}
+
+// Gives some features a position, with no regard for the others. Most are kept, and some are
+// nudged, which may make them unfit.
+pub fn with_givens(features: [Feature], seed: Int) -> List<Feature> {
+  var rng = random.new(seed)
+  (given_tenths, pinned_tenths) = (rng.between(1, 10), rng.below(5))
+  features.map(feature => {
+    if rng.below(10) >= given_tenths { return feature }
+    positions = proposals(feature, none)
+    var placement = positions[rng.below(positions.size)].placement()
+    if rng.below(3) == 0 {
+      placement = nudged(placement, [1, 4, 30][rng.below(3)], edit rng)
+    }
+
+    is_pinned = rng.below(10) < pinned_tenths
+    Feature { ..feature, given: if is_pinned { :pinned(placement) } else { :kept(placement) } }
+  })
+}
+
+fn nudged(placement: Placement, most: Int, edit rng: random.Rng) -> Placement {
+  shift = Point { x: rng.between(-most, most), y: rng.between(-most, most) }
+  match placement {
+    :box(box) => :box(box.moved(shift))
+    :spine(spine) => :spine(spine.map(it => it.plus(shift).plus(Point { x: 0, y: rng.below(3) })))
+  }
 }
 
 // Returns up to three areas in a square of this side. Some are inverted.

@@ -1,6 +1,6 @@
 // Where a name could go, and how good it would look there.
 
-import ./features { Side }
+import ./features { Placement, Side }
 import ./geometry { Point, Rect }
 import ./rules { collide }
 
@@ -12,6 +12,11 @@ pub data Position {
   // For a river, the line that the middle of the letters should follow, in reading order. It's at
   // least as long as the name is wide.
   spine: List<Point>? = none,
+}
+
+// Returns what to give a feature, to keep or pin its name here.
+pub fn Position.placement(self) -> Placement {
+  if @spine is some(spine) { :spine(spine) } else { :box(@boxes[0]) }
 }
 
 internal fn Position.overlaps(self, other: Position) -> Bool {
@@ -29,6 +34,9 @@ pub const max_style_penalty = 250
 pub const max_positions = 48
 
 pub type Choice = u8 where it <= max_positions
+
+// No spine has more pieces than this.
+pub const max_pieces = 16
 
 // The white space between a name of this height and its own dot or river.
 pub fn margin(height: Side) -> Int { height.ceil_div(6) }

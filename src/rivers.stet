@@ -6,15 +6,14 @@
 import ./course { Course, traced_length }
 import ./features { River, Side }
 import ./geometry { Point, Rect }
-import ./positions { margin, max_positions, max_style_penalty }
+import ./positions { margin, max_pieces, max_positions, max_style_penalty }
 import ./rules { has_steps_of, is_beside_river }
 import ./sketches { Sketch, keeps_steps }
 import ./spines { PieceCount, Spines }
 import ./water { Water }
 
-// These bound the work for one river, however long it or its name is.
+// This bounds the work for one river, however long it is.
 const max_stations = max_positions / 2
-const max_pieces = 16
 
 const origin = Point { x: 0, y: 0 }
 

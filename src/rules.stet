@@ -75,17 +75,19 @@ pub spec fn is_beside(box: Rect, town: Town, width: Int, height: Int) -> Bool {
     and 6 * (max(across, down) - town.radius) < height + 6
 }
 
-// The spine is at least as long as the name is wide, since each piece has its share of that. Each
-// also has a box that reaches half the name's height beyond it.
+// The spine is at least as long as the name is wide, since each piece has its share of that.
 pub spec fn has_room_along(position: Position, width: Int, height: Int) -> Bool {
   spine = position.spine else return false
   pieces = position.boxes.size
-  pieces > 0
-    and spine.size == pieces + 1
-    and has_steps_of(spine, width.ceil_div(pieces))
-    and every piece, box in position.boxes {
-      surrounds(box, spine[piece], height) and surrounds(box, spine[piece + 1], height)
-    }
+  pieces > 0 and has_steps_of(spine, width.ceil_div(pieces)) and has_boxes_along(position, height)
+}
+
+// Each piece of the spine has a box that reaches half the name's height beyond it.
+pub spec fn has_boxes_along(position: Position, height: Int) -> Bool {
+  spine = position.spine else return false
+  spine.size == position.boxes.size + 1 and every piece, box in position.boxes {
+    surrounds(box, spine[piece], height) and surrounds(box, spine[piece + 1], height)
+  }
 }
 
 pub spec fn has_steps_of(spine: [Point], length: Int) -> Bool {
