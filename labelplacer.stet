@@ -33,6 +33,8 @@ pub type Flaw = input.Flaw
 
 pub type Layout = output.Layout
 pub type Label = output.Label
+pub type Unused = output.Unused
+pub type Reason = output.Reason
 pub type Position = positions.Position
 
 pub data Options {
@@ -66,11 +68,13 @@ pub fn place(features: [Feature], options: Options = Options {}) -> Layout fails
     rules.keeps_the_rules(result, Job.new(features, options.frame, options.reserved))
   }
 
-  // Without a frame or an area, no name is lost while only less important ones are printed.
+  // Without a frame or an area, no name is lost while only less important, unpinned ones are
+  // printed.
   claim if succeeds and options.frame is none and options.reserved.is_empty() {
     every index in result.left_off {
       any label in result.labels {
         features[label.feature].importance >= features[index].importance
+          or features[label.feature].given is some(:pinned(_))
       }
     }
   }
@@ -78,8 +82,8 @@ pub fn place(features: [Feature], options: Options = Options {}) -> Layout fails
   input.validate(features)
   job = Job.new(features, options.frame, options.reserved)
   roster = Roster.new(features, options.frame)
-  choices = revise(job, roster, narrowed => search(narrowed, options))
-  layout = output.assemble(features.size, roster, choices)
+  outcome = revise(job, roster, narrowed => search(narrowed, options))
+  layout = output.assemble(job, roster, outcome)
 
   // The search isn't proved. If it ever slips, the caller still gets a map that keeps the rules.
   if audit.passes(layout, job) { return layout }

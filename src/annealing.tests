@@ -1,5 +1,4 @@
 import ./grid { Grid }
-import ./layout { assemble }
 import ./maps { random_map }
 import ./plain { PlainBoard }
 import ./positions { Choice }
@@ -30,5 +29,5 @@ test "annealing leaves off less than half as many names as settling alone" {
 }
 
 fn left_off(roster: Roster, choices: [Choice]) -> Int {
-  assemble(choices.size, roster, choices).left_off.size
+  roster.name_of.count(name => choices[name] == roster.names[name].count)
 }

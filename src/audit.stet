@@ -1,18 +1,23 @@
 // The last check of a layout. Its proof assumes nothing of the search, so a bug there can't put one
-// name over another, or leave off the wrong one, without being noticed.
+// name over another, or move or leave off the wrong one, without being noticed.
 
 import parallel
 import ./box_tree { BoxTree }
 import ./geometry { Point, Rect }
+import ./given_rules { is_reported, is_respected }
 import ./job { Job }
 import ./layout { Label, Layout }
-import ./packed { PackedBox, nowhere, pack }
+import ./packed { pack_around }
 import ./positions { Position }
 import ./proposals { proposals }
 import ./reserved { reserves }
 import ./rules { are_apart, avoids_the_areas, is_crowded_out, is_fair }
 
 pub fn passes(layout: Layout, job: Job) -> Bool {
+  claim if result and is_reported(layout.unused, layout.labels, job) {
+    every index in 0..job.features.size { is_respected(index, layout.labels, job) }
+  }
+
   claim if result {
     are_apart(layout.labels)
       and is_fair(layout, job)
@@ -21,7 +26,7 @@ pub fn passes(layout: Layout, job: Job) -> Bool {
 
   (is_clear, is_right) = parallel.both_complete(
     () => has_no_overlap(layout.labels) and has_none_in_an_area(layout.labels, job),
-    () => has_no_unfair_gap(layout, job),
+    () => has_no_unfair_loss(layout, job),
   )
 
   is_clear and is_right
@@ -33,22 +38,26 @@ fn has_none_in_an_area(labels: [Label], job: Job) -> Bool {
   }
 
   if job.areas.is_empty() { return true }
-  verdicts = parallel.map(labels, label => {
-    not job.hidden[label.feature] and not reserves(job.areas, label.position)
+  checks = parallel.map(labels, label => {
+    job.is_as_given(label) or not (job.hidden[label.feature] or reserves(job.areas, label.position))
   })
 
-  verdicts.all(is_right => is_right)
+  checks.all(is_right => is_right)
 }
 
 // The tree only suggests which labels to look at, so the proof doesn't rely on it.
-fn has_no_unfair_gap(layout: Layout, job: Job) -> Bool {
+fn has_no_unfair_loss(layout: Layout, job: Job) -> Bool {
   claim if result { is_fair(layout, job) }
+  claim if result {
+    every entry in layout.unused { is_respected(entry.feature, layout.labels, job) }
+  }
 
-  if layout.left_off.is_empty() { return true }
-  bounds = layout.labels.map(label => bounds_of(label.position))
+  if layout.left_off.is_empty() and layout.unused.is_empty() { return true }
+  bounds = layout.labels.map(label => pack_around(label.position.boxes))
   tree = BoxTree.new(bounds.size, index => bounds[index])
-  verdicts = parallel.map(layout.left_off, index => has_no_place(index, layout.labels, job, tree))
-  verdicts.all(is_right => is_right)
+  gaps = parallel.map(layout.left_off, index => has_no_place(index, layout.labels, job, tree))
+  moves = parallel.map(layout.unused, entry => had_to_move(entry.feature, layout.labels, job, tree))
+  gaps.all(is_right => is_right) and moves.all(is_right => is_right)
 }
 
 fn has_no_place(index: Size, labels: [Label], job: Job, tree: BoxTree) -> Bool {
@@ -57,8 +66,9 @@ fn has_no_place(index: Size, labels: [Label], job: Job, tree: BoxTree) -> Bool {
   // A river's positions may be spread over the whole map, so each has a search of its own.
   feature = job.features[index]
   job.hidden[index] or proposals(feature, job.frame).all(position => {
-    is_taken = tree.all_in(bounds_of(position)).any(found => {
-      job.features[labels[found].feature].importance >= feature.importance
+    is_taken = tree.all_in(pack_around(position.boxes)).any(found => {
+      (job.features[labels[found].feature].importance >= feature.importance
+          or job.is_a_pin_that_holds(labels[found]))
         and position.overlaps(labels[found].position)
     })
 
@@ -66,10 +76,23 @@ fn has_no_place(index: Size, labels: [Label], job: Job, tree: BoxTree) -> Bool {
   })
 }
 
-fn bounds_of(position: Position) -> PackedBox {
-  var bounds = nowhere
-  for box in position.boxes { bounds = bounds.union(pack(box)) }
-  bounds
+fn had_to_move(index: Size, labels: [Label], job: Job, tree: BoxTree) -> Bool {
+  claim if result { is_respected(index, labels, job) }
+
+  :usable(given) = job.verdicts[index] else return true
+  tree.all_in(pack_around(given.boxes)).any(found => {
+    may_displace(labels[found], index, job) and given.overlaps(labels[found].position)
+  })
+}
+
+fn may_displace(label: Label, index: Size, job: Job) -> Bool {
+  claim result == given_rules.may_displace(label, index, job)
+
+  (own, other) = (job.features[index], job.features[label.feature])
+  is_pin = job.is_a_pin_that_holds(label)
+  if is_pin != own.is_pinned() { return is_pin }
+  if other.importance != own.importance { return other.importance > own.importance }
+  label.feature < index and job.is_as_given(label)
 }
 
 data LabeledBox { label: Int, box: Rect }

@@ -1,7 +1,9 @@
+import ./features { Feature }
 import ./maps { random_map, rect, town_at }
 import ./plain { collide }
 import ./plain_roster
 import ./plain_search { plain_place }
+import ./report { unused_positions }
 
 type Small = Int where 0 <= it < 8
 
@@ -86,4 +88,14 @@ test "a name in an area, or that of a hidden town, is noticed" {
   areas = [each(rect(42, -4, 50, 0), rect(-1, -1, 1, 1))]
   expect not passes(plain_place(features, seed: 0, trials: 0), Job(features, none, areas))
   expect passes(plain_place(features, 0, 0, none, areas), Job(features, none, areas))
+}
+
+test "a name that has lost its given position to one with no right to it is noticed" {
+  var features: List<Feature> = [town_at(0, 0), town_at(0, 0, importance: each(-1, 0, 1))]
+  var layout = plain_place(features, seed: 0, trials: 0)
+  (placement, is_pinned) = (layout.labels[1].position.placement(), each(false, true))
+  features[0].given = if is_pinned { :pinned(placement) } else { :kept(placement) }
+  job = Job(features)
+  layout.unused = unused_positions(layout.labels, job)
+  expect passes(layout, job) == (not is_pinned and features[1].importance == 1)
 }

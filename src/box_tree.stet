@@ -103,10 +103,21 @@ pub inline fn BoxTree.search<E>(
 // Returns whether a box that overlaps `area` passes a test, which is given its index. It stops at
 // the first, so it suits an area that has too many to list.
 pub fn BoxTree.any_in(self, area: PackedBox, passes: fn(Size) -> Bool) -> Bool {
+  @any_among(area, _ => first_bits(lanes), passes)
+}
+
+// `children` returns a mask of those to look at.
+inline fn BoxTree.any_among(
+  self,
+  area: PackedBox,
+  children: fn(Size) -> u64,
+  passes: fn(Size) -> Bool,
+) -> Bool {
   var stack: List<u32> = [0]
   while stack.pop() is some(node) {
     if node < @nodes.size {
-      each_bit(@nodes[node].overlapping(area), lane => stack.push(@first_child[node] + u32(lane)))
+      hits = @nodes[node].overlapping(area) & children(node)
+      each_bit(hits, lane => stack.push(@first_child[node] + u32(lane)))
     } else if passes(@order[node - @nodes.size]) {
       return true
     }
@@ -124,6 +135,57 @@ pub fn BoxTree.all_in(self, area: PackedBox) -> List<Size> {
   })
 
   found
+}
+
+// A tree whose boxes can be shown and hidden. A search passes over each node with nothing shown
+// below it, so a pile of hidden boxes costs nothing.
+//
+// `shown` has a mask of each node's children. `parents` is by the number of a node or a leaf, and
+// `leaves` has each box's number.
+pub type ShownBoxes { tree: BoxTree, shown: List<u64>, parents: List<u32>, leaves: List<u32> }
+
+// All start hidden.
+pub fn ShownBoxes.new(boxes: [PackedBox]) -> ShownBoxes {
+  tree = BoxTree.new(boxes.size, index => boxes[index])
+  var parents = List<u32>(), leaves = List.filled(boxes.size, u32(0))
+  for node, first in tree.first_child {
+    // The last node of a level may not be full.
+    parents.truncate(first)
+    parents.grow_to(Int(first) + lanes, u32(node))
+  }
+
+  for leaf, index in tree.order { leaves[index] = u32(tree.nodes.size + leaf) }
+  ShownBoxes { shown: List.filled(tree.nodes.size, 0), tree, parents, leaves }
+}
+
+pub fn ShownBoxes.show(edit self, index: Size) {
+  var child = @leaves[index]
+  while child != 0 {
+    @shown[@parents[child]] |= u64(1) << @lane_of(child)
+    child = @parents[child]
+  }
+}
+
+pub fn ShownBoxes.hide(edit self, index: Size) {
+  var child = @leaves[index]
+  while child != 0 {
+    @shown[@parents[child]] &= ~(u64(1) << @lane_of(child))
+    child = @parents[child]
+    if @shown[child] != 0 { return }
+  }
+}
+
+inline fn ShownBoxes.lane_of(self, child: u32) -> Int { child - @tree.first_child[@parents[child]] }
+
+// As `BoxTree.any_in`, for the boxes that are shown.
+pub fn ShownBoxes.any_in(self, area: PackedBox, passes: fn(Size) -> Bool) -> Bool {
+  @tree.any_among(area, node => @shown[node], passes)
+}
+
+// Returns the indexes of all that overlap one of the boxes, whether they're shown or not.
+pub fn ShownBoxes.all_near(self, index: Size) -> List<Size> {
+  leaf = @leaves[index]
+  @tree.all_in(@tree.nodes[@parents[leaf]].get(@lane_of(leaf)))
 }
 
 // Returns how many of the first areas make a group, and the box around them. It ends where the box

@@ -60,3 +60,36 @@ test "so does a tree of several levels, whether its last nodes are full or not" 
   areas.push(Rect { left: -spread / 2, top: 0, right: spread, bottom: spread })
   expect_found(boxes, areas)
 }
+
+test "a search finds just the boxes that are shown at the moment" {
+  var rng = random.new(1)
+  boxes = List.filled_by(each(1, 16, 17, 257, 4097), _ => {
+    box_of((i8(rng.below(100)), i8(rng.below(100)), 40, 40))
+  })
+
+  var tree = ShownBoxes.new(boxes.map(box => pack(box))), shown = List<Size>()
+  for _ in 0..200 {
+    index = if rng.below(3) == 0 and rng.choice(shown) is some(it) {
+      it
+    } else {
+      rng.below(boxes.size)
+    }
+
+    if shown.find(index) is some(at) {
+      tree.hide(shown.remove(at))
+    } else {
+      tree.show(index)
+      shown.push(index)
+    }
+
+    var found = List<Size>()
+    _ = tree.any_in(pack(boxes[index]), other => {
+      found.push(other)
+      false
+    })
+
+    expect found.sorted() == shown.filter(other => collide([boxes[other]], [boxes[index]])).sorted()
+  }
+
+  expect tree.all_near(0).size == boxes.count(box => collide([box], [boxes[0]]))
+}

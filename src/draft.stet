@@ -15,8 +15,9 @@ pub trait Draft {
   // mask. An obstacle may be listed several times, but only once for each position.
   find_obstacles(self, name: Size, positions: u64, edit found: List<Obstacle>)
 
-  // Every name starts out *disturbed*. Once it's calm, it's disturbed again when it's left off, or
-  // when a name in `watched` moves out of its way. A draft may also always say that it's disturbed.
+  // A name is *disturbed* if it might move. Once it's calm, it's disturbed again when it's left
+  // off, or when a name in `watched` moves out of its way. A draft may also always say that it's
+  // disturbed.
   is_disturbed(self, name: Size) -> Bool
 
   calm(edit self, name: Size, watched: Watchlist)

@@ -3,9 +3,12 @@
 import ./features { Feature, Placement, River, Town }
 import ./geometry { Point, Rect }
 import ./givens { Verdict }
+import ./job { Job }
+import ./layout { Label, Reason, Unused }
 import ./positions { Position }
 import ./rules {
-  has_boxes_along, is_beside, is_beside_river, is_hidden, is_in_view, is_inside, is_reserved,
+  collide, has_boxes_along, is_beside, is_beside_river, is_hidden, is_in_view, is_inside,
+  is_reserved,
 }
 
 // For a spine on a river, this only says what it takes to be usable. For the rest it's exact.
@@ -82,4 +85,58 @@ spec fn is_made_from(position: Position, placement: Placement, height: Int) -> B
 spec fn is_in_sight(feature: Feature, frame: Rect?, areas: [Rect]) -> Bool {
   :town(town) = feature.shape else return true
   is_in_view(town.center, frame) and not is_hidden(feature, areas)
+}
+
+// The label is in its feature's usable given position.
+pub spec fn is_as_given(label: Label, job: Job) -> Bool {
+  job.verdicts.get(label.feature) is some(:usable(given)) and given == label.position
+}
+
+pub spec fn is_a_pin_that_holds(label: Label, job: Job) -> Bool {
+  label.feature < job.features.size
+    and job.features[label.feature].is_pinned()
+    and is_as_given(label, job)
+}
+
+pub spec fn uses_given(index: Int, labels: [Label], job: Job) -> Bool {
+  any label in labels { label.feature == index and is_as_given(label, job) }
+}
+
+// Rules 8 and 9: a usable position is used, or overlapped by a label that has the right to it.
+pub spec fn is_respected(index: Int, labels: [Label], job: Job) -> Bool {
+  some(:usable(given)) = job.verdicts.get(index) else return true
+  uses_given(index, labels, job) or any label in labels {
+    may_displace(label, index, job) and collide(given, label.position)
+  }
+}
+
+pub spec fn may_displace(label: Label, index: Int, job: Job) -> Bool {
+  own = job.features.get(index) else return false
+  other = job.features.get(label.feature) else return false
+  is_earlier_equal = other.importance == own.importance and label.feature < index
+  if own.is_pinned() {
+    is_a_pin_that_holds(label, job) and (other.importance > own.importance or is_earlier_equal)
+  } else {
+    is_a_pin_that_holds(label, job)
+      or other.importance > own.importance
+      or (is_earlier_equal and is_as_given(label, job))
+  }
+}
+
+// Rule 10: the list has just the features that it should, once each and in order.
+pub spec fn is_reported(unused: [Unused], labels: [Label], job: Job) -> Bool {
+  (every i in 1..unused.size { unused[i - 1].feature < unused[i].feature })
+    and (every entry in unused { reason_for(entry.feature, labels, job) == entry.reason })
+    and every index in 0..job.verdicts.size {
+      reason_for(index, labels, job) is none or any entry in unused { entry.feature == index }
+    }
+}
+
+pub spec fn reason_for(index: Int, labels: [Label], job: Job) -> Reason? {
+  match try job.verdicts.get(index) {
+    :not_given => none
+    :unfit => :unfit
+    :out_of_bounds => :out_of_bounds
+    :usable(_) => if uses_given(index, labels, job) { none } else { :displaced }
+  }
 }

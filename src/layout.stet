@@ -1,38 +1,50 @@
 // The finished layout, as the caller gets it.
 
-import ./positions { Choice, Position }
+import ./given_rules { is_as_given, is_reported }
+import ./job { Job }
+import ./positions { Position }
+import ./report { unused_positions }
+import ./revision_draft { Outcome }
 import ./roster { Roster }
 
-// Features are named by their indexes in the caller's list, and both lists are in that order.
-pub data Layout { labels: List<Label>, left_off: List<Size> }
+// Features are named by their indexes in the caller's list, and all the lists are in that order.
+pub data Layout { labels: List<Label>, left_off: List<Size>, unused: List<Unused> = [] }
 
 pub data Label { feature: Size, position: Position }
 
-// `choices` has the choice of each name in the roster. One that isn't a position leaves the name
-// off.
-pub fn assemble(feature_count: Size, roster: Roster, choices: [Choice]) -> Layout {
-  claim result.accounts_for(feature_count) and result.is_in_order()
+// A feature whose given position wasn't used. It's also either in `labels` or in `left_off`.
+pub data Unused { feature: Size, reason: Reason }
+
+pub type Reason = unfit | out_of_bounds | displaced
+
+// A choice that isn't a position leaves the name off, unless it's at home.
+pub fn assemble(job: Job, roster: Roster, outcome: Outcome) -> Layout {
+  claim result.accounts_for(job.features.size) and result.is_in_order()
+  claim is_reported(result.unused, result.labels, job)
   claim every label in result.labels {
-    label.feature < min(feature_count, roster.name_of.size)
-      and roster.offers(roster.name_of[label.feature], label.position)
+    label.feature < min(job.features.size, roster.name_of.size)
+      and (is_as_given(label, job) or roster.offers(roster.name_of[label.feature], label.position))
   }
 
   var labels = List<Label>(), left_off = List<Size>()
-  labels.reserve(feature_count)
-  for feature in 0..feature_count {
+  labels.reserve(job.features.size)
+  for feature in 0..job.features.size {
     invariant every earlier: Int {
       mentions(labels, left_off, earlier) == if 0 <= earlier < feature { 1 } else { 0 }
     }
 
     name = roster.name_of[feature]
-    if choices[name] >= roster.names[name].count {
+    if outcome.is_home[name] and job.verdicts[feature] is :usable(position) {
+      labels.push(Label { feature, position })
+    } else if outcome.choices[name] >= roster.names[name].count {
       left_off.push(feature)
     } else {
-      labels.push(Label { feature, position: roster.position(name, choices[name]) })
+      labels.push(Label { feature, position: roster.position(name, outcome.choices[name]) })
     }
   }
 
-  Layout { labels, left_off }
+  unused = unused_positions(labels, job)
+  Layout { labels, left_off, unused }
 }
 
 // Each feature is placed once or reported once, and nothing else is in either list.

@@ -35,6 +35,12 @@ pub inline fn pack(box: Rect) -> PackedBox {
   }
 }
 
+pub fn pack_around(boxes: [Rect]) -> PackedBox {
+  var bounds = nowhere
+  for box in boxes { bounds = bounds.union(pack(box)) }
+  bounds
+}
+
 pub inline fn PackedBox.rect(self) -> Rect {
   Rect { left: @left, top: @top, right: @right, bottom: @bottom }
 }

@@ -1,83 +1,78 @@
 // Rebuilds a layout that has failed its audit. Only a bug in the search leads here, so this is
 // simple enough to prove, and its time grows with the square of the number of names.
 
-import ./features { Feature }
 import ./job { Job }
-import ./layout { Label, Layout, mentions }
+import ./layout { Label, Layout }
 import ./positions { Position }
 import ./proposals { proposals }
+import ./report { unused_positions }
 import ./reserved { reserves }
-import ./rules { are_apart, avoids_the_areas, collide, is_crowded_out, keeps_the_rules, suits }
+import ./rules { collide, keeps_the_rules }
 
-// Places the names from the most important down. Each stays where it was, if that's still free.
+// Each name has a turn to take its given position, and a later one to take a proposed one.
+data Turn { feature: Size, is_given: Bool }
+
+// Places the names in their turns. Each stays where it was, if the rules still allow that.
 pub fn repair(broken: Layout, job: Job) -> Layout {
   claim keeps_the_rules(result, job)
 
-  (features, frame) = (job.features, job.frame)
   var wanted = Map<Int, Position>()
   for label in broken.labels { wanted[label.feature] = label.position }
 
-  order = by_importance(features, broken.labels)
   var labels = List<Label>(), left_off = List<Size>()
-  for done, index in order {
-    invariant labels.size + left_off.size == done
-    invariant every other: Int {
-      mentions(labels, left_off, other) == order[..done].count(each => each == other)
-    }
+  var is_settled = List.filled(job.features.size, false)
+  for turn in turns(job, broken.labels) {
+    feature = turn.feature
+    if is_settled[feature] { continue }
+    if not turn.is_given {
+      match free_position(feature, wanted.get(feature), labels, job) {
+        some(position) => labels.push(Label { feature, position })
+        none => left_off.push(feature)
+      }
 
-    invariant every label in labels {
-      order[..done].has(label.feature)
-        and avoids_the_areas(label, job)
-        and suits(label.position, features[label.feature], frame)
-    }
-
-    invariant every other in left_off { is_crowded_out(other, labels, job) }
-
-    // Whatever is in this name's way came earlier, so it's at least as important.
-    prove every label in labels {
-      features[label.feature].importance >= features[index].importance
-    }
-
-    open = proposals(features[index], frame)
-      .filter(position => not job.hidden[index] and not reserves(job.areas, position))
-    match free_position(open, wanted.get(index), labels) {
-      some(position) => labels.push(Label { feature: index, position })
-      none => left_off.push(index)
+      is_settled[feature] = true
+    } else if job.verdicts[feature] is :usable(position) and is_free(position, labels) {
+      labels.push(Label { feature, position })
+      is_settled[feature] = true
     }
   }
 
   labels.sort_by_int(label => label.feature)
   left_off.sort()
-  Layout { labels, left_off }
+  Layout { labels, left_off, unused: unused_positions(labels, job) }
 }
 
-// Of names that are equally important, those that had a label go first.
-fn by_importance(features: [Feature], labels: [Label]) -> List<Size> {
-  claim result.size == features.size and every index in result { index < features.size }
-  claim every index in 0..features.size { result.count(each => each == index) == 1 }
-  claim every j in 0..result.size {
-    every i in 0..j {
-      features[result[i]].importance >= features[result[j]].importance
-    }
-  }
-
+// Pins go first. Then at each importance come the kept positions, the names that had a label, and
+// the rest.
+fn turns(job: Job, labels: [Label]) -> List<Turn> {
   placed = Set.of(labels.map(label => label.feature))
-  var order = List.filled_by(features.size, index => Size(index))
-  order.sort_by(index => (~features[index].importance, not placed.has(index)))
+  var order =
+    List.filled_by(2 * job.features.size, i => Turn { feature: i / 2, is_given: i % 2 == 0 })
+  order.sort_by(turn => {
+    feature = job.features[turn.feature]
+    round = if turn.is_given { 0 } else if placed.has(turn.feature) { 1 } else { 2 }
+    (not (turn.is_given and feature.is_pinned()), ~feature.importance, round, turn.feature)
+  })
+
   order
 }
 
-fn free_position(positions: [Position], wanted: read Position?, labels: [Label]) -> Position? {
-  claim match result {
-    some(free) => positions.has(free) and is_free(free, labels)
-    none => every position in positions { not is_free(position, labels) }
+fn free_position(feature: Size, wanted: read Position?, labels: [Label], job: Job) -> Position? {
+  if job.hidden[feature] { return none }
+  free = proposals(job.features[feature], job.frame)
+    .filter(position => not reserves(job.areas, position) and is_free(position, labels))
+  free.min_by(position => (covers_a_kept_position(position, feature, job), wanted != position))
+}
+
+fn covers_a_kept_position(position: Position, feature: Size, job: Job) -> Bool {
+  for other, verdict in job.verdicts {
+    :usable(given) = verdict else continue
+    if other != feature and not job.features[other].is_pinned() and position.overlaps(given) {
+      return true
+    }
   }
 
-  if wanted is some(position) and positions.has(position) and is_free(position, labels) {
-    return position
-  }
-
-  positions.first_where(position => is_free(position, labels))
+  false
 }
 
 fn is_free(position: Position, labels: [Label]) -> Bool {

@@ -1,6 +1,7 @@
 import random
+import ./audit
 import ./geometry { Rect }
-import ./maps { random_map, town_at }
+import ./maps { random_areas, random_map, town_at, with_givens }
 import ./plain_rules { expect_rules }
 import ./plain_search { plain_place }
 
@@ -33,4 +34,14 @@ test "of two names in one place, the less important moves" {
   labels: List<Label> = [Label { feature: 0, position }, Label { feature: 1, position }]
   repaired = repair(Layout { labels, left_off: [] }, Job(features))
   expect repaired.labels.map(label => label.position) == [proposals(features[0], none)[0], position]
+}
+
+test "a layout that ignores what was given and reserved is repaired" (seed: Int, crowding: u8) {
+  side = 256 - Int(crowding)
+  fresh = random_map(seed, count: 20, side)
+  (features, areas) = (with_givens(fresh, seed), random_areas(seed, side))
+  job = Job(features, none, areas)
+  repaired = repair(plain_place(fresh, seed, trials: 0), job)
+  expect_rules(features, repaired, none, areas)
+  expect audit.passes(repaired, job)
 }

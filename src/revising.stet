@@ -1,23 +1,67 @@
-// Places the names around what the caller has reserved.
+// Places the names around what the caller has reserved, pinned and kept.
+//
+// The search places those that aren't at home, and is only shown their positions that are clear of
+// all that. The names that it leaves off may then push in where others were kept.
 
 import masks
+import ./draft { Obstacle }
+import ./homes { homes_of, move_in, zones_of }
 import ./job { Job }
 import ./positions { Choice }
+import ./revision_draft { Outcome, RevisionDraft }
 import ./roster { Roster }
+import ./settling { improve }
 import ./zones { Zone, clear_positions }
 
-// Returns each name's choice. `search` is only shown the positions that are open to it.
-pub fn revise(job: Job, roster: Roster, search: fn(Roster) -> List<Choice>) -> List<Choice> {
-  if job.areas.is_empty() { return search(roster) }
+// Covering another's kept position is worse than any looks, and than pushing out several names that
+// nobody has proofread.
+const covering_penalty = 30_000
 
-  var open = clear_positions(roster, job.areas.filter_map(area => Zone.of_area(area)))
+pub fn revise(job: Job, roster: Roster, search: fn(Roster) -> List<Choice>) -> Outcome {
+  homes = homes_of(job, roster)
+  if homes.is_empty() and job.areas.is_empty() {
+    return Outcome { choices: search(roster), is_home: List.filled(roster.names.size, false) }
+  }
+
+  is_home = move_in(homes, roster)
+  pins = homes.filter(home => home.is_pinned and is_home[home.name])
+  kept = homes.filter(home => not home.is_pinned)
+  var open =
+    clear_positions(roster, job.areas.filter_map(area => Zone.of_area(area)) + zones_of(pins))
   for feature, name in roster.name_of {
     if job.hidden[feature] { open[name] = 0 }
   }
 
-  search_among(open, roster, search)
+  clear = clear_positions(roster, zones_of(kept))
+  offered =
+    List<u64>.filled_by(open.size, name => if is_home[name] { 0 } else { open[name] & clear[name] })
+  outcome = Outcome { choices: search_among(offered, roster, search), is_home }
+  if kept.is_empty() { return outcome }
+
+  var draft = RevisionDraft.new(roster, kept, open, outcome)
+  settle_among_the_kept(edit draft, roster, clear)
+  draft.outcome
 }
 
+// This ends because no change harms a more important name. At its own importance, each brings a
+// name home at the cost of none that's earlier and at home, or else adds a name or lowers a penalty
+// at no cost.
+fn settle_among_the_kept(edit draft: RevisionDraft, roster: Roster, clear: [u64]) {
+  var found = List<Obstacle>(), has_changed = true
+  while has_changed {
+    has_changed = false
+    for name in roster.by_importance {
+      if not draft.is_disturbed(name) { continue }
+      own = roster.penalties(name)
+      penalties =
+        List.filled_by(own.size, k => own[k] + covering_penalty * u16((~clear[name] >> k) & 1))
+      has_changed |= draft.go_home(name) or improve(edit draft, roster, name, penalties, edit found)
+    }
+  }
+}
+
+// Returns each name's choice among all its positions, of which the search sees just those in a
+// mask.
 fn search_among(open: [u64], roster: Roster, search: fn(Roster) -> List<Choice>) -> List<Choice> {
   choices = search(roster.narrowed(open))
   List.filled_by(choices.size, name => {

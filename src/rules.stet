@@ -3,21 +3,28 @@
 import ./distances { come_within, keep_apart }
 import ./features { Feature, River, Town }
 import ./geometry { Point, Rect }
+import ./given_rules { is_a_pin_that_holds, is_as_given, is_reported, is_respected }
 import ./job { Job }
 import ./layout { Label, Layout }
 import ./positions { Position }
 import ./proposals { proposals }
 import ./segments { Segment }
 
-// Rules 1 to 4 and 7, and the order of the lists.
+// Rules 1 to 4 and 7 to 10, and the order of the lists.
 pub spec fn keeps_the_rules(layout: Layout, job: Job) -> Bool {
   are_apart(layout.labels)
     and layout.accounts_for(job.features.size)
     and layout.is_in_order()
     and is_fair(layout, job)
-    and every label in layout.labels {
-      avoids_the_areas(label, job) and suits(label.position, job.features[label.feature], job.frame)
-    }
+    and (every index in 0..job.features.size { is_respected(index, layout.labels, job) })
+    and is_reported(layout.unused, layout.labels, job)
+    and every label in layout.labels { is_allowed(label, job) }
+}
+
+// A job claims that its usable positions keep the rules for those that are given.
+pub spec fn is_allowed(label: Label, job: Job) -> Bool {
+  avoids_the_areas(label, job)
+    and (is_as_given(label, job) or suits(label.position, job.features[label.feature], job.frame))
 }
 
 pub spec fn avoids_the_areas(label: Label, job: Job) -> Bool {
@@ -157,8 +164,8 @@ pub spec fn collide(mine: Position, theirs: Position) -> Bool {
   }
 }
 
-// Every position that's proposed for a feature is taken by a name that's at least as important.
-// None is proposed in a reserved area, or for a town that's hidden.
+// Every position that's proposed for a feature is taken by a pin that holds, or by a name that's at
+// least as important. None is proposed in a reserved area, or for a town that's hidden.
 pub spec fn is_crowded_out(index: Size, labels: [Label], job: Job) -> Bool {
   feature = job.features.get(index) else return false
   is_hidden(feature, job.areas)
@@ -172,7 +179,7 @@ pub spec fn is_crowded_out(index: Size, labels: [Label], job: Job) -> Bool {
 pub spec fn is_taken(position: Position, importance: Int, labels: [Label], job: Job) -> Bool {
   any label in labels {
     label.feature < job.features.size
-      and job.features[label.feature].importance >= importance
+      and (job.features[label.feature].importance >= importance or is_a_pin_that_holds(label, job))
       and collide(position, label.position)
   }
 }

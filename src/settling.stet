@@ -30,23 +30,34 @@ pub fn settle<D: Draft>(edit draft: D, roster: Roster) -> List<Choice> {
     has_changed = false
     for name in roster.by_importance {
       if not draft.is_disturbed(name) { continue }
-
-      // Whether it moves or not, it can do no better until something gets out of its way.
-      better = improvement(draft, roster, name, edit found)
-      draft.calm(name, Watchlist.new(found))
-      position = better else continue
-      for obstacle in found {
-        if (obstacle.positions >> position) & 1 == 1 {
-          draft.choose(obstacle.name, roster.names[obstacle.name].count)
-        }
-      }
-
-      draft.choose(name, position)
-      has_changed = true
+      has_changed |= improve(edit draft, roster, name, roster.penalties(name), edit found)
     }
   }
 
   List.filled_by(roster.names.size, name => draft.choice(name))
+}
+
+// Moves a name if it can do better, leaves off those in its way, and returns whether it moved.
+// `found` is scratch space.
+pub fn improve<D: Draft>(
+  edit draft: D,
+  roster: Roster,
+  name: Size,
+  penalties: [u16],
+  edit found: List<Obstacle>,
+) -> Bool {
+  // Whether it moves or not, it can do no better until something gets out of its way.
+  better = improvement(draft, roster, name, penalties, edit found)
+  draft.calm(name, Watchlist.new(found))
+  position = better else return false
+  for obstacle in found {
+    if (obstacle.positions >> position) & 1 == 1 {
+      draft.choose(obstacle.name, roster.names[obstacle.name].count)
+    }
+  }
+
+  draft.choose(name, position)
+  true
 }
 
 type Verdict = colliding | improvable | content(Watchlist)
@@ -60,7 +71,8 @@ fn survey<D: Draft>(draft: D, roster: Roster) -> List<Verdict> {
     for i, edit verdict in chunk {
       if collides(draft, roster, first + i, edit found) {
         verdict = :colliding
-      } else if improvement(draft, roster, first + i, edit found) is none {
+      } else if improvement(draft, roster, first + i, roster.penalties(first + i), edit found)
+          is none {
         verdict = :content(Watchlist.new(found))
       }
     }
@@ -81,12 +93,13 @@ fn improvement<D: Draft>(
   draft: D,
   roster: Roster,
   name: Size,
+  penalties: [u16],
   edit found: List<Obstacle>,
 ) -> Choice? {
   if draft.choice(name) == roster.names[name].count {
-    cheapest_way_in(draft, roster, name, edit found)
+    cheapest_way_in(draft, roster, name, penalties, edit found)
   } else {
-    better_free_position(draft, roster, name, edit found)
+    better_free_position(draft, roster, name, penalties, edit found)
   }
 }
 
@@ -95,9 +108,10 @@ fn better_free_position<D: Draft>(
   draft: D,
   roster: Roster,
   name: Size,
+  penalties: [u16],
   edit found: List<Obstacle>,
 ) -> Choice? {
-  (penalties, current) = (roster.penalties(name), draft.choice(name))
+  current = draft.choice(name)
   var better: u64 = 0
   for position, penalty in penalties { better |= u64(penalty < penalties[current]) << position }
   found.clear()
@@ -112,6 +126,7 @@ fn cheapest_way_in<D: Draft>(
   draft: D,
   roster: Roster,
   name: Size,
+  penalties: [u16],
   edit found: List<Obstacle>,
 ) -> Choice? {
   entrant = roster.names[name]
@@ -122,7 +137,7 @@ fn cheapest_way_in<D: Draft>(
   }
 
   cheapest(open, position => {
-    roster.penalties(name)[position] + found.sum(obstacle => {
+    penalties[position] + found.sum(obstacle => {
       Int((obstacle.positions >> position) & 1) * roster.names[obstacle.name].worth
     })
   })

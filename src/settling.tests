@@ -60,7 +60,7 @@ test "an important name pushes its way into a full map" {
   var draft = empty_draft(roster)
   for name, corner in [0, 2, 5, 8] { draft.choose(name, u8(corner)) }
   var found = List<Obstacle>()
-  expect cheapest_way_in(draft, roster, 4, edit found) is none
+  expect cheapest_way_in(draft, roster, 4, roster.penalties(4), edit found) is none
 
   choices = settle(edit draft, roster)
   expect choices[12] < 16
