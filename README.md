@@ -42,8 +42,27 @@ You measure the text and draw it, and the package only sees boxes. Features are 
 | `seed` | 0 | The same features, options and seed always give the same map. |
 | `trials_per_name` | 800 | More trials take longer and fit more names. With 0 there's no annealing. |
 | `frame` | none | The edges of the page, which no name crosses. |
+| `reserved` | none | Rectangles that no name overlaps, such as a legend. A town whose center is strictly inside one is left off. |
 
 Coordinates go from -1,000,000,000 to 1,000,000,000, a label's sides from 1 to 1,000,000, and a radius or a river's half width from 0 to 1,000,000. For anything else, or a river with no points, `place` fails with an `InvalidFeature` that says which feature is wrong and why.
+
+## Revising a map
+Give each name its position back, make your corrections, and place the map again. Continuing from above, with `Rect` imported too:
+
+```stet
+var revised = features.list()
+for label in layout.labels { revised[label.feature].given = :kept(label.position.placement()) }
+revised[0].given = :pinned(:box(Rect { left: 47, top: 53, right: 97, bottom: 65 }))
+
+legend = Rect { left: 200, top: 0, right: 300, bottom: 40 }
+second = place(revised, Options { reserved: [legend] })
+for unused in second.unused { Console.print("check {names[unused.feature]}: {unused.reason}") }
+```
+
+A town's position is a `:box`, and a river's is a `:spine`. A **kept** name stays unless a pin, a more important name or an earlier kept equal needs the room. A **pinned** one only yields to another pin. Give a pin back as a pin, since a town's may lie farther out than a kept name may. `unused` lists each given position that wasn't used, with the first reason that applies:
+- **`:unfit`:** it has the wrong kind, size, reading direction or distance from its feature. A town's name may lie a sixth of its height beyond the radius, rounded up, or twice its height if it's pinned. A spine needs 1 to 16 pieces, which total from one to three times the name's width.
+- **`:out_of_bounds`:** it crosses the frame or overlaps an area, or its feature is hidden or outside the frame.
+- **`:displaced`:** another name has the room.
 
 ## The demo
 This labels a made-up country of 400 names with seed 1, and logs those that were left off.
@@ -55,6 +74,8 @@ This labels a made-up country of 400 names with seed 1, and logs those that were
 A layout's score adds up a penalty for each position's looks, a price for each name that's left off, and a cost for each collision, which grows with its area. Annealing lowers that score, in sweeps that give each name eight trial moves. Settling (src/settling.stet) then removes any overlap that's left, and lets more important names push out less important ones. Last, an audit checks the layout (src/audit.stet).
 
 A river's name is laid along a stretch of its course, and then measured exactly against all of it (src/water.stet). A position that's too near or too far is moved to the bank (src/sketches.stet).
+
+In a revision, pins and kept names take their positions first, and the search places the rest clear of them. Those that it leaves off may then push in by importance (src/revising.stet).
 
 There are two searches, which make exactly the same choices:
 - **Most maps** list each name's neighbors once (src/neighbors.stet). Vector instructions then measure a neighbor's box against sixteen boxes at once, which scores all of a town's positions (src/visits.stet). Up to four cores each sweep a part of the map, and redo the few visits that guessed wrong about another part (src/relay.stet).
@@ -75,18 +96,20 @@ The time grows with the square of the number of dots or rivers that nearly coinc
 
 ## What's proved, and what's tested
 ### Proved of every layout that `place` returns
-src/rules.stet spells these out.
+src/rules.stet and src/given_rules.stet spell these out.
 - No box of one label overlaps a box of another.
 - Each feature is either placed once or reported once as left off. Nothing else is in either list, and both are in the order of the features.
-- A name is left off only if every position proposed for it is taken by a name that's at least as important. Without a frame, every name has a position proposed. For a river that's checked on every call, which would panic if it had none, and that it never does is only tested. With a frame, that a river gets any is only tested, and so is when and how far they slide. A town whose center is in the frame has each of its sixteen that fits. Which sixteen those are, and which places along a river are proposed, is only tested.
-- No label's box crosses the frame, whether or not it slid.
-- A town's name has a box of just the size that it asked for. It's clear of the dot, and along each axis it's no farther from it than a sixth of the name's height, rounded up.
+- A name is left off only if every position proposed for it is taken by a pin that holds, or by a name that's at least as important. Without a frame or an area, every name has a position proposed. For a river that's checked on every call, which would panic if it had none, and that it never does is only tested. With a frame, that a river gets any is only tested, and so is when and how far they slide. A town whose center is in the frame has each of its sixteen that fits. Which sixteen those are, and which places along a river are proposed, is only tested.
+- No label's box crosses the frame or overlaps an area, even if it slid or is pinned. A hidden town has no label.
+- A name leaves a usable given position only as rules 8 and 9 in NOTES.md allow. `unused` has just those whose given positions weren't used, once each and in order.
+- A position that's judged usable is fit and in bounds, but that its river is in view is only tested. A box that's refused gets the right reason. That a spine is only refused when it should be is only tested.
+- A town's name has a box of just the size that it asked for. It's clear of the dot, and along each axis it's no farther from it than a sixth of the name's height, rounded up, or twice its height if it's a pin that holds.
 - A river's name has a spine at least as long as the name is wide, and boxes that reach half its height beyond that spine.
 - That spine is beside its river. No point of it is nearer to any point of the course, in view or not, than the half width, plus half the name's height, less 1. Some point of it is within the half width, plus twice the height, plus 2.
 
 It's also proved that `place` fails only if a feature is out of range, that it then names such a feature, and that it returns no layout for such a map.
 
-**The search isn't proved to keep names apart or to respect importance.** The audit checks those two rules on every call, and is proved to miss no breach. If it ever finds one, a repair that's proved to keep all the rules places the names again, and leaves each where it was if it can (src/repair.stet). The repair's time grows with the square of the number of names. That it's never needed is only tested.
+**The search isn't proved to keep names apart or to respect importance, areas or given positions.** The audit checks those rules on every call, and is proved to miss no breach. If it ever finds one, a repair that's proved to keep all the rules places the names again, and leaves each where it was if it can (src/repair.stet). The repair's time grows with the square of the number of names. That it's never needed is only tested.
 
 ### Proved of the scores
 - The lists of neighbors are used only if no score can outgrow its lane, wherever the names are put (src/headroom.stet).
@@ -96,9 +119,10 @@ It's also proved that `place` fails only if a feature is out of range, that it t
 ### Only tested
 - Both searches end in the very layout of a plain version, which tries one move at a time (src/plain*.tests). It has its own code for the positions, a river's course and the frame, and shares a few operations on points and boxes. On small maps it checks one box at a time, and on large ones it uses the grid. Drawn maps have up to 900 names, and fixed ones lie on both sides of each size where the work is divided, up to 4,097.
 - The penalties, the rivers' tallies and the draft before settling are compared too.
-- No name has a better-looking position free, and a name whose feature is outside the frame is left off.
+- A map that's given back stays as it is, and a name covers another's kept position only if it must. Maps with given positions are held to a plain version of the rules, and not of the search.
+- No name has a better-looking position free, but as NOTES.md allows in a revision, and a name whose feature is outside the frame is left off.
 - Builds with real vector instructions, on one core or several, give the layouts that were recorded from the plain search (test/).
 - A position that's laid beside its river and inside the frame is proposed just where it is. All of a name stays close to a straight river, but for a tiny one's slant.
 - Rows, columns and piles of towns, long, repeated or finely traced rivers, and a few huge labels take at most six times as long as an ordinary map, on the grid if they may need it. The gate times six such maps, and slow/all_odd_times.sh times every mix of all but the traced rivers.
 - A seed repeats its map. The compiler does check that `place` uses no clock or other outside input.
-- `place` ends, and doesn't panic on valid features. The proofs above are about calls that return. About 500 guards aren't proved, mostly on indexes and arithmetic, and one that failed would panic.
+- `place` ends, and doesn't panic on valid features. The proofs above are about calls that return. Over 500 guards aren't proved, mostly on indexes and arithmetic, and one that failed would panic.

@@ -1,4 +1,6 @@
-import ./src/maps { magnified, random_map, river_along, side_for, town_at }
+import ./src/maps {
+  magnified, random_areas, random_map, rect, river_along, side_for, town_at, with_givens,
+}
 import ./src/measures { distance_between }
 import ./src/plain_rules { expect_best_positions, expect_rules }
 import ./src/plain_search { grid_place, plain_place }
@@ -267,4 +269,38 @@ test "the rules hold for any features within the limits" (
   expect_rules(features, layout, frame)
   expect_best_positions(features, layout, frame)
   expect layout == plain_place(features, seed, 20, frame)
+}
+
+fn expect_revision(features: [Feature], options: Options) {
+  (frame, areas) = (options.frame, options.reserved)
+  (job, roster) = (Job(features, frame, areas), Roster(features, frame))
+  unrepaired = output.assemble(job, roster, revise(job, roster, it => search(it, options)))
+  expect_rules(features, unrepaired, frame, areas)
+  expect_best_positions(features, unrepaired, frame, areas)
+  expect audit.passes(unrepaired, job) and place(features, options) == unrepaired
+}
+
+test "the rules hold with any mix of kept names, pins and areas" (
+  seed: Int,
+  crowding: u8,
+  has_frame: Bool,
+) {
+  set_time_limit(120s)
+  side = side_for(30, crowding)
+  frame = if has_frame { rect(-9, -9, side + 30, side) } else { none }
+  options = Options {
+    seed,
+    trials_per_name: crowding % 20,
+    frame,
+    reserved: random_areas(seed, side),
+  }
+
+  expect_revision(with_givens(random_map(seed, count: 30, side), seed), options)
+}
+
+test "so they do on a map of several batches, and in a pile" {
+  set_time_limit(120s)
+  (seed, side) = (each(1, 2, 3), each(60, 600))
+  options = Options { seed, trials_per_name: 8, reserved: random_areas(seed, side: 600) }
+  expect_revision(with_givens(random_map(seed, count: 600, side), seed), options)
 }

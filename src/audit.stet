@@ -19,9 +19,9 @@ pub fn passes(layout: Layout, job: Job) -> Bool {
   }
 
   claim if result {
-    are_apart(layout.labels)
-      and is_fair(layout, job)
-      and every label in layout.labels { avoids_the_areas(label, job) }
+    are_apart(layout.labels) and is_fair(layout, job) and every label in layout.labels {
+      label.feature >= job.features.size or avoids_the_areas(label, job)
+    }
   }
 
   (is_clear, is_right) = parallel.both_complete(
@@ -34,7 +34,9 @@ pub fn passes(layout: Layout, job: Job) -> Bool {
 
 fn has_none_in_an_area(labels: [Label], job: Job) -> Bool {
   claim if result {
-    every label in labels { avoids_the_areas(label, job) }
+    every label in labels {
+      label.feature >= job.features.size or avoids_the_areas(label, job)
+    }
   }
 
   if job.areas.is_empty() { return true }

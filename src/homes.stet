@@ -1,6 +1,6 @@
 // A name's *home* is its usable given position.
 
-import ./box_tree { ShownBoxes }
+import ./box_tree { BoxTree, ShownBoxes }
 import ./geometry { Rect }
 import ./job { Job }
 import ./packed { PackedBox, pack, pack_around }
@@ -44,6 +44,12 @@ pub fn move_in(homes: [Home], roster: Roster) -> List<Bool> {
   }
 
   is_home
+}
+
+pub fn clear_of_pins(kept: [Home], pins: [Home]) -> List<Home> {
+  zones = zones_of(pins)
+  tree = BoxTree.new(zones.size, index => zones[index].box)
+  kept.filter(home => not home.boxes.any(box => tree.any_in(pack(box), _ => true)))
 }
 
 pub fn zones_of(homes: [Home]) -> List<Zone> {

@@ -5,7 +5,7 @@
 
 import masks
 import ./draft { Obstacle }
-import ./homes { homes_of, move_in, zones_of }
+import ./homes { clear_of_pins, homes_of, move_in, zones_of }
 import ./job { Job }
 import ./positions { Choice }
 import ./revision_draft { Outcome, RevisionDraft }
@@ -38,7 +38,8 @@ pub fn revise(job: Job, roster: Roster, search: fn(Roster) -> List<Choice>) -> O
   outcome = Outcome { choices: search_among(offered, roster, search), is_home }
   if kept.is_empty() { return outcome }
 
-  var draft = RevisionDraft.new(roster, kept, open, outcome)
+  habitable = clear_of_pins(kept, pins)
+  var draft = RevisionDraft.new(roster, habitable, open, outcome)
   settle_among_the_kept(edit draft, roster, clear)
   draft.outcome
 }

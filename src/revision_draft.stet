@@ -26,8 +26,9 @@ pub type RevisionDraft {
   disturbed: List<Bool>,
 }
 
-// `kept` is in order of precedence. In `outcome`, no names may overlap, and each that's in one of
-// the roster's positions must be content there, and clear of the others' homes.
+// `kept` is in order of precedence, and clear of the pins. In `outcome`, no names may overlap, and
+// each that's in one of the roster's positions must be content there, and clear of the others'
+// homes.
 pub fn RevisionDraft.new(
   roster: Roster,
   kept: [Home],

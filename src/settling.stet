@@ -99,14 +99,13 @@ fn improvement<D: Draft>(
   if draft.choice(name) == roster.names[name].count {
     cheapest_way_in(draft, roster, name, penalties, edit found)
   } else {
-    better_free_position(draft, roster, name, penalties, edit found)
+    better_free_position(draft, name, penalties, edit found)
   }
 }
 
 // Returns the name's best-looking free position, if that's better than its current one.
 fn better_free_position<D: Draft>(
   draft: D,
-  roster: Roster,
   name: Size,
   penalties: [u16],
   edit found: List<Obstacle>,
