@@ -70,9 +70,15 @@ pub spec fn fits_river(spine: [Point], river: River, width: Int, height: Int) ->
 // Each piece is rounded down.
 pub spec fn length_of(spine: [Point]) -> Int {
   if spine.size < 2 { return 0 }
-  (from, to) = (spine[spine.size - 2], spine[spine.size - 1])
+  length_of(spine[..spine.size - 1]) + distance(spine[spine.size - 2], spine[spine.size - 1])
+}
+
+// A root can only be taken of an Int. A piece whose square isn't one is too long for any name.
+pub spec fn distance(from: Point, to: Point) -> Int {
+  opaque
   (across, down) = (to.x - from.x, to.y - from.y)
-  length_of(spine[..spine.size - 1]) + (across * across + down * down).isqrt()
+  square = across * across + down * down
+  if 0 <= square <= Int.max_value() { square.isqrt() } else { square }
 }
 
 spec fn is_made_from(position: Position, placement: Placement, height: Int) -> Bool {

@@ -69,8 +69,19 @@ fn length_of(spine: [Point]) -> Int {
   claim result == given_rules.length_of(spine)
 
   var length = 0
-  for i in 1..spine.size { length += spine[i].minus(spine[i - 1]).length() }
+  for i in 1..spine.size {
+    invariant length == given_rules.length_of(spine[..min(i, spine.size)])
+
+    length += distance(spine[i - 1], spine[i])
+  }
+
   length
+}
+
+fn distance(from: Point, to: Point) -> Int {
+  claim result == given_rules.distance(from, to)
+
+  to.minus(from).length()
 }
 
 fn is_on_the_page(position: Position, feature: Feature, page: Rect) -> Bool {

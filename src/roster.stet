@@ -240,11 +240,16 @@ pub fn Roster.narrowed(self, masks: [u64]) -> Roster {
       if shape == stencils.size { stencils.push(@stencils[name.shape].narrowed(mask)) }
       (name.shape, name.penalties) = (shape, gather(name.penalties, mask))
     }
-
-    name.count = Choice(mask.count_ones())
   }
 
   rivers = parallel.filled_by(@rivers.size, shape => @rivers[shape].narrowed(river_masks[shape]))
+  for edit name in names {
+    name.count = if name.is_river {
+      Choice(rivers[name.shape].count())
+    } else {
+      stencils[name.shape].count
+    }
+  }
 
   // allow(slow-guard): it runs once for a map.
   Roster { names, stencils, rivers, name_of: @name_of, by_importance: @by_importance }
