@@ -1,5 +1,5 @@
 import labelplacer { Feature, Given, Label, Layout, Options, Point, Reason, Rect, Unused, place }
-import /src/maps { rect, river_along, town_at }
+import /src/maps { random_areas, random_map, rect, river_along, side_for, town_at, with_givens }
 
 const upper_right = rect(103, 35, 153, 47)
 
@@ -110,4 +110,32 @@ test "a spine that's backward, in the water or too short is unfit" {
   layout = river_kept_on(xs, y)
   expect layout.labels[0].position.spine == List.filled_by(6, i => Point { x: 153 + 16 * i, y: 92 })
   expect layout.unused == only(0, :unfit)
+}
+
+// A pin that held goes back as a pin. A name that was left off has what it had.
+fn given_back(features: [Feature], layout: Layout) -> List<Feature> {
+  var revised = copy features
+  for label in layout.labels {
+    placement = label.position.placement()
+    edit feature = revised[label.feature]
+    if feature.given != :pinned(placement) { feature.given = :kept(placement) }
+  }
+
+  revised
+}
+
+test "a revised map that's given back stays as it is, with any seed" (
+  seed: Int,
+  next_seed: Int,
+  crowding: u8,
+  has_frame: Bool,
+) {
+  side = side_for(40, crowding)
+  frame = if has_frame { rect(-9, -9, side + 30, side) } else { none }
+  options = Options { seed, trials_per_name: 8, frame, reserved: random_areas(seed, side) }
+  features = with_givens(random_map(seed, count: 40, side), seed)
+  first = place(features, options)
+  second = place(given_back(features, first), Options { ..options, seed: next_seed })
+  expect second.labels == first.labels and second.left_off == first.left_off
+  expect second.unused == first.unused.filter(entry => first.left_off.has(entry.feature))
 }
