@@ -27,10 +27,17 @@ fn main() {
       Rect { left, top, right: left + 90, bottom: top + 60 }
     })
 
+    with_areas = Options { ..options, reserved }
     for step in [1, 2, 1000] {
       revised = List.filled_by(count, i => if i % step == 0 { kept[i] } else { fresh[i] })
-      (taken, usual) =
-        (best_time(revised, Options { ..options, reserved }), best_time(fresh, options))
+
+      // A busy machine can spoil a measurement, so the two take turns, and each keeps its best.
+      var taken = 1h, usual = 1h
+      for _ in 0..5 {
+        taken = min(taken, time_to_place(revised, with_areas))
+        usual = min(usual, time_to_place(fresh, options))
+      }
+
       check(
         "1 in {step} of {count} kept: {taken.ms()} ms, against {usual.ms()} ms",
         taken <= usual * 2,
@@ -44,14 +51,8 @@ fn check(title: Str, holds: Bool) {
   if not holds { panic("that check failed") }
 }
 
-// A busy machine can spoil a measurement.
-fn best_time(features: [Feature], options: Options) -> Duration {
-  var best = 1h
-  for _ in 0..5 {
-    start = Clock.monotonic()
-    _ = place(features, options)
-    best = min(best, Clock.monotonic() - start)
-  }
-
-  best
+fn time_to_place(features: [Feature], options: Options) -> Duration {
+  start = Clock.monotonic()
+  _ = place(features, options)
+  Clock.monotonic() - start
 }
