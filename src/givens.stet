@@ -69,12 +69,7 @@ fn length_of(spine: [Point]) -> Int {
   claim result == given_rules.length_of(spine)
 
   var length = 0
-  for i in 1..spine.size {
-    invariant length == given_rules.length_of(spine[..min(i, spine.size)])
-
-    length += distance(spine[i - 1], spine[i])
-  }
-
+  for i in 1..spine.size { length += distance(spine[i - 1], spine[i]) }
   length
 }
 

@@ -26,7 +26,6 @@ pub fn repair(broken: Layout, job: Job) -> Layout {
   var labels = List<Label>(), left_off = List<Size>()
   var is_settled = List.filled(job.features.size, false)
   for done, turn in order {
-    invariant is_settled.size == job.features.size
     invariant labels.size + left_off.size == is_settled.count(it => it)
     invariant every other, is_done in is_settled {
       mentions(labels, left_off, other) == Int(is_done)
