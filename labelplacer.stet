@@ -54,6 +54,16 @@ pub data Options {
   reserved: List<Rect> = [],
 }
 
+// Without this, another package couldn't print a record that holds a list.
+Options is Shown {
+  fn text(self) -> LogLine {
+    frame: LogLine = if @frame is some(page) { "some({page})" } else { "none" }
+    fields: LogLine = "seed: {@seed}, trials_per_name: {@trials_per_name}, frame: {frame}"
+    reserved: LogLine = if @reserved.is_empty() { "" } else { ", reserved: {@reserved}" }
+    "Options \{ {fields}{reserved} }"
+  }
+}
+
 // Finds a place for as many names as it can, and reports the rest. It fails only if a number is out
 // of range, and never because the map is crowded. It can reach no clock and no randomness but its
 // seed.

@@ -10,6 +10,14 @@ import ./src/plain_search { grid_place, plain_place }
 
 expect place([]) == Layout { labels: [], left_off: [] }
 
+test "options print as a record does, and only mention areas if there are some" {
+  expect "{Options {}}" == "Options \{ seed: 0, trials_per_name: 800, frame: none }"
+
+  box = rect(1, 2, 3, 4)
+  expect "{Options { seed: -3, frame: box, reserved: [box] }}"
+    == "Options \{ seed: -3, trials_per_name: 800, frame: some({box}), reserved: [{box}] }"
+}
+
 test "a town on its own gets the best position" {
   layout = place([town_at(100, 50)])
   expect layout.left_off.is_empty()
