@@ -92,6 +92,8 @@ These are from a shared Xeon with four cores, where times vary by a third. The n
 
 The first map leaves off 360 names, against 693 with no annealing. On the grid, 5,000 names take about 0.2 s.
 
+A revision with a hundred areas takes about two thirds as long as a fresh map if every name is kept, and about as long if few are (bench/revisions.stet).
+
 The time grows with the square of the number of dots or rivers that nearly coincide, but not exactly. 25,000 large dots on almost one spot take about 10 s, and 1,000 rivers on almost one course take 5 s. A river that runs back and forth over itself 200,000 times can take from 2 s to 20 s.
 
 ## What's proved, and what's tested
@@ -124,5 +126,6 @@ It's also proved that `place` fails only if a feature is out of range, that it t
 - Builds with real vector instructions, on one core or several, give the layouts that were recorded from the plain search (test/).
 - A position that's laid beside its river and inside the frame is proposed just where it is. All of a name stays close to a straight river, but for a tiny one's slant.
 - Rows, columns and piles of towns, long, repeated or finely traced rivers, and a few huge labels take at most six times as long as an ordinary map, on the grid if they may need it. The gate times six such maps, and slow/all_odd_times.sh times every mix of all but the traced rivers.
+- A revision with a hundred areas takes at most twice as long as a fresh map. The gate times sheets of 5,000 and 50,000 names.
 - A seed repeats its map. The compiler does check that `place` uses no clock or other outside input.
 - `place` ends, and doesn't panic on valid features. The proofs above are about calls that return. Over 500 guards aren't proved, mostly on indexes and arithmetic, and one that failed would panic.
