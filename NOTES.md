@@ -1,8 +1,7 @@
 # Notes
 
 ## Open questions about the spec
-- **Is a town "wholly outside the frame" if only the rim of its dot is in view?** Here it is, since a town goes by its center, as it does for proposed positions. So its given position is out of bounds. A river is wholly outside if it has no part in view, between cuts that are rounded.
-- **Must each piece of a given spine read from left to right?** Here only its two ends are compared, as they are for a proposed one. So it may bend as sharply as its author likes, and one that ends where it began is unfit.
+- **Should the list still decide between two equals that are given the same room?** The ticket asks for the same map in any order, but doesn't name rules 8 and 9, which give that room to the earlier in the list. Both can't hold, so those rules stand, and rule 6 has an exception for *rivals*: equally important names, both pinned or both kept, whose usable positions overlap. To end it, rules 8 and 9 would have to go by the features themselves, as other ties do, and a caller could no longer choose the winner by listing it first.
 
 ## Rules that must always hold
 1. No name is printed over another or over a reserved area, or crosses the frame, even if it slid or is pinned.
@@ -10,18 +9,21 @@
 3. A name is left off only if every position proposed for it, slid ones included, is taken by a pin that holds, or by a name that's at least as important.
 4. A name gets all the room that it asked for, next to its own town or river.
 5. Every score is exactly what a plain version gets by checking one box at a time.
-6. The same features, options and seed always give the same map, on any number of cores.
+6. The same features, options and seed always give the same map, on any number of cores and in any order of the list. Features that are alike in every respect may trade results. Only the order of two rivals can matter, by rules 8 and 9, and then it may move other names too.
 7. A river's name is always beside its own river, and never in it. The shortest distance from its spine to the whole course, in view or not, is at least the half width, plus half the name's height, less 1. It's at most the half width, plus twice the height, plus 2.
 8. Usable pins are taken most important first, and then in list order. Each holds unless it overlaps one that already holds.
 9. A kept name leaves its usable position only if, in the finished map, that's overlapped by a pin that holds, a more important name, or an equally important one that's earlier in the list and in its own kept position. So a finished map that's given back unchanged stays as it is, with any seed.
 10. No name leaves its given position silently. It's reported once, with the first reason that applies: unfit, out of bounds or displaced.
+11. Every position and every report is credited to the right feature, by its place in the caller's list.
 
 ## Other rules
 - Importance is strict: one name outranks any number of less important ones.
+- Between equally important names that aren't rivals, the search decides, by the seed and by the features themselves: where they are, and then all else about them.
 - A name may cover another town's dot, or cross a river that isn't its own, sooner than be left off.
 - A repair is silent: the caller isn't told that a layout needed one.
 - Either side of a score may be in the vector, so long as the areas are exact.
 - A river's name reads from left to right, or upward if it's upright, whichever way the river flows.
+- A given spine's reading direction goes by its two ends, so it may bend as sharply as its author likes. One that ends where it began is unfit.
 - A river's name is straight where the river bends too sharply to follow, and overhangs a river that's shorter than it.
 - A position that wouldn't be beside its river is moved toward it or away from it, keeping its shape, until it just has its margin. The farther out it moves, the less it's preferred. It's dropped if that takes it away from the part of the river that's being named.
 - A hairline river may cross a name that's 1 or 2 high, since rule 7's least distance is then 0 or less.
@@ -29,6 +31,7 @@
 - A tiny name may slant a little from its river's angle.
 - A river is named once, however long it is. Up to 24 places along it are tried, on both banks.
 - With a frame, a river is named on its longest part that's in view. A name is left off, whatever its importance, if its feature is outside the frame. So is one with no position that fits inside, even by sliding, unless its given position is used.
+- A town is in or out of the frame by its center, even if the rim of its dot is in view. A river is out if it has no part in view, between cuts that are rounded. The given position of a feature that's out is out of bounds.
 - If none of a river's positions fits the frame, and its longest part in view is at least half as long as the name is wide, each slides in by the shortest move, keeping its shape. Those that then fit and are beside the river are proposed. With less in view nothing slides, and a town's name never does.
 - That part is measured through all its points, between cuts that are rounded to whole numbers.
 - A position that was moved or dropped for not being beside its river, and can't slide in from there, also tries to slide from where it was first laid.
@@ -37,4 +40,4 @@
 - A name that isn't in its given position may cover another's usable kept position only if each of its proposed positions overlaps such a position or another name. That goes for a kept position whose own name was displaced, too. A pin that doesn't hold keeps nobody away.
 - In a finished layout, no name has a better-looking position free, unless it's in its given position, or would have to start covering a kept one. A repair doesn't promise that.
 - The dots of towns whose names were left off, even hidden ones, still count as things to avoid.
-- All of a layout's lists are in the order of the features. Reordering the features can change the map.
+- All of a layout's lists are in the order of the features, and a refusal names the first that has a flaw.
