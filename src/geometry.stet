@@ -2,6 +2,8 @@
 
 pub data Point { x: Int, y: Int }
 
+Point is Ordered
+
 // A point also serves as a vector. The math on them is internal, since it only fits an Int for
 // numbers within the limits on features.
 internal fn Point.plus(self, other: Point) -> Point { Point { x: @x + other.x, y: @y + other.y } }
@@ -51,6 +53,8 @@ fn spread_bits(coordinate: Int) -> u64 {
 // A box has its left and top edges, but not its right and bottom ones, so two boxes may touch
 // without overlapping.
 pub data Rect { left: Int, top: Int, right: Int, bottom: Int }
+
+Rect is Ordered
 
 // Returns the smallest box that reaches `padding` beyond both points on every side.
 pub fn box_around(a: Point, b: Point, padding: Int) -> Rect {

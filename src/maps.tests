@@ -43,6 +43,39 @@ pub fn random_map(seed: Int, count: Size, side: Int) -> List<Feature> {
   })
 }
 
+// Adds copies of some of the features, at the end. Most differ from the original in one respect,
+// and nearly all share its spot.
+pub fn with_lookalikes(features: [Feature], count: Size, seed: Int) -> List<Feature> {
+  var rng = random.new(seed), all = copy features
+  for _ in 0..count {
+    var feature = copy all[rng.below(all.size)]
+    match rng.below(7) {
+      0 => feature.width += 1
+      1 => feature.height += 1
+      2 => feature.importance += 1
+      3 | 4 | 5 => feature.shape = similar_shape(feature.shape, edit rng)
+      else => {}
+    }
+
+    all.push(feature)
+  }
+
+  all
+}
+
+fn similar_shape(shape: Shape, edit rng: random.Rng) -> Shape {
+  match (shape, rng.below(3)) {
+    (:town(town), 0) => :river(River { course: [town.center], half_width: town.radius })
+    (:town(town), _) => :town(Town { ..town, radius: town.radius + 1 })
+    (:river(river), 0) => :river(River { ..river, half_width: river.half_width + 1 })
+    (:river(river), 1) => :river(River { ..river, course: river.course.reversed() })
+    (:river(river), _) => {
+      mouth = river.course[river.course.size - 1].plus(Point { x: rng.below(30), y: 9 })
+      :river(River { ..river, course: river.course + [mouth] })
+    }
+  }
+}
+
 // Gives some features a position, with no regard for the others. Most are kept, and some are
 // nudged, which may make them unfit.
 pub fn with_givens(features: [Feature], seed: Int) -> List<Feature> {

@@ -25,7 +25,7 @@ pub fn Roster.new(features: [Feature], frame: Rect? = none, areas: [Rect] = []) 
   ink = Ink.new(features)
 
   var tour = List.filled_by(features.size, index => Size(index))
-  tour.sort_by_int(index => location(features[index].shape).z_order())
+  tour.sort_by(index => (location(features[index].shape).z_order(), numbers_of(features[index])))
 
   var candidates = List<Candidate>()
   var names = features.map(feature => Name {
@@ -62,6 +62,31 @@ fn location(shape: Shape) -> Point {
     :town(town) => town.center
     :river(river) => river.course[river.course.size / 2]
   }
+}
+
+// Spells out all of a feature. A course ends with a number that's below any coordinate.
+fn numbers_of(feature: Feature) -> List<Int> {
+  var numbers: List<Int> = [feature.importance, feature.width, feature.height]
+  match feature.shape {
+    :town(town) => numbers.extend([0, town.radius, town.center.x, town.center.y])
+    :river(river) => {
+      numbers.extend([1, river.half_width])
+      for point in river.course { numbers.extend([point.x, point.y]) }
+      numbers.push(Int.min_value())
+    }
+  }
+
+  some(:kept(placement) | :pinned(placement)) = feature.given else return numbers
+  numbers.push(Int(feature.given is some(:pinned(_))))
+  match placement {
+    :box(box) => numbers.extend([0, box.left, box.top, box.right, box.bottom])
+    :spine(spine) => {
+      numbers.push(1)
+      for joint in spine { numbers.extend([joint.x, joint.y]) }
+    }
+  }
+
+  numbers
 }
 
 fn propose(feature: Feature, frame: Rect?) -> List<Candidate> {

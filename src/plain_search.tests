@@ -135,7 +135,7 @@ fn allowed_rise(bits: u32, temperature: Int) -> Int {
 fn pick(bits: u32, count: Size) -> Size { (Int(bits) * count) >> 32 }
 
 fn settle<B: Board + Owned>(edit draft: Draft<B>, roster: Roster) {
-  var by_importance = List.filled_by(roster.names.size, name => name)
+  var by_importance = copy roster.tour
   by_importance.sort_with((a, b) => roster.names[a].importance > roster.names[b].importance)
 
   for name in reverse by_importance {

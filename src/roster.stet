@@ -10,6 +10,7 @@ import ./proposals { river_positions }
 import ./rules { is_within_limits, suits }
 import ./spines { Spines }
 import ./stencils { Stencil, Stencils }
+import ./tour { tour_of }
 
 // The least worth is above any penalty, so no name is left off for its looks.
 pub const least_worth = 1000
@@ -19,7 +20,7 @@ const worth_range = 3000
 // most come just after a neighbor, so that what a visit needs is usually in the cache.
 //
 // `name_of` has each feature's name. `by_importance` starts with the most important name, and ties
-// are in the order of the features.
+// are in the order of the names.
 pub type Roster {
   pub readonly names: List<Name>,
   pub readonly stencils: List<Stencil>,
@@ -141,7 +142,7 @@ fn propose(features: [Feature], frame: Rect?) -> Roster {
   var names = List<Name>(), stencils = Stencils.new(), river_features = List<u32>()
   var name_of = List.filled(features.size, u32(0))
   names.reserve(features.size)
-  tour = order_by(features, feature => location(feature.shape).z_order())
+  tour = tour_of(features)
   for done, index in tour {
     invariant names.size == done and name_of.size == features.size
     invariant every i in 0..done {
@@ -171,7 +172,7 @@ fn propose(features: [Feature], frame: Rect?) -> Roster {
     }
   }
 
-  by_importance = rank(edit names, features, name_of)
+  by_importance = rank(edit names, tour.map(index => features[index].importance))
   spines = parallel.map(river_features, index => river_positions(features[index], frame))
   for edit name in names {
     if name.is_river { name.count = Choice(spines[name.shape].count()) }
@@ -183,43 +184,24 @@ fn propose(features: [Feature], frame: Rect?) -> Roster {
   Roster { names, stencils: stencils.into_list(), rivers: spines, name_of, by_importance }
 }
 
-// Returns the features' indexes, with ties in their own order.
-inline fn order_by(features: [Feature], key: fn(Feature) -> Int) -> List<u32> {
-  claim result.size == features.size
-  claim every index in 0..features.size {
-    any item in result { item == index }
-  }
-
-  keys = features.map(key)
-  var order = List.filled_by(features.size, index => u32(index))
-  order.sort_by_int(index => keys[index])
-  order
-}
-
-fn location(shape: Shape) -> Point {
-  match shape {
-    :town(town) => town.center
-    :river(river) => river.course[river.course.size / 2]
-  }
-}
-
 // Sets each name's rank and worth, and returns the names from the most important to the least.
 // Worth goes by rank, so that importance can be on any scale, from a class to a population.
-fn rank(edit names: [Name], features: [Feature], name_of: [u32]) -> List<u32> {
+fn rank(edit names: [Name], importances: [Int]) -> List<u32> {
   claim names.size == old names.size
   claim every i, name in names {
     name == Name { ..old names[i], rank: name.rank, worth: name.worth }
   }
 
+  var order = List.filled_by(names.size, name => u32(name))
+
   // Flipping the bits reverses the order, and can't overflow as a minus sign could.
-  var order = order_by(features, feature => ~feature.importance)
+  order.sort_by_int(name => ~importances[name])
   var outranked = 0, importance = Int.min_value()
   for i in reverse 0..order.size {
-    if features[order[i]].importance > importance {
-      (outranked, importance) = (order.size - 1 - i, features[order[i]].importance)
+    if importances[order[i]] > importance {
+      (outranked, importance) = (order.size - 1 - i, importances[order[i]])
     }
 
-    order[i] = name_of[order[i]]
     names[order[i]].rank = u32(outranked)
     names[order[i]].worth = u16(least_worth + worth_range * outranked / order.size)
   }

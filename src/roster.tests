@@ -1,5 +1,5 @@
 import random
-import ./maps { random_map }
+import ./maps { random_map, with_givens, with_lookalikes }
 import ./plain_roster
 
 test "each name has the plain roster's place, worth and positions" (seed: Int, right: u8?) {
@@ -15,6 +15,14 @@ test "each name has the plain roster's place, worth and positions" (seed: Int, r
       expect roster.position(name, position) == candidate.position
       expect roster.penalties(name)[position] == candidate.penalty
     }
+  }
+}
+
+test "names on one spot are in the plain roster's order" (seed: Int) {
+  features = with_givens(with_lookalikes(random_map(seed, count: 4, side: 50), 30, seed), seed)
+  roster = Roster.new(features)
+  for name, feature in plain_roster.Roster.new(features).tour {
+    expect roster.name_of[feature] == name
   }
 }
 

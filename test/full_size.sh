@@ -21,4 +21,4 @@ test "$(value left_off)" -le 400
 test "$(value milliseconds)" -le 10000
 
 # This is what the plain board gets, in bench/fingerprint.tests.
-test "$(value sample)" -eq 167377834
+test "$(value sample)" -eq 80630087
