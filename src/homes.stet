@@ -10,6 +10,7 @@ import ./zones { Zone }
 pub data Home { name: u32, boxes: [Rect], bounds: PackedBox, is_pinned: Bool }
 
 // Returns the pins and then the kept positions, each by importance and then in the features' order.
+// Rules 8 and 9 ask for that order, which only decides anything between two homes that overlap.
 pub fn homes_of(job: Job, roster: Roster) -> List<Home> {
   var homes = List<Home>()
   for feature, verdict in job.verdicts {

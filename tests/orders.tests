@@ -1,7 +1,11 @@
-import labelplacer { Feature, InvalidFeature, Layout, Options, Rect, place }
+import labelplacer { Feature, InvalidFeature, Layout, Options, Rect, Unused, place }
 import random
 import /bench/fates { fates }
-import /src/maps { random_areas, random_map, rect, river_along, side_for, town_at, with_lookalikes }
+import /src/maps {
+  random_areas, random_map, rect, river_along, side_for, town_at, with_givens, with_lookalikes,
+}
+import /src/plain { collide }
+import /src/plain_givens { plain_verdict }
 import /src/plain_rules { expect_rules }
 import /src/plain_search { plain_place }
 
@@ -110,4 +114,87 @@ test "so is a pile that's too deep for lists of neighbors" {
   features = with_lookalikes(random_map(seed: 1, count: 12, side: 60), 1100, seed: 1)
   (other, options) = (shuffled(features, seed: 1), Options { trials_per_name: 9 })
   expect fates(other, place(other, options)) == fates(features, place(features, options))
+}
+
+test "a revision of three towns on one spot is the same in all six orders" {
+  features = [
+    Feature { ..town(50), given: :kept(:box(rect(47, 53, 97, 65))) },
+    Feature { ..town(49), given: :pinned(:box(rect(0, 0, 49, 12))) },
+    town(40),
+  ]
+
+  layout = same_in_all_orders(features, each_options())
+  expect layout.labels.size == 3 and boxes_of(layout)[0] == (0, rect(47, 53, 97, 65))
+  expect layout.unused == [Unused { feature: 1, reason: :unfit }]
+}
+
+fn in_upper_right(width: Int, is_pinned: Bool) -> Feature {
+  box = rect(103, 35, 103 + width, 47)
+  Feature { ..town(width), given: if is_pinned { :pinned(:box(box)) } else { :kept(:box(box)) } }
+}
+
+// Rules 8 and 9 outrank the rule on order here.
+test "of two rivals, the earlier in the list still stays" {
+  (is_pinned, widths) = (each(false, true), each([50, 49], [49, 50]))
+  layout = place(widths.map(width => in_upper_right(width, is_pinned)), each_options())
+  expect boxes_of(layout)[0] == (0, rect(103, 35, 103 + widths[0], 47))
+  expect layout.unused == [Unused { feature: 1, reason: :displaced }]
+}
+
+test "the order of two rivals doesn't matter if a more important pin has their room" {
+  is_pinned = each(false, true)
+  pin = Feature { ..in_upper_right(40, is_pinned: true), importance: 9 }
+  features = [in_upper_right(50, is_pinned), in_upper_right(49, is_pinned), pin]
+  expect same_in_all_orders(features, each_options()).unused.map(it => it.feature) == [0, 1]
+}
+
+test "a pin and a kept name aren't rivals" {
+  features = [in_upper_right(50, is_pinned: false), in_upper_right(49, is_pinned: true)]
+  layout = same_in_all_orders(features, each_options())
+  expect layout.unused == [Unused { feature: 0, reason: :displaced }]
+}
+
+// Returns a random order in which each name is still after its earlier rivals, but for exact
+// copies.
+fn shuffled_but_for_rivals(features: [Feature], options: Options) -> List<Feature> {
+  verdicts = features.map(feature => plain_verdict(feature, options.frame, options.reserved))
+  var rng = random.new(options.seed), order = List<Size>()
+  for index, feature in features {
+    last_rival = order.find_last_where(other => {
+      verdicts[index] is :usable(mine)
+        and verdicts[other] is :usable(theirs)
+        and collide(mine.boxes, theirs.boxes)
+        and features[other].importance == feature.importance
+        and (features[other].given is some(:pinned(_))) == (feature.given is some(:pinned(_)))
+        and features[other] != feature
+    })
+
+    order.insert(rng.between((last_rival else -1) + 1, order.size), index)
+  }
+
+  order.map(index => features[index])
+}
+
+fn expect_same_revision(count: Size, side: Int, options: Options) {
+  seed = options.seed
+  fresh = with_lookalikes(random_map(seed, count: count / 2, side), count / 4, seed)
+  features = with_lookalikes(with_givens(fresh, seed), count / 4, ~seed)
+  other = shuffled_but_for_rivals(features, options)
+  expect fates(other, place(other, options)) == fates(features, place(features, options))
+}
+
+test "a revision is the same in any order that leaves rivals in theirs" (
+  seed: Int,
+  crowding: u8,
+  trials: u8,
+  has_frame: Bool,
+) {
+  side = side_for(40, crowding)
+  expect_same_revision(count: 40, side, random_options(seed, side, trials, has_frame))
+}
+
+test "so is one of several batches, or of a pile" {
+  set_time_limit(120s)
+  (seed, side) = (each(1, 2, 3), each(60, 600))
+  expect_same_revision(count: 600, side, random_options(seed, side, trials: 8, has_frame: false))
 }
