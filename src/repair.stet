@@ -11,6 +11,7 @@ import ./reserved { reserves }
 import ./rules {
   are_apart, collide, is_allowed, is_crowded_out, is_reserved, keeps_the_rules, suits,
 }
+import ./tour { tour_of }
 
 // Each name has a turn to take its given position, and a later one to take a proposed one.
 data Turn { feature: Size, is_given: Bool }
@@ -63,7 +64,7 @@ pub fn repair(broken: Layout, job: Job) -> Layout {
 }
 
 // Pins go first. Then at each importance come the kept positions, the names that had a label, and
-// the rest.
+// the rest. Given positions tie by the list, as rules 8 and 9 ask, and the others by the tour.
 fn turns(job: Job, labels: [Label]) -> List<Turn> {
   claim every turn in result { turn.feature < job.features.size }
   claim every feature in 0..job.features.size {
@@ -76,7 +77,7 @@ fn turns(job: Job, labels: [Label]) -> List<Turn> {
 
   placed = Set.of(labels.map(label => label.feature))
   var order = List<Turn>()
-  for feature in 0..job.features.size {
+  for feature in tour_of(job.features) {
     order.push(Turn { feature, is_given: true })
     order.push(Turn { feature, is_given: false })
   }
@@ -84,7 +85,8 @@ fn turns(job: Job, labels: [Label]) -> List<Turn> {
   order.sort_by(turn => {
     feature = job.features[turn.feature]
     round = if turn.is_given { 0 } else if placed.has(turn.feature) { 1 } else { 2 }
-    (not (turn.is_given and feature.is_pinned()), ~feature.importance, round, turn.feature)
+    place = if turn.is_given { turn.feature } else { 0 }
+    (not (turn.is_given and feature.is_pinned()), ~feature.importance, round, place)
   })
 
   order

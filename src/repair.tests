@@ -1,7 +1,8 @@
 import random
+import /bench/fates { fates }
 import ./audit
 import ./geometry { Rect }
-import ./maps { random_areas, random_map, town_at, with_givens }
+import ./maps { random_areas, random_map, town_at, with_givens, with_lookalikes }
 import ./plain_rules { expect_rules }
 import ./plain_search { plain_place }
 
@@ -44,4 +45,15 @@ test "a layout that ignores what was given and reserved is repaired" (seed: Int,
   repaired = repair(plain_place(fresh, seed, trials: 0), job)
   expect_rules(features, repaired, none, areas)
   expect audit.passes(repaired, job)
+}
+
+test "a repair is the same in any order" (seed: Int, crowding: u8) {
+  features = with_lookalikes(random_map(seed, count: 12, side: 256 - Int(crowding)), 8, seed)
+  var rng = random.new(seed), other = copy features
+  rng.shuffle(edit other)
+
+  // The search ignored this frame, so many names have to move.
+  frame = Rect { left: 20, top: 30, right: 150, bottom: 200 }
+  expect fates(other, repair(plain_place(other, seed, trials: 0), Job(other, frame)))
+    == fates(features, repair(plain_place(features, seed, trials: 0), Job(features, frame)))
 }
