@@ -15,10 +15,13 @@ pub fn tour_of(features: [Feature]) -> List<u32> {
   spots = features.map(feature => location(feature.shape).z_order())
   var order = List.filled_by(features.size, index => u32(index))
   order.sort_by_int(index => spots[index])
+  spec by_spot = order
 
   // Whole features are slower to compare, so that's only done among those on one spot.
   var first = 0
-  for end in 1..=order.size {
+  for end in 1..order.size + 1 {
+    invariant is_permutation(order, by_spot)
+
     if end < order.size and spots[order[end]] == spots[order[first]] { continue }
     if end - first > 1 { order[first..end].sort_by(index => key_of(features[index])) }
     first = end
