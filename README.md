@@ -36,6 +36,7 @@ You measure the text and draw it, and the package only sees boxes. Features are 
 - **A river's name** gets a *spine* beside the river: a line for the middle of the letters to follow, as SVG's `textPath` does. A chain of upright boxes reserves the room around it. Level, gently curving stretches near the river's middle are preferred. The name is always beside its own river and never in it, and at the page's edge it may slide in to fit. NOTES.md has the exact rules.
 - **Names avoid other dots and rivers** where they can. Two names may touch, so include any white space that you want in their sizes.
 - **Importance** is any Int, and only its order matters.
+- **The order of your list** doesn't change the map, though features that are alike in every respect may trade results. The one exception is under "Revising a map".
 
 | Option | Default | What it does |
 |-|-|-|
@@ -64,6 +65,8 @@ A town's position is a `:box`, and a river's is a `:spine`. A **kept** name stay
 - **`:out_of_bounds`:** it crosses the frame or overlaps an area, or its feature is hidden or outside the frame.
 - **`:displaced`:** another name has the room.
 
+Two equally important names are *rivals* if both are pinned or both are kept, and their usable positions overlap. The earlier in your list comes first, so swapping them can change the map. The positions from one layout never overlap each other.
+
 ## The demo
 This labels a made-up country of 400 names with seed 1, and logs those that were left off.
 
@@ -71,7 +74,7 @@ This labels a made-up country of 400 names with seed 1, and logs those that were
     tmp/demo 400 1 > tmp/map.svg
 
 ## How it works
-A layout's score adds up a penalty for each position's looks, a price for each name that's left off, and a cost for each collision, which grows with its area. Annealing lowers that score, in sweeps that give each name eight trial moves. Settling (src/settling.stet) then removes any overlap that's left, and lets more important names push out less important ones. Last, an audit checks the layout (src/audit.stet).
+A layout's score adds up a penalty for each position's looks, a price for each name that's left off, and a cost for each collision, which grows with its area. Annealing lowers that score, in sweeps that give each name eight trial moves. Settling (src/settling.stet) then removes any overlap that's left, and lets more important names push out less important ones. Last, an audit checks the layout (src/audit.stet). Names are visited, and equals are settled, in an order that goes by the features themselves (src/tour.stet).
 
 A river's name is laid along a stretch of its course, and then measured exactly against all of it (src/water.stet). A position that's too near or too far is moved to the bank (src/sketches.stet).
 
@@ -90,7 +93,7 @@ These are from a shared Xeon with four cores, where times vary by a third. The n
 | Twenty sheets of 5,000 names and a wall map of 50,000 (bench/atlas.stet) | 0.8 s | 1.9 s | 41 MB |
 | The demo's 1,000,000 names, with its picture's memory | 5.4 s | | 1 GB |
 
-The first map leaves off 360 names, against 693 with no annealing. On the grid, 5,000 names take about 0.2 s.
+The first map leaves off 365 names, against 717 with no annealing. On the grid, 5,000 names take about 0.2 s.
 
 A revision with a hundred areas takes about two thirds as long as a fresh map if every name is kept, and about as long if few are (bench/revisions.stet).
 
@@ -127,5 +130,6 @@ It's also proved that `place` fails only if a feature is out of range, that it t
 - A position that's laid beside its river and inside the frame is proposed just where it is. All of a name stays close to a straight river, but for a tiny one's slant.
 - Rows, columns and piles of towns, long, repeated or finely traced rivers, and a few huge labels take at most six times as long as an ordinary map, on the grid if they may need it. The gate times six such maps, and slow/all_odd_times.sh times every mix of all but the traced rivers.
 - A revision with a hundred areas takes at most twice as long as a fresh map. The gate times sheets of 5,000 and 50,000 names.
+- Reordering the list changes no feature's position or report, if rivals keep their order. That's tested on fresh, revised and repaired maps, and on a sheet of 5,000 with one core and four. It's only proved that the key that sorts the features on one spot tells any two different ones apart.
 - A seed repeats its map. The compiler does check that `place` uses no clock or other outside input.
 - `place` ends, and doesn't panic on valid features. The proofs above are about calls that return. Over 500 guards aren't proved, mostly on indexes and arithmetic, and one that failed would panic.

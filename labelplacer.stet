@@ -38,7 +38,8 @@ pub type Reason = output.Reason
 pub type Position = positions.Position
 
 pub data Options {
-  // The same features, options and seed always give the same layout.
+  // The same features, options and seed always give the same map, in any order. The list only
+  // decides between equally important pins, or kept names, whose positions overlap.
   seed: Int = 0,
 
   // How many moves the search tries for each name. The time grows in step with it. With 0, names
