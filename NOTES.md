@@ -18,7 +18,7 @@
 
 ## Other rules
 - Importance is strict: one name outranks any number of less important ones.
-- Between equally important names that aren't rivals, the search decides, by the seed and by the features themselves: where they are, and then all else about them.
+- Where these rules leave a choice between equally important names, the search makes it, by the seed and by the features themselves: where they are, and then all else about them.
 - A name may cover another town's dot, or cross a river that isn't its own, sooner than be left off.
 - A repair is silent: the caller isn't told that a layout needed one.
 - Either side of a score may be in the vector, so long as the areas are exact.
@@ -36,7 +36,7 @@
 - That part is measured through all its points, between cuts that are rounded to whole numbers.
 - A position that was moved or dropped for not being beside its river, and can't slide in from there, also tries to slide from where it was first laid.
 - Positions are worked out, and slide, as if nothing were reserved. Those that overlap an area are then dropped.
-- Without a frame or a reserved area, a name that has no rival is always placed.
+- Without a frame or a reserved area, a name that has no other in its way is always placed.
 - A name that isn't in its given position may cover another's usable kept position only if each of its proposed positions overlaps such a position or another name. That goes for a kept position whose own name was displaced, too. A pin that doesn't hold keeps nobody away.
 - In a finished layout, no name has a better-looking position free, unless it's in its given position, or would have to start covering a kept one. A repair doesn't promise that.
 - The dots of towns whose names were left off, even hidden ones, still count as things to avoid.
