@@ -102,24 +102,43 @@ The time grows with the square of the number of dots or rivers that nearly coinc
 ## What's proved, and what's tested
 ### Proved of every layout that `place` returns
 src/rules.stet and src/given_rules.stet spell these out.
+
+Room
 - No box of one label overlaps a box of another.
+- No label's box crosses the frame or overlaps an area, even if it slid or is pinned. A town whose center is strictly inside an area has no label.
+- A town's name has a box of just the size that it asked for, clear of its dot. Along each axis, the gap to the dot is at most a sixth of the name's height, rounded up, or twice its height for a pin that holds.
+- A river's name has a spine at least as long as the name is wide, and boxes that reach at least half its height beyond that spine. That neither is much larger than that, and that a proposed spine reads the right way, is only tested.
+- That spine is beside its river. No point of it is nearer to the course, in view or not, than the half width, plus half the name's height, less 1. Its nearest point is within the half width, plus twice the height, plus 2.
+
+Names that are left off
 - Each feature is either placed once or reported once as left off. Nothing else is in either list, and both are in the order of the features.
-- A name is left off only if every position proposed for it is taken by a pin that holds, or by a name that's at least as important. Without a frame or an area, every name has a position proposed. For a river that's checked on every call, which would panic if it had none, and that it never does is only tested. With a frame, that a river gets any is only tested, and so is when and how far they slide. A town whose center is in the frame has each of its sixteen that fits. Which sixteen those are, and which places along a river are proposed, is only tested.
-- No label's box crosses the frame or overlaps an area, even if it slid or is pinned. A hidden town has no label.
-- A name leaves a usable given position only as rules 8 and 9 in NOTES.md allow. `unused` has just those whose given positions weren't used, once each and in order.
-- A position that's judged usable is fit and in bounds, but that its river is in view is only tested. A box that's refused gets the right reason. That a spine is only refused when it should be is only tested.
-- A town's name has a box of just the size that it asked for. It's clear of the dot, and along each axis it's no farther from it than a sixth of the name's height, rounded up, or twice its height if it's a pin that holds.
-- A river's name has a spine at least as long as the name is wide, and boxes that reach half its height beyond that spine.
-- That spine is beside its river. No point of it is nearer to any point of the course, in view or not, than the half width, plus half the name's height, less 1. Some point of it is within the half width, plus twice the height, plus 2.
+- A name is left off only if its town is inside an area, or if every position proposed for it is blocked: by an area, by a pin that holds, or by a name that's at least as important.
+- A town whose center is in the frame, or on a map with no frame, is offered each of its sixteen positions that fits.
 
-It's also proved that `place` fails only if a feature is out of range, that it then names such a feature, and that it returns no layout for such a map.
+That doesn't make the set of names the best one. The name that's in the way may have had somewhere else to go, so **a name can be left off when it would have fit without the less important ones**. REVIEWS.md has an example.
 
-**The search isn't proved to keep names apart or to respect importance, areas or given positions.** The audit checks those rules on every call, and is proved to miss no breach. If it ever finds one, a repair that's proved to keep all the rules places the names again, and leaves each where it was if it can (src/repair.stet). The repair's time grows with the square of the number of names. That it's never needed is only tested.
+The proof also counts only the positions that were proposed. Where those lie, or slide to, is only tested. With a frame, a river may be offered no position at all. With no frame, every call checks that each river has one, and would panic if it hadn't.
+
+Given positions
+- A given position is *usable* only if it's fit and in bounds, as "Revising a map" describes.
+- A usable pin holds, unless it overlaps a pin that holds and is more important, or is equally important and earlier in the list.
+- A kept name stays in its usable position, unless that's overlapped by a pin that holds, a more important name, or an earlier equal that's in its own kept position.
+- `unused` lists just the features whose given positions weren't used, once each and in order.
+- A town's box is refused only when it should be, and with the right reason.
+
+For a river, it's only tested that a good spine is accepted, that a refused one gets the right reason, and that a spine is refused if its river is out of view. So the rules on pins and kept names are proved for a river only once its spine has been accepted.
+
+**These rules are proved of the result, and not of the search.** An audit checks on every call that the search kept names apart and respected importance, areas and given positions, and it's proved to miss no breach. If it ever finds one, a repair that's proved to keep the rules above places the names again (src/repair.stet). The repair's time grows with the square of the number of names. That it's never needed, and that it leaves each name where it was if it can, is only tested.
+
+### Proved of refusals
+`place` fails exactly when a feature is out of range, and it then names such a feature. That it names the first one, with the right flaw, is only tested.
 
 ### Proved of the scores
-- The lists of neighbors are used only if no score can outgrow its lane, wherever the names are put (src/headroom.stet).
-- The vector code then gives each position exactly the score that adding up one box at a time does (src/scoring.stet, against src/scores.stet). That's the score against the listed neighbors, and it assumes that a visit is given its own name's lists, and is shown where those neighbors and the rivers' names are at the moment. That the lists miss no neighbor, and that the search keeps all this up to date, is only tested.
-- The grid's vector code adds up exactly the boxes in its cells, as long as the totals fit 64 bits. That the cells hold the right boxes is only tested.
+- The lists of neighbors are used only if no score can overflow the vector's 32-bit numbers, wherever the names are put (src/headroom.stet).
+- With those lists, the vector code gives each position exactly the score that adding up one box at a time does, if what it's handed is right (src/scoring.stet, against src/scores.stet).
+- The grid's vector code adds up exactly the overlaps in the cells that it's handed, as long as the totals fit 64 bits.
+
+It's only tested that they're handed the right things: that no neighbor is missed or counted twice, that each is where the search last put it, and that each town's running total of overlap with rivers' names is right.
 
 ### Only tested
 - Both searches end in the very layout of a plain version, which tries one move at a time (src/plain*.tests). It has its own code for the positions, a river's course and the frame, and shares a few operations on points and boxes. On small maps it checks one box at a time, and on large ones it uses the grid. Drawn maps have up to 900 names, and fixed ones lie on both sides of each size where the work is divided, up to 4,097.
