@@ -1,11 +1,8 @@
-import labelplacer { Feature, Options, Point, Rect, place }
+import labelplacer { Feature, Options, Rect, place }
 import /src/maps { random_areas, random_map, rect, river_along, side_for, town_at }
 import /src/plain_rules { expect_best_positions, expect_rules }
 import /src/plain_search { plain_place }
-
-fn level_spine(left: Int, y: Int) -> List<Point> {
-  List.filled_by(6, i => Point { x: left + 16 * i, y })
-}
+import ./samples { level_spine }
 
 test "a name may touch an area, and an empty or inverted one reserves nothing" {
   area = each(rect(143, 0, 200, 100), rect(120, 0, 120, 100), rect(200, 100, 0, 0))
