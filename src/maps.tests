@@ -157,6 +157,21 @@ pub fn odd_river(seed: Int) -> (Feature, Rect) {
   (feature, frame)
 }
 
+// Returns a stream that may be just a point, and a frame whose top left corner is near it. A few
+// streams reach just outside the frame.
+pub fn short_stream(seed: Int) -> (Feature, Rect) {
+  var rng = random.new(seed)
+  course = List.filled_by(rng.between(1, 4), _ => Point { x: rng.below(30), y: rng.below(20) })
+  feature = Feature {
+    shape: :river(River { course, half_width: rng.below(3) }),
+    width: rng.between(40, 200),
+    height: rng.between(6, 16),
+  }
+
+  (left, top) = (course[0].x - rng.below(40), course[0].y - rng.below(60))
+  (feature, rect(left, top, left + rng.between(150, 400), top + rng.between(100, 300)))
+}
+
 pub fn magnified(feature: Feature, zoom: Int) -> Feature {
   shape: Shape = match feature.shape {
     :town(town) => :town(Town {

@@ -21,6 +21,10 @@ pub fn is_hidden(feature: Feature, areas: [Rect]) -> Bool {
   areas.any(it => it.left < town.center.x < it.right and it.top < town.center.y < it.bottom)
 }
 
+pub fn is_wholly_in_view(river: River, frame: Rect) -> Bool {
+  river.course.all(point => is_in_view(point, frame))
+}
+
 fn is_in_view(point: Point, frame: Rect) -> Bool {
   frame.left <= point.x <= frame.right and frame.top <= point.y <= frame.bottom
 }

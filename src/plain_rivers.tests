@@ -5,7 +5,7 @@ import ./geometry { Point, Rect, box_around }
 import ./measures { length_of }
 import ./plain { Candidate }
 import ./plain_course { Course }
-import ./plain_framing { fits }
+import ./plain_framing { fits, is_wholly_in_view }
 import ./plain_water { compare_distance, is_beside, is_near }
 import ./positions { Position, max_style_penalty }
 
@@ -44,7 +44,8 @@ pub fn framed_candidates(
   frame: Rect,
 ) -> List<Candidate> {
   fitting = candidates(river, part, width, height).filter(it => is_in(it, frame))
-  if not fitting.is_empty() or length_of(part.course) < F64(width) / 2.0 { return fitting }
+  may_slide = is_wholly_in_view(river, frame) or length_of(part.course) >= F64(width) / 2.0
+  if not (fitting.is_empty() and may_slide) { return fitting }
   places(part, width, height).filter_map(place => {
     for version in [place.beside(river, part, height) else place, place] {
       slid = version.slid_into(frame, height)

@@ -1,7 +1,8 @@
 import ./features { River }
 import ./geometry { Point }
-import ./maps { odd_river, random_map }
+import ./maps { odd_river, random_map, short_stream }
 import ./measures { length_of }
+import ./plain_framing { is_wholly_in_view }
 import ./plain_rivers { unchecked_candidates }
 import ./plain_roster
 import ./plain_rules { expect_beside_its_river }
@@ -26,7 +27,7 @@ test "every position that's proposed for any river is beside it" (seed: Int) {
 }
 
 test "any river's proposals are the plain roster's" (seed: Int, has_frame: Bool) {
-  (feature, page) = odd_river(seed)
+  (feature, page) = each(odd_river(seed), short_stream(seed))
   frame = if has_frame { page } else { none }
   expect proposals(feature, frame)
     == plain_roster.Roster.new([feature], frame).candidates.map(candidate => candidate.position)
@@ -67,13 +68,14 @@ fn pushed_into(position: Position, frame: Rect) -> Position {
 }
 
 test "no frame loses a position that could slide in, and nothing else slides" (seed: Int) {
-  (feature, frame) = odd_river(seed)
+  (feature, frame) = each(odd_river(seed), short_stream(seed))
   (river, part) = whole_and_part(feature, frame)
   (width, height) = (feature.width, feature.height)
   unframed = plain_rivers.candidates(river, part, width, height).map(it => it.position)
   fitting = unframed.filter(position => is_allowed(position, river, height, frame))
   proposed = proposals(feature, frame)
-  if not fitting.is_empty() or 2.0 * length_of(part.course) < F64(width) {
+  is_a_glimpse = not is_wholly_in_view(river, frame) and 2.0 * length_of(part.course) < F64(width)
+  if not fitting.is_empty() or is_a_glimpse {
     expect proposed == fitting
     return
   }
