@@ -32,7 +32,7 @@
 - A river is named once, however long it is. Up to 24 places along it are tried, on both banks.
 - With a frame, a river is named on its longest part that's in view. A name is left off, whatever its importance, if its feature is outside the frame. So is one with no position that fits inside, even by sliding, unless its given position is used.
 - A town is in or out of the frame by its center, even if the rim of its dot is in view. A river is out if it has no part in view, between cuts that are rounded. The given position of a feature that's out is out of bounds.
-- If none of a river's positions fits the frame, and its longest part in view is at least half as long as the name is wide, each slides in by the shortest move, keeping its shape. Those that then fit and are beside the river are proposed. With less in view nothing slides, and a town's name never does.
+- If none of a river's positions fits the frame, each slides in by the shortest move, keeping its shape. Those that then fit and are beside the river are proposed. A river slides if its whole course is in the frame or on its edge, however short it is, or if its longest part in view is at least half as long as the name is wide. No other does, and a town's name never does.
 - That part is measured through all its points, between cuts that are rounded to whole numbers.
 - A position that was moved or dropped for not being beside its river, and can't slide in from there, also tries to slide from where it was first laid.
 - Positions are worked out, and slide, as if nothing were reserved. Those that overlap an area are then dropped.

@@ -211,7 +211,7 @@ test "a name slides into a frame that's just wide enough for it" {
 test "a diagonal that's traced pixel by pixel counts at its full length" {
   frame = Rect { left: 0, top: -200, right: 400, bottom: 200 }
   steps = each(28, 29)
-  river = river_along(List.filled_by(steps + 1, i => (Int(i), Int(i))))
+  river = river_along(List.filled_by(steps + 2, i => (i - 1, i - 1)))
   expect (spine_alone(river, frame) is none) == (steps == 28)
 }
 

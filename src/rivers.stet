@@ -55,7 +55,9 @@ pub fn candidates(river: River, part: River, width: Side, height: Side, frame: R
 
   if spines.count() > 0 { return spines }
   page = frame else panic("without a frame, a name can always be moved to the bank")
-  if 2.0 * traced_length(part.course) < F64(width) { return spines }
+
+  // A river that only dips into the page has too little in view to slide along.
+  if part != river and 2.0 * traced_length(part.course) < F64(width) { return spines }
 
   // A slide may take a name clear of whatever it was moved to avoid, so that's tried as it was laid
   // too.
