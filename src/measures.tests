@@ -1,6 +1,6 @@
 // Measures in floats, to be independent of the package's own geometry.
 
-import ./geometry { Point }
+import ./geometry { Point, Rect }
 
 // Returns how far a point is from the line between two others.
 pub fn distance(point: Point, a: Point, b: Point) -> F64 {
@@ -31,6 +31,12 @@ pub fn distance_between(path: [Point], other: [Point]) -> F64 {
   for point in path { least = min(least, distance_to(point, other)) }
   for point in other { least = min(least, distance_to(point, path)) }
   least
+}
+
+pub fn distance_to_box(course: [Point], box: Rect) -> F64 {
+  if box.left <= course[0].x <= box.right and box.top <= course[0].y <= box.bottom { return 0.0 }
+  (xs, ys) = ([box.left, box.right, box.right, box.left], [box.top, box.top, box.bottom, box.bottom])
+  distance_between(course, List.filled_by(5, i => Point { x: xs[i % 4], y: ys[i % 4] }))
 }
 
 pub fn length_of(path: [Point]) -> F64 {
