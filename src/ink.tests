@@ -1,6 +1,8 @@
+import random
 import ./features { River, Town }
 import ./geometry { Point, Rect, box_around }
-import ./maps { random_map, town_at }
+import ./maps { odd_river, random_map, town_at }
+import ./measures { distance_to_box }
 import ./packed { pack }
 import ./plain_ink
 import ./plain_roster
@@ -73,6 +75,34 @@ test "a slanted name pays only for what's under its letters" {
   expect ink.penalty(slanted_name(3, -3), 12) == river_penalty
   expect ink.penalty(slanted_name(100, 100), 12) == river_penalty
   expect ink.penalty(slanted_name(120, 90), 12) == dot_penalty
+}
+
+// Returns a point near a river's course, or near its bank.
+fn somewhere_along(river: River, edit rng: random.Rng) -> Point {
+  index = rng.below(river.course.size)
+  point = river.course[max(index - 1, 0)].toward(river.course[index], rng.below(100), 99)
+  reach = river.half_width + 10
+  point.plus(Point { x: rng.between(-reach, reach), y: rng.between(-reach, reach) })
+}
+
+// Rounding may decide within 2 units of a bank, unless the course runs right through the name.
+fn expect_true_charge(penalty: Int, distance: F64, half_width: Int) {
+  if distance == 0.0 or distance < F64(half_width - 2) { expect penalty == river_penalty }
+  if distance > F64(half_width + 2) { expect penalty == 0 }
+}
+
+test "a box pays for any river by its true distance from the course" (seed: Int) {
+  (feature, _) = odd_river(seed)
+  :river(river) = feature.shape else panic("the feature is a river")
+  ink = Ink.new([feature])
+  var rng = random.new(seed)
+  for _ in 0..20 {
+    corner = somewhere_along(river, edit rng)
+    size = Point { x: [-40, -1, 1, 40][rng.below(4)], y: [-12, -1, 1, 12][rng.below(4)] }
+    box = box_around(corner, corner.plus(size), 0)
+    penalty = ink.penalty(Position { boxes: [box] }, box.height())
+    expect_true_charge(penalty, distance_to_box(river.course, box), river.half_width)
+  }
 }
 
 test "a town's name never pays for its own dot" (radius: u8, width: u8, height: u8) {

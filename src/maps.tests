@@ -126,6 +126,36 @@ fn random_river(edit rng: random.Rng, source: Point) -> River {
   River { course, half_width: rng.below(3) }
 }
 
+// Returns a few rivers that cross, and towns on their banks. The rivers are from hairlines to very
+// wide, and some are traced in tiny steps.
+pub fn wet_map(seed: Int) -> List<Feature> {
+  var rng = random.new(seed), shapes = List<Shape>()
+  for _ in 0..rng.between(1, 3) {
+    bends = List.filled_by(rng.between(2, 4), _ => Point { x: rng.below(300), y: rng.below(300) })
+    (half_width, steps) = (rng.below([1, 4, 60][rng.below(3)]), [1, 8, 60][rng.below(3)])
+    course = List.filled_by((bends.size - 1) * steps + 1, i => {
+      bends[i / steps].toward(bends[i.ceil_div(steps)], i % steps, steps)
+    })
+
+    shapes.push(:river(River { course, half_width }))
+    for _ in 0..2 {
+      reach = half_width + 12
+      shift = Point { x: rng.between(-reach, reach), y: rng.between(-reach, reach) }
+      center = course[rng.below(course.size)].plus(shift)
+      shapes.push(:town(Town { center, radius: rng.below(4) }))
+    }
+  }
+
+  shapes.map(shape => {
+    Feature {
+      shape,
+      width: rng.between(20, 80),
+      height: rng.between(1, 14),
+      importance: rng.below(3),
+    }
+  })
+}
+
 // Returns a river of any size, from straight to tangled, and a frame around some point of it.
 pub fn odd_river(seed: Int) -> (Feature, Rect) {
   var rng = random.new(seed)

@@ -35,7 +35,8 @@ pub fn distance_between(path: [Point], other: [Point]) -> F64 {
 
 pub fn distance_to_box(course: [Point], box: Rect) -> F64 {
   if box.left <= course[0].x <= box.right and box.top <= course[0].y <= box.bottom { return 0.0 }
-  (xs, ys) = ([box.left, box.right, box.right, box.left], [box.top, box.top, box.bottom, box.bottom])
+  (xs, ys) =
+    ([box.left, box.right, box.right, box.left], [box.top, box.top, box.bottom, box.bottom])
   distance_between(course, List.filled_by(5, i => Point { x: xs[i % 4], y: ys[i % 4] }))
 }
 

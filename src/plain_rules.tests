@@ -4,7 +4,7 @@ import ./features { Feature }
 import ./geometry { Rect }
 import ./givens { Verdict }
 import ./layout { Label, Layout, Unused }
-import ./measures { distance_between }
+import ./measures { distance_between, distance_to_box }
 import ./plain { collide }
 import ./plain_framing { fits }
 import ./plain_givens { plain_verdict }
@@ -120,7 +120,7 @@ pub fn expect_beside_its_river(position: Position, feature: Feature) {
 }
 
 // No name has a better-looking position free, unless it's in its given position or would have to
-// start covering a kept one.
+// start covering a kept one. In particular, none is in another's river if a clean position is free.
 pub fn expect_best_positions(
   features: [Feature],
   layout: Layout,
@@ -145,5 +145,38 @@ pub fn expect_best_positions(
     expect free.any(
       candidate => candidate.position == label.position and candidate.penalty == least
     )
+
+    if label.position.spine is none and is_wet(label.position, label.feature, features) {
+      expect not free.any(own => is_clean(own.position, label.feature, features))
+    }
   }
+}
+
+// Rounding may decide this near a bank, so a position there is neither wet nor clean.
+const doubt = 2.0
+
+// These two go by true distances, and not by the penalties.
+fn is_wet(position: Position, own: Size, features: [Feature]) -> Bool {
+  for index, feature in features {
+    :river(river) = feature.shape else continue
+    distance = distance_to_box(river.course, position.boxes[0])
+    if index != own and (distance == 0.0 or distance < F64(river.half_width) - doubt) {
+      return true
+    }
+  }
+
+  false
+}
+
+fn is_clean(position: Position, own: Size, features: [Feature]) -> Bool {
+  for index, feature in features {
+    (points, least) = match feature.shape {
+      :town(town) => ([town.center].list(), F64(max(town.radius, 1)))
+      :river(river) => (copy river.course, F64(river.half_width) + doubt)
+    }
+
+    if index != own and distance_to_box(points, position.boxes[0]) < least { return false }
+  }
+
+  true
 }

@@ -1,5 +1,8 @@
-import labelplacer { Feature, place }
+import labelplacer { Feature, Options, place }
+import /src/maps { wet_map, with_givens }
 import /src/measures { distance_to_box }
+import /src/plain_rules { expect_best_positions, expect_rules }
+import /src/plain_search { plain_place }
 import ./samples { each_search, river, town }
 
 const traced: List<(Int, Int)> = List.filled_by(401, x => (Int(x), x / 2))
@@ -18,4 +21,15 @@ test "a town's name keeps out of a wide river, however finely that's traced" {
 
 test "and out of a sharp bend" {
   expect_town_on_the_bank([(112, 166), (0, 0), (132, -150)], -24, -24)
+}
+
+test "no name is in another's river while it has a clean position free" (seed: Int, trials: u8) {
+  (features, options) = (wet_map(seed), Options { seed, trials_per_name: trials % 20 })
+  layout = place(features, options)
+  expect_rules(features, layout)
+  expect_best_positions(features, layout)
+  expect layout == plain_place(features, seed, trials % 20)
+
+  revised = with_givens(features, seed)
+  expect_best_positions(revised, place(revised, options))
 }
