@@ -113,7 +113,7 @@ pub simd fn Layer.charge_town(self, edit penalties: [u16; lanes], boxes: Boxes, 
   var covered: u64 = 0
   if nearby is some(bundles) {
     for index in bundles {
-      for stroke in @bundle(index) { covered |= stroke.touched(boxes) }
+      for stroke in @bundle(index) { covered |= stroke.touched(boxes, ~covered) }
     }
   } else {
     covered = @covered_in_a_crowd(boxes)
@@ -127,7 +127,7 @@ fn Layer.covered_in_a_crowd(self, boxes: Boxes) -> u64 {
   for k in 0..lanes {
     is_covered = @tree.any_in(
       boxes.get(k),
-      index => @bundle(index).any(stroke => (stroke.touched(boxes) >> k) & 1 == 1),
+      index => @bundle(index).any(stroke => stroke.touched(boxes, u64(1) << k) != 0),
     )
     covered |= u64(is_covered) << k
   }

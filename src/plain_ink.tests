@@ -2,6 +2,7 @@
 
 import ./features { Feature }
 import ./geometry { Point, Rect, box_around }
+import ./plain_water { compare_distance }
 import ./positions { Position }
 
 const dot_penalty = 450
@@ -84,21 +85,10 @@ fn Stroke.bounds(self) -> Rect { box_around(@from, @to, @reach()) }
 
 fn Stroke.touches(self, box: Rect) -> Bool {
   if not @bounds().overlaps(box) { return false }
-  if @from == @to {
-    nearest = Point { x: @from.x.clamp(box.left, box.right), y: @from.y.clamp(box.top, box.bottom) }
-    return nearest.minus(@from).length() < @reach()
-  }
-
-  line = @to.minus(@from)
-  sides = [
-    line.cross(Point { x: box.left, y: box.top }.minus(@from)),
-    line.cross(Point { x: box.right, y: box.top }.minus(@from)),
-    line.cross(Point { x: box.left, y: box.bottom }.minus(@from)),
-    line.cross(Point { x: box.right, y: box.bottom }.minus(@from)),
-  ]
-
-  edge = @reach() * line.length()
-  sides.any(side => side > -edge) and sides.any(side => side < edge)
+  (xs, ys) =
+    ([box.left, box.right, box.right, box.left], [box.top, box.top, box.bottom, box.bottom])
+  outline = List.filled_by(5, i => Point { x: xs[i % 4], y: ys[i % 4] })
+  box.reaches(@from) or compare_distance(outline, [@from, @to], halves: 2 * @reach()) < 0
 }
 
 fn Stroke.touches_strip(self, start: Point, end: Point, height: Int) -> Bool {

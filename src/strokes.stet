@@ -40,8 +40,21 @@ pub inline fn Stroke.bounds(self) -> PackedBox {
   }
 }
 
-// Returns a mask of the boxes that the stroke touches.
-pub inline fn Stroke.touched(self, boxes: Boxes) -> u64 {
+// Returns a mask of the boxes that the stroke touches, out of those in `wanted`.
+pub inline fn Stroke.touched(self, boxes: Boxes, wanted: u64) -> u64 {
+  var touched = wanted & @may_touch(boxes)
+  if @from() == @to() { return touched }
+  each_bit(touched, k => {
+    if not line_touches(@from(), @to(), @reach, boxes.get(Lane(k)).rect()) {
+      touched ^= u64(1) << k
+    }
+  })
+
+  touched
+}
+
+// This is exact for a dot. For a line it lets through some boxes that are only near an end.
+inline fn Stroke.may_touch(self, boxes: Boxes) -> u64 {
   near = boxes.overlapping(@bounds())
   if @from() == @to() {
     return near & masks.bitmask_x16(k => {
@@ -53,7 +66,7 @@ pub inline fn Stroke.touched(self, boxes: Boxes) -> u64 {
 
   // The line misses a box if all four corners are well to one side of it.
   (line_x, line_y) = (offset(@to_x, @from_x), offset(@to_y, @from_y))
-  edge = @reach * Point { x: line_x, y: line_y }.length()
+  edge = @reach * (Point { x: line_x, y: line_y }.length() + 1)
   near & masks.bitmask_x16(k => {
     (upper, lower) =
       (line_x * offset(boxes.top[k], @from_y), line_x * offset(boxes.bottom[k], @from_y))
@@ -98,7 +111,7 @@ pub inline fn Strips.are_touched(self, boxes: Boxes, stroke: Stroke) -> Bool {
   if level == 0 { return false }
 
   var is_touched = false
-  each_bit(level & stroke.touched(boxes), piece => {
+  each_bit(stroke.touched(boxes, level), piece => {
     is_touched = is_touched or @is_touched(piece, stroke)
   })
 
@@ -135,17 +148,31 @@ inline fn seen_along(point: Point, axis: Point, length: Int) -> Point {
   Point { x: axis.dot(point) / length, y: axis.cross(point) / length }
 }
 
-// As `Stroke.touched` does for one box, but a line that's been turned may not fit 32 bits.
+// Returns whether a line comes nearer to a box than `reach`, exactly. Unless it crosses the box,
+// that's at one of its own ends or at one of the box's corners.
 fn line_touches(from: Point, to: Point, reach: Int, box: Rect) -> Bool {
   if not box_around(from, to, reach).overlaps(box) { return false }
-  if from == to {
-    nearest = Point { x: from.x.clamp(box.left, box.right), y: from.y.clamp(box.top, box.bottom) }
-    return nearest.minus(from).length() < reach
-  }
+  if point_touches(from, reach, box) or point_touches(to, reach, box) { return true }
 
   line = to.minus(from)
-  (upper, lower) = (line.x * (box.top - from.y), line.x * (box.bottom - from.y))
-  (left, right) = (line.y * (box.left - from.x), line.y * (box.right - from.x))
-  edge = reach * line.length()
-  (max(upper, lower) - min(left, right) > -edge) & (min(upper, lower) - max(left, right) < edge)
+  square = i128(line.x) * line.x + i128(line.y) * line.y
+  var has_left = false, has_right = false
+  for x in [box.left - from.x, box.right - from.x] {
+    for y in [box.top - from.y, box.bottom - from.y] {
+      (along, aside) = (i128(line.x) * x + i128(line.y) * y, i128(line.x) * y - i128(line.y) * x)
+
+      // The rough test of `aside` keeps its square within 128 bits.
+      is_close = 0 < along < square and aside.abs() < reach * (line.x.abs() + line.y.abs())
+      if is_close and aside * aside < square * (reach * reach) { return true }
+      (has_left, has_right) = (has_left or aside < 0, has_right or aside > 0)
+    }
+  }
+
+  has_left and has_right and box_around(from, to, 1).overlaps(box)
+}
+
+inline fn point_touches(point: Point, reach: Int, box: Rect) -> Bool {
+  across = max(max(box.left - point.x, point.x - box.right), 0)
+  down = max(max(box.top - point.y, point.y - box.bottom), 0)
+  max(across, down) < reach and across * across + down * down < reach * reach
 }

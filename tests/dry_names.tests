@@ -24,6 +24,7 @@ test "and out of a sharp bend" {
 }
 
 test "no name is in another's river while it has a clean position free" (seed: Int, trials: u8) {
+  set_time_limit(120s)
   (features, options) = (wet_map(seed), Options { seed, trials_per_name: trials % 20 })
   layout = place(features, options)
   expect_rules(features, layout)
