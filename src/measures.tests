@@ -40,6 +40,43 @@ pub fn distance_to_box(course: [Point], box: Rect) -> F64 {
   distance_between(course, List.filled_by(5, i => Point { x: xs[i % 4], y: ys[i % 4] }))
 }
 
+// A river's letters fill a strip along each piece of the spine, as high as the name.
+pub fn distance_to_letters(course: [Point], spine: [Point], height: Int) -> F64 {
+  var least = F64.infinity()
+  for i in 1..spine.size {
+    (start, axis) = (spine[i - 1], spine[i].minus(spine[i - 1]))
+    length = F64(axis.x).hypot(F64(axis.y))
+    turned = course.map(point => {
+      (F64(axis.dot(point.minus(start))) / length, F64(axis.cross(point.minus(start))) / length)
+    })
+
+    for j, to in turned {
+      least = min(least, distance_to_strip(turned[max(j - 1, 0)], to, length, F64(height) / 2.0))
+    }
+  }
+
+  least
+}
+
+// The strip runs right from the origin, and reaches `half` up and down. The line is nearest to it
+// at an end, where it crosses the line of an edge, or abreast of a corner.
+fn distance_to_strip(from: (F64, F64), to: (F64, F64), length: F64, half: F64) -> F64 {
+  (dx, dy) = (to.0 - from.0, to.1 - from.1)
+  var least = F64.infinity()
+  for (x, y) in [(0.0, -half), (0.0, half), (length, -half), (length, half)] {
+    (px, py) = (x - from.0, y - from.1)
+    for part in [0.0, 1.0, px / dx, py / dy, (px * dx + py * dy) / (dx * dx + dy * dy)] {
+      if not (0.0 <= part <= 1.0) { continue }
+      (along, aside) = (from.0 + part * dx, from.1 + part * dy)
+      (across, down) = (along - along.clamp(0.0, length), aside - aside.clamp(-half, half))
+      least = min(least, across * across + down * down)
+    }
+  }
+
+  // A crossing may be missed by the floats' own error.
+  if least < 1e-10 { 0.0 } else { least.sqrt() }
+}
+
 pub fn length_of(path: [Point]) -> F64 {
   var length = 0.0
   for i in 1..path.size { length += distance(path[i - 1], path[i], path[i]) }
