@@ -2,13 +2,13 @@ import random
 import ./features { River, Town }
 import ./geometry { Point, Rect, box_around }
 import ./maps { odd_river, random_map, town_at }
-import ./measures { distance_to_box }
+import ./measures { distance_to_box, distance_to_letters }
 import ./packed { pack }
 import ./plain_ink
 import ./plain_roster
 import ./plain_towns { town_candidates }
 import ./positions { Position, max_style_penalty }
-import ./roster { least_worth }
+import ./roster { Roster, least_worth }
 
 expect max_style_penalty < min(dot_penalty, river_penalty)
 expect max_style_penalty + dot_penalty + river_penalty < least_worth
@@ -103,6 +103,57 @@ test "a box pays for any river by its true distance from the course" (seed: Int)
     penalty = ink.penalty(Position { boxes: [box] }, box.height())
     expect_true_charge(penalty, distance_to_box(river.course, box), river.half_width)
   }
+}
+
+// Returns a straight name of one piece, from tiny to huge and at any slant.
+fn any_name_from(start: Point, edit rng: random.Rng) -> (List<Point>, Int) {
+  most = [2, 20, 3000, 700_000][rng.below(4)]
+  end = start.plus(Point { x: rng.between(1, most), y: rng.between(-most, most) })
+  ([start, end], rng.between(1, most))
+}
+
+fn Ink.penalty_along(self, spine: [Point], height: Int) -> Int {
+  @penalty(Position { boxes: [], spine }, height)
+}
+
+test "so do the letters of a river's name" (seed: Int) {
+  (feature, _) = odd_river(seed)
+  :river(river) = feature.shape else panic("the feature is a river")
+  ink = Ink.new([feature])
+  var rng = random.new(seed)
+  for _ in 0..20 {
+    (spine, height) = any_name_from(somewhere_along(river, edit rng), edit rng)
+    distance = distance_to_letters(river.course, spine, height)
+    expect_true_charge(ink.penalty_along(spine, height), distance, river.half_width)
+  }
+}
+
+test "a hairline that's cut into parts counts if it just clips a name's corner" (seed: Int) {
+  var rng = random.new(seed)
+  river = River { course: [Point { x: 0, y: 0 }, Point { x: 9000, y: rng.between(-900, 900) }] }
+  ink = Ink.new([Feature { ..diagonal, shape: :river(river) }])
+  for _ in 0..200 {
+    start = somewhere_along(river, edit rng)
+    spine = [start, start.plus(Point { x: rng.between(1, 9), y: rng.between(-9, 9) })]
+    expect_true_charge(ink.penalty_along(spine, 5), distance_to_letters(river.course, spine, 5), 0)
+  }
+}
+
+// A position that paid for a dot that it misses could lose to one in the water.
+test "letters pay for a dot just if it reaches them" (seed: Int) {
+  var rng = random.new(seed)
+  (spine, height) = any_name_from(Point { x: 0, y: 0 }, edit rng)
+  center = Point { x: rng.between(-height, height) / 2, y: rng.between(-height, height) / 2 }
+  distance = distance_to_letters([center], spine, height)
+  radius = max(distance.to_int_clamped(0, 999_999) + rng.below(2), 1)
+  ink = Ink.new([Feature { ..diagonal, shape: :town(Town { center, radius }) }])
+  if distance >= F64(radius) { expect ink.penalty_along(spine, height) == 0 }
+  if distance < F64(radius) - 0.25 { expect ink.penalty_along(spine, height) == dot_penalty }
+}
+
+test "a river's name never pays for its own river" (seed: Int) {
+  (feature, _) = odd_river(seed)
+  expect Roster.new([feature]).penalties(0).all(penalty => penalty <= max_style_penalty)
 }
 
 test "a town's name never pays for its own dot" (radius: u8, width: u8, height: u8) {

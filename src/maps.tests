@@ -132,7 +132,7 @@ pub fn wet_map(seed: Int) -> List<Feature> {
   var rng = random.new(seed), shapes = List<Shape>()
   for _ in 0..rng.between(1, 3) {
     bends = List.filled_by(rng.between(2, 4), _ => Point { x: rng.below(300), y: rng.below(300) })
-    (half_width, steps) = (rng.below([1, 4, 60][rng.below(3)]), [1, 8, 60][rng.below(3)])
+    (half_width, steps) = (rng.below([1, 4, 60][rng.below(3)]), [1, 6, 24][rng.below(3)])
     course = List.filled_by((bends.size - 1) * steps + 1, i => {
       bends[i / steps].toward(bends[i.ceil_div(steps)], i % steps, steps)
     })

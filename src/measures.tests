@@ -1,6 +1,7 @@
 // Measures in floats, to be independent of the package's own geometry.
 
 import ./geometry { Point, Rect }
+import ./positions { Position }
 
 // Returns how far a point is from the line between two others.
 pub fn distance(point: Point, a: Point, b: Point) -> F64 {
@@ -33,6 +34,14 @@ pub fn distance_between(path: [Point], other: [Point]) -> F64 {
   least
 }
 
+// Returns how far a course is from a town's box, or from the letters of a river's name.
+pub fn distance_to_name(course: [Point], position: Position, height: Int) -> F64 {
+  match position.spine {
+    some(spine) => distance_to_letters(course, spine, height)
+    none => distance_to_box(course, position.boxes[0])
+  }
+}
+
 pub fn distance_to_box(course: [Point], box: Rect) -> F64 {
   if box.left <= course[0].x <= box.right and box.top <= course[0].y <= box.bottom { return 0.0 }
   (xs, ys) =
@@ -51,7 +60,9 @@ pub fn distance_to_letters(course: [Point], spine: [Point], height: Int) -> F64 
     })
 
     for j, to in turned {
-      least = min(least, distance_to_strip(turned[max(j - 1, 0)], to, length, F64(height) / 2.0))
+      (from, half) = (turned[max(j - 1, 0)], F64(height) / 2.0)
+      if min(from.0, to.0) - length > least or -max(from.0, to.0) > least { continue }
+      least = min(least, distance_to_strip(from, to, length, half))
     }
   }
 

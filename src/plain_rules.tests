@@ -4,7 +4,7 @@ import ./features { Feature }
 import ./geometry { Rect }
 import ./givens { Verdict }
 import ./layout { Label, Layout, Unused }
-import ./measures { distance_between, distance_to_box }
+import ./measures { distance_between, distance_to_name }
 import ./plain { collide }
 import ./plain_framing { fits }
 import ./plain_givens { plain_verdict }
@@ -146,7 +146,7 @@ pub fn expect_best_positions(
       candidate => candidate.position == label.position and candidate.penalty == least
     )
 
-    if label.position.spine is none and is_wet(label.position, label.feature, features) {
+    if is_wet(label.position, label.feature, features) {
       expect not free.any(own => is_clean(own.position, label.feature, features))
     }
   }
@@ -159,10 +159,9 @@ const doubt = 2.0
 fn is_wet(position: Position, own: Size, features: [Feature]) -> Bool {
   for index, feature in features {
     :river(river) = feature.shape else continue
-    distance = distance_to_box(river.course, position.boxes[0])
-    if index != own and (distance == 0.0 or distance < F64(river.half_width) - doubt) {
-      return true
-    }
+    if index == own { continue }
+    distance = distance_to_name(river.course, position, features[own].height)
+    if distance == 0.0 or distance < F64(river.half_width) - doubt { return true }
   }
 
   false
@@ -175,7 +174,9 @@ fn is_clean(position: Position, own: Size, features: [Feature]) -> Bool {
       :river(river) => (copy river.course, F64(river.half_width) + doubt)
     }
 
-    if index != own and distance_to_box(points, position.boxes[0]) < least { return false }
+    if index != own and distance_to_name(points, position, features[own].height) < least {
+      return false
+    }
   }
 
   true
