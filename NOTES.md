@@ -15,11 +15,13 @@
 9. A kept name leaves its usable position only if, in the finished map, that's overlapped by a pin that holds, a more important name, or an equally important one that's earlier in the list and in its own kept position. So a finished map that's given back unchanged stays as it is, with any seed.
 10. No name leaves its given position silently. It's reported once, with the first reason that applies: unfit, out of bounds or displaced.
 11. Every position and every report is credited to the right feature, by its place in the caller's list.
+12. No name is in another feature's river while one of its positions is free, dry and clear of dots, unless it's in its given position, or would have to start covering a kept one. Wet or dry goes by the true distance from the course to a town's box, or to a river name's letters, however finely the course is traced. Rounding may decide within 2 units of a bank, but a course that runs right through a name always counts. A name's own river never counts against it.
 
 ## Other rules
 - Importance is strict: one name outranks any number of less important ones.
 - Where these rules leave a choice between equally important names, the search makes it, by the seed and by the features themselves: where they are, and then all else about them.
 - A name may cover another town's dot, or cross a river that isn't its own, sooner than be left off.
+- A river name's letters are a strip along each piece of its spine, as high as the name, with square ends. A hairline, or a dot of no size, has ink out to 1 unit. Two features with the very same river each count it as another's.
 - A repair is silent: the caller isn't told that a layout needed one.
 - Either side of a score may be in the vector, so long as the areas are exact.
 - A river's name reads from left to right, or upward if it's upright, whichever way the river flows.

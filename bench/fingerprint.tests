@@ -28,12 +28,12 @@ fn map_without_ties() -> List<Feature> {
   features
 }
 
-// These were recorded while the caller's order still broke ties.
+// A change to the search or to the penalties changes these, and has to be asked for.
 test "a map without ties keeps its recorded layout" {
   (fresh, revised) = (map_without_ties(), with_givens(map_without_ties(), seed: 1))
   recorded = [0, 40].flat_map(trials => [fresh, revised].map(features => {
     fingerprint(place(features, Options { trials_per_name: trials }))
   }))
 
-  expect recorded == [853_862_894, 608_589_784, 309_806_275, 904_532_442]
+  expect recorded == [852_122_268, 608_589_784, 277_329_285, 264_707_456]
 }

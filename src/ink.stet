@@ -2,6 +2,7 @@
 
 import ./box_tree { BoxTree }
 import ./features { Feature, River }
+import ./geometry { Point }
 import ./packed { Boxes, PackedBox, each_bit, lanes, nowhere }
 import ./spines { Spines }
 import ./strokes { Strips, Stroke }
@@ -21,7 +22,17 @@ const most_bundles = 1024
 //
 // The tree has a box for each *bundle* of strokes. Those follow one another along a river, which
 // keeps its tree small, and a river's last stroke is repeated to fill its last bundle.
-pub type Layer { strokes: List<Stroke>, bundle_size: BundleSize, tree: BoxTree, penalty: u16 }
+//
+// A bundle doesn't count against the name of the feature in `owners`. A river that's given twice
+// has no owner, since to each of its names it's also another's. Nor has a dot, which its name never
+// touches.
+pub type Layer {
+  strokes: List<Stroke>,
+  owners: List<u32?>,
+  bundle_size: BundleSize,
+  tree: BoxTree,
+  penalty: u16,
+}
 
 const river_bundle_size = 4
 
@@ -35,11 +46,11 @@ pub fn Layer.of_dots(features: [Feature]) -> Layer {
     }
   }
 
-  Layer.new(strokes.keys(), bundle_size: 1, penalty: dot_penalty)
+  Layer.new(strokes.keys(), List.filled(strokes.size, none), bundle_size: 1, penalty: dot_penalty)
 }
 
 pub fn Layer.of_rivers(features: [Feature]) -> Layer {
-  var strokes = List<Stroke>(), total_length = 0, points = 0
+  var strokes = List<Stroke>(), owners = List<u32?>(), total_length = 0, points = 0
   for feature in features {
     :river(river) = feature.shape else continue
     points += river.course.size.round_up(river_bundle_size)
@@ -49,29 +60,39 @@ pub fn Layer.of_rivers(features: [Feature]) -> Layer {
   }
 
   strokes.reserve(points)
-  if points > 0 { add_rivers(edit strokes, features, total_length) }
-  Layer.new(strokes, river_bundle_size, river_penalty)
+  if points > 0 {
+    add_rivers(edit strokes, edit owners, features, total_length)
+  }
+
+  Layer.new(strokes, owners, river_bundle_size, river_penalty)
 }
 
-fn Layer.new(take strokes: List<Stroke>, bundle_size: BundleSize, penalty: u16) -> Layer {
+fn Layer.new(
+  take strokes: List<Stroke>,
+  take owners: List<u32?>,
+  bundle_size: BundleSize,
+  penalty: u16,
+) -> Layer {
   tree =
     BoxTree.new(strokes.size / bundle_size, index => bounds_of(strokes.chunk(index, bundle_size)))
-  Layer { strokes, bundle_size, tree, penalty }
+  Layer { strokes, owners, bundle_size, tree, penalty }
 }
 
 // The box around a long diagonal stroke is mostly empty, and every name inside it would have to
 // test the stroke. So those are cut into parts, within a budget, and no shorter than an average
 // name.
-fn add_rivers(edit strokes: List<Stroke>, features: [Feature], total_length: Int) {
+fn add_rivers(
+  edit strokes: List<Stroke>,
+  edit owners: List<u32?>,
+  features: [Feature],
+  total_length: Int,
+) {
   longest = max(
     total_length / (extra_strokes_per_feature * features.size),
     features.sum(feature => feature.width) / features.size,
   )
 
-  var seen = Set<River>()
-  for feature in features {
-    :river(river) = feature.shape else continue
-    if not seen.add(river) { continue }
+  for river, owner in distinct_rivers(features) {
     for i, to in river.course {
       from = river.course[max(i - 1, 0)]
       line = to.minus(from)
@@ -82,12 +103,34 @@ fn add_rivers(edit strokes: List<Stroke>, features: [Feature], total_length: Int
 
       parts = line.length() / longest + 1
       for part in 0..parts {
-        (start, end) = (from.toward(to, part, parts), from.toward(to, part + 1, parts))
+        (start, end) = (cut(from, to, part, parts), cut(from, to, part + 1, parts))
         strokes.push(Stroke.new(start, end, river.half_width))
       }
     }
 
     strokes.grow_to(strokes.size.round_up(river_bundle_size), strokes[strokes.size - 1])
+    owners.grow_to(strokes.size / river_bundle_size, owner)
+  }
+}
+
+// Returns each river with its feature, or with none if it has several.
+fn distinct_rivers(features: [Feature]) -> Map<River, u32?> {
+  var rivers = Map<River, u32?>()
+  for index, feature in features {
+    :river(river) = feature.shape else continue
+    edit owner = rivers.get_or_insert(river, u32(index))
+    if owner != u32(index) { owner = none }
+  }
+
+  rivers
+}
+
+// Returns the whole point that's nearest to `part / parts` of the way along a line. So even a
+// hairline's ink still covers its true course.
+fn cut(from: Point, to: Point, part: Int, parts: Int) -> Point {
+  Point {
+    x: from.x + (2 * (to.x - from.x) * part + parts).floor_div(2 * parts),
+    y: from.y + (2 * (to.y - from.y) * part + parts).floor_div(2 * parts),
   }
 }
 
@@ -135,12 +178,19 @@ fn Layer.covered_in_a_crowd(self, boxes: Boxes) -> u64 {
   covered
 }
 
-// Returns the penalty for the ink under one position of a river's name. Its boxes usually reach
-// over its own bank, so only the strips that its letters fill count.
-pub simd fn Layer.river_charge(self, spines: Spines, position: Size, nearby: [u32]?) -> u16 {
+// Returns the penalty for others' ink under one position of a feature's name. Its boxes are much
+// larger than a name that slants, so only the strips that its letters fill count.
+pub simd fn Layer.river_charge(
+  self,
+  feature: u32,
+  spines: Spines,
+  position: Size,
+  nearby: [u32]?,
+) -> u16 {
   (boxes, strips) = (spines.boxes(position), Strips.new(spines, position))
-  bundles = nearby else return @river_charge_in_a_crowd(boxes, strips)
+  bundles = nearby else return @river_charge_in_a_crowd(feature, boxes, strips)
   for index in bundles {
+    if @owners[index] == feature { continue }
     for stroke in @bundle(index) {
       if strips.are_touched(boxes, stroke) { return @penalty }
     }
@@ -149,10 +199,10 @@ pub simd fn Layer.river_charge(self, spines: Spines, position: Size, nearby: [u3
   0
 }
 
-fn Layer.river_charge_in_a_crowd(self, boxes: Boxes, strips: Strips) -> u16 {
-  is_covered = @tree.any_in(
-    boxes.bounds(),
-    index => @bundle(index).any(stroke => strips.are_touched(boxes, stroke)),
-  )
+fn Layer.river_charge_in_a_crowd(self, feature: u32, boxes: Boxes, strips: Strips) -> u16 {
+  is_covered = @tree.any_in(boxes.bounds(), index => {
+    @owners[index] != feature and @bundle(index).any(stroke => strips.are_touched(boxes, stroke))
+  })
+
   @penalty * u16(is_covered)
 }

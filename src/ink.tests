@@ -1,7 +1,7 @@
 import random
 import ./features { River, Town }
 import ./geometry { Point, Rect, box_around }
-import ./maps { odd_river, random_map, town_at }
+import ./maps { odd_river, random_map, town_at, with_lookalikes }
 import ./measures { distance_to_box, distance_to_letters }
 import ./packed { pack }
 import ./plain_ink
@@ -28,18 +28,18 @@ fn Ink.new(features: [Feature]) -> Ink {
   Ink { layers: [Layer.of_dots(features), Layer.of_rivers(features)] }
 }
 
-// It must be the same whether the bundles are listed or not.
-fn Ink.penalty(self, position: Position, height: Int) -> Int {
+// It must be the same whether the bundles are listed or not. By default the name owns no ink.
+fn Ink.penalty(self, position: Position, height: Int, feature: u32 = u32.max_value()) -> Int {
   var listed = [u16(0); lanes], unlisted = [u16(0); lanes]
   for layer in @layers {
     if position.spine is some(spine) {
       var spines = Spines.new(spine.size - 1, height, capacity: 1)
       spines.offer(spine, penalty: 0, frame: none)
       layer.search(spines.bounds, (_, nearby) => {
-        listed[0] += layer.river_charge(spines, 0, nearby)
+        listed[0] += layer.river_charge(feature, spines, 0, nearby)
       })
 
-      unlisted[0] += layer.river_charge(spines, 0, none)
+      unlisted[0] += layer.river_charge(feature, spines, 0, none)
     } else {
       var boxes = Boxes {}
       for lane in 0..lanes { boxes.set(lane, pack(position.boxes[0])) }
@@ -156,6 +156,13 @@ test "a river's name never pays for its own river" (seed: Int) {
   expect Roster.new([feature]).penalties(0).all(penalty => penalty <= max_style_penalty)
 }
 
+test "but it pays for a copy of it that's another feature's" {
+  spine: List<Point> = [Point { x: 0, y: 0 }, Point { x: 30, y: 30 }]
+  position = Position { boxes: [], spine }
+  expect Ink.new([diagonal]).penalty(position, 12, feature: 0) == 0
+  expect Ink.new([diagonal, diagonal]).penalty(position, 12, feature: each(0, 1)) == river_penalty
+}
+
 test "a town's name never pays for its own dot" (radius: u8, width: u8, height: u8) {
   town = Town { center: Point { x: 0, y: 0 }, radius }
   feature = Feature { shape: :town(town), width: Int(width) + 1, height: Int(height) + 1 }
@@ -180,13 +187,14 @@ test "a long river is cut into joined parts, within the budget" {
 }
 
 test "every position pays what it does in the plain version" (seed: Int, crowding: u8) {
-  features = random_map(seed, count: 10, side: 256 - Int(crowding))
+  features = with_lookalikes(random_map(seed, count: 8, side: 256 - Int(crowding)), 4, seed)
   (ink, model) = (Ink.new(features), plain_ink.Ink.new(features))
   roster = plain_roster.Roster.new(features)
   for index, name in roster.names {
     height = features[index].height
     for candidate in roster.candidates[name.first..name.end] {
-      expect ink.penalty(candidate.position, height) == model.penalty(candidate.position, height)
+      expect ink.penalty(candidate.position, height, u32(index))
+        == model.penalty(index, candidate.position, height)
     }
   }
 }

@@ -1,5 +1,6 @@
 // The plain version of ink.stet, which tries every stroke on every position.
 
+import arrays
 import ./features { Feature }
 import ./geometry { Point, Rect, box_around }
 import ./plain_water { compare_distance }
@@ -14,15 +15,25 @@ pub type Ink { dots: Layer, rivers: Layer }
 
 type Layer { strokes: List<Stroke> }
 
-data Stroke { from: Point, to: Point, radius: Int }
+data Stroke { from: Point, to: Point, radius: Int, feature: Size }
 
 pub fn Ink.new(features: [Feature]) -> Ink {
   var dots = List<Stroke>(), rivers = List<Stroke>()
-  for feature in features {
+  for index, feature in features {
     match feature.shape {
-      :town(town) => dots.push(Stroke { from: town.center, to: town.center, radius: town.radius })
+      :town(town) => dots.push(Stroke {
+        from: town.center,
+        to: town.center,
+        radius: town.radius,
+        feature: index,
+      })
       :river(river) => for i, to in river.course {
-        rivers.push(Stroke { from: river.course[max(i - 1, 0)], to, radius: river.half_width })
+        rivers.push(Stroke {
+          from: river.course[max(i - 1, 0)],
+          to,
+          radius: river.half_width,
+          feature: index,
+        })
       }
     }
   }
@@ -40,11 +51,19 @@ fn shortened(strokes: [Stroke], features: [Feature]) -> List<Stroke> {
   strokes.flat_map(stroke => {
     parts = stroke.length() / longest + 1
     List.filled_by(parts, i => Stroke {
-      from: stroke.from.toward(stroke.to, i, parts),
-      to: stroke.from.toward(stroke.to, i + 1, parts),
-      radius: stroke.radius,
+      ..stroke,
+      from: stroke.point_at(i, parts),
+      to: stroke.point_at(i + 1, parts),
     })
   })
+}
+
+// A half rounds up.
+fn Stroke.point_at(self, part: Int, parts: Int) -> Point {
+  Point {
+    x: (@from.x * (parts - part) + @to.x * part + parts / 2).floor_div(parts),
+    y: (@from.y * (parts - part) + @to.y * part + parts / 2).floor_div(parts),
+  }
 }
 
 // Keeps the strokes that reach into an area, so that a large map takes less time.
@@ -55,17 +74,17 @@ pub fn Ink.within(self, area: Rect) -> Ink {
   }
 }
 
-pub fn Ink.penalty(self, position: Position, height: Int) -> Int {
-  dot_penalty * Int(@dots.is_under(position, height))
-    + river_penalty * Int(@rivers.is_under(position, height))
+pub fn Ink.penalty(self, feature: Size, position: Position, height: Int) -> Int {
+  dot_penalty * Int(@dots.is_under(feature, position, height))
+    + river_penalty * Int(@rivers.is_under(feature, position, height))
 }
 
-fn Layer.is_under(self, position: Position, height: Int) -> Bool {
+fn Layer.is_under(self, feature: Size, position: Position, height: Int) -> Bool {
   var bounds = position.boxes[0]
   for box in position.boxes { bounds = bounds.union(box) }
 
   @strokes.any(stroke => {
-    if not stroke.touches(bounds) { return false }
+    if stroke.feature == feature or not stroke.touches(bounds) { return false }
     spine = position.spine else return true
     for i, box in position.boxes {
       if stroke.touches(box) and stroke.touches_strip(spine[i], spine[i + 1], height) {
@@ -91,23 +110,25 @@ fn Stroke.touches(self, box: Rect) -> Bool {
   box.reaches(@from) or compare_distance(outline, [@from, @to], halves: 2 * @reach()) < 0
 }
 
+// It's measured in sixteenths, with one less of reach.
 fn Stroke.touches_strip(self, start: Point, end: Point, height: Int) -> Bool {
   axis = end.minus(start)
   turned = Stroke {
+    ..self,
     from: seen_along(@from.minus(start), axis),
     to: seen_along(@to.minus(start), axis),
-    radius: @radius,
+    radius: 16 * @reach() - 1,
   }
 
-  turned.touches(Rect {
-    left: 0,
-    top: -(height / 2),
-    right: axis.length(),
-    bottom: height.ceil_div(2),
-  })
+  length = Point { x: 16 * axis.x, y: 16 * axis.y }.length()
+  turned.touches(Rect { left: 0, top: -8 * height, right: length, bottom: 8 * height })
 }
 
 fn seen_along(offset: Point, axis: Point) -> Point {
-  length = (axis.dot(axis) - 1).isqrt() + 1
-  Point { x: axis.dot(offset) / length, y: axis.cross(offset) / length }
+  [x, y] = arrays.map([axis.dot(offset), axis.cross(offset)], product => {
+    sixteenths = F64(product) * (16.0 / F64(axis.dot(axis)).sqrt())
+    sixteenths.round().to_int() else panic("an axis has a length")
+  })
+
+  Point { x, y }
 }

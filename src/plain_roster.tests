@@ -40,7 +40,7 @@ pub fn Roster.new(features: [Feature], frame: Rect? = none, areas: [Rect] = []) 
       .filter(it => not is_hidden(feature, areas) and not collide(it.position.boxes, areas))
     nearby = ink.within(bounds_of(proposed))
     for candidate in take proposed {
-      penalty = candidate.penalty + nearby.penalty(candidate.position, feature.height)
+      penalty = candidate.penalty + nearby.penalty(index, candidate.position, feature.height)
       candidates.push(Candidate { ..candidate, penalty })
     }
 

@@ -104,11 +104,12 @@ pub fn Roster.new(features: [Feature], frame: Rect? = none) -> Roster {
     () => propose(features, frame),
   )
 
-  roster.rivers.parallel_each((_, edit spines) => {
+  owners = roster.river_features()
+  roster.rivers.parallel_each((shape, edit spines) => {
     var penalties = copy spines.penalties
     for layer in ink {
       layer.search(spines.bounds, (position, nearby) => {
-        penalties[position] += layer.river_charge(spines, position, nearby)
+        penalties[position] += layer.river_charge(owners[shape], spines, position, nearby)
       })
     }
 
@@ -132,6 +133,16 @@ pub fn Roster.new(features: [Feature], frame: Rect? = none) -> Roster {
   })
 
   roster
+}
+
+// Returns the feature of each of the `rivers`.
+fn Roster.river_features(self) -> List<u32> {
+  var features = List.filled(@rivers.size, u32(0))
+  for feature, name in @name_of {
+    if @names[name].is_river { features[@names[name].shape] = u32(feature) }
+  }
+
+  features
 }
 
 // Returns a roster whose penalties are only for style.

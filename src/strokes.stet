@@ -80,20 +80,19 @@ inline fn Stroke.may_touch(self, boxes: Boxes) -> u64 {
 // in a lane that's not in use.
 inline fn offset(coordinate: i32, origin: i32) -> Int { coordinate -% origin }
 
-// The pieces of one spine. Piece k goes from (`x`, `y`) along its axis. Its `length` is rounded up,
-// so that no stroke that's turned to that axis grows too long for the math on points.
+// The pieces of one spine. Piece k goes from (`x`, `y`) along its axis. Its `length` is rounded up.
+// `height` is that of the letters.
 pub type Strips {
   x: [i32; lanes] = [0; lanes],
   y: [i32; lanes] = [0; lanes],
   axis_x: [i32; lanes] = [0; lanes],
   axis_y: [i32; lanes] = [0; lanes],
   length: [i32; lanes] = [0; lanes],
-  above: Reach,
-  below: Reach,
+  height: Reach,
 }
 
 pub inline fn Strips.new(spines: Spines, position: Size) -> Strips {
-  var strips = Strips { above: i32(spines.height / 2), below: i32(spines.height.ceil_div(2)) }
+  var strips = Strips { height: i32(spines.height) }
   for k in 0..spines.pieces {
     start = spines.joint(position, k)
     axis = spines.joint(position, k + 1).minus(start)
@@ -105,48 +104,52 @@ pub inline fn Strips.new(spines: Spines, position: Size) -> Strips {
   strips
 }
 
-// Returns whether a stroke touches any strip, within that strip's box.
+// Returns whether a stroke touches any strip. `boxes` are those around them.
 pub inline fn Strips.are_touched(self, boxes: Boxes, stroke: Stroke) -> Bool {
   level = boxes.overlapping(stroke.bounds()) & @level_with(stroke)
   if level == 0 { return false }
 
   var is_touched = false
-  each_bit(stroke.touched(boxes, level), piece => {
+  each_bit(level & stroke.may_touch(boxes), piece => {
     is_touched = is_touched or @is_touched(piece, stroke)
   })
 
   is_touched
 }
 
-// Returns a mask of the strips that a stroke isn't wholly above or below. That rules out most
-// strokes, which are the name's own river, and it takes no division.
+// Returns a mask of the strips that a stroke isn't wholly above or below.
 inline fn Strips.level_with(self, stroke: Stroke) -> u64 {
-  (highest, lowest) = (-@above - stroke.reach, @below + stroke.reach)
+  reach = @height.ceil_div(2) + stroke.reach
   masks.bitmask_x16(k => {
     (axis_x, axis_y, length) = (Int(@axis_x[k]), Int(@axis_y[k]), Int(@length[k]))
     from = axis_x * offset(stroke.from_y, @y[k]) - axis_y * offset(stroke.from_x, @x[k])
     to = axis_x * offset(stroke.to_y, @y[k]) - axis_y * offset(stroke.to_x, @x[k])
-    (max(from, to) > highest * length) & (min(from, to) < lowest * length)
+    (max(from, to) > -reach * length) & (min(from, to) < reach * length)
   })
 }
 
-// Turns the stroke so that the strip becomes an upright box.
+// A stroke that's been turned is measured in this many parts of a unit.
+const fineness = 16
+
+// Turns the stroke so that the strip becomes an upright box. Rounding moves it by less than one
+// part, which comes off its reach, so that a stroke that misses the strip never counts.
 fn Strips.is_touched(self, piece: Lane, stroke: Stroke) -> Bool {
   axis = Point { x: @axis_x[piece], y: @axis_y[piece] }
   start = Point { x: @x[piece], y: @y[piece] }
-  from = seen_along(stroke.from().minus(start), axis, @length[piece])
-  to = seen_along(stroke.to().minus(start), axis, @length[piece])
-  line_touches(from, to, stroke.reach, Rect {
-    left: 0,
-    top: -@above,
-    right: axis.length(),
-    bottom: @below,
-  })
+  from = seen_along(stroke.from().minus(start), axis)
+  to = seen_along(stroke.to().minus(start), axis)
+  half = fineness / 2 * @height
+  length = (fineness * fineness * axis.dot(axis)).isqrt()
+  strip = Rect { left: 0, top: -half, right: length, bottom: half }
+  line_touches(from, to, fineness * stroke.reach - 1, strip)
 }
 
-inline fn seen_along(point: Point, axis: Point, length: Int) -> Point {
-  Point { x: axis.dot(point) / length, y: axis.cross(point) / length }
+inline fn seen_along(point: Point, axis: Point) -> Point {
+  scale = F64(fineness) / F64(axis.dot(axis)).sqrt()
+  Point { x: nearest(F64(axis.dot(point)) * scale), y: nearest(F64(axis.cross(point)) * scale) }
 }
+
+inline fn nearest(number: F64) -> Int { number.round().to_int() else panic("an axis has a length") }
 
 // Returns whether a line comes nearer to a box than `reach`, exactly. Unless it crosses the box,
 // that's at one of its own ends or at one of the box's corners.

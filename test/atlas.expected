@@ -1,21 +1,21 @@
-map 1: 205 of 5000 left off, 346495922
-map 2: 385 of 5000 left off, 110057592
-map 3: 260 of 5000 left off, 345727881
-map 4: 258 of 5000 left off, 515301998
-map 5: 335 of 5000 left off, 851369857
-map 6: 316 of 5000 left off, 384737289
-map 7: 230 of 5000 left off, 73125098
-map 8: 178 of 5000 left off, 424704268
-map 9: 371 of 5000 left off, 277552799
-map 10: 198 of 5000 left off, 630091552
-map 11: 303 of 5000 left off, 460267380
-map 12: 287 of 5000 left off, 660929585
-map 13: 293 of 5000 left off, 851718965
-map 14: 181 of 5000 left off, 617247655
-map 15: 198 of 5000 left off, 950105371
-map 16: 199 of 5000 left off, 144719678
-map 17: 237 of 5000 left off, 660298307
-map 18: 172 of 5000 left off, 269502680
-map 19: 341 of 5000 left off, 684064002
-map 20: 202 of 5000 left off, 969757892
-map 21: 3698 of 50000 left off, 792611270
+map 1: 206 of 5000 left off, 220906965
+map 2: 384 of 5000 left off, 904602138
+map 3: 256 of 5000 left off, 766207851
+map 4: 261 of 5000 left off, 627668214
+map 5: 337 of 5000 left off, 248828042
+map 6: 318 of 5000 left off, 114125676
+map 7: 230 of 5000 left off, 141925434
+map 8: 178 of 5000 left off, 296315057
+map 9: 368 of 5000 left off, 840814924
+map 10: 200 of 5000 left off, 181898410
+map 11: 303 of 5000 left off, 474627039
+map 12: 287 of 5000 left off, 965459356
+map 13: 293 of 5000 left off, 432027945
+map 14: 181 of 5000 left off, 155104511
+map 15: 198 of 5000 left off, 764513591
+map 16: 201 of 5000 left off, 14195002
+map 17: 237 of 5000 left off, 33482937
+map 18: 173 of 5000 left off, 822405975
+map 19: 341 of 5000 left off, 117169505
+map 20: 202 of 5000 left off, 14916461
+map 21: 3685 of 50000 left off, 946785826
