@@ -55,14 +55,15 @@ pub inline fn Stroke.touched(self, boxes: Boxes, wanted: u64) -> u64 {
 
 // This is exact for a dot. For a line it lets through some boxes that are only near an end.
 inline fn Stroke.may_touch(self, boxes: Boxes) -> u64 {
-  near = boxes.overlapping(@bounds())
-  if @from() == @to() {
-    return near & masks.bitmask_x16(k => {
-      x = offset(max(boxes.left[k], min(@from_x, boxes.right[k])), @from_x)
-      y = offset(max(boxes.top[k], min(@from_y, boxes.bottom[k])), @from_y)
-      x * x < Int(@reach) * @reach - y * y
-    })
-  }
+  var near = boxes.overlapping(@bounds())
+  if near == 0 { return 0 }
+  near &= masks.bitmask_x16(k => {
+    x = gap(boxes.left[k], boxes.right[k], min(@from_x, @to_x), max(@from_x, @to_x))
+    y = gap(boxes.top[k], boxes.bottom[k], min(@from_y, @to_y), max(@from_y, @to_y))
+    x * x < Int(@reach) * @reach - y * y
+  })
+
+  if near == 0 or @from() == @to() { return near }
 
   // The line misses a box if all four corners are well to one side of it.
   (line_x, line_y) = (offset(@to_x, @from_x), offset(@to_y, @from_y))
@@ -74,6 +75,12 @@ inline fn Stroke.may_touch(self, boxes: Boxes) -> u64 {
       (line_y * offset(boxes.left[k], @from_x), line_y * offset(boxes.right[k], @from_x))
     (max(upper, lower) - min(left, right) > -edge) & (min(upper, lower) - max(left, right) < edge)
   })
+}
+
+// Returns how far a box's span is from a stroke's along one axis, with either sign.
+inline fn gap(start: i32, end: i32, low: i32, high: i32) -> Int {
+  edge = max(start, min(low, end))
+  offset(edge, max(low, min(edge, high)))
 }
 
 // Within the limits on features, any two coordinates differ by less than 2^31. So this only wraps
