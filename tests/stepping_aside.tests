@@ -1,0 +1,35 @@
+import labelplacer { Feature, Given, Label, Position, Rect, place }
+import /src/maps { rect }
+import ./samples { each_search, level_spine, river, spine_of, town }
+
+const strip = rect(0, 0, 150, 30)
+
+fn cities_and_hamlets() -> List<Feature> {
+  [town(110, 15, 2_000_000), town(135, 25, 1_000_000), town(140, 15, 2), town(45, 20, 1)]
+}
+
+fn label(feature: Size, box: Rect) -> Label {
+  Label { feature, position: Position { boxes: [box] } }
+}
+
+test "a city steps aside for another, at the cost of two hamlets" {
+  layout = place(cities_and_hamlets(), each_search(strip))
+  expect layout.labels == [label(0, rect(57, 0, 107, 12)), label(1, rect(81, 16, 131, 28))]
+  expect layout.left_off == [2, 3]
+}
+
+test "but not out of its given position" {
+  var features = cities_and_hamlets()
+  box = rect(57, 18, 107, 30)
+  features[0].given = each(Given.kept(:box(box)), Given.pinned(:box(box)))
+  layout = place(features, each_search(strip))
+  expect layout.labels[0] == label(0, box) and layout.left_off.has(1) and layout.unused.is_empty()
+}
+
+test "a river's name takes the other bank to let a town's in" {
+  features = [river([(0, 100), (400, 100)], importance: 9), town(190, 82)]
+  layout = place(features, each_search(rect(147, 80, 239, 120)))
+  expect layout.left_off.is_empty() and spine_of(layout, 0) == level_spine(153, 108)
+  box = layout.labels[1].position.boxes[0]
+  expect box.top == 86 and box.bottom == 98
+}
