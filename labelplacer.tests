@@ -2,7 +2,7 @@ import ./src/maps {
   magnified, random_areas, random_map, rect, river_along, side_for, town_at, with_givens,
 }
 import ./src/measures { distance_between }
-import ./src/plain_rules { expect_best_positions, expect_rules }
+import ./src/plain_rules { expect_settled, expect_rules }
 import ./src/plain_search { grid_place, plain_place }
 
 // `place` would repair a slip of its search, so the rules alone can't show one. A test that checks
@@ -57,7 +57,7 @@ test "the rules hold on maps from sparse to packed" (seed: Int, crowding: u8, tr
   features = random_map(seed, count: 30, side: 2 * (256 - Int(crowding)))
   layout = place(features, Options { seed, trials_per_name: trials })
   expect_rules(features, layout)
-  expect_best_positions(features, layout)
+  expect_settled(features, layout)
   expect layout == plain_place(features, seed, trials)
 }
 
@@ -135,7 +135,7 @@ test "the rules hold in a frame, and no name crosses it" (seed: Int, right: u8, 
   frame = Rect { left: 20, top: 30, right, bottom }
   layout = place(features, Options { seed, trials_per_name: 40, frame })
   expect_rules(features, layout, frame)
-  expect_best_positions(features, layout, frame)
+  expect_settled(features, layout, frame)
   expect layout == plain_place(features, seed, 40, frame)
   for label in layout.labels {
     for box in label.position.boxes {
@@ -275,7 +275,7 @@ test "the rules hold for any features within the limits" (
   features = drawn.map(it => it.feature())
   layout = place(features, Options { seed, trials_per_name: 20, frame })
   expect_rules(features, layout, frame)
-  expect_best_positions(features, layout, frame)
+  expect_settled(features, layout, frame)
   expect layout == plain_place(features, seed, 20, frame)
 }
 
@@ -284,7 +284,7 @@ fn expect_revision(features: [Feature], options: Options) {
   (job, roster) = (Job(features, frame, areas), Roster(features, frame))
   unrepaired = output.assemble(job, roster, revise(job, roster, it => search(it, options)))
   expect_rules(features, unrepaired, frame, areas)
-  expect_best_positions(features, unrepaired, frame, areas)
+  expect_settled(features, unrepaired, frame, areas)
   expect audit.passes(unrepaired, job) and place(features, options) == unrepaired
 }
 

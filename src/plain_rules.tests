@@ -119,9 +119,8 @@ pub fn expect_beside_its_river(position: Position, feature: Feature) {
   expect height / 2.0 - 1.0 - error <= from_the_bank <= 2.0 * height + 2.0 + error
 }
 
-// No name has a better-looking position free, unless it's in its given position or would have to
-// start covering a kept one. In particular, none is in another's river if a clean position is free.
-pub fn expect_best_positions(
+// Checks what the search promises, and a repair doesn't.
+pub fn expect_settled(
   features: [Feature],
   layout: Layout,
   frame: Rect? = none,
@@ -129,6 +128,45 @@ pub fn expect_best_positions(
 ) {
   roster = plain_roster.Roster.new(features, frame, areas)
   verdicts = features.map(feature => plain_verdict(feature, frame, areas))
+  expect_best_positions(features, layout, roster, verdicts)
+  expect_no_lost_room(features, layout, roster, verdicts)
+}
+
+// No name is left off that would fit if one other stepped aside.
+fn expect_no_lost_room(
+  features: [Feature],
+  layout: Layout,
+  roster: plain_roster.Roster,
+  verdicts: [Verdict],
+) {
+  given = pins_that_hold(features, verdicts) + kept_positions(features, verdicts)
+  allowed = List.filled_by(features.size, feature => {
+    roster.candidates[roster.names[feature].first..roster.names[feature].end]
+      .map(candidate => candidate.position)
+      .filter(position => not meets_another(position, feature, given))
+  })
+
+  for entrant in layout.left_off {
+    firm =
+      layout.labels.filter(it => features[it.feature].importance >= features[entrant].importance)
+    for position in allowed[entrant] {
+      [mover] = firm.filter(it => collide(it.position.boxes, position.boxes))[..] else continue
+      if verdicts[mover.feature] == :usable(mover.position) { continue }
+      for aside in allowed[mover.feature] {
+        expect collide(aside.boxes, position.boxes) or meets_another(aside, mover.feature, firm)
+      }
+    }
+  }
+}
+
+// No name has a better-looking position free, unless it's in its given position or would have to
+// start covering a kept one. In particular, none is in another's river if a clean position is free.
+fn expect_best_positions(
+  features: [Feature],
+  layout: Layout,
+  roster: plain_roster.Roster,
+  verdicts: [Verdict],
+) {
   kept = kept_positions(features, verdicts)
   for label in layout.labels {
     if verdicts[label.feature] == :usable(label.position) { continue }

@@ -1,6 +1,6 @@
 import labelplacer { Feature, Options, Rect, place }
 import /src/maps { random_areas, random_map, rect, river_along, side_for, town_at }
-import /src/plain_rules { expect_best_positions, expect_rules }
+import /src/plain_rules { expect_settled, expect_rules }
 import /src/plain_search { plain_place }
 import ./samples { level_spine }
 
@@ -44,7 +44,7 @@ test "the rules hold around areas" (seed: Int, crowding: u8, has_frame: Bool) {
   frame = if has_frame { rect(9, 9, side, side) } else { none }
   layout = place(features, Options { seed, trials_per_name: 24, frame, reserved })
   expect_rules(features, layout, frame, reserved)
-  expect_best_positions(features, layout, frame, reserved)
+  expect_settled(features, layout, frame, reserved)
   expect layout == plain_place(features, seed, 24, frame, reserved)
 }
 

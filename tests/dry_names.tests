@@ -1,7 +1,7 @@
 import labelplacer { Feature, Options, place }
 import /src/maps { wet_map, with_givens }
 import /src/measures { distance_to_box, distance_to_letters }
-import /src/plain_rules { expect_best_positions, expect_rules }
+import /src/plain_rules { expect_settled, expect_rules }
 import /src/plain_search { plain_place }
 import ./samples { each_search, river, spine_of, town }
 
@@ -46,9 +46,9 @@ test "no name is in another's river while it has a clean position free" (seed: I
   (features, options) = (wet_map(seed), Options { seed, trials_per_name: trials % 20 })
   layout = place(features, options)
   expect_rules(features, layout)
-  expect_best_positions(features, layout)
+  expect_settled(features, layout)
   expect layout == plain_place(features, seed, trials % 20)
 
   revised = with_givens(features, seed)
-  expect_best_positions(revised, place(revised, options))
+  expect_settled(revised, place(revised, options))
 }

@@ -1,5 +1,6 @@
-import labelplacer { Feature, Given, Label, Position, Rect, place }
-import /src/maps { rect }
+import labelplacer { Feature, Given, Label, Options, Position, Rect, place }
+import /src/maps { random_map, rect, with_givens }
+import /src/plain_rules { expect_rules, expect_settled }
 import ./samples { each_search, level_spine, river, spine_of, town }
 
 const strip = rect(0, 0, 150, 30)
@@ -32,4 +33,17 @@ test "a river's name takes the other bank to let a town's in" {
   expect layout.left_off.is_empty() and spine_of(layout, 0) == level_spine(153, 108)
   box = layout.labels[1].position.boxes[0]
   expect box.top == 86 and box.bottom == 98
+}
+
+test "no name is left off that would fit if one other stepped aside" (
+  seed: Int,
+  side: u8,
+  trials: u8,
+) {
+  fresh = random_map(seed, count: 16, side: 40 + Int(side) / 2)
+  features = each(fresh, with_givens(fresh[..4], seed) + fresh[4..])
+  frame = rect(0, 0, 80 + Int(side), 120)
+  layout = place(features, Options { seed, trials_per_name: trials % 32, frame })
+  expect_rules(features, layout, frame)
+  expect_settled(features, layout, frame)
 }
