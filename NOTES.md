@@ -16,10 +16,13 @@
 10. No name leaves its given position silently. It's reported once, with the first reason that applies: unfit, out of bounds or displaced.
 11. Every position and every report is credited to the right feature, by its place in the caller's list.
 12. No name is in another feature's river while one of its positions is free, dry and clear of dots, unless it's in its given position, or would have to start covering a kept one. Wet or dry goes by the true distance from the course to a town's box, or to a river name's letters, however finely the course is traced. Rounding may decide within 2 units of a bank, but a course that runs right through a name always counts. A name's own river never counts against it.
+13. No name is left off if it could take one of its positions after a single other name, of any importance, moved to another of its own. The two new positions must be clear of each other, and may overlap only names that are less important than the one let in. Those move or are left off. This *step* comes before looks, with any number of trials. It never moves a name out of its given position, and isn't made where either new position overlaps a pin that holds or another's usable kept position.
 
 ## Other rules
 - Importance is strict: one name outranks any number of less important ones.
 - Where these rules leave a choice between equally important names, the search makes it, by the seed and by the features themselves: where they are, and then all else about them.
+- Steps are made last, so they only change a map that would otherwise lose a name. A name may therefore displace a less important kept one, though a step could have let it in elsewhere.
+- Of the steps that would let a name in, the one that costs least in looks and in names pushed out is made.
 - A name may cover another town's dot, or cross a river that isn't its own, sooner than be left off.
 - A river name's letters are a strip along each piece of its spine, as high as the name, with square ends. A hairline, or a dot of no size, has ink out to 1 unit. Two features with the very same river each count it as another's.
 - A repair is silent: the caller isn't told that a layout needed one.

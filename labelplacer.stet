@@ -93,7 +93,7 @@ pub fn place(features: [Feature], options: Options = Options {}) -> Layout fails
   input.validate(features)
   job = Job.new(features, options.frame, options.reserved)
   roster = Roster.new(features, options.frame)
-  outcome = revise(job, roster, narrowed => search(narrowed, options))
+  outcome = revise(job, roster, (narrowed, may_step) => search(narrowed, options, may_step))
   layout = output.assemble(job, roster, outcome)
 
   // The search isn't proved. If it ever slips, the caller still gets a map that keeps the rules.
@@ -105,14 +105,14 @@ pub fn place(features: [Feature], options: Options = Options {}) -> Layout fails
 const fewest_names_to_list = 4
 
 // Both searches make the same choices. The first is far faster, but not every map suits it.
-fn search(roster: Roster, options: Options) -> List<positions.Choice> {
+fn search(roster: Roster, options: Options, may_step: Bool) -> List<positions.Choice> {
   if roster.names.size >= fewest_names_to_list and Neighbors.find(roster) is some(neighbors) {
     legs = relay.legs_for(roster.names.size)
     var draft = relay.anneal(roster, neighbors, options.trials_per_name, options.seed, legs)
-    return settle(edit draft, roster)
+    return settle(edit draft, roster, may_step)
   }
 
   var draft = BoardDraft.new(roster, footprints => Grid.new(footprints))
   anneal(edit draft, roster, options.trials_per_name, options.seed)
-  settle(edit draft, roster)
+  settle(edit draft, roster, may_step)
 }

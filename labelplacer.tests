@@ -282,7 +282,11 @@ test "the rules hold for any features within the limits" (
 fn expect_revision(features: [Feature], options: Options) {
   (frame, areas) = (options.frame, options.reserved)
   (job, roster) = (Job(features, frame, areas), Roster(features, frame))
-  unrepaired = output.assemble(job, roster, revise(job, roster, it => search(it, options)))
+  unrepaired = output.assemble(
+    job,
+    roster,
+    revise(job, roster, (it, may_step) => search(it, options, may_step)),
+  )
   expect_rules(features, unrepaired, frame, areas)
   expect_settled(features, unrepaired, frame, areas)
   expect audit.passes(unrepaired, job) and place(features, options) == unrepaired

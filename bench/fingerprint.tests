@@ -35,5 +35,23 @@ test "a map without ties keeps its recorded layout" {
     fingerprint(place(features, Options { trials_per_name: trials }))
   }))
 
-  expect recorded == [852_122_268, 608_589_784, 277_329_285, 264_707_456]
+  expect recorded == [823_670_470, 817_013_585, 438_191_119, 264_707_456]
+}
+
+// These were recorded before any name stepped aside. In each revision, a name pushes in where
+// another was kept, though a step could have let it in elsewhere.
+test "a map of towns alone that loses no name keeps its recorded layout" {
+  (seed, is_revised, recorded) = each(
+    (1, false, 622_915_993),
+    (4, false, 758_962_055),
+    (8, false, 204_424_046),
+    (134, true, 714_706_869),
+    (207, true, 403_300_076),
+    (234, true, 20_343_155),
+  )
+
+  towns = random_map(seed, count: 20, side: 150).filter(it => it.shape is :town(_))
+  features = if is_revised { with_givens(towns, seed) } else { towns }
+  layout = place(features, Options { seed, trials_per_name: 8 * (seed % 2) })
+  expect layout.left_off.is_empty() and fingerprint(layout) == recorded
 }

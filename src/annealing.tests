@@ -12,7 +12,9 @@ fn search<B: Board + Owned>(
 ) -> List<Choice> {
   var draft = start
   anneal(edit draft, roster, trials, seed)
-  settle(edit draft, roster)
+
+  // Steps would win back some of the names that annealing is there to save.
+  settle(edit draft, roster, may_step: false)
 }
 
 test "a search with the plain board ends in the very same layout" (seed: Int, crowding: u8) {

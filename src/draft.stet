@@ -1,6 +1,7 @@
 // A layout that's being worked on, in which names may still overlap.
 
 import ./positions { Choice }
+import ./roster { Roster }
 
 // A name that's on the map, and a mask of another name's positions that it overlaps.
 pub data Obstacle { name: u32, positions: u64 }
@@ -15,9 +16,9 @@ pub trait Draft {
   // mask. An obstacle may be listed several times, but only once for each position.
   find_obstacles(self, name: Size, positions: u64, edit found: List<Obstacle>)
 
-  // A name is *disturbed* if it might move. Once it's calm, it's disturbed again when it's left
-  // off, or when a name in `watched` moves out of its way. A draft may also always say that it's
-  // disturbed.
+  // A name is *disturbed* if it might move. Once it's calm, it's disturbed again when it's moved
+  // from a position or left off, or when a name in `watched` moves out of its way. A draft may also
+  // always say that it's disturbed.
   is_disturbed(self, name: Size) -> Bool
 
   calm(edit self, name: Size, watched: Watchlist)
@@ -33,3 +34,25 @@ pub fn Watchlist.new(obstacles: [Obstacle]) -> Watchlist {
 }
 
 pub inline fn Watchlist.may_have(self, name: Size) -> Bool { (@bits >> (name % 64)) & 1 == 1 }
+
+// Returns what it would cost to leave off the obstacles in one position's way.
+pub inline fn worth_in_the_way(position: Size, obstacles: [Obstacle], roster: Roster) -> Int {
+  obstacles.sum(it => Int((it.positions >> position) & 1) * roster.names[it.name].worth)
+}
+
+// Puts a name in a position, and leaves off those of the obstacles that are in its way.
+pub fn push_in<D: Draft>(
+  edit draft: D,
+  roster: Roster,
+  name: Size,
+  position: Choice,
+  obstacles: [Obstacle],
+) {
+  for obstacle in obstacles {
+    if (obstacle.positions >> position) & 1 == 1 {
+      draft.choose(obstacle.name, roster.names[obstacle.name].count)
+    }
+  }
+
+  draft.choose(name, position)
+}

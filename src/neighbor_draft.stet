@@ -34,7 +34,7 @@ pub NeighborDraft is Draft {
       @disturbed[link / 2] |= @watched[link / 2].may_have(name)
     }
 
-    @disturbed[name] |= choice == @roster.names[name].count
+    @disturbed[name] = true
     @slots[name] = Slot.new(@roster, name, choice)
   }
 

@@ -7,7 +7,7 @@ import ./features { Feature }
 import ./geometry { Rect }
 import ./grid { Grid }
 import ./layout { Label, Layout }
-import ./plain { PlainBoard }
+import ./plain { PlainBoard, collide }
 import ./plain_roster { Roster }
 
 // Checks one box at a time against every box on the map.
@@ -144,22 +144,59 @@ fn settle<B: Board + Owned>(edit draft: Draft<B>, roster: Roster) {
     }
   }
 
-  var has_changed = true
-  while has_changed {
-    has_changed = false
-    for name in by_importance {
-      better = match draft.choices[name] {
-        some(choice) => better_free_position(draft.board, roster, name, choice)
-        none => cheapest_way_in(draft.board, roster, name)
-      }
+  for may_step in [false, true] {
+    var has_changed = true
+    while has_changed {
+      has_changed = false
+      for name in by_importance {
+        better = match draft.choices[name] {
+          some(choice) => better_free_position(draft.board, roster, name, choice)
+          none => cheapest_way_in(draft.board, roster, name)
+        }
 
-      if better is some(candidate) {
-        for blocker in draft.board.blockers(candidate) { draft.choose(blocker, none) }
-        draft.choose(name, candidate)
-        has_changed = true
+        if better is some(candidate) {
+          draft.push_in(name, candidate)
+          has_changed = true
+        } else if may_step and draft.cheapest_step(roster, name) is some((way_in, mover, aside)) {
+          draft.push_in(mover, aside)
+          draft.push_in(name, way_in)
+          has_changed = true
+        }
       }
     }
   }
+}
+
+fn Draft.push_in(edit self, name: Size, candidate: Size) {
+  for blocker in @board.blockers(candidate) { @choose(blocker, none) }
+  @choose(name, candidate)
+}
+
+// Returns a candidate for a name that's left off, the name that steps aside, and where that goes.
+fn Draft.cheapest_step(self, roster: Roster, name: Size) -> (Size, Size, Size)? {
+  if @choices[name] is not none { return none }
+  entrant = roster.names[name]
+  var best: (Size, Size, Size)? = none, least_cost = Int.max_value()
+  for way_in in entrant.first..entrant.end {
+    blockers = @board.blockers(way_in)
+    [mover] =
+      blockers.filter(it => roster.names[it].importance >= entrant.importance)[..] else continue
+    current = @choices[mover] else panic("a blocker is on the map")
+    for aside in roster.names[mover].first..roster.names[mover].end {
+      (mine, theirs) = (roster.candidates[way_in], roster.candidates[aside])
+      if collide(mine.position.boxes, theirs.position.boxes) { continue }
+      pushed_out = blockers.filter(it => it != mover) + @board.blockers(aside)
+      if pushed_out.any(it => roster.names[it].importance >= entrant.importance) { continue }
+
+      cost = mine.penalty
+        + theirs.penalty
+        - roster.candidates[current].penalty
+        + pushed_out.sum(it => Int(roster.names[it].worth))
+      if cost < least_cost { (best, least_cost) = ((way_in, mover, aside), cost) }
+    }
+  }
+
+  best
 }
 
 fn better_free_position<B: Board>(board: B, roster: Roster, name: Size, current: Size) -> Size? {

@@ -1,7 +1,8 @@
 // Places the names around what the caller has reserved, pinned and kept.
 //
 // The search places those that aren't at home, and is only shown their positions that are clear of
-// all that. The names that it leaves off may then push in where others were kept.
+// all that. The names that it leaves off may then push in where others were kept. Nobody steps
+// aside until that's over, so that steps only change a map that would otherwise lose a name.
 
 import masks
 import ./draft { Obstacle }
@@ -10,17 +11,19 @@ import ./job { Job }
 import ./positions { Choice }
 import ./revision_draft { Outcome, RevisionDraft }
 import ./roster { Roster }
-import ./settling { improve }
+import ./settling { improve, until_settled }
+import ./usher { Usher }
 import ./zones { Zone, clear_positions }
 
 // Covering another's kept position is worse than any looks, and than pushing out several names that
 // nobody has proofread.
 const covering_penalty = 30_000
 
-pub fn revise(job: Job, roster: Roster, search: fn(Roster) -> List<Choice>) -> Outcome {
+// `search` is told whether names may step aside.
+pub fn revise(job: Job, roster: Roster, search: fn(Roster, Bool) -> List<Choice>) -> Outcome {
   homes = homes_of(job, roster)
   if homes.is_empty() and job.areas.is_empty() {
-    return Outcome { choices: search(roster), is_home: List.filled(roster.names.size, false) }
+    return Outcome { choices: search(roster, true), is_home: List.filled(roster.names.size, false) }
   }
 
   is_home = move_in(homes, roster)
@@ -35,29 +38,38 @@ pub fn revise(job: Job, roster: Roster, search: fn(Roster) -> List<Choice>) -> O
   clear = clear_positions(roster, zones_of(kept))
   offered =
     List<u64>.filled_by(open.size, name => if is_home[name] { 0 } else { open[name] & clear[name] })
-  outcome = Outcome { choices: search_among(offered, roster, search), is_home }
+  outcome = Outcome {
+    choices: search_among(offered, roster, it => search(it, kept.is_empty())),
+    is_home,
+  }
+
   if kept.is_empty() { return outcome }
 
   habitable = clear_of_pins(kept, pins)
   var draft = RevisionDraft.new(roster, habitable, open, outcome)
-  settle_among_the_kept(edit draft, roster, clear)
+  settle_among_the_kept(edit draft, roster, open, clear)
   draft.outcome
 }
 
-// This ends because no change harms a more important name. At its own importance, each brings a
-// name home at the cost of none that's earlier and at home, or else adds a name or lowers a penalty
-// at no cost.
-fn settle_among_the_kept(edit draft: RevisionDraft, roster: Roster, clear: [u64]) {
-  var found = List<Obstacle>(), has_changed = true
-  while has_changed {
-    has_changed = false
-    for name in roster.by_importance {
-      if not draft.is_disturbed(name) { continue }
+// This ends because no change leaves off a more important name or takes it from home. At its own
+// importance, each brings a name home at the cost of none that's earlier and at home, or adds a
+// name at no cost. Otherwise it only lowers a penalty.
+fn settle_among_the_kept(edit draft: RevisionDraft, roster: Roster, open: [u64], clear: [u64]) {
+  var found = List<Obstacle>()
+  var usher = Usher.new(List.filled_by(open.size, name => open[name] & clear[name]))
+  for may_step in [false, true] {
+    until_settled(roster, name => {
+      is_left_off =
+        draft.choice(name) == roster.names[name].count and not draft.outcome.is_home[name]
+      wants_a_step = may_step and is_left_off and not usher.is_excused(draft, name)
+      if not (draft.is_disturbed(name) or wants_a_step) { return false }
       own = roster.penalties(name)
       penalties =
         List.filled_by(own.size, k => own[k] + covering_penalty * u16((~clear[name] >> k) & 1))
-      has_changed |= draft.go_home(name) or improve(edit draft, roster, name, penalties, edit found)
-    }
+      draft.go_home(name)
+        or improve(edit draft, roster, name, penalties, edit found)
+        or (wants_a_step and usher.let_in(edit draft, roster, name, found))
+    })
   }
 }
 

@@ -4,7 +4,7 @@ import parallel
 import ./features { Coordinate, Feature, Shape, Town }
 import ./geometry { Point, Rect }
 import ./ink { Layer }
-import ./packed { PackedBox, first_bits, gather, lanes, nowhere }
+import ./packed { PackedBox, first_bits, gather, lanes, nowhere, pack }
 import ./positions { Choice, Position }
 import ./proposals { river_positions }
 import ./rules { is_within_limits, suits }
@@ -273,6 +273,36 @@ pub fn Roster.position(self, name: Size, position: Size) -> Position {
   entry = @names[name]
   if entry.is_river { return @rivers[entry.shape].position(position) }
   Position { boxes: [@stencils[entry.shape].box(position).moved(Point { x: entry.x, y: entry.y })] }
+}
+
+// Returns a mask of a name's positions that overlap one position of another name. The bits beyond
+// its count mean nothing.
+pub simd fn Roster.meeting(self, name: Size, other: Size, position: Size) -> u64 {
+  (mine, theirs) = (@names[name], @names[other])
+  if not theirs.is_river {
+    return @meeting_box(mine, pack(@stencils[theirs.shape].box(position)).moved(theirs.x, theirs.y))
+  }
+
+  var met: u64 = 0
+  spines = @rivers[theirs.shape]
+  for piece in 0..spines.pieces { met |= @meeting_box(mine, spines.box(position, piece)) }
+  met
+}
+
+inline fn Roster.meeting_box(self, name: Name, box: PackedBox) -> u64 {
+  if not name.is_river {
+    return @stencils[name.shape].boxes_at(name.x, name.y).overlapping(box)
+  }
+
+  var met: u64 = 0
+  spines = @rivers[name.shape]
+  for position, bounds in spines.bounds {
+    if bounds.rect().overlaps(box.rect()) and spines.boxes(position).overlapping(box) != 0 {
+      met |= u64(1) << position
+    }
+  }
+
+  met
 }
 
 pub type Shift = Int where 0 <= it < 64

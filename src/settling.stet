@@ -1,16 +1,18 @@
 // Turns any draft into a finished layout, by rules that leave nothing to chance.
 
-import ./draft { Draft, Obstacle, Watchlist }
+import ./draft { Draft, Obstacle, Watchlist, push_in, worth_in_the_way }
 import ./packed { each_bit, first_bits }
 import ./positions { Choice }
 import ./roster { Roster }
+import ./usher { Usher }
 
 // How many names a core takes at a time.
 const batch = 256
 
 // Afterward no names overlap, each position of a name that's left off is blocked by one that's at
-// least as important, and no name has a better-looking position free. Returns each name's choice.
-pub fn settle<D: Draft>(edit draft: D, roster: Roster) -> List<Choice> {
+// least as important, and no name has a better-looking position free. With `may_step`, none is left
+// off that would fit if one other stepped aside. Returns each name's choice.
+pub fn settle<D: Draft>(edit draft: D, roster: Roster, may_step: Bool) -> List<Choice> {
   verdicts = survey(draft, roster)
   for name, verdict in verdicts {
     if verdict is :content(watched) { draft.calm(name, watched) }
@@ -25,20 +27,43 @@ pub fn settle<D: Draft>(edit draft: D, roster: Roster) -> List<Choice> {
 
   // One name's move can make room for another, so this repeats. It ends because each change either
   // adds a name at the cost of only less important ones, or lowers a penalty at no cost.
-  var has_changed = true
-  while has_changed {
-    has_changed = false
-    for name in roster.by_importance {
-      if not draft.is_disturbed(name) { continue }
-      has_changed |= improve(edit draft, roster, name, roster.penalties(name), edit found)
-    }
+  until_settled(roster, name => {
+    draft.is_disturbed(name)
+      and improve(edit draft, roster, name, roster.penalties(name), edit found)
+  })
+
+  // Steps wait until now, so that they only change a map that would otherwise lose a name. One may
+  // spoil a more important name's looks, but it too adds a name at the cost of only lesser ones.
+  if may_step {
+    var usher = Usher.new(roster.names.map(name => first_bits(name.count)))
+    until_settled(roster, name => {
+      is_left_off = draft.choice(name) == roster.names[name].count
+      needs_a_look = if is_left_off {
+        not usher.is_excused(draft, name)
+      } else {
+        draft.is_disturbed(name)
+      }
+
+      if not needs_a_look { return false }
+      improve(edit draft, roster, name, roster.penalties(name), edit found)
+        or (is_left_off and usher.let_in(edit draft, roster, name, found))
+    })
   }
 
   List.filled_by(roster.names.size, name => draft.choice(name))
 }
 
+// Visits the names from the most important down, again and again, until no visit makes a change.
+pub inline fn until_settled(roster: Roster, visit: fn(Size) -> Bool) {
+  var has_changed = true
+  while has_changed {
+    has_changed = false
+    for name in roster.by_importance { has_changed |= visit(name) }
+  }
+}
+
 // Moves a name if it can do better, leaves off those in its way, and returns whether it moved.
-// `found` is scratch space.
+// If it didn't, `found` has all that's in the way of the positions that it would rather have.
 pub fn improve<D: Draft>(
   edit draft: D,
   roster: Roster,
@@ -50,13 +75,7 @@ pub fn improve<D: Draft>(
   better = improvement(draft, roster, name, penalties, edit found)
   draft.calm(name, Watchlist.new(found))
   position = better else return false
-  for obstacle in found {
-    if (obstacle.positions >> position) & 1 == 1 {
-      draft.choose(obstacle.name, roster.names[obstacle.name].count)
-    }
-  }
-
-  draft.choose(name, position)
+  push_in(edit draft, roster, name, position, found)
   true
 }
 
@@ -135,11 +154,7 @@ fn cheapest_way_in<D: Draft>(
     if roster.names[obstacle.name].rank >= entrant.rank { open &= ~obstacle.positions }
   }
 
-  cheapest(open, position => {
-    penalties[position] + found.sum(obstacle => {
-      Int((obstacle.positions >> position) & 1) * roster.names[obstacle.name].worth
-    })
-  })
+  cheapest(open, position => penalties[position] + worth_in_the_way(position, found, roster))
 }
 
 // Of positions that cost the same, the first wins.

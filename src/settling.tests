@@ -34,8 +34,9 @@ test "any draft settles into a layout that keeps the rules" (seed: Int, crowding
   neighbors = Neighbors.find(roster) else panic("the map suits lists of neighbors")
   slots = List.filled_by(25, name => Slot.new(roster, name, draft.choice(name)))
   var listed = NeighborDraft.new(roster, neighbors, slots)
-  choices = settle(edit draft, roster)
-  expect settle(edit listed, roster) == choices
+  may_step = each(false, true)
+  choices = settle(edit draft, roster, may_step)
+  expect settle(edit listed, roster, may_step) == choices
 
   for index, name in roster.names {
     (choice, penalties) = (choices[index], roster.penalties(index))
@@ -62,7 +63,7 @@ test "an important name pushes its way into a full map" {
   var found = List<Obstacle>()
   expect cheapest_way_in(draft, roster, 4, roster.penalties(4), edit found) is none
 
-  choices = settle(edit draft, roster)
+  choices = settle(edit draft, roster, may_step: true)
   expect choices[12] < 16
   expect choices.count(choice => choice < 16) == 4
 }
