@@ -65,17 +65,26 @@ fn has_no_unfair_loss(layout: Layout, job: Job) -> Bool {
 fn has_no_place(index: Size, labels: [Label], job: Job, tree: BoxTree) -> Bool {
   claim if result { is_crowded_out(index, labels, job) }
 
-  // A river's positions may be spread over the whole map, so each has a search of its own.
+  if job.hidden[index] { return true }
   feature = job.features[index]
-  job.hidden[index] or proposals(feature, job.frame).all(position => {
-    is_taken = tree.all_in(pack_around(position.boxes)).any(found => {
-      (job.features[labels[found].feature].importance >= feature.importance
-          or job.is_a_pin_that_holds(labels[found]))
-        and position.overlaps(labels[found].position)
-    })
 
-    is_taken or reserves(job.areas, position)
-  })
+  // A few labels block most of a name's positions, so those that have blocked one are tried first.
+  var blockers = List<Size>()
+  for position in proposals(feature, job.frame) {
+    if blockers.any(found => blocks(labels[found], position, feature.importance, job)) { continue }
+    near = tree.all_in(pack_around(position.boxes))
+    match near.first_where(found => blocks(labels[found], position, feature.importance, job)) {
+      some(found) => blockers.push(found)
+      none => if not reserves(job.areas, position) { return false }
+    }
+  }
+
+  true
+}
+
+fn blocks(label: Label, position: Position, importance: Int, job: Job) -> Bool {
+  position.overlaps(label.position)
+    and (job.features[label.feature].importance >= importance or job.is_a_pin_that_holds(label))
 }
 
 fn had_to_move(index: Size, labels: [Label], job: Job, tree: BoxTree) -> Bool {

@@ -8,6 +8,7 @@
 import ./board { Board, Footprint, Overlap }
 import ./geometry { Rect }
 import ./mesh { Mesh }
+import ./packed { each_bit }
 
 const lanes = 8
 
@@ -103,19 +104,23 @@ pub Grid is Board {
 
   fn blockers(self, footprint: Size) -> List<Size> {
     var labels = List<Size>()
-    for entry in @entries_of(footprint) {
-      cell = @cells[entry.cell]
-      for slot in 0..cell.size {
-        other = @entries[cell.blocks[slot / lanes].entry[slot % lanes]].box
-        if other.label != entry.box.label and other.rect().overlaps(entry.box.rect()) {
-          labels.push(other.label)
-        }
-      }
-    }
-
+    list_blockers(edit labels, @entries_of(footprint), @cells)
     labels.sort()
     labels.dedup()
     labels
+  }
+}
+
+// A label is listed once for each pair of boxes that overlap.
+simd fn list_blockers(edit labels: List<Size>, entries: [Entry], cells: [Cell]) {
+  for entry in entries {
+    cell = cells[entry.cell]
+    for block in cell.blocks[..(Int(cell.size) + lanes - 1) / lanes] {
+      (widths, _, _) = block.meet(entry.box, cell)
+      var met: u64 = 0
+      for k in 0..lanes { met |= u64(widths[k] > 0) << k }
+      each_bit(met, k => labels.push(block.label[k]))
+    }
   }
 }
 
@@ -126,10 +131,6 @@ fn Grid.entries_of(self, footprint: Size) -> [Entry] {
 
 inline fn Grid.span_of(self, footprint: Size) -> (u32, u32) {
   (@starts[footprint], @starts[footprint + 1])
-}
-
-fn PackedBox.rect(self) -> Rect {
-  Rect { left: @left, top: @top, right: @right, bottom: @bottom }
 }
 
 inline fn Cell.store(edit self, slot: u32, box: PackedBox, entry: u32) {
