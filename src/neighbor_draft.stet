@@ -61,11 +61,15 @@ simd fn NeighborDraft.list_obstacles(self, name: Size, positions: u64, edit foun
       })
     })
   } else {
+    // Every neighbor is written, and only those in the way stay, since a branch would be a toss-up.
+    var count = 0
+    found.grow_to(@neighbors.in_row(row).size, Obstacle { name: 0, positions: 0 })
     @each_neighbor(@roster.stencils[entry.shape].boxes_at(entry.x, entry.y), row, (other, hits) => {
-      if hits & positions != 0 {
-        found.push(Obstacle { name: other, positions: hits & positions })
-      }
+      found[count] = Obstacle { name: other, positions: hits & positions }
+      count += Int(hits & positions != 0)
     })
+
+    found.truncate(count)
   }
 }
 
@@ -73,7 +77,7 @@ simd fn NeighborDraft.list_obstacles(self, name: Size, positions: u64, edit foun
 inline fn NeighborDraft.each_neighbor(self, boxes: Boxes, row: Size, visit: fn(u32, u64)) {
   for link in @neighbors.towns(row) {
     box = @slots[link / 2].box
-    visit(link / 2, if box.left < box.right { boxes.overlapping(box) } else { 0 })
+    visit(link / 2, boxes.overlapping(box) * u64(box.left < box.right))
   }
 
   for link in @neighbors.rivers(row) {
