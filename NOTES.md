@@ -1,7 +1,8 @@
 # Notes
 
 ## Open questions about the spec
-- **Should the list still decide between two equals that are given the same room?** The ticket asks for the same map in any order, but doesn't name rules 8 and 9, which give that room to the earlier in the list. Both can't hold, so those rules stand, and rule 6 has an exception for *rivals*: equally important names, both pinned or both kept, whose usable positions overlap. To end it, rules 8 and 9 would have to go by the features themselves, as other ties do, and a caller could no longer choose the winner by listing it first.
+- **Does a repair have to keep names out of rivers?** The ticket lets a repair off stepping aside (rule 13), but doesn't say so for rule 12. It's taken as part of looks, which a repair has never promised. Only a bug in the search leads to a repair.
+- **Does a name's own kept position stop a step?** The ticket says that a step doesn't apply where a new position overlaps "a usable kept position". That's read as another name's, as in the rule on covering, so a displaced name may step onto part of its own.
 
 ## Rules that must always hold
 1. No name is printed over another or over a reserved area, or crosses the frame, even if it slid or is pinned.
@@ -9,14 +10,14 @@
 3. A name is left off only if every position proposed for it, slid ones included, is taken by a pin that holds, or by a name that's at least as important.
 4. A name gets all the room that it asked for, next to its own town or river.
 5. Every score is exactly what a plain version gets by checking one box at a time.
-6. The same features, options and seed always give the same map, on any number of cores and in any order of the list. Features that are alike in every respect may trade results. Only the order of two rivals can matter, by rules 8 and 9, and then it may move other names too.
+6. The same features, options and seed always give the same map, on any number of cores and in any order of the list. Features that are alike in every respect may trade results. Only the order of two *rivals* can matter: equally important names, both pinned or both kept, whose usable positions overlap. The list decides between those, by rules 8 and 9, since that's how a caller picks the winner. That may move other names too.
 7. A river's name is always beside its own river, and never in it. The shortest distance from its spine to the whole course, in view or not, is at least the half width, plus half the name's height, less 1. It's at most the half width, plus twice the height, plus 2.
 8. Usable pins are taken most important first, and then in list order. Each holds unless it overlaps one that already holds.
 9. A kept name leaves its usable position only if, in the finished map, that's overlapped by a pin that holds, a more important name, or an equally important one that's earlier in the list and in its own kept position. So a finished map that's given back unchanged stays as it is, with any seed.
 10. No name leaves its given position silently. It's reported once, with the first reason that applies: unfit, out of bounds or displaced.
 11. Every position and every report is credited to the right feature, by its place in the caller's list.
-12. No name is in another feature's river while one of its positions is free, dry and clear of dots, unless it's in its given position, or would have to start covering a kept one. Wet or dry goes by the true distance from the course to a town's box, or to a river name's letters, however finely the course is traced. Rounding may decide within 2 units of a bank, but a course that runs right through a name always counts. A name's own river never counts against it.
-13. No name is left off if it could take one of its positions after a single other name, of any importance, moved to another of its own. The two new positions must be clear of each other, and may overlap only names that are less important than the one let in. Those move or are left off. This *step* comes before looks, with any number of trials. It never moves a name out of its given position, and isn't made where either new position overlaps a pin that holds or another's usable kept position.
+12. No name is in another feature's river while one of its positions is free, dry and clear of dots, unless it's in its given position, or would have to start covering a kept one. Wet or dry goes by the true distance from the course to a town's box, or to a river name's letters, however finely the course is traced. Rounding may decide within 2 units of a bank, but a course that runs right through a name always counts. A name's own river never counts against it. A repair needn't keep this rule.
+13. No name is left off if it could take one of its positions after a single other name, of any importance, moved to another of its own. The two new positions must be clear of each other, and may overlap only names that are less important than the one let in. Those move or are left off. This *step* comes before looks, with any number of trials. It never moves a name out of its given position, and isn't made where either new position overlaps a pin that holds or another's usable kept position. A repair needn't keep this rule.
 
 ## Other rules
 - Importance is strict: one name outranks any number of less important ones.

@@ -34,18 +34,25 @@ You measure the text and draw it, and the package only sees boxes. Features are 
 
 - **A town's name** gets one box of the size that you gave, in one of sixteen positions around the dot. Above and to the right is preferred.
 - **A river's name** gets a *spine* beside the river: a line for the middle of the letters to follow, as SVG's `textPath` does. A chain of upright boxes reserves the room around it. Level, gently curving stretches near the river's middle are preferred. The name is always beside its own river and never in it, and at the page's edge it may slide in to fit. NOTES.md has the exact rules.
-- **Names avoid other dots and rivers** where they can. Two names may touch, so include any white space that you want in their sizes.
+- **Names avoid other dots and rivers.** None is in another's river while one of its positions is free, dry and clear of dots, except to respect a given position. Two names may touch, so include any white space that you want in their sizes.
 - **Importance** is any Int, and only its order matters.
+- **A name steps aside for another.** None is left off if it would fit once a single other name moved, pushing out only less important ones. A step never moves a name out of its given position, or covers another's.
 - **The order of your list** doesn't change the map, though features that are alike in every respect may trade results. The one exception is under "Revising a map".
 
 | Option | Default | What it does |
 |-|-|-|
 | `seed` | 0 | The same features, options and seed always give the same map. |
-| `trials_per_name` | 800 | More trials take longer and fit more names. With 0 there's no annealing. |
+| `trials_per_name` | 800 | More trials take longer and usually fit more names. With 0 there's no annealing. |
 | `frame` | none | The edges of the page, which no name crosses. |
 | `reserved` | none | Rectangles that no name overlaps, such as a legend. A town whose center is strictly inside one is left off. |
 
 Coordinates go from -1,000,000,000 to 1,000,000,000, a label's sides from 1 to 1,000,000, and a radius or a river's half width from 0 to 1,000,000. For anything else, or a river with no points, `place` fails with an `InvalidFeature` that says which feature is wrong and why.
+
+### Limits
+- A name can still be lost where several others would have to move, so more trials don't always fit more.
+- A river is tried only on its longest part in view, even if that's reserved, and sliding can fail.
+- An inverted area, whose right is less than its left or whose bottom is less than its top, reserves nothing.
+- Tens of thousands of areas, or a few huge names, slow a large map.
 
 ## Revising a map
 Give each name its position back, make your corrections, and place the map again. Continuing from above, with `Rect` imported too:
@@ -65,7 +72,7 @@ A town's position is a `:box`, and a river's is a `:spine`. A **kept** name stay
 - **`:out_of_bounds`:** it crosses the frame or overlaps an area, or its feature is hidden or outside the frame.
 - **`:displaced`:** another name has the room.
 
-Two equally important names are *rivals* if both are pinned or both are kept, and their usable positions overlap. The earlier in your list comes first, so swapping them can change the map. The positions from one layout never overlap each other.
+Two equally important names are *rivals* if both are pinned or both are kept, and their usable positions overlap. The earlier in your list comes first, which is how you pick the winner, so swapping them can change the map. The positions from one layout never overlap each other.
 
 ## The demo
 This labels a made-up country of 400 names with seed 1, and logs those that were left off.
@@ -74,11 +81,11 @@ This labels a made-up country of 400 names with seed 1, and logs those that were
     tmp/demo 400 1 > tmp/map.svg
 
 ## How it works
-A layout's score adds up a penalty for each position's looks, a price for each name that's left off, and a cost for each collision, which grows with its area. Annealing lowers that score, in sweeps that give each name eight trial moves. Settling (src/settling.stet) then removes any overlap that's left, and lets more important names push out less important ones. Last, an audit checks the layout (src/audit.stet). Names are visited, and equals are settled, in an order that goes by the features themselves (src/tour.stet).
+A layout's score adds up a penalty for each position's looks, a price for each name that's left off, and a cost for each collision, which grows with its area. Annealing lowers that score, in sweeps that give each name eight trial moves. Settling (src/settling.stet) then removes any overlap that's left, and lets more important names push out less important ones. A name that's still left off may then have another step aside (src/usher.stet). Last, an audit checks the layout (src/audit.stet). Names are visited, and equals are settled, in an order that goes by the features themselves (src/tour.stet).
 
 A river's name is laid along a stretch of its course, and then measured exactly against all of it (src/water.stet). A position that's too near or too far is moved to the bank (src/sketches.stet).
 
-In a revision, pins and kept names take their positions first, and the search places the rest clear of them. Those that it leaves off may then push in by importance (src/revising.stet).
+In a revision, pins and kept names take their positions first, and the search places the rest clear of them. Those that it leaves off may then push in by importance, and steps come after that (src/revising.stet).
 
 There are two searches, which make exactly the same choices:
 - **Most maps** list each name's neighbors once (src/neighbors.stet). Vector instructions then measure a neighbor's box against sixteen boxes at once, which scores all of a town's positions (src/visits.stet). Up to four cores each sweep a part of the map, and redo the few visits that guessed wrong about another part (src/relay.stet).
@@ -93,7 +100,7 @@ These are from a shared Xeon with four cores, where times vary by a third. The n
 | Twenty sheets of 5,000 names and a wall map of 50,000 (bench/atlas.stet) | 0.8 s | 1.9 s | 41 MB |
 | The demo's 1,000,000 names, with its picture's memory | 5.4 s | | 1 GB |
 
-The first map leaves off 365 names, against 717 with no annealing. On the grid, 5,000 names take about 0.2 s.
+The first map leaves off 356 names, against 492 with no annealing. On the grid, 5,000 names take about 0.2 s.
 
 A revision with a hundred areas takes about two thirds as long as a fresh map if every name is kept, and about as long if few are (bench/revisions.stet).
 
@@ -115,7 +122,7 @@ Names that are left off
 - A name is left off only if its town is inside an area, or if every position proposed for it is blocked: by an area, by a pin that holds, or by a name that's at least as important.
 - A town whose center is in the frame, or on a map with no frame, is offered each of its sixteen positions that fits.
 
-That doesn't make the set of names the best one. The name that's in the way may have had somewhere else to go, so **a name can be left off when it would have fit without the less important ones**. REVIEWS.md has an example.
+That doesn't make the set of names the best one. That a name steps aside is only tested, and where several would have to move, **a name can be left off when it would have fit without the less important ones**.
 
 The proof also counts only the positions that were proposed. Where those lie, or slide to, is only tested. With a frame, a river may be offered no position at all. With no frame, every call checks that each river has one, and would panic if it hadn't.
 
@@ -128,7 +135,7 @@ Given positions
 
 For a river, it's only tested that a good spine is accepted, that a refused one gets the right reason, and that a spine is refused if its river is out of view. So the rules on pins and kept names are proved for a river only once its spine has been accepted.
 
-**These rules are proved of the result, and not of the search.** An audit checks on every call that the search kept names apart and respected importance, areas and given positions, and it's proved to miss no breach. If it ever finds one, a repair that's proved to keep the rules above places the names again (src/repair.stet). The repair's time grows with the square of the number of names. That it's never needed, and that it leaves each name where it was if it can, is only tested.
+**These rules are proved of the result, and not of the search.** An audit checks on every call that the search kept names apart and respected importance, areas and given positions, and it's proved to miss no breach. If it ever finds one, a repair that's proved to keep the rules above places the names again (src/repair.stet). The repair's time grows with the square of the number of names. That it's never needed, and that it leaves each name where it was if it can, is only tested. It makes no steps and ignores looks, so it may leave a name in a river.
 
 ### Proved of refusals
 `place` fails exactly when a feature is out of range, and it then names such a feature. That it names the first one, with the right flaw, is only tested.
@@ -144,6 +151,8 @@ It's only tested that they're handed the right things: that no neighbor is misse
 - Both searches end in the very layout of a plain version, which tries one move at a time (src/plain*.tests). It has its own code for the positions, a river's course and the frame, and shares a few operations on points and boxes. On small maps it checks one box at a time, and on large ones it uses the grid. Drawn maps have up to 900 names, and fixed ones lie on both sides of each size where the work is divided, up to 4,097.
 - The penalties, the rivers' tallies and the draft before settling are compared too.
 - A map that's given back stays as it is, and a name covers another's kept position only if it must. Maps with given positions are held to a plain version of the rules, and not of the search.
+- No name is left off that would fit if one other stepped aside. The tests try every pair of positions.
+- No name is in another's river while it has a free, dry position that's clear of dots. The tests measure that in floats, beside rivers that are wide, bent, crossed or finely traced.
 - No name has a better-looking position free, but as NOTES.md allows in a revision, and a name whose feature is outside the frame is left off.
 - Builds with real vector instructions, on one core or several, give the layouts that were recorded from the plain search (test/).
 - A position that's laid beside its river and inside the frame is proposed just where it is. All of a name stays close to a straight river, but for a tiny one's slant.

@@ -43,7 +43,7 @@ pub data Options {
   seed: Int = 0,
 
   // How many moves the search tries for each name. The time grows in step with it. With 0, names
-  // are simply placed in order of importance.
+  // are placed in order of importance, and only step aside for those that would be left off.
   trials_per_name: Size = 800,
 
   // The edges of the page. Names stay inside it, and one that can't, or whose feature is outside

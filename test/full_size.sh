@@ -14,7 +14,7 @@ test "$(value collisions)" -eq 0
 test $(($(value placed) + $(value left_off))) -eq 5000
 test "$(value repeats)" = true
 
-# Placing names in order of importance, with no annealing, leaves off about 700.
+# With no annealing, about 500 are left off.
 test "$(value left_off)" -le 400
 
 # It takes under half a second, and the spec asks for seconds.
