@@ -1,6 +1,5 @@
 // The plain version of ink.stet, which tries every stroke on every position.
 
-import arrays
 import ./features { Feature }
 import ./geometry { Point, Rect, box_around }
 import ./plain_water { compare_distance }
@@ -125,10 +124,10 @@ fn Stroke.touches_strip(self, start: Point, end: Point, height: Int) -> Bool {
 }
 
 fn seen_along(offset: Point, axis: Point) -> Point {
-  [x, y] = arrays.map([axis.dot(offset), axis.cross(offset)], product => {
-    sixteenths = F64(product) * (16.0 / F64(axis.dot(axis)).sqrt())
-    sixteenths.round().to_int() else panic("an axis has a length")
-  })
+  Point { x: in_sixteenths(axis.dot(offset), axis), y: in_sixteenths(axis.cross(offset), axis) }
+}
 
-  Point { x, y }
+fn in_sixteenths(product: Int, axis: Point) -> Int {
+  sixteenths = F64(product) * (16.0 / F64(axis.dot(axis)).sqrt())
+  sixteenths.round().to_int() else panic("an axis has a length")
 }
