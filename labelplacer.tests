@@ -310,7 +310,7 @@ test "the rules hold with any mix of kept names, pins and areas" (
   expect_revision(with_givens(random_map(seed, count: 30, side), seed), options)
 }
 
-test "so they do on a map of several batches, and in a pile" {
+test "the rules hold in a revision of several batches, and of a pile" {
   set_time_limit(120s)
   (seed, side) = (each(1, 2, 3), each(60, 600))
   options = Options { seed, trials_per_name: 8, reserved: random_areas(seed, side: 600) }

@@ -48,7 +48,7 @@ test "the tree offers just the boxes that overlap, once each" (
   expect_found(shapes.map(shape => shape.map(box_of)), asked.map(shape => shape.map(box_of)))
 }
 
-test "so does a tree of several levels, whether its last nodes are full or not" {
+test "a tree of several levels offers just the boxes that overlap, however full it is" {
   var rng = random.new(1)
   spread = each(100, 1_000_000_000)
   boxes = List<Rect?>.filled_by(each(16, 17, 256, 257, 4097), _ => {

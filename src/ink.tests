@@ -116,7 +116,9 @@ fn Ink.penalty_along(self, spine: [Point], height: Int) -> Int {
   @penalty(Position { boxes: [], spine }, height)
 }
 
-test "so do the letters of a river's name" (seed: Int) {
+test "the letters of a river's name pay for any river by their true distance from the course" (
+  seed: Int,
+) {
   (feature, _) = odd_river(seed)
   :river(river) = feature.shape else panic("the feature is a river")
   ink = Ink.new([feature])
@@ -156,7 +158,7 @@ test "a river's name never pays for its own river" (seed: Int) {
   expect Roster.new([feature]).penalties(0).all(penalty => penalty <= max_style_penalty)
 }
 
-test "but it pays for a copy of it that's another feature's" {
+test "a river's name pays for a copy of its river that's another feature's" {
   spine: List<Point> = [Point { x: 0, y: 0 }, Point { x: 30, y: 30 }]
   position = Position { boxes: [], spine }
   expect Ink.new([diagonal]).penalty(position, 12, feature: 0) == 0

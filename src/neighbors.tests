@@ -30,7 +30,7 @@ test "names that could overlap are linked, once each" (seed: Int, crowding: u8) 
   for name in 0..12 { expect_links(roster, neighbors, name) }
 }
 
-test "so are the names on each side of a batch's end, and of a wave's" {
+test "names that could overlap are linked across the end of a batch, and of a wave" {
   set_time_limit(120s)
   roster = Roster.new(random_map(seed: 1, count: wave + 1, side: side_for(wave, crowding: 200)))
   neighbors = neighbors_of(roster)
@@ -53,7 +53,7 @@ test "a pile of towns is left to the grid" {
   expect Neighbors.find(Roster.new(List.filled(each(258, 1100), town_at(0, 0)))) is none
 }
 
-test "so are names whose overlap could overflow a lane, but not one that dwarfs its neighbors" {
+test "names whose overlap could overflow a lane are left to the grid, but not a lone huge one" {
   huge = Feature { ..town_at(0, 0), width: 65_536, height: 32_768 }
   expect Neighbors.find(Roster.new([huge, huge])) is none
   expect Neighbors.find(Roster.new([huge, Feature { ..huge, width: 65_535 }])) is not none

@@ -48,7 +48,7 @@ test "the rules hold around areas" (seed: Int, crowding: u8, has_frame: Bool) {
   expect layout == plain_place(features, seed, 24, frame, reserved)
 }
 
-test "so they do around more areas than are listed for a name" {
+test "a map with more areas than are listed for a name gets the plain search's layout" {
   features = random_map(seed: 1, count: 30, side: 150)
   reserved = List.filled_by(600, i => rect(60 + i % 25, 60 + i / 25, 61 + i % 25, 61 + i / 25))
   layout = place(features, Options { trials_per_name: 24, reserved })

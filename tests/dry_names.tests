@@ -19,7 +19,7 @@ test "a town's name keeps out of a wide river, however finely that's traced" {
   expect_town_on_the_bank(each(traced, [(0, 0), (400, 200)].list()), 100, 87)
 }
 
-test "and out of a sharp bend" {
+test "a town's name keeps out of a wide river's sharp bend" {
   expect_town_on_the_bank([(112, 166), (0, 0), (132, -150)], -24, -24)
 }
 
@@ -36,7 +36,7 @@ test "a stream doesn't run through the name of a wide river that it crosses" {
   expect_names_clear_of_the_crossing([wide, river([(120, 240), (300, -120)], half_width: 1)])
 }
 
-test "nor does one hairline through the small name of another" {
+test "a hairline doesn't run through the small name of another that it crosses" {
   rivers = [river([(0, 0), (400, 400)], importance: 5), river([(100, 280), (280, 100)])]
   expect_names_clear_of_the_crossing(rivers.map(it => Feature { ..it, width: 42, height: 6 }))
 }

@@ -45,7 +45,7 @@ test "of two equals that need the same room, the same one gets it in both orders
     or boxes_of(layout) == [(1, rect(103, 35, 152, 47))]
 }
 
-test "the more important of the two gets it in both orders" {
+test "of two names that need the same room, the more important gets it in both orders" {
   layout =
     same_in_all_orders([town(50), Feature { ..town(49), importance: 9 }], each_options(tight))
   expect boxes_of(layout) == [(1, rect(103, 35, 152, 47))] and layout.left_off == [0]
@@ -109,7 +109,7 @@ test "a map with many lookalikes is the same in any order" (
   expect layout == plain_place(other, seed, trials % 20, options.frame, options.reserved)
 }
 
-test "so is a pile that's too deep for lists of neighbors" {
+test "a pile that's too deep for lists of neighbors is the same in any order" {
   set_time_limit(120s)
   features = with_lookalikes(random_map(seed: 1, count: 12, side: 60), 1100, seed: 1)
   (other, options) = (shuffled(features, seed: 1), Options { trials_per_name: 9 })
@@ -193,7 +193,7 @@ test "a revision is the same in any order that leaves rivals in theirs" (
   expect_same_revision(count: 40, side, random_options(seed, side, trials, has_frame))
 }
 
-test "so is one of several batches, or of a pile" {
+test "a large or piled revision is the same in any order that leaves rivals in theirs" {
   set_time_limit(120s)
   (seed, side) = (each(1, 2, 3), each(60, 600))
   expect_same_revision(count: 600, side, random_options(seed, side, trials: 8, has_frame: false))

@@ -10,7 +10,7 @@ test "a short stream's name slides in if all of the stream is on the page or its
   expect spine_of(place([river(course)], each_search(page)), 0) == level_spine(6, 92)
 }
 
-test "so does a long name on a short stream that slants" {
+test "a long name slides in beside a short stream that slants" {
   features = [Feature { ..river([(60, 187), (96, 203)], half_width: 2), width: 154 }]
   frame = rect(0, 0, 600, 400)
   layout = place(features, each_search(frame))

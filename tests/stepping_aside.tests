@@ -19,7 +19,7 @@ test "a city steps aside for another, at the cost of two hamlets" {
   expect layout.left_off == [2, 3]
 }
 
-test "but not out of its given position" {
+test "a name never steps aside out of its given position" {
   var features = cities_and_hamlets()
   box = rect(57, 18, 107, 30)
   features[0].given = each(Given.kept(:box(box)), Given.pinned(:box(box)))
