@@ -1,22 +1,14 @@
-import labelplacer { Feature, InvalidFeature, Layout, Options, Rect, Unused, place }
+import labelplacer { Feature, InvalidFeature, Layout, Options, Rect, place }
 import random
 import /bench/fates { fates }
 import /src/maps {
-  random_areas, random_map, rect, river_along, side_for, town_at, with_givens, with_lookalikes,
+  random_areas, random_map, rect, river_along, side_for, with_givens, with_lookalikes,
 }
 import /src/plain { collide }
 import /src/plain_givens { plain_verdict }
 import /src/plain_rules { expect_rules }
 import /src/plain_search { plain_place }
-
-fn town(width: Int, x: Int = 100) -> Feature { Feature { ..town_at(x, 50, importance: 1), width } }
-
-// Only the upper right of a town at (100, 50) fits this frame.
-const tight = rect(100, 35, 153, 50)
-
-fn each_options(frame: Rect? = none) -> Options {
-  Options { seed: each(0, 1), trials_per_name: each(800, 0), frame }
-}
+import ./samples { each_search, kept, only, pinned, tight, town }
 
 fn all_orders(features: [Feature]) -> List<List<Feature>> {
   if features.is_empty() { return [[]] }
@@ -40,29 +32,29 @@ fn boxes_of(layout: Layout) -> List<(Size, Rect)> {
 }
 
 test "of two equals that need the same room, the same one gets it in both orders" {
-  layout = same_in_all_orders([town(50), town(49)], each_options(tight))
+  layout = same_in_all_orders([town(), town(width: 49)], each_search(tight))
   expect boxes_of(layout) == [(0, rect(103, 35, 153, 47))]
     or boxes_of(layout) == [(1, rect(103, 35, 152, 47))]
 }
 
 test "of two names that need the same room, the more important gets it in both orders" {
-  layout =
-    same_in_all_orders([town(50), Feature { ..town(49), importance: 9 }], each_options(tight))
+  layout = same_in_all_orders([town(), town(importance: 9, width: 49)], each_search(tight))
   expect boxes_of(layout) == [(1, rect(103, 35, 152, 47))] and layout.left_off == [0]
 }
 
 test "three towns on one spot have the same boxes in all six orders" {
-  expect same_in_all_orders([town(50), town(49), town(40)], each_options()).labels.size == 3
+  expect same_in_all_orders([town(), town(width: 49), town(width: 40)], each_search()).labels.size
+    == 3
 }
 
 test "of two towns that only differ in where they are, the same one is named in both orders" {
-  layout = same_in_all_orders([town(50), town(50, x: 101)], each_options(rect(100, 35, 154, 50)))
+  layout = same_in_all_orders([town(), town(x: 101)], each_search(rect(100, 35, 154, 50)))
   expect boxes_of(layout) == [(0, rect(103, 35, 153, 47))]
     or boxes_of(layout) == [(1, rect(104, 35, 154, 47))]
 }
 
 test "of two exact copies, one is named and the other is left off" {
-  layout = place([town(50), town(50)], each_options(tight))
+  layout = place([town(), town()], each_search(tight))
   expect layout.left_off.size == 1
   expect boxes_of(layout) == [(1 - layout.left_off[0], rect(103, 35, 153, 47))]
 }
@@ -70,11 +62,11 @@ test "of two exact copies, one is named and the other is left off" {
 test "two rivers on one line have the same spines in both orders" {
   rivers = [river_along([(0, 100), (400, 100)]), river_along([(0, 100), (200, 100), (400, 100)])]
   features = rivers.map(river => Feature { ..river, importance: 1 })
-  expect same_in_all_orders(features, each_options()).labels.size == 2
+  expect same_in_all_orders(features, each_search()).labels.size == 2
 }
 
 test "a refusal names the first flawed feature in the caller's list" {
-  (features, options) = ([town(50), town(0), river_along([])], each_options())
+  (features, options) = ([town(), town(width: 0), river_along([])], each_search())
   expect place(features, options) fails InvalidFeature { feature: 1, flaw: :label_size }
   expect place(features.reversed(), options) fails InvalidFeature {
     feature: 0,
@@ -118,40 +110,40 @@ test "a pile that's too deep for lists of neighbors is the same in any order" {
 
 test "a revision of three towns on one spot is the same in all six orders" {
   features = [
-    Feature { ..town(50), given: :kept(:box(rect(47, 53, 97, 65))) },
-    Feature { ..town(49), given: :pinned(:box(rect(0, 0, 49, 12))) },
-    town(40),
+    town(given: kept(rect(47, 53, 97, 65))),
+    town(width: 49, given: pinned(rect(0, 0, 49, 12))),
+    town(width: 40),
   ]
 
-  layout = same_in_all_orders(features, each_options())
+  layout = same_in_all_orders(features, each_search())
   expect layout.labels.size == 3 and boxes_of(layout)[0] == (0, rect(47, 53, 97, 65))
-  expect layout.unused == [Unused { feature: 1, reason: :unfit }]
+  expect layout.unused == only(1, :unfit)
 }
 
 fn in_upper_right(width: Int, is_pinned: Bool) -> Feature {
   box = rect(103, 35, 103 + width, 47)
-  Feature { ..town(width), given: if is_pinned { :pinned(:box(box)) } else { :kept(:box(box)) } }
+  town(width: width, given: if is_pinned { pinned(box) } else { kept(box) })
 }
 
 // Rules 8 and 9 outrank the rule on order here.
 test "of two rivals, the earlier in the list still stays" {
   (is_pinned, widths) = (each(false, true), each([50, 49], [49, 50]))
-  layout = place(widths.map(width => in_upper_right(width, is_pinned)), each_options())
+  layout = place(widths.map(width => in_upper_right(width, is_pinned)), each_search())
   expect boxes_of(layout)[0] == (0, rect(103, 35, 103 + widths[0], 47))
-  expect layout.unused == [Unused { feature: 1, reason: :displaced }]
+  expect layout.unused == only(1, :displaced)
 }
 
 test "the order of two rivals doesn't matter if a more important pin has their room" {
   is_pinned = each(false, true)
   pin = Feature { ..in_upper_right(40, is_pinned: true), importance: 9 }
   features = [in_upper_right(50, is_pinned), in_upper_right(49, is_pinned), pin]
-  expect same_in_all_orders(features, each_options()).unused.map(it => it.feature) == [0, 1]
+  expect same_in_all_orders(features, each_search()).unused.map(it => it.feature) == [0, 1]
 }
 
 test "a pin and a kept name aren't rivals" {
   features = [in_upper_right(50, is_pinned: false), in_upper_right(49, is_pinned: true)]
-  layout = same_in_all_orders(features, each_options())
-  expect layout.unused == [Unused { feature: 0, reason: :displaced }]
+  layout = same_in_all_orders(features, each_search())
+  expect layout.unused == only(0, :displaced)
 }
 
 // Returns a random order in which each name is still after its earlier rivals, but for exact

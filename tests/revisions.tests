@@ -1,28 +1,11 @@
-import labelplacer { Feature, Given, Label, Layout, Options, Point, Reason, Rect, Unused, place }
-import /src/maps { random_areas, random_map, rect, river_along, side_for, town_at, with_givens }
-
-const upper_right = rect(103, 35, 153, 47)
-
-// Only the upper right fits this frame.
-const tight = Options { frame: rect(100, 35, 153, 50) }
-
-fn town(importance: Int, given: Given? = none) -> Feature {
-  Feature { ..town_at(100, 50, importance), width: 50, given }
-}
-
-fn kept(box: Rect = upper_right) -> Given { :kept(:box(box)) }
-fn pinned(box: Rect = upper_right) -> Given { :pinned(:box(box)) }
-
-fn box_of(layout: Layout, feature: Size) -> Rect? {
-  layout.labels.first_where(label => label.feature == feature).map(label => label.position.boxes[0])
-}
-
-fn only(feature: Size, reason: Reason) -> List<Unused> { [Unused { feature, reason }] }
+import labelplacer { Feature, Given, Layout, Options, Point, place }
+import /src/maps { random_areas, random_map, rect, river_along, side_for, with_givens }
+import ./samples { box_of, kept, only, pinned, tight, town, upper_right }
 
 test "a name stays in its given position, whether or not that would be proposed" {
   given =
     each(kept(rect(47, 53, 97, 65)), kept(rect(104, 40, 154, 52)), pinned(rect(126, 44, 176, 56)))
-  layout = place([town(1, given)])
+  layout = place([town(given: given)])
   expect box_of(layout, 0) is some(box) and (given == kept(box) or given == pinned(box))
   expect layout.unused.is_empty()
 }
@@ -38,29 +21,29 @@ test "a town's name whose given position is unfit is placed as usual, and report
     Given.pinned(:spine([Point { x: 103, y: 41 }, Point { x: 153, y: 41 }])),
   )
 
-  layout = place([town(1, given)], each(Options {}, tight))
+  layout = place([town(given: given)], each(Options {}, Options { frame: tight }))
   expect box_of(layout, 0) == upper_right and layout.unused == only(0, :unfit)
 }
 
 test "a pin yields to no name" {
-  layout = place([town(1, pinned()), town(9)], tight)
+  layout = place([town(given: pinned()), town(importance: 9)], Options { frame: tight })
   expect box_of(layout, 0) == upper_right and layout.left_off == [1] and layout.unused.is_empty()
 }
 
 test "a kept name yields to a more important one that has nowhere else to go" {
-  layout = place([town(1, kept()), town(9)], tight)
+  layout = place([town(given: kept()), town(importance: 9)], Options { frame: tight })
   expect box_of(layout, 1) == upper_right and layout.left_off == [0]
   expect layout.unused == only(0, :displaced)
 }
 
 test "a kept name doesn't yield to an equal, wherever that is in the list" {
-  (features, other) = each(([town(1, kept()), town(1)], 1), ([town(1), town(1, kept())], 0))
-  layout = place(features, tight)
+  (features, other) = each(([town(given: kept()), town()], 1), ([town(), town(given: kept())], 0))
+  layout = place(features, Options { frame: tight })
   expect layout.left_off == [other] and layout.unused.is_empty()
 }
 
 test "a more important name goes around a kept one if it can" {
-  layout = place([town(1, kept()), town(9)])
+  layout = place([town(given: kept()), town(importance: 9)])
   expect box_of(layout, 0) == upper_right
     and layout.left_off.is_empty()
     and layout.unused.is_empty()
@@ -68,11 +51,11 @@ test "a more important name goes around a kept one if it can" {
 
 test "a position that's given twice goes to a pin, then by importance, then by the list" {
   (features, winner) = each(
-    ([town(1, kept()), town(9, kept())], 1),
-    ([town(1, pinned()), town(9, pinned())], 1),
-    ([town(1, kept()), town(1, kept())], 0),
-    ([town(1, pinned()), town(1, pinned())], 0),
-    ([town(1, pinned()), town(9, kept())], 0),
+    ([town(given: kept()), town(importance: 9, given: kept())], 1),
+    ([town(given: pinned()), town(importance: 9, given: pinned())], 1),
+    ([town(given: kept()), town(given: kept())], 0),
+    ([town(given: pinned()), town(given: pinned())], 0),
+    ([town(given: pinned()), town(importance: 9, given: kept())], 0),
   )
 
   layout = place(features)
@@ -82,13 +65,13 @@ test "a position that's given twice goes to a pin, then by importance, then by t
 
 test "a pin holds beside an area, and under an empty one" {
   area = each(rect(153, 0, 200, 100), rect(120, 0, 120, 100))
-  layout = place([town(1, pinned())], Options { reserved: [area] })
+  layout = place([town(given: pinned())], Options { reserved: [area] })
   expect box_of(layout, 0) == upper_right and layout.unused.is_empty()
 }
 
 test "a pin in an area is out of bounds" {
   (left, expected) = each((100, some(rect(47, 35, 97, 47))), (99, none))
-  layout = place([town(1, pinned())], Options { reserved: [rect(left, 0, 200, 100)] })
+  layout = place([town(given: pinned())], Options { reserved: [rect(left, 0, 200, 100)] })
   expect box_of(layout, 0) == expected and layout.unused == only(0, :out_of_bounds)
   expect layout.left_off.has(0) == (expected is none)
 }

@@ -1,7 +1,7 @@
-import labelplacer { Feature, Given, Label, Options, Position, Rect, place }
+import labelplacer { Feature, Label, Options, Position, Rect, place }
 import /src/maps { random_map, rect, with_givens }
 import /src/plain_rules { expect_rules, expect_settled }
-import ./samples { each_search, level_spine, river, spine_of, town }
+import ./samples { each_search, kept, level_spine, pinned, river, spine_of, town }
 
 const strip = rect(0, 0, 150, 30)
 
@@ -22,7 +22,7 @@ test "a city steps aside for another, at the cost of two hamlets" {
 test "a name never steps aside out of its given position" {
   var features = cities_and_hamlets()
   box = rect(57, 18, 107, 30)
-  features[0].given = each(Given.kept(:box(box)), Given.pinned(:box(box)))
+  features[0].given = each(kept(box), pinned(box))
   layout = place(features, each_search(strip))
   expect layout.labels[0] == label(0, box) and layout.left_off.has(1) and layout.unused.is_empty()
 }
