@@ -1,7 +1,4 @@
-import ./src/maps {
-  magnified, random_areas, random_map, rect, river_along, side_for, town_at, with_givens,
-}
-import ./src/measures { distance_between }
+import ./src/maps { magnified, random_areas, random_map, rect, side_for, town_at, with_givens }
 import ./src/plain_rules { expect_settled, expect_rules }
 import ./src/plain_search { grid_place, plain_place }
 
@@ -161,87 +158,6 @@ test "a frame as large as an Int allows changes nothing" {
   (low, high) = (Int.min_value(), Int.max_value())
   frame = Rect { left: low, top: low, right: high, bottom: high }
   expect place(features, Options { frame }) == place(features)
-}
-
-// Returns none if the name is left off.
-fn spine_alone(river: Feature, frame: Rect? = none) -> List<Point>? {
-  layout = place([river], Options { frame })
-  if layout.left_off == [0] { none } else { layout.labels[0].position.spine }
-}
-
-fn distance_alone(feature: Feature) -> F64 {
-  :river(river) = feature.shape else panic("the feature is a river")
-  distance_between(spine_alone(feature) else panic("the name is left off"), river.course)
-}
-
-fn level_spine(left: Int, y: Int) -> List<Point> {
-  List.filled_by(6, i => Point { x: left + 16 * i, y })
-}
-
-test "a name runs level above the middle of a level river" {
-  expect spine_alone(river_along([(0, 0), (300, 0)], half_width: 1)) == level_spine(110, -9)
-}
-
-test "a winding river doesn't cross its own name" {
-  points = [(60, 10), (60, 20), (10, 0), (50, 50)].list()
-  expect 5.0 <= distance_alone(river_along(each(points, points.reversed()))) <= 26.0
-}
-
-test "a tiny name is on the bank of a wide river" {
-  river = river_along([(0, 0), (each(300, 800), 300)], half_width: 200)
-  expect 199.5 <= distance_alone(Feature { ..river, width: 8, height: 1 }) <= 204.0
-}
-
-test "a name slides onto the page if half its width of river is in view" {
-  frame = Rect { left: 0, top: 0, right: 400, bottom: 200 }
-  layout = place([river_along([(-500, 100), (each(85, 40), 100)])], Options { frame })
-  expect layout.left_off.is_empty()
-  position = layout.labels[0].position
-  expect position.spine == level_spine(6, 92)
-  expect position.boxes[0].left == 0 and position.boxes[4].right == 92
-  expect spine_alone(river_along([(-500, 100), (39, 100)]), frame) is none
-}
-
-test "a name slides into a frame that's just wide enough for it" {
-  river = river_along([(-500, 100), (500, 100)])
-  expect spine_alone(river, Rect { left: 0, top: 0, right: 92, bottom: 200 }) == level_spine(6, 92)
-  expect spine_alone(river, Rect { left: 0, top: 0, right: 91, bottom: 200 }) is none
-}
-
-test "a diagonal that's traced pixel by pixel counts at its full length" {
-  frame = Rect { left: 0, top: -200, right: 400, bottom: 200 }
-  steps = each(28, 29)
-  river = river_along(List.filled_by(steps + 2, i => (i - 1, i - 1)))
-  expect (spine_alone(river, frame) is none) == (steps == 28)
-}
-
-test "a name that slides keeps clear of water that reaches in from outside the frame" {
-  frame = Rect { left: 0, top: 0, right: 400, bottom: 100 }
-  (x, expected) = each((-9, some(level_spine(6, 82))), (-8, none))
-  expect spine_alone(river_along([(x, 30), (x, 100), (60, 100)], half_width: 10), frame) == expected
-}
-
-fn river_and_town(river_matters_more: Bool) -> List<Feature> {
-  (river, town) = if river_matters_more { (9, 1) } else { (1, 9) }
-  [
-    Feature { ..river_along([(-500, 100), (85, 100)]), importance: river },
-    Feature { ..town_at(46, 100, importance: town), width: 60 },
-  ]
-}
-
-test "a name that slid competes by importance" {
-  options = Options { frame: Rect { left: 0, top: 84, right: 92, bottom: 104 } }
-  layout = place(river_and_town(river_matters_more: true), options)
-  expect layout.left_off == [1] and layout.labels[0].position.spine == level_spine(6, 92)
-  expect place(river_and_town(river_matters_more: false), options).left_off == [0]
-}
-
-test "a name that slid and a town's take opposite banks if there's room" {
-  frame = Rect { left: 0, top: 84, right: 92, bottom: 116 }
-  layout = place(river_and_town(river_matters_more: each(true, false)), Options { frame })
-  expect layout.left_off.is_empty()
-  expect layout.labels.count(label => label.position.boxes[0].bottom < 100) == 1
-  expect layout.labels.count(label => label.position.boxes[0].top > 100) == 1
 }
 
 type AnyCoordinate = Int where -1_000_000_000 <= it <= 1_000_000_000

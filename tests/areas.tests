@@ -2,7 +2,6 @@ import labelplacer { Feature, Options, Rect, place }
 import /src/maps { random_areas, random_map, rect, river_along, side_for, town_at }
 import /src/plain_rules { expect_settled, expect_rules }
 import /src/plain_search { plain_place }
-import ./samples { level_spine }
 
 test "a name may touch an area, and an empty or inverted one reserves nothing" {
   area = each(rect(143, 0, 200, 100), rect(120, 0, 120, 100), rect(200, 100, 0, 0))
@@ -22,12 +21,6 @@ test "a river's name takes the bank that isn't reserved, or is left off" {
   layout = place([river], Options { reserved: [rect(0, 0, 400, 100)] })
   expect layout.labels[0].position.spine is some(spine) and spine.all(joint => joint.y == 108)
   expect place([river], Options { reserved: [rect(0, 0, 400, 200)] }).left_off == [0]
-}
-
-test "a name slides into the frame before areas are looked at" {
-  options = Options { frame: rect(0, 0, 400, 200), reserved: [rect(0, 0, 400, 100)] }
-  layout = place([river_along([(-500, 100), (85, 100)])], options)
-  expect layout.labels[0].position.spine == level_spine(6, 108)
 }
 
 test "an area may have any numbers" (reserved: List<Rect>) {

@@ -1,6 +1,6 @@
 // Helpers for small maps whose answers were worked out by hand.
 
-import labelplacer { Feature, Given, Layout, Options, Point, Reason, Rect, Town, Unused }
+import labelplacer { Feature, Given, Layout, Options, Point, Reason, Rect, Town, Unused, place }
 import /src/maps { rect, river_along }
 
 pub fn town(
@@ -39,6 +39,12 @@ pub fn box_of(layout: Layout, feature: Size) -> Rect? {
 pub fn spine_of(layout: Layout, feature: Size) -> List<Point> {
   label = layout.labels.first_where(it => it.feature == feature) else panic("the name is left off")
   label.position.spine else panic("a river's name has a spine")
+}
+
+// Places a river on an empty map. Returns none if its name is left off.
+pub fn spine_alone(feature: Feature, frame: Rect? = none) -> List<Point>? {
+  layout = place([feature], Options { frame })
+  if layout.left_off == [0] { none } else { layout.labels[0].position.spine }
 }
 
 // That of a name which is 80 by 12.
