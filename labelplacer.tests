@@ -1,4 +1,7 @@
-import ./src/maps { magnified, random_areas, random_map, rect, side_for, town_at, with_givens }
+import ./bench/magnified { magnified }
+import ./src/maps {
+  AnyCoordinate, AnySize, random_areas, random_map, rect, side_for, town_at, with_givens,
+}
 import ./src/plain_rules { expect_settled, expect_rules }
 import ./src/plain_search { grid_place, plain_place }
 
@@ -159,9 +162,6 @@ test "a frame as large as an Int allows changes nothing" {
   frame = Rect { left: low, top: low, right: high, bottom: high }
   expect place(features, Options { frame }) == place(features)
 }
-
-type AnyCoordinate = Int where -1_000_000_000 <= it <= 1_000_000_000
-type AnySize = Int where 1 <= it <= 1_000_000
 
 // It's a town if it has just one point.
 data AnyFeature {

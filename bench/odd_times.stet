@@ -1,7 +1,9 @@
 // Times odd maps against an ordinary one with as many names, and fails if one takes far longer.
 
-import labelplacer { Feature, Options, Point, Town }
+import labelplacer { Feature, Options }
+import ./magnified { magnified }
 import ./odd_maps { Recipe, traced_rivers }
+import ./timing { time_to_place }
 
 // These are timed unless the program is given `--all`.
 const samples: List<Recipe> = [
@@ -33,30 +35,14 @@ fn is_quick(recipe: Recipe) -> Bool {
 }
 
 fn keeps_up(title: Str, odd: [Feature], ordinary: [Feature]) -> Bool {
+  // With few trials, the annealing doesn't hide the rest of the work.
+  options = Options { trials_per_name: 8 }
   for _ in 0..attempts {
-    (taken, usual) = (time_to_place(odd), time_to_place(ordinary))
+    (taken, usual) = (time_to_place(odd, options), time_to_place(ordinary, options))
     Console.print("{title}: {taken.ms()} ms, against {usual.ms()} ms")
     if taken <= usual * most_times_as_long { return true }
   }
 
   Log.line("too slow: {title}")
   false
-}
-
-// With few trials, the annealing doesn't hide the rest of the work.
-fn time_to_place(features: [Feature]) -> Duration {
-  start = Clock.monotonic()
-  _ = labelplacer.place(features, Options { trials_per_name: 8 })
-  Clock.monotonic() - start
-}
-
-fn magnified(feature: Feature, unit: Int) -> Feature {
-  :town(town) = feature.shape else panic("an ordinary map has only towns")
-  center = Point { x: town.center.x * unit, y: town.center.y * unit }
-  Feature {
-    ..feature,
-    shape: :town(Town { center, radius: town.radius * unit }),
-    width: feature.width * unit,
-    height: feature.height * unit,
-  }
 }

@@ -5,6 +5,7 @@ import labelplacer { Feature, Layout, Options, Rect, place }
 import random
 import ./fates { fates }
 import ./fingerprint { fingerprint }
+import ./given_back { given_back }
 import ./made_up_atlas
 
 fn main() {
@@ -16,12 +17,7 @@ fn main() {
   for (seed, trials_per_name) in [(0, 800), (1, 800), (0, 0), (1, 0)] {
     options = Options { seed, trials_per_name, frame: sheet.frame }
     layout = same_in_any_order(fresh, options)
-    var revised = copy fresh
-    revised.extend(added)
-    for label in layout.labels {
-      revised[label.feature].given = :kept(label.position.placement())
-    }
-
+    revised = given_back(fresh, layout) + copy added
     revision = same_in_any_order(revised, Options { ..options, reserved: [legend] })
     if not revision.unused.any(entry => entry.reason is :displaced) {
       panic("the sheet is too empty to show anything")

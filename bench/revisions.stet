@@ -1,18 +1,16 @@
 // Gives finished sheets back, and fails if a name moves or a revision takes over twice as long.
 
 import labelplacer { Feature, Options, Rect, place }
+import ./given_back { given_back }
 import ./made_up_atlas
+import ./timing { time_to_place }
 
 fn main() {
   for count in [5000, 50_000] {
     sheet = made_up_atlas.sheet(count, seed: 21)
     (fresh, options) = (sheet.features, Options { frame: sheet.frame })
     layout = place(fresh, options)
-    var kept = copy fresh
-    for label in layout.labels {
-      kept[label.feature].given = :kept(label.position.placement())
-    }
-
+    kept = given_back(fresh, layout)
     check("another seed", place(kept, Options { ..options, seed: 9 }) == layout)
     check("no trials", place(kept, Options { ..options, trials_per_name: 0 }) == layout)
     mirrored = place(kept.reversed(), options).labels
@@ -49,10 +47,4 @@ fn main() {
 fn check(title: Str, holds: Bool) {
   Console.print(title)
   if not holds { panic("that check failed") }
-}
-
-fn time_to_place(features: [Feature], options: Options) -> Duration {
-  start = Clock.monotonic()
-  _ = place(features, options)
-  Clock.monotonic() - start
 }

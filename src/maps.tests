@@ -5,6 +5,10 @@ import ./features { Feature, Placement, River, Shape, Town }
 import ./geometry { Point, Rect }
 import ./proposals { proposals }
 
+// These draw numbers from all of the range that a feature allows.
+pub type AnyCoordinate = Int where -1_000_000_000 <= it <= 1_000_000_000
+pub type AnySize = Int where 1 <= it <= 1_000_000
+
 pub fn rect(left: Int, top: Int, right: Int, bottom: Int) -> Rect {
   Rect { left, top, right, bottom }
 }
@@ -18,9 +22,12 @@ pub fn town_at(x: Int, y: Int, importance: Int = 0) -> Feature {
   }
 }
 
+pub fn river_through(points: [(Int, Int)], half_width: Int = 0) -> River {
+  River { course: points.map(((x, y)) => Point { x, y }), half_width }
+}
+
 pub fn river_along(points: [(Int, Int)], half_width: Int = 0) -> Feature {
-  course = points.map(((x, y)) => Point { x, y })
-  Feature { shape: :river(River { course, half_width }), width: 80, height: 12 }
+  Feature { shape: :river(river_through(points, half_width)), width: 80, height: 12 }
 }
 
 // Returns features in a square of this side. There are few importances, so that many tie.
@@ -200,17 +207,4 @@ pub fn short_stream(seed: Int) -> (Feature, Rect) {
 
   (left, top) = (course[0].x - rng.below(40), course[0].y - rng.below(60))
   (feature, rect(left, top, left + rng.between(150, 400), top + rng.between(100, 300)))
-}
-
-pub fn magnified(feature: Feature, zoom: Int) -> Feature {
-  shape: Shape = match feature.shape {
-    :town(town) => :town(Town {
-      center: Point { x: town.center.x * zoom, y: town.center.y * zoom },
-      radius: zoom,
-    })
-    :river(river) =>
-      :river(River { course: river.course.map(it => Point { x: it.x * zoom, y: it.y * zoom }) })
-  }
-
-  Feature { ..feature, shape, width: feature.width * zoom, height: feature.height * zoom }
 }

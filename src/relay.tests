@@ -1,7 +1,8 @@
+import /bench/magnified { magnified }
 import ./annealing
 import ./board_draft { BoardDraft }
 import ./geometry { Rect }
-import ./maps { magnified, random_map }
+import ./maps { random_map }
 import ./plain { PlainBoard }
 
 // The drafts are compared before settling, which could hide a difference.

@@ -1,15 +1,9 @@
 import random
 import ./geometry { box_around }
+import ./maps { AnyCoordinate, AnySize, river_through }
 import ./measures { distance, distance_to }
 import ./plain { Candidate }
 import ./plain_rivers
-
-type AnyCoordinate = Int where -1_000_000_000 <= it <= 1_000_000_000
-type AnySize = Int where 1 <= it <= 1_000_000
-
-fn river_through(points: [(Int, Int)], half_width: Int = 1) -> River {
-  River { course: points.map(((x, y)) => Point { x, y }), half_width }
-}
 
 fn proposals(river: River, width: Int, height: Int, frame: Rect? = none) -> List<Candidate> {
   spines = candidates(river, river, width, height, frame)
@@ -29,9 +23,9 @@ fn best_spine(river: River, width: Int, height: Int) -> List<Point> {
 
 test "a name sits above the middle of a level river, whichever way that flows" {
   river = if each(true, false) {
-    river_through([(0, 0), (100, 0)])
+    river_through([(0, 0), (100, 0)], half_width: 1)
   } else {
-    river_through([(100, 0), (0, 0)])
+    river_through([(100, 0), (0, 0)], half_width: 1)
   }
 
   expect best_spine(river, 36, 12).map(point => point.y) == [-9, -9, -9]
@@ -39,13 +33,13 @@ test "a name sits above the middle of a level river, whichever way that flows" {
 }
 
 test "an upright name reads upward" {
-  spine = best_spine(river_through([(0, 0), (0, 100)]), 36, 12)
+  spine = best_spine(river_through([(0, 0), (0, 100)], half_width: 1), 36, 12)
   expect spine[0].y - spine[2].y == 36
 }
 
 test "a name curves with the river, close to it but clear of it" {
   arc = List.filled_by(61, i => (5 * i, (i - 30).pow(2) / 8))
-  river = river_through(arc)
+  river = river_through(arc, half_width: 1)
   for candidate in proposals(river, 120, 12) {
     spine = spine_of(candidate)
     expect spine[1].minus(spine[0]) != spine[7].minus(spine[6])
@@ -82,12 +76,12 @@ test "a name is clear of any long, straight river and close to it" (seed: Int) {
 }
 
 test "a name is straight beside a hairpin bend" {
-  spine = best_spine(river_through([(0, 0), (5, 30), (10, 0)]), 54, 12)
+  spine = best_spine(river_through([(0, 0), (5, 30), (10, 0)], half_width: 1), 54, 12)
   expect spine.map(point => point.y) == List.filled(4, spine[0].y)
 }
 
 test "a name overhangs a river that's shorter than it" {
-  above = proposals(river_through([(0, 0), (10, 0)]), 36, 12)[0]
+  above = proposals(river_through([(0, 0), (10, 0)], half_width: 1), 36, 12)[0]
   expect above.position.boxes == [
     Rect { left: -19, top: -15, right: 11, bottom: -3 },
     Rect { left: -1, top: -15, right: 29, bottom: -3 },
@@ -127,7 +121,11 @@ test "any small river has positions with room for its name" (
   height: u8,
 ) {
   points = ([first].list() + rest).map(((x, y)) => (Int(x), Int(y)))
-  expect_room_for_the_name(river_through(points), Int(width) + 1, Int(height) / 8 + 1)
+  expect_room_for_the_name(
+    river_through(points, half_width: 1),
+    Int(width) + 1,
+    Int(height) / 8 + 1,
+  )
 }
 
 test "any river within the limits has positions with room for its name" (

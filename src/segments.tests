@@ -1,6 +1,7 @@
 import ./measures { distance_between }
 
-type AnyCoordinate = Int where -1_010_000_000 <= it <= 1_010_000_000
+// A name may reach a little beyond the limits on features.
+type NameCoordinate = Int where -1_010_000_000 <= it <= 1_010_000_000
 type Small = Int where -12 <= it <= 12
 
 fn segment(x: Int, y: Int, to_x: Int, to_y: Int) -> Segment {
@@ -17,7 +18,7 @@ test "short segments are measured exactly, against every limit" (n: [Small; 8]) 
   }
 }
 
-test "segments of any length are measured as in floats" (n: [AnyCoordinate; 8], limit: Halves) {
+test "segments of any length are measured as in floats" (n: [NameCoordinate; 8], limit: Halves) {
   (a, b) = (segment(n[0], n[1], n[2], n[3]), segment(n[4], n[5], n[6], n[7]))
   (excess, error) = (distance_between([a.from, a.to], [b.from, b.to]) - F64(limit) / 2.0, 0.00001)
   expect if a.is_clear_of(b, limit) { excess >= -error } else { excess < error }

@@ -1,9 +1,7 @@
+import ./maps { AnyCoordinate, AnySize }
 import ./plain { Candidate }
 import ./plain_towns
 import ./positions { Position, max_style_penalty }
-
-type AnyCoordinate = Int where -1_000_000_000 <= it <= 1_000_000_000
-type AnySize = Int where 1 <= it <= 1_000_000
 
 fn town_candidates(town: Town, width: Int, height: Int) -> List<Candidate> {
   Spot.all.map(spot => Candidate {

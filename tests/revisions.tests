@@ -1,4 +1,5 @@
 import labelplacer { Feature, Given, Layout, Options, Point, place }
+import /bench/given_back { given_back }
 import /src/maps { random_areas, random_map, rect, river_along, side_for, with_givens }
 import ./samples { box_of, kept, only, pinned, tight, town, upper_right }
 
@@ -93,18 +94,6 @@ test "a spine that's backward, in the water or too short is unfit" {
   layout = river_kept_on(xs, y)
   expect layout.labels[0].position.spine == List.filled_by(6, i => Point { x: 153 + 16 * i, y: 92 })
   expect layout.unused == only(0, :unfit)
-}
-
-// A pin that held goes back as a pin. A name that was left off has what it had.
-fn given_back(features: [Feature], layout: Layout) -> List<Feature> {
-  var revised = copy features
-  for label in layout.labels {
-    placement = label.position.placement()
-    edit feature = revised[label.feature]
-    if feature.given != :pinned(placement) { feature.given = :kept(placement) }
-  }
-
-  revised
 }
 
 test "a revised map that's given back stays as it is, with any seed" (
