@@ -2,6 +2,7 @@ import labelplacer { Feature, Options, Rect, place }
 import /src/maps { random_areas, random_map, rect, river_along, side_for, town_at }
 import /src/plain_rules { expect_settled, expect_rules }
 import /src/plain_search { plain_place }
+import ./samples { box_of, each_search, river, town, upper_right }
 
 test "a name may touch an area, and an empty or inverted one reserves nothing" {
   area = each(rect(143, 0, 200, 100), rect(120, 0, 120, 100), rect(200, 100, 0, 0))
@@ -16,11 +17,24 @@ test "a town is hidden only if its center is strictly inside an area" {
   expect place([town_at(100, 50)], Options { reserved: [area] }).left_off == [0]
 }
 
+test "a hidden town's dot is still avoided" {
+  options = each_search(reserved: [rect(127, 29, 129, 31)])
+  layout = place([town(), town(128, 30, radius: 8)], options)
+  expect layout.left_off == [1] and box_of(layout, 0) == rect(104, 41, 154, 53)
+  expect box_of(place([town()], options), 0) == upper_right
+}
+
 test "a river's name takes the bank that isn't reserved, or is left off" {
-  river = river_along([(0, 100), (400, 100)])
-  layout = place([river], Options { reserved: [rect(0, 0, 400, 100)] })
+  features = [river_along([(0, 100), (400, 100)])]
+  layout = place(features, Options { reserved: [rect(0, 0, 400, 100)] })
   expect layout.labels[0].position.spine is some(spine) and spine.all(joint => joint.y == 108)
-  expect place([river], Options { reserved: [rect(0, 0, 400, 200)] }).left_off == [0]
+  expect place(features, Options { reserved: [rect(0, 0, 400, 200)] }).left_off == [0]
+}
+
+test "a river is tried only on its longest part in view, even if that's reserved" {
+  features = [river([(0, 5), (1000, 5), (1100, 5), (1100, 300), (300, 300)])]
+  options = each_search(rect(0, 0, 1000, 600), reserved: [rect(0, 0, 1000, 60)])
+  expect place(features, options).left_off == [0]
 }
 
 test "an area may have any numbers" (reserved: List<Rect>) {

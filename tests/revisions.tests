@@ -1,7 +1,9 @@
 import labelplacer { Feature, Given, Layout, Options, Point, place }
 import /bench/given_back { given_back }
 import /src/maps { random_areas, random_map, rect, river_along, side_for, with_givens }
-import ./samples { box_of, kept, only, pinned, tight, town, upper_right }
+import ./samples {
+  box_of, each_search, kept, only, pinned, river, spine_of, tight, town, upper_right,
+}
 
 test "a name stays in its given position, whether or not that would be proposed" {
   given =
@@ -64,6 +66,24 @@ test "a position that's given twice goes to a pin, then by importance, then by t
   expect layout.unused == only(1 - winner, :displaced)
 }
 
+test "a pin that doesn't hold keeps nobody away" {
+  features = [
+    town(),
+    town(100, 20, given: pinned(rect(103, 30, 153, 42))),
+    town(100, 20, importance: 9, given: pinned(rect(103, 23, 153, 35))),
+  ]
+
+  layout = place(features, each_search())
+  expect box_of(layout, 0) == upper_right and box_of(layout, 1) == rect(103, 5, 153, 17)
+  expect box_of(layout, 2) == rect(103, 23, 153, 35) and layout.unused == only(1, :displaced)
+}
+
+test "an inverted frame has nothing in view, not even a pin" {
+  features = [town(given: pinned()), river([(0, 50), (200, 50)])]
+  layout = place(features, each_search(rect(0, 100, 200, 0)))
+  expect layout.left_off == [0, 1] and layout.unused == only(0, :out_of_bounds)
+}
+
 test "a pin holds beside an area, and under an empty one" {
   area = each(rect(153, 0, 200, 100), rect(120, 0, 120, 100))
   layout = place([town(given: pinned())], Options { reserved: [area] })
@@ -87,6 +107,13 @@ test "a river's name stays on a spine of unequal pieces" {
   expect layout.labels[0].position.spine == [10, 40, 90].map(x => Point { x, y: 108 })
   expect layout.labels[0].position.boxes == [rect(4, 102, 46, 114), rect(34, 102, 96, 114)]
   expect layout.unused.is_empty()
+}
+
+test "a given spine's direction goes by its two ends" {
+  spine = [100, 141, 101].list().map(x => Point { x, y: 90 })
+  feature = Feature { ..river([(0, 100), (400, 100)]), given: :pinned(:spine(spine)) }
+  layout = place([feature], each_search())
+  expect spine_of(layout, 0) == spine and layout.unused.is_empty()
 }
 
 test "a spine that's backward, in the water or too short is unfit" {

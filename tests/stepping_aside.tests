@@ -1,7 +1,7 @@
 import labelplacer { Feature, Label, Options, Position, Rect, place }
 import /src/maps { random_map, rect, with_givens }
 import /src/plain_rules { expect_rules, expect_settled }
-import ./samples { each_search, kept, level_spine, pinned, river, spine_of, town }
+import ./samples { each_search, kept, level_spine, only, pinned, river, spine_of, town }
 
 const strip = rect(0, 0, 150, 30)
 
@@ -25,6 +25,18 @@ test "a name never steps aside out of its given position" {
   features[0].given = each(kept(box), pinned(box))
   layout = place(features, each_search(strip))
   expect layout.labels[0] == label(0, box) and layout.left_off.has(1) and layout.unused.is_empty()
+}
+
+test "a displaced name may step onto part of its own kept position" {
+  features = [town(20, 10, given: kept(rect(24, 4, 74, 16))), town(80, 10, 9), town(100, 30, 9)]
+  layout = place(features, each_search(rect(0, 0, 100, 40)))
+  expect layout.labels == [
+    label(0, rect(23, 13, 73, 25)),
+    label(1, rect(26, 1, 76, 13)),
+    label(2, rect(46, 27, 96, 39)),
+  ]
+
+  expect layout.unused == only(0, :displaced)
 }
 
 test "a river's name takes the other bank to let a town's in" {
