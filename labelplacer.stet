@@ -105,7 +105,7 @@ pub fn place(features: [Feature], options: Options = Options {}) -> Layout fails
 const fewest_names_to_list = 4
 
 // Both searches make the same choices. The first is far faster, but not every map suits it.
-fn search(roster: Roster, options: Options, may_step: Bool) -> List<positions.Choice> {
+fn search(roster: Roster, options: Options, may_step: Bool) -> List<positions.Whereabouts> {
   if roster.names.size >= fewest_names_to_list and Neighbors.find(roster) is some(neighbors) {
     legs = relay.legs_for(roster.names.size)
     var draft = relay.anneal(roster, neighbors, options.trials_per_name, options.seed, legs)

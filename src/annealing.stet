@@ -27,7 +27,7 @@ pub fn anneal<B: Board + Owned>(
       penalties = roster.penalties(index)
       start = draft.choice(index)
       var choice = Int(start), score = Int(name.worth)
-      if start < name.count {
+      if not name.is_left_off(start) {
         score = penalties[start] + cost(draft.overlap(index, start), area_shift)
       }
 
@@ -35,7 +35,7 @@ pub fn anneal<B: Board + Owned>(
         bits = rng.next()
         limit = score + allowed_rise(u32.wrap(bits), heat)
         trial = Int(pick(u32(bits >> 32), name.count + 1))
-        if trial == name.count {
+        if name.is_left_off(trial) {
           if name.worth <= limit { (choice, score) = (trial, name.worth) }
         } else if penalties[trial] <= limit {
           // A position whose penalty alone is too high is refused without being measured.

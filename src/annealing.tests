@@ -1,7 +1,7 @@
 import ./grid { Grid }
 import ./maps { random_map }
 import ./plain { PlainBoard }
-import ./positions { Choice }
+import ./positions { Whereabouts }
 import ./settling { settle }
 
 fn search<B: Board + Owned>(
@@ -9,7 +9,7 @@ fn search<B: Board + Owned>(
   roster: Roster,
   trials: Size,
   seed: Int,
-) -> List<Choice> {
+) -> List<Whereabouts> {
   var draft = start
   anneal(edit draft, roster, trials, seed)
 
@@ -25,11 +25,9 @@ test "a search with the plain board ends in the very same layout" (seed: Int, cr
 
 test "annealing leaves off less than half as many names as settling alone" {
   roster = Roster.new(random_map(seed: each(1, 2, 3), count: 300, side: 650))
-  without = left_off(roster, search(BoardDraft.new(roster, it => Grid.new(it)), roster, 0, 1))
-  annealed = left_off(roster, search(BoardDraft.new(roster, it => Grid.new(it)), roster, 800, 1))
+  without = left_off(search(BoardDraft.new(roster, it => Grid.new(it)), roster, 0, 1))
+  annealed = left_off(search(BoardDraft.new(roster, it => Grid.new(it)), roster, 800, 1))
   expect 2 * annealed < without
 }
 
-fn left_off(roster: Roster, choices: [Choice]) -> Int {
-  roster.name_of.count(name => choices[name] == roster.names[name].count)
-}
+fn left_off(outcome: [Whereabouts]) -> Int { outcome.count(it => it is :left_off) }

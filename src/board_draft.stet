@@ -4,7 +4,7 @@ import ./board { Board, Footprint, Overlap }
 import ./draft { Draft, Obstacle, Watchlist }
 import ./geometry { Rect }
 import ./packed { each_bit }
-import ./positions { Choice }
+import ./positions { Choice, Whereabouts }
 import ./roster { Roster }
 
 // The board shows just the `choices`. A name's footprints are those from `firsts[name]` up to the
@@ -32,22 +32,37 @@ pub fn BoardDraft.new(roster: Roster, board_for: fn([Footprint]) -> B) -> BoardD
     }
   }
 
-  BoardDraft { board: board_for(footprints), firsts, choices: roster.names.map(name => name.count) }
+  BoardDraft {
+    board: board_for(footprints),
+    firsts,
+    choices: roster.names.map(name => name.left_off()),
+  }
 }
 
 pub inline fn BoardDraft.overlap(self, name: Size, position: Size) -> Overlap {
   @board.overlap(@firsts[name] + position)
 }
 
-pub BoardDraft<B: Board + Owned> is Draft {
-  fn choice(self, name: Size) -> Choice { @choices[name] }
+pub inline fn BoardDraft.choice(self, name: Size) -> Choice { @choices[name] }
 
-  fn choose(edit self, name: Size, choice: Choice) {
-    (first, end) = (@firsts[name], @firsts[name + 1])
-    if first + @choices[name] < end { @board.hide(first + @choices[name]) }
-    if first + choice < end { @board.show(first + choice) }
-    @choices[name] = choice
+pub fn BoardDraft.choose(edit self, name: Size, choice: Choice) {
+  (first, off) = (@firsts[name], @left_off(name))
+  if @choices[name] != off { @board.hide(first + @choices[name]) }
+  if choice != off { @board.show(first + choice) }
+  @choices[name] = choice
+}
+
+// This is `Name.left_off`, without the roster.
+inline fn BoardDraft.left_off(self, name: Size) -> Int { @firsts[name + 1] - @firsts[name] }
+
+pub BoardDraft<B: Board + Owned> is Draft {
+  fn whereabouts(self, name: Size) -> Whereabouts {
+    if @choices[name] == @left_off(name) { :left_off } else { :in_position(@choices[name]) }
   }
+
+  fn put(edit self, name: Size, position: Choice) { @choose(name, position) }
+
+  fn leave_off(edit self, name: Size) { @choose(name, Choice(@left_off(name))) }
 
   fn find_obstacles(self, name: Size, positions: u64, edit found: List<Obstacle>) {
     found.clear()

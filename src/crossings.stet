@@ -36,7 +36,7 @@ pub simd fn Crossings.move(
 ) {
   (name, row) = (roster.names[river], neighbors.first_row[river])
   spines = roster.rivers[name.shape]
-  if from < name.count {
+  if not name.is_left_off(from) {
     for link in neighbors.towns(row + from) {
       offset = Size.of(Int(link / 2) - @first) else continue
       entry = @entry_of.get(offset) else continue
@@ -52,7 +52,7 @@ pub simd fn Crossings.move(
     }
   }
 
-  if to < name.count {
+  if not name.is_left_off(to) {
     for link in neighbors.towns(row + to) {
       offset = Size.of(Int(link / 2) - @first) else continue
       if offset >= @entry_of.size { continue }

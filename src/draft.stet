@@ -1,16 +1,17 @@
 // A layout that's being worked on, in which names may still overlap.
 
-import ./positions { Choice }
+import ./positions { Choice, Whereabouts }
 import ./roster { Roster }
 
 // A name that's on the map, and a mask of another name's positions that it overlaps.
 pub data Obstacle { name: u32, positions: u64 }
 
 pub trait Draft {
-  // Returns the index of a name's position, or its count of positions if it's left off.
-  choice(self, name: Size) -> Choice
+  whereabouts(self, name: Size) -> Whereabouts
 
-  choose(edit self, name: Size, choice: Choice)
+  put(edit self, name: Size, position: Choice)
+
+  leave_off(edit self, name: Size)
 
   // Replaces `found` with what's in the way of some of a name's positions, which are given as a
   // mask. An obstacle may be listed several times, but only once for each position.
@@ -41,18 +42,10 @@ pub inline fn worth_in_the_way(position: Size, obstacles: [Obstacle], roster: Ro
 }
 
 // Puts a name in a position, and leaves off those of the obstacles that are in its way.
-pub fn push_in<D: Draft>(
-  edit draft: D,
-  roster: Roster,
-  name: Size,
-  position: Choice,
-  obstacles: [Obstacle],
-) {
+pub fn push_in<D: Draft>(edit draft: D, name: Size, position: Choice, obstacles: [Obstacle]) {
   for obstacle in obstacles {
-    if (obstacle.positions >> position) & 1 == 1 {
-      draft.choose(obstacle.name, roster.names[obstacle.name].count)
-    }
+    if (obstacle.positions >> position) & 1 == 1 { draft.leave_off(obstacle.name) }
   }
 
-  draft.choose(name, position)
+  draft.put(name, position)
 }

@@ -2,9 +2,8 @@
 
 import ./given_rules { is_as_given, is_reported }
 import ./job { Job }
-import ./positions { Position }
+import ./positions { Position, Whereabouts }
 import ./report { unused_positions }
-import ./revision_draft { Outcome }
 import ./roster { Roster }
 
 // Features are named by their indexes in the caller's list, and all the lists are in that order.
@@ -17,8 +16,9 @@ pub data Unused { feature: Size, reason: Reason }
 
 pub type Reason = unfit | out_of_bounds | displaced
 
-// A choice that isn't a position leaves the name off, unless it's at home.
-pub fn assemble(job: Job, roster: Roster, outcome: Outcome) -> Layout {
+// `outcome` has where each of the roster's names is. The search isn't proved, so a name that it put
+// in a position or a home that doesn't exist is left off, for the audit to judge.
+pub fn assemble(job: Job, roster: Roster, outcome: [Whereabouts]) -> Layout {
   claim result.accounts_for(job.features.size) and result.is_in_order()
   claim is_reported(result.unused, result.labels, job)
   claim every label in result.labels {
@@ -34,12 +34,12 @@ pub fn assemble(job: Job, roster: Roster, outcome: Outcome) -> Layout {
     }
 
     name = roster.name_of[feature]
-    if outcome.is_home[name] and job.verdicts[feature] is :usable(position) {
-      labels.push(Label { feature, position })
-    } else if outcome.choices[name] >= roster.names[name].count {
-      left_off.push(feature)
-    } else {
-      labels.push(Label { feature, position: roster.position(name, outcome.choices[name]) })
+    match outcome[name] {
+      :at_home if job.verdicts[feature] is :usable(position) =>
+        labels.push(Label { feature, position })
+      :in_position(index) if index < roster.names[name].count =>
+        labels.push(Label { feature, position: roster.position(name, index) })
+      else => left_off.push(feature)
     }
   }
 

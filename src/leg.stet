@@ -47,7 +47,7 @@ pub fn Leg.new(setting: Setting, seed: Int, first: Size, end: Size) -> Leg {
     crossings: Crossings.new(first, end),
     slots: List.filled(2 * names.size, Slot {}),
     stale: List.filled(names.size + 64, 0),
-    news: names[first..end].map(name => name.count),
+    news: names[first..end].map(name => name.left_off()),
   }
 
   var is_near = List.filled(names.size, false)
@@ -68,7 +68,7 @@ pub fn Leg.new(setting: Setting, seed: Int, first: Size, end: Size) -> Leg {
 
   for name, entry in names {
     if not is_near[name] { continue }
-    leg.set_both(setting, name, entry.count)
+    leg.set_both(setting, name, entry.left_off())
     if name < first { leg.earlier.push(u32(name)) }
     if name >= end { leg.later.push(u32(name)) }
   }

@@ -3,7 +3,7 @@
 import ./draft { Draft, Obstacle, Watchlist }
 import ./neighbors { Neighbors }
 import ./packed { Boxes, each_bit }
-import ./positions { Choice }
+import ./positions { Choice, Whereabouts }
 import ./roster { Roster }
 import ./slots { Slot }
 
@@ -27,16 +27,14 @@ pub fn NeighborDraft.new(
 }
 
 pub NeighborDraft is Draft {
-  fn choice(self, name: Size) -> Choice { @slots[name].choice }
-
-  fn choose(edit self, name: Size, choice: Choice) {
-    for link in @neighbors.near(@roster, name, @slots[name].choice) {
-      @disturbed[link / 2] |= @watched[link / 2].may_have(name)
-    }
-
-    @disturbed[name] = true
-    @slots[name] = Slot.new(@roster, name, choice)
+  fn whereabouts(self, name: Size) -> Whereabouts {
+    slot = @slots[name]
+    if slot.is_on_the_map() { :in_position(slot.choice) } else { :left_off }
   }
+
+  fn put(edit self, name: Size, position: Choice) { @choose(name, position) }
+
+  fn leave_off(edit self, name: Size) { @choose(name, @roster.names[name].left_off()) }
 
   fn find_obstacles(self, name: Size, positions: u64, edit found: List<Obstacle>) {
     found.clear()
@@ -48,6 +46,15 @@ pub NeighborDraft is Draft {
   fn calm(edit self, name: Size, watched: Watchlist) {
     (@disturbed[name], @watched[name]) = (false, watched)
   }
+}
+
+fn NeighborDraft.choose(edit self, name: Size, choice: Choice) {
+  for link in @neighbors.near(@roster, name, @slots[name].choice) {
+    @disturbed[link / 2] |= @watched[link / 2].may_have(name)
+  }
+
+  @disturbed[name] = true
+  @slots[name] = Slot.new(@roster, name, choice)
 }
 
 simd fn NeighborDraft.list_obstacles(self, name: Size, positions: u64, edit found: List<Obstacle>) {
@@ -76,8 +83,8 @@ simd fn NeighborDraft.list_obstacles(self, name: Size, positions: u64, edit foun
 // Visits each name in a row, with a mask of the boxes that it overlaps.
 inline fn NeighborDraft.each_neighbor(self, boxes: Boxes, row: Size, visit: fn(u32, u64)) {
   for link in @neighbors.towns(row) {
-    box = @slots[link / 2].box
-    visit(link / 2, boxes.overlapping(box) * u64(box.left < box.right))
+    slot = @slots[link / 2]
+    visit(link / 2, boxes.overlapping(slot.box) * u64(slot.is_on_the_map()))
   }
 
   for link in @neighbors.rivers(row) {

@@ -91,7 +91,7 @@ inline fn Neighbors.between(self, from: Size, to: Size) -> [u32] {
 // Returns the links of every name that one of this name's choices could overlap, and perhaps more.
 pub inline fn Neighbors.near(self, roster: Roster, name: Size, choice: Size) -> [u32] {
   entry = roster.names[name]
-  if choice == entry.count { return @links[..0] }
+  if entry.is_left_off(choice) { return @links[..0] }
   row = @first_row[name] + if entry.is_river { choice } else { 0 }
   @in_row(row)
 }

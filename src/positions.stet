@@ -29,11 +29,15 @@ internal fn Position.overlaps(self, other: Position) -> Bool {
 // better, and doesn't depend on where the other names are.
 pub const max_style_penalty = 250
 
-// No name has more positions than this. A *choice* is the index of one, or their count if the name
-// is left off.
+// No name has more positions than this.
 pub const max_positions = 48
 
+// Annealing picks among a name's positions and one more *choice*, which is to leave it off. So a
+// choice is the index of a position, or else `Name.left_off()`.
 pub type Choice = u8 where it <= max_positions
+
+// Where a name is. It's *at home* if it's in its given position, and not one that was proposed.
+pub type Whereabouts = in_position(Choice) | at_home | left_off
 
 // No spine has more pieces than this.
 pub const max_pieces = 16

@@ -37,7 +37,7 @@ pub fn anneal(
   // take another core's, whose data isn't in its cache.
   legs.reverse()
 
-  var heard = roster.names.map(name => name.count)
+  var heard = roster.names.map(name => name.left_off())
   for done in 0..trials_per_name by trials_per_visit {
     trials = min(trials_per_visit, trials_per_name - done)
     heat = temperature(done, trials_per_name)

@@ -22,7 +22,7 @@ test "any number of legs reaches the draft that one box at a time does" (
   neighbors = Neighbors.find(roster) else panic("the map suits lists of neighbors")
   for leg_count in [1, 2, 4, 8] {
     draft = anneal(roster, neighbors, trials / 4, seed, leg_count)
-    for name in 0..features.size { expect draft.choice(name) == model.choice(name) }
+    for name in 0..features.size { expect draft.whereabouts(name) == model.whereabouts(name) }
   }
 }
 
@@ -39,5 +39,5 @@ test "a crowded map in the largest units that fit the lanes reaches the plain dr
   annealing.anneal(edit model, roster, 40, seed)
   neighbors = Neighbors.find(roster) else panic("it was found above")
   draft = anneal(roster, neighbors, 40, seed, leg_count: 2)
-  for name in 0..10 { expect draft.choice(name) == model.choice(name) }
+  for name in 0..10 { expect draft.whereabouts(name) == model.whereabouts(name) }
 }

@@ -8,8 +8,8 @@ import masks
 import ./draft { Obstacle }
 import ./homes { clear_of_pins, homes_of, move_in, zones_of }
 import ./job { Job }
-import ./positions { Choice }
-import ./revision_draft { Outcome, RevisionDraft }
+import ./positions { Choice, Whereabouts }
+import ./revision_draft { RevisionDraft }
 import ./roster { Roster }
 import ./settling { improve, until_settled }
 import ./usher { Usher }
@@ -20,11 +20,13 @@ import ./zones { Zone, clear_positions }
 const covering_penalty = 30_000
 
 // `search` is told whether names may step aside.
-pub fn revise(job: Job, roster: Roster, search: fn(Roster, Bool) -> List<Choice>) -> Outcome {
+pub fn revise(
+  job: Job,
+  roster: Roster,
+  search: fn(Roster, Bool) -> List<Whereabouts>,
+) -> List<Whereabouts> {
   homes = homes_of(job, roster)
-  if homes.is_empty() and job.areas.is_empty() {
-    return Outcome { choices: search(roster, true), is_home: List.filled(roster.names.size, false) }
-  }
+  if homes.is_empty() and job.areas.is_empty() { return search(roster, true) }
 
   is_home = move_in(homes, roster)
   pins = homes.filter(home => home.is_pinned and is_home[home.name])
@@ -38,9 +40,9 @@ pub fn revise(job: Job, roster: Roster, search: fn(Roster, Bool) -> List<Choice>
   clear = clear_positions(roster, zones_of(kept))
   offered =
     List<u64>.filled_by(open.size, name => if is_home[name] { 0 } else { open[name] & clear[name] })
-  outcome = Outcome {
-    choices: search_among(offered, roster, it => search(it, kept.is_empty())),
-    is_home,
+  var outcome = search_among(offered, roster, it => search(it, kept.is_empty()))
+  for name, edit whereabouts in outcome {
+    if is_home[name] { whereabouts = :at_home }
   }
 
   if kept.is_empty() { return outcome }
@@ -59,8 +61,7 @@ fn settle_among_the_kept(edit draft: RevisionDraft, roster: Roster, open: [u64],
   var usher = Usher.new(List.filled_by(open.size, name => open[name] & clear[name]))
   for may_step in [false, true] {
     until_settled(roster, name => {
-      is_left_off =
-        draft.choice(name) == roster.names[name].count and not draft.outcome.is_home[name]
+      is_left_off = draft.whereabouts(name) is :left_off
       wants_a_step = may_step and is_left_off and not usher.is_excused(draft, name)
       if not (draft.is_disturbed(name) or wants_a_step) { return false }
       own = roster.penalties(name)
@@ -73,13 +74,20 @@ fn settle_among_the_kept(edit draft: RevisionDraft, roster: Roster, open: [u64],
   }
 }
 
-// Returns each name's choice among all its positions, of which the search sees just those in a
-// mask.
-fn search_among(open: [u64], roster: Roster, search: fn(Roster) -> List<Choice>) -> List<Choice> {
-  choices = search(roster.narrowed(open))
-  List.filled_by(choices.size, name => {
+// Shows the search just the positions in each name's mask, and returns where each is among them
+// all.
+fn search_among(
+  open: [u64],
+  roster: Roster,
+  search: fn(Roster) -> List<Whereabouts>,
+) -> List<Whereabouts> {
+  var outcome = search(roster.narrowed(open))
+  for name, edit whereabouts in outcome {
+    :in_position(position) = whereabouts else continue
     var rest = open[name]
-    for _ in 0..choices[name] { rest = masks.clear_first_set_bit(rest) }
-    if rest == 0 { roster.names[name].count } else { Choice(masks.first_set_bit(rest)) }
-  })
+    for _ in 0..position { rest = masks.clear_first_set_bit(rest) }
+    whereabouts = :in_position(Choice(masks.first_set_bit(rest)))
+  }
+
+  outcome
 }

@@ -4,11 +4,8 @@ import ./box_tree { ShownBoxes }
 import ./draft { Draft, Obstacle, Watchlist }
 import ./homes { Home }
 import ./packed { Boxes, PackedBox, each_bit, pack }
-import ./positions { Choice }
+import ./positions { Choice, Whereabouts }
 import ./roster { Roster }
-
-// Where each of the roster's names is. One that's at home has the choice of one that's left off.
-pub data Outcome { choices: List<Choice>, is_home: List<Bool> }
 
 // A name's positions that aren't `open` overlap a pin or an area. Pins aren't otherwise here.
 //
@@ -18,7 +15,7 @@ pub type RevisionDraft {
   roster: read Roster,
   kept: [Home],
   open: [u64],
-  pub readonly outcome: Outcome,
+  pub readonly outcome: List<Whereabouts>,
   home_of: List<u32?>,
   first_leaf: List<u32>,
   owners: List<u32>,
@@ -33,7 +30,7 @@ pub fn RevisionDraft.new(
   roster: Roster,
   kept: [Home],
   open: [u64],
-  take outcome: Outcome,
+  take outcome: List<Whereabouts>,
 ) -> RevisionDraft {
   var home_of = List<u32?>.filled(roster.names.size, none), first_leaf = List<u32>()
   for leaf, home in kept { home_of[home.name] = u32(leaf) }
@@ -50,7 +47,7 @@ pub fn RevisionDraft.new(
     owners.grow_to(bounds.size, u32(index))
   }
 
-  disturbed = List.filled_by(open.size, name => outcome.choices[name] == roster.names[name].count)
+  disturbed = outcome.map(whereabouts => whereabouts is not :in_position(_))
   leaves = ShownBoxes.new(bounds)
   var draft = RevisionDraft {
     roster,
@@ -72,9 +69,11 @@ pub fn RevisionDraft.new(
 }
 
 pub RevisionDraft is Draft {
-  fn choice(self, name: Size) -> Choice { @outcome.choices[name] }
+  fn whereabouts(self, name: Size) -> Whereabouts { @outcome[name] }
 
-  fn choose(edit self, name: Size, choice: Choice) { @move(name, choice, is_home: false) }
+  fn put(edit self, name: Size, position: Choice) { @move(name, :in_position(position)) }
+
+  fn leave_off(edit self, name: Size) { @move(name, :left_off) }
 
   fn find_obstacles(self, name: Size, positions: u64, edit found: List<Obstacle>) {
     (entry, wanted) = (@roster.names[name], positions & @open[name])
@@ -96,7 +95,7 @@ pub RevisionDraft is Draft {
     }
   }
 
-  fn is_disturbed(self, name: Size) -> Bool { @disturbed[name] and not @outcome.is_home[name] }
+  fn is_disturbed(self, name: Size) -> Bool { @disturbed[name] and @outcome[name] is not :at_home }
 
   fn calm(edit self, name: Size, _watched: Watchlist) { @disturbed[name] = false }
 }
@@ -113,27 +112,29 @@ pub fn RevisionDraft.go_home(edit self, name: Size) -> Bool {
     if @leaf_of(other) is some(leaf) and leaf < home { return false }
   }
 
-  for other in others { @choose(other, @roster.names[other].count) }
-  @move(name, @roster.names[name].count, is_home: true)
+  for other in others { @move(other, :left_off) }
+  @move(name, :at_home)
   true
 }
 
-fn RevisionDraft.move(edit self, name: Size, choice: Choice, is_home: Bool) {
+fn RevisionDraft.move(edit self, name: Size, to: Whereabouts) {
   if @leaf_of(name) is some(leaf) {
     for near in @leaves.all_near(leaf) { @disturbed[@owners[near]] = true }
     @leaves.hide(leaf)
   }
 
-  (@outcome.choices[name], @outcome.is_home[name]) = (choice, is_home)
+  @outcome[name] = to
   if @leaf_of(name) is some(leaf) { @leaves.show(leaf) }
 }
 
 // Returns none for a name that's left off or pinned.
 fn RevisionDraft.leaf_of(self, name: Size) -> u32? {
-  (entry, choice) = (@roster.names[name], @outcome.choices[name])
-  if @outcome.is_home[name] { return @home_of[name] }
-  if choice == entry.count { return none }
-  @first_leaf[name] + if entry.is_river { choice } else { 0 }
+  match @outcome[name] {
+    :in_position(position) => @first_leaf[name]
+      + if @roster.names[name].is_river { position } else { 0 }
+    :at_home => @home_of[name]
+    :left_off => none
+  }
 }
 
 // Visits each other name that overlaps some of the boxes, with a mask of those.
@@ -153,7 +154,8 @@ simd fn RevisionDraft.overlapping(self, boxes: Boxes, leaf: Size) -> u64 {
     return hits
   }
 
-  (entry, choice) = (@roster.names[@owners[leaf]], @outcome.choices[@owners[leaf]])
+  entry = @roster.names[@owners[leaf]]
+  :in_position(choice) = @outcome[@owners[leaf]] else panic("its owner is in a leaf that's shown")
   if not entry.is_river {
     return boxes.overlapping(
       pack(@roster.stencils[entry.shape].box(choice)).moved(entry.x, entry.y)

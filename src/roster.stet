@@ -248,6 +248,11 @@ pub fn Roster.narrowed(self, masks: [u64]) -> Roster {
   Roster { names, stencils, rivers, name_of: @name_of, by_importance: @by_importance }
 }
 
+// Returns the choice that leaves this name off, which comes after all its positions.
+pub inline fn Name.left_off(self) -> Choice { @count }
+
+pub inline fn Name.is_left_off(self, choice: Int) -> Bool { choice == @left_off() }
+
 // Returns the box around all of a town's positions. For a river, that's `nowhere`.
 pub inline fn Name.town_bounds(self, stencils: [Stencil]) -> PackedBox {
   if @is_river or @count == 0 { nowhere } else { stencils[@shape].bounds.moved(@x, @y) }

@@ -98,7 +98,7 @@ inline fn set_keys(edit keys: Keys, town: Name, tally: Tally, shift: LaneShift) 
     keys[k] = (score <<% choice_bits) | i32(k)
   }
 
-  keys[town.count] = (i32(town.worth) << choice_bits) | i32(town.count)
+  keys[town.left_off()] = (i32(town.worth) << choice_bits) | i32(town.left_off())
 }
 
 // Scores one position of a river's name, with a box in each lane.

@@ -2,7 +2,7 @@
 
 import ./draft { Draft, Obstacle, Watchlist, push_in, worth_in_the_way }
 import ./packed { each_bit, first_bits }
-import ./positions { Choice }
+import ./positions { Choice, Whereabouts }
 import ./roster { Roster }
 import ./usher { Usher }
 
@@ -11,8 +11,8 @@ const batch = 256
 
 // Afterward no names overlap, each position of a name that's left off is blocked by one that's at
 // least as important, and no name has a better-looking position free. With `may_step`, none is left
-// off that would fit if one other stepped aside. Returns each name's choice.
-pub fn settle<D: Draft>(edit draft: D, roster: Roster, may_step: Bool) -> List<Choice> {
+// off that would fit if one other stepped aside.
+pub fn settle<D: Draft>(edit draft: D, roster: Roster, may_step: Bool) -> List<Whereabouts> {
   verdicts = survey(draft, roster)
   for name, verdict in verdicts {
     if verdict is :content(watched) { draft.calm(name, watched) }
@@ -20,9 +20,7 @@ pub fn settle<D: Draft>(edit draft: D, roster: Roster, may_step: Bool) -> List<C
 
   var found = List<Obstacle>()
   for name in reverse roster.by_importance {
-    if verdicts[name] is :colliding and collides(draft, roster, name, edit found) {
-      draft.choose(name, roster.names[name].count)
-    }
+    if verdicts[name] is :colliding and collides(draft, name, edit found) { draft.leave_off(name) }
   }
 
   // One name's move can make room for another, so this repeats. It ends because each change either
@@ -37,7 +35,7 @@ pub fn settle<D: Draft>(edit draft: D, roster: Roster, may_step: Bool) -> List<C
   if may_step {
     var usher = Usher.new(roster.names.map(name => first_bits(name.count)))
     until_settled(roster, name => {
-      is_left_off = draft.choice(name) == roster.names[name].count
+      is_left_off = draft.whereabouts(name) is :left_off
       needs_a_look = if is_left_off {
         not usher.is_excused(draft, name)
       } else {
@@ -50,7 +48,7 @@ pub fn settle<D: Draft>(edit draft: D, roster: Roster, may_step: Bool) -> List<C
     })
   }
 
-  List.filled_by(roster.names.size, name => draft.choice(name))
+  List.filled_by(roster.names.size, name => draft.whereabouts(name))
 }
 
 // Visits the names from the most important down, again and again, until no visit makes a change.
@@ -75,7 +73,7 @@ pub fn improve<D: Draft>(
   better = improvement(draft, roster, name, penalties, edit found)
   draft.calm(name, Watchlist.new(found))
   position = better else return false
-  push_in(edit draft, roster, name, position, found)
+  push_in(edit draft, name, position, found)
   true
 }
 
@@ -88,7 +86,7 @@ fn survey<D: Draft>(draft: D, roster: Roster) -> List<Verdict> {
   verdicts.parallel_chunks(batch, (first, edit chunk) => {
     var found = List<Obstacle>()
     for i, edit verdict in chunk {
-      if collides(draft, roster, first + i, edit found) {
+      if collides(draft, first + i, edit found) {
         verdict = :colliding
       } else if improvement(draft, roster, first + i, roster.penalties(first + i), edit found)
           is none {
@@ -100,9 +98,9 @@ fn survey<D: Draft>(draft: D, roster: Roster) -> List<Verdict> {
   verdicts
 }
 
-fn collides<D: Draft>(draft: D, roster: Roster, name: Size, edit found: List<Obstacle>) -> Bool {
-  if draft.choice(name) == roster.names[name].count { return false }
-  draft.find_obstacles(name, u64(1) << draft.choice(name), edit found)
+fn collides<D: Draft>(draft: D, name: Size, edit found: List<Obstacle>) -> Bool {
+  :in_position(position) = draft.whereabouts(name) else return false
+  draft.find_obstacles(name, u64(1) << position, edit found)
   not found.is_empty()
 }
 
@@ -115,10 +113,10 @@ fn improvement<D: Draft>(
   penalties: [u16],
   edit found: List<Obstacle>,
 ) -> Choice? {
-  if draft.choice(name) == roster.names[name].count {
-    cheapest_way_in(draft, roster, name, penalties, edit found)
-  } else {
-    better_free_position(draft, name, penalties, edit found)
+  match draft.whereabouts(name) {
+    :in_position(current) => better_free_position(draft, name, current, penalties, edit found)
+    :left_off => cheapest_way_in(draft, roster, name, penalties, edit found)
+    :at_home => none
   }
 }
 
@@ -126,10 +124,10 @@ fn improvement<D: Draft>(
 fn better_free_position<D: Draft>(
   draft: D,
   name: Size,
+  current: Choice,
   penalties: [u16],
   edit found: List<Obstacle>,
 ) -> Choice? {
-  current = draft.choice(name)
   var better: u64 = 0
   for position, penalty in penalties { better |= u64(penalty < penalties[current]) << position }
   found.clear()

@@ -10,12 +10,17 @@ import ./slots { Slot }
 fn empty_draft(roster: Roster) -> BoardDraft<Grid> { BoardDraft.new(roster, it => Grid.new(it)) }
 
 // Returns the rank of each other name that's in a position's way.
-fn ranks_in_the_way(choices: [u8], roster: Roster, name: Size, position: Size) -> List<u32> {
+fn ranks_in_the_way(
+  outcome: [Whereabouts],
+  roster: Roster,
+  name: Size,
+  position: Size,
+) -> List<u32> {
   boxes = roster.position(name, position).boxes
   var ranks = List<u32>()
-  for other, choice in choices {
+  for other, whereabouts in outcome {
     if other != name
-        and choice < roster.names[other].count
+        and whereabouts is :in_position(choice)
         and collide(boxes, roster.position(other, choice).boxes) {
       ranks.push(roster.names[other].rank)
     }
@@ -35,15 +40,15 @@ test "any draft settles into a layout that keeps the rules" (seed: Int, crowding
   slots = List.filled_by(25, name => Slot.new(roster, name, draft.choice(name)))
   var listed = NeighborDraft.new(roster, neighbors, slots)
   may_step = each(false, true)
-  choices = settle(edit draft, roster, may_step)
-  expect settle(edit listed, roster, may_step) == choices
+  outcome = settle(edit draft, roster, may_step)
+  expect settle(edit listed, roster, may_step) == outcome
 
   for index, name in roster.names {
-    (choice, penalties) = (choices[index], roster.penalties(index))
-    expect choice <= name.count
+    penalties = roster.penalties(index)
+    expect outcome[index] is :left_off or (outcome[index] is :in_position(at) and at < name.count)
     for position in 0..name.count {
-      in_the_way = ranks_in_the_way(choices, roster, index, position)
-      if choice < name.count {
+      in_the_way = ranks_in_the_way(outcome, roster, index, position)
+      if outcome[index] is :in_position(choice) {
         if position == choice { expect in_the_way.is_empty() }
         if in_the_way.is_empty() { expect penalties[position] >= penalties[choice] }
       } else {
@@ -63,7 +68,7 @@ test "an important name pushes its way into a full map" {
   var found = List<Obstacle>()
   expect cheapest_way_in(draft, roster, 4, roster.penalties(4), edit found) is none
 
-  choices = settle(edit draft, roster, may_step: true)
-  expect choices[12] < 16
-  expect choices.count(choice => choice < 16) == 4
+  outcome = settle(edit draft, roster, may_step: true)
+  expect outcome[12] is :in_position(position) and position < 16
+  expect outcome.count(it => it is not :left_off) == 4
 }

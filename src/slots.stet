@@ -30,6 +30,8 @@ pub spec fn Slot.shows(self, roster: Roster, name: Int, is_river: Bool) -> Bool 
     }
 }
 
+pub inline fn Slot.is_on_the_map(self) -> Bool { @box.left < @box.right }
+
 pub inline fn Slot.new(roster: Roster, name: Size, choice: Choice) -> Slot {
   claim result.choice == choice
   claim if choice <= roster.names[name].count {
@@ -41,13 +43,13 @@ pub inline fn Slot.new(roster: Roster, name: Size, choice: Choice) -> Slot {
     return town_slot(entry, roster.stencils[entry.shape], choice)
   }
 
-  box = if choice == entry.count { nowhere } else { roster.rivers[entry.shape].bounds[choice] }
+  box = if entry.is_left_off(choice) { nowhere } else { roster.rivers[entry.shape].bounds[choice] }
   Slot { box, worth: entry.worth, choice }
 }
 
 pub inline fn town_slot(town: Name, stencil: Stencil, choice: Choice) -> Slot {
   (left, top) = (town.x + stencil.left[choice % lanes], town.y + stencil.top[choice % lanes])
-  width = if choice == town.count { 0 } else { stencil.width }
+  width = if town.is_left_off(choice) { 0 } else { stencil.width }
   box = PackedBox { left, top, right: left + width, bottom: top + stencil.height }
   Slot { box, worth: town.worth, choice }
 }

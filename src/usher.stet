@@ -5,7 +5,7 @@
 
 import ./draft { Draft, Obstacle, push_in, worth_in_the_way }
 import ./packed { each_bit }
-import ./positions { Choice }
+import ./positions { Choice, Whereabouts }
 import ./roster { Roster }
 
 // `found` is scratch space. The rest have an item for each name:
@@ -20,7 +20,7 @@ pub type Usher {
 }
 
 // An obstacle, and where it was.
-data Sighting { positions: u64, name: u32, choice: Choice }
+data Sighting { positions: u64, name: u32, whereabouts: Whereabouts }
 
 // The entrant takes the position `way_in`, and `mover` takes `aside`. The least step is the best.
 data Step { cost: Int, way_in: Choice, aside: Choice, mover: u32 }
@@ -38,13 +38,15 @@ pub fn Usher.is_excused<D: Draft>(self, draft: D, name: Size) -> Bool {
   @excuses[name].all(seen => seen.still_holds(draft))
 }
 
-inline fn Sighting.still_holds<D: Draft>(self, draft: D) -> Bool { draft.choice(@name) == @choice }
+inline fn Sighting.still_holds<D: Draft>(self, draft: D) -> Bool {
+  draft.whereabouts(@name) == @whereabouts
+}
 
 inline fn sighting_of<D: Draft>(obstacle: Obstacle, draft: D) -> Sighting {
   Sighting {
     positions: obstacle.positions,
     name: obstacle.name,
-    choice: draft.choice(obstacle.name),
+    whereabouts: draft.whereabouts(obstacle.name),
   }
 }
 
@@ -62,7 +64,7 @@ pub fn Usher.let_in<D: Draft>(
   @excuses[name].clear()
   for (moving, position) in [(Size(step.mover), step.aside), (name, step.way_in)] {
     draft.find_obstacles(moving, u64(1) << position, edit @found)
-    push_in(edit draft, roster, moving, position, @found)
+    push_in(edit draft, moving, position, @found)
   }
 
   true
@@ -102,7 +104,8 @@ fn Usher.cheapest_step<D: Draft>(
     if asides == 0 { continue }
 
     // The mover is among those in the way, but it isn't lost.
-    saved = roster.penalties(mover)[draft.choice(mover)] + roster.names[mover].worth
+    :in_position(current) = draft.whereabouts(mover) else panic("no step may cover a home")
+    saved = roster.penalties(mover)[current] + roster.names[mover].worth
     each_bit(ways_in, way_in => {
       entry = roster.penalties(name)[way_in] + worth_in_the_way(way_in, in_the_way, roster) - saved
       each_bit(asides & ~roster.meeting(mover, name, way_in), aside => {

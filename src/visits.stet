@@ -108,7 +108,7 @@ pub simd fn Setting.visit_river(
   (scene, river) = (@scene(slots, parity), @roster.names[name])
   spines = @roster.rivers[river.shape]
   var choice = Int(slots[2 * name + 1 - parity].choice)
-  var score = if choice == river.count {
+  var score = if river.is_left_off(choice) {
     Int(river.worth)
   } else {
     score_river(scene, name, choice)
@@ -116,7 +116,7 @@ pub simd fn Setting.visit_river(
 
   for die in roll {
     (trial, limit) = (Int(die & choice_mask), score + (die >> choice_bits))
-    if trial == river.count {
+    if river.is_left_off(trial) {
       if river.worth <= limit { (choice, score) = (trial, river.worth) }
     } else if spines.penalties[trial] <= limit {
       trial_score = score_river(scene, name, trial)
