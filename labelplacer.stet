@@ -2,22 +2,17 @@
 
 pub module
 
-import ./src/annealing { anneal }
 import ./src/audit
-import ./src/board_draft { BoardDraft }
 import ./src/features as input
 import ./src/geometry
-import ./src/grid { Grid }
 import ./src/job { Job }
 import ./src/layout as output
-import ./src/neighbors { Neighbors }
 import ./src/positions
-import ./src/relay
 import ./src/repair { repair }
 import ./src/revising { revise }
 import ./src/roster { Roster }
 import ./src/rules
-import ./src/settling { settle }
+import ./src/search { Search }
 
 pub type Point = geometry.Point
 pub type Rect = geometry.Rect
@@ -93,26 +88,15 @@ pub fn place(features: [Feature], options: Options = Options {}) -> Layout fails
   input.validate(features)
   job = Job.new(features, options.frame, options.reserved)
   roster = Roster.new(features, options.frame)
-  outcome = revise(job, roster, (narrowed, may_step) => search(narrowed, options, may_step))
-  layout = output.assemble(job, roster, outcome)
+  layout = output.assemble(job, roster, arrange(job, roster, options))
 
   // The search isn't proved. If it ever slips, the caller still gets a map that keeps the rules.
   if audit.passes(layout, job) { return layout }
   repair(layout, job)
 }
 
-// Below this, the grid has finished in the time that it takes to set up the other search.
-const fewest_names_to_list = 4
-
-// Both searches make the same choices. The first is far faster, but not every map suits it.
-fn search(roster: Roster, options: Options, may_step: Bool) -> List<positions.Whereabouts> {
-  if roster.names.size >= fewest_names_to_list and Neighbors.find(roster) is some(neighbors) {
-    legs = relay.legs_for(roster.names.size)
-    var draft = relay.anneal(roster, neighbors, options.trials_per_name, options.seed, legs)
-    return settle(edit draft, roster, may_step)
-  }
-
-  var draft = BoardDraft.new(roster, footprints => Grid.new(footprints))
-  anneal(edit draft, roster, options.trials_per_name, options.seed)
-  settle(edit draft, roster, may_step)
+// Returns where each of the roster's names goes.
+fn arrange(job: Job, roster: Roster, options: Options) -> List<positions.Whereabouts> {
+  search = Search { seed: options.seed, trials_per_name: options.trials_per_name }
+  if job.is_a_revision() { revise(job, roster, search) } else { search.run(roster) }
 }

@@ -2,6 +2,7 @@ import ./bench/magnified { magnified }
 import ./src/maps {
   AnyCoordinate, AnySize, random_areas, random_map, rect, side_for, town_at, with_givens,
 }
+import ./src/neighbors { Neighbors }
 import ./src/plain_rules { expect_settled, expect_rules }
 import ./src/plain_search { grid_place, plain_place }
 
@@ -198,11 +199,7 @@ test "the rules hold for any features within the limits" (
 fn expect_revision(features: [Feature], options: Options) {
   (frame, areas) = (options.frame, options.reserved)
   (job, roster) = (Job(features, frame, areas), Roster(features, frame))
-  unrepaired = output.assemble(
-    job,
-    roster,
-    revise(job, roster, (it, may_step) => search(it, options, may_step)),
-  )
+  unrepaired = output.assemble(job, roster, arrange(job, roster, options))
   expect_rules(features, unrepaired, frame, areas)
   expect_settled(features, unrepaired, frame, areas)
   expect audit.passes(unrepaired, job) and place(features, options) == unrepaired

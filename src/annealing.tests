@@ -2,7 +2,7 @@ import ./grid { Grid }
 import ./maps { random_map }
 import ./plain { PlainBoard }
 import ./positions { Whereabouts }
-import ./settling { settle }
+import ./settling { settle, untangle }
 
 fn search<B: Board + Owned>(
   take start: BoardDraft<B>,
@@ -12,9 +12,10 @@ fn search<B: Board + Owned>(
 ) -> List<Whereabouts> {
   var draft = start
   anneal(edit draft, roster, trials, seed)
+  untangle(edit draft, roster)
 
   // Steps would win back some of the names that annealing is there to save.
-  settle(edit draft, roster, may_step: false)
+  settle(edit draft, roster, last_stage: :improving)
 }
 
 test "a search with the plain board ends in the very same layout" (seed: Int, crowding: u8) {

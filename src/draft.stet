@@ -23,6 +23,14 @@ pub trait Draft {
   is_disturbed(self, name: Size) -> Bool
 
   calm(edit self, name: Size, watched: Watchlist)
+
+  // Only a revision has the last two. This returns a mask of a name's positions that are *spoken
+  // for*, by an area, a pin that holds or another's kept position.
+  spoken_for(self, _name: Size) -> u64 { 0 }
+
+  // Takes a kept name home, if nothing there has the right to stay, and leaves off those in its
+  // way. Returns whether it did.
+  go_home(edit self, _name: Size) -> Bool { false }
 }
 
 // A rough set of names, which may have more than were put in it.

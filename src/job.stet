@@ -33,6 +33,11 @@ pub fn Job.new(features: [Feature], frame: Rect? = none, areas: [Rect] = []) -> 
   Job { features, frame, areas, hidden, verdicts }
 }
 
+// Returns whether there's an area or a usable given position to place the names around.
+pub fn Job.is_a_revision(self) -> Bool {
+  not @areas.is_empty() or @verdicts.any(verdict => verdict is :usable(_))
+}
+
 pub fn Job.is_as_given(self, label: Label) -> Bool {
   claim result == given_rules.is_as_given(label, self)
 

@@ -3,11 +3,12 @@
 import ./box_tree { ShownBoxes }
 import ./draft { Draft, Obstacle, Watchlist }
 import ./homes { Home }
-import ./packed { Boxes, PackedBox, each_bit, pack }
+import ./packed { Boxes, PackedBox, each_bit, first_bits, pack }
 import ./positions { Choice, Whereabouts }
 import ./roster { Roster }
 
-// A name's positions that aren't `open` overlap a pin or an area. Pins aren't otherwise here.
+// A name's positions that aren't `open` overlap a pin or an area. Pins aren't otherwise here. Those
+// that are `clear` are open, and overlap no other name's kept position.
 //
 // The tree has a *leaf* for each of the `kept` homes, then one around all of a town's positions or
 // for each of a river's, from `first_leaf[name]`. It shows those that have their `owners` in them.
@@ -15,7 +16,8 @@ pub type RevisionDraft {
   roster: read Roster,
   kept: [Home],
   open: [u64],
-  pub readonly outcome: List<Whereabouts>,
+  clear: [u64],
+  outcome: List<Whereabouts>,
   home_of: List<u32?>,
   first_leaf: List<u32>,
   owners: List<u32>,
@@ -30,6 +32,7 @@ pub fn RevisionDraft.new(
   roster: Roster,
   kept: [Home],
   open: [u64],
+  clear: [u64],
   take outcome: List<Whereabouts>,
 ) -> RevisionDraft {
   var home_of = List<u32?>.filled(roster.names.size, none), first_leaf = List<u32>()
@@ -53,6 +56,7 @@ pub fn RevisionDraft.new(
     roster,
     kept,
     open,
+    clear,
     outcome,
     home_of,
     first_leaf,
@@ -98,23 +102,23 @@ pub RevisionDraft is Draft {
   fn is_disturbed(self, name: Size) -> Bool { @disturbed[name] and @outcome[name] is not :at_home }
 
   fn calm(edit self, name: Size, _watched: Watchlist) { @disturbed[name] = false }
-}
 
-// Takes a kept name home, if nothing there has the right to stay, and leaves off those in its way.
-// Returns whether it did.
-pub fn RevisionDraft.go_home(edit self, name: Size) -> Bool {
-  home = @home_of[name] else return false
-  var boxes = Boxes {}, others = List<u32>()
-  for piece, box in @kept[home].boxes { boxes.set(piece, pack(box)) }
-  @each_in_the_way(name, boxes, (other, _) => others.push(other))
-  for other in others {
-    if @roster.names[other].rank > @roster.names[name].rank { return false }
-    if @leaf_of(other) is some(leaf) and leaf < home { return false }
+  fn spoken_for(self, name: Size) -> u64 { first_bits(@roster.names[name].count) & ~@clear[name] }
+
+  fn go_home(edit self, name: Size) -> Bool {
+    home = @home_of[name] else return false
+    var boxes = Boxes {}, others = List<u32>()
+    for piece, box in @kept[home].boxes { boxes.set(piece, pack(box)) }
+    @each_in_the_way(name, boxes, (other, _) => others.push(other))
+    for other in others {
+      if @roster.names[other].rank > @roster.names[name].rank { return false }
+      if @leaf_of(other) is some(leaf) and leaf < home { return false }
+    }
+
+    for other in others { @move(other, :left_off) }
+    @move(name, :at_home)
+    true
   }
-
-  for other in others { @move(other, :left_off) }
-  @move(name, :at_home)
-  true
 }
 
 fn RevisionDraft.move(edit self, name: Size, to: Whereabouts) {

@@ -39,9 +39,11 @@ test "any draft settles into a layout that keeps the rules" (seed: Int, crowding
   neighbors = Neighbors.find(roster) else panic("the map suits lists of neighbors")
   slots = List.filled_by(25, name => Slot.new(roster, name, draft.choice(name)))
   var listed = NeighborDraft.new(roster, neighbors, slots)
-  may_step = each(false, true)
-  outcome = settle(edit draft, roster, may_step)
-  expect settle(edit listed, roster, may_step) == outcome
+  untangle(edit draft, roster)
+  untangle(edit listed, roster)
+  last_stage = each(Stage.all)
+  outcome = settle(edit draft, roster, last_stage)
+  expect settle(edit listed, roster, last_stage) == outcome
 
   for index, name in roster.names {
     penalties = roster.penalties(index)
@@ -66,9 +68,10 @@ test "an important name pushes its way into a full map" {
   var draft = empty_draft(roster)
   for name, corner in [0, 2, 5, 8] { draft.choose(name, u8(corner)) }
   var found = List<Obstacle>()
-  expect cheapest_way_in(draft, roster, 4, roster.penalties(4), edit found) is none
+  expect improvement(draft, roster, 4, edit found) is none
 
-  outcome = settle(edit draft, roster, may_step: true)
+  untangle(edit draft, roster)
+  outcome = settle(edit draft, roster)
   expect outcome[12] is :in_position(position) and position < 16
   expect outcome.count(it => it is not :left_off) == 4
 }
