@@ -2,7 +2,6 @@
 
 import ./draft { Draft, Obstacle, Watchlist }
 import ./improving { improve, improvement }
-import ./packed { first_bits }
 import ./positions { Whereabouts }
 import ./roster { Roster }
 import ./usher { Usher }
@@ -26,20 +25,13 @@ pub fn settle<D: Draft>(
   roster: Roster,
   last_stage: Stage = :stepping,
 ) -> List<Whereabouts> {
-  var found = List<Obstacle>()
-  var usher = Usher.new(
-    List.filled_by(
-      roster.names.size,
-      name => first_bits(roster.names[name].count) & ~draft.spoken_for(name),
-    )
-  )
+  var found = List<Obstacle>(), usher = Usher.new(roster.names.size)
   for stage in Stage.all {
     until_settled(roster, name => {
       if draft.is_disturbed(name) and draft.go_home(name) { return true }
       if stage is :stepping and draft.whereabouts(name) is :left_off {
-        if not usher.is_excused(draft, name) {
-          return improve(edit draft, roster, name, edit found)
-            or usher.let_in(edit draft, roster, name, found)
+        if not usher.is_excused(draft, roster, name) {
+          return usher.let_in(edit draft, roster, name, edit found)
         }
 
         // An excuse covers all but the positions that are spoken for, where it may still push in.

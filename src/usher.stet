@@ -1,19 +1,20 @@
-// Lets in a name that's left off, by having the one name in its way step aside.
+// Lets in a name that's left off, if need be by having the one name in its way step aside.
 //
 // On a crowded map most names can't be let in, and each is tried again and again. So the usher
 // remembers who was in the way, which is still true of all that haven't moved since.
 
-import ./draft { Draft, Obstacle, push_in, worth_in_the_way }
-import ./packed { each_bit }
-import ./positions { Choice, Whereabouts }
+import ./draft { Draft, Obstacle, Watchlist, push_in }
+import ./improving { cheapest_way_in }
+import ./packed { each_bit, first_bits }
+import ./positions { Whereabouts }
 import ./roster { Roster }
+import ./steps { Opening, cheapest_step }
 
 // `found` is scratch space. The rest have an item for each name:
-// - `allowed` is a mask of the positions that it may take in a step.
-// - `surroundings` has the most important name in the way of each of those, when it last looked.
+// - `surroundings` has the most important name in the way of each position that it may step to,
+//   when it last looked.
 // - `excuses` has the names that kept it out, when it last couldn't be let in.
 pub type Usher {
-  allowed: List<u64>,
   surroundings: List<List<Sighting>>,
   excuses: List<List<Sighting>>,
   found: List<Obstacle> = [],
@@ -21,22 +22,6 @@ pub type Usher {
 
 // An obstacle, and where it was.
 data Sighting { positions: u64, name: u32, whereabouts: Whereabouts }
-
-// The entrant takes the position `way_in`, and `mover` takes `aside`. The least step is the best.
-data Step { cost: Int, way_in: Choice, aside: Choice, mover: u32 }
-
-Step is Ordered
-
-pub fn Usher.new(take allowed: List<u64>) -> Usher {
-  unseen = List<List<Sighting>>.filled(allowed.size, [])
-  Usher { allowed, surroundings: unseen, excuses: unseen }
-}
-
-// Returns true only if each allowed position is still blocked, and no step would clear it.
-pub fn Usher.is_excused<D: Draft>(self, draft: D, name: Size) -> Bool {
-  if @excuses[name].is_empty() { return @allowed[name] == 0 }
-  @excuses[name].all(seen => seen.still_holds(draft))
-}
 
 inline fn Sighting.still_holds<D: Draft>(self, draft: D) -> Bool {
   draft.whereabouts(@name) == @whereabouts
@@ -50,46 +35,64 @@ inline fn sighting_of<D: Draft>(obstacle: Obstacle, draft: D) -> Sighting {
   }
 }
 
-// Places a name that's left off, if a step makes room for it, and returns whether it did. The less
-// important names under either new position are left off. `in_the_way` has all that's in the way of
-// its positions, each of which must be blocked by a name that's at least as important.
+// Returns a mask of the positions that a name may take in a step.
+inline fn allowed<D: Draft>(draft: D, roster: Roster, name: Size) -> u64 {
+  first_bits(roster.names[name].count) & ~draft.spoken_for(name)
+}
+
+pub fn Usher.new(name_count: Size) -> Usher {
+  Usher { surroundings: List.filled(name_count, []), excuses: List.filled(name_count, []) }
+}
+
+// Returns true only if each allowed position is still blocked, and no step would clear it.
+pub fn Usher.is_excused<D: Draft>(self, draft: D, roster: Roster, name: Size) -> Bool {
+  if @excuses[name].is_empty() { return allowed(draft, roster, name) == 0 }
+  @excuses[name].all(seen => seen.still_holds(draft))
+}
+
+// Places a name that's left off, if it can push in or a step makes room for it, and returns whether
+// it did. Otherwise the name has an excuse. `in_the_way` is scratch space.
 pub fn Usher.let_in<D: Draft>(
   edit self,
   edit draft: D,
   roster: Roster,
   name: Size,
-  in_the_way: [Obstacle],
+  edit in_the_way: List<Obstacle>,
 ) -> Bool {
-  step = @cheapest_step(draft, roster, name, in_the_way) else return false
-  @excuses[name].clear()
-  for (moving, position) in [(Size(step.mover), step.aside), (name, step.way_in)] {
-    draft.find_obstacles(moving, u64(1) << position, edit @found)
-    push_in(edit draft, moving, position, @found)
+  draft.find_obstacles(name, first_bits(roster.names[name].count), edit in_the_way)
+  draft.calm(name, Watchlist.new(in_the_way))
+  if cheapest_way_in(draft, roster, name, in_the_way) is some(position) {
+    push_in(edit draft, name, position, in_the_way)
+    return true
   }
 
+  openings = @look_for_openings(draft, roster, name, in_the_way)
+  step = cheapest_step(draft, roster, name, in_the_way, openings) else return false
+  @excuses[name].clear()
+  step.make(edit draft, name)
   true
 }
 
-// If there's none, this leaves the name with an excuse.
-fn Usher.cheapest_step<D: Draft>(
+// Each name that closes off a step becomes part of the entrant's excuse.
+fn Usher.look_for_openings<D: Draft>(
   edit self,
   draft: D,
   roster: Roster,
   name: Size,
   in_the_way: [Obstacle],
-) -> Step? {
+) -> List<Opening> {
   rank = roster.names[name].rank
   @excuses[name].clear()
 
   // A position is lost if two names that are at least as important are in its way.
-  var once: u64 = 0, lost = ~@allowed[name]
+  var once: u64 = 0, lost = ~allowed(draft, roster, name)
   for obstacle in in_the_way {
     if roster.names[obstacle.name].rank < rank or obstacle.positions & ~lost == 0 { continue }
     (once, lost) = (once | obstacle.positions, lost | (once & obstacle.positions))
     @excuses[name].push(sighting_of(obstacle, draft))
   }
 
-  var best: Step? = none, untried = once & ~lost
+  var openings = List<Opening>(), untried = once & ~lost
   for first in in_the_way {
     mover = first.name
     if roster.names[mover].rank < rank or first.positions & untried == 0 { continue }
@@ -100,27 +103,15 @@ fn Usher.cheapest_step<D: Draft>(
 
     untried &= ~ways_in
     each_bit(ways_in, way_in => { wanted |= ~roster.meeting(mover, name, way_in) })
-    asides = @room_for(draft, roster, mover, wanted & @allowed[mover], name)
-    if asides == 0 { continue }
-
-    // The mover is among those in the way, but it isn't lost.
-    :in_position(current) = draft.whereabouts(mover) else panic("no step may cover a home")
-    saved = roster.penalties(mover)[current] + roster.names[mover].worth
-    each_bit(ways_in, way_in => {
-      entry = roster.penalties(name)[way_in] + worth_in_the_way(way_in, in_the_way, roster) - saved
-      each_bit(asides & ~roster.meeting(mover, name, way_in), aside => {
-        cost = entry + roster.penalties(mover)[aside] + worth_in_the_way(aside, @found, roster)
-        step = Step { cost, way_in: Choice(way_in), aside: Choice(aside), mover }
-        best = min(best else step, step)
-      })
-    })
+    asides = @room_for(draft, roster, mover, wanted & allowed(draft, roster, mover), name)
+    if asides != 0 { openings.push(Opening { mover, ways_in, asides }) }
   }
 
-  best
+  openings
 }
 
 // Returns those of the mover's `wanted` positions where all that's in the way is less important
-// than the entrant. If there are any, `found` then has all that's in their way.
+// than the entrant.
 fn Usher.room_for<D: Draft>(
   edit self,
   draft: D,
@@ -133,10 +124,10 @@ fn Usher.room_for<D: Draft>(
   if possible == 0 { return 0 }
 
   // A huge name may have thousands in its way, but only one for each position has to be kept.
-  draft.find_obstacles(mover, @allowed[mover], edit @found)
+  var unseen = allowed(draft, roster, mover)
+  draft.find_obstacles(mover, unseen, edit @found)
   @found.sort_by(obstacle => ~roster.names[obstacle.name].rank)
   @surroundings[mover].clear()
-  var unseen = @allowed[mover]
   for obstacle in @found {
     if obstacle.positions & unseen != 0 { @surroundings[mover].push(sighting_of(obstacle, draft)) }
     unseen &= ~obstacle.positions
