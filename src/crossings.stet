@@ -79,7 +79,7 @@ inline fn add_river(
   worth: u16,
 ) {
   name = roster.names[town]
-  boxes = roster.stencils[name.shape].boxes_at(name.x, name.y)
+  boxes = name.town_boxes(roster.stencils)
   var sum = copy tally
   for piece in 0..spines.pieces {
     sum.add(boxes, spines.box(position, piece), min(worth, name.worth))

@@ -74,6 +74,7 @@ pub fn cheapest_way_in<D: Draft>(
     if roster.names[obstacle.name].rank >= entrant.rank { open &= ~obstacle.positions }
   }
 
+  if open == 0 { return none }
   looks = Looks.new(draft, roster, name)
   cheapest(
     open,

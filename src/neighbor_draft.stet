@@ -2,9 +2,10 @@
 
 import ./draft { Draft, Obstacle, Watchlist }
 import ./neighbors { Neighbors }
-import ./packed { Boxes, each_bit }
+import ./packed { Boxes }
 import ./positions { Choice, Whereabouts }
 import ./roster { Roster }
+import ./rows { each_row }
 import ./slots { Slot }
 
 pub type NeighborDraft {
@@ -37,7 +38,6 @@ pub NeighborDraft is Draft {
   fn leave_off(edit self, name: Size) { @choose(name, @roster.names[name].left_off()) }
 
   fn find_obstacles(self, name: Size, positions: u64, edit found: List<Obstacle>) {
-    found.clear()
     @list_obstacles(name, positions, edit found)
   }
 
@@ -50,7 +50,8 @@ pub NeighborDraft is Draft {
 
 fn NeighborDraft.choose(edit self, name: Size, choice: Choice) {
   for link in @neighbors.near(@roster, name, @slots[name].choice) {
-    @disturbed[link / 2] |= @watched[link / 2].may_have(name)
+    other = link / 2
+    @disturbed[other] |= @watched[other].may_have(name)
   }
 
   @disturbed[name] = true
@@ -58,33 +59,27 @@ fn NeighborDraft.choose(edit self, name: Size, choice: Choice) {
 }
 
 simd fn NeighborDraft.list_obstacles(self, name: Size, positions: u64, edit found: List<Obstacle>) {
-  (entry, row) = (@roster.names[name], @neighbors.first_row[name])
-  if entry.is_river {
-    each_bit(positions, position => {
-      @each_neighbor(@roster.rivers[entry.shape].boxes(position), row + position, (other, hits) => {
-        if hits != 0 {
-          found.push(Obstacle { name: other, positions: u64(1) << position })
-        }
-      })
+  // Every neighbor is written, and only those in the way stay, since a branch would be a toss-up.
+  var count = 0
+  each_row(@roster, name, positions, row => {
+    index = @neighbors.first_row[name] + row.offset
+    found.grow_to(count + @neighbors.in_row(index).size, Obstacle { name: 0, positions: 0 })
+    @each_neighbor(row.boxes, index, (other, hits) => {
+      blocked = row.positions_of(hits)
+      found[count] = Obstacle { name: other, positions: blocked }
+      count += Int(blocked != 0)
     })
-  } else {
-    // Every neighbor is written, and only those in the way stay, since a branch would be a toss-up.
-    var count = 0
-    found.grow_to(@neighbors.in_row(row).size, Obstacle { name: 0, positions: 0 })
-    @each_neighbor(@roster.stencils[entry.shape].boxes_at(entry.x, entry.y), row, (other, hits) => {
-      found[count] = Obstacle { name: other, positions: hits & positions }
-      count += Int(hits & positions != 0)
-    })
+  })
 
-    found.truncate(count)
-  }
+  found.truncate(count)
 }
 
-// Visits each name in a row, with a mask of the boxes that it overlaps.
+// Visits names in a row, with a mask of the boxes that each overlaps. It may skip those with none.
 inline fn NeighborDraft.each_neighbor(self, boxes: Boxes, row: Size, visit: fn(u32, u64)) {
   for link in @neighbors.towns(row) {
     slot = @slots[link / 2]
-    visit(link / 2, boxes.overlapping(slot.box) * u64(slot.is_on_the_map()))
+    hits = boxes.overlapping(slot.box)
+    visit(link / 2, if slot.is_on_the_map() { hits } else { 0 })
   }
 
   for link in @neighbors.rivers(row) {
@@ -93,6 +88,6 @@ inline fn NeighborDraft.each_neighbor(self, boxes: Boxes, row: Size, visit: fn(u
       hits |= boxes.overlapping(box)
     })
 
-    visit(link / 2, hits)
+    if hits != 0 { visit(link / 2, hits) }
   }
 }

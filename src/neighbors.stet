@@ -3,11 +3,12 @@
 import parallel
 import ./box_tree { BoxTree }
 import ./headroom { every_row_fits, has_headroom }
-import ./packed { Boxes, PackedBox, nowhere }
+import ./packed { Boxes }
 import ./roster { Roster, Shift }
+import ./rows { Rows, row_offset }
 
-// A *row* has the neighbors of all of a town's positions, or of one position of a river's name. A
-// name's rows are those from `first_row[name]` up to the next name's.
+// Each row (rows.stet) has its own list. A name's rows are those from `first_row[name]` up to the
+// next name's.
 //
 // Row r has the towns `links[starts[2r]..starts[2r + 1]]`, and then the rivers up to
 // `starts[2r + 2]`. A *link* is twice the neighbor's index, plus 1 if it's visited later than the
@@ -34,28 +35,28 @@ pub fn Neighbors.find(roster: Roster, batch: BatchSize = usual_batch) -> Neighbo
   survey = Survey.new(roster)
   (name_count, wave) = (roster.names.size, batches_in_a_wave * batch)
   var starts: List<u32> = [0], links = List<u32>()
-  starts.reserve(2 * survey.owners.size + 1)
+  starts.reserve(2 * survey.rows.owners.size + 1)
   for first in 0..name_count by wave {
     batches = parallel.filled_by(min(name_count - first, wave).ceil_div(batch), index => {
-      survey.rows_of(roster, first + index * batch, min(first + (index + 1) * batch, name_count))
+      survey.lists_of(roster, first + index * batch, min(first + (index + 1) * batch, name_count))
     }) catch Unsuitable(_) {
       return none
     }
 
-    total = links.size + batches.sum(rows => rows.links.size)
+    total = links.size + batches.sum(lists => lists.links.size)
     if total > min(most_links * name_count, u32.max_value()) { return none }
 
     // The rest of the map is probably about as crowded.
     if first == 0 { links.reserve(total * name_count.ceil_div(wave)) }
-    for rows in batches {
+    for lists in batches {
       before = u32(links.size)
-      for end in rows.ends { starts.push(before + end) }
-      links.extend(rows.links)
+      for end in lists.ends { starts.push(before + end) }
+      links.extend(lists.links)
     }
   }
 
   neighbors = Neighbors {
-    first_row: survey.first_row,
+    first_row: survey.rows.first,
     starts,
     links,
     area_shift: roster.area_shift(),
@@ -92,92 +93,71 @@ inline fn Neighbors.between(self, from: Size, to: Size) -> [u32] {
 pub inline fn Neighbors.near(self, roster: Roster, name: Size, choice: Size) -> [u32] {
   entry = roster.names[name]
   if entry.is_left_off(choice) { return @links[..0] }
-  row = @first_row[name] + if entry.is_river { choice } else { 0 }
-  @in_row(row)
+  @in_row(@first_row[name] + row_offset(entry, choice))
 }
 
 type Unsuitable {}
 
-// `bounds` and the tree have a box around each row's positions, and `owners` has each row's name.
-type Survey {
-  first_row: List<u32>,
-  bounds: List<PackedBox>,
-  tree: BoxTree,
-  owners: List<u32>,
-  is_river: List<Bool>,
-}
+// The tree has the rows' bounds, and `is_river` has an item for each name.
+type Survey { rows: Rows, tree: BoxTree, is_river: List<Bool> }
 
-// The rows of a batch of names. `ends` is like `starts` above, without its first zero.
-data Rows { ends: List<u32> = [], links: List<u32> = [] }
+// The lists of a batch of names. `ends` is like `starts` above, without its first zero.
+data Lists { ends: List<u32> = [], links: List<u32> = [] }
 
 fn Survey.new(roster: Roster) -> Survey {
-  rows = roster.names.size + roster.rivers.sum(spines => spines.count())
-  var first_row: List<u32> = [0], bounds = List<PackedBox>(), owners = List<u32>()
-  bounds.reserve(rows)
-  owners.reserve(rows)
-  for index, name in roster.names {
-    if name.is_river {
-      bounds.extend(roster.rivers[name.shape].bounds)
-    } else {
-      bounds.push(name.town_bounds(roster.stencils))
-    }
-
-    owners.grow_to(bounds.size, u32(index))
-    first_row.push(u32(bounds.size))
-  }
-
-  tree = BoxTree.new(bounds.size, row => bounds[row])
-  Survey { first_row, bounds, tree, owners, is_river: roster.names.map(name => name.is_river) }
+  rows = Rows.new(roster)
+  tree = BoxTree.new(rows.bounds.size, row => rows.bounds[row])
+  Survey { rows, tree, is_river: roster.names.map(name => name.is_river) }
 }
 
-fn Survey.rows_of(self, roster: Roster, first: Size, end: Size) -> Rows {
-  var rows = Rows {}, rivers = List<u32>()
-  first_row = @first_row[first]
-  areas = @bounds[first_row..@first_row[end]]
-  @tree.search(row => @bounds[row], areas, most_boxes: @bounds.size, visit: (i, found) => {
+fn Survey.lists_of(self, roster: Roster, first: Size, end: Size) -> Lists {
+  var lists = Lists {}, rivers = List<u32>()
+  (bounds, first_row) = (@rows.bounds[..], @rows.first[first])
+  areas = bounds[first_row..@rows.first[end]]
+  @tree.search(row => bounds[row], areas, most_boxes: bounds.size, visit: (i, found) => {
     nearby = found else fail Unsuitable {}
-    @add_row(edit rows, edit rivers, roster, first_row + i, nearby)
-    if rows.links.size > most_links_in_a_batch * usual_batch { fail Unsuitable {} }
+    @add_row(edit lists, edit rivers, roster, first_row + i, nearby)
+    if lists.links.size > most_links_in_a_batch * usual_batch { fail Unsuitable {} }
   })
 
-  rows
+  lists
 }
 
 // `nearby` has the rows whose bounds overlap this one's. `rivers` is scratch space.
 simd fn Survey.add_row(
   self,
-  edit rows: Rows,
+  edit lists: Lists,
   edit rivers: List<u32>,
   roster: Roster,
   row: Size,
   nearby: [u32],
 ) {
-  name = @owners[row]
+  name = @rows.owners[row]
   entry = roster.names[name]
   var boxes = Boxes {}
   if entry.is_river {
-    boxes = roster.rivers[entry.shape].boxes(row - @first_row[name])
+    boxes = roster.rivers[entry.shape].boxes(row - @rows.first[name])
   }
 
   // Every link is written to both lists, and at most one keeps it, since a branch would be a
   // toss-up.
-  var town_end = rows.links.size, river_end = 0, last = name
-  rows.links.grow_by(nearby.size, 0)
+  var town_end = lists.links.size, river_end = 0, last = name
+  lists.links.grow_by(nearby.size, 0)
   rivers.grow_to(nearby.size, 0)
   for found in nearby {
-    other = @owners[found]
+    other = @rows.owners[found]
     is_near = (other != name)
       & (other != last)
-      & ((not entry.is_river) | (boxes.overlapping(@bounds[found]) != 0))
+      & ((not entry.is_river) | (boxes.overlapping(@rows.bounds[found]) != 0))
     is_river = @is_river[other]
     link = 2 * other + u32(other > name)
-    (rows.links[town_end], rivers[river_end]) = (link, link)
+    (lists.links[town_end], rivers[river_end]) = (link, link)
     town_end += Int(is_near & (not is_river))
     river_end += Int(is_near & is_river)
     last = if is_near { other } else { last }
   }
 
-  rows.links.truncate(town_end)
-  rows.links.extend(rivers[..river_end])
-  rows.ends.extend([u32(town_end), u32(rows.links.size)])
+  lists.links.truncate(town_end)
+  lists.links.extend(rivers[..river_end])
+  lists.ends.extend([u32(town_end), u32(lists.links.size)])
 }

@@ -3,15 +3,16 @@
 import ./box_tree { ShownBoxes }
 import ./draft { Draft, Obstacle, Watchlist }
 import ./homes { Home }
-import ./packed { Boxes, PackedBox, each_bit, first_bits, pack }
+import ./packed { Boxes, first_bits, pack }
 import ./positions { Choice, Whereabouts }
 import ./roster { Roster }
+import ./rows { Rows, each_row, row_offset }
 
 // A name's positions that aren't `open` overlap a pin or an area. Pins aren't otherwise here. Those
 // that are `clear` are open, and overlap no other name's kept position.
 //
-// The tree has a *leaf* for each of the `kept` homes, then one around all of a town's positions or
-// for each of a river's, from `first_leaf[name]`. It shows those that have their `owners` in them.
+// The tree has a *leaf* for each of the `kept` homes, and then for each row, of which a name's
+// first is `first_row[name]`. It shows the leaves that have their `owners` in them.
 pub type RevisionDraft {
   roster: read Roster,
   kept: [Home],
@@ -19,7 +20,7 @@ pub type RevisionDraft {
   clear: [u64],
   outcome: List<Whereabouts>,
   home_of: List<u32?>,
-  first_leaf: List<u32>,
+  first_row: List<u32>,
   owners: List<u32>,
   leaves: ShownBoxes,
   disturbed: List<Bool>,
@@ -35,23 +36,11 @@ pub fn RevisionDraft.new(
   clear: [u64],
   take outcome: List<Whereabouts>,
 ) -> RevisionDraft {
-  var home_of = List<u32?>.filled(roster.names.size, none), first_leaf = List<u32>()
+  var home_of = List<u32?>.filled(roster.names.size, none)
   for leaf, home in kept { home_of[home.name] = u32(leaf) }
 
-  var bounds = kept.map(home => home.bounds), owners = kept.map(home => home.name)
-  for index, name in roster.names {
-    first_leaf.push(u32(bounds.size))
-    if name.is_river {
-      bounds.extend(roster.rivers[name.shape].bounds)
-    } else {
-      bounds.push(name.town_bounds(roster.stencils))
-    }
-
-    owners.grow_to(bounds.size, u32(index))
-  }
-
+  Rows { first, bounds, owners } = take Rows.new(roster)
   disturbed = outcome.map(whereabouts => whereabouts is not :in_position(_))
-  leaves = ShownBoxes.new(bounds)
   var draft = RevisionDraft {
     roster,
     kept,
@@ -59,9 +48,9 @@ pub fn RevisionDraft.new(
     clear,
     outcome,
     home_of,
-    first_leaf,
-    owners,
-    leaves,
+    first_row: first,
+    owners: kept.map(home => home.name) + owners,
+    leaves: ShownBoxes.new(kept.map(home => home.bounds) + bounds),
     disturbed,
   }
 
@@ -80,23 +69,16 @@ pub RevisionDraft is Draft {
   fn leave_off(edit self, name: Size) { @move(name, :left_off) }
 
   fn find_obstacles(self, name: Size, positions: u64, edit found: List<Obstacle>) {
-    (entry, wanted) = (@roster.names[name], positions & @open[name])
+    wanted = positions & @open[name]
     found.clear()
 
     // A name can't push out its equal, so it stands for the pins and areas itself.
     found.push(Obstacle { name: u32(name), positions: positions & ~wanted })
-    if entry.is_river {
-      each_bit(wanted, position => {
-        @each_in_the_way(name, @roster.rivers[entry.shape].boxes(position), (other, _) => {
-          found.push(Obstacle { name: other, positions: u64(1) << position })
-        })
+    each_row(@roster, name, wanted, row => {
+      @each_in_the_way(name, row.boxes, (other, hits) => {
+        found.push(Obstacle { name: other, positions: row.positions_of(hits) })
       })
-    } else if wanted != 0 {
-      boxes = @roster.stencils[entry.shape].boxes_at(entry.x, entry.y)
-      @each_in_the_way(name, boxes, (other, hits) => {
-        found.push(Obstacle { name: other, positions: hits & wanted })
-      })
-    }
+    })
   }
 
   fn is_disturbed(self, name: Size) -> Bool { @disturbed[name] and @outcome[name] is not :at_home }
@@ -134,8 +116,8 @@ fn RevisionDraft.move(edit self, name: Size, to: Whereabouts) {
 // Returns none for a name that's left off or pinned.
 fn RevisionDraft.leaf_of(self, name: Size) -> u32? {
   match @outcome[name] {
-    :in_position(position) => @first_leaf[name]
-      + if @roster.names[name].is_river { position } else { 0 }
+    :in_position(position) =>
+      u32(@kept.size + @first_row[name] + row_offset(@roster.names[name], position))
     :at_home => @home_of[name]
     :left_off => none
   }
@@ -153,20 +135,13 @@ inline fn RevisionDraft.each_in_the_way(self, name: Size, boxes: Boxes, visit: f
 // Returns a mask of the boxes that overlap the name in a leaf that's shown.
 simd fn RevisionDraft.overlapping(self, boxes: Boxes, leaf: Size) -> u64 {
   var hits: u64 = 0
-  if leaf < @kept.size {
-    for box in @kept[leaf].boxes { hits |= boxes.overlapping(pack(box)) }
-    return hits
+  owner = @owners[leaf]
+  match @outcome[owner] {
+    :in_position(position) =>
+      @roster.each_box(owner, position, box => { hits |= boxes.overlapping(box) })
+    :at_home => for box in @kept[leaf].boxes { hits |= boxes.overlapping(pack(box)) }
+    :left_off => panic("a name that's left off has no leaf shown")
   }
 
-  entry = @roster.names[@owners[leaf]]
-  :in_position(choice) = @outcome[@owners[leaf]] else panic("its owner is in a leaf that's shown")
-  if not entry.is_river {
-    return boxes.overlapping(
-      pack(@roster.stencils[entry.shape].box(choice)).moved(entry.x, entry.y)
-    )
-  }
-
-  spines = @roster.rivers[entry.shape]
-  for piece in 0..spines.pieces { hits |= boxes.overlapping(spines.box(choice, piece)) }
   hits
 }

@@ -4,7 +4,7 @@ import parallel
 import ./features { Coordinate, Feature, Shape, Town }
 import ./geometry { Point, Rect }
 import ./ink { Layer }
-import ./packed { PackedBox, first_bits, gather, lanes, nowhere, pack }
+import ./packed { Boxes, PackedBox, first_bits, gather, lanes, nowhere, pack }
 import ./positions { Choice, Position }
 import ./proposals { river_positions }
 import ./rules { is_within_limits, suits }
@@ -123,11 +123,7 @@ pub fn Roster.new(features: [Feature], frame: Rect? = none) -> Roster {
       layer.search(areas, (i, nearby) => {
         edit name = names[i]
         if name.is_river or name.count == 0 { return }
-        layer.charge_town(
-          edit name.penalties,
-          stencils[name.shape].boxes_at(name.x, name.y),
-          nearby,
-        )
+        layer.charge_town(edit name.penalties, name.town_boxes(stencils), nearby)
       })
     }
   })
@@ -258,6 +254,22 @@ pub inline fn Name.town_bounds(self, stencils: [Stencil]) -> PackedBox {
   if @is_river or @count == 0 { nowhere } else { stencils[@shape].bounds.moved(@x, @y) }
 }
 
+// Returns a town's positions, with one in each lane.
+pub inline fn Name.town_boxes(self, stencils: [Stencil]) -> Boxes {
+  stencils[@shape].boxes_at(@x, @y)
+}
+
+// Visits the boxes of one of a name's positions.
+pub inline fn Roster.each_box(self, name: Size, position: Size, visit: fn(PackedBox)) {
+  entry = @names[name]
+  if entry.is_river {
+    spines = @rivers[entry.shape]
+    for piece in 0..spines.pieces { visit(spines.box(position, piece)) }
+  } else {
+    visit(pack(@stencils[entry.shape].box(position)).moved(entry.x, entry.y))
+  }
+}
+
 pub inline fn Roster.penalties(self, name: Size) -> [u16] {
   entry = @names[name]
   if entry.is_river { @rivers[entry.shape].penalties[..] } else { entry.penalties[..entry.count] }
@@ -283,21 +295,13 @@ pub fn Roster.position(self, name: Size, position: Size) -> Position {
 // Returns a mask of a name's positions that overlap one position of another name. The bits beyond
 // its count mean nothing.
 pub simd fn Roster.meeting(self, name: Size, other: Size, position: Size) -> u64 {
-  (mine, theirs) = (@names[name], @names[other])
-  if not theirs.is_river {
-    return @meeting_box(mine, pack(@stencils[theirs.shape].box(position)).moved(theirs.x, theirs.y))
-  }
-
   var met: u64 = 0
-  spines = @rivers[theirs.shape]
-  for piece in 0..spines.pieces { met |= @meeting_box(mine, spines.box(position, piece)) }
+  @each_box(other, position, box => { met |= @meeting_box(@names[name], box) })
   met
 }
 
 inline fn Roster.meeting_box(self, name: Name, box: PackedBox) -> u64 {
-  if not name.is_river {
-    return @stencils[name.shape].boxes_at(name.x, name.y).overlapping(box)
-  }
+  if not name.is_river { return name.town_boxes(@stencils).overlapping(box) }
 
   var met: u64 = 0
   spines = @rivers[name.shape]

@@ -36,7 +36,7 @@ pub inline fn score_town(
 
   claim keys[town.count] == key_of(town.worth, town.count)
 
-  boxes = scene.roster.stencils[town.shape].boxes_at(town.x, town.y)
+  boxes = town.town_boxes(scene.roster.stencils)
   var tally = copy rivers
   tally.add_towns(scene, boxes, town.worth, towns)
   prove every k in 0..lanes {

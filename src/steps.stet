@@ -44,11 +44,10 @@ pub fn cheapest_step<D: Draft>(
   best
 }
 
-// The names under either new position are left off.
-pub fn Step.make<D: Draft>(self, edit draft: D, entrant: Size) {
-  var found = List<Obstacle>()
-  for (name, position) in [(Size(@mover), @aside), (entrant, @way_in)] {
-    draft.find_obstacles(name, u64(1) << position, edit found)
-    push_in(edit draft, name, position, found)
-  }
+// The entrant pushes out all that's in its way, and the mover then comes back in its new position.
+pub fn Step.make<D: Draft>(self, edit draft: D, entrant: Size, in_the_way: [Obstacle]) {
+  push_in(edit draft, entrant, @way_in, in_the_way)
+  var near_mover = List<Obstacle>()
+  draft.find_obstacles(@mover, u64(1) << @aside, edit near_mover)
+  push_in(edit draft, @mover, @aside, near_mover)
 }

@@ -60,16 +60,18 @@ pub fn Usher.let_in<D: Draft>(
   edit in_the_way: List<Obstacle>,
 ) -> Bool {
   draft.find_obstacles(name, first_bits(roster.names[name].count), edit in_the_way)
-  draft.calm(name, Watchlist.new(in_the_way))
-  if cheapest_way_in(draft, roster, name, in_the_way) is some(position) {
-    push_in(edit draft, name, position, in_the_way)
-    return true
+  if draft.is_disturbed(name) {
+    draft.calm(name, Watchlist.new(in_the_way))
+    if cheapest_way_in(draft, roster, name, in_the_way) is some(position) {
+      push_in(edit draft, name, position, in_the_way)
+      return true
+    }
   }
 
   openings = @look_for_openings(draft, roster, name, in_the_way)
   step = cheapest_step(draft, roster, name, in_the_way, openings) else return false
   @excuses[name].clear()
-  step.make(edit draft, name)
+  step.make(edit draft, name, in_the_way)
   true
 }
 

@@ -74,7 +74,7 @@ pub inline fn Setting.visit_town(
   roll: Roll,
 ) -> Choice {
   (scene, town, row) = (@scene(slots, parity), @roster.names[name], @neighbors.first_row[name])
-  boxes = @roster.stencils[town.shape].boxes_at(town.x, town.y)
+  boxes = town.town_boxes(@roster.stencils)
   towns = @neighbors.towns(row)
   var keys = [i32(0); 2 * lanes], rivers = Tally {}
   rivers.add_rivers(scene, boxes, town.worth, @neighbors.rivers(row))

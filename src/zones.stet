@@ -42,7 +42,7 @@ pub fn clear_positions(roster: Roster, list: [Zone]) -> List<u64> {
     zones.search(names.map(name => name.town_bounds(roster.stencils)), (i, nearby) => {
       town = names[i]
       if town.is_river or town.count == 0 { return }
-      boxes = roster.stencils[town.shape].boxes_at(town.x, town.y)
+      boxes = town.town_boxes(roster.stencils)
       chunk[i] &= ~zones.overlapping(boxes, first + i, nearby)
     })
 
