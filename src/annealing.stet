@@ -25,12 +25,13 @@ pub fn anneal<B: Board + Owned>(
     trials = min(trials_per_visit, trials_per_name - done)
     for index, name in roster.names {
       penalties = roster.penalties(index)
-      start = draft.choice(index)
-      var choice = Int(start), score = Int(name.worth)
-      if not name.is_left_off(start) {
-        score = penalties[start] + cost(draft.overlap(index, start), area_shift)
+      var choice = Int(name.left_off()), score = Int(name.worth)
+      if draft.whereabouts(index) is :in_position(position) {
+        (choice, score) =
+          (position, penalties[position] + cost(draft.overlap(index, position), area_shift))
       }
 
+      start = choice
       for _ in 0..trials {
         bits = rng.next()
         limit = score + allowed_rise(u32.wrap(bits), heat)
@@ -44,7 +45,12 @@ pub fn anneal<B: Board + Owned>(
         }
       }
 
-      if choice != start { draft.choose(index, Choice(choice)) }
+      if choice == start { continue }
+      if name.is_left_off(choice) {
+        draft.leave_off(index)
+      } else {
+        draft.put(index, Choice(choice))
+      }
     }
   }
 }

@@ -7,10 +7,10 @@ import ./packed { each_bit }
 import ./positions { Choice, Whereabouts }
 import ./roster { Roster }
 
-// The board shows just the `choices`. A name's footprints are those from `firsts[name]` up to the
+// The board shows just the `outcome`. A name's footprints are those from `firsts[name]` up to the
 // next name's.
-pub type BoardDraft<B: Board + Owned> { board: B, firsts: List<Size>, choices: List<Choice> }
-  where firsts.size == choices.size + 1
+pub type BoardDraft<B: Board + Owned> { board: B, firsts: List<Size>, outcome: List<Whereabouts> }
+  where firsts.size == outcome.size + 1
 
 // Every name starts off the map, so the board must show nothing.
 pub fn BoardDraft.new(roster: Roster, board_for: fn([Footprint]) -> B) -> BoardDraft<B> {
@@ -35,7 +35,7 @@ pub fn BoardDraft.new(roster: Roster, board_for: fn([Footprint]) -> B) -> BoardD
   BoardDraft {
     board: board_for(footprints),
     firsts,
-    choices: roster.names.map(name => name.left_off()),
+    outcome: List.filled(roster.names.size, :left_off),
   }
 }
 
@@ -43,26 +43,19 @@ pub inline fn BoardDraft.overlap(self, name: Size, position: Size) -> Overlap {
   @board.overlap(@firsts[name] + position)
 }
 
-pub inline fn BoardDraft.choice(self, name: Size) -> Choice { @choices[name] }
-
-pub fn BoardDraft.choose(edit self, name: Size, choice: Choice) {
-  (first, off) = (@firsts[name], @left_off(name))
-  if @choices[name] != off { @board.hide(first + @choices[name]) }
-  if choice != off { @board.show(first + choice) }
-  @choices[name] = choice
-}
-
-// This is `Name.left_off`, without the roster.
-inline fn BoardDraft.left_off(self, name: Size) -> Int { @firsts[name + 1] - @firsts[name] }
-
 pub BoardDraft<B: Board + Owned> is Draft {
-  fn whereabouts(self, name: Size) -> Whereabouts {
-    if @choices[name] == @left_off(name) { :left_off } else { :in_position(@choices[name]) }
+  fn whereabouts(self, name: Size) -> Whereabouts { @outcome[name] }
+
+  fn put(edit self, name: Size, position: Choice) {
+    @leave_off(name)
+    @board.show(@firsts[name] + position)
+    @outcome[name] = :in_position(position)
   }
 
-  fn put(edit self, name: Size, position: Choice) { @choose(name, position) }
-
-  fn leave_off(edit self, name: Size) { @choose(name, Choice(@left_off(name))) }
+  fn leave_off(edit self, name: Size) {
+    if @outcome[name] is :in_position(position) { @board.hide(@firsts[name] + position) }
+    @outcome[name] = :left_off
+  }
 
   fn find_obstacles(self, name: Size, positions: u64, edit found: List<Obstacle>) {
     found.clear()

@@ -33,11 +33,15 @@ test "any draft settles into a layout that keeps the rules" (seed: Int, crowding
   roster = Roster.new(random_map(seed, count: 25, side: 256 - Int(crowding)))
   var draft = empty_draft(roster), rng = random.new(seed)
   for index, name in roster.names {
-    if rng.below(4) > 0 { draft.choose(index, u8(rng.below(name.count))) }
+    if rng.below(4) > 0 { draft.put(index, u8(rng.below(name.count))) }
   }
 
   neighbors = Neighbors.find(roster) else panic("the map suits lists of neighbors")
-  slots = List.filled_by(25, name => Slot.new(roster, name, draft.choice(name)))
+  slots = List.filled_by(25, name => match draft.whereabouts(name) {
+    :in_position(position) => Slot.new(roster, name, position)
+    else => Slot.new(roster, name, roster.names[name].left_off())
+  })
+
   var listed = NeighborDraft.new(roster, neighbors, slots)
   untangle(edit draft, roster)
   untangle(edit listed, roster)
@@ -66,7 +70,7 @@ test "an important name pushes its way into a full map" {
   roster = Roster.new(features)
 
   var draft = empty_draft(roster)
-  for name, corner in [0, 2, 5, 8] { draft.choose(name, u8(corner)) }
+  for name, corner in [0, 2, 5, 8] { draft.put(name, u8(corner)) }
   var found = List<Obstacle>()
   expect improvement(draft, roster, 4, edit found) is none
 
