@@ -38,7 +38,7 @@ pub simd fn Crossings.move(
   spines = roster.rivers[name.shape]
   if not name.is_left_off(from) {
     for link in neighbors.towns(row + from) {
-      offset = Size.of(Int(link / 2) - @first) else continue
+      offset = Size.of(Int(link.neighbor()) - @first) else continue
       entry = @entry_of.get(offset) else continue
       @counts[entry] -= 1
       if @counts[entry] == 0 {
@@ -46,7 +46,7 @@ pub simd fn Crossings.move(
         @free.push(entry)
       } else {
         var part = Tally {}
-        add_river(edit part, roster, link / 2, spines, from, name.worth)
+        add_river(edit part, roster, link.neighbor(), spines, from, name.worth)
         @tallies[entry].subtract(part)
       }
     }
@@ -54,12 +54,12 @@ pub simd fn Crossings.move(
 
   if not name.is_left_off(to) {
     for link in neighbors.towns(row + to) {
-      offset = Size.of(Int(link / 2) - @first) else continue
+      offset = Size.of(Int(link.neighbor()) - @first) else continue
       if offset >= @entry_of.size { continue }
       if @entry_of[offset] == 0 { @entry_of[offset] = @free.pop() else @new_entry() }
       entry = @entry_of[offset]
       @counts[entry] += 1
-      add_river(edit @tallies[entry], roster, link / 2, spines, to, name.worth)
+      add_river(edit @tallies[entry], roster, link.neighbor(), spines, to, name.worth)
     }
   }
 }

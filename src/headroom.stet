@@ -1,6 +1,7 @@
 // Makes sure that no score can outgrow its lane, wherever the names are put.
 
 import parallel
+import ./links { Link }
 import ./neighbors { Neighbors }
 import ./roster { Name, Roster, Shift }
 import ./scores { Scene, area_of, box_count, box_of, worth_of }
@@ -34,7 +35,7 @@ pub inline fn row_count(name: Name) -> Size {
   if name.is_river { name.count } else { 1 }
 }
 
-spec fn fits(roster: Roster, name: Int, links: [u32], area_shift: Shift) -> Bool {
+spec fn fits(roster: Roster, name: Int, links: [Link], area_shift: Shift) -> Bool {
   area = box_count(roster, name) * most_area(roster, name, links)
   stakes = box_count(roster, name) * worth_of(roster, name) * boxes_in(roster, links)
   area < 1 << 31 and (area >> area_shift) + stakes + u16.max_value() < score_limit
@@ -49,19 +50,19 @@ spec fn largest_box(roster: Roster, name: Int) -> Int {
   min(roster.stencils[entry.shape].width * roster.stencils[entry.shape].height, 1 << 31)
 }
 
-spec fn most_area(roster: Roster, name: Int, links: [u32]) -> Int {
+spec fn most_area(roster: Roster, name: Int, links: [Link]) -> Int {
   claim result >= 0
 
   links.sum(
-    link => box_count(roster, link / 2)
-      * min(largest_box(roster, name), largest_box(roster, link / 2))
+    link => box_count(roster, link.exact_neighbor())
+      * min(largest_box(roster, name), largest_box(roster, link.exact_neighbor()))
   )
 }
 
-spec fn boxes_in(roster: Roster, links: [u32]) -> Int {
+spec fn boxes_in(roster: Roster, links: [Link]) -> Int {
   claim result >= 0
 
-  links.sum(link => box_count(roster, link / 2))
+  links.sum(link => box_count(roster, link.exact_neighbor()))
 }
 
 inline fn bulk(roster: Roster, name: Size) -> Bulk {
@@ -96,7 +97,7 @@ fn rows_fit(roster: Roster, neighbors: Neighbors, bulks: [Bulk], name: Size) -> 
       invariant area == most_area(roster, name, links[..done])
         and boxes == boxes_in(roster, links[..done])
 
-      other = bulks[link / 2]
+      other = bulks[link.neighbor()]
       area += other.boxes * min(own.area, other.area)
       boxes += other.boxes
     }
@@ -142,7 +143,7 @@ proof fn boxes_are_bounded(scene: Scene, name: Size, position: Size, pieces: Int
   }
 }
 
-proof fn box_is_bounded(scene: Scene, name: Int, position: Int, piece: Int, links: [u32]) {
+proof fn box_is_bounded(scene: Scene, name: Int, position: Int, piece: Int, links: [Link]) {
   spec roster = scene.roster
   spec box = box_of(roster, name, position, piece)
   spec worth = worth_of(roster, name)
@@ -151,7 +152,7 @@ proof fn box_is_bounded(scene: Scene, name: Int, position: Int, piece: Int, link
 
   if links.last() is some(link) {
     box_is_bounded(scene, name, position, piece, links[..links.size - 1])
-    pair_is_bounded(scene, name, position, piece, link, box_count(roster, link / 2))
+    pair_is_bounded(scene, name, position, piece, link, box_count(roster, link.exact_neighbor()))
   }
 }
 
@@ -160,12 +161,12 @@ proof fn pair_is_bounded(
   name: Int,
   position: Int,
   piece: Int,
-  link: u32,
+  link: Link,
   pieces: Int,
 ) {
   spec roster = scene.roster
   spec box = box_of(roster, name, position, piece)
-  spec most = min(largest_box(roster, name), largest_box(roster, link / 2))
+  spec most = min(largest_box(roster, name), largest_box(roster, link.exact_neighbor()))
 
   require pieces >= 0
 

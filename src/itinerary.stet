@@ -24,7 +24,7 @@ pub fn Itinerary.new(roster: Roster, neighbors: Neighbors, first: Size, end: Siz
   for name in first..end {
     var earliest = first_free
     for link in neighbors.of(name) {
-      other = Int(link / 2)
+      other = Int(link.neighbor())
       after = Int(turn_of[other.clamp(first, name) - first]) + gap
       earliest = max(earliest, if (first <= other) & (other < name) { after } else { 0 })
     }

@@ -12,7 +12,7 @@ test "each name has one stop, after its earlier neighbors and not just after one
   expect order.sorted() == List.filled_by(70 - first / 4, i => u32(first / 4 + i))
 
   for turn, name in order {
-    earlier = neighbors.of(name).filter(link => link % 2 == 0).map(link => link / 2)
+    earlier = neighbors.of(name).filter(link => not link.is_to_later()).map(link => link.neighbor())
     expect not order[turn..].any(other => earlier.has(other))
     if turn > 0 and not itinerary.run_ends.has(u32(turn)) {
       expect not earlier.has(order[turn - 1])

@@ -7,9 +7,9 @@ import masks
 import ./crossings { Crossings }
 import ./dice { Dice }
 import ./itinerary { Itinerary }
+import ./links { Link, Parity }
 import ./positions { Choice }
 import ./schedule { Heat }
-import ./scores { Parity }
 import ./slots { Slot }
 import ./visits { Setting }
 
@@ -54,8 +54,8 @@ pub fn Leg.new(setting: Setting, seed: Int, first: Size, end: Size) -> Leg {
   for name in first..end {
     var least = name, most = name
     for link in setting.neighbors.of(name) {
-      is_near[link / 2] = true
-      (least, most) = (min(least, link / 2), max(most, link / 2))
+      is_near[link.neighbor()] = true
+      (least, most) = (min(least, link.neighbor()), max(most, link.neighbor()))
     }
 
     is_near[name] = true
@@ -134,8 +134,8 @@ inline fn Leg.spoil(edit self, setting: Setting, name: Size, from: Choice, to: C
   }
 }
 
-inline fn mark_later(edit stale: [u8], links: [u32]) {
-  for link in links { stale[link / 2] |= u8(link % 2) }
+inline fn mark_later(edit stale: [u8], links: [Link]) {
+  for link in links { stale[link.neighbor()] |= u8(link.is_to_later()) }
 }
 
 fn Leg.report(edit self) {

@@ -50,7 +50,7 @@ pub NeighborDraft is Draft {
 
 fn NeighborDraft.choose(edit self, name: Size, choice: Choice) {
   for link in @neighbors.near(@roster, name, @slots[name].choice) {
-    other = link / 2
+    other = link.neighbor()
     @disturbed[other] |= @watched[other].may_have(name)
   }
 
@@ -77,17 +77,17 @@ simd fn NeighborDraft.list_obstacles(self, name: Size, positions: u64, edit foun
 // Visits names in a row, with a mask of the boxes that each overlaps. It may skip those with none.
 inline fn NeighborDraft.each_neighbor(self, boxes: Boxes, row: Size, visit: fn(u32, u64)) {
   for link in @neighbors.towns(row) {
-    slot = @slots[link / 2]
+    slot = @slots[link.neighbor()]
     hits = boxes.overlapping(slot.box)
-    visit(link / 2, if slot.is_on_the_map() { hits } else { 0 })
+    visit(link.neighbor(), if slot.is_on_the_map() { hits } else { 0 })
   }
 
   for link in @neighbors.rivers(row) {
     var hits: u64 = 0
-    @slots[link / 2].each_piece_near(boxes, @roster, link / 2, box => {
+    @slots[link.neighbor()].each_piece_near(boxes, @roster, link.neighbor(), box => {
       hits |= boxes.overlapping(box)
     })
 
-    if hits != 0 { visit(link / 2, hits) }
+    if hits != 0 { visit(link.neighbor(), hits) }
   }
 }

@@ -3,6 +3,7 @@
 import parallel
 import ./box_tree { BoxTree }
 import ./headroom { every_row_fits, has_headroom }
+import ./links { Link }
 import ./packed { Boxes }
 import ./roster { Roster, Shift }
 import ./rows { Rows, row_offset }
@@ -11,9 +12,8 @@ import ./rows { Rows, row_offset }
 // next name's.
 //
 // Row r has the towns `links[starts[2r]..starts[2r + 1]]`, and then the rivers up to
-// `starts[2r + 2]`. A *link* is twice the neighbor's index, plus 1 if it's visited later than the
-// row's own name. `area_shift` is the roster's.
-pub data Neighbors { first_row: List<u32>, starts: List<u32>, links: List<u32>, area_shift: Shift }
+// `starts[2r + 2]`. `area_shift` is the roster's.
+pub data Neighbors { first_row: List<u32>, starts: List<u32>, links: List<Link>, area_shift: Shift }
 
 // Lists grow with the square of the crowding. Past these averages for each name, over the map and
 // over any batch, the grid is faster.
@@ -34,7 +34,7 @@ pub fn Neighbors.find(roster: Roster, batch: BatchSize = usual_batch) -> Neighbo
 
   survey = Survey.new(roster)
   (name_count, wave) = (roster.names.size, batches_in_a_wave * batch)
-  var starts: List<u32> = [0], links = List<u32>()
+  var starts: List<u32> = [0], links = List<Link>()
   starts.reserve(2 * survey.rows.owners.size + 1)
   for first in 0..name_count by wave {
     batches = parallel.filled_by(min(name_count - first, wave).ceil_div(batch), index => {
@@ -65,32 +65,32 @@ pub fn Neighbors.find(roster: Roster, batch: BatchSize = usual_batch) -> Neighbo
   if has_headroom(roster, neighbors) { neighbors } else { none }
 }
 
-pub inline fn Neighbors.towns(self, row: Size) -> [u32] { @between(2 * row, 2 * row + 1) }
-pub inline fn Neighbors.rivers(self, row: Size) -> [u32] { @between(2 * row + 1, 2 * row + 2) }
-pub inline fn Neighbors.in_row(self, row: Size) -> [u32] { @between(2 * row, 2 * row + 2) }
+pub inline fn Neighbors.towns(self, row: Size) -> [Link] { @between(2 * row, 2 * row + 1) }
+pub inline fn Neighbors.rivers(self, row: Size) -> [Link] { @between(2 * row + 1, 2 * row + 2) }
+pub inline fn Neighbors.in_row(self, row: Size) -> [Link] { @between(2 * row, 2 * row + 2) }
 
 // These are `towns`, `rivers` and `in_row` for claims, and give no links for a row that isn't
 // there.
-pub spec fn Neighbors.towns_of(self, row: Int) -> [u32] { @span(2 * row, 2 * row + 1) }
-pub spec fn Neighbors.rivers_of(self, row: Int) -> [u32] { @span(2 * row + 1, 2 * row + 2) }
-pub spec fn Neighbors.row(self, row: Int) -> [u32] { @span(2 * row, 2 * row + 2) }
+pub spec fn Neighbors.towns_of(self, row: Int) -> [Link] { @span(2 * row, 2 * row + 1) }
+pub spec fn Neighbors.rivers_of(self, row: Int) -> [Link] { @span(2 * row + 1, 2 * row + 2) }
+pub spec fn Neighbors.row(self, row: Int) -> [Link] { @span(2 * row, 2 * row + 2) }
 
-spec fn Neighbors.span(self, from: Int, to: Int) -> [u32] {
+spec fn Neighbors.span(self, from: Int, to: Int) -> [Link] {
   is_there = 0 <= from <= to < @starts.size and @starts[from] <= @starts[to] <= @links.size
   if is_there { @links[@starts[from]..@starts[to]] } else { [] }
 }
 
 // Returns the links in all of a name's rows.
-pub inline fn Neighbors.of(self, name: Size) -> [u32] {
+pub inline fn Neighbors.of(self, name: Size) -> [Link] {
   @between(2 * Int(@first_row[name]), 2 * Int(@first_row[name + 1]))
 }
 
-inline fn Neighbors.between(self, from: Size, to: Size) -> [u32] {
+inline fn Neighbors.between(self, from: Size, to: Size) -> [Link] {
   @links[@starts[from]..@starts[to]]
 }
 
 // Returns the links of every name that one of this name's choices could overlap, and perhaps more.
-pub inline fn Neighbors.near(self, roster: Roster, name: Size, choice: Size) -> [u32] {
+pub inline fn Neighbors.near(self, roster: Roster, name: Size, choice: Size) -> [Link] {
   entry = roster.names[name]
   if entry.is_left_off(choice) { return @links[..0] }
   @in_row(@first_row[name] + row_offset(entry, choice))
@@ -102,7 +102,7 @@ type Unsuitable {}
 type Survey { rows: Rows, tree: BoxTree, is_river: List<Bool> }
 
 // The lists of a batch of names. `ends` is like `starts` above, without its first zero.
-data Lists { ends: List<u32> = [], links: List<u32> = [] }
+data Lists { ends: List<u32> = [], links: List<Link> = [] }
 
 fn Survey.new(roster: Roster) -> Survey {
   rows = Rows.new(roster)
@@ -111,7 +111,7 @@ fn Survey.new(roster: Roster) -> Survey {
 }
 
 fn Survey.lists_of(self, roster: Roster, first: Size, end: Size) -> Lists {
-  var lists = Lists {}, rivers = List<u32>()
+  var lists = Lists {}, rivers = List<Link>()
   (bounds, first_row) = (@rows.bounds[..], @rows.first[first])
   areas = bounds[first_row..@rows.first[end]]
   @tree.search(row => bounds[row], areas, most_boxes: bounds.size, visit: (i, found) => {
@@ -127,7 +127,7 @@ fn Survey.lists_of(self, roster: Roster, first: Size, end: Size) -> Lists {
 simd fn Survey.add_row(
   self,
   edit lists: Lists,
-  edit rivers: List<u32>,
+  edit rivers: List<Link>,
   roster: Roster,
   row: Size,
   nearby: [u32],
@@ -142,15 +142,15 @@ simd fn Survey.add_row(
   // Every link is written to both lists, and at most one keeps it, since a branch would be a
   // toss-up.
   var town_end = lists.links.size, river_end = 0, last = name
-  lists.links.grow_by(nearby.size, 0)
-  rivers.grow_to(nearby.size, 0)
+  lists.links.grow_by(nearby.size, Link.new(0, 0))
+  rivers.grow_to(nearby.size, Link.new(0, 0))
   for found in nearby {
     other = @rows.owners[found]
     is_near = (other != name)
       & (other != last)
       & ((not entry.is_river) | (boxes.overlapping(@rows.bounds[found]) != 0))
     is_river = @is_river[other]
-    link = 2 * other + u32(other > name)
+    link = Link.new(name, other)
     (lists.links[town_end], rivers[river_end]) = (link, link)
     town_end += Int(is_near & (not is_river))
     river_end += Int(is_near & is_river)

@@ -14,9 +14,11 @@ fn expect_links(roster: Roster, neighbors: Neighbors, name: Size) {
   for position in 0..roster.names[name].count {
     boxes = roster.position(name, position).boxes
     near = neighbors.near(roster, name, position)
-    expect Set.of(near).size == near.size and not near.any(link => link / 2 == name)
+    expect Set.of(near).size == near.size and not near.any(link => link.neighbor() == name)
     for other, theirs in roster.names {
-      if other == name or near.has(u32(2 * other + Int(other > name))) { continue }
+      is_linked =
+        near.any(link => link.neighbor() == other and link.is_to_later() == (other > name))
+      if other == name or is_linked { continue }
       for choice in 0..theirs.count {
         expect not collide(boxes, roster.position(other, choice).boxes)
       }

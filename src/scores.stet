@@ -1,12 +1,11 @@
 // What a score is, in exact arithmetic and one box at a time. The claims about the vector code are
 // in these words.
 
+import ./links { Link, Parity }
 import ./neighbors { Neighbors }
 import ./packed { PackedBox, nowhere }
 import ./roster { Roster }
 import ./slots { Slot }
-
-pub type Parity = Int where 0 <= it <= 1
 
 // The map as a visit sees it, in a sweep of this parity.
 pub data Scene { roster: read Roster, neighbors: read Neighbors, slots: [Slot], parity: Parity }
@@ -41,42 +40,44 @@ pub spec fn Scene.row_of(self, name: Int, position: Int) -> Int {
 }
 
 // Returns the area that a box shares with the names that some links lead to.
-pub spec fn Scene.area(self, box: PackedBox, links: [u32]) -> Int {
+pub spec fn Scene.area(self, box: PackedBox, links: [Link]) -> Int {
   claim result >= 0
 
-  links.sum(link => @area_with(box, link, box_count(@roster, link / 2)))
+  links.sum(link => @area_with(box, link, box_count(@roster, link.exact_neighbor())))
 }
 
 // Each pair of boxes that overlap has the lesser of their names' worths at stake.
-pub spec fn Scene.stakes(self, box: PackedBox, worth: u16, links: [u32]) -> Int {
+pub spec fn Scene.stakes(self, box: PackedBox, worth: u16, links: [Link]) -> Int {
   claim result >= 0
 
-  links.sum(link => @stakes_with(box, worth, link, box_count(@roster, link / 2)))
+  links.sum(link => @stakes_with(box, worth, link, box_count(@roster, link.exact_neighbor())))
 }
 
 // These two are for the first `pieces` boxes of one neighbor.
-pub spec fn Scene.area_with(self, box: PackedBox, link: u32, pieces: Int) -> Int {
+pub spec fn Scene.area_with(self, box: PackedBox, link: Link, pieces: Int) -> Int {
   claim result >= 0
 
   range_list(0, pieces).sum(piece => shared_area(box, @box(link, piece)))
 }
 
-pub spec fn Scene.stakes_with(self, box: PackedBox, worth: u16, link: u32, pieces: Int) -> Int {
+pub spec fn Scene.stakes_with(self, box: PackedBox, worth: u16, link: Link, pieces: Int) -> Int {
   claim result >= 0
 
-  stake = min(worth, worth_of(@roster, link / 2))
+  stake = min(worth, worth_of(@roster, link.exact_neighbor()))
   range_list(0, pieces).sum(piece => stake_in(box, @box(link, piece), stake))
 }
 
-spec fn Scene.box(self, link: u32, piece: Int) -> PackedBox {
-  box_of(@roster, link / 2, @slot(link).choice, piece)
+spec fn Scene.box(self, link: Link, piece: Int) -> PackedBox {
+  box_of(@roster, link.exact_neighbor(), @slot(link).choice, piece)
 }
 
-pub spec fn Scene.slot(self, link: u32) -> Slot { @slots.get(link ^ u32(@parity)) else Slot {} }
+pub spec fn Scene.slot(self, link: Link) -> Slot {
+  @slots.get(link.exact_slot(@parity)) else Slot {}
+}
 
 // The links all lead to towns, or all to rivers, and their slots are up to date.
-pub spec fn Scene.shows(self, links: [u32], is_river: Bool) -> Bool {
-  every link in links { @slot(link).shows(@roster, link / 2, is_river) }
+pub spec fn Scene.shows(self, links: [Link], is_river: Bool) -> Bool {
+  every link in links { @slot(link).shows(@roster, link.exact_neighbor(), is_river) }
 }
 
 pub spec fn Scene.shows_row(self, row: Int) -> Bool {
@@ -139,6 +140,6 @@ pub proof fn totals_grow(scene: Scene, name: Size, position: Int, piece: Size) {
     <= scene.total_stakes(name, position, pieces)
 }
 
-pub proof fn nowhere_meets_nothing(scene: Scene, worth: u16, links: [u32]) {
+pub proof fn nowhere_meets_nothing(scene: Scene, worth: u16, links: [Link]) {
   claim scene.area(nowhere, links) == 0 and scene.stakes(nowhere, worth, links) == 0
 }

@@ -5,6 +5,7 @@
 
 import ./dice { choice_bits }
 import ./headroom { every_row_fits, score_is_bounded, score_limit }
+import ./links { Link }
 import ./packed { Lane, lanes }
 import ./roster { Name }
 import ./scores { Scene, box_of, nowhere_meets_nothing, totals_grow }
@@ -24,7 +25,7 @@ pub inline fn score_town(
   name: Size,
   town: Name,
   rivers: Tally,
-  towns: [u32],
+  towns: [Link],
 ) {
   spec is_real = is_ready(scene, name, town, rivers, towns)
   proved require every_row_fits(scene.roster, scene.neighbors)
@@ -61,7 +62,7 @@ pub inline fn score_town(
 }
 
 // The arguments of `score_town` are what they should be.
-pub spec fn is_ready(scene: Scene, name: Size, town: Name, rivers: Tally, towns: [u32]) -> Bool {
+pub spec fn is_ready(scene: Scene, name: Size, town: Name, rivers: Tally, towns: [Link]) -> Bool {
   row = scene.row_of(name, 0)
   links = scene.neighbors.rivers_of(row)
   scene.roster.names.get(name) == town

@@ -1,5 +1,6 @@
 // Measures how sixteen boxes overlap another, all at once.
 
+import ./links { Link }
 import ./packed { Boxes, Lane, PackedBox, lanes }
 import ./scores { Scene, box_count, shared_area, stake_in }
 
@@ -44,7 +45,7 @@ pub inline fn Tally.of_row(scene: Scene, boxes: Boxes, worth: u16, row: Size) ->
   tally
 }
 
-pub inline fn Tally.add_towns(edit self, scene: Scene, boxes: Boxes, worth: u16, links: [u32]) {
+pub inline fn Tally.add_towns(edit self, scene: Scene, boxes: Boxes, worth: u16, links: [Link]) {
   claim if scene.shows(links, false) { @has_links(old self, scene, boxes, worth, links) }
 
   for done, link in links {
@@ -52,12 +53,12 @@ pub inline fn Tally.add_towns(edit self, scene: Scene, boxes: Boxes, worth: u16,
       @has_links(old self, scene, boxes, worth, links[..done])
     }
 
-    town = scene.slots[link ^ u32(scene.parity)]
+    town = scene.slots[link.slot(scene.parity)]
     @add(boxes, town.box, min(worth, town.worth))
   }
 }
 
-pub inline fn Tally.add_rivers(edit self, scene: Scene, boxes: Boxes, worth: u16, links: [u32]) {
+pub inline fn Tally.add_rivers(edit self, scene: Scene, boxes: Boxes, worth: u16, links: [Link]) {
   claim if scene.shows(links, true) { @has_links(old self, scene, boxes, worth, links) }
 
   for done, link in links {
@@ -69,15 +70,15 @@ pub inline fn Tally.add_rivers(edit self, scene: Scene, boxes: Boxes, worth: u16
   }
 }
 
-inline fn Tally.add_river(edit self, scene: Scene, boxes: Boxes, worth: u16, link: u32) {
-  spec is_shown = scene.slot(link).shows(scene.roster, link / 2, true)
+inline fn Tally.add_river(edit self, scene: Scene, boxes: Boxes, worth: u16, link: Link) {
+  spec is_shown = scene.slot(link).shows(scene.roster, link.exact_neighbor(), true)
   claim if is_shown {
-    @has_pieces(old self, scene, boxes, worth, link, box_count(scene.roster, link / 2))
+    @has_pieces(old self, scene, boxes, worth, link, box_count(scene.roster, link.exact_neighbor()))
   }
 
-  river = scene.slots[link ^ u32(scene.parity)]
+  river = scene.slots[link.slot(scene.parity)]
   if boxes.overlapping(river.box) == 0 { return }
-  spines = scene.roster.rivers[scene.roster.names[link / 2].shape]
+  spines = scene.roster.rivers[scene.roster.names[link.neighbor()].shape]
   for piece in 0..spines.pieces {
     invariant if is_shown { @has_pieces(old self, scene, boxes, worth, link, piece) }
 
@@ -91,7 +92,7 @@ spec fn Tally.has_links(
   scene: Scene,
   boxes: Boxes,
   worth: u16,
-  links: [u32],
+  links: [Link],
 ) -> Bool {
   every k in 0..lanes {
     box = boxes.get(k)
@@ -105,7 +106,7 @@ spec fn Tally.has_pieces(
   scene: Scene,
   boxes: Boxes,
   worth: u16,
-  link: u32,
+  link: Link,
   pieces: Int,
 ) -> Bool {
   every k in 0..lanes {

@@ -1,18 +1,19 @@
 // One name's eight trials, scored against its listed neighbors. This is the hot loop.
 //
 // A name has two slots, `slots[2 * name + parity]`, one for the even sweeps and one for the odd. A
-// visit reads this sweep's slots of the names before it, and the last sweep's of the rest, which is
-// `slots[link ^ parity]` in both cases. So it can be done again, even after later names have moved.
+// visit reads this sweep's slots of the names before it, and the last sweep's of the rest. So it
+// can be done again, even after later names have moved.
 
 import ./crossings { Crossings }
 import ./dice { Roll, choice_bits }
 import ./headroom { every_row_fits }
 import ./itinerary { Stop }
+import ./links { Parity }
 import ./neighbors { Neighbors }
 import ./packed { lanes }
 import ./positions { Choice }
 import ./roster { Roster }
-import ./scores { Parity, Scene }
+import ./scores { Scene }
 import ./scoring { Keys, is_ready, score_river, score_town }
 import ./slots { Slot, town_slot }
 import ./tallies { Tally }
