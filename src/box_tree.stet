@@ -100,6 +100,20 @@ pub inline fn BoxTree.search<E>(
   }
 }
 
+// As `search`, but passes over each area that it finds to be clear of all the boxes.
+pub inline fn BoxTree.search_occupied(
+  self,
+  box_of: fn(Size) -> PackedBox,
+  areas: [PackedBox],
+  most_boxes: Int,
+  visit: fn(Size, [u32]?),
+) {
+  @search(box_of, areas, most_boxes, (index, nearby) => {
+    if nearby is some(found) and found.is_empty() { return }
+    visit(index, nearby)
+  })
+}
+
 // Returns whether a box that overlaps `area` passes a test, which is given its index. It stops at
 // the first, so it suits an area that has too many to list.
 pub fn BoxTree.any_in(self, area: PackedBox, passes: fn(Size) -> Bool) -> Bool {

@@ -4,7 +4,9 @@ import ./box_tree { BoxTree }
 import ./features { Feature, River }
 import ./geometry { Point }
 import ./packed { Boxes, PackedBox, each_bit, lanes, nowhere }
+import ./roster { Name }
 import ./spines { Spines }
+import ./stencils { Stencil }
 import ./strokes { Strips, Stroke }
 
 // Each is more than a position can lose for its style, so a clean one always looks better.
@@ -17,6 +19,37 @@ const extra_strokes_per_feature = 64
 // look for just one under each box.
 const most_bundles = 1024
 
+pub type Ink { layers: [Layer; 2] }
+
+pub fn Ink.new(features: [Feature]) -> Ink {
+  Ink { layers: [Layer.of_dots(features), Layer.of_rivers(features)] }
+}
+
+// Returns the penalties of a river's positions, with what they pay for others' ink added.
+pub fn Ink.river_penalties(self, feature: u32, spines: Spines) -> List<u16> {
+  var penalties = copy spines.penalties
+  for layer in @layers {
+    layer.search(spines.bounds, (position, nearby) => {
+      penalties[position] += layer.river_charge(feature, spines, position, nearby)
+    })
+  }
+
+  penalties
+}
+
+// Adds what they pay for ink to the penalties of the towns among some names.
+pub inline fn Ink.charge_towns(self, edit names: [Name], stencils: [Stencil]) {
+  areas = names.map(name => name.town_bounds(stencils))
+  for layer in @layers {
+    layer.search(areas, (i, nearby) => {
+      edit name = names[i]
+      if name.is_river or name.count == 0 { return }
+      boxes = name.town_boxes(stencils)
+      layer.charge_town(edit name.penalties, boxes, nearby)
+    })
+  }
+}
+
 // The dots are one layer, and the rivers another. One that's given many times is only kept once,
 // since a position that just misses it would have to test every copy.
 //
@@ -26,7 +59,7 @@ const most_bundles = 1024
 // A bundle doesn't count against the name of the feature in `owners`. A river that's given twice
 // has no owner, since to each of its names it's also another's. Nor has a dot, which its name never
 // touches.
-pub type Layer {
+type Layer {
   strokes: List<Stroke>,
   owners: List<u32?>,
   bundle_size: BundleSize,
@@ -38,7 +71,7 @@ const river_bundle_size = 4
 
 type BundleSize = Int where 1 <= it <= river_bundle_size
 
-pub fn Layer.of_dots(features: [Feature]) -> Layer {
+fn Layer.of_dots(features: [Feature]) -> Layer {
   var strokes = Set<Stroke>()
   for feature in features {
     if feature.shape is :town(town) {
@@ -49,7 +82,7 @@ pub fn Layer.of_dots(features: [Feature]) -> Layer {
   Layer.new(strokes.keys(), List.filled(strokes.size, none), bundle_size: 1, penalty: dot_penalty)
 }
 
-pub fn Layer.of_rivers(features: [Feature]) -> Layer {
+fn Layer.of_rivers(features: [Feature]) -> Layer {
   var strokes = List<Stroke>(), owners = List<u32?>(), total_length = 0, points = 0
   for feature in features {
     :river(river) = feature.shape else continue
@@ -142,17 +175,12 @@ inline fn bounds_of(strokes: [Stroke]) -> PackedBox {
 
 inline fn Layer.bundle(self, index: Size) -> [Stroke] { @strokes.chunk(index, @bundle_size) }
 
-// Calls `visit` with the index of each area that may have some ink, and with the bundles that are
-// near it, unless they're too many to list.
-pub inline fn Layer.search(self, areas: [PackedBox], visit: fn(Size, [u32]?)) {
-  @tree.search(index => bounds_of(@bundle(index)), areas, most_bundles, (i, nearby) => {
-    if nearby is some(bundles) and bundles.is_empty() { return }
-    visit(i, nearby)
-  })
+inline fn Layer.search(self, areas: [PackedBox], visit: fn(Size, [u32]?)) {
+  @tree.search_occupied(index => bounds_of(@bundle(index)), areas, most_bundles, visit)
 }
 
 // Adds to the penalty of each position of a town's name that has ink under its box.
-pub simd fn Layer.charge_town(self, edit penalties: [u16; lanes], boxes: Boxes, nearby: [u32]?) {
+simd fn Layer.charge_town(self, edit penalties: [u16; lanes], boxes: Boxes, nearby: [u32]?) {
   var covered: u64 = 0
   if nearby is some(bundles) {
     for index in bundles {
@@ -180,7 +208,7 @@ fn Layer.covered_in_a_crowd(self, boxes: Boxes) -> u64 {
 
 // Returns the penalty for others' ink under one position of a feature's name. Its boxes are much
 // larger than a name that slants, so only the strips that its letters fill count.
-pub simd fn Layer.river_charge(
+simd fn Layer.river_charge(
   self,
   feature: u32,
   spines: Spines,

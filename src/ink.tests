@@ -22,12 +22,6 @@ const diagonal = Feature {
   height: 12,
 }
 
-type Ink { layers: [Layer; 2] }
-
-fn Ink.new(features: [Feature]) -> Ink {
-  Ink { layers: [Layer.of_dots(features), Layer.of_rivers(features)] }
-}
-
 // It must be the same whether the bundles are listed or not. By default the name owns no ink.
 fn Ink.penalty(self, position: Position, height: Int, feature: u32 = u32.max_value()) -> Int {
   var listed = [u16(0); lanes], unlisted = [u16(0); lanes]

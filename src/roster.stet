@@ -3,7 +3,7 @@
 import parallel
 import ./features { Coordinate, Feature, Shape, Town }
 import ./geometry { Point, Rect }
-import ./ink { Layer }
+import ./ink { Ink }
 import ./packed { Boxes, PackedBox, first_bits, gather, lanes, nowhere, pack }
 import ./positions { Choice, Position }
 import ./proposals { river_positions }
@@ -99,52 +99,21 @@ pub fn Roster.new(features: [Feature], frame: Rect? = none) -> Roster {
   proved require every feature in features { is_within_limits(feature) }
   claim result.serves(features, frame)
 
-  var (ink, roster) = parallel.both_complete(
-    () => [Layer.of_dots(features), Layer.of_rivers(features)],
-    () => propose(features, frame),
-  )
-
-  owners = roster.river_features()
-  roster.rivers.parallel_each((shape, edit spines) => {
-    var penalties = copy spines.penalties
-    for layer in ink {
-      layer.search(spines.bounds, (position, nearby) => {
-        penalties[position] += layer.river_charge(owners[shape], spines, position, nearby)
-      })
-    }
-
-    spines.penalties = penalties
+  var (ink, (roster, river_features)) =
+    parallel.both_complete(() => Ink.new(features), () => propose(features, frame))
+  roster.rivers.parallel_each((index, edit spines) => {
+    spines.penalties = ink.river_penalties(river_features[index], spines)
   })
 
   stencils = roster.stencils[..]
-  roster.names.parallel_chunks(batch, (_, edit names) => {
-    areas = names.map(name => name.town_bounds(stencils))
-    for layer in ink {
-      layer.search(areas, (i, nearby) => {
-        edit name = names[i]
-        if name.is_river or name.count == 0 { return }
-        layer.charge_town(edit name.penalties, name.town_boxes(stencils), nearby)
-      })
-    }
-  })
-
+  roster.names.parallel_chunks(batch, (_, edit names) => ink.charge_towns(edit names, stencils))
   roster
 }
 
-// Returns the feature of each of the `rivers`.
-fn Roster.river_features(self) -> List<u32> {
-  var features = List.filled(@rivers.size, u32(0))
-  for feature, name in @name_of {
-    if @names[name].is_river { features[@names[name].shape] = u32(feature) }
-  }
-
-  features
-}
-
-// Returns a roster whose penalties are only for style.
-fn propose(features: [Feature], frame: Rect?) -> Roster {
+// Returns a roster whose penalties are only for style, and the feature of each of its `rivers`.
+fn propose(features: [Feature], frame: Rect?) -> (Roster, List<u32>) {
   proved require every feature in features { is_within_limits(feature) }
-  claim result.serves(features, frame)
+  claim result.0.serves(features, frame)
 
   var names = List<Name>(), stencils = Stencils.new(), river_features = List<u32>()
   var name_of = List.filled(features.size, u32(0))
@@ -188,7 +157,8 @@ fn propose(features: [Feature], frame: Rect?) -> Roster {
   prove every i, name in names { name.serves(stencils.list, spines, features[tour[i]], frame) }
 
   // allow(slow-guard): it runs once for a map, and spares the search a guard at each lookup.
-  Roster { names, stencils: stencils.into_list(), rivers: spines, name_of, by_importance }
+  roster = Roster { names, stencils: stencils.into_list(), rivers: spines, name_of, by_importance }
+  (roster, river_features)
 }
 
 // Sets each name's rank and worth, and returns the names from the most important to the least.

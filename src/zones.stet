@@ -59,13 +59,8 @@ pub fn clear_positions(roster: Roster, list: [Zone]) -> List<u64> {
   masks
 }
 
-// Calls `visit` with the index of each box that may overlap a zone, and with those zones, unless
-// they're too many to list.
-inline fn Zones.search(self, bounds: [PackedBox], visit: fn(Size, [u32]?)) {
-  @tree.search(index => @list[index].box, bounds, most_zones, (i, nearby) => {
-    if nearby is some(found) and found.is_empty() { return }
-    visit(i, nearby)
-  })
+inline fn Zones.search(self, areas: [PackedBox], visit: fn(Size, [u32]?)) {
+  @tree.search_occupied(index => @list[index].box, areas, most_zones, visit)
 }
 
 // Returns a mask of the name's boxes that overlap a zone.
