@@ -46,12 +46,6 @@ fn fine_length(step: Point) -> Int {
 
 pub fn Course.length(self) -> Size { @distances[@distances.size - 1] }
 
-pub fn Course.point_at(self, distance: Int) -> Point {
-  require 0 <= distance <= @length()
-
-  @point_before(@distances.partition_point(reached => reached < distance), distance)
-}
-
 // Sets each sample k to the point at `distance_of(k)`. Those distances must not fall, so that only
 // the first needs a search.
 pub inline fn Course.sample(self, edit samples: [Point], distance_of: fn(Size) -> Int) {

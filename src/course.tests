@@ -1,5 +1,11 @@
 import ./plain_course
 
+fn Course.point_at(self, distance: Int) -> Point {
+  var samples = [Point { x: 0, y: 0 }]
+  @sample(edit samples, _ => distance)
+  samples[0]
+}
+
 test "a point is found by its distance, around corners and past repeated points" {
   corner = Point { x: 30, y: 40 }
   course = Course.new([Point { x: 0, y: 0 }, corner, corner, Point { x: 30, y: 43 }], 10)

@@ -1,29 +1,31 @@
-// Cuts a feature down to what the reader can see of it, so that its name goes by that part.
+// Cuts a river down to what the reader can see of it, so that its name goes by that part.
 
 import ./course { Course }
-import ./features { River, Shape, max_coordinate }
+import ./features { River, max_coordinate }
 import ./geometry { Point, Rect }
 
-// Returns none if the feature is out of sight. Of a river, it keeps the longest part that's in
-// view.
-pub fn visible_part(shape: Shape, frame: Rect) -> Shape? {
-  match shape {
-    :town(town) => if Edge.all.all(edge => edge.depth(town.center, frame) >= 0) {
-      shape
-    } else {
-      none
-    }
-    :river(river) => {
-      parts = parts_in(river.course, frame)
-      longest = if parts.size == 1 {
-        parts[0]
-      } else {
-        try parts.max_by(points => Course.new(points, detail: 1).length())
-      }
+// All of a river, or else its longest part that's in the frame.
+pub type View = whole | part(River)
 
-      :river(River { course: longest, half_width: river.half_width })
-    }
+// Returns none if the river is out of sight.
+pub fn view_of(river: River, frame: Rect?) -> View? {
+  claim if frame is none { result is not none }
+
+  page = frame else return :whole
+  if river.course.all(point => page.reaches(point)) { return :whole }
+  :part(try visible_part(river, page))
+}
+
+// Returns the river's longest part that's in view, if it has any.
+pub fn visible_part(river: River, frame: Rect) -> River? {
+  parts = parts_in(river.course, frame)
+  longest = if parts.size == 1 {
+    parts[0]
+  } else {
+    try parts.max_by(points => Course.new(points, detail: 1).length())
   }
+
+  River { course: longest, half_width: river.half_width }
 }
 
 fn parts_in(course: [Point], frame: Rect) -> List<List<Point>> {

@@ -1,26 +1,27 @@
 import random
-import ./maps { river_along, town_at }
+import ./features { Shape }
+import ./maps { river_through }
 import ./plain_framing
 
 const page = Rect { left: 0, top: 0, right: 100, bottom: 100 }
 
-test "a town is in view if its center is" {
-  expect visible_part(town_at(0, 100).shape, page) == town_at(0, 100).shape
-  expect visible_part(town_at(-1, 50).shape, page) is none
-  expect visible_part(town_at(50, 101).shape, page) is none
+test "a river is whole if all of it is in the frame or on its edge, or if there's no frame" {
+  (inside, entering) = (river_through([(0, 40), (100, 40)]), river_through([(-1, 40), (100, 40)]))
+  expect view_of(inside, page) == :whole and view_of(entering, none) == :whole
+  expect view_of(entering, page) == :part(inside)
 }
 
 test "a river is cut at the edges, even if none of its points is in view" {
-  across = river_along([(-1_000_000_000, 40), (1_000_000_000, 40)]).shape
-  expect visible_part(across, page) == river_along([(0, 40), (100, 40)]).shape
+  across = river_through([(-1_000_000_000, 40), (1_000_000_000, 40)])
+  expect visible_part(across, page) == river_through([(0, 40), (100, 40)])
 }
 
 test "a river that comes and goes keeps its longest part" {
-  winding = river_along([(-10, 10), (20, 10), (20, -10), (60, -10), (60, 50), (120, 50)]).shape
-  expect visible_part(winding, page) == river_along([(60, 0), (60, 50), (100, 50)]).shape
+  winding = river_through([(-10, 10), (20, 10), (20, -10), (60, -10), (60, 50), (120, 50)])
+  expect visible_part(winding, page) == river_through([(60, 0), (60, 50), (100, 50)])
 }
 
-expect visible_part(river_along([(-50, 40), (40, -50)]).shape, page) is none
+expect visible_part(river_through([(-50, 40), (40, -50)]), page) is none
 
 test "what's left of any river is inside any frame" (points: List<(i8, i8)>, frame: Rect) {
   course = points.map(((x, y)) => Point { x, y })
@@ -42,9 +43,10 @@ fn wandering_river(seed: Int) -> List<Point> {
 }
 
 test "a river is cut as in the plain version" (seed: Int, other_frame: Rect) {
-  river: Shape = :river(River { course: wandering_river(seed), half_width: 3 })
+  river = River { course: wandering_river(seed), half_width: 3 }
   for frame in [page, other_frame] {
-    expect visible_part(river, frame) == plain_framing.visible_part(river, frame)
+    cut = visible_part(river, frame).map(part => Shape.river(part))
+    expect cut == plain_framing.visible_part(:river(river), frame)
   }
 }
 
@@ -69,9 +71,9 @@ fn longest_walk(course: [Point], inset: F64) -> F64 {
 // A cut is rounded twice, so it may be two units from the true one.
 test "the part that's kept is the longest that a walk along the river finds" (seed: Int) {
   course = wandering_river(seed)
-  kept = match visible_part(:river(River { course }), page) {
-    some(:river(part)) => longest_walk(part.course, inset: 0.0)
-    else => 0.0
+  kept = match visible_part(River { course }, page) {
+    some(part) => longest_walk(part.course, inset: 0.0)
+    none => 0.0
   }
 
   expect longest_walk(course, inset: 2.0) - 4.0 <= kept <= longest_walk(course, inset: -2.0) + 4.0

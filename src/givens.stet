@@ -82,7 +82,7 @@ fn distance(from: Point, to: Point) -> Int {
 fn is_on_the_page(position: Position, feature: Feature, page: Rect) -> Bool {
   position.boxes.all(box => page.contains(box)) and match feature.shape {
     :town(town) => page.reaches(town.center)
-    :river(river) => river.course.any(point => page.reaches(point))
-      or visible_part(feature.shape, page) is not none
+    :river(river) =>
+      river.course.any(point => page.reaches(point)) or visible_part(river, page) is not none
   }
 }

@@ -2,7 +2,7 @@
 // dropped. The roster has them in a packed form.
 
 import ./features { Feature, Side }
-import ./framing { visible_part }
+import ./framing { view_of }
 import ./geometry { Rect }
 import ./positions { Position }
 import ./rivers
@@ -42,16 +42,8 @@ pub fn river_positions(feature: Feature, frame: Rect?) -> Spines {
   claim feature.shape is :river(river) and result.serve(river, feature.width, feature.height, frame)
   claim if frame is none { result.count() > 0 }
 
-  :river(whole) = feature.shape else panic("the feature is a river")
+  :river(river) = feature.shape else panic("the feature is a river")
   (width, height) = (Side(feature.width), Side(feature.height))
-  page = frame else return rivers.candidates(whole, whole, width, height, none)
-  if whole.course.all(point => page.reaches(point)) {
-    return rivers.candidates(whole, whole, width, height, page)
-  }
-
-  if visible_part(feature.shape, page) is some(:river(part)) {
-    return rivers.candidates(whole, part, width, height, page)
-  }
-
-  Spines.new(pieces: 1, height, capacity: 0)
+  view = view_of(river, frame) else return Spines.new(pieces: 1, height, capacity: 0)
+  rivers.candidates(river, view, width, height, frame)
 }

@@ -1,6 +1,7 @@
 import ./features { River }
+import ./framing { visible_part }
 import ./geometry { Point }
-import ./maps { odd_river, random_map, short_stream }
+import ./maps { odd_river, random_map, rect, short_stream, town_at }
 import ./measures { length_of }
 import ./plain_framing { is_wholly_in_view }
 import ./plain_rivers { unchecked_candidates }
@@ -16,6 +17,12 @@ test "a feature's proposals are the plain roster's" (seed: Int, right: u8?) {
     expect proposals(features[index], frame)
       == model.candidates[name.first..name.end].map(candidate => candidate.position)
   }
+}
+
+test "a town is in view if its center is" {
+  page = rect(0, 0, 100, 100)
+  expect not proposals(town_at(0, 100), page).is_empty()
+  expect proposals(each(town_at(-1, 50), town_at(50, 101)), page).is_empty()
 }
 
 test "every position that's proposed for any river is beside it" (seed: Int) {
@@ -35,7 +42,7 @@ test "any river's proposals are the plain roster's" (seed: Int, has_frame: Bool)
 
 fn whole_and_part(feature: Feature, frame: Rect) -> (River, River) {
   :river(river) = feature.shape else panic("the feature is a river")
-  some(:river(part)) = visible_part(feature.shape, frame) else panic("the river is in view")
+  part = visible_part(river, frame) else panic("the river is in view")
   (river, part)
 }
 

@@ -5,6 +5,7 @@
 
 import ./course { Course, traced_length }
 import ./features { River, Side }
+import ./framing { View }
 import ./geometry { Point, Rect }
 import ./positions { margin, max_pieces, max_positions, max_style_penalty }
 import ./rules { has_steps_of, is_beside_river }
@@ -37,16 +38,16 @@ data Lift { bare: Int, clear: Int }
 
 const lower_bank_penalty = 30
 
-// The name follows `part`, which is what's in view of the river, but has to be clear of all of it.
+// The name follows what's in view of the river, but has to be clear of all of it.
 // With a frame, only the positions that are inside it are kept, and if none is, they may slide in.
-pub fn candidates(river: River, part: River, width: Side, height: Side, frame: Rect?) -> Spines {
+pub fn candidates(river: River, view: View, width: Side, height: Side, frame: Rect?) -> Spines {
   claim result.serve(river, width, height, frame)
   claim if frame is none { result.count() > 0 }
 
   pieces = min((2 * width).ceil_div(3 * height), max_pieces)
-  sketches = lay_along(part, width, height, pieces)
+  sketches = lay_along(if view is :part(part) { part } else { river }, width, height, pieces)
   water = Water.new(river)
-  in_view = if part == river { none } else { Water.new(part) }
+  in_view = if view is :part(part) { Water.new(part) } else { none }
   positions = sketches.map(sketch => beside(sketch, water, in_view, height))
   var spines = Spines.new(pieces, height, capacity: u8(sketches.size))
   for position in positions {
@@ -57,7 +58,7 @@ pub fn candidates(river: River, part: River, width: Side, height: Side, frame: R
   page = frame else panic("without a frame, a name can always be moved to the bank")
 
   // A river that only dips into the page has too little in view to slide along.
-  if part != river and 2.0 * traced_length(part.course) < F64(width) { return spines }
+  if view is :part(part) and 2.0 * traced_length(part.course) < F64(width) { return spines }
 
   // A slide may take a name clear of whatever it was moved to avoid, so that's tried as it was laid
   // too.

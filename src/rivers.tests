@@ -6,7 +6,7 @@ import ./plain { Candidate }
 import ./plain_rivers
 
 fn proposals(river: River, width: Int, height: Int, frame: Rect? = none) -> List<Candidate> {
-  spines = candidates(river, river, width, height, frame)
+  spines = candidates(river, :whole, width, height, frame)
   List.filled_by(spines.count(), i => Candidate {
     position: spines.position(i),
     penalty: spines.penalties[i],
