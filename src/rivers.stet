@@ -7,7 +7,8 @@ import ./course { Course, traced_length }
 import ./features { River, Side }
 import ./framing { View }
 import ./geometry { Point, Rect }
-import ./positions { margin, max_pieces, max_positions, max_style_penalty }
+import ./lifts { lifts }
+import ./positions { max_pieces, max_positions, max_style_penalty }
 import ./rules { has_steps_of, is_beside_river }
 import ./sketches { Sketch, keeps_steps }
 import ./spines { PieceCount, Spines }
@@ -31,10 +32,6 @@ type Lettering {
   samples: [Point; 2 * max_pieces + 3] = [origin; 2 * max_pieces + 3],
   spine: [Point; max_pieces + 1] = [origin; max_pieces + 1],
 }
-
-// How far the spine has to move toward each bank for every piece to be clear of its part of the
-// river: `bare` to just touch the center line, and `clear` to keep its distance.
-data Lift { bare: Int, clear: Int }
 
 const lower_bank_penalty = 30
 
@@ -105,7 +102,7 @@ fn lay_along(river: River, width: Side, height: Side, pieces: PieceCount) -> Lis
     lettering.follow(course, start)
     spine = lettering.spine[..pieces + 1]
     heading = chord(spine)
-    (upper, lower) = lettering.lifts(river.half_width)
+    (upper, lower) = lifts(spine, lettering.samples[..2 * pieces + 3], river.half_width, height)
 
     // A name looks best where it's level and straight, hugs the river, and is near its middle.
     off_center = (2 * start + min(width, course.length()) - course.length()).abs()
@@ -205,58 +202,6 @@ fn curve(edit spine: [Point], samples: [Point], piece_length: Side) -> Bool {
 fn is_gentle_turn(from: Point, to: Point) -> Bool { 4 * from.cross(to).abs() < 3 * from.dot(to) }
 
 fn chord(path: [Point]) -> Point { path[path.size - 1].minus(path[0]) }
-
-// Returns the lifts toward the upper bank and the lower one. Only the sample that's farthest out on
-// each side of a piece matters.
-fn Lettering.lifts(self, half_width: Int) -> (Lift, Lift) {
-  reach = half_width + @height.ceil_div(2)
-  clearance = reach + margin(@height)
-  heading = chord(@spine[..@pieces + 1])
-  (heading_length, fine_heading) = (heading.length(), length_in_parts(heading))
-  var upper = Lift { bare: 0, clear: clearance }, lower = upper
-  for i in 0..@pieces {
-    step = @spine[i + 1].minus(@spine[i])
-
-    // Inside a bend, the move carries the name's ends past its own stretch of the river.
-    first = if i == 0 { 0 } else { 2 * i + 1 }
-    end = if i == @pieces - 1 { 2 * i + 5 } else { 2 * i + 4 }
-    var least = Int.max_value(), most = Int.min_value()
-    for sample in @samples[first..end] {
-      side = step.cross(sample.minus(@spine[i]))
-      (least, most) = (min(least, side), max(most, side))
-    }
-
-    // A piece that slants needs a longer move to get as clear.
-    (room, slant) = (clearance * step.length(), heading.dot(step))
-    upper.bare = max(upper.bare, scaled(-least, heading_length, slant))
-    upper.clear = max(upper.clear, scaled(room - least, heading_length, slant))
-    lower.bare = max(lower.bare, scaled(most, heading_length, slant))
-    lower.clear = max(lower.clear, scaled(room + most, heading_length, slant))
-
-    // Those lengths were rounded down, and the wider the river, the more room that loses. It may
-    // come out of the margin, but the letters have to stay on the bank.
-    (bank, fine_slant) = (reach * length_in_parts(step), slant * parts_per_unit * parts_per_unit)
-    upper.clear =
-      max(upper.clear, scaled(bank - least * parts_per_unit, fine_heading, fine_slant) + 1)
-    lower.clear =
-      max(lower.clear, scaled(bank + most * parts_per_unit, fine_heading, fine_slant) + 1)
-  }
-
-  (upper, lower)
-}
-
-const parts_per_unit = 1024
-
-// The length is rounded up.
-fn length_in_parts(step: Point) -> Int {
-  (step.dot(step) * parts_per_unit * parts_per_unit - 1).isqrt() + 1
-}
-
-// Returns `amount * times / over`. Dividing an i128 is slow, and only huge names need it.
-inline fn scaled(amount: Int, times: Int, over: Int) -> Int {
-  if amount.checked_mul(times) is some(product) { return product / over }
-  Int(i128(amount) * times / over)
-}
 
 // Returns the penalty for a spine's slope and its bends.
 fn crookedness(spine: [Point]) -> Int {
