@@ -25,7 +25,7 @@ pub fn Course.new(points: [Point], detail: Int) -> Course {
 }
 
 // Returns the length through every point. A `Course` would make a diagonal of single steps 6%
-// short.
+// short. Sums and roots of floats are the same on every machine.
 pub fn traced_length(points: [Point]) -> F64 {
   var length = 0.0
   for i in 1..points.size {

@@ -1,5 +1,5 @@
-// The plain version of `place`: the search as it was before it was tuned, which tries one move at a
-// time. The package must give exactly its layouts.
+// The plain version of `place`: it anneals one move at a time, and then settles and makes steps by
+// trying every position. With no given positions, the package must give exactly its layouts.
 
 import random
 import ./board { Board }

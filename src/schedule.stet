@@ -1,7 +1,7 @@
 // When the search tries which move, and how much worse a move may make things.
 //
-// A *sweep* visits each name once, in order. There are no floats, whose last digits could differ
-// from one machine to another.
+// A *sweep* visits each name once, in order. It's all in whole numbers, since in floats it would
+// take powers and logarithms, whose last digits could differ from one machine to another.
 
 // The search starts out hot enough to drop the least important names freely, and ends cold enough
 // to care which side of its dot a name is on. Settling does the rest.

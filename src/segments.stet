@@ -1,5 +1,6 @@
 // Compares the distance between two straight lines with a limit, exactly. Their ends must be within
-// a few labels of the limits on features, or the products won't fit.
+// a few labels of the limits on features, or the products won't fit. Ink under a name is measured
+// in strokes.stet instead.
 
 import ./distances { come_within, has_ends_astride, is_end_of, is_in_box, is_in_shadow, keep_apart }
 import ./geometry { Point, Rect, box_around }

@@ -151,6 +151,8 @@ fn Strips.is_touched(self, piece: Lane, stroke: Stroke) -> Bool {
   line_touches(from, to, fineness * stroke.reach - 1, strip)
 }
 
+// These floats are the same on every machine. Each operation, even the root, has one right answer
+// under IEEE 754, and Stet never fuses two into one. A sine or a logarithm wouldn't be safe.
 inline fn seen_along(point: Point, axis: Point) -> Point {
   scale = F64(fineness) / F64(axis.dot(axis)).sqrt()
   Point { x: nearest(F64(axis.dot(point)) * scale), y: nearest(F64(axis.cross(point)) * scale) }
@@ -160,6 +162,10 @@ inline fn nearest(number: F64) -> Int { number.round().to_int() else panic("an a
 
 // Returns whether a line comes nearer to a box than `reach`, exactly. Unless it crosses the box,
 // that's at one of its own ends or at one of the box's corners.
+//
+// segments.stet can't do this job. It measures between two lines, for the proof that a name is
+// beside its own river, and its products only fit in the map's own units. This measures to a solid
+// box, at any `fineness`, and only decides a penalty.
 fn line_touches(from: Point, to: Point, reach: Int, box: Rect) -> Bool {
   if not box_around(from, to, reach).overlaps(box) { return false }
   if point_touches(from, reach, box) or point_touches(to, reach, box) { return true }
