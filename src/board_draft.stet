@@ -27,7 +27,7 @@ pub fn BoardDraft.new(roster: Roster, board_for: fn([Footprint]) -> B) -> BoardD
   var footprints = List<Footprint>(), start = 0
   for name, entry in roster.names {
     for end in ends[firsts[name]..firsts[name + 1]] {
-      footprints.push(Footprint { label: name, worth: entry.worth, boxes: boxes[start..end] })
+      footprints.push(Footprint { name, worth: entry.worth, boxes: boxes[start..end] })
       start = end
     }
   }

@@ -35,7 +35,7 @@ pub simd fn Crossings.move(
   to: Choice,
 ) {
   (name, row) = (roster.names[river], neighbors.first_row[river])
-  spines = roster.rivers[name.shape]
+  spines = roster.rivers[name.shape_index]
   if not name.is_left_off(from) {
     for link in neighbors.towns(row + from) {
       offset = Size.of(Int(link.neighbor()) - @first) else continue

@@ -10,35 +10,37 @@ import ./geometry { Rect }
 import ./mesh { Mesh }
 import ./packed { each_bit }
 
-const lanes = 8
+// A cell keeps its boxes in blocks of this many, with one in each lane of a vector.
+const block_size = 8
 
 // The entries of footprint f are `entries[starts[f]..starts[f + 1]]`.
 pub type Grid { starts: List<u32>, entries: List<Entry>, cells: List<Cell> }
 
 // One box in one of its cells. `slot` is its place there, while it's shown.
-type Entry { box: PackedBox, cell: u32, slot: u32 = 0 }
+type Entry { box: OwnedBox, cell: u32, slot: u32 = 0 }
 
-// The default has no area, and so overlaps nothing. It fills the lanes that aren't in use.
-type PackedBox {
+// A box, with the name that it belongs to. The default has no area, and so overlaps nothing. It
+// fills the lanes that aren't in use.
+type OwnedBox {
   left: i32 = 0,
   top: i32 = 0,
   right: i32 = 0,
   bottom: i32 = 0,
-  label: u32 = 0,
+  name: u32 = 0,
   worth: u32 = 0,
 }
 
-// The first `size` slots are in use. Slot s is in lane `s % lanes` of block `s / lanes`.
+// The first `size` slots are in use. Slot s is in lane `s % block_size` of block `s / block_size`.
 type Cell { left: i32, top: i32, size: u32 = 0, blocks: List<Block> = [] }
 
 type Block {
-  left: [i32; lanes] = [0; lanes],
-  top: [i32; lanes] = [0; lanes],
-  right: [i32; lanes] = [0; lanes],
-  bottom: [i32; lanes] = [0; lanes],
-  label: [u32; lanes] = [0; lanes],
-  worth: [u32; lanes] = [0; lanes],
-  entry: [u32; lanes] = [0; lanes],
+  left: [i32; block_size] = [0; block_size],
+  top: [i32; block_size] = [0; block_size],
+  right: [i32; block_size] = [0; block_size],
+  bottom: [i32; block_size] = [0; block_size],
+  name: [u32; block_size] = [0; block_size],
+  worth: [u32; block_size] = [0; block_size],
+  entry: [u32; block_size] = [0; block_size],
 }
 
 pub fn Grid.new(footprints: [Footprint]) -> Grid {
@@ -51,7 +53,7 @@ pub fn Grid.new(footprints: [Footprint]) -> Grid {
         for left in columns {
           cell = cell_at.get_or_insert((left, top), u32(grid.cells.size))
           if cell == grid.cells.size { grid.cells.push(Cell { left, top }) }
-          grid.entries.push(Entry { box: pack(box, footprint), cell })
+          grid.entries.push(Entry { box: owned_box(box, footprint), cell })
         }
       }
     }
@@ -62,13 +64,13 @@ pub fn Grid.new(footprints: [Footprint]) -> Grid {
   grid
 }
 
-fn pack(box: Rect, footprint: Footprint) -> PackedBox {
-  PackedBox {
+fn owned_box(box: Rect, footprint: Footprint) -> OwnedBox {
+  OwnedBox {
     left: i32(box.left),
     top: i32(box.top),
     right: i32(box.right),
     bottom: i32(box.bottom),
-    label: u32(footprint.label),
+    name: u32(footprint.name),
     worth: footprint.worth,
   }
 }
@@ -79,7 +81,7 @@ pub Grid is Board {
     for index in first..end {
       edit entry = @entries[index]
       edit cell = @cells[entry.cell]
-      if cell.size == cell.blocks.size * lanes { cell.blocks.push(Block {}) }
+      if cell.size == cell.blocks.size * block_size { cell.blocks.push(Block {}) }
       entry.slot = cell.size
       cell.store(entry.slot, entry.box, u32(index))
       cell.size += 1
@@ -93,33 +95,33 @@ pub Grid is Board {
       gap = @entries[index].slot
       edit cell = @cells[@entries[index].cell]
       cell.size -= 1
-      last = cell.blocks[cell.size / lanes].entry[cell.size % lanes]
+      last = cell.blocks[cell.size / block_size].entry[cell.size % block_size]
       @entries[last].slot = gap
       cell.store(gap, @entries[last].box, last)
-      cell.store(cell.size, PackedBox {}, 0)
+      cell.store(cell.size, OwnedBox {}, 0)
     }
   }
 
   fn overlap(self, footprint: Size) -> Overlap { measure(@entries_of(footprint), @cells) }
 
   fn blockers(self, footprint: Size) -> List<Size> {
-    var labels = List<Size>()
-    list_blockers(edit labels, @entries_of(footprint), @cells)
-    labels.sort()
-    labels.dedup()
-    labels
+    var names = List<Size>()
+    list_blockers(edit names, @entries_of(footprint), @cells)
+    names.sort()
+    names.dedup()
+    names
   }
 }
 
-// A label is listed once for each pair of boxes that overlap.
-simd fn list_blockers(edit labels: List<Size>, entries: [Entry], cells: [Cell]) {
+// A name is listed once for each pair of boxes that overlap.
+simd fn list_blockers(edit names: List<Size>, entries: [Entry], cells: [Cell]) {
   for entry in entries {
     cell = cells[entry.cell]
-    for block in cell.blocks[..(Int(cell.size) + lanes - 1) / lanes] {
+    for block in cell.blocks[..(Int(cell.size) + block_size - 1) / block_size] {
       (widths, _, _) = block.meet(entry.box, cell)
       var met: u64 = 0
-      for k in 0..lanes { met |= u64(widths[k] > 0) << k }
-      each_bit(met, k => labels.push(block.label[k]))
+      for k in 0..block_size { met |= u64(widths[k] > 0) << k }
+      each_bit(met, k => names.push(block.name[k]))
     }
   }
 }
@@ -133,14 +135,14 @@ inline fn Grid.span_of(self, footprint: Size) -> (u32, u32) {
   (@starts[footprint], @starts[footprint + 1])
 }
 
-inline fn Cell.store(edit self, slot: u32, box: PackedBox, entry: u32) {
-  edit block = @blocks[slot / lanes]
-  lane = slot % lanes
+inline fn Cell.store(edit self, slot: u32, box: OwnedBox, entry: u32) {
+  edit block = @blocks[slot / block_size]
+  lane = slot % block_size
   block.left[lane] = box.left
   block.top[lane] = box.top
   block.right[lane] = box.right
   block.bottom[lane] = box.bottom
-  block.label[lane] = box.label
+  block.name[lane] = box.name
   block.worth[lane] = box.worth
   block.entry[lane] = entry
 }
@@ -151,24 +153,27 @@ inline fn Cell.store(edit self, slot: u32, box: PackedBox, entry: u32) {
 // The wrapping operators spare each lane a guard. The totals are exact unless they outgrow 64 bits.
 // That would need millions of the largest boxes in one pile, and the search never makes a pile.
 simd fn measure(entries: [Entry], cells: [Cell]) -> Overlap {
-  claim is_exact(result.area, range_list(0, lanes).sum(k => lane_total(entries, cells, k, :area)))
+  claim is_exact(
+    result.area,
+    range_list(0, block_size).sum(k => lane_total(entries, cells, k, :area)),
+  )
   claim is_exact(
     result.stakes,
-    range_list(0, lanes).sum(k => lane_total(entries, cells, k, :stakes)),
+    range_list(0, block_size).sum(k => lane_total(entries, cells, k, :stakes)),
   )
 
-  var areas = [u64(0); lanes], stakes = [u64(0); lanes]
+  var areas = [u64(0); block_size], stakes = [u64(0); block_size]
   for done, entry in entries {
-    invariant every k in 0..lanes {
+    invariant every k in 0..block_size {
       is_exact(areas[k], lane_total(entries[..done], cells, k, :area))
         and is_exact(stakes[k], lane_total(entries[..done], cells, k, :stakes))
     }
 
     box = entry.box
     cell = cells[entry.cell]
-    blocks = cell.blocks[..(Int(cell.size) + lanes - 1) / lanes]
+    blocks = cell.blocks[..(Int(cell.size) + block_size - 1) / block_size]
     for at, block in blocks {
-      invariant every k in 0..lanes {
+      invariant every k in 0..block_size {
         is_exact(
           areas[k],
           lane_total(entries[..done], cells, k, :area)
@@ -182,7 +187,7 @@ simd fn measure(entries: [Entry], cells: [Cell]) -> Overlap {
       }
 
       (widths, heights, worths) = block.meet(box, cell)
-      for k in 0..lanes {
+      for k in 0..block_size {
         areas[k] = areas[k] +% u64(widths[k]) * u64(heights[k])
         stakes[k] = stakes[k] +% u64(worths[k])
       }
@@ -190,7 +195,7 @@ simd fn measure(entries: [Entry], cells: [Cell]) -> Overlap {
   }
 
   var area: u64 = 0, stake: u64 = 0
-  for k in 0..lanes {
+  for k in 0..block_size {
     invariant is_exact(area, range_list(0, k).sum(lane => lane_total(entries, cells, lane, :area)))
     invariant is_exact(
       stake,
@@ -204,17 +209,17 @@ simd fn measure(entries: [Entry], cells: [Cell]) -> Overlap {
   Overlap { area: Int(area), stakes: Int(stake) }
 }
 
-type Lanes = [u32; lanes]
+type PerLane = [u32; block_size]
 
 // Returns the width and height that a box shares with each of a block's, and what's at stake.
-inline fn Block.meet(self, box: PackedBox, cell: Cell) -> (Lanes, Lanes, Lanes) {
-  claim every k in 0..lanes {
+inline fn Block.meet(self, box: OwnedBox, cell: Cell) -> (PerLane, PerLane, PerLane) {
+  claim every k in 0..block_size {
     result.0[k] * result.1[k] == pair_total(box, cell, self, k, :area)
       and result.2[k] == pair_total(box, cell, self, k, :stakes)
   }
 
-  var widths = [u32(0); lanes], heights = [u32(0); lanes], worths = [u32(0); lanes]
-  for k in 0..lanes {
+  var widths = [u32(0); block_size], heights = [u32(0); block_size], worths = [u32(0); block_size]
+  for k in 0..block_size {
     left = max(box.left, @left[k])
     top = max(box.top, @top[k])
     right = min(box.right, @right[k])
@@ -223,7 +228,7 @@ inline fn Block.meet(self, box: PackedBox, cell: Cell) -> (Lanes, Lanes, Lanes) 
       & (top < bottom)
       & (left >= cell.left)
       & (top >= cell.top)
-      & (@label[k] != box.label)
+      & (@name[k] != box.name)
     widths[k] = if counts { u32.wrap(right -% left) } else { 0 }
     heights[k] = u32.wrap(bottom -% top)
     worths[k] = if counts { min(box.worth, @worth[k]) } else { 0 }
@@ -246,12 +251,12 @@ spec fn entry_total(entry: Entry, cells: [Cell], lane: Int, quantity: Quantity) 
   claim result >= 0
 
   cell = cells.get(entry.cell) else return 0
-  used = min((cell.size + lanes - 1) / lanes, cell.blocks.size)
+  used = min((cell.size + block_size - 1) / block_size, cell.blocks.size)
   cell_total(entry.box, cell, cell.blocks[..used], lane, quantity)
 }
 
 spec fn cell_total(
-  box: PackedBox,
+  box: OwnedBox,
   cell: Cell,
   blocks: [Block],
   lane: Int,
@@ -263,10 +268,10 @@ spec fn cell_total(
 }
 
 // One box against one other, in exact arithmetic.
-spec fn pair_total(box: PackedBox, cell: Cell, block: Block, lane: Int, quantity: Quantity) -> Int {
+spec fn pair_total(box: OwnedBox, cell: Cell, block: Block, lane: Int, quantity: Quantity) -> Int {
   claim result >= 0
 
-  if not (0 <= lane < lanes) or block.label[lane] == box.label { return 0 }
+  if not (0 <= lane < block_size) or block.name[lane] == box.name { return 0 }
   (left, top) = (max(box.left, block.left[lane]), max(box.top, block.top[lane]))
   width = min(box.right, block.right[lane]) - left
   height = min(box.bottom, block.bottom[lane]) - top

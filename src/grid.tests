@@ -5,13 +5,13 @@ fn box_at(left: Int, top: Int, width: Int, height: Int) -> Rect {
   Rect { left, top, right: left + width, bottom: top + height }
 }
 
-test "a footprint is measured against the shown boxes of other labels" {
+test "a footprint is measured against the shown boxes of other names" {
   boxes = [box_at(0, 0, 10, 10), box_at(7, 8, 10, 10), box_at(10, 0, 5, 5), box_at(1, 1, 10, 10)]
   var grid = Grid.new([
-    Footprint { label: 0, worth: 500, boxes: boxes[0..1] },
-    Footprint { label: 1, worth: 300, boxes: boxes[1..2] },
-    Footprint { label: 2, worth: 900, boxes: boxes[2..3] },
-    Footprint { label: 0, worth: 500, boxes: boxes[3..4] },
+    Footprint { name: 0, worth: 500, boxes: boxes[0..1] },
+    Footprint { name: 1, worth: 300, boxes: boxes[1..2] },
+    Footprint { name: 2, worth: 900, boxes: boxes[2..3] },
+    Footprint { name: 0, worth: 500, boxes: boxes[3..4] },
   ])
 
   expect grid.overlap(0) == Overlap {}
@@ -28,9 +28,9 @@ test "a pair that meets in many cells counts once" {
   large = [box_at(-500, -500, 1000, 1000)]
   specks = List.filled_by(2000, i => box_at(i - 500, i - 500, 1, 1))
   var grid = Grid.new([
-    Footprint { label: 0, worth: 7, boxes: large },
-    Footprint { label: 1, worth: 9, boxes: large },
-    Footprint { label: 2, worth: 1, boxes: specks },
+    Footprint { name: 0, worth: 7, boxes: large },
+    Footprint { name: 1, worth: 9, boxes: large },
+    Footprint { name: 2, worth: 1, boxes: specks },
   ])
 
   grid.show(0)
@@ -53,7 +53,7 @@ fn compare_with_plain(seed: Int, size: Int, spread: Int, corners: [Int], giants:
 
   var footprints = List<Footprint>()
   for index, boxes in shapes {
-    footprints.push(Footprint { label: index / 2, worth: u16(rng.below(65_536)), boxes })
+    footprints.push(Footprint { name: index / 2, worth: u16(rng.below(65_536)), boxes })
   }
 
   var grid = Grid.new(footprints), model = PlainBoard.new(footprints)

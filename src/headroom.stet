@@ -46,8 +46,11 @@ spec fn largest_box(roster: Roster, name: Int) -> Int {
   claim 0 <= result <= 1 << 31
 
   entry = roster.names.get(name) else return 0
-  if entry.is_river { return min(roster.rivers[entry.shape].largest_area, 1 << 31) }
-  min(roster.stencils[entry.shape].width * roster.stencils[entry.shape].height, 1 << 31)
+  if entry.is_river {
+    return min(roster.rivers[entry.shape_index].largest_area, 1 << 31)
+  }
+
+  min(roster.stencils[entry.shape_index].width * roster.stencils[entry.shape_index].height, 1 << 31)
 }
 
 spec fn most_area(roster: Roster, name: Int, links: [Link]) -> Int {
@@ -70,11 +73,11 @@ inline fn bulk(roster: Roster, name: Size) -> Bulk {
 
   entry = roster.names[name]
   if entry.is_river {
-    spines = roster.rivers[entry.shape]
+    spines = roster.rivers[entry.shape_index]
     return Bulk { area: min(spines.largest_area, 1 << 31), boxes: u8(spines.pieces) }
   }
 
-  stencil = roster.stencils[entry.shape]
+  stencil = roster.stencils[entry.shape_index]
   Bulk { area: min(Int(stencil.width) * stencil.height, 1 << 31), boxes: 1 }
 }
 

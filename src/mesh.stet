@@ -10,10 +10,10 @@ import ./geometry { Rect }
 
 pub type Mesh { columns: Axis, rows: Axis }
 
-// `starts` has where each column or row begins, in rising order. They're multiples of `step`.
-type Axis { step: Step, starts: List<i32> }
+// `starts` has where each column or row begins, in rising order. They're multiples of `spacing`.
+type Axis { spacing: Spacing, starts: List<i32> }
 
-type Step = Int where 1 <= it < 1 << 32
+type Spacing = Int where 1 <= it < 1 << 32
 
 // A cell is about this many boxes wide and high.
 const boxes_across = 2
@@ -30,12 +30,12 @@ pub fn Mesh.new(footprints: [Footprint]) -> Mesh {
 
   (usual_width, width) = median_and_rms(boxes.map(box => boxes_across * box.width()))
   (usual_height, height) = median_and_rms(boxes.map(box => boxes_down * box.height()))
-  var mesh = Mesh.with_steps(boxes, width, height)
-  while mesh.columns.step >= 2 * usual_width or mesh.rows.step >= 2 * usual_height {
-    finer = Mesh.with_steps(
+  var mesh = Mesh.with_spacing(boxes, width, height)
+  while mesh.columns.spacing >= 2 * usual_width or mesh.rows.spacing >= 2 * usual_height {
+    finer = Mesh.with_spacing(
       boxes,
-      max(mesh.columns.step / 2, usual_width),
-      max(mesh.rows.step / 2, usual_height),
+      max(mesh.columns.spacing / 2, usual_width),
+      max(mesh.rows.spacing / 2, usual_height),
     )
 
     cells = boxes.sum(box => finer.columns_of(box).size * finer.rows_of(box).size)
@@ -50,14 +50,14 @@ pub fn Mesh.new(footprints: [Footprint]) -> Mesh {
 pub fn Mesh.columns_of(self, box: Rect) -> [i32] { @columns.between(box.left, box.right) }
 pub fn Mesh.rows_of(self, box: Rect) -> [i32] { @rows.between(box.top, box.bottom) }
 
-fn Mesh.with_steps(boxes: [Rect], width: Step, height: Step) -> Mesh {
+fn Mesh.with_spacing(boxes: [Rect], width: Spacing, height: Spacing) -> Mesh {
   Mesh {
     columns: Axis.new(width, boxes, box => box.left),
     rows: Axis.new(height, boxes, box => box.top),
   }
 }
 
-fn median_and_rms(take sizes: List<Int>) -> (Step, Step) {
+fn median_and_rms(take sizes: List<Int>) -> (Spacing, Spacing) {
   if sizes.is_empty() { return (1, 1) }
   numbers.sort_ints(edit sizes)
   var squares: i128 = 0
@@ -65,13 +65,13 @@ fn median_and_rms(take sizes: List<Int>) -> (Step, Step) {
   (sizes[sizes.size / 2], Int(squares / sizes.size).isqrt())
 }
 
-fn Axis.new(step: Step, boxes: [Rect], edge_of: fn(Rect) -> Int) -> Axis {
+fn Axis.new(spacing: Spacing, boxes: [Rect], edge_of: fn(Rect) -> Int) -> Axis {
   var starts = Set<i32>()
-  for box in boxes { starts.add(i32(edge_of(box).floor_div(step) * step)) }
-  Axis { step, starts: starts.keys().sorted() }
+  for box in boxes { starts.add(i32(edge_of(box).floor_div(spacing) * spacing)) }
+  Axis { spacing, starts: starts.keys().sorted() }
 }
 
 fn Axis.between(self, low: Int, high: Int) -> [i32] {
-  first = @starts.partition_point(start => start + @step <= low)
+  first = @starts.partition_point(start => start + @spacing <= low)
   @starts[first..@starts.partition_point(start => start < high)]
 }

@@ -7,7 +7,7 @@ fn mesh_with(giants: Size) -> Mesh {
     bottom: 36 * i + 12,
   }) + List.filled(giants, giant)
 
-  Mesh.new([Footprint { label: 0, worth: 1, boxes }])
+  Mesh.new([Footprint { name: 0, worth: 1, boxes }])
 }
 
 const giant = Rect { left: 0, top: 0, right: 1_000_000, bottom: 1_000_000 }

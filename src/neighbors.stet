@@ -136,7 +136,7 @@ simd fn Survey.add_row(
   entry = roster.names[name]
   var boxes = Boxes {}
   if entry.is_river {
-    boxes = roster.rivers[entry.shape].boxes(row - @rows.first[name])
+    boxes = roster.rivers[entry.shape_index].boxes(row - @rows.first[name])
   }
 
   // Every link is written to both lists, and at most one keeps it, since a branch would be a

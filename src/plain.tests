@@ -9,10 +9,10 @@ pub data Candidate { position: Position, penalty: Int }
 
 pub type PlainBoard { entries: List<Entry>, shown: List<Size> }
 
-type Entry { label: Size, worth: Int, boxes: List<Rect> }
+type Entry { name: Size, worth: Int, boxes: List<Rect> }
 
 pub fn PlainBoard.new(footprints: [Footprint]) -> PlainBoard {
-  entries = footprints.map(it => Entry { label: it.label, worth: it.worth, boxes: it.boxes })
+  entries = footprints.map(it => Entry { name: it.name, worth: it.worth, boxes: it.boxes })
   PlainBoard { entries, shown: [] }
 }
 
@@ -31,7 +31,7 @@ pub PlainBoard is Board {
     var total = Overlap {}
     for index in @shown {
       theirs = @entries[index]
-      if theirs.label == mine.label { continue }
+      if theirs.name == mine.name { continue }
       for a in mine.boxes {
         for b in theirs.boxes {
           area = shared_area(a, b)
@@ -46,15 +46,15 @@ pub PlainBoard is Board {
 
   fn blockers(self, footprint: Size) -> List<Size> {
     mine = @entries[footprint]
-    var labels = List<Size>()
+    var names = List<Size>()
     for index in @shown {
       theirs = @entries[index]
-      if theirs.label != mine.label and collide(mine.boxes, theirs.boxes) {
-        labels.push_unique(theirs.label)
+      if theirs.name != mine.name and collide(mine.boxes, theirs.boxes) {
+        names.push_unique(theirs.name)
       }
     }
 
-    labels.sorted()
+    names.sorted()
   }
 }
 

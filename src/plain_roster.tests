@@ -117,11 +117,11 @@ fn worth(importance: Int, sorted_importances: [Int]) -> u16 {
 
 pub fn Roster.footprints(self) -> List<Footprint> {
   var footprints = List<Footprint>()
-  for label in @tour {
-    name = @names[label]
+  for feature in @tour {
+    name = @names[feature]
     for index in name.first..name.end {
       footprints.push(Footprint {
-        label,
+        name: feature,
         worth: name.worth,
         boxes: @candidates[index].position.boxes,
       })

@@ -30,24 +30,28 @@ pub type Roster {
 }
   where every name in names {
     if name.is_river {
-      name.shape < rivers.size
+      name.shape_index < rivers.size
     } else {
-      name.shape < stencils.size and name.count <= lanes
+      name.shape_index < stencils.size and name.count <= lanes
     }
   }
   claim every name in @names {
     name.count
-      == if name.is_river { @rivers[name.shape].count() } else { @stencils[name.shape].count }
+      == if name.is_river {
+        @rivers[name.shape_index].count()
+      } else {
+        @stencils[name.shape_index].count
+      }
   }
 
-// A name has `count` positions. `shape` is an index in the roster's `rivers`, or for a town, in its
-// `stencils`. A town's dot is at `x` and `y`, and its penalties are here. `rank` is how many names
-// are less important, and `worth` is what leaving this one off costs.
+// A name has `count` positions, which are at `shape_index` in the roster's `rivers`, or for a town,
+// in its `stencils`. A town's dot is at `x` and `y`, and its penalties are here. `rank` is how many
+// names are less important, and `worth` is what leaving this one off costs.
 pub data Name {
   penalties: [u16; lanes] = [0; lanes],
   x: Coordinate = 0,
   y: Coordinate = 0,
-  shape: u32 = 0,
+  shape_index: u32 = 0,
   rank: u32 = 0,
   worth: u16 = 0,
   count: Choice = 0,
@@ -71,9 +75,9 @@ spec fn Name.serves(
   match feature.shape {
     :town(town) => @serves_town(stencils, town, feature, frame)
     :river(river) => @is_river
-      and @shape < rivers.size
-      and @count == rivers[@shape].count()
-      and rivers[@shape].serve(river, feature.width, feature.height, frame)
+      and @shape_index < rivers.size
+      and @count == rivers[@shape_index].count()
+      and rivers[@shape_index].serve(river, feature.width, feature.height, frame)
   }
 }
 
@@ -87,9 +91,9 @@ spec fn Name.serves_town(
   not @is_river
     and @x == town.center.x
     and @y == town.center.y
-    and @shape < stencils.size
-    and @count == stencils[@shape].count
-    and stencils[@shape].suits(town, feature.width, feature.height, frame)
+    and @shape_index < stencils.size
+    and @count == stencils[@shape_index].count
+    and stencils[@shape_index].suits(town, feature.width, feature.height, frame)
 }
 
 // How many towns a core takes at a time.
@@ -128,7 +132,7 @@ fn propose(features: [Feature], frame: Rect?) -> (Roster, List<u32>) {
     invariant every i, name in names {
       match features[tour[i]].shape {
         :town(town) => name.serves_town(stencils.list, town, features[tour[i]], frame)
-        :river(_) => name.is_river and river_features.get(name.shape) == tour[i]
+        :river(_) => name.is_river and river_features.get(name.shape_index) == tour[i]
       }
     }
 
@@ -136,13 +140,13 @@ fn propose(features: [Feature], frame: Rect?) -> (Roster, List<u32>) {
     name_of[index] = u32(names.size)
     match feature.shape {
       :town(town) => {
-        shape = stencils.index_for(town, feature.width, feature.height, frame)
-        stencil = stencils.list[shape]
+        shape_index = stencils.index_for(town, feature.width, feature.height, frame)
+        stencil = stencils.list[shape_index]
         (x, y) = (Coordinate(town.center.x), Coordinate(town.center.y))
-        names.push(Name { penalties: stencil.penalties, x, y, shape, count: stencil.count })
+        names.push(Name { penalties: stencil.penalties, x, y, shape_index, count: stencil.count })
       }
       :river(_) => {
-        names.push(Name { shape: u32(river_features.size), is_river: true })
+        names.push(Name { shape_index: u32(river_features.size), is_river: true })
         river_features.push(index)
       }
     }
@@ -151,7 +155,7 @@ fn propose(features: [Feature], frame: Rect?) -> (Roster, List<u32>) {
   by_importance = rank(edit names, tour.map(index => features[index].importance))
   spines = parallel.map(river_features, index => river_positions(features[index], frame))
   for edit name in names {
-    if name.is_river { name.count = Choice(spines[name.shape].count()) }
+    if name.is_river { name.count = Choice(spines[name.shape_index].count()) }
   }
 
   prove every i, name in names { name.serves(stencils.list, spines, features[tour[i]], frame) }
@@ -188,25 +192,25 @@ fn rank(edit names: [Name], importances: [Int]) -> List<u32> {
 
 // Returns the same names, each with just the positions in its mask.
 pub fn Roster.narrowed(self, masks: [u64]) -> Roster {
-  var names = copy @names, stencils = copy @stencils, shapes = Map<(u32, u64), u32>()
+  var names = copy @names, stencils = copy @stencils, known = Map<(u32, u64), u32>()
   var river_masks = List.filled(@rivers.size, u64(0))
   for index, edit name in names {
     mask = masks[index]
     if name.is_river {
-      river_masks[name.shape] = mask
+      river_masks[name.shape_index] = mask
     } else if mask != first_bits(name.count) {
-      shape = shapes.get_or_insert((name.shape, mask), u32(stencils.size))
-      if shape == stencils.size { stencils.push(@stencils[name.shape].narrowed(mask)) }
-      (name.shape, name.penalties) = (shape, gather(name.penalties, mask))
+      shape_index = known.get_or_insert((name.shape_index, mask), u32(stencils.size))
+      if shape_index == stencils.size { stencils.push(@stencils[name.shape_index].narrowed(mask)) }
+      (name.shape_index, name.penalties) = (shape_index, gather(name.penalties, mask))
     }
   }
 
-  rivers = parallel.filled_by(@rivers.size, shape => @rivers[shape].narrowed(river_masks[shape]))
+  rivers = parallel.filled_by(@rivers.size, index => @rivers[index].narrowed(river_masks[index]))
   for edit name in names {
     name.count = if name.is_river {
-      Choice(rivers[name.shape].count())
+      Choice(rivers[name.shape_index].count())
     } else {
-      stencils[name.shape].count
+      stencils[name.shape_index].count
     }
   }
 
@@ -221,28 +225,32 @@ pub inline fn Name.is_left_off(self, choice: Int) -> Bool { choice == @left_off(
 
 // Returns the box around all of a town's positions. For a river, that's `nowhere`.
 pub inline fn Name.town_bounds(self, stencils: [Stencil]) -> PackedBox {
-  if @is_river or @count == 0 { nowhere } else { stencils[@shape].bounds.moved(@x, @y) }
+  if @is_river or @count == 0 { nowhere } else { stencils[@shape_index].bounds.moved(@x, @y) }
 }
 
 // Returns a town's positions, with one in each lane.
 pub inline fn Name.town_boxes(self, stencils: [Stencil]) -> Boxes {
-  stencils[@shape].boxes_at(@x, @y)
+  stencils[@shape_index].boxes_at(@x, @y)
 }
 
 // Visits the boxes of one of a name's positions.
 pub inline fn Roster.each_box(self, name: Size, position: Size, visit: fn(PackedBox)) {
   entry = @names[name]
   if entry.is_river {
-    spines = @rivers[entry.shape]
+    spines = @rivers[entry.shape_index]
     for piece in 0..spines.pieces { visit(spines.box(position, piece)) }
   } else {
-    visit(pack(@stencils[entry.shape].box(position)).moved(entry.x, entry.y))
+    visit(pack(@stencils[entry.shape_index].box(position)).moved(entry.x, entry.y))
   }
 }
 
 pub inline fn Roster.penalties(self, name: Size) -> [u16] {
   entry = @names[name]
-  if entry.is_river { @rivers[entry.shape].penalties[..] } else { entry.penalties[..entry.count] }
+  if entry.is_river {
+    @rivers[entry.shape_index].penalties[..]
+  } else {
+    entry.penalties[..entry.count]
+  }
 }
 
 // The position suits whatever feature the name serves.
@@ -258,8 +266,10 @@ pub fn Roster.position(self, name: Size, position: Size) -> Position {
   claim if position < @names[name].count { @offers(name, result) }
 
   entry = @names[name]
-  if entry.is_river { return @rivers[entry.shape].position(position) }
-  Position { boxes: [@stencils[entry.shape].box(position).moved(Point { x: entry.x, y: entry.y })] }
+  if entry.is_river { return @rivers[entry.shape_index].position(position) }
+  Position {
+    boxes: [@stencils[entry.shape_index].box(position).moved(Point { x: entry.x, y: entry.y })],
+  }
 }
 
 // Returns a mask of a name's positions that overlap one position of another name. The bits beyond
@@ -274,7 +284,7 @@ inline fn Roster.meeting_box(self, name: Name, box: PackedBox) -> u64 {
   if not name.is_river { return name.town_boxes(@stencils).overlapping(box) }
 
   var met: u64 = 0
-  spines = @rivers[name.shape]
+  spines = @rivers[name.shape_index]
   for position, bounds in spines.bounds {
     if bounds.rect().overlaps(box.rect()) and spines.boxes(position).overlapping(box) != 0 {
       met |= u64(1) << position
@@ -292,7 +302,7 @@ pub fn Roster.area_shift(self) -> Shift {
   var total_area: i128 = 0, boxes = 0
   for name in @names {
     if name.is_river { continue }
-    stencil = @stencils[name.shape]
+    stencil = @stencils[name.shape_index]
     total_area += Int(stencil.width) * stencil.height * name.count
     boxes += name.count
   }

@@ -16,7 +16,7 @@ pub fn Rows.new(roster: Roster) -> Rows {
   rows.owners.reserve(count)
   for index, name in roster.names {
     if name.is_river {
-      rows.bounds.extend(roster.rivers[name.shape].bounds)
+      rows.bounds.extend(roster.rivers[name.shape_index].bounds)
     } else {
       rows.bounds.push(name.town_bounds(roster.stencils))
     }
@@ -42,7 +42,7 @@ pub inline fn each_row(roster: Roster, name: Size, positions: u64, visit: fn(Row
   entry = roster.names[name]
   if entry.is_river {
     each_bit(positions, position => {
-      boxes = roster.rivers[entry.shape].boxes(position)
+      boxes = roster.rivers[entry.shape_index].boxes(position)
       visit(Row { offset: position, boxes, wanted: u64(1) << position, is_river: true })
     })
   } else if positions != 0 {

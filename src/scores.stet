@@ -105,15 +105,18 @@ pub spec fn box_count(roster: Roster, name: Int) -> Int {
   claim 0 <= result <= 16
 
   entry = roster.names.get(name) else return 0
-  if entry.is_river { roster.rivers[entry.shape].pieces } else { 1 }
+  if entry.is_river { roster.rivers[entry.shape_index].pieces } else { 1 }
 }
 
 // This is `nowhere` if the name has no such box, as when it's left off.
 pub spec fn box_of(roster: Roster, name: Int, choice: Int, piece: Int) -> PackedBox {
   entry = roster.names.get(name) else return nowhere
   if not (0 <= choice < entry.count and 0 <= piece < box_count(roster, name)) { return nowhere }
-  if entry.is_river { return roster.rivers[entry.shape].exact_box(choice, piece) }
-  stencil = roster.stencils[entry.shape]
+  if entry.is_river {
+    return roster.rivers[entry.shape_index].exact_box(choice, piece)
+  }
+
+  stencil = roster.stencils[entry.shape_index]
   (left, top) = (entry.x + stencil.left[choice], entry.y + stencil.top[choice])
   PackedBox { left, top, right: left + stencil.width, bottom: top + stencil.height }
 }

@@ -113,7 +113,7 @@ pub inline fn score_river(scene: Scene, name: Size, position: Size) -> Int {
   }
 
   river = scene.roster.names[name]
-  spines = scene.roster.rivers[river.shape]
+  spines = scene.roster.rivers[river.shape_index]
   row = scene.neighbors.first_row[name] + position
   tally = Tally.of_row(scene, spines.boxes(position), river.worth, row)
   proof if is_real {

@@ -22,7 +22,11 @@ pub spec fn Slot.shows(self, roster: Roster, name: Int, is_river: Bool) -> Bool 
     and @choice <= entry.count
     and if is_river {
       @box
-        == if @choice == entry.count { nowhere } else { roster.rivers[entry.shape].bounds[@choice] }
+        == if @choice == entry.count {
+          nowhere
+        } else {
+          roster.rivers[entry.shape_index].bounds[@choice]
+        }
     } else if @choice == entry.count {
       @box.left == @box.right
     } else {
@@ -40,10 +44,15 @@ pub inline fn Slot.new(roster: Roster, name: Size, choice: Choice) -> Slot {
 
   entry = roster.names[name]
   if not entry.is_river {
-    return town_slot(entry, roster.stencils[entry.shape], choice)
+    return town_slot(entry, roster.stencils[entry.shape_index], choice)
   }
 
-  box = if entry.is_left_off(choice) { nowhere } else { roster.rivers[entry.shape].bounds[choice] }
+  box = if entry.is_left_off(choice) {
+    nowhere
+  } else {
+    roster.rivers[entry.shape_index].bounds[choice]
+  }
+
   Slot { box, worth: entry.worth, choice }
 }
 
@@ -63,6 +72,6 @@ pub inline fn Slot.each_piece_near(
   visit: fn(PackedBox),
 ) {
   if boxes.overlapping(@box) == 0 { return }
-  spines = roster.rivers[roster.names[river].shape]
+  spines = roster.rivers[roster.names[river].shape_index]
   for piece in 0..spines.pieces { visit(spines.box(@choice, piece)) }
 }

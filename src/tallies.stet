@@ -78,7 +78,7 @@ inline fn Tally.add_river(edit self, scene: Scene, boxes: Boxes, worth: u16, lin
 
   river = scene.slots[link.slot(scene.parity)]
   if boxes.overlapping(river.box) == 0 { return }
-  spines = scene.roster.rivers[scene.roster.names[link.neighbor()].shape]
+  spines = scene.roster.rivers[scene.roster.names[link.neighbor()].shape_index]
   for piece in 0..spines.pieces {
     invariant if is_shown { @has_pieces(old self, scene, boxes, worth, link, piece) }
 

@@ -61,7 +61,8 @@ pub simd fn Setting.visit_run(
       stop = run[i - 1]
       start = slots[2 * Int(stop.index) + 1 - parity].choice
       choice = try_keys(keys[(i - 1) % 2], start, rolls[stop.index - first])
-      slots[2 * Int(stop.index) + parity] = town_slot(stop.name, stencils[stop.name.shape], choice)
+      slots[2 * Int(stop.index) + parity] =
+        town_slot(stop.name, stencils[stop.name.shape_index], choice)
     }
   }
 }
@@ -107,7 +108,7 @@ pub simd fn Setting.visit_river(
   roll: Roll,
 ) -> Choice {
   (scene, river) = (@scene(slots, parity), @roster.names[name])
-  spines = @roster.rivers[river.shape]
+  spines = @roster.rivers[river.shape_index]
   var choice = Int(slots[2 * name + 1 - parity].choice)
   var score = if river.is_left_off(choice) {
     Int(river.worth)

@@ -48,7 +48,7 @@ pub fn clear_positions(roster: Roster, list: [Zone]) -> List<u64> {
 
     for i, river in names {
       if not river.is_river { continue }
-      spines = roster.rivers[river.shape]
+      spines = roster.rivers[river.shape_index]
       zones.search(spines.bounds, (position, nearby) => {
         hits = zones.overlapping(spines.boxes(position), first + i, nearby)
         chunk[i] &= ~(u64(hits != 0) << position)
