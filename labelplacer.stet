@@ -83,6 +83,8 @@ pub fn place(features: [Feature], options: Options = Options {}) -> Layout fails
           or features[label.feature].given is some(:pinned(_))
       }
     }
+  } by {
+    rules.nothing_else_crowds_out(result, Job.new(features, options.frame, options.reserved))
   }
 
   input.validate(features)

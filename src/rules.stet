@@ -187,3 +187,16 @@ pub spec fn is_taken(position: Position, importance: Int, labels: [Label], job: 
 pub spec fn is_fair(layout: Layout, job: Job) -> Bool {
   every index in layout.left_off { is_crowded_out(index, layout.labels, job) }
 }
+
+// With no frame, every name has a position. With no area either, only another name can take it.
+pub proof fn nothing_else_crowds_out(layout: Layout, job: Job) {
+  claim if is_fair(layout, job) and job.frame is none and job.areas.is_empty() {
+    every index in layout.left_off {
+      index < job.features.size and any label in layout.labels {
+        label.feature < job.features.size
+          and (job.features[label.feature].importance >= job.features[index].importance
+            or job.features[label.feature].is_pinned())
+      }
+    }
+  }
+}
